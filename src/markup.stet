@@ -1,26 +1,38 @@
 // Divides a page into spans, and says what each one is. README.md describes the markup.
 // Where the markup is in doubt, text is taken to be code or a quotation, so that it's left alone.
-part blocks
+part blocks, inline
 
-pub type Kind = prose | code | quotation
+// An address is a URL, an e-mail address or the name of the page that a link leads to.
+pub type Kind = prose | code | quotation | address
 
 // Byte offsets in the page. What's in no span is only markup, such as a bullet or a blank line.
 pub data Span { start: Size, end: Size, kind: Kind }
 
-pub data Outline { spans: List<Span> = [], headings: List<Text> = [] }
+// A link such as [[Page#Heading]], whose `page` is empty in [[#Heading]]. `start` and `end` enclose
+// the heading's name, which is divided into spans just as that heading is.
+pub data HeadingLink { page: Text, start: Size, end: Size }
+
+// Each list is in the page's order.
+pub data Outline {
+  spans: List<Span> = [],
+  headings: List<Text> = [],
+  links: List<HeadingLink> = [],
+}
 
 pub fn parse(text: Str) -> Outline {
   var outline = Outline {}
   for block in blocks(text) {
     if block.kind is :heading { outline.headings.push(text[block.start..block.end]) }
-    kind: Kind = match block.kind {
-      :code => :code
-      :quotation => :quotation
-      :heading | :paragraph | :table_row => :prose
+    match block.kind {
+      :code => outline.add(:code, block.start, block.end)
+      :quotation => outline.add(:quotation, block.start, block.end)
+      :heading | :paragraph | :table_row => outline.add_inline(text[..block.end], block.start)
     }
-
-    outline.spans.push(Span { start: block.start, end: block.end, kind })
   }
 
   outline
+}
+
+fn Outline.add(edit self, kind: Kind, start: Size, end: Size) {
+  if start < end { @spans.push(Span { start, end, kind }) }
 }

@@ -36,3 +36,63 @@ test "a quotation runs on to a blank line or another block" {
   expect texts(page, :quotation) == ["> b\nc\n     d\ne", "> g"]
   expect texts(page, :prose) == ["a", "f", "h"]
 }
+
+test "inline code ends at as many backticks as began it" {
+  expect texts("a `b` c ``d ` e\nf`` g \\` h", :code) == ["`b`", "``d ` e\nf``"]
+  expect texts("```a``` b\nc", :prose) == [" b\nc"]
+}
+
+test "text in quotation marks is a quotation" {
+  expect texts("a \"b\nc\" 5\" d “e “f” g” h «i» „j“ k", :quotation)
+    == ["\"b\nc\"", "“e “f” g”", "«i»", "„j“"]
+  expect texts("\"run `echo \"x\"` \\\"now\\\"\" a", :prose) == [" a"]
+}
+
+test "code or a quotation that isn't closed ends with its block" {
+  expect texts(each("a `b\nc\n\nd", "a \"b\nc\n\nd", "a “b\n- d"), :prose) == ["a ", "d"]
+}
+
+test "addresses aren't prose, but labels are" {
+  page = "[a](/b_(c)) d https://e.example/f?g=h, i-j@k.example www.l.example/m [[N|o]] @p"
+  expect texts(page, :address)
+    == ["](/b_(c))", "https://e.example/f?g=h,", "i-j@k.example", "www.l.example/m", "N"]
+  expect texts(page, :prose).join("") == "[a d    |o]] @p"
+}
+
+test "links to headings are found, except in code" {
+  page = "[[A b #C# `d`|e]] [[#F]] `[[G#H]]` [[I]] [[J#K\n]]"
+  expect parse(page).links.map(link => "{link.page}/{page[link.start..link.end]}")
+    == ["A b/C# `d`", "/F"]
+}
+
+table Token | text: Str {
+  word      | "é"
+  space     | " "
+  tab       | "\t"
+  newline   | "\n"
+  tick      | "`"
+  fence     | "~~~"
+  quote     | "\""
+  curly     | "“"
+  backslash | "\\"
+  open      | "[["
+  close     | "]]"
+  bar       | "|"
+  hash      | "#"
+  bullet    | "- "
+  angle     | ">"
+  target    | "]("
+  url       | "a://"
+}
+
+test "in any page, the spans are in order and hold every word" (tokens: List<Token>) {
+  page = tokens.map(token => token.text).join("")
+  var done = 0, words = 0
+  for span in parse(page).spans {
+    expect done <= span.start < span.end
+    words += page[span.start..span.end].count("é")
+    done = span.end
+  }
+
+  expect words == page.count("é")
+}

@@ -1,0 +1,131 @@
+// Finds the code, quotations, links and addresses inside a block of prose.
+// In this file, `text` is the page up to the end of the block.
+part of markup
+
+import unicode
+
+const quotation_marks: List<(Text, Text)> = [("\"", "\""), ("“", "”"), ("„", "“"), ("«", "»")]
+
+const link_stops = ascii_set("[]|\n")
+const url_parts = ascii_set_where(c => c > ' ' and c is not '<' | '>' | '"' | '`' | '[' | ']' | '|')
+
+const mailbox_parts =
+  ascii_set_where(c => c.is_letter() or c.is_digit() or c is '.' | '_' | '+' | '-')
+
+fn Outline.add_inline(edit self, text: Str, start: Size) {
+  var prose_start = start, at = start
+  while at < text.size {
+    if text[at] == '\\' and text.get(at + 1) is some('\\' | '`' | '"' | '[' | ']') {
+      at += 2
+    } else if link_target_end(text, at) is some(end) {
+      @add(:prose, prose_start, at)
+      @add_link(text[..end], at + 2)
+      (prose_start, at) = (end, end)
+    } else if span_at(text, at) is some(span) {
+      @add(:prose, prose_start, at)
+      @spans.push(span)
+      (prose_start, at) = (span.end, span.end)
+    } else {
+      at += 1
+    }
+  }
+
+  @add(:prose, prose_start, text.size)
+}
+
+// If a link starts here, returns where its target ends. A label after that is ordinary prose.
+fn link_target_end(text: Str, at: Size) -> Size? {
+  if not text.bytes[at..].starts_with("[[") { return none }
+  end = at + 2 + try text.bytes[at + 2..].find_in(link_stops)
+  if text[end] == '|' or text[end..].starts_with("]]") { end } else { none }
+}
+
+fn Outline.add_link(edit self, text: Str, start: Size) {
+  (page, heading) = text[start..].cut('#')
+  @add(:address, start, start + page.size)
+  if heading is some(name) {
+    link = HeadingLink { page: page.trim(), start: text.size - name.size, end: text.size }
+    @links.push(link)
+    @add_inline(text, link.start)
+  }
+}
+
+// Returns the span that starts here, if it's anything but prose.
+fn span_at(text: Str, at: Size) -> Span? {
+  if not text.is_boundary(at) { return none }
+  if text[at] == '`' {
+    return Span { start: at, end: code_end(text, at), kind: :code }
+  }
+
+  if quotation_end(text, at) is some(end) { return Span { start: at, end, kind: :quotation } }
+  Span { start: at, end: try address_end(text, at), kind: :address }
+}
+
+// Code ends at as many backticks as began it, or else with the block.
+fn code_end(text: Str, start: Size) -> Size {
+  length = run_length(text, start)
+  var at = start + length
+  while text.bytes[at..].find('`') is some(offset) {
+    run = run_length(text, at + offset)
+    at += offset + run
+    if run == length { return at }
+  }
+
+  text.size
+}
+
+// One that isn't closed ends with the block, as each paragraph of a long quotation does.
+fn quotation_end(text: Str, start: Size) -> Size? {
+  (opening, closing) = try quotation_marks.first_where(marks => text[start..].starts_with(marks.0))
+  is_inches = opening == "\"" and start > 0 and text[start - 1].is_digit()
+  if is_inches { return none }
+
+  var at = start + opening.size, depth = 1
+  while at < text.size and depth > 0 {
+    rest = text.bytes[at..]
+    if rest[0] == '`' {
+      at = code_end(text, at)
+    } else if rest.starts_with("\\\"") or rest.starts_with("\\\\") {
+      at += 2
+    } else if rest.starts_with(closing) {
+      (at, depth) = (at + closing.size, depth - 1)
+    } else if rest.starts_with(opening) {
+      (at, depth) = (at + opening.size, depth + 1)
+    } else {
+      at += 1
+    }
+  }
+
+  at
+}
+
+fn address_end(text: Str, at: Size) -> Size? {
+  if text[at..].starts_with("](") { return destination_end(text, at + 2) }
+  if not mailbox_parts.has(text[at]) or at > 0 and mailbox_parts.has(text[at - 1]) { return none }
+
+  word_end = text.skip(at, mailbox_parts)
+  rest = text[word_end..]
+  is_address = rest.starts_with("://")
+    or text[at..word_end].lower_ascii().starts_with("www.")
+    or rest.starts_with("@") and rest.skip(1, mailbox_parts) > 1
+  if not is_address { return none }
+  (address, _) = unicode.split_prefix_where(rest, is_url_part)
+  word_end + address.size
+}
+
+fn is_url_part(c: Char) -> Bool {
+  if u8.of(Int(c)) is some(byte) and byte < 128 { return url_parts.has(byte) }
+  not c.is_space() and not unicode.is_punctuation_or_symbol(c)
+}
+
+// The address in [label](address) may have parentheses of its own.
+fn destination_end(text: Str, start: Size) -> Size {
+  var depth = 1
+  for offset, byte in text.bytes[start..] {
+    if byte == '(' { depth += 1 }
+    if byte == ')' { depth -= 1 }
+    if depth == 0 or byte == '\n' { return start + offset + 1 }
+  }
+
+  text.size
+}
