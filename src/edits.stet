@@ -51,6 +51,14 @@ pub fn apply(text: [u8], edits: [Edit]) -> List<u8>? {
   output
 }
 
+// The same, for edits that were made for this text.
+pub fn apply_to_text(text: Str, edits: [Edit]) -> Text {
+  claim fit(text, edits) and result.bytes == edited(text, edits)
+
+  bytes = apply(text, edits) else panic("the edits were made for another text")
+  bytes.into_text() else panic("an edit splits a character")
+}
+
 // Returns the edits that lead from the edited text back to the original.
 pub fn reversed(edits: [Edit]) -> List<Edit> {
   claim reverses(result, edits)

@@ -36,3 +36,14 @@ pub fn parse(text: Str) -> Outline {
 fn Outline.add(edit self, kind: Kind, start: Size, end: Size) {
   if start < end { @spans.push(Span { start, end, kind }) }
 }
+
+// Returns the link whose heading's name includes this offset.
+pub fn Outline.link_at(self, at: Int) -> HeadingLink? {
+  link = try @links.get(@links.partition_point(each => each.end <= at))
+  if link.start <= at { link } else { none }
+}
+
+// The name of the page that the link leads to, given the one that it's on.
+pub fn HeadingLink.target(self, from: Str) -> Str {
+  if @page.is_empty() { from } else { @page }
+}

@@ -1,0 +1,81 @@
+// Plans the page Home, in a wiki whose only other page is Guide.
+fn planned(from: Str, to: Str, text: Str) -> Plan {
+  var known = Headings()
+  known.learn("Guide", "# Acme setup\n## The \"Acme\" way of ACME\n```\n# Acme comment\n```")
+  known.learn("Home", text)
+  Rename { from: Term(from), to: Term(to) }.plan("Home", text, known)
+}
+
+fn renamed(from: Str, to: Str, text: Str) -> Text {
+  edits.apply_to_text(text, planned(from, to, text).edits)
+}
+
+test "prose and headings change, and nothing around them" {
+  expect renamed("Acme", "Nimbus", "# ACME  \r\n\r\n- é acme,\t*Acme*'s Acmes\r\n| Acme |")
+    == "# NIMBUS  \r\n\r\n- é nimbus,\t*Nimbus*'s Acmes\r\n| Nimbus |"
+}
+
+test "code, quotations and addresses are left, and listed" {
+  page = "```\nacme acme\n```\n> Acme\n\n`acme` “Acme” [[Acme]]\nhttps://x.example/acme"
+  plan = planned("Acme", "Nimbus", page)
+  expect plan.edits.is_empty()
+  expect plan.left.map(left => (left.line_number, left.reason)) == [
+    (2, :in_code),
+    (4, :in_quotation),
+    (6, :in_code),
+    (6, :in_quotation),
+    (6, :in_address),
+    (7, :in_address),
+  ]
+}
+
+test "a link changes just as its heading does" {
+  expect renamed("Acme", "Nimbus", "[[Guide#acme  Setup|Acme]] [[#On Acme]]\n# On Acme")
+    == "[[Guide#nimbus  Setup|Nimbus]] [[#On Nimbus]]\n# On Nimbus"
+  expect renamed("Acme", "Nimbus", "[[Guide#The \"Acme\" way of ACME]]")
+    == "[[Guide#The \"Acme\" way of NIMBUS]]"
+}
+
+test "a link to anything else is left" {
+  plan = planned(
+    "Acme",
+    "Nimbus",
+    each("[[Guide#Acme comment]]", "[[Gone#Acme setup]]", "[[#Acme setup]]"),
+  )
+  expect plan.edits.is_empty() and plan.left.map(left => left.reason) == [:no_heading]
+}
+
+test "the old term is left where it's part of the new one" {
+  expect renamed("Acme", "Acme Cloud", "Acme, acme cloud, **Acme** Cloud, Acme\nCloud, Acme Clouds")
+    == "Acme Cloud, acme cloud, **Acme** Cloud, Acme\nCloud, Acme Cloud Clouds"
+  expect renamed("Acme", "New Acme", "Acme or New Acme") == "New Acme or New Acme"
+}
+
+test "a replacement isn't searched again" {
+  expect renamed("Acme Cloud", "Acme", "Acme Cloud Cloud") == "Acme Cloud"
+  expect renamed("go go", "run", "go go go") == "run go"
+}
+
+test "a rename may change only the case" {
+  expect planned("Github", "GitHub", "Github GitHub github GITHUB").edits
+    == [Edit { at: 0, before: "Github", after: "GitHub" }]
+}
+
+test "a term may be wrapped over lines, but not over blocks or emphasis" {
+  expect renamed("Acme Cloud", "Sky", "a Acme\nCloud b\n# Acme\nCloud") == "a Sky b\n# Acme\nCloud"
+  expect planned("Acme Cloud", "Sky", "*Acme* Cloud").left.map(left => left.reason) == [:split]
+}
+
+table Word | text: Str {
+  acme     | "Acme"
+  cloud    | "cloud"
+  other    | "x"
+  newline  | "\n"
+  code     | "`"
+}
+
+test "renaming again changes nothing, when the new term contains the old" (words: List<Word>) {
+  to = each("Acme Cloud", "Cloud Acme", "Acme x Acme")
+  once = renamed("Acme", to, words.map(word => word.text).join(" "))
+  expect renamed("Acme", to, once) == once
+}
