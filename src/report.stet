@@ -1,0 +1,86 @@
+// What the command prints about each page and about the whole run.
+import printf
+import ./edits
+import ./plans { Lines, Plan }
+
+// What became of one page. In a preview, it's what would.
+pub type Outcome = planned(text: Text, plan: Plan) | refused(Text) | unfinished(Text)
+
+pub data Tally {
+  replacements: Int = 0,
+  changed_pages: Int = 0,
+  refused_pages: Int = 0,
+  unfinished_pages: Int = 0,
+}
+
+pub fn Tally.print_page(edit self, name: Str, outcome: Outcome) {
+  var lines = List<Text>()
+  match outcome {
+    :planned(text, plan) => {
+      @replacements += plan.edits.size
+      if not plan.edits.is_empty() { @changed_pages += 1 }
+      lines = plan_lines(text, plan)
+    }
+    :refused(why) => {
+      @refused_pages += 1
+      lines.push("refused: {why}")
+    }
+    :unfinished(why) => {
+      @unfinished_pages += 1
+      lines.push("unfinished: {why}")
+    }
+  }
+
+  if not lines.is_empty() { print(name) }
+  for line in lines { print("  {line}") }
+}
+
+pub fn Tally.print_summary(self) {
+  print(
+    "Would make {@replacements.with_noun("replacement", "replacements")} in {pages(@changed_pages)}."
+  )
+  if @refused_pages > 0 { print("The wiki refused {pages(@refused_pages)}.") }
+  if @unfinished_pages > 0 {
+    print("Couldn't finish {pages(@unfinished_pages)}. Run the same command again.")
+  }
+}
+
+pub fn Tally.exit_code(self) -> u8 {
+  if @unfinished_pages > 0 { 1 } else if @refused_pages > 0 { 3 } else { 0 }
+}
+
+fn pages(count: Int) -> Text { count.with_noun("page", "pages") }
+
+// Anyone can write a wiki's text, so it mustn't be able to control the terminal.
+fn print(line: Str) {
+  Console.print(printf.replace_control_chars(line.replace("\t", " ")))
+}
+
+// Each changed line before and after, and each line where something is left, in the page's order.
+fn plan_lines(text: Str, plan: Plan) -> List<Text> {
+  if plan.edits.is_empty() and plan.left.is_empty() { return [] }
+  new_text = edits.apply_to_text(text, plan.edits)
+  before = Lines(text)
+  after = Lines(new_text)
+  back = edits.reversed(plan.edits)
+
+  var rows = List<(Int, Text)>(), shown = 0
+  for index, each in plan.edits {
+    // An edit whose term is wrapped joins its lines, so the new line follows the last of them.
+    last = before.index_at(each.end())
+    for line in max(shown, before.index_at(each.at))..=last {
+      rows.push((line + 1, "- {before.texts[line]}"))
+    }
+
+    shown = last + 1
+    if plan.edits.get(index + 1) is some(next) and before.index_at(next.at) == last { continue }
+    rows.push((last + 1, "+ {after.texts[after.index_at(back[index].at)]}"))
+  }
+
+  for left in plan.left {
+    rows.push((left.line_number, "left ({left.reason.label}): {left.line}"))
+  }
+
+  rows.sort_by(row => row.0)
+  rows.map(((number, row)) => "{number} {row}")
+}

@@ -1,0 +1,85 @@
+// The wiki's HTTP API, which README.md describes.
+import json { Json }
+import settings
+import web
+
+pub type Wiki { api: web.Client }
+
+// A refusal is the wiki's decision, such as for a locked page. Anything else may pass with time.
+pub type Trouble = refused(Text) | unavailable(Text)
+
+pub fn Trouble.message(self) -> Str {
+  match self {
+    :refused(message) | :unavailable(message) => message
+  }
+}
+
+// A page's revisions are numbered in steps of one.
+pub type Revision = Int where 0 <= it < Int.max_value()
+
+pub data Page { revision: Revision, text: Text }
+pub Page is Json
+
+data Listing is Json { pages: List<Text>, next: Text? }
+
+const max_reply_bytes = 1 << 30
+
+// The token goes only to this URL's host, and no other code can read it.
+pub fn at(url: Url) -> Wiki {
+  auth = if settings.has("WIKI_TOKEN") {
+    some(web.bearer_from_env("WIKI_TOKEN", url))
+  } else {
+    none
+  }
+
+  retry = web.Retry { statuses: [429, 500, 502, 503, 504] }
+  Wiki { api: web.Client { site: web.site(url), auth, timeout: 30s, retry } }
+}
+
+// Returns the name of every page, once.
+pub fn Wiki.names(self) -> List<Text> {
+  var names = Set<Text>(), cursors = Set<Text>(), path: Url = "/pages"
+  loop {
+    listing = @get<Listing>(path) else fail Trouble.unavailable("there's no wiki at this address")
+    names.extend(listing.pages)
+    next = listing.next else return names.keys()
+    if cursors.has(next) {
+      fail Trouble.unavailable("the wiki's list of pages goes in a circle")
+    }
+
+    cursors.add(next)
+    path = "/pages?from={next}"
+  }
+}
+
+pub fn Wiki.is_up(self) -> Bool {
+  (@get<Listing>("/pages") is not none) catch _ { false }
+}
+
+// Returns none if there's no such page. The name goes in the query, where it may be any text.
+pub fn Wiki.read(self, name: Str) -> Page? { @get<Page>("/page?name={name}") }
+
+fn Wiki.get<T: Json + Owned>(self, path: Url) -> T? {
+  result = @api.send(path, web.Request { max_body: max_reply_bytes })
+  if result.status() == 404 { return none }
+  parse<T>(result)
+}
+
+fn parse<T: Json + Owned>(result: web.SendResult) -> T {
+  :response(response) = result else fail Trouble.unavailable(result.describe())
+  if not response.ok() {
+    message = "the wiki answered {response.status}"
+    fail if is_refusal(response.status) {
+      Trouble.refused(message)
+    } else {
+      Trouble.unavailable(message)
+    }
+  }
+
+  json.decode<T>(response.body) catch e {
+    fail Trouble.unavailable("the wiki's reply can't be read: {e}")
+  }
+}
+
+// A bad token, a timeout and a rate limit say nothing about the page.
+fn is_refusal(status: u16) -> Bool { 400 <= status < 500 and status is not 401 | 408 | 429 }
