@@ -1,0 +1,78 @@
+// A campaign's record: a folder with campaign.json, and a file for each page that it tried to save.
+// Each file is replaced whole, so a crash leaves the old one or the new one.
+import codec
+import io
+import json { Json }
+import sha256
+import ./edits { Edit }
+import ./wiki { Page }
+
+// `id` goes in the comment of each save, so that the wiki's history shows which were ours.
+pub data Campaign { id: Text, wiki_url: Text, old_term: Text, new_term: Text }
+pub Campaign is Json { is_saved = true }
+
+// One try at saving a page. It's `in_doubt` from before it's sent until the wiki shows its fate.
+pub data Attempt { base: Page, edits: List<Edit>, fate: Fate = :in_doubt }
+pub type Fate = in_doubt | saved | lost
+
+pub data Entry { page: Text, rename: Attempt }
+pub Entry is Json { is_saved = true }
+
+pub type Record {
+  folder: Path,
+  pub readonly campaign: Campaign,
+  pub readonly entries: Map<Text, Entry>,
+}
+
+pub data Damaged { why: Text }
+
+const campaign_file = "campaign.json"
+
+// The record of a campaign that hasn't begun. Nothing is written yet.
+pub fn Record.new(folder: Path, campaign: Campaign) -> Record {
+  Record { folder, campaign, entries: Map() }
+}
+
+// Keeps other runs out until the result is dropped. Fails with `busy` if one is using the record.
+pub fn lock(folder: Path) -> io.Lock {
+  if not io.exists(folder) { io.make_private_folders(folder) }  // It will hold the wiki's text.
+  io.lock("{folder}/", 0s)
+}
+
+// Returns none if no campaign has begun in this folder.
+pub fn load(folder: Path) -> Record? {
+  names = io.list_names(folder) catch io.Error { reason: :missing, .. } { return none }
+  page_files = names.filter(name => name.starts_with("page-") and name.ends_with(".json"))
+  if not names.has(campaign_file) and page_files.is_empty() { return none }
+
+  var record = Record(folder, read<Campaign>(folder, campaign_file))
+  for name in page_files {
+    entry = read<Entry>(folder, name)
+    if name != file_name(entry.page) or not entry.rename.is_sound() {
+      fail Damaged { why: "{name} doesn't agree with itself" }
+    }
+
+    record.entries[entry.page] = entry
+  }
+
+  record
+}
+
+fn read<T: Json + Owned>(folder: Path, name: Str) -> T {
+  contents = io.read("{folder}/{name}")
+  json.decode_saved<T>(contents) catch e { fail Damaged { why: "{name}: {e}" } }
+}
+
+fn Attempt.is_sound(self) -> Bool {
+  edits.apply(@base.text, @edits) is some(bytes) and bytes.utf8() is not none
+}
+
+pub fn Record.save_campaign(self) { io.save("{@folder}/{campaign_file}", json.encode(@campaign)) }
+
+pub fn Record.save(edit self, entry: Entry) {
+  io.save("{@folder}/{file_name(entry.page)}", json.encode(entry))
+  @entries[entry.page] = entry
+}
+
+// A page's name may be too long for a file's, or differ from another's only in case.
+fn file_name(page: Str) -> Text { "page-{codec.hex(sha256.sha256(page))}.json" }
