@@ -1,11 +1,19 @@
 // One run over the whole wiki: it reads every page, and then goes through them one at a time.
+import tasks
 import ./headings { Headings }
+import ./plans { Plan }
+import ./record { Attempt, Record }
 import ./rename { Rename }
-import ./report { Tally }
+import ./report { Outcome, Tally }
+import ./saving
 import ./wiki { Page, Trouble, Wiki }
+
+// A page that others save first this many times is left for the next run.
+const max_tries = 20
 
 type Run {
   wiki: Wiki,
+  record: Record,
   rename: Rename,
   // The latest that's known of each page.
   pages: Map<Text, Page> = Map(),
@@ -13,26 +21,71 @@ type Run {
   tally: Tally = Tally {},
 }
 
-// Fails if the wiki can't be reached. Trouble with one page is only reported.
-pub fn run(wiki: Wiki, rename: Rename) -> Tally {
-  var run = Run { wiki, rename }
-  for name in wiki.names() {
-    run.read(name) catch trouble { run.give_up(name, trouble) }
+// Fails if the wiki can't be reached or the record can't be written. Trouble with one page is only
+// reported.
+pub fn run(wiki: Wiki, take record: Record, rename: Rename, is_preview: Bool) -> Tally {
+  var run = Run { wiki, record, rename }
+  names = wiki.names()
+  if not is_preview { run.record.save_campaign() }
+  for name in names {
+    run.read(name, is_preview) catch Trouble(trouble) { run.give_up(name, trouble) }
   }
 
-  for name in run.pages.keys() { run.change(name) }
+  for name in run.pages.keys() {
+    outcome = run.change(name, is_preview) catch Trouble(trouble) {
+      run.give_up(name, trouble)
+      continue
+    }
+
+    run.tally.print_page(name, outcome)
+  }
+
   run.tally
 }
 
-fn Run.read(edit self, name: Str) {
-  page = @wiki.read(name) else return
-  @headings.learn(name, page.text)
+// Fetches a page, and resolves any doubt about an earlier save of it that can be.
+fn Run.read(edit self, name: Str, is_preview: Bool) {
+  page = @wiki.read(name) else {
+    _ = @pages.swap_remove(name)
+    return @headings.forget(name)
+  }
+
+  if saving.settled(@wiki, @record, name, page) is some(entry) {
+    if is_preview { @record.remember(entry) } else { @record.save(entry) }
+  }
+
+  @headings.learn(name, @text_before_rename(name, page))
   @pages[name] = page
 }
 
-fn Run.change(edit self, name: Str) {
-  page = @pages.get(name) else return
-  @tally.print_page(name, :planned(page.text, @rename.plan(name, page.text, @headings)))
+fn Run.text_before_rename(self, name: Str, page: Page) -> Text {
+  if @attempt(name) is some(done) and done.fate is :saved { done.base.text } else { page.text }
+}
+
+fn Run.attempt(self, name: Str) -> Attempt? { @record.entries.get(name)?.rename }
+
+fn Run.change(edit self, name: Str, is_preview: Bool) -> Outcome {
+  if @attempt(name) is some(earlier) and earlier.fate is :saved { return :done_earlier }
+  for tries in 0..max_tries {
+    page = @pages.get(name) else return :planned("", Plan {})
+    attempt = @next_attempt(name, page)
+    outcome: Outcome = :planned(attempt.base.text, attempt.plan)
+    if is_preview or attempt.plan.edits.is_empty() { return outcome }
+    if saving.send(@wiki, edit @record, name, attempt) { return outcome }
+
+    // The pause keeps this run from staying in step with another program that edits the page.
+    _ = tasks.sleep(1ms * Random.below(1 + 50 * tries))
+    @read(name, is_preview)
+    if @attempt(name)?.fate is some(:saved) { return outcome }
+  }
+
+  fail Trouble.unavailable("others saved it first {max_tries} times")
+}
+
+// An attempt that's in doubt may yet take effect, so it's sent again just as it was recorded.
+fn Run.next_attempt(self, name: Str, page: Page) -> Attempt {
+  if @attempt(name) is some(earlier) and earlier.fate is :in_doubt { return earlier }
+  Attempt { base: page, plan: @rename.plan(name, page.text, @headings) }
 }
 
 // Fails if the whole wiki is down, so that the run doesn't wait for each page in turn.

@@ -6,8 +6,13 @@ pub data Revision { text: Text, comment: Text = "" }
 
 pub shared type FakeWiki {
   pub history: Map<Text, List<Revision>> = Map(),
-  // The status with which each read of a page fails.
+  // The status with which each read or each save of a page fails.
   pub read_errors: Map<Text, Int> = Map(),
+  pub save_errors: Map<Text, Int> = Map(),
+  // Pages that a colleague saves just ahead of the program: one for each save that it sends.
+  pub rival_saves: List<(Text, Text)> = [],
+  // While this is set, the reply to each save is lost, and a colleague at once adds this text.
+  pub addition_after_lost_reply: Text? = none,
 }
 
 pub FakeWiki is Peers {
@@ -19,7 +24,8 @@ pub FakeWiki is Peers {
     name = request.query.get("name") else ""
     match request.route {
       ["GET", "pages"] => @list(request.query.get("from")?.to_int() else 0)
-      ["GET", "page"] => @read(name)
+      ["GET", "page"] => @read(name, request.query.get("revision")?.to_int())
+      ["PUT", "page"] => @save(name, request)
       else => FakeResponse { status: 400 }
     }
   }
@@ -32,14 +38,40 @@ fn FakeWiki.list(self, from: Int) -> FakeResponse {
   FakeResponse { body: "\{\"pages\":{names},\"next\":{next}\}" }
 }
 
-fn FakeWiki.read(self, name: Str) -> FakeResponse {
+fn FakeWiki.read(self, name: Str, wanted: Int?) -> FakeResponse {
   if @read_errors.get(name) is some(status) { return FakeResponse { status } }
   revisions = @history.get(name) else return FakeResponse { status: 404 }
-  number = revisions.size
+  number = wanted else revisions.size
+  found = revisions.get(number - 1) else return FakeResponse { status: 404 }
   FakeResponse {
-    body: json.object().put("revision", number).put("text", revisions[number - 1].text).finish(),
+    body: json.object()
+      .put("revision", number)
+      .put("text", found.text)
+      .put("comment", found.comment)
+      .finish(),
   }
 }
+
+fn FakeWiki.save(edit self, name: Str, request: PeerRequest) -> FakeResponse {
+  if not @rival_saves.is_empty() {
+    (page, text) = @rival_saves.remove(0)
+    @write(page, text)
+  }
+
+  if @save_errors.get(name) is some(status) { return FakeResponse { status } }
+  edit revisions = @history.get(name) else return FakeResponse { status: 404 }
+  if request.int_at("base_revision") != revisions.size { return FakeResponse { status: 409 } }
+
+  saved = Revision { text: request.text_at("text"), comment: request.text_at("comment") }
+  expect revisions.all(earlier => earlier.comment != saved.comment)  // Nothing is done twice.
+  revisions.push(saved)
+  reply = FakeResponse { body: json.object().put("revision", revisions.size).finish() }
+  addition = @addition_after_lost_reply else return reply
+  @write(name, saved.text + addition)
+  FakeResponse { status: 0 }
+}
+
+pub fn FakeWiki.text(self, name: Str) -> Text { @history[name][@history[name].size - 1].text }
 
 // Saves a page as a colleague would.
 pub fn FakeWiki.write(edit self, name: Str, text: Str) {

@@ -1,31 +1,39 @@
-// wiki-rename rename OLD NEW
+// wiki-rename rename OLD NEW --record FOLDER [--apply]
 //
 // Renames a term across the wiki at WIKI_URL. README.md has the exit codes.
 import cli
 import io
 import settings
 import system
+import uuid
 import ./campaign
+import ./record { Campaign, Record }
 import ./rename { Rename }
 import ./terms { Term }
-import ./wiki { Wiki }
+import ./wiki { Trouble, Wiki }
 
 // Renames a term across the wiki at WIKI_URL, signing in with WIKI_TOKEN if that's set.
-data Options { command: Command }
+data Options {
+  command: Command,
+  record: cli.File,  // the folder that keeps this campaign's record
+  apply: Bool,       // save the changes, and don't just preview them
+}
 
 type Command =
   | rename(old_term: Text, new_term: Text)  // replace a term in every page
 
-Options is cli.Cli { command as "COMMAND" }
+Options is cli.Cli { command as "COMMAND", record as "--record FOLDER" }
 
 // Each holds the message for the user.
 type Failure = cannot_start(Text) | stopped(Text)
 
-fn connect() -> Wiki {
+fn wiki_url() -> Url {
   url = settings.url("WIKI_URL") catch e { fail Failure.cannot_start("{e}") }
-  wiki.at(url else fail Failure.cannot_start("WIKI_URL isn't set")) catch e {
-    fail Failure.cannot_start(e.operator_message())
-  }
+  url else fail Failure.cannot_start("WIKI_URL isn't set")
+}
+
+fn connect(url: Url) -> Wiki {
+  wiki.at(url) catch e { fail Failure.cannot_start(e.operator_message()) }
 }
 
 fn parse_rename(old_term: Str, new_term: Str) -> Rename {
@@ -37,12 +45,65 @@ fn parse_rename(old_term: Str, new_term: Str) -> Rename {
   rename
 }
 
+fn lock_record(folder: Path) -> io.Lock {
+  record.lock(folder) catch e {
+    fail Failure.cannot_start(
+      if e.reason is :busy { "another run is using the record" } else { "{e}" }
+    )
+  }
+}
+
+fn load_record(folder: Path, url: Url) -> Record? {
+  found = try (record.load(folder) catch e {
+    fail Failure.cannot_start(match e {
+      record.Damaged(damaged) => "the record is damaged: {damaged.why}"
+      io.Error(problem) => "can't read the record: {problem}"
+    })
+  })
+
+  if found.campaign.wiki_url != address_of(url) {
+    fail Failure.cannot_start("the record is for another wiki, which its campaign.json names")
+  }
+
+  found
+}
+
+fn address_of(url: Url) -> Text { Str(url).trim_end_chars("/") }
+
+// Begins a campaign, or takes up the one that's in the folder.
+fn record_for_rename(folder: Path, url: Url, rename: Rename) -> Record {
+  (old_term, new_term) = (rename.from.text, rename.to.text)
+  found = load_record(folder, url) else {
+    id = "{uuid.v4(Random.bytes(16))}"
+    return Record(folder, Campaign { id, wiki_url: address_of(url), old_term, new_term })
+  }
+
+  if (found.campaign.old_term, found.campaign.new_term) != (old_term, new_term) {
+    fail Failure.cannot_start(
+      "the record is of renaming {found.campaign.old_term} to {found.campaign.new_term}"
+    )
+  }
+
+  found
+}
+
 fn run(options: Options) -> u8 {
   :rename(old_term, new_term) = options.command
   rename = parse_rename(old_term, new_term)
-  site = connect()
-  tally = campaign.run(site, rename) catch e { fail Failure.stopped(e.message()) }
-  tally.print_summary()
+  url = wiki_url()
+  site = connect(url)
+  folder = options.record.path()
+  is_preview = not options.apply
+  _lock = if is_preview { none } else { some(lock_record(folder)) }
+  kept = record_for_rename(folder, url, rename)
+  tally = campaign.run(site, kept, rename, is_preview) catch e {
+    fail Failure.stopped(match e {
+      Trouble(trouble) => trouble.message()
+      io.Error(problem) => "can't write the record: {problem}"
+    })
+  }
+
+  tally.print_summary(is_preview)
   tally.exit_code()
 }
 

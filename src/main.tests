@@ -1,4 +1,5 @@
 // These tests run the real main against a fake wiki, on a simulated machine.
+import tasks
 import server/scenarios { CommandResult, Peers, peer_address, run_command, set_peer }
 import ./fake_wiki { FakeWiki }
 
@@ -11,7 +12,8 @@ fn with_wiki(pages: [(Str, Str)], story: fn()) {
   scenarios.run(main, autostart: false, settings: variables, story)
 }
 
-const preview = "rename Acme Nimbus"
+const preview = "rename Acme Nimbus --record r"
+const apply = "{preview} --apply"
 
 // ## Previews
 
@@ -33,7 +35,7 @@ test "a preview shows each line that would change, and each mention that would b
         ../A b&c
           1 - See [[Guide#Acme setup]].\u{fffd}
           1 + See [[Guide#Nimbus setup]].\u{fffd}
-        Would make 4 replacements in 2 pages.
+        Would make 4 replacements in 2 pages. Add --apply to save.
 
         """,
     }
@@ -42,12 +44,103 @@ test "a preview shows each line that would change, and each mention that would b
 
 test "a preview shows both lines of a wrapped term" {
   with_wiki([("A", "a Acme\nCloud b\nc")], () => {
-    expect run_command("rename 'Acme Cloud' Sky").stdout
+    expect run_command("rename 'Acme Cloud' Sky --record r").stdout
       .starts_with("A\n  1 - a Acme\n  2 - Cloud b\n  2 + a Sky b\nWould")
   })
 }
 
+test "a preview saves nothing" {
+  with_wiki([("A", "Acme")], () => {
+    expect run_command(preview).exit_code == 0
+    expect Peers.history["A"].size == 1 and scenarios.read_file("r/campaign.json") is none
+  })
+}
+
+// ## Saving
+
+test "a rename saves the pages that change, and running it again saves nothing" {
+  with_wiki([("../A b&c", "Acme Cloud Cloud"), ("B", "x")], () => {
+    command = "rename 'Acme Cloud' Acme --record r --apply"
+    expect run_command(command) == CommandResult {
+      stdout: "../A b&c\n  1 - Acme Cloud Cloud\n  1 + Acme Cloud\nMade 1 replacement in 1 page.\n",
+    }
+
+    expect run_command(command)
+      == CommandResult { stdout: "Made 0 replacements in 0 pages.\nAn earlier run did 1 page.\n" }
+    expect Peers.text("../A b&c") == "Acme Cloud" and Peers.history["B"].size == 1
+  })
+}
+
+test "if a colleague saves first, the edit is worked out again from their text" {
+  with_wiki([("A", "Acme")], () => {
+    Peers.rival_saves = [("A", "New: Acme"), ("A", "> New: Acme\n\nNewer: ACME")]
+    expect run_command(apply).exit_code == 0
+    expect Peers.text("A") == "> New: Acme\n\nNewer: NIMBUS"
+  })
+}
+
+test "a page that's never still is left for the next run" {
+  with_wiki([("A", "Acme")], () => {
+    for i in 0..25 { Peers.rival_saves.push(("A", "Acme {i}")) }
+    expect run_command(apply).exit_code == 1 and Peers.text("A") == "Acme 19"
+    expect run_command(apply).exit_code == 0 and Peers.text("A") == "Nimbus 24"
+  })
+}
+
+test "a save whose reply is lost isn't made again, even on top of a colleague's" {
+  with_wiki([("A", "Acme Cloud Cloud")], () => {
+    Peers.addition_after_lost_reply = "\nMore"
+    expect run_command("rename 'Acme Cloud' Acme --record r --apply").exit_code == 0
+    expect Peers.text("A") == "Acme Cloud\nMore"
+  })
+}
+
+test "whatever fails, running it again renames each page once" {
+  with_wiki([("A", "Acme Cloud Cloud"), ("B", "acme cloud")], () => {
+    command = "rename 'Acme Cloud' Acme --record r --apply"
+    Peers.rival_saves = [("B", "acme cloud cloud!")]
+    _ = simulate(() => run_command(command))
+    expect run_command(command).exit_code == 0
+    expect Peers.text("A") == "Acme Cloud" and Peers.text("B") == "acme cloud!"
+  })
+}
+
+test "two runs at once rename each page once, with one record or with two" {
+  records: [Str] = ["r", each("r", "s")]
+  with_wiki([("A", "Acme"), ("B", "acme")], () => {
+    runs = simulate(only: [], () => {
+      tasks.map(
+        records,
+        folder => run_command("rename Acme 'Acme Cloud' --record {folder} --apply"),
+      )
+    })
+
+    expect runs.any(run => run.exit_code == 0)
+    expect runs.all(run => run.exit_code == 0 or run.stderr.contains("another run is using"))
+    expect Peers.text("A") == "Acme Cloud" and Peers.text("B") == "acme cloud"
+  })
+}
+
 // ## Trouble
+
+test "a page that can't be saved is reported, and a later run does it" {
+  (status, exit_code) = each((403, 3), (500, 1))
+  with_wiki([("A", "Acme"), ("B", "Acme")], () => {
+    Peers.save_errors["A"] = status
+    expect run_command(apply).exit_code == exit_code and Peers.text("B") == "Nimbus"
+    Peers.save_errors = Map()
+    expect run_command(apply).exit_code == 0 and Peers.text("A") == "Nimbus"
+  })
+}
+
+test "a record isn't used for other terms or another wiki" {
+  with_wiki([("A", "Acme")], () => {
+    expect run_command(apply).exit_code == 0
+    other =
+      run_command(each("rename Acme Sky --record r", "WIKI_URL={peer_address("other")} {apply}"))
+    expect other.exit_code == 2 and other.stderr.starts_with("wiki-rename: the record is ")
+  })
+}
 
 test "a page that can't be read is reported, and the others go on" {
   (status, exit_code, line) = each((403, 3, "refused"), (500, 1, "unfinished"))
@@ -74,7 +167,12 @@ test "the run stops if the wiki is down or rejects the token" {
 test "bad terms and settings are refused" {
   with_wiki([], () => {
     expect run_command(
-      each("rename Acme Acme", "rename '' a", "rename a 'b]]'", "WIKI_URL= {preview}")
+      each(
+        "rename Acme Acme --record r",
+        "rename '' a --record r",
+        "rename a 'b]]' --record r",
+        "WIKI_URL= {preview}",
+      )
     ).exit_code == 2
   })
 }

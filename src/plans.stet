@@ -3,6 +3,7 @@ import json { Json }
 import ./edits { Edit }
 
 pub data Plan { edits: List<Edit> = [], left: List<Left> = [] }
+pub Plan is Json
 
 // A line where something is left as it is. Lines are numbered from 1.
 pub data Left { line_number: Int, line: Text, reason: Reason }

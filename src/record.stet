@@ -4,7 +4,8 @@ import codec
 import io
 import json { Json }
 import sha256
-import ./edits { Edit }
+import ./edits
+import ./plans { Plan }
 import ./wiki { Page }
 
 // `id` goes in the comment of each save, so that the wiki's history shows which were ours.
@@ -12,7 +13,7 @@ pub data Campaign { id: Text, wiki_url: Text, old_term: Text, new_term: Text }
 pub Campaign is Json { is_saved = true }
 
 // One try at saving a page. It's `in_doubt` from before it's sent until the wiki shows its fate.
-pub data Attempt { base: Page, edits: List<Edit>, fate: Fate = :in_doubt }
+pub data Attempt { base: Page, plan: Plan, fate: Fate = :in_doubt }
 pub type Fate = in_doubt | saved | lost
 
 pub data Entry { page: Text, rename: Attempt }
@@ -64,15 +65,18 @@ fn read<T: Json + Owned>(folder: Path, name: Str) -> T {
 }
 
 fn Attempt.is_sound(self) -> Bool {
-  edits.apply(@base.text, @edits) is some(bytes) and bytes.utf8() is not none
+  edits.apply(@base.text, @plan.edits) is some(bytes) and bytes.utf8() is not none
 }
 
 pub fn Record.save_campaign(self) { io.save("{@folder}/{campaign_file}", json.encode(@campaign)) }
 
 pub fn Record.save(edit self, entry: Entry) {
   io.save("{@folder}/{file_name(entry.page)}", json.encode(entry))
-  @entries[entry.page] = entry
+  @remember(entry)
 }
+
+// Changes the entry for this run only.
+pub fn Record.remember(edit self, entry: Entry) { @entries[entry.page] = entry }
 
 // A page's name may be too long for a file's, or differ from another's only in case.
 fn file_name(page: Str) -> Text { "page-{codec.hex(sha256.sha256(page))}.json" }

@@ -11,7 +11,8 @@ const campaign = Campaign {
 
 fn entry_for(page: Str) -> Entry {
   base = Page { revision: 1, text: "x a" }
-  Entry { page, rename: Attempt { base, edits: [Edit { at: 2, before: "a", after: "b" }] } }
+  plan = Plan { edits: [edits.Edit { at: 2, before: "a", after: "b" }] }
+  Entry { page, rename: Attempt { base, plan } }
 }
 
 fn begin(pages: [Str]) {

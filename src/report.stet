@@ -4,11 +4,12 @@ import ./edits
 import ./plans { Lines, Plan }
 
 // What became of one page. In a preview, it's what would.
-pub type Outcome = planned(text: Text, plan: Plan) | refused(Text) | unfinished(Text)
+pub type Outcome = planned(text: Text, plan: Plan) | done_earlier | refused(Text) | unfinished(Text)
 
 pub data Tally {
   replacements: Int = 0,
   changed_pages: Int = 0,
+  earlier_pages: Int = 0,
   refused_pages: Int = 0,
   unfinished_pages: Int = 0,
 }
@@ -21,6 +22,7 @@ pub fn Tally.print_page(edit self, name: Str, outcome: Outcome) {
       if not plan.edits.is_empty() { @changed_pages += 1 }
       lines = plan_lines(text, plan)
     }
+    :done_earlier => @earlier_pages += 1
     :refused(why) => {
       @refused_pages += 1
       lines.push("refused: {why}")
@@ -35,10 +37,10 @@ pub fn Tally.print_page(edit self, name: Str, outcome: Outcome) {
   for line in lines { print("  {line}") }
 }
 
-pub fn Tally.print_summary(self) {
-  print(
-    "Would make {@replacements.with_noun("replacement", "replacements")} in {pages(@changed_pages)}."
-  )
+pub fn Tally.print_summary(self, is_preview: Bool) {
+  changes = "{@replacements.with_noun("replacement", "replacements")} in {pages(@changed_pages)}"
+  print(if is_preview { "Would make {changes}. Add --apply to save." } else { "Made {changes}." })
+  if @earlier_pages > 0 { print("An earlier run did {pages(@earlier_pages)}.") }
   if @refused_pages > 0 { print("The wiki refused {pages(@refused_pages)}.") }
   if @unfinished_pages > 0 {
     print("Couldn't finish {pages(@unfinished_pages)}. Run the same command again.")

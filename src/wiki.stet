@@ -22,6 +22,10 @@ pub Page is Json
 
 data Listing is Json { pages: List<Text>, next: Text? }
 
+data PastRevision is Json { comment: Text }
+data Save is Json { base_revision: Revision, text: Text, comment: Text }
+data Saved is Json { revision: Revision }
+
 const max_reply_bytes = 1 << 30
 
 // The token goes only to this URL's host, and no other code can read it.
@@ -32,7 +36,7 @@ pub fn at(url: Url) -> Wiki {
     none
   }
 
-  retry = web.Retry { statuses: [429, 500, 502, 503, 504] }
+  retry = web.Retry { statuses: [429, 500, 502, 503, 504], keep_last_response: true }
   Wiki { api: web.Client { site: web.site(url), auth, timeout: 30s, retry } }
 }
 
@@ -58,6 +62,24 @@ pub fn Wiki.is_up(self) -> Bool {
 
 // Returns none if there's no such page. The name goes in the query, where it may be any text.
 pub fn Wiki.read(self, name: Str) -> Page? { @get<Page>("/page?name={name}") }
+
+// Returns none if the page's history has no such revision.
+pub fn Wiki.comment_of(self, name: Str, revision: Int) -> Text? {
+  @get<PastRevision>("/page?name={name}&revision={revision}")?.comment
+}
+
+// Returns false if the page is gone or isn't at `base_revision`. Neither that nor a failure shows
+// that nothing was saved, because the call is repeated when its reply is lost.
+pub fn Wiki.save(self, name: Str, base_revision: Revision, text: Str, comment: Str) -> Bool {
+  body = json.encode(Save { base_revision, text, comment })
+  result = @api.send("/page?name={name}", web.Request { method: "PUT", body: :json(body) })
+  if result.status() is some(404 | 409) { return false }
+  if parse<Saved>(result).revision != base_revision + 1 {
+    fail Trouble.unavailable("the wiki didn't confirm the save as the next revision")
+  }
+
+  true
+}
 
 fn Wiki.get<T: Json + Owned>(self, path: Url) -> T? {
   result = @api.send(path, web.Request { max_body: max_reply_bytes })

@@ -18,7 +18,7 @@ expect_text() {
   grep -qF -- "$2" "$1" || { echo "expected '$2' in $1, but got: $(cat "$1")"; exit 1; }
 }
 
-expect_exit 2 env -u WIKI_URL "$PROGRAM" rename Acme Nimbus
+expect_exit 2 env -u WIKI_URL "$PROGRAM" rename Acme Nimbus --record record
 expect_text err "WIKI_URL isn't set"
 
 expect_exit 0 "$PROGRAM" --help
