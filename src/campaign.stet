@@ -1,6 +1,7 @@
 // One run over the whole wiki: it reads every page, and then goes through them one at a time.
 import tasks
 import ./headings { Headings }
+import ./links
 import ./plans { Plan }
 import ./record { Attempt, Record }
 import ./rename { Rename }
@@ -15,9 +16,12 @@ type Run {
   wiki: Wiki,
   record: Record,
   rename: Rename,
-  // The latest that's known of each page.
+  // The latest that's known of each page. In a preview, it's what the page would become.
   pages: Map<Text, Page> = Map(),
   headings: Headings = Headings(),
+  // The pages whose turn hasn't come yet.
+  waiting: Set<Text> = Set(),
+  given_up: Map<Text, Trouble> = Map(),
   tally: Tally = Tally {},
 }
 
@@ -31,7 +35,10 @@ pub fn run(wiki: Wiki, take record: Record, rename: Rename, is_preview: Bool) ->
     run.read(name, is_preview) catch Trouble(trouble) { run.give_up(name, trouble) }
   }
 
-  for name in run.pages.keys() {
+  targets = Map.of(run.pages.keys(), name => (name, run.targets(name)))
+  run.waiting = Set.of(targets.keys())
+  for name in links.targets_first(targets) {
+    _ = run.waiting.swap_remove(name)
     outcome = run.change(name, is_preview) catch Trouble(trouble) {
       run.give_up(name, trouble)
       continue
@@ -40,6 +47,7 @@ pub fn run(wiki: Wiki, take record: Record, rename: Rename, is_preview: Bool) ->
     run.tally.print_page(name, outcome)
   }
 
+  for link in links.broken(rename, run.pages) { run.tally.print_broken_link(link) }
   run.tally
 }
 
@@ -68,10 +76,14 @@ fn Run.change(edit self, name: Str, is_preview: Bool) -> Outcome {
   if @attempt(name) is some(earlier) and earlier.fate is :saved { return :done_earlier }
   for tries in 0..max_tries {
     page = @pages.get(name) else return :planned("", Plan {})
+    @check_targets(name, is_preview, is_retry: tries > 0)
     attempt = @next_attempt(name, page)
     outcome: Outcome = :planned(attempt.base.text, attempt.plan)
-    if is_preview or attempt.plan.edits.is_empty() { return outcome }
-    if saving.send(@wiki, edit @record, name, attempt) { return outcome }
+    if attempt.plan.edits.is_empty() { return outcome }
+    if is_preview or saving.send(@wiki, edit @record, name, attempt) {
+      @pages[name] = attempt.result()
+      return outcome
+    }
 
     // The pause keeps this run from staying in step with another program that edits the page.
     _ = tasks.sleep(1ms * Random.below(1 + 50 * tries))
@@ -82,6 +94,27 @@ fn Run.change(edit self, name: Str, is_preview: Bool) -> Outcome {
   fail Trouble.unavailable("others saved it first {max_tries} times")
 }
 
+fn Run.targets(self, name: Str) -> List<Text> {
+  if @pages.get(name) is some(page) { links.targets(@rename, name, page.text) } else { [] }
+}
+
+// Fails if the page has to wait, because what becomes of a heading that it links to isn't known.
+// A colleague's new link may be to a new heading, so a retry rereads targets that are still to be
+// done.
+fn Run.check_targets(edit self, name: Str, is_preview: Bool, is_retry: Bool) {
+  for target in @targets(name) {
+    match @given_up.get(target) {
+      some(:unavailable(_)) => fail Trouble.unavailable("it links to {target}, which is unfinished")
+      some(:refused(_)) => {}
+      none => if is_retry and @waiting.has(target) {
+        @read(target, is_preview) catch Trouble(trouble) {
+          fail Trouble.unavailable("it links to {target}: {trouble.message()}")
+        }
+      }
+    }
+  }
+}
+
 // An attempt that's in doubt may yet take effect, so it's sent again just as it was recorded.
 fn Run.next_attempt(self, name: Str, page: Page) -> Attempt {
   if @attempt(name) is some(earlier) and earlier.fate is :in_doubt { return earlier }
@@ -90,8 +123,12 @@ fn Run.next_attempt(self, name: Str, page: Page) -> Attempt {
 
 // Fails if the whole wiki is down, so that the run doesn't wait for each page in turn.
 fn Run.give_up(edit self, name: Str, trouble: Trouble) {
+  @given_up[name] = trouble
   match trouble {
-    :refused(why) => @tally.print_page(name, :refused(why))
+    :refused(why) => {
+      @headings.forget(name)  // Its headings stay as they are, so links to them have to.
+      @tally.print_page(name, :refused(why))
+    }
     :unavailable(why) => {
       @tally.print_page(name, :unfinished(why))
       if not @wiki.is_up() { fail trouble }

@@ -9,7 +9,8 @@ pub shared type FakeWiki {
   // The status with which each read or each save of a page fails.
   pub read_errors: Map<Text, Int> = Map(),
   pub save_errors: Map<Text, Int> = Map(),
-  // Pages that a colleague saves just ahead of the program: one for each save that it sends.
+  // A colleague's saves. Just ahead of each of the program's, they're made up to the next of that
+  // page.
   pub rival_saves: List<(Text, Text)> = [],
   // While this is set, the reply to each save is lost, and a colleague at once adds this text.
   pub addition_after_lost_reply: Text? = none,
@@ -53,9 +54,11 @@ fn FakeWiki.read(self, name: Str, wanted: Int?) -> FakeResponse {
 }
 
 fn FakeWiki.save(edit self, name: Str, request: PeerRequest) -> FakeResponse {
-  if not @rival_saves.is_empty() {
-    (page, text) = @rival_saves.remove(0)
-    @write(page, text)
+  if @rival_saves.find_where(((page, _)) => page == name) is some(index) {
+    for _ in 0..=index {
+      (page, text) = @rival_saves.remove(0)
+      @write(page, text)
+    }
   }
 
   if @save_errors.get(name) is some(status) { return FakeResponse { status } }

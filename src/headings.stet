@@ -10,6 +10,10 @@ pub fn Headings.learn(edit self, page: Str, text: Str) {
   @by_page[page] = Set.of(markup.parse(text).headings.map(heading => key(heading)))
 }
 
+pub fn Headings.add(edit self, page: Str, heading: Str) {
+  @by_page.get_or_insert(page, Set()).add(key(heading))
+}
+
 pub fn Headings.forget(edit self, page: Str) { _ = @by_page.swap_remove(page) }
 
 pub fn Headings.has(self, page: Str, heading: Str) -> Bool {

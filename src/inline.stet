@@ -23,7 +23,12 @@ fn Outline.add_inline(edit self, text: Str, start: Size) {
       (prose_start, at) = (end, end)
     } else if span_at(text, at) is some(span) {
       @add(:prose, prose_start, at)
-      @spans.push(span)
+      if span.kind is :quotation {
+        @add_quotation(text[..span.end], at)
+      } else {
+        @add(span.kind, at, span.end)
+      }
+
       (prose_start, at) = (span.end, span.end)
     } else {
       at += 1
@@ -41,13 +46,26 @@ fn link_target_end(text: Str, at: Size) -> Size? {
 }
 
 fn Outline.add_link(edit self, text: Str, start: Size) {
-  (page, heading) = text[start..].cut('#')
-  @add(:address, start, start + page.size)
-  if heading is some(name) {
-    link = HeadingLink { page: page.trim(), start: text.size - name.size, end: text.size }
+  @add(:address, start, start + text[start..].find_or_end('#'))
+  if heading_link(text, start) is some(link) {
     @links.push(link)
     @add_inline(text, link.start)
   }
+}
+
+// A link in a quotation never changes, but it's listed so that the user can be told if it breaks.
+fn Outline.add_quotation(edit self, text: Str, start: Size) {
+  @add(:quotation, start, text.size)
+  for at in start..text.size {
+    end = link_target_end(text, at) else continue
+    if heading_link(text[..end], at + 2) is some(link) { @links.push(link) }
+  }
+}
+
+// The link's target is all of the text from `start`.
+fn heading_link(text: Str, start: Size) -> HeadingLink? {
+  (page, heading) = text[start..].cut('#')
+  HeadingLink { page: page.trim(), start: text.size - (try heading).size, end: text.size }
 }
 
 // Returns the span that starts here, if it's anything but prose.

@@ -6,7 +6,7 @@ import ./fake_wiki { FakeWiki }
 with scenarios
 with Peers = FakeWiki {}
 
-fn with_wiki(pages: [(Str, Str)], story: fn()) {
+fn with_wiki(pages: [(Text, Text)], story: fn()) {
   for (name, text) in pages { Peers.write(name, text) }
   variables: [Str] = ["WIKI_URL={peer_address("wiki")}", "WIKI_TOKEN=placeholder-token"]
   scenarios.run(main, autostart: false, settings: variables, story)
@@ -18,7 +18,7 @@ const apply = "{preview} --apply"
 // ## Previews
 
 test "a preview shows each line that would change, and each mention that would be left" {
-  pages = [
+  pages: List<(Text, Text)> = [
     ("Guide", "# Acme setup\nRun `acme`.\nACME is Acme.\n"),
     ("Other", "Nothing here."),
     ("../A b&c", "See [[Guide#Acme setup]].\u{1b}"),
@@ -118,6 +118,51 @@ test "two runs at once rename each page once, with one record or with two" {
     expect runs.any(run => run.exit_code == 0)
     expect runs.all(run => run.exit_code == 0 or run.stderr.contains("another run is using"))
     expect Peers.text("A") == "Acme Cloud" and Peers.text("B") == "acme cloud"
+  })
+}
+
+// ## Links
+
+const linked: List<(Text, Text)> = [("A", "Acme: [[B#Acme setup]]"), ("B", "# Acme setup")]
+
+test "a link follows its heading, even if that was renamed by an earlier run" {
+  with_wiki(linked, () => {
+    Peers.save_errors["A"] = 500
+    expect run_command(apply).exit_code == 1 and Peers.text("B") == "# Nimbus setup"
+    Peers.save_errors = Map()
+    expect run_command(apply).exit_code == 0 and Peers.text("A") == "Nimbus: [[B#Nimbus setup]]"
+  })
+}
+
+test "a link to a locked page's heading stays" {
+  with_wiki(linked, () => {
+    Peers.save_errors["B"] = 403
+    expect run_command(apply).exit_code == 3 and Peers.text("A") == "Nimbus: [[B#Acme setup]]"
+  })
+}
+
+test "a page waits for an unfinished one that it links to" {
+  with_wiki(linked, () => {
+    if each(true, false) { Peers.save_errors["B"] = 500 } else { Peers.read_errors["B"] = 500 }
+    expect run_command(apply).stdout.contains("A\n  unfinished: it links to B, which is unfinished")
+    (Peers.save_errors, Peers.read_errors) = (Map(), Map())
+    expect run_command(apply).exit_code == 0 and Peers.text("A") == "Nimbus: [[B#Nimbus setup]]"
+  })
+}
+
+test "a link that a colleague adds meanwhile follows the heading that they add" {
+  with_wiki([("A", "Acme"), ("B", "")], () => {
+    Peers.rival_saves = [("B", "# Acme tips"), ("A", "[[B#Acme tips]]")]
+    expect run_command(apply).exit_code == 0
+    expect Peers.text("A") == "[[B#Nimbus tips]]" and Peers.text("B") == "# Nimbus tips"
+  })
+}
+
+test "a link that can't follow its heading is reported" {
+  with_wiki([("A", "# Acme setup\n> See [[#Acme setup]]")], () => {
+    run = run_command(each(preview, apply))
+    expect run.exit_code == 3
+    expect run.stdout.contains("Link to mend by hand: [[#Acme setup]] in A, line 2\n")
   })
 }
 

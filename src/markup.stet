@@ -25,7 +25,7 @@ pub fn parse(text: Str) -> Outline {
     if block.kind is :heading { outline.headings.push(text[block.start..block.end]) }
     match block.kind {
       :code => outline.add(:code, block.start, block.end)
-      :quotation => outline.add(:quotation, block.start, block.end)
+      :quotation => outline.add_quotation(text[..block.end], block.start)
       :heading | :paragraph | :table_row => outline.add_inline(text[..block.end], block.start)
     }
   }

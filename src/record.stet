@@ -16,6 +16,11 @@ pub Campaign is Json { is_saved = true }
 pub data Attempt { base: Page, plan: Plan, fate: Fate = :in_doubt }
 pub type Fate = in_doubt | saved | lost
 
+// The page once the attempt has taken effect.
+pub fn Attempt.result(self) -> Page {
+  Page { revision: @base.revision + 1, text: edits.apply_to_text(@base.text, @plan.edits) }
+}
+
 pub data Entry { page: Text, rename: Attempt }
 pub Entry is Json { is_saved = true }
 

@@ -33,6 +33,16 @@ pub fn Rename.plan(self, page: Str, text: Str, headings: Headings) -> Plan {
   plan
 }
 
+// What a heading of this name would become.
+pub fn Rename.of_heading(self, name: Str) -> Text {
+  line = "# {name}"
+  edits.apply_to_text(line, @plan("", line, Headings()).edits).trim_prefix("# ")
+}
+
+pub fn Rename.is_mentioned_in(self, text: Str) -> Bool {
+  not @from.mentions(text).is_empty() or not @to.mentions(text).is_empty()
+}
+
 fn why_protected(
   page: Str,
   text: Str,

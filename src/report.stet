@@ -1,6 +1,7 @@
 // What the command prints about each page and about the whole run.
 import printf
 import ./edits
+import ./links { BrokenLink }
 import ./plans { Lines, Plan }
 
 // What became of one page. In a preview, it's what would.
@@ -12,6 +13,7 @@ pub data Tally {
   earlier_pages: Int = 0,
   refused_pages: Int = 0,
   unfinished_pages: Int = 0,
+  broken_links: Int = 0,
 }
 
 pub fn Tally.print_page(edit self, name: Str, outcome: Outcome) {
@@ -37,6 +39,11 @@ pub fn Tally.print_page(edit self, name: Str, outcome: Outcome) {
   for line in lines { print("  {line}") }
 }
 
+pub fn Tally.print_broken_link(edit self, link: BrokenLink) {
+  @broken_links += 1
+  print("Link to mend by hand: [[{link.target}]] in {link.page}, line {link.line_number}")
+}
+
 pub fn Tally.print_summary(self, is_preview: Bool) {
   changes = "{@replacements.with_noun("replacement", "replacements")} in {pages(@changed_pages)}"
   print(if is_preview { "Would make {changes}. Add --apply to save." } else { "Made {changes}." })
@@ -48,7 +55,7 @@ pub fn Tally.print_summary(self, is_preview: Bool) {
 }
 
 pub fn Tally.exit_code(self) -> u8 {
-  if @unfinished_pages > 0 { 1 } else if @refused_pages > 0 { 3 } else { 0 }
+  if @unfinished_pages > 0 { 1 } else if @refused_pages > 0 or @broken_links > 0 { 3 } else { 0 }
 }
 
 fn pages(count: Int) -> Text { count.with_noun("page", "pages") }

@@ -2,7 +2,6 @@
 //
 // The wiki accepts a save only on top of the revision that it was made for. So an attempt can be
 // sent any number of times and takes effect at most once, as the revision right after its base.
-import ./edits
 import ./record { Attempt, Entry, Fate, Record }
 import ./wiki { Page, Trouble, Wiki }
 
@@ -10,7 +9,7 @@ import ./wiki { Page, Trouble, Wiki }
 // doubt, because an earlier copy of it may have been accepted.
 pub fn send(wiki: Wiki, edit record: Record, name: Str, attempt: Attempt) -> Bool {
   record.save(Entry { page: name, rename: attempt })
-  text = edits.apply_to_text(attempt.base.text, attempt.plan.edits)
+  text = attempt.result().text
   if not wiki.save(name, attempt.base.revision, text, comment(record)) { return false }
   record.save(Entry { page: name, rename: Attempt { ..attempt, fate: :saved } })
   true

@@ -15,7 +15,7 @@ pub fn Trouble.message(self) -> Str {
 }
 
 // A page's revisions are numbered in steps of one.
-pub type Revision = Int where 0 <= it < Int.max_value()
+pub type Revision = Int where it >= 0
 
 pub data Page { revision: Revision, text: Text }
 pub Page is Json
@@ -61,7 +61,14 @@ pub fn Wiki.is_up(self) -> Bool {
 }
 
 // Returns none if there's no such page. The name goes in the query, where it may be any text.
-pub fn Wiki.read(self, name: Str) -> Page? { @get<Page>("/page?name={name}") }
+pub fn Wiki.read(self, name: Str) -> Page? {
+  page = try @get<Page>("/page?name={name}")
+  if page.revision == Int.max_value() {
+    fail Trouble.refused("the page has no revision numbers left")
+  }
+
+  page
+}
 
 // Returns none if the page's history has no such revision.
 pub fn Wiki.comment_of(self, name: Str, revision: Int) -> Text? {

@@ -1,0 +1,68 @@
+// How the links between pages bear on a rename: which pages to save first, and which links it
+// broke.
+import ./headings { Headings }
+import ./markup
+import ./plans { Lines }
+import ./rename { Rename }
+import ./wiki { Page }
+
+// Returns the other pages that this one links to by a heading that has either term.
+pub fn targets(rename: Rename, page: Str, text: Str) -> List<Text> {
+  var found = Set<Text>()
+  for link in markup.parse(text).links {
+    target = link.target(page)
+    if target != page and rename.is_mentioned_in(text[link.start..link.end]) { found.add(target) }
+  }
+
+  found.keys()
+}
+
+// Puts each page after its targets, except where they form a circle. A link then changes only once
+// it's known that its heading has.
+pub fn targets_first(targets_by_page: Map<Text, List<Text>>) -> List<Text> {
+  var order = List<Text>(), seen = Set<Text>()
+  var stack: List<Step> = targets_by_page.keys().reversed().map(page => Step.enter(page))
+  while stack.pop() is some(step) {
+    match step {
+      :finish(page) => order.push(page)
+      :enter(page) => if not seen.has(page) and targets_by_page.get(page) is some(linked) {
+        seen.add(page)
+        stack.push(:finish(page))
+        for target in linked { stack.push(:enter(target)) }
+      }
+    }
+  }
+
+  order
+}
+
+type Step = enter(Text) | finish(Text)
+
+pub data BrokenLink { page: Text, line_number: Int, target: Text }
+
+// Returns the links that miss their heading because one has the old term and the other the new.
+pub fn broken(rename: Rename, pages: Map<Text, Page>) -> List<BrokenLink> {
+  var actual = Headings(), if_renamed = Headings()
+  for name, page in pages {
+    for heading in markup.parse(page.text).headings {
+      actual.add(name, heading)
+      if_renamed.add(name, rename.of_heading(heading))
+    }
+  }
+
+  var found = List<BrokenLink>()
+  for name, page in pages {
+    lines = Lines(page.text)
+    for link in markup.parse(page.text).links {
+      target = link.target(name)
+      heading = page.text[link.start..link.end]
+      if actual.has(target, heading) { continue }
+      if if_renamed.has(target, heading) or actual.has(target, rename.of_heading(heading)) {
+        line_number = lines.index_at(link.start) + 1
+        found.push(BrokenLink { page: name, line_number, target: "{link.page}#{heading}" })
+      }
+    }
+  }
+
+  found
+}
