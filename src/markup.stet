@@ -37,6 +37,11 @@ fn Outline.add(edit self, kind: Kind, start: Size, end: Size) {
   if start < end { @spans.push(Span { start, end, kind }) }
 }
 
+pub fn Outline.kind_at(self, at: Int) -> Kind? {
+  span = try @spans.get(@spans.partition_point(each => each.end <= at))
+  if span.start <= at { span.kind } else { none }
+}
+
 // Returns the link whose heading's name includes this offset.
 pub fn Outline.link_at(self, at: Int) -> HeadingLink? {
   link = try @links.get(@links.partition_point(each => each.end <= at))

@@ -9,12 +9,17 @@ pub Plan is Json
 pub data Left { line_number: Int, line: Text, reason: Reason }
 pub Left is Json
 
-pub table Reason | label: Str {
-  in_code        | "code"
-  in_quotation   | "quotation"
-  in_address     | "address or page name"
-  split          | "split by emphasis"
-  no_heading     | "link to no heading that's renamed"
+// A skip is something that an undo should have changed and couldn't.
+pub table Reason | is_skip: Bool | label: Str {
+  in_code        | false         | "code"
+  in_quotation   | false         | "quotation"
+  in_address     | false         | "address or page name"
+  split          | false         | "split by emphasis"
+  no_heading     | false         | "link to no heading that's renamed"
+  rewritten      | true          | "since rewritten or removed"
+  ambiguous      | true          | "can't be told from an identical line"
+  now_verbatim   | true          | "now in code or a quotation"
+  heading_stays  | true          | "link to a heading that keeps the new name"
 }
 
 // Notes that something at this offset is left. A line is noted once for a run of the same reason.

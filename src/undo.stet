@@ -1,0 +1,100 @@
+// Works out the edits that take a rename back out of a page that may have changed since.
+import ./edits { Edit }
+import ./headings { Headings }
+import ./markup { HeadingLink, Outline }
+import ./plans { Lines, Plan }
+import ./tracking
+
+// The rename made `renamed` to `original`. `headings` has each page's headings as they'll be after
+// the undo. A line that's left is given as it is now, or if it's gone, as the rename saved it.
+pub fn plan(page: Str, original: Str, renamed: [Edit], text: Str, headings: Headings) -> Plan {
+  saved = edits.apply_to_text(original, renamed)
+  var plan = relocate(saved, edits.reversed(renamed), text)
+  keep_links(edit plan, page, text, headings)
+  plan
+}
+
+// Moves each edit from the saved text to where its line is now, or else notes why it's left.
+fn relocate(saved: Str, back: [Edit], text: Str) -> Plan {
+  (then, now) = (Lines(saved), Lines(text))
+  (outline_then, outline_now) = (markup.parse(saved), markup.parse(text))
+  found = tracking.follow(then.texts, original_lines(then, back), now.texts)
+  unclaimed = unclaimed_lines(now, found)
+
+  var plan = Plan {}
+  for each in back {
+    index = then.index_at(each.at)
+    place = found[index] else {
+      reason: plans.Reason = if unclaimed.has(then.texts[index]) { :ambiguous } else { :rewritten }
+      plans.leave(edit plan.left, then, each.at, reason)
+      continue
+    }
+
+    at = now.starts[place] + each.at - then.starts[index]
+    if is_verbatim(outline_now, at) and not is_verbatim(outline_then, each.at) {
+      plans.leave(edit plan.left, now, at, :now_verbatim)
+    } else {
+      plan.edits.push(Edit { ..each, at })
+    }
+  }
+
+  plan.edits.sort_by_int(each => each.at)  // Lines may have moved.
+  plan
+}
+
+// What each saved line would be with the rename taken back.
+fn original_lines(saved: Lines, back: [Edit]) -> List<Text> {
+  var lines: List<Text> = saved.texts.map(line => "{line}")
+  for group in back.chunks_by(each => saved.index_at(each.at)) {
+    index = saved.index_at(group[0].at)
+    lines[index] = apply_within(saved.texts[index], saved.starts[index], group)
+  }
+
+  lines
+}
+
+fn unclaimed_lines(now: Lines, found: [Size?]) -> Set<Text> {
+  claimed = Set.of(found.filter_map(place => place))
+  var lines = Set<Text>()
+  for index, line in now.texts {
+    if not claimed.has(index) { lines.add(line) }
+  }
+
+  lines
+}
+
+fn is_verbatim(outline: Outline, at: Int) -> Bool {
+  outline.kind_at(at) is some(:code | :quotation)
+}
+
+// Drops the edits to any link whose heading keeps the new name, since they would break it.
+fn keep_links(edit plan: Plan, page: Str, text: Str, headings: Headings) {
+  outline = markup.parse(text)
+  lines = Lines(text)
+  all = replace(edit plan.edits, [])
+  for group in all.chunks_by(each => outline.link_at(each.at)) {
+    if outline.link_at(group[0].at) is some(link)
+        and would_break(link, group, page, text, headings) {
+      plans.leave(edit plan.left, lines, link.start, :heading_stays)
+    } else {
+      plan.edits.extend(group)
+    }
+  }
+}
+
+fn would_break(
+  link: HeadingLink,
+  changes: [Edit],
+  page: Str,
+  text: Str,
+  headings: Headings,
+) -> Bool {
+  name = text[link.start..link.end]
+  target = link.target(page)
+  headings.has(target, name) and not headings.has(target, apply_within(name, link.start, changes))
+}
+
+// Applies edits of a page to the part of it that begins at `start`.
+fn apply_within(part: Str, start: Size, changes: [Edit]) -> Text {
+  edits.apply_to_text(part, changes.map(each => Edit { ..each, at: each.at - start }))
+}
