@@ -3,10 +3,11 @@ import tasks
 import ./headings { Headings }
 import ./links
 import ./plans { Plan }
-import ./record { Attempt, Record }
+import ./record { Attempt, Direction, Record }
 import ./rename { Rename }
 import ./report { Outcome, Tally }
 import ./saving
+import ./undo
 import ./wiki { Page, Trouble, Wiki }
 
 // A page that others save first this many times is left for the next run.
@@ -29,14 +30,19 @@ type Run {
 // reported.
 pub fn run(wiki: Wiki, take record: Record, rename: Rename, is_preview: Bool) -> Tally {
   var run = Run { wiki, record, rename }
-  names = wiki.names()
+  var names = Set.of(wiki.names())
+  names.extend(run.record.entries.keys())  // An undo reports pages that have been deleted.
   if not is_preview { run.record.save_campaign() }
   for name in names {
-    run.read(name, is_preview) catch Trouble(trouble) { run.give_up(name, trouble) }
+    run.read(name, is_preview) catch Trouble(trouble) {
+      run.give_up(name, trouble)
+      continue
+    }
+
+    run.waiting.add(name)
   }
 
-  targets = Map.of(run.pages.keys(), name => (name, run.targets(name)))
-  run.waiting = Set.of(targets.keys())
+  targets = Map.of(run.waiting.keys(), name => (name, run.targets(name)))
   for name in links.targets_first(targets) {
     _ = run.waiting.swap_remove(name)
     outcome = run.change(name, is_preview) catch Trouble(trouble) {
@@ -62,22 +68,41 @@ fn Run.read(edit self, name: Str, is_preview: Bool) {
     if is_preview { @record.remember(entry) } else { @record.save(entry) }
   }
 
-  @headings.learn(name, @text_before_rename(name, page))
+  @headings.learn(name, @text_for_links(name, page))
   @pages[name] = page
 }
 
-fn Run.text_before_rename(self, name: Str, page: Page) -> Text {
-  if @attempt(name) is some(done) and done.fate is :saved { done.base.text } else { page.text }
+fn Run.direction(self) -> Direction { @record.campaign.direction }
+
+// Links are judged by the headings that a page had before its rename, or will have after its undo.
+fn Run.text_for_links(self, name: Str, page: Page) -> Text {
+  done = @record.attempt(name, @direction(), :saved)
+  match @direction() {
+    :rename => done?.base.text else page.text
+    :undo => if done is none {
+      @next_attempt(name, page, Headings()).result().text
+    } else {
+      page.text
+    }
+  }
 }
 
-fn Run.attempt(self, name: Str) -> Attempt? { @record.entries.get(name)?.rename }
+fn Run.plan(self, name: Str, text: Str, headings: Headings) -> Plan {
+  if @direction() is :rename { return @rename.plan(name, text, headings) }
+  renamed = @record.attempt(name, :rename, :saved) else return Plan {}
+  undo.plan(name, renamed.base.text, renamed.plan.edits, text, headings)
+}
 
 fn Run.change(edit self, name: Str, is_preview: Bool) -> Outcome {
-  if @attempt(name) is some(earlier) and earlier.fate is :saved { return :done_earlier }
+  if @record.attempt(name, @direction(), :saved) is some(done) {
+    return :done_earlier(done.plan.skips())
+  }
+
+  if @direction() is :undo and not is_preview { @cancel_rename_in_doubt(name) }
   for tries in 0..max_tries {
-    page = @pages.get(name) else return :planned("", Plan {})
+    page = @pages.get(name) else return :planned("", @plan(name, "", @headings))
     @check_targets(name, is_preview, is_retry: tries > 0)
-    attempt = @next_attempt(name, page)
+    attempt = @next_attempt(name, page, @headings)
     outcome: Outcome = :planned(attempt.base.text, attempt.plan)
     if attempt.plan.edits.is_empty() { return outcome }
     if is_preview or saving.send(@wiki, edit @record, name, attempt) {
@@ -88,10 +113,18 @@ fn Run.change(edit self, name: Str, is_preview: Bool) -> Outcome {
     // The pause keeps this run from staying in step with another program that edits the page.
     _ = tasks.sleep(1ms * Random.below(1 + 50 * tries))
     @read(name, is_preview)
-    if @attempt(name)?.fate is some(:saved) { return outcome }
+    if @record.attempt(name, @direction(), :saved) is not none { return outcome }
   }
 
   fail Trouble.unavailable("others saved it first {max_tries} times")
+}
+
+// Otherwise the rename could take effect after the undo had found nothing to do.
+fn Run.cancel_rename_in_doubt(edit self, name: Str) {
+  page = @pages.get(name) else return
+  if @record.attempt(name, :rename, :in_doubt) is none { return }
+  saving.cancel(@wiki, @record.campaign, name, page)
+  @read(name, is_preview: false)
 }
 
 fn Run.targets(self, name: Str) -> List<Text> {
@@ -116,9 +149,9 @@ fn Run.check_targets(edit self, name: Str, is_preview: Bool, is_retry: Bool) {
 }
 
 // An attempt that's in doubt may yet take effect, so it's sent again just as it was recorded.
-fn Run.next_attempt(self, name: Str, page: Page) -> Attempt {
-  if @attempt(name) is some(earlier) and earlier.fate is :in_doubt { return earlier }
-  Attempt { base: page, plan: @rename.plan(name, page.text, @headings) }
+fn Run.next_attempt(self, name: Str, page: Page, headings: Headings) -> Attempt {
+  @record.attempt(name, @direction(), :in_doubt)
+    else Attempt { base: page, plan: @plan(name, page.text, headings) }
 }
 
 // Fails if the whole wiki is down, so that the run doesn't wait for each page in turn.
@@ -126,7 +159,13 @@ fn Run.give_up(edit self, name: Str, trouble: Trouble) {
   @given_up[name] = trouble
   match trouble {
     :refused(why) => {
-      @headings.forget(name)  // Its headings stay as they are, so links to them have to.
+      // Its headings stay as they are, so links to them have to.
+      if @direction() is :undo and @pages.get(name) is some(page) {
+        @headings.learn(name, page.text)
+      } else {
+        @headings.forget(name)
+      }
+
       @tally.print_page(name, :refused(why))
     }
     :unavailable(why) => {

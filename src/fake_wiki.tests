@@ -14,6 +14,9 @@ pub shared type FakeWiki {
   pub rival_saves: List<(Text, Text)> = [],
   // While this is set, the reply to each save is lost, and a colleague at once adds this text.
   pub addition_after_lost_reply: Text? = none,
+  // While this is set, saves fail at a gateway that passes them on much later.
+  pub is_holding_saves: Bool = false,
+  pub held_saves: List<(Text, PeerRequest)> = [],
 }
 
 pub FakeWiki is Peers {
@@ -54,6 +57,11 @@ fn FakeWiki.read(self, name: Str, wanted: Int?) -> FakeResponse {
 }
 
 fn FakeWiki.save(edit self, name: Str, request: PeerRequest) -> FakeResponse {
+  if @is_holding_saves {
+    @held_saves.push((name, request))
+    return FakeResponse { status: 504 }
+  }
+
   if @rival_saves.find_where(((page, _)) => page == name) is some(index) {
     for _ in 0..=index {
       (page, text) = @rival_saves.remove(0)
@@ -72,6 +80,10 @@ fn FakeWiki.save(edit self, name: Str, request: PeerRequest) -> FakeResponse {
   addition = @addition_after_lost_reply else return reply
   @write(name, saved.text + addition)
   FakeResponse { status: 0 }
+}
+
+pub fn FakeWiki.release_saves(edit self) {
+  for (name, request) in replace(edit @held_saves, []) { _ = @save(name, request) }
 }
 
 pub fn FakeWiki.text(self, name: Str) -> Text { @history[name][@history[name].size - 1].text }

@@ -1,4 +1,5 @@
 // wiki-rename rename OLD NEW --record FOLDER [--apply]
+// wiki-rename undo --record FOLDER [--apply]
 //
 // Renames a term across the wiki at WIKI_URL. README.md has the exit codes.
 import cli
@@ -21,6 +22,7 @@ data Options {
 
 type Command =
   | rename(old_term: Text, new_term: Text)  // replace a term in every page
+  | undo                                    // take back the rename that the record is of
 
 Options is cli.Cli { command as "COMMAND", record as "--record FOLDER" }
 
@@ -45,8 +47,8 @@ fn parse_rename(old_term: Str, new_term: Str) -> Rename {
   rename
 }
 
-fn lock_record(folder: Path) -> io.Lock {
-  record.lock(folder) catch e {
+fn lock_record(folder: Path, may_create: Bool) -> io.Lock {
+  record.lock(folder, may_create) catch e {
     fail Failure.cannot_start(
       if e.reason is :busy { "another run is using the record" } else { "{e}" }
     )
@@ -84,18 +86,38 @@ fn record_for_rename(folder: Path, url: Url, rename: Rename) -> Record {
     )
   }
 
+  if found.campaign.direction is :undo {
+    fail Failure.cannot_start("that rename's undo has begun, so a new one needs a new record")
+  }
+
+  found
+}
+
+fn record_for_undo(folder: Path, url: Url) -> Record {
+  var found =
+    load_record(folder, url) else fail Failure.cannot_start("there's no record in that folder")
+  found.begin_undo()
   found
 }
 
 fn run(options: Options) -> u8 {
-  :rename(old_term, new_term) = options.command
-  rename = parse_rename(old_term, new_term)
   url = wiki_url()
   site = connect(url)
   folder = options.record.path()
   is_preview = not options.apply
-  _lock = if is_preview { none } else { some(lock_record(folder)) }
-  kept = record_for_rename(folder, url, rename)
+
+  _lock = if is_preview {
+    none
+  } else {
+    some(lock_record(folder, may_create: options.command is :rename(_, _)))
+  }
+
+  kept = match options.command {
+    :rename(old_term, new_term) => record_for_rename(folder, url, parse_rename(old_term, new_term))
+    :undo => record_for_undo(folder, url)
+  }
+
+  rename = parse_rename(kept.campaign.old_term, kept.campaign.new_term)
   tally = campaign.run(site, kept, rename, is_preview) catch e {
     fail Failure.stopped(match e {
       Trouble(trouble) => trouble.message()

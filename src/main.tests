@@ -13,6 +13,7 @@ fn with_wiki(pages: [(Text, Text)], story: fn()) {
 }
 
 const preview = "rename Acme Nimbus --record r"
+const undo = "undo --record r --apply"
 const apply = "{preview} --apply"
 
 // ## Previews
@@ -162,7 +163,114 @@ test "a link that can't follow its heading is reported" {
   with_wiki([("A", "# Acme setup\n> See [[#Acme setup]]")], () => {
     run = run_command(each(preview, apply))
     expect run.exit_code == 3
-    expect run.stdout.contains("Link to mend by hand: [[#Acme setup]] in A, line 2\n")
+    expect run.stdout.contains("Broken link: [[#Acme setup]] in A, line 2\n")
+  })
+}
+
+// ## Undo
+
+test "undo restores every page, and a preview of it saves nothing" {
+  with_wiki(linked, () => {
+    expect run_command(apply).exit_code == 0
+    expect run_command("undo --record r").stdout
+      .ends_with("3 replacements in 2 pages. Add --apply to save.\n")
+    expect Peers.text("B") == "# Nimbus setup" and run_command(apply).exit_code == 0
+    expect run_command(undo).exit_code == 0
+    for (name, text) in linked { expect Peers.text(name) == text }
+    expect run_command(undo).stdout.contains("An earlier run did 2 pages.")
+    expect run_command(apply).exit_code == 2
+  })
+}
+
+test "undo skips and reports what's been rewritten or deleted, even during the undo" {
+  with_wiki([("A", "Acme one\nAcme two"), ("B", "Acme")], () => {
+    expect run_command(apply).exit_code == 0
+    _ = Peers.history.swap_remove("B")
+    Peers.rival_saves = [("A", "Nimbus one!\nNimbus two\nNimbus three")]
+    expect run_command(undo) == CommandResult {
+      exit_code: 3,
+      stdout: """
+        A
+          1 skipped (since rewritten or removed): Nimbus one
+          2 - Nimbus two
+          2 + Acme two
+        B
+          1 skipped (since rewritten or removed): Nimbus
+        Made 1 replacement in 1 page.
+        Skipped 2 passages.
+
+        """,
+    }
+
+    expect Peers.text("A") == "Nimbus one!\nAcme two\nNimbus three"
+    expect run_command(undo).stdout.ends_with("Skipped 2 passages.\n")
+  })
+}
+
+test "undo leaves a change that a colleague made first, though it's the same as ours" {
+  with_wiki([("A", "Acme")], () => {
+    Peers.rival_saves = [("A", "Nimbus")]
+    expect run_command(apply).exit_code == 0 and run_command(undo).exit_code == 0
+    expect Peers.text("A") == "Nimbus"
+  })
+}
+
+test "undo leaves a link to a heading that it can't change back" {
+  with_wiki(linked, () => {
+    expect run_command(apply).exit_code == 0
+    if each(true, false) {
+      Peers.save_errors["B"] = 403
+    } else {
+      Peers.write("B", "## Nimbus setup")
+    }
+
+    expect run_command(undo).exit_code == 3 and Peers.text("A") == "Acme: [[B#Nimbus setup]]"
+  })
+}
+
+test "undo reports a colleague's link to a heading that it changes back" {
+  with_wiki(linked, () => {
+    expect run_command(apply).exit_code == 0
+    Peers.write("C", "[[B#Nimbus setup]]")
+    expect run_command(undo).stdout.contains("Broken link: [[B#Nimbus setup]] in C, line 1")
+  })
+}
+
+test "a save that's still on its way can't take effect after the undo" {
+  with_wiki([("A", "Acme")], () => {
+    Peers.is_holding_saves = true
+    expect run_command(apply).exit_code == 1
+    Peers.is_holding_saves = false
+    expect run_command(undo).exit_code == 0
+    Peers.release_saves()
+    expect Peers.text("A") == "Acme"
+  })
+}
+
+test "whatever fails in a rename, undo restores every page" {
+  with_wiki(linked, () => {
+    _ = simulate(() => run_command(apply))
+    run = run_command(undo)
+    has_record = scenarios.read_file("r/campaign.json") is not none
+    expect run.exit_code == if has_record { 0 } else { 2 }
+    scenarios.wait(1m)
+    for (name, text) in linked { expect Peers.text(name) == text }
+  })
+}
+
+test "whatever fails in an undo, running it again finishes it and keeps a colleague's work" {
+  with_wiki(linked, () => {
+    expect run_command(apply).exit_code == 0
+    Peers.rival_saves = [("B", "# Nimbus setup\nNimbus")]
+    _ = simulate(() => run_command(undo))
+    expect run_command(undo).exit_code == 0
+    expect Peers.text("A") == linked[0].1 and Peers.text("B") == "# Acme setup\nNimbus"
+  })
+}
+
+test "undo needs a record" {
+  with_wiki([], () => {
+    expect run_command(each(undo, "undo --record r")).exit_code == 2
   })
 }
 

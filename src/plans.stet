@@ -5,6 +5,8 @@ import ./edits { Edit }
 pub data Plan { edits: List<Edit> = [], left: List<Left> = [] }
 pub Plan is Json
 
+pub fn Plan.skips(self) -> List<Left> { @left.filter(left => left.reason.is_skip) }
+
 // A line where something is left as it is. Lines are numbered from 1.
 pub data Left { line_number: Int, line: Text, reason: Reason }
 pub Left is Json

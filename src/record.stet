@@ -9,8 +9,17 @@ import ./plans { Plan }
 import ./wiki { Page }
 
 // `id` goes in the comment of each save, so that the wiki's history shows which were ours.
-pub data Campaign { id: Text, wiki_url: Text, old_term: Text, new_term: Text }
+pub data Campaign {
+  id: Text,
+  wiki_url: Text,
+  old_term: Text,
+  new_term: Text,
+  direction: Direction = :rename,
+}
+
 pub Campaign is Json { is_saved = true }
+
+pub type Direction = rename | undo
 
 // One try at saving a page. It's `in_doubt` from before it's sent until the wiki shows its fate.
 pub data Attempt { base: Page, plan: Plan, fate: Fate = :in_doubt }
@@ -21,8 +30,20 @@ pub fn Attempt.result(self) -> Page {
   Page { revision: @base.revision + 1, text: edits.apply_to_text(@base.text, @plan.edits) }
 }
 
-pub data Entry { page: Text, rename: Attempt }
+// A page's latest attempt in each direction. Only a rename that was saved gets an undo.
+pub data Entry { page: Text, rename: Attempt, undo: Attempt? = none }
 pub Entry is Json { is_saved = true }
+
+pub fn Entry.direction(self) -> Direction {
+  if @undo is none { :rename } else { :undo }
+}
+
+pub fn Entry.latest(self) -> Attempt { @undo else @rename }
+
+pub fn Entry.with_fate(self, fate: Fate) -> Entry {
+  attempt = Attempt { ..@latest(), fate }
+  if @undo is none { Entry { ..self, rename: attempt } } else { Entry { ..self, undo: attempt } }
+}
 
 pub type Record {
   folder: Path,
@@ -40,8 +61,9 @@ pub fn Record.new(folder: Path, campaign: Campaign) -> Record {
 }
 
 // Keeps other runs out until the result is dropped. Fails with `busy` if one is using the record.
-pub fn lock(folder: Path) -> io.Lock {
-  if not io.exists(folder) { io.make_private_folders(folder) }  // It will hold the wiki's text.
+pub fn lock(folder: Path, may_create: Bool = true) -> io.Lock {
+  // The folder is private, since it will hold the wiki's text.
+  if may_create and not io.exists(folder) { io.make_private_folders(folder) }
   io.lock("{folder}/", 0s)
 }
 
@@ -54,7 +76,9 @@ pub fn load(folder: Path) -> Record? {
   var record = Record(folder, read<Campaign>(folder, campaign_file))
   for name in page_files {
     entry = read<Entry>(folder, name)
-    if name != file_name(entry.page) or not entry.rename.is_sound() {
+    if name != file_name(entry.page)
+        or not entry.rename.is_sound()
+        or not entry.latest().is_sound() {
       fail Damaged { why: "{name} doesn't agree with itself" }
     }
 
@@ -72,6 +96,24 @@ fn read<T: Json + Owned>(folder: Path, name: Str) -> T {
 fn Attempt.is_sound(self) -> Bool {
   edits.apply(@base.text, @plan.edits) is some(bytes) and bytes.utf8() is not none
 }
+
+// The page's latest attempt in this direction, if that has this fate.
+pub fn Record.attempt(self, name: Str, direction: Direction, fate: Fate) -> Attempt? {
+  entry = try @entries.get(name)
+  attempt = if direction is :undo { try entry.undo } else { entry.rename }
+  if attempt.fate == fate { attempt } else { none }
+}
+
+// The page's entry as it would be with a new attempt in the campaign's direction.
+pub fn Record.entry_with(self, name: Str, attempt: Attempt) -> Entry {
+  match @campaign.direction {
+    :rename => Entry { page: name, rename: attempt }
+    :undo => Entry { ..@entries[name], undo: attempt }
+  }
+}
+
+// Turns the campaign around for good, once `save_campaign` is called.
+pub fn Record.begin_undo(edit self) { @campaign.direction = :undo }
 
 pub fn Record.save_campaign(self) { io.save("{@folder}/{campaign_file}", json.encode(@campaign)) }
 

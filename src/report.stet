@@ -2,14 +2,19 @@
 import printf
 import ./edits
 import ./links { BrokenLink }
-import ./plans { Lines, Plan }
+import ./plans { Left, Lines, Plan }
 
 // What became of one page. In a preview, it's what would.
-pub type Outcome = planned(text: Text, plan: Plan) | done_earlier | refused(Text) | unfinished(Text)
+pub type Outcome =
+  | planned(text: Text, plan: Plan)
+  | done_earlier(skips: List<Left>)
+  | refused(Text)
+  | unfinished(Text)
 
 pub data Tally {
   replacements: Int = 0,
   changed_pages: Int = 0,
+  skipped_passages: Int = 0,
   earlier_pages: Int = 0,
   refused_pages: Int = 0,
   unfinished_pages: Int = 0,
@@ -22,9 +27,14 @@ pub fn Tally.print_page(edit self, name: Str, outcome: Outcome) {
     :planned(text, plan) => {
       @replacements += plan.edits.size
       if not plan.edits.is_empty() { @changed_pages += 1 }
+      @skipped_passages += plan.skips().size
       lines = plan_lines(text, plan)
     }
-    :done_earlier => @earlier_pages += 1
+    :done_earlier(skips) => {
+      @earlier_pages += 1
+      @skipped_passages += skips.size
+      lines = skips.map(left => "{left.line_number} {left_row(left)}")
+    }
     :refused(why) => {
       @refused_pages += 1
       lines.push("refused: {why}")
@@ -41,13 +51,17 @@ pub fn Tally.print_page(edit self, name: Str, outcome: Outcome) {
 
 pub fn Tally.print_broken_link(edit self, link: BrokenLink) {
   @broken_links += 1
-  print("Link to mend by hand: [[{link.target}]] in {link.page}, line {link.line_number}")
+  print("Broken link: [[{link.target}]] in {link.page}, line {link.line_number}")
 }
 
 pub fn Tally.print_summary(self, is_preview: Bool) {
   changes = "{@replacements.with_noun("replacement", "replacements")} in {pages(@changed_pages)}"
   print(if is_preview { "Would make {changes}. Add --apply to save." } else { "Made {changes}." })
   if @earlier_pages > 0 { print("An earlier run did {pages(@earlier_pages)}.") }
+  if @skipped_passages > 0 {
+    print("Skipped {@skipped_passages.with_noun("passage", "passages")}.")
+  }
+
   if @refused_pages > 0 { print("The wiki refused {pages(@refused_pages)}.") }
   if @unfinished_pages > 0 {
     print("Couldn't finish {pages(@unfinished_pages)}. Run the same command again.")
@@ -55,7 +69,8 @@ pub fn Tally.print_summary(self, is_preview: Bool) {
 }
 
 pub fn Tally.exit_code(self) -> u8 {
-  if @unfinished_pages > 0 { 1 } else if @refused_pages > 0 or @broken_links > 0 { 3 } else { 0 }
+  if @unfinished_pages > 0 { return 1 }
+  if @skipped_passages > 0 or @refused_pages > 0 or @broken_links > 0 { 3 } else { 0 }
 }
 
 fn pages(count: Int) -> Text { count.with_noun("page", "pages") }
@@ -73,23 +88,30 @@ fn plan_lines(text: Str, plan: Plan) -> List<Text> {
   after = Lines(new_text)
   back = edits.reversed(plan.edits)
 
-  var rows = List<(Int, Text)>(), shown = 0
+  // An edit of a wrapped term joins or splits lines, so edits that share a line are shown together.
+  var rows = List<(Int, Text)>(), first = 0
   for index, each in plan.edits {
-    // An edit whose term is wrapped joins its lines, so the new line follows the last of them.
-    last = before.index_at(each.end())
-    for line in max(shown, before.index_at(each.at))..=last {
+    last_line = before.index_at(each.end())
+    if plan.edits.get(index + 1) is some(next) and before.index_at(next.at) == last_line {
+      continue
+    }
+
+    for line in before.index_at(plan.edits[first].at)..=last_line {
       rows.push((line + 1, "- {before.texts[line]}"))
     }
 
-    shown = last + 1
-    if plan.edits.get(index + 1) is some(next) and before.index_at(next.at) == last { continue }
-    rows.push((last + 1, "+ {after.texts[after.index_at(back[index].at)]}"))
+    for line in after.index_at(back[first].at)..=after.index_at(back[index].end()) {
+      rows.push((last_line + 1, "+ {after.texts[line]}"))
+    }
+
+    first = index + 1
   }
 
-  for left in plan.left {
-    rows.push((left.line_number, "left ({left.reason.label}): {left.line}"))
-  }
-
+  for left in plan.left { rows.push((left.line_number, left_row(left))) }
   rows.sort_by(row => row.0)
   rows.map(((number, row)) => "{number} {row}")
+}
+
+fn left_row(left: Left) -> Text {
+  "{if left.reason.is_skip { "skipped" } else { "left" }} ({left.reason.label}): {left.line}"
 }

@@ -2,26 +2,34 @@
 //
 // The wiki accepts a save only on top of the revision that it was made for. So an attempt can be
 // sent any number of times and takes effect at most once, as the revision right after its base.
-import ./record { Attempt, Entry, Fate, Record }
+import ./record { Attempt, Campaign, Direction, Entry, Fate, Record }
 import ./wiki { Page, Trouble, Wiki }
 
 // Returns false if the page has moved on or is gone. Then, as after a failure, the attempt stays in
 // doubt, because an earlier copy of it may have been accepted.
 pub fn send(wiki: Wiki, edit record: Record, name: Str, attempt: Attempt) -> Bool {
-  record.save(Entry { page: name, rename: attempt })
-  text = attempt.result().text
-  if not wiki.save(name, attempt.base.revision, text, comment(record)) { return false }
-  record.save(Entry { page: name, rename: Attempt { ..attempt, fate: :saved } })
+  entry = record.entry_with(name, attempt)
+  record.save(entry)
+  summary = comment(record.campaign, entry.direction())
+  if not wiki.save(name, attempt.base.revision, attempt.result().text, summary) { return false }
+  record.save(entry.with_fate(:saved))
   true
+}
+
+// Saves a page unchanged, so that an attempt on this revision that's still on its way can't take
+// effect. If the wiki refuses that, it would refuse the attempt too.
+pub fn cancel(wiki: Wiki, campaign: Campaign, name: Str, page: Page) {
+  summary = "Cancel an unconfirmed rename ({campaign.id})"
+  _ = wiki.save(name, page.revision, page.text, summary) catch :refused(_) {}
 }
 
 // Given the page as it is now, returns its entry with the doubt resolved, if there was one and it
 // can be.
 pub fn settled(wiki: Wiki, record: Record, name: Str, current: Page) -> Entry? {
   entry = try record.entries.get(name)
-  attempt = entry.rename
+  attempt = entry.latest()
   if attempt.fate is not :in_doubt or current == attempt.base { return none }
-  Entry { ..entry, rename: Attempt { ..attempt, fate: fate(wiki, name, attempt, comment(record)) } }
+  entry.with_fate(fate(wiki, name, attempt, comment(record.campaign, entry.direction())))
 }
 
 // The comment decides and not the text, since a colleague may have made the very same change.
@@ -31,7 +39,11 @@ fn fate(wiki: Wiki, name: Str, attempt: Attempt, our_comment: Str) -> Fate {
   if found == our_comment { :saved } else { :lost }
 }
 
-fn comment(record: Record) -> Text {
-  campaign = record.campaign
-  "Rename {campaign.old_term} to {campaign.new_term} ({campaign.id})"
+fn comment(campaign: Campaign, direction: Direction) -> Text {
+  verb = match direction {
+    :rename => "Rename"
+    :undo => "Undo renaming"
+  }
+
+  "{verb} {campaign.old_term} to {campaign.new_term} ({campaign.id})"
 }
