@@ -24,13 +24,11 @@ pub table Reason | is_skip: Bool | label: Str {
   heading_stays  | true          | "link to a heading that keeps the new name"
 }
 
-// Notes that something at this offset is left. A line is noted once for a run of the same reason.
+// Notes that something at this offset is left. Its line is noted only once for each reason.
 pub fn leave(edit left: List<Left>, page: Lines, at: Int, reason: Reason) {
   index = page.index_at(at)
-  if left.last() is some(last) and last.line_number == index + 1 and last.reason == reason {
-    return
-  }
-
+  recent = left.last_items(Reason.all.size)
+  if recent.any(each => each.line_number == index + 1 and each.reason == reason) { return }
   left.push(Left { line_number: index + 1, line: page.texts[index], reason })
 }
 

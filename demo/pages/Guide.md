@@ -1,0 +1,3 @@
+# Installing Acme
+
+Run `acme install`, and ACME does the rest.

@@ -1,0 +1,3 @@
+Welcome to Acme! Start with [[Guide#Installing Acme]].
+
+> Acme changed my life.

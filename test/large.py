@@ -1,0 +1,91 @@
+#!/usr/bin/env python3
+"""Renames and undoes on the demo wiki, with 500 pages, some huge ones and a colleague at work."""
+import json
+import os
+import subprocess
+import sys
+import threading
+import time
+from pathlib import Path
+from urllib.error import HTTPError, URLError
+from urllib.request import Request, urlopen
+
+URL = os.environ["URL"]
+PAGE_COUNT = 500
+BUSY_PAGES = [f"P{number}" for number in range(0, PAGE_COUNT, 50)]
+
+
+def all_pages(name):
+    """Every page, as it should be while the product has this name."""
+    pages = {
+        f"P{number}": f"# {name} setup\nSee [[P{(number + 1) % PAGE_COUNT}#{name} setup]].\n\n"
+        + f"{name.upper()} is `acme`, and {name.lower()} is “Acme”.\r\n" * 100
+        + "\n> Acme\n\n```\nAcme\n```\nThe end.\n"
+        for number in range(PAGE_COUNT)
+    }
+    pages["Many lines"] = f"{name} again\n\n" * 50_000
+    pages["One long line"] = f"{name} `Acme` “Acme” [[P0#{name} setup]] " * 30_000
+    pages["Unclosed markup"] = "[[ a.b " * 100_000 + f"{name} " + "“`" * 100_000
+    return pages
+
+
+def call(name, body=None):
+    data = body and json.dumps(body).encode()
+    request = Request(f"{URL}/page?name={name.replace(' ', '%20')}", data, method="PUT" if body else "GET")
+    return json.load(urlopen(request))
+
+
+def colleague(added, stop):
+    """Keeps adding lines to some pages, and counts those that the wiki accepts."""
+    while not stop.wait(0.1):
+        for name in BUSY_PAGES:
+            page = call(name)
+            try:
+                call(name, {"base_revision": page["revision"], "text": page["text"] + "More.\n", "comment": ""})
+                added[name] += 1
+            except HTTPError as error:
+                assert error.code == 409
+
+
+def check(arguments, name, added):
+    stop = threading.Event()
+    thread = threading.Thread(target=colleague, args=(added, stop))
+    thread.start()
+    started = time.monotonic()
+    run = subprocess.run(
+        [os.environ["PROGRAM"], *arguments, "--record", "record"],
+        env={"WIKI_URL": URL}, capture_output=True, text=True,
+    )
+    stop.set()
+    thread.join()
+    print(arguments, f"{time.monotonic() - started:.1f} s, {len(run.stdout)} characters printed")
+    assert run.returncode == 0, run.stdout[-500:] + run.stderr
+    assert len(run.stdout) < 50_000_000
+    for page, text in all_pages(name).items():
+        assert call(page)["text"] == text + "More.\n" * added.get(page, 0), page
+
+
+def wait_for_wiki():
+    for _ in range(300):
+        try:
+            return call("P0")
+        except URLError:
+            time.sleep(0.1)
+    sys.exit("the wiki didn't start")
+
+
+Path("pages").mkdir()
+for page, text in all_pages("Acme").items():
+    Path(f"pages/{page}.md").write_bytes(text.encode())
+
+demo = Path(__file__).resolve().parent.parent / "demo/wiki.py"
+wiki = subprocess.Popen([sys.executable, demo, "pages", os.environ["PORT"]])
+try:
+    wait_for_wiki()
+    added = dict.fromkeys(BUSY_PAGES, 0)
+    check(["rename", "Acme", "Acme Cloud"], "Acme", added)
+    check(["rename", "Acme", "Acme Cloud", "--apply"], "Acme Cloud", added)
+    check(["rename", "Acme", "Acme Cloud", "--apply"], "Acme Cloud", added)
+    check(["undo", "--apply"], "Acme", added)
+finally:
+    wiki.kill()
