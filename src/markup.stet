@@ -13,11 +13,15 @@ pub data Span { start: Size, end: Size, kind: Kind }
 pub data HeadingLink { page: Text, start: Size, end: Size }
 
 // Each list is in the page's order.
-pub data Outline {
-  spans: List<Span> = [],
-  headings: List<Text> = [],
-  links: List<HeadingLink> = [],
+pub type Outline {
+  pub readonly spans: List<Span> = [],
+  pub readonly headings: List<Text> = [],
+  pub readonly links: List<HeadingLink> = [],
 }
+  // No byte is in two spans.
+  claim every i in 0..@spans.size {
+    @spans[i].start < @spans[i].end and every j in 0..i { @spans[j].end <= @spans[i].start }
+  }
 
 pub fn parse(text: Str) -> Outline {
   var outline = Outline {}
@@ -34,6 +38,8 @@ pub fn parse(text: Str) -> Outline {
 }
 
 fn Outline.add(edit self, kind: Kind, start: Size, end: Size) {
+  require if @spans.last() is some(last) { last.end <= start }
+
   if start < end { @spans.push(Span { start, end, kind }) }
 }
 

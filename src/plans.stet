@@ -46,4 +46,14 @@ pub fn Lines.new(text: Str) -> Lines {
   Lines { texts, starts }
 }
 
-pub fn Lines.index_at(self, at: Int) -> Size { @starts.partition_point(start => start <= at) - 1 }
+pub fn Lines.index_at(self, at: Int) -> Size {
+  claim @holds(result, at)
+
+  @starts.partition_point(start => start <= at) - 1
+}
+
+pub spec fn Lines.holds(self, index: Int, at: Int) -> Bool {
+  0 <= index < @starts.size
+    and @starts[index] <= at
+    and (index + 1 == @starts.size or at < @starts[index + 1])
+}

@@ -108,7 +108,7 @@ pub fn Record.attempt(self, name: Str, direction: Direction, fate: Fate) -> Atte
 pub fn Record.entry_with(self, name: Str, attempt: Attempt) -> Entry {
   match @campaign.direction {
     :rename => Entry { page: name, rename: attempt }
-    :undo => Entry { ..@entries[name], undo: attempt }
+    :undo => Entry { page: name, rename: @entries[name].rename, undo: attempt }
   }
 }
 
@@ -118,6 +118,8 @@ pub fn Record.begin_undo(edit self) { @campaign.direction = :undo }
 pub fn Record.save_campaign(self) { io.save("{@folder}/{campaign_file}", json.encode(@campaign)) }
 
 pub fn Record.save(edit self, entry: Entry) {
+  claim if succeeds { io.save returned _ }
+
   io.save("{@folder}/{file_name(entry.page)}", json.encode(entry))
   @remember(entry)
 }

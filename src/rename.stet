@@ -11,6 +11,13 @@ pub data Rename { from: Term, to: Term }
 // `headings` has each page's headings as they were before the rename, including this page's. A link
 // to one of them gets the same edits as its heading does.
 pub fn Rename.plan(self, page: Str, text: Str, headings: Headings) -> Plan {
+  // No edit touches code, a quotation or an address.
+  claim every each in result.edits {
+    every span in markup.parse(text).spans {
+      span.kind is :prose or each.end() <= span.start or span.end <= each.at
+    }
+  }
+
   outline = markup.parse(text)
   lines = Lines(text)
   var plan = Plan {}
@@ -64,6 +71,8 @@ fn why_protected(
 // Returns the span's mentions of the old term, at their offsets in the page. It leaves out one that
 // overlaps an earlier one, or is part of the new term, as "Acme" is of "Acme Cloud".
 fn Rename.mentions(self, text: Str, span: Span) -> List<Mention> {
+  claim every mention in result { span.start <= mention.start and mention.end <= span.end }
+
   part = text[span.start..span.end]
   candidates = @from.mentions(part)
   if candidates.is_empty() { return [] }

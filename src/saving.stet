@@ -2,12 +2,25 @@
 //
 // The wiki accepts a save only on top of the revision that it was made for. So an attempt can be
 // sent any number of times and takes effect at most once, as the revision right after its base.
+import ./edits
 import ./record { Attempt, Campaign, Direction, Entry, Fate, Record }
 import ./wiki { Page, Trouble, Wiki }
 
 // Returns false if the page has moved on or is gone. Then, as after a failure, the attempt stays in
 // doubt, because an earlier copy of it may have been accepted.
 pub fn send(wiki: Wiki, edit record: Record, name: Str, attempt: Attempt) -> Bool {
+  // The wiki is sent the base's text with just the attempt's edits, to go on top of that revision.
+  claim before Wiki.save(_, page, revision, text, _) {
+    page == name
+      and revision == attempt.base.revision
+      and text.bytes == edits.edited(attempt.base.text, attempt.plan.edits)
+  }
+
+  // By then the record has the attempt.
+  claim before Wiki.save(_, _, _, _, _) {
+    any Record.save(_, entry) returned _ { entry.page == name and entry.latest() == attempt }
+  }
+
   entry = record.entry_with(name, attempt)
   record.save(entry)
   summary = comment(record.campaign, entry.direction())

@@ -30,6 +30,8 @@ pub data Mention { start: Size, end: Size, is_split: Bool }
 
 // Returns every mention in order, including any that overlap.
 pub fn Term.mentions(self, text: Str) -> List<Mention> {
+  claim every mention in result { mention.end <= text.size }
+
   var found = List<Mention>()
   for (start, first) in unicode.char_indices(text) {
     folded = unicode.fold_char(first)

@@ -7,6 +7,7 @@
 // what each saved line was before the rename.
 pub fn follow(saved: [Str], originals: [Text], current: [Str]) -> List<Size?> {
   require originals.size == saved.size
+  claim pairs_equal_lines(result, saved, current)
 
   anchors = unique_pairs(saved, current)
   downward = spread(anchors, saved, current, 1)
@@ -16,8 +17,16 @@ pub fn follow(saved: [Str], originals: [Text], current: [Str]) -> List<Size?> {
   found
 }
 
+pub spec fn pairs_equal_lines(found: [Size?], saved: [Str], current: [Str]) -> Bool {
+  found.size == saved.size and every index in 0..found.size {
+    if found[index] is some(at) { at < current.size and current[at] == saved[index] }
+  }
+}
+
 // A line that appears once in each text is the same line.
 fn unique_pairs(saved: [Str], current: [Str]) -> List<Size?> {
+  claim pairs_equal_lines(result, saved, current)
+
   in_saved = positions(saved, _ => true)
   in_current = positions(current, _ => true)
   saved.map(line => {
@@ -29,6 +38,9 @@ fn unique_pairs(saved: [Str], current: [Str]) -> List<Size?> {
 
 // Identical lines that lead on from a pair, or from the page's edge, are pairs too.
 fn spread(anchors: [Size?], saved: [Str], current: [Str], step: Int) -> List<Size?> {
+  proved require pairs_equal_lines(anchors, saved, current)
+  claim pairs_equal_lines(result, saved, current)
+
   var found = copy anchors
   var next: Int? = if step > 0 { 0 } else { current.size - 1 }
   for count in 0..saved.size {
@@ -45,6 +57,11 @@ fn spread(anchors: [Size?], saved: [Str], current: [Str], step: Int) -> List<Siz
 
 // Drops each pair that has a rival for either of its lines.
 fn agreed(downward: [Size?], upward: [Size?], current_size: Size) -> List<Size?> {
+  claim result.size == downward.size
+  claim every i in 0..result.size {
+    result[i] is none or result[i] == downward[i] or i < upward.size and result[i] == upward[i]
+  }
+
   var claims = List.filled(current_size, 0)
   for index, down in downward {
     if down is some(at) { claims[at] += 1 }
@@ -60,6 +77,9 @@ fn agreed(downward: [Size?], upward: [Size?], current_size: Size) -> List<Size?>
 // If the copies of a line that are left over all had the same original, it doesn't matter which is
 // which. But if there are more now, some are a colleague's.
 fn pair_leftovers(edit found: List<Size?>, saved: [Str], originals: [Text], current: [Str]) {
+  proved require pairs_equal_lines(found, saved, current)
+  claim pairs_equal_lines(found, saved, current)
+
   taken = Set.of(found.filter_map(at => at))
   free = positions(current, at => not taken.has(at))
   for line, copies in positions(saved, index => found[index] is none) {
@@ -72,6 +92,10 @@ fn pair_leftovers(edit found: List<Size?>, saved: [Str], originals: [Text], curr
 }
 
 fn positions(lines: [Str], is_wanted: fn(Size) -> Bool) -> Map<Text, List<Size>> {
+  claim every text, indexes in result {
+    every i in indexes { i < lines.size and lines[i] == text }
+  }
+
   var by_text = Map<Text, List<Size>>()
   for index, line in lines {
     if is_wanted(index) { by_text.get_or_insert(line, []).push(index) }

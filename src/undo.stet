@@ -8,14 +8,44 @@ import ./tracking
 // The rename made `renamed` to `original`. `headings` has each page's headings as they'll be after
 // the undo. A line that's left is given as it is now, or if it's gone, as the rename saved it.
 pub fn plan(page: Str, original: Str, renamed: [Edit], text: Str, headings: Headings) -> Plan {
+  // Each edit takes back one of the rename's, on a line that still reads just as it was saved.
+  claim every each in result.edits {
+    is_moved_from(
+      each,
+      edits.reversed(renamed),
+      Lines(edits.apply_to_text(original, renamed)),
+      Lines(text),
+    )
+  }
+
   saved = edits.apply_to_text(original, renamed)
   var plan = relocate(saved, edits.reversed(renamed), text)
   keep_links(edit plan, page, text, headings)
   plan
 }
 
+spec fn is_moved_from(moved: Edit, back: [Edit], then: Lines, now: Lines) -> Bool {
+  any each in back {
+    (moved.before, moved.after) == (each.before, each.after) and any i in 0..then.texts.size {
+      any j in 0..now.texts.size { is_same_place(then, i, each.at, now, j, moved.at) }
+    }
+  }
+}
+
+spec fn is_same_place(then: Lines, i: Int, from: Int, now: Lines, j: Int, to: Int) -> Bool {
+  0 <= i < then.texts.size
+    and 0 <= j < now.texts.size
+    and i < then.starts.size
+    and j < now.starts.size
+    and then.holds(i, from)
+    and then.texts[i] == now.texts[j]
+    and from - then.starts[i] == to - now.starts[j]
+}
+
 // Moves each edit from the saved text to where its line is now, or else notes why it's left.
 fn relocate(saved: Str, back: [Edit], text: Str) -> Plan {
+  claim every each in result.edits { is_moved_from(each, back, Lines(saved), Lines(text)) }
+
   (then, now) = (Lines(saved), Lines(text))
   (outline_then, outline_now) = (markup.parse(saved), markup.parse(text))
   found = tracking.follow(then.texts, original_lines(then, back), now.texts)
@@ -69,6 +99,8 @@ fn is_verbatim(outline: Outline, at: Int) -> Bool {
 
 // Drops the edits to any link whose heading keeps the new name, since they would break it.
 fn keep_links(edit plan: Plan, page: Str, text: Str, headings: Headings) {
+  claim every each in plan.edits { (old plan.edits).has(each) }
+
   outline = markup.parse(text)
   lines = Lines(text)
   all = replace(edit plan.edits, [])
