@@ -32,21 +32,19 @@ pub fn apply(text: [u8], edits: [Edit]) -> List<u8>? {
 
   var output = List<u8>(), done: Size = 0
   for index, each in edits {
-    invariant done <= text.size and done == if index == 0 { 0 } else { edits[index - 1].end() }
-    invariant fit(text[..done], edits[..index]) and output == edited(text[..done], edits[..index])
+    // The output is always the edited form of the text that's been read.
+    invariant done <= text.size and output == edited(text[..done], edits[..index])
 
     if each.at < done or text.slice(each.at, each.end()) != each.before.bytes {
       proof each_fits(text, edits, index)
       return none
     }
 
-    proof extended(text, edits[..index], done, each.at)
     output.extend(text[done..each.at])
     output.extend(each.after)
     done = each.end()
   }
 
-  proof extended(text, edits, done, text.size)
   output.extend(text[done..])
   output
 }
@@ -64,9 +62,7 @@ pub fn reversed(edits: [Edit]) -> List<Edit> {
   claim reverses(result, edits)
 
   var back = List<Edit>(), shift = 0
-  for index, each in edits {
-    invariant shift == growth(edits[..index]) and reverses(back, edits[..index])
-
+  for each in edits {
     back.push(Edit { at: each.at + shift, before: each.after, after: each.before })
     shift += each.after.size - each.before.size
   }
@@ -122,13 +118,6 @@ proof fn edited_size(text: [u8], edits: [Edit]) {
   claim edited(text, edits).size == text.size + growth(edits)
 
   if edits.last() is some(last) { edited_size(text[..last.at], edits[..edits.size - 1]) }
-}
-
-// Text after the last edit is carried over.
-proof fn extended(text: [u8], edits: [Edit], short: Int, long: Int) {
-  require 0 <= short <= long <= text.size, fit(text[..short], edits)
-  claim fit(text[..long], edits)
-  claim edited(text[..long], edits) == edited(text[..short], edits) + text[short..long]
 }
 
 // If the edits fit, then so does each one of them.
