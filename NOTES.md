@@ -18,3 +18,27 @@
 5. Undo leaves any passage that someone has since rewritten, and says so.
 6. A link to a heading follows that heading, or else is reported as broken.
 7. A preview changes nothing.
+
+## Other rules
+- A term matches whole words in any case, so "Acme's" and "Acme-based" match, but "Acmes",
+  "acme_client" and "acme.conf" don't. The last three aren't listed as left.
+- A mention that's already part of the new term stays: renaming Acme to Acme Cloud leaves "Acme Cloud".
+- Lower case, capitals, title case and sentence case carry over. A mention that's spelled just as the
+  old term was typed gets the new term as typed, if both have a capital or they differ only in case.
+- A term that's wrapped over two lines is replaced, which joins them. One that's split by emphasis,
+  as in `**Acme** Cloud`, is left and listed.
+- A term can't have markup or quotation marks in it, or start with any of `# > ~ + -`.
+- Single quotation marks don't make a quotation, and nor does a `"` after a digit. Inline code or a
+  quotation that isn't closed runs to the end of its paragraph.
+- Pages keep their names. A link names its page exactly, and its heading in any case and spacing.
+- A heading is renamed even if its page already has one with the new name.
+- A page waits for the next run if it links to an affected heading in a page that's unfinished.
+- A page that others save first 20 times in a row is left for the next run.
+- A campaign saves each page once. A mention that's added after that needs a new campaign.
+- Undo restores a line that has only moved. It skips one that has become code or a quotation, one
+  that can't be told from an identical line, and a link whose heading keeps the new name.
+- A skipped line that no longer exists is reported with the number and text that the rename saved.
+- If a rename's save was never confirmed, undo first saves that page unchanged, so that the rename
+  can't arrive later. That adds a revision to its history.
+- Once an undo has been applied, even in part, its record can't be used to rename again.
+- A record holds the text of the pages that changed, so its folder is created private.
