@@ -79,3 +79,22 @@ test "renaming again changes nothing, when the new term contains the old" (words
   once = renamed("Acme", to, words.map(word => word.text).join(" "))
   expect renamed("Acme", to, once) == once
 }
+
+// In each piece, @ stands for a mention that has to change.
+table Piece | text: Str {
+  sentence  | "Use @, é not Acmes.  \r\n@"
+  heading   | "## @ `Acme`"
+  list      | "- @\n  1. \"Acme\n     Acme\" @"
+  row       | "| @ | [@](/Acme) | [[Acme|@]] |"
+  fenced    | "```\nAcme\n\n~~~\n# Acme\n```"
+  in_list   | "- @\n  ~~~\n  Acme\n\n  ~~~"
+  indented  | "@:\n\n    Acme\n\tAcme"
+  quoted    | "> Acme\nAcme\n> ```"
+  unclosed  | "@ “Acme\nAcme"
+}
+
+test "in any mix of blocks, exactly the mentions in prose change" (pieces: List<Piece>) {
+  page = pieces.map(piece => piece.text).join("\n\n")
+  to = each("Nimbus", "Acme Cloud")
+  expect renamed("Acme", to, page.replace("@", "Acme")) == page.replace("@", to)
+}
