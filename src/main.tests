@@ -122,6 +122,59 @@ test "two runs at once rename each page once, with one record or with two" {
   })
 }
 
+// ## Addresses
+
+fn expect_exact_undo(pages: [(Text, Text)]) {
+  expect run_command(undo).exit_code == 0
+  for (name, text) in pages { expect Peers.text(name) == text }
+}
+
+// Renames a wiki of one line, checks all that's printed, and undoes the rename.
+fn check_line(old_term: Str, before: Str, after: Str, replacements: Int, has_address: Bool) {
+  left = if has_address { "  1 left (address or page name): {before}\n" } else { "" }
+  summary = "Made {replacements.with_noun("replacement", "replacements")} in 1 page.\n"
+  with_wiki([("A", before)], () => {
+    expect run_command("rename {old_term} Nimbus --record r --apply")
+      == CommandResult { stdout: "A\n  1 - {before}\n  1 + {after}\n{left}{summary}" }
+    expect Peers.text("A") == after
+    expect_exact_undo([("A", before)])
+  })
+}
+
+test "an address without https:// is left, and listed once" {
+  rest = each(
+    "from git.example.com/acme/server, sign in at acme-docs.example.com and look in /srv/acme/logs.",
+    "|~/acme/a| (./acme) ../acme wiki.example.com:8080/acme acme-logo.png |",
+  )
+  start = if rest.ends_with("|") { "|" } else { "Get" }
+  check_line("Acme", "{start} Acme {rest}", "{start} Nimbus {rest}", 1, has_address: true)
+}
+
+test "a slash or a hyphen in prose doesn't make an address" {
+  before = "Acme/Globex, Globex/Acme, Acme / Acme, Acme-based, Acme-2.0"
+  after = "Nimbus/Globex, Globex/Nimbus, Nimbus / Nimbus, Nimbus-based, Nimbus-2.0"
+  check_line("Acme", before, after, 6, has_address: false)
+}
+
+test "a product with a dot in its name can be renamed" {
+  rest = "has its guide at acme.io/guide."
+  check_line("Acme.io", "Acme.io {rest}", "Nimbus {rest}", 1, has_address: true)
+}
+
+test "an address in a heading stays, and so does its copy in a link" {
+  pages: List<(Text, Text)> = [
+    ("G", "# /srv/acme\n# Acme in /srv/acme\n"),
+    ("H", "[[G#/srv/acme]] [[G#Acme in /srv/acme]]\n"),
+  ]
+  with_wiki(pages, () => {
+    run = run_command(apply)
+    expect Peers.text("G") == "# /srv/acme\n# Nimbus in /srv/acme\n"
+    expect Peers.text("H") == "[[G#/srv/acme]] [[G#Nimbus in /srv/acme]]\n"
+    expect run.exit_code == 0 and run.stdout.ends_with("Made 2 replacements in 2 pages.\n")
+    expect_exact_undo(pages)
+  })
+}
+
 // ## Links
 
 const linked: List<(Text, Text)> = [("A", "Acme: [[B#Acme setup]]"), ("B", "# Acme setup")]
