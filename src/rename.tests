@@ -98,3 +98,71 @@ test "in any mix of blocks, exactly the mentions in prose change" (pieces: List<
   to = each("Nimbus", "Acme Cloud")
   expect renamed("Acme", to, page.replace("@", "Acme")) == page.replace("@", to)
 }
+
+// ## Addresses, built as README.md defines them
+
+table Part | text: Str {
+  term     | "acme"
+  shouted  | "ACME"
+  word     | "docs"
+  number   | "v2"
+  dashed   | "my-acme"
+}
+
+table Ending | text: Str {
+  common     | "com"
+  short      | "io"
+  term       | "Acme"
+}
+
+table Root | text: Str {
+  top      | "/"
+  here     | "./"
+  parent   | "../"
+  home     | "~/"
+}
+
+data Host { first: Part, more: List<Part>, ending: Ending }
+
+type Address =
+  | hyphenated(Host, is_term_first: Bool)
+  | with_slash(Host, port: u16?, steps: List<Part>)
+  | path(Root, steps: List<Part>)
+
+fn Host.text(self) -> Text {
+  "{@first.text}.{@more.map(each => "{each.text}.").join("")}{@ending.text}"
+}
+
+// Each has a mention of Acme.
+fn Address.text(self) -> Text {
+  match self {
+    :hyphenated(host, true) => "acme-{host.text()}"
+    :hyphenated(host, false) => "{host.first.text}-acme-{host.text()}"
+    :with_slash(host, none, steps) => "{host.text()}/{path_of(steps)}"
+    :with_slash(host, some(number), steps) => "{host.text()}:{number}/{path_of(steps)}"
+    :path(root, steps) => "{root.text}{path_of(steps)}"
+  }
+}
+
+fn path_of(steps: [Part]) -> Text { "{steps.map(step => "{step.text}/").join("")}acme" }
+
+// % stands for the address, and @ for a mention that has to change.
+table Setting | text: Str {
+  page_start  | "% @"
+  line_start  | "@\r\n%\r\n@"
+  sentence    | "Get @ at %. @ is there."
+  wide_space  | "@\u{a0}%\u{a0}@"
+  parentheses | "@ (%), @"
+  cell        | "|@|%|@|"
+  item        | "- %\n- @"
+  label       | "[[Guide|%]]@"
+  before_code | "%`Acme`@"
+  heading     | "# %\n# @ at %\n[[#%]] [[#@ at %]]"
+}
+
+test "an address stays and is listed, and the prose around it changes" (address: Address) {
+  page = each(Setting.all).text.replace("%", address.text())
+  before = page.replace("@", "Acme")
+  expect renamed("Acme", "Nimbus", before) == page.replace("@", "Nimbus")
+  expect planned("Acme", "Nimbus", before).left.any(left => left.reason is :in_address)
+}
