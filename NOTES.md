@@ -18,10 +18,13 @@
 5. Undo leaves any passage that someone has since rewritten, and says so.
 6. A link to a heading follows that heading, or else is reported as broken.
 7. A preview changes nothing.
+8. A rename never changes an address.
 
 ## Other rules
 - A term matches whole words in any case, so "Acme's" and "Acme-based" match, but "Acmes",
   "acme_client" and "acme.conf" don't. The last three aren't listed as left.
+- A mention that's only partly in an address is left and listed, as Acme Cloud is in "Acme cloud-docs.io".
+- A dotted name ends at its last part that's two or more letters, so acme-1.2.tar.bz2 is left.
 - A mention that's already part of the new term stays: renaming Acme to Acme Cloud leaves "Acme Cloud".
 - Lower case, capitals, title case and sentence case carry over. A mention that's spelled just as the
   old term was typed gets the new term as typed, if both have a capital or they differ only in case.

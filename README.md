@@ -56,6 +56,22 @@ The markup is a small part of Markdown, with wiki links:
 - **Quotations:** `>` blocks, up to the next blank line or block, and text in "…", “…”, „…“ or «…».
 - **Addresses,** which also stay: page names, URLs, e-mail addresses and the target in `[label](target)`.
 
+People seldom type the https://, so outside code and quotations these are addresses too:
+- **A dotted name** that has a hyphen in it, or is directly followed by a slash, or by a colon, digits
+  and a slash: `acme-docs.example.com`, `git.example.com/acme`, `example.com:8080/acme`. A dotted name
+  is two or more parts of ASCII letters, digits and hyphens, joined by single dots, whose last part is
+  two or more letters. Without a slash, the address is just the name.
+- **A path:** `/`, `./`, `../` or `~/` with no white space after it, at the start of a line or after
+  white space, `(` or `|`.
+
+From a slash, either one runs on as a URL does: up to white space, one of ``< > " ` [ ] |``, or
+punctuation that isn't ASCII. The heading in a link is read just as the heading itself is.
+
+No rule can always tell an address from prose, so read the preview. This one misses `docs/acme`,
+`localhost:8080/acme`, `10.0.0.1/acme`, `example.com?q=acme`, `acme-intro.mp4`, `C:\acme` and
+`**/srv/acme**`, which get renamed. It takes `Node.js/Acme` and `Acme-based.It` for addresses, which
+are left and listed. A product that's called Acme.io can be renamed, except in `Acme.io/…`.
+
 ## What's checked
 **Proved**
 - Making a page's edits changes each replaced stretch once and keeps every other byte, and making

@@ -12,6 +12,9 @@ const url_parts = ascii_set_where(c => c > ' ' and c is not '<' | '>' | '"' | '`
 const mailbox_parts =
   ascii_set_where(c => c.is_letter() or c.is_digit() or c is '.' | '_' | '+' | '-')
 
+const name_parts = ascii_set_where(c => c.is_letter() or c.is_digit() or c == '-')
+const path_roots: List<Text> = ["/", "./", "../", "~/"]
+
 fn Outline.add_inline(edit self, text: Str, start: Size) {
   var prose_start = start, at = start
   while at < text.size {
@@ -21,7 +24,7 @@ fn Outline.add_inline(edit self, text: Str, start: Size) {
       @add(:prose, prose_start, at)
       @add_link(text[..end], at + 2)
       (prose_start, at) = (end, end)
-    } else if span_at(text, at) is some(span) {
+    } else if span_at(text, start, at) is some(span) {
       @add(:prose, prose_start, at)
       if span.kind is :quotation {
         @add_quotation(text[..span.end], at)
@@ -68,15 +71,19 @@ fn heading_link(text: Str, start: Size) -> HeadingLink? {
   HeadingLink { page: page.trim(), start: text.size - (try heading).size, end: text.size }
 }
 
-// Returns the span that starts here, if it's anything but prose.
-fn span_at(text: Str, at: Size) -> Span? {
+// Returns the span that starts here, if it's anything but prose. `first` is where the block's text
+// starts, or the heading's name in a link.
+fn span_at(text: Str, first: Size, at: Size) -> Span? {
   if not text.is_boundary(at) { return none }
   if text[at] == '`' {
     return Span { start: at, end: code_end(text, at), kind: :code }
   }
 
   if quotation_end(text, at) is some(end) { return Span { start: at, end, kind: :quotation } }
-  Span { start: at, end: try address_end(text, at), kind: :address }
+  end = try (marked_address_end(text, at)
+    else dotted_name_end(text, at)
+    else path_end(text, first, at))
+  Span { start: at, end, kind: :address }
 }
 
 // Code ends at as many backticks as began it, or else with the block.
@@ -117,7 +124,8 @@ fn quotation_end(text: Str, start: Size) -> Size? {
   at
 }
 
-fn address_end(text: Str, at: Size) -> Size? {
+// An address that has a mark of its own: "](", "://", "www." or "@".
+fn marked_address_end(text: Str, at: Size) -> Size? {
   if text[at..].starts_with("](") { return destination_end(text, at + 2) }
   if not mailbox_parts.has(text[at]) or at > 0 and mailbox_parts.has(text[at - 1]) { return none }
 
@@ -126,9 +134,44 @@ fn address_end(text: Str, at: Size) -> Size? {
   is_address = rest.starts_with("://")
     or text[at..word_end].lower_ascii().starts_with("www.")
     or rest.starts_with("@") and rest.skip(1, mailbox_parts) > 1
-  if not is_address { return none }
-  (address, _) = unicode.split_prefix_where(rest, is_url_part)
-  word_end + address.size
+  if is_address { url_end(text, word_end) } else { none }
+}
+
+// A name such as example.com may be a product's, so it takes a hyphen or a slash to be an address.
+fn dotted_name_end(text: Str, start: Size) -> Size? {
+  if not name_parts.has(text[start]) or is_inside_name(text, start) { return none }
+
+  var at = text.skip(start, name_parts), last_end: Size? = none
+  while text.get(at) == '.' and text.get(at + 1) is some(next) and name_parts.has(next) {
+    part = text[at + 1..text.skip(at + 1, name_parts)]
+    at += 1 + part.size
+    if part.size >= 2 and part.bytes.all(byte => byte.is_letter()) { last_end = at }
+  }
+
+  end = try last_end
+  has_port = text.get(end) == ':' and text.skip(end + 1, digits) > end + 1
+  after_port = if has_port { text.skip(end + 1, digits) } else { end }
+  if text.get(after_port) == '/' { return url_end(text, end) }
+  if text[start..end].has('-') { end } else { none }
+}
+
+// Each name is read once, from its start, so that a long one doesn't take quadratic time.
+fn is_inside_name(text: Str, at: Size) -> Bool {
+  before = if text.get(at - 1) == '.' { at - 2 } else { at - 1 }
+  text.get(before) is some(byte) and name_parts.has(byte)
+}
+
+fn path_end(text: Str, first: Size, at: Size) -> Size? {
+  if text[at] is not '/' | '.' | '~' { return none }
+  root = try path_roots.first_where(each => text[at..].starts_with(each))
+  var before = text[first..at], after = text[at + root.size..]
+  if before.next_back() is some(c) and not c.is_space() and c is not '(' | '|' { return none }
+  if (try after.next_char()).is_space() { none } else { url_end(text, at) }
+}
+
+fn url_end(text: Str, from: Size) -> Size {
+  (rest, _) = unicode.split_prefix_where(text[from..], is_url_part)
+  from + rest.size
 }
 
 fn is_url_part(c: Char) -> Bool {

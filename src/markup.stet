@@ -2,7 +2,7 @@
 // Where the markup is in doubt, text is taken to be code or a quotation, so that it's left alone.
 part blocks, inline
 
-// An address is a URL, an e-mail address or the name of the page that a link leads to.
+// An address is a URL, a path, an e-mail address or the name of the page that a link leads to.
 pub type Kind = prose | code | quotation | address
 
 // Byte offsets in the page. What's in no span is only markup, such as a bullet or a blank line.
@@ -43,9 +43,22 @@ fn Outline.add(edit self, kind: Kind, start: Size, end: Size) {
   if start < end { @spans.push(Span { start, end, kind }) }
 }
 
-pub fn Outline.kind_at(self, at: Int) -> Kind? {
+pub fn Outline.span_at(self, at: Int) -> Span? {
   span = try @spans.get(@spans.partition_point(each => each.end <= at))
-  if span.start <= at { span.kind } else { none }
+  if span.start <= at { span } else { none }
+}
+
+// Returns where each run of spans starts and ends, with no markup between them. A word or a term
+// may cross from one span of a run to the next, as acme_x-y.zip does into the address x-y.zip.
+pub fn Outline.runs(self) -> List<(Size, Size)> {
+  var runs = List<(Size, Size)>(), first = 0
+  for index, span in @spans {
+    if @spans.get(index + 1)?.start == span.end { continue }
+    runs.push((@spans[first].start, span.end))
+    first = index + 1
+  }
+
+  runs
 }
 
 // Returns the link whose heading's name includes this offset.

@@ -59,6 +59,22 @@ test "addresses aren't prose, but labels are" {
   expect texts(page, :prose).join("") == "[a d    |o]] @p"
 }
 
+test "a dotted name is an address if it has a hyphen, or a slash follows it" {
+  page = "a-b.io. _c.d-e.fg_ h.io/i,j k.io:80/l m-n.io:80 o-1.2.tar.bz2 p..q.io/r s-t.io?u"
+  expect texts(page, :address)
+    == ["a-b.io", "c.d-e.fg", "h.io/i,j", "k.io:80/l", "m-n.io", "o-1.2.tar", "q.io/r", "s-t.io"]
+  expect texts(
+    "a.io a.io:80 a.io:/b a.io./b a-b.c a-b.mp4 a.io-b a-b..io 1.2.3.4/a a:80/b",
+    :address,
+  ).is_empty()
+}
+
+test "a path starts a line, or follows white space, a parenthesis or a bar" {
+  expect texts("\u{feff}/a\n./b (../c) |~/d|\t//e", :address)
+    == ["/a", "./b", "../c)", "~/d", "//e"]
+  expect texts("a/b / c ./\nd ~/\u{a0}e .../f *~/g* ~h/i /", :address).is_empty()
+}
+
 test "links to headings are found, except in code" {
   page = "[[A b #C# `d`|e]] [[#F]] `[[G#H]]` [[I]] [[J#K\n]]"
   expect parse(page).links.map(link => "{link.page}/{page[link.start..link.end]}")
@@ -83,6 +99,9 @@ table Token | text: Str {
   angle     | ">"
   target    | "]("
   url       | "a://"
+  host      | "a-b.io"
+  slash     | "/"
+  dot       | "."
 }
 
 test "in any page, the spans are in order and hold every word" (tokens: List<Token>) {

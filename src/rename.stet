@@ -20,13 +20,13 @@ pub fn Rename.plan(self, page: Str, text: Str, headings: Headings) -> Plan {
 
   outline = markup.parse(text)
   lines = Lines(text)
+  all = outline.runs().flat_map(((start, end)) => @mentions(text, outline, start, end))
   var plan = Plan {}
-  for span in outline.spans {
-    mentions = @mentions(text, span)
-    if mentions.is_empty() { continue }
+  for mentions in all.chunks_by(mention => outline.span_at(mention.start)) {
+    span = outline.span_at(mentions[0].start) else panic("a run has no gaps")
     protection = why_protected(page, text, outline, span, headings)
     for mention in mentions {
-      if (if mention.is_split { protection else :split } else { protection }) is some(reason) {
+      if (protection else why_unfit(mention, span)) is some(reason) {
         plans.leave(edit plan.left, lines, mention.start, reason)
         continue
       }
@@ -68,29 +68,43 @@ fn why_protected(
   }
 }
 
-// Returns the span's mentions of the old term, at their offsets in the page. It leaves out one that
-// overlaps an earlier one, or is part of the new term, as "Acme" is of "Acme Cloud".
-fn Rename.mentions(self, text: Str, span: Span) -> List<Mention> {
-  claim every mention in result { span.start <= mention.start and mention.end <= span.end }
+// A term has no backtick or quotation mark, so an address is all that it can run into from prose.
+fn why_unfit(mention: Mention, span: Span) -> Reason? {
+  if not is_within(mention, span) { return :in_address }
+  if mention.is_split { :split } else { none }
+}
 
-  part = text[span.start..span.end]
-  candidates = @from.mentions(part)
+fn is_within(mention: Mention, span: Span) -> Bool {
+  span.start <= mention.start and mention.end <= span.end
+}
+
+// Returns the mentions of the old term in a run of spans. It leaves out one that overlaps an
+// earlier one, or is part of the new term, as "Acme" is of "Acme Cloud".
+fn Rename.mentions(self, text: Str, outline: Outline, start: Size, end: Size) -> List<Mention> {
+  candidates = mentions_between(@from, text, start, end)
   if candidates.is_empty() { return [] }
 
-  renamed = @to.mentions(part)
+  // "Acme cloud@example.com" doesn't have the new term Acme Cloud, but a new term may have an
+  // address of its own, as "Acme (acme.io/cloud)" does.
+  may_have_address = @to.text.bytes.any(byte => byte is '.' | '/' | '@')
+  renamed = mentions_between(@to, text, start, end).filter(mention => {
+    may_have_address or outline.span_at(mention.start) is some(span) and is_within(mention, span)
+  })
+
   var chosen = List<Mention>(), done = 0
   for mention in candidates {
     if mention.start < done or is_inside(mention, renamed) { continue }
-    chosen.push(Mention {
-      ..mention,
-      start: span.start + mention.start,
-      end: span.start + mention.end,
-    })
-
+    chosen.push(mention)
     done = mention.end
   }
 
   chosen
+}
+
+// Their offsets are in the page.
+fn mentions_between(term: Term, text: Str, start: Size, end: Size) -> List<Mention> {
+  term.mentions(text[start..end])
+    .map(mention => Mention { ..mention, start: start + mention.start, end: start + mention.end })
 }
 
 // A mention with the very same extent doesn't count, so that a rename can change just the case.

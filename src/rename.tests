@@ -99,8 +99,26 @@ test "in any mix of blocks, exactly the mentions in prose change" (pieces: List<
   expect renamed("Acme", to, page.replace("@", "Acme")) == page.replace("@", to)
 }
 
-// ## Addresses, built as README.md defines them
+// ## Addresses
 
+test "an address doesn't cut a word in two" {
+  page = each("acme_client-v2.tar.gz", "my-notes.txt_acme", "Acmeé-docs.io")
+  expect planned("Acme", "Nimbus", page) == Plan {}
+}
+
+test "a mention that runs into an address is left, and listed" {
+  plan = planned("Acme Cloud", "Sky", each("Acme cloud-docs.io", "/srv/acme cloud"))
+  expect plan.edits.is_empty() and plan.left.map(left => left.reason) == [:in_address]
+}
+
+test "the new term is only seen across an address if it may have one" {
+  expect renamed("Acme", "Acme Cloud", "Acme cloud@x.io") == "Acme Cloud cloud@x.io"
+  to = each("Acme (acme.io/cloud)", "Acme Cloud.io", "Acme /cloud", "Acme Go@Home")
+  once = renamed("Acme", to, "Acme/Globex")
+  expect once == "{to}/Globex" and renamed("Acme", to, once) == once
+}
+
+// The types below build addresses as README.md defines them.
 table Part | text: Str {
   term     | "acme"
   shouted  | "ACME"

@@ -94,7 +94,7 @@ fn unclaimed_lines(now: Lines, found: [Size?]) -> Set<Text> {
 }
 
 fn is_verbatim(outline: Outline, at: Int) -> Bool {
-  outline.kind_at(at) is some(:code | :quotation)
+  outline.span_at(at)?.kind is some(:code | :quotation)
 }
 
 // Drops the edits to any link whose heading keeps the new name, since they would break it.
