@@ -106,6 +106,11 @@ test "an address doesn't cut a word in two" {
   expect planned("Acme", "Nimbus", page) == Plan {}
 }
 
+test "an escaped quotation mark after an address doesn't expose the next quotation" {
+  page = "Type \\\"go {each("https://x.io/a", "x.io/a", "/a")}\\\" for \"Acme\""
+  expect renamed("Acme", "Nimbus", page) == page
+}
+
 test "a mention that runs into an address is left, and listed" {
   plan = planned("Acme Cloud", "Sky", each("Acme cloud-docs.io", "/srv/acme cloud"))
   expect plan.edits.is_empty() and plan.left.map(left => left.reason) == [:in_address]
