@@ -115,3 +115,17 @@ test "in any page, the spans are in order and hold every word" (tokens: List<Tok
 
   expect words == page.count("é")
 }
+
+fn verbatim_spans(page: Str) -> List<Span> {
+  parse(page).spans.filter(span => span.kind is :code | :quotation)
+}
+
+test "an address has no more bearing on what's code or a quotation than a word has" (
+  before: List<Token>,
+  after: List<Token>,
+) {
+  address = each("https://x.io/a", "x.io/a", "x-y.io", "/a")
+  (head, tail) = (before.map(token => token.text).join(""), after.map(token => token.text).join(""))
+  expect verbatim_spans("{head} {address}{tail}")
+    == verbatim_spans("{head} {"x".repeat(address.size)}{tail}")
+}
