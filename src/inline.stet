@@ -169,9 +169,11 @@ fn path_end(text: Str, first: Size, at: Size) -> Size? {
   if (try after.next_char()).is_space() { none } else { url_end(text, at) }
 }
 
+// An odd backslash at the end is left out, since it may escape the mark that follows.
 fn url_end(text: Str, from: Size) -> Size {
   (rest, _) = unicode.split_prefix_where(text[from..], is_url_part)
-  from + rest.size
+  backslashes = rest.size - rest.trim_end_chars("\\").size
+  from + rest.size - backslashes % 2
 }
 
 fn is_url_part(c: Char) -> Bool {
