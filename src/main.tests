@@ -220,6 +220,81 @@ test "a link that can't follow its heading is reported" {
   })
 }
 
+// ## Headings that would get the same name
+
+const plans_and_home: List<(Text, Text)> = [
+  ("Plans", "# Acme Cloud\nHosted.\n# Acme\nRun Acme yourself.\n"),
+  ("Home", "See [[Plans#Acme]].\n"),
+]
+
+const to_cloud = "rename Acme 'Acme Cloud' --record r"
+
+test "a heading is left if another has its new name, and so is a link to it" {
+  listing = """
+    Plans
+      3 left (another heading has that name): # Acme
+      4 - Run Acme yourself.
+      4 + Run Acme Cloud yourself.
+    Home
+      1 left (link to no heading that's renamed): See [[Plans#Acme]].
+
+    """
+  with_wiki(plans_and_home, () => {
+    expect run_command(to_cloud) == CommandResult {
+      exit_code: 3,
+      stdout: "{listing}Would make 1 replacement in 1 page. Add --apply to save.\n",
+    }
+
+    expect run_command("{to_cloud} --apply")
+      == CommandResult { exit_code: 3, stdout: "{listing}Made 1 replacement in 1 page.\n" }
+    expect Peers.text("Plans") == "# Acme Cloud\nHosted.\n# Acme\nRun Acme Cloud yourself.\n"
+    expect Peers.history["Home"].size == 1
+    expect_exact_undo(plans_and_home)
+  })
+}
+
+test "headings that would get one name are left, unless they have one already" {
+  page = "# Acme vs Nimbus\n# Nimbus vs Acme\n# Acme tips\n# ACME tips\n"
+  with_wiki([("A", page)], () => {
+    expect run_command(apply) == CommandResult {
+      exit_code: 3,
+      stdout: """
+        A
+          1 left (another heading has that name): # Acme vs Nimbus
+          2 left (another heading has that name): # Nimbus vs Acme
+          3 - # Acme tips
+          3 + # Nimbus tips
+          4 - # ACME tips
+          4 + # NIMBUS tips
+        Made 2 replacements in 1 page.
+
+        """,
+    }
+
+    expect Peers.text("A") == "# Acme vs Nimbus\n# Nimbus vs Acme\n# Nimbus tips\n# NIMBUS tips\n"
+    expect_exact_undo([("A", page)])
+  })
+}
+
+test "a run that finishes an earlier one still lists its heading, and leaves the link" {
+  with_wiki([plans_and_home[0], ("Home", "Acme: [[Plans#Acme]]")], () => {
+    Peers.save_errors["Home"] = 500
+    expect run_command("{to_cloud} --apply").exit_code == 1
+    Peers.save_errors = Map()
+    run = run_command("{to_cloud} --apply")
+    expect run.exit_code == 3 and Peers.text("Home") == "Acme Cloud: [[Plans#Acme]]"
+    expect run.stdout.starts_with("Plans\n  3 left (another heading has that name): # Acme\nHome\n")
+  })
+}
+
+test "a heading is left if a colleague takes its new name meanwhile" {
+  with_wiki(linked, () => {
+    Peers.rival_saves = [("B", "# nimbus  SETUP\n# Acme setup")]
+    expect run_command(apply).exit_code == 3 and Peers.text("A") == "Nimbus: [[B#Acme setup]]"
+    expect Peers.text("B") == "# nimbus  SETUP\n# Acme setup"
+  })
+}
+
 // ## Undo
 
 test "undo restores every page, and a preview of it saves nothing" {
