@@ -2,6 +2,7 @@
 import tasks
 import server/scenarios { CommandResult, Peers, peer_address, run_command, set_peer }
 import ./fake_wiki { FakeWiki }
+import ./link_model { Name, Names, Pages }
 
 with scenarios
 with Peers = FakeWiki {}
@@ -292,6 +293,23 @@ test "a heading is left if a colleague takes its new name meanwhile" {
     Peers.rival_saves = [("B", "# nimbus  SETUP\n# Acme setup")]
     expect run_command(apply).exit_code == 3 and Peers.text("A") == "Nimbus: [[B#Acme setup]]"
     expect Peers.text("B") == "# nimbus  SETUP\n# Acme setup"
+  })
+}
+
+fn latest_pages() -> Pages { Pages { headings: Peers.text("G"), links: Peers.text("H") } }
+
+test "whatever the headings, a rename keeps them apart and each link keeps its section" (
+  names: Names,
+) {
+  terms = each(link_model.term_pairs)
+  before = Pages { headings: link_model.heading_page(names), links: link_model.link_page(Name.all) }
+  pages: List<(Text, Text)> = [("G", before.headings), ("H", before.links)]
+  with_wiki(pages, () => {
+    run = run_command("rename {terms} --record r --apply")
+    link_model.expect_links_kept(before, latest_pages(), run.stdout)
+    link_model.expect_headings_kept_apart(before, latest_pages())
+    _ = run_command(undo)
+    expect latest_pages() == before
   })
 }
 

@@ -1,0 +1,56 @@
+// A plain model of where links lead, for a page G that has only headings and a page H that has a
+// link on each paragraph. It shares no code with the program.
+
+// Renaming turns several of these into others.
+pub table Name | text: Str {
+  acme         | "Acme"
+  shouted      | "ACME"
+  nimbus       | "Nimbus"
+  cloud        | "acme  cloud"
+  cloud_twice  | "Acme Cloud Cloud"
+  acme_first   | "Acme vs Nimbus"
+  acme_last    | "Nimbus vs Acme"
+  path         | "Acme in /acme"
+}
+
+pub type Names = List<Name> where it.size <= 5
+
+pub const term_pairs: List<Text> = ["Acme Nimbus", "Acme 'Acme Cloud'", "'Acme Cloud' Acme"]
+
+pub fn heading_page(names: [Name]) -> Text { names.map(name => "# {name.text}\n").join("") }
+
+// Each name gets a link that can be changed, and one in a quotation.
+pub fn link_page(names: [Name]) -> Text {
+  names.map(name => "[[G#{name.text}]]\n\n> [[G#{name.text}]]\n\n").join("")
+}
+
+pub data Pages { headings: Text, links: Text }
+
+// Returns the number of the heading that the link on this line leads to, if any.
+fn Pages.section(self, line: Int) -> Size? {
+  name = try @links.lines()[line].cut('#').1
+  @headings.lines().find_where(heading => plain(heading.trim_start_chars("#")) == plain(name))
+}
+
+fn plain(name: Str) -> Text {
+  name.trim_suffix("]]").lower_ascii().words().list().join(" ")
+}
+
+// Every link that led to a section still does, or else `report` says that it's broken.
+pub fn expect_links_kept(before: Pages, after: Pages, report: Str) {
+  for line in 0..before.links.lines().size {
+    section = before.section(line) else continue
+    is_reported = report.contains("]] in H, line {line + 1}\n")
+    expect is_reported == (after.section(line) != section)
+  }
+}
+
+// Headings have the same name afterward just if they had before.
+pub fn expect_headings_kept_apart(before: Pages, after: Pages) {
+  (then, now) = (before.headings.lines(), after.headings.lines())
+  for i in 0..then.size {
+    for j in 0..i {
+      expect (plain(then[i]) == plain(then[j])) == (plain(now[i]) == plain(now[j]))
+    }
+  }
+}
