@@ -8,6 +8,7 @@
   misquoting someone is worse than missing a mention. Each mention that's left is listed.
 - **How large is a passage?** It's taken to be a line. If someone has changed any part of a line,
   undo leaves all of that line, since their words may depend on the new name.
+- **Where does a link lead if several headings have its name?** It's taken to be the first of them.
 
 ## Rules that must always hold
 1. Code, quotations and all text outside a replacement stay the same, character for character.
@@ -16,7 +17,8 @@
 4. Every change to the wiki can be undone from the record, whenever the run was cut off. If nobody
    has edited since, undo gives back exactly the pages that were there.
 5. Undo leaves any passage that someone has since rewritten, and says so.
-6. A link to a heading follows that heading, or else is reported as broken.
+6. After a rename or an undo, a link that led to a section still leads to that same section, or is
+   reported as broken.
 7. A preview changes nothing.
 8. A rename never changes an address.
 
@@ -34,7 +36,8 @@
 - Single quotation marks don't make a quotation, and nor does a `"` after a digit. Inline code or a
   quotation that isn't closed runs to the end of its paragraph.
 - Pages keep their names. A link names its page exactly, and its heading in any case and spacing.
-- A heading is renamed even if its page already has one with the new name.
+- A heading that's left because another has its new name is listed again by each later run of the
+  campaign, which also exits with 3.
 - A page waits for the next run if it links to an affected heading in a page that's unfinished.
 - A page that others save first 20 times in a row is left for the next run.
 - A campaign saves each page once. A mention that's added after that needs a new campaign.

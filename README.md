@@ -28,6 +28,11 @@ The first command prints:
       3 left (quotation): > Acme changed my life.
     Would make 4 replacements in 2 pages. Add --apply to save.
 
+A heading is left whole if its new name is the present name, or the would-be new name, of another
+heading on its page, in any case and spacing. It's listed as `left (another heading has that name)`,
+links to it stay too, and somebody has to choose a name. Headings that already share a name are
+renamed together.
+
 Give each campaign its own record folder. If a run is cut off, run the same command again, or undo it.
 
 | Exit code | Meaning |
@@ -35,7 +40,7 @@ Give each campaign its own record folder. If a run is cut off, run the same comm
 | 0 | Done. |
 | 1 | Unfinished, because of trouble with the wiki or the disk. Run it again. |
 | 2 | Nothing was tried: a bad term, setting or record, or another run has the record. |
-| 3 | Done, but read the report: a passage was skipped, a page was refused or a link is broken. |
+| 3 | Done, but read the report: a heading needs a name, a passage was skipped, a page was refused or a link is broken. |
 
 ## The wiki
 WIKI_URL is its address. WIKI_TOKEN, if set, is sent as a bearer token. Bodies are JSON.

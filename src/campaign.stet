@@ -68,23 +68,19 @@ fn Run.read(edit self, name: Str, is_preview: Bool) {
     if is_preview { @record.remember(entry) } else { @record.save(entry) }
   }
 
-  @headings.learn(name, @text_for_links(name, page))
+  @learn_headings(name, page)
   @pages[name] = page
 }
 
 fn Run.direction(self) -> Direction { @record.campaign.direction }
 
-// Links are judged by the headings that a page had before its rename, or will have after its undo.
-fn Run.text_for_links(self, name: Str, page: Page) -> Text {
+// A heading that can be linked to has no link in it, so its fate can be planned before any other
+// page's is known.
+fn Run.learn_headings(edit self, name: Str, page: Page) {
   done = @record.attempt(name, @direction(), :saved)
-  match @direction() {
-    :rename => done?.base.text else page.text
-    :undo => if done is none {
-      @next_attempt(name, page, Headings()).result().text
-    } else {
-      page.text
-    }
-  }
+  if @direction() is :undo and done is not none { return @headings.learn(name, page.text, []) }
+  attempt = done else @next_attempt(name, page, Headings())
+  @headings.learn(name, attempt.base.text, attempt.plan.edits)
 }
 
 fn Run.plan(self, name: Str, text: Str, headings: Headings) -> Plan {
@@ -95,7 +91,7 @@ fn Run.plan(self, name: Str, text: Str, headings: Headings) -> Plan {
 
 fn Run.change(edit self, name: Str, is_preview: Bool) -> Outcome {
   if @record.attempt(name, @direction(), :saved) is some(done) {
-    return :done_earlier(done.plan.skips())
+    return :done_earlier(done.plan.unresolved())
   }
 
   if @direction() is :undo and not is_preview { @cancel_rename_in_doubt(name) }
@@ -161,7 +157,7 @@ fn Run.give_up(edit self, name: Str, trouble: Trouble) {
     :refused(why) => {
       // Its headings stay as they are, so links to them have to.
       if @direction() is :undo and @pages.get(name) is some(page) {
-        @headings.learn(name, page.text)
+        @headings.learn(name, page.text, [])
       } else {
         @headings.forget(name)
       }

@@ -57,6 +57,13 @@ pub fn apply_to_text(text: Str, edits: [Edit]) -> Text {
   bytes.into_text() else panic("an edit splits a character")
 }
 
+// Applies those of a page's edits that fall in the part of it that begins at `start`.
+pub fn apply_within(part: Str, start: Size, edits: [Edit]) -> Text {
+  later = edits[edits.partition_point(each => each.at < start)..]
+  inside = later[..later.partition_point(each => each.end() <= start + part.size)]
+  apply_to_text(part, inside.map(each => Edit { ..each, at: each.at - start }))
+}
+
 // Returns the edits that lead from the edited text back to the original.
 pub fn reversed(edits: [Edit]) -> List<Edit> {
   claim reverses(result, edits)

@@ -29,8 +29,10 @@ pub data Pages { headings: Text, links: Text }
 // Returns the number of the heading that the link on this line leads to, if any.
 fn Pages.section(self, line: Int) -> Size? {
   name = try @links.lines()[line].cut('#').1
-  @headings.lines().find_where(heading => plain(heading.trim_start_chars("#")) == plain(name))
+  @headings.lines().find_where(heading => is_alike(heading.trim_start_chars("#"), name))
 }
+
+pub fn is_alike(one: Str, other: Str) -> Bool { plain(one) == plain(other) }
 
 fn plain(name: Str) -> Text {
   name.trim_suffix("]]").lower_ascii().words().list().join(" ")
@@ -50,7 +52,7 @@ pub fn expect_headings_kept_apart(before: Pages, after: Pages) {
   (then, now) = (before.headings.lines(), after.headings.lines())
   for i in 0..then.size {
     for j in 0..i {
-      expect (plain(then[i]) == plain(then[j])) == (plain(now[i]) == plain(now[j]))
+      expect is_alike(then[i], then[j]) == is_alike(now[i], now[j])
     }
   }
 }

@@ -1,6 +1,6 @@
 // How the links between pages bear on a rename: which pages to save first, and which links it
 // broke.
-import ./headings { Headings }
+import ./headings { key }
 import ./markup
 import ./plans { Lines }
 import ./rename { Rename }
@@ -42,11 +42,12 @@ pub data BrokenLink { page: Text, line_number: Int, target: Text }
 
 // Returns the links that miss their heading because one has the old term and the other the new.
 pub fn broken(rename: Rename, pages: Map<Text, Page>) -> List<BrokenLink> {
-  var actual = Headings(), if_renamed = Headings()
+  var actual = Set<(Text, Text)>(), if_renamed = Set<(Text, Text)>()
   for name, page in pages {
     for heading in markup.parse(page.text).headings {
-      actual.add(name, heading)
-      if_renamed.add(name, rename.of_heading(heading))
+      title = page.text[heading.start..heading.end]
+      actual.add((name, key(title)))
+      if_renamed.add((name, key(rename.of_heading(title))))
     }
   }
 
@@ -54,10 +55,11 @@ pub fn broken(rename: Rename, pages: Map<Text, Page>) -> List<BrokenLink> {
   for name, page in pages {
     lines = Lines(page.text)
     for link in markup.parse(page.text).links {
-      target = link.target(name)
+      target: Text = link.target(name)
       heading = page.text[link.start..link.end]
-      if actual.has(target, heading) { continue }
-      if if_renamed.has(target, heading) or actual.has(target, rename.of_heading(heading)) {
+      if actual.has((target, key(heading))) { continue }
+      if if_renamed.has((target, key(heading)))
+          or actual.has((target, key(rename.of_heading(heading)))) {
         line_number = lines.index_at(link.start) + 1
         found.push(BrokenLink { page: name, line_number, target: "{link.page}#{heading}" })
       }

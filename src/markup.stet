@@ -8,6 +8,9 @@ pub type Kind = prose | code | quotation | address
 // Byte offsets in the page. What's in no span is only markup, such as a bullet or a blank line.
 pub data Span { start: Size, end: Size, kind: Kind }
 
+// The offsets of a heading's name, without its # marks.
+pub data Heading { start: Size, end: Size }
+
 // A link such as [[Page#Heading]], whose `page` is empty in [[#Heading]]. `start` and `end` enclose
 // the heading's name, which is divided into spans just as that heading is.
 pub data HeadingLink { page: Text, start: Size, end: Size }
@@ -15,7 +18,7 @@ pub data HeadingLink { page: Text, start: Size, end: Size }
 // Each list is in the page's order.
 pub type Outline {
   pub readonly spans: List<Span> = [],
-  pub readonly headings: List<Text> = [],
+  pub readonly headings: List<Heading> = [],
   pub readonly links: List<HeadingLink> = [],
 }
   // No byte is in two spans.
@@ -26,7 +29,10 @@ pub type Outline {
 pub fn parse(text: Str) -> Outline {
   var outline = Outline {}
   for block in blocks(text) {
-    if block.kind is :heading { outline.headings.push(text[block.start..block.end]) }
+    if block.kind is :heading {
+      outline.headings.push(Heading { start: block.start, end: block.end })
+    }
+
     match block.kind {
       :code => outline.add(:code, block.start, block.end)
       :quotation => outline.add_quotation(text[..block.end], block.start)

@@ -6,7 +6,7 @@ fn texts(page: Str, kind: Kind) -> List<Text> {
 test "paragraphs, list items, table rows and headings are prose" {
   page = "# One\na\nb\n\nc\n- d\n  e\n    1. f\n\n| g |\n| h |\n###  Two \r\n#not"
   expect texts(page, :prose) == ["One", "a\nb", "c", "d\n  e", "f", "| g |", "| h |", "Two", "#not"]
-  expect parse(page).headings == ["One", "Two"]
+  expect parse(page).headings.map(heading => "{page[heading.start..heading.end]}") == ["One", "Two"]
 }
 
 test "a fence ends only at one of the same kind that's as long" {

@@ -5,23 +5,25 @@ import ./edits { Edit }
 pub data Plan { edits: List<Edit> = [], left: List<Left> = [] }
 pub Plan is Json
 
-pub fn Plan.skips(self) -> List<Left> { @left.filter(left => left.reason.is_skip) }
+pub fn Plan.unresolved(self) -> List<Left> { @left.filter(left => left.reason.needs_person) }
 
 // A line where something is left as it is. Lines are numbered from 1.
 pub data Left { line_number: Int, line: Text, reason: Reason }
 pub Left is Json
 
-// A skip is something that an undo should have changed and couldn't.
-pub table Reason | is_skip: Bool | label: Str {
-  in_code        | false         | "code"
-  in_quotation   | false         | "quotation"
-  in_address     | false         | "address or page name"
-  split          | false         | "split by emphasis"
-  no_heading     | false         | "link to no heading that's renamed"
-  rewritten      | true          | "since rewritten or removed"
-  ambiguous      | true          | "can't be told from an identical line"
-  now_verbatim   | true          | "now in code or a quotation"
-  heading_stays  | true          | "link to a heading that keeps the new name"
+// A skip is something that an undo should have changed and couldn't. If anything is left that
+// needs a person, the run exits with 3.
+pub table Reason | is_skip: Bool | needs_person: Bool | label: Str {
+  in_code        | false         | false              | "code"
+  in_quotation   | false         | false              | "quotation"
+  in_address     | false         | false              | "address or page name"
+  split          | false         | false              | "split by emphasis"
+  no_heading     | false         | false              | "link to no heading that's renamed"
+  name_taken     | false         | true               | "another heading has that name"
+  rewritten      | true          | true               | "since rewritten or removed"
+  ambiguous      | true          | true               | "can't be told from an identical line"
+  now_verbatim   | true          | true               | "now in code or a quotation"
+  heading_stays  | true          | true               | "link to a heading that keeps the new name"
 }
 
 // Notes that something at this offset is left. Its line is noted only once for each reason.

@@ -1,16 +1,16 @@
 // Works out the edits that rename a term in one page.
 import ./capitals
 import ./edits { Edit }
-import ./headings { Headings }
+import ./headings { Change, Headings }
 import ./markup { Outline, Span }
 import ./plans { Lines, Plan, Reason }
 import ./terms { Mention, Term }
 
 pub data Rename { from: Term, to: Term }
 
-// `headings` has each page's headings as they were before the rename, including this page's. A link
-// to one of them gets the same edits as its heading does.
-pub fn Rename.plan(self, page: Str, text: Str, headings: Headings) -> Plan {
+// `known` has what the rename does to each page's headings, including this page's. A link is only
+// changed if it then leads to the same section.
+pub fn Rename.plan(self, page: Str, text: Str, known: Headings) -> Plan {
   // No edit touches code, a quotation or an address.
   claim every each in result.edits {
     every span in markup.parse(text).spans {
@@ -24,7 +24,7 @@ pub fn Rename.plan(self, page: Str, text: Str, headings: Headings) -> Plan {
   var plan = Plan {}
   for mentions in all.chunks_by(mention => outline.span_at(mention.start)) {
     span = outline.span_at(mentions[0].start) else panic("a run has no gaps")
-    protection = why_protected(page, text, outline, span, headings)
+    protection = @why_protected(page, text, outline, span, known)
     for mention in mentions {
       if (protection else why_unfit(mention, span)) is some(reason) {
         plans.leave(edit plan.left, lines, mention.start, reason)
@@ -37,10 +37,25 @@ pub fn Rename.plan(self, page: Str, text: Str, headings: Headings) -> Plan {
     }
   }
 
+  taken = contested(headings.changes(text, outline, plan.edits))
+  headings.hold_back(edit plan, text, outline, taken, :name_taken)
   plan
 }
 
-// What a heading of this name would become.
+// Returns each name that two headings with different names either have or would get.
+fn contested(changes: [Change]) -> Set<Text> {
+  var owners = Map<Text, Text>(), names = Set<Text>()
+  for change in changes { owners[change.before] = change.before }
+  for change in changes {
+    if owners.get_or_insert(change.after, change.before) != change.before {
+      names.add(change.after)
+    }
+  }
+
+  names
+}
+
+// What a heading of this name would become, if it were its page's only one.
 pub fn Rename.of_heading(self, name: Str) -> Text {
   line = "# {name}"
   edits.apply_to_text(line, @plan("", line, Headings()).edits).trim_prefix("# ")
@@ -50,12 +65,13 @@ pub fn Rename.is_mentioned_in(self, text: Str) -> Bool {
   not @from.mentions(text).is_empty() or not @to.mentions(text).is_empty()
 }
 
-fn why_protected(
+fn Rename.why_protected(
+  self,
   page: Str,
   text: Str,
   outline: Outline,
   span: Span,
-  headings: Headings,
+  known: Headings,
 ) -> Reason? {
   match span.kind {
     :code => :in_code
@@ -63,7 +79,9 @@ fn why_protected(
     :address => :in_address
     :prose => {
       link = try outline.link_at(span.start)
-      if headings.has(link.target(page), text[link.start..link.end]) { none } else { :no_heading }
+      name = text[link.start..link.end]
+      is_safe = known.is_same_section(link.target(page), name, @of_heading(name))
+      if is_safe { none } else { :no_heading }
     }
   }
 }

@@ -1,9 +1,13 @@
+import ./link_model { is_alike }
+
 // Plans the page Home, in a wiki whose only other page is Guide.
 fn planned(from: Str, to: Str, text: Str) -> Plan {
+  rename = Rename { from: Term(from), to: Term(to) }
+  guide = "# Acme setup\n## The \"Acme\" way of ACME\n```\n# Acme comment\n```"
   var known = Headings()
-  known.learn("Guide", "# Acme setup\n## The \"Acme\" way of ACME\n```\n# Acme comment\n```")
-  known.learn("Home", text)
-  Rename { from: Term(from), to: Term(to) }.plan("Home", text, known)
+  known.learn("Guide", guide, rename.plan("Guide", guide, Headings()).edits)
+  known.learn("Home", text, rename.plan("Home", text, Headings()).edits)
+  rename.plan("Home", text, known)
 }
 
 fn renamed(from: Str, to: Str, text: Str) -> Text {
@@ -97,6 +101,36 @@ test "in any mix of blocks, exactly the mentions in prose change" (pieces: List<
   page = pieces.map(piece => piece.text).join("\n\n")
   to = each("Nimbus", "Acme Cloud")
   expect renamed("Acme", to, page.replace("@", "Acme")) == page.replace("@", to)
+}
+
+// ## Headings
+
+test "a heading that's left is left whole, with any link in it" {
+  page = "# Acme\n# Acme [[#Acme]]\n# Nimbus [[#Nimbus]]"
+  expect renamed("Acme", "Nimbus", page) == "# Nimbus\n# Acme [[#Acme]]\n# Nimbus [[#Nimbus]]"
+}
+
+test "only the page's own headings can take a name" {
+  expect renamed("Acme", "Nimbus", "# Acme\n```\n# Nimbus\n```\n> # Nimbus").starts_with("# Nimbus")
+  expect renamed("Plain", "Acme", "# Plain setup") == "# Acme setup"
+}
+
+test "exactly the headings whose new name is another's are left" (names: link_model.Names) {
+  (from, to) = each(("Acme", "Nimbus"), ("Acme", "Acme Cloud"), ("Acme Cloud", "Acme"))
+  lines = link_model.heading_page(names).lines().map(line => "{line}\n")
+  wanted = lines.map(line => renamed(from, to, line))
+  var expected = ""
+  for i, line in lines {
+    var is_left = false
+    for j, other in lines {
+      if is_alike(line, other) { continue }
+      if is_alike(wanted[i], other) or is_alike(wanted[i], wanted[j]) { is_left = true }
+    }
+
+    expected += if is_left { line } else { wanted[i] }
+  }
+
+  expect renamed(from, to, lines.join("")) == expected
 }
 
 // ## Addresses

@@ -7,7 +7,7 @@ import ./plans { Left, Lines, Plan }
 // What became of one page. In a preview, it's what would.
 pub type Outcome =
   | planned(text: Text, plan: Plan)
-  | done_earlier(skips: List<Left>)
+  | done_earlier(unresolved: List<Left>)
   | refused(Text)
   | unfinished(Text)
 
@@ -15,6 +15,7 @@ pub data Tally {
   replacements: Int = 0,
   changed_pages: Int = 0,
   skipped_passages: Int = 0,
+  needs_person: Bool = false,
   earlier_pages: Int = 0,
   refused_pages: Int = 0,
   unfinished_pages: Int = 0,
@@ -27,13 +28,13 @@ pub fn Tally.print_page(edit self, name: Str, outcome: Outcome) {
     :planned(text, plan) => {
       @replacements += plan.edits.size
       if not plan.edits.is_empty() { @changed_pages += 1 }
-      @skipped_passages += plan.skips().size
+      @count(plan.left)
       lines = plan_lines(text, plan)
     }
-    :done_earlier(skips) => {
+    :done_earlier(unresolved) => {
       @earlier_pages += 1
-      @skipped_passages += skips.size
-      lines = skips.map(left => "{left.line_number} {left_row(left)}")
+      @count(unresolved)
+      lines = unresolved.map(left => "{left.line_number} {left_row(left)}")
     }
     :refused(why) => {
       @refused_pages += 1
@@ -47,6 +48,11 @@ pub fn Tally.print_page(edit self, name: Str, outcome: Outcome) {
 
   if not lines.is_empty() { print(name) }
   for line in lines { print("  {line}") }
+}
+
+fn Tally.count(edit self, left: [Left]) {
+  @skipped_passages += left.count(each => each.reason.is_skip)
+  if left.any(each => each.reason.needs_person) { @needs_person = true }
 }
 
 pub fn Tally.print_broken_link(edit self, link: BrokenLink) {
@@ -70,7 +76,7 @@ pub fn Tally.print_summary(self, is_preview: Bool) {
 
 pub fn Tally.exit_code(self) -> u8 {
   if @unfinished_pages > 0 { return 1 }
-  if @skipped_passages > 0 or @refused_pages > 0 or @broken_links > 0 { 3 } else { 0 }
+  if @needs_person or @refused_pages > 0 or @broken_links > 0 { 3 } else { 0 }
 }
 
 fn pages(count: Int) -> Text { count.with_noun("page", "pages") }

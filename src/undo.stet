@@ -5,8 +5,8 @@ import ./markup { HeadingLink, Outline }
 import ./plans { Lines, Plan }
 import ./tracking
 
-// The rename made `renamed` to `original`. `headings` has each page's headings as they'll be after
-// the undo. A line that's left is given as it is now, or if it's gone, as the rename saved it.
+// The rename made `renamed` to `original`. `headings` has what the undo does to each page's
+// headings. A line that's left is given as it is now, or if it's gone, as the rename saved it.
 pub fn plan(page: Str, original: Str, renamed: [Edit], text: Str, headings: Headings) -> Plan {
   // Each edit takes back one of the rename's, on a line that still reads just as it was saved.
   claim every each in result.edits {
@@ -77,7 +77,7 @@ fn original_lines(saved: Lines, back: [Edit]) -> List<Text> {
   var lines: List<Text> = saved.texts.map(line => "{line}")
   for group in back.chunks_by(each => saved.index_at(each.at)) {
     index = saved.index_at(group[0].at)
-    lines[index] = apply_within(saved.texts[index], saved.starts[index], group)
+    lines[index] = edits.apply_within(saved.texts[index], saved.starts[index], group)
   }
 
   lines
@@ -123,10 +123,6 @@ fn would_break(
 ) -> Bool {
   name = text[link.start..link.end]
   target = link.target(page)
-  headings.has(target, name) and not headings.has(target, apply_within(name, link.start, changes))
-}
-
-// Applies edits of a page to the part of it that begins at `start`.
-fn apply_within(part: Str, start: Size, changes: [Edit]) -> Text {
-  edits.apply_to_text(part, changes.map(each => Edit { ..each, at: each.at - start }))
+  restored = edits.apply_within(name, link.start, changes)
+  headings.will_have(target, name) and not headings.will_have(target, restored)
 }

@@ -2,9 +2,10 @@ import ./rename { Rename }
 import ./terms { Term }
 
 fn rename_edits(from: Str, to: Str, text: Str) -> List<Edit> {
+  rename = Rename { from: Term(from), to: Term(to) }
   var known = Headings()
-  known.learn("Home", text)
-  Rename { from: Term(from), to: Term(to) }.plan("Home", text, known).edits
+  known.learn("Home", text, rename.plan("Home", text, Headings()).edits)
+  rename.plan("Home", text, known).edits
 }
 
 // Renames Acme to Nimbus, and undoes that in the text that colleagues then left.
@@ -40,7 +41,7 @@ test "a line that has become code or a quotation is left" {
 test "a link stays if its heading does" {
   now = "### Nimbus setup\nNimbus: [[#Nimbus setup]]"
   var known = Headings()
-  known.learn("Home", now)
+  known.learn("Home", now, [])
   expect undone("# Acme setup\nAcme: [[#Acme setup]]", now, known)
     == ("### Nimbus setup\nAcme: [[#Nimbus setup]]", [:rewritten, :heading_stays])
 }
@@ -77,7 +78,7 @@ test "if nobody has edited the page, undo gives back exactly what was there" (
   renamed = rename_edits(terms.from, terms.to, original)
   saved = edits.apply_to_text(original, renamed)
   var known = Headings()
-  known.learn("Home", original)
+  known.learn("Home", saved, edits.reversed(renamed))
   result = plan("Home", original, renamed, saved, known)
   expect edits.apply_to_text(saved, result.edits) == original and result.left.is_empty()
 }
