@@ -1,7 +1,10 @@
 // These tests run the real main against a fake wiki, on a simulated machine.
+import codec
+import json
+import sha256
 import tasks
 import server/scenarios { CommandResult, Peers, peer_address, run_command, set_peer }
-import ./fake_wiki { FakeWiki }
+import ./fake_wiki { FakeWiki, Revision }
 import ./link_model { Name, Names, Pages }
 
 with scenarios
@@ -374,6 +377,39 @@ test "undo leaves a link to a heading that it can't change back" {
   })
 }
 
+test "undo skips a heading whose old name a colleague has taken, and the links to it" {
+  with_wiki([("G", "# Acme\nUse Acme.\n"), ("H", "[[G#Acme]]\n")], () => {
+    expect run_command(apply).exit_code == 0
+    Peers.write("G", "{Peers.text("G")}# Acme\nThe old name.\n")
+    expect run_command(undo) == CommandResult {
+      exit_code: 3,
+      stdout: """
+        G
+          1 skipped (another heading has that name): # Nimbus
+          2 - Use Nimbus.
+          2 + Use Acme.
+        H
+          1 skipped (link to a heading that keeps the new name): [[G#Nimbus]]
+        Made 1 replacement in 1 page.
+        Skipped 2 passages.
+
+        """,
+    }
+
+    expect run_command(undo).stdout.ends_with("Skipped 2 passages.\n")
+    expect Peers.text("G") == "# Nimbus\nUse Acme.\n# Acme\nThe old name.\n"
+    expect Peers.text("H") == "[[G#Nimbus]]\n"
+  })
+}
+
+test "undo leaves a link that the old name would send to another section" {
+  with_wiki([("G", "# Acme\nOne\n# Acme\nTwo"), ("H", "[[G#Acme]]")], () => {
+    expect run_command(apply).exit_code == 0
+    Peers.write("G", "## Nimbus\nOne\n{each("# Nimbus", "# Acme")}\nTwo")
+    expect run_command(undo).exit_code == 3 and Peers.text("H") == "[[G#Nimbus]]"
+  })
+}
+
 test "undo reports a colleague's link to a heading that it changes back" {
   with_wiki(linked, () => {
     expect run_command(apply).exit_code == 0
@@ -417,6 +453,68 @@ test "whatever fails in an undo, running it again finishes it and keeps a collea
 test "undo needs a record" {
   with_wiki([], () => {
     expect run_command(each(undo, "undo --record r")).exit_code == 2
+  })
+}
+
+// ## Records from before addresses and clashing headings were left
+
+// Renames each @ in the wiki's pages, and records that in the first release's format.
+fn rename_as_first_release(from: Str, to: Str) {
+  scenarios.write_file(
+    "r/campaign.json",
+    json.object()
+      .put("id", "1")
+      .put("wiki_url", "{peer_address("wiki")}")
+      .put("old_term", from)
+      .put("new_term", to)
+      .put("direction", "rename")
+      .finish(),
+  )
+
+  for name in Peers.history.keys() {
+    marked = Peers.text(name)
+    if not marked.has('@') { continue }
+    var base = "", made = List<Text>()
+    for c in marked.chars {
+      if c == '@' {
+        made.push("\{\"at\":{base.size},\"before\":\"{from}\",\"after\":\"{to}\"\}")
+      }
+
+      base += if c == '@' { "{from}" } else { "{c}" }
+    }
+
+    Peers.history[name] = [Revision { text: base }, Revision { text: marked.replace("@", to) }]
+    scenarios.write_file(
+      "r/page-{codec.hex(sha256.sha256(name))}.json",
+      """
+        \{"page":"{name}","rename":\{"base":\{"revision":1,"text":{json.encode(base)}\},
+        "plan":\{"edits":[{made.join(",")}],"left":[]\},"fate":"saved"\}\}
+        """,
+    )
+  }
+}
+
+test "undo gives back exactly the pages whose headings were merged or addresses changed" {
+  (from, to, g, h) = each(
+    ("Acme", "Acme Cloud", "# Acme Cloud\nHosted.\n# @\nRun @.", "[[G#@]] [[G#Acme Cloud]]"),
+    ("Acme", "Acme Cloud", "# @\n# Acme Cloud", "[[G#@]] [[G#Acme Cloud]]"),
+    ("Acme", "Nimbus", "# @ vs Nimbus\n# Nimbus vs @", "[[G#@ vs Nimbus]] [[G#Nimbus vs @]]"),
+    ("Acme Cloud", "Acme", "# @ Cloud\n# @", "[[G#@ Cloud]] [[G#@]]"),
+    ("Acme", "Nimbus", "# /srv/@\n@-docs.example.com", "[[G#/srv/@]]"),
+    ("Acme", "Nimbus", "# Acme\n# Nimbus\nThe run was cut off before this page.", "[[G#@]]"),
+  )
+  with_wiki([("G", g), ("H", h)], () => {
+    rename_as_first_release(from, to)
+    expect_exact_undo([("G", g.replace("@", from)), ("H", h.replace("@", from))])
+  })
+}
+
+test "undo skips a heading whose old name is kept by another that it skips" {
+  with_wiki([("G", "# @ Cloud\n# @\n"), ("H", "[[G#@ Cloud]] [[G#@]]")], () => {
+    rename_as_first_release("Acme Cloud", "Acme")
+    Peers.write("G", "# Acme Cloud\n# Acme\n# Acme Cloud Cloud\n")
+    expect run_command(undo).stdout
+      .ends_with("Made 0 replacements in 0 pages.\nSkipped 3 passages.\n")
   })
 }
 
