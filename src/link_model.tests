@@ -56,3 +56,29 @@ pub fn expect_headings_kept_apart(before: Pages, after: Pages) {
     }
   }
 }
+
+pub fn expect_no_headings_merged(before: Pages, after: Pages) {
+  (then, now) = (before.headings.lines(), after.headings.lines())
+  for i in 0..then.size {
+    for j in 0..i {
+      expect is_alike(then[i], then[j]) or not is_alike(now[i], now[j])
+    }
+  }
+}
+
+// What a colleague does to G. Each place is counted around the page's lines.
+pub type Step = add(Name, place: u8) | rewrite(place: u8) | remove(place: u8)
+pub type Steps = List<Step> where it.size <= 3
+
+pub fn after_steps(page: Str, steps: [Step]) -> Text {
+  var lines = page.lines().map(line => "{line}\n")
+  for step in steps {
+    match step {
+      :add(name, place) => lines.insert(place % (lines.size + 1), "# {name.text}\n")
+      :rewrite(place) => if not lines.is_empty() { lines[place % lines.size].insert(0, "#") }
+      :remove(place) => if not lines.is_empty() { _ = lines.remove(place % lines.size) }
+    }
+  }
+
+  lines.join("")
+}

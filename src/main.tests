@@ -5,7 +5,7 @@ import sha256
 import tasks
 import server/scenarios { CommandResult, Peers, peer_address, run_command, set_peer }
 import ./fake_wiki { FakeWiki, Revision }
-import ./link_model { Name, Names, Pages }
+import ./link_model { Name, Names, Pages, Steps }
 
 with scenarios
 with Peers = FakeWiki {}
@@ -407,6 +407,21 @@ test "undo leaves a link that the old name would send to another section" {
     expect run_command(apply).exit_code == 0
     Peers.write("G", "## Nimbus\nOne\n{each("# Nimbus", "# Acme")}\nTwo")
     expect run_command(undo).exit_code == 3 and Peers.text("H") == "[[G#Nimbus]]"
+  })
+}
+
+test "whatever colleagues do to the headings, undo merges none and each link keeps its section" (
+  names: Names,
+  steps: Steps,
+) {
+  terms = each(link_model.term_pairs)
+  with_wiki([("G", link_model.heading_page(names)), ("H", link_model.link_page(names))], () => {
+    _ = run_command("rename {terms} --record r --apply")
+    Peers.write("G", link_model.after_steps(Peers.text("G"), steps))
+    before = latest_pages()
+    run = run_command(undo)
+    link_model.expect_links_kept(before, latest_pages(), run.stdout)
+    link_model.expect_no_headings_merged(before, latest_pages())
   })
 }
 
