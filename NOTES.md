@@ -42,7 +42,10 @@
 - A page that others save first 20 times in a row is left for the next run.
 - A campaign saves each page once. A mention that's added after that needs a new campaign.
 - Undo restores a line that has only moved. It skips one that has become code or a quotation, one
-  that can't be told from an identical line, and a link whose heading keeps the new name.
+  that can't be told from an identical line, and a link whose heading keeps the new name,
+  even if another heading has the old one.
+- Undoing a record from the first release takes apart the headings that it merged, and sends each
+  link back to the section that it had before the rename.
 - A skipped line that no longer exists is reported with the number and text that the rename saved.
 - If a rename's save was never confirmed, undo first saves that page unchanged, so that the rename
   can't arrive later. That adds a revision to its history.

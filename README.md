@@ -31,7 +31,8 @@ The first command prints:
 A heading is left whole if its new name is the present name, or the would-be new name, of another
 heading on its page, in any case and spacing. It's listed as `left (another heading has that name)`,
 links to it stay too, and somebody has to choose a name. Headings that already share a name are
-renamed together.
+renamed together. Likewise, undo skips a heading whose old name a colleague has since given to
+another, and the links to it.
 
 Give each campaign its own record folder. If a run is cut off, run the same command again, or undo it.
 

@@ -1,6 +1,6 @@
 // One run over the whole wiki: it reads every page, and then goes through them one at a time.
 import tasks
-import ./headings { Headings }
+import ./headings { Change, Headings }
 import ./links
 import ./plans { Plan }
 import ./record { Attempt, Direction, Record }
@@ -78,9 +78,15 @@ fn Run.direction(self) -> Direction { @record.campaign.direction }
 // page's is known.
 fn Run.learn_headings(edit self, name: Str, page: Page) {
   done = @record.attempt(name, @direction(), :saved)
-  if @direction() is :undo and done is not none { return @headings.learn(name, page.text, []) }
   attempt = done else @next_attempt(name, page, Headings())
-  @headings.learn(name, attempt.base.text, attempt.plan.edits)
+  @headings.learn(name, attempt.base.text, attempt.plan.edits, @exact_changes(name, page))
+  if done is not none { @headings.catch_up(name, page.text) }
+}
+
+fn Run.exact_changes(self, name: Str, page: Page) -> Set<Change> {
+  if @direction() is :rename { return Set() }
+  renamed = @record.attempt(name, :rename, :saved) else return undo.exact_changes(page.text, [])
+  undo.exact_changes(renamed.base.text, renamed.plan.edits)
 }
 
 fn Run.plan(self, name: Str, text: Str, headings: Headings) -> Plan {

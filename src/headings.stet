@@ -39,30 +39,58 @@ pub fn hold_back(edit plan: Plan, text: Str, outline: Outline, taken: Set<Text>,
 
 pub type Headings { by_page: Map<Text, Sections> }
 
-// The number of the section that each name leads to, which is the first with that name.
-data Sections { before: Map<Text, Size> = Map(), after: Map<Text, Size> = Map() }
+data Sections {
+  changes: List<Change> = [],
+  // The index of the section that each name leads to, which is the first with that name.
+  before: Map<Text, Size> = Map(),
+  after: Map<Text, Size> = Map(),
+  // In an undo, the changes that give back the headings that the page had before the rename.
+  exact: Set<Change>,
+}
+
+fn Sections.add(edit self, change: Change) {
+  _ = @before.get_or_insert(change.before, @changes.size)
+  _ = @after.get_or_insert(change.after, @changes.size)
+  @changes.push(change)
+}
 
 pub fn Headings.new() -> Headings { Headings { by_page: Map() } }
 
 // `made` is the edits that the run makes to this text.
-pub fn Headings.learn(edit self, page: Str, text: Str, made: [Edit]) {
-  var sections = Sections {}
-  for index, change in reverse changes(text, markup.parse(text), made) {
-    sections.before[change.before] = index
-    sections.after[change.after] = index
-  }
-
+pub fn Headings.learn(edit self, page: Str, text: Str, made: [Edit], exact: Set<Change> = Set()) {
+  var sections = Sections { exact }
+  for change in changes(text, markup.parse(text), made) { sections.add(change) }
   @by_page[page] = sections
+}
+
+// Takes in the names that others have added or removed since the page was saved.
+pub fn Headings.catch_up(edit self, page: Str, text: Str) {
+  edit sections = @by_page[page]
+  present = Set.of(changes(text, markup.parse(text), []))
+  sections.before.retain((_, index) => {
+    name = sections.changes[index].after
+    present.has(Change { before: name, after: name })
+  })
+
+  for change in present {
+    if not sections.after.has(change.after) { sections.add(change) }
+  }
 }
 
 pub fn Headings.forget(edit self, page: Str) { _ = @by_page.swap_remove(page) }
 
-pub fn Headings.will_have(self, page: Str, name: Str) -> Bool {
-  @by_page.get(page) is some(sections) and sections.after.has(key(name))
-}
+pub type LinkFate = had_no_section | keeps_section | loses_section
 
-// Whether `name` led to a section before the run, and `new_name` leads to the same one after it.
-pub fn Headings.is_same_section(self, page: Str, name: Str, new_name: Str) -> Bool {
-  sections = @by_page.get(page) else return false
-  sections.before.get(key(name)) is some(index) and sections.after.get(key(new_name)) == index
+// What becomes of a link to this page that has `name` before the run, and `new_name` after it.
+pub fn Headings.link_fate(self, page: Str, name: Str, new_name: Str) -> LinkFate {
+  sections = @by_page.get(page) else return :had_no_section
+  from = sections.before.get(key(name)) else return :had_no_section
+  to = sections.after.get(key(new_name)) else return :loses_section
+  if from == to { return :keeps_section }
+
+  // An undo may take a link back to the section that it had before the rename led it astray, as
+  // the first release's could by merging headings.
+  goes_back =
+    sections.exact.has(sections.changes[from]) and sections.exact.has(sections.changes[to])
+  if goes_back { :keeps_section } else { :loses_section }
 }

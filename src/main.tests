@@ -282,9 +282,14 @@ test "headings that would get one name are left, unless they have one already" {
 
 test "a run that finishes an earlier one still lists its heading, and leaves the link" {
   with_wiki([plans_and_home[0], ("Home", "Acme: [[Plans#Acme]]")], () => {
-    Peers.save_errors["Home"] = 500
+    if each(true, false) {
+      Peers.save_errors["Home"] = 500
+    } else {
+      Peers.read_errors["Home"] = 500
+    }
+
     expect run_command("{to_cloud} --apply").exit_code == 1
-    Peers.save_errors = Map()
+    (Peers.save_errors, Peers.read_errors) = (Map(), Map())
     run = run_command("{to_cloud} --apply")
     expect run.exit_code == 3 and Peers.text("Home") == "Acme Cloud: [[Plans#Acme]]"
     expect run.stdout.starts_with("Plans\n  3 left (another heading has that name): # Acme\nHome\n")
@@ -399,6 +404,17 @@ test "undo skips a heading whose old name a colleague has taken, and the links t
     expect run_command(undo).stdout.ends_with("Skipped 2 passages.\n")
     expect Peers.text("G") == "# Nimbus\nUse Acme.\n# Acme\nThe old name.\n"
     expect Peers.text("H") == "[[G#Nimbus]]\n"
+  })
+}
+
+test "undo leaves a link if a colleague has put the new name back since an earlier run" {
+  with_wiki(linked, () => {
+    expect run_command(apply).exit_code == 0
+    Peers.read_errors["A"] = 500
+    expect run_command(undo).exit_code == 1 and Peers.text("B") == "# Acme setup"
+    Peers.read_errors = Map()
+    Peers.write("B", "# Nimbus setup")
+    expect run_command(undo).exit_code == 3 and Peers.text("A") == "Acme: [[B#Nimbus setup]]"
   })
 }
 

@@ -23,6 +23,7 @@ pub table Reason | is_skip: Bool | needs_person: Bool | label: Str {
   rewritten      | true          | true               | "since rewritten or removed"
   ambiguous      | true          | true               | "can't be told from an identical line"
   now_verbatim   | true          | true               | "now in code or a quotation"
+  old_name_taken | true          | true               | "another heading has that name"
   heading_stays  | true          | true               | "link to a heading that keeps the new name"
 }
 

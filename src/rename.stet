@@ -80,8 +80,8 @@ fn Rename.why_protected(
     :prose => {
       link = try outline.link_at(span.start)
       name = text[link.start..link.end]
-      is_safe = known.is_same_section(link.target(page), name, @of_heading(name))
-      if is_safe { none } else { :no_heading }
+      fate = known.link_fate(link.target(page), name, @of_heading(name))
+      if fate is :keeps_section { none } else { :no_heading }
     }
   }
 }

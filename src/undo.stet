@@ -1,13 +1,13 @@
 // Works out the edits that take a rename back out of a page that may have changed since.
 import ./edits { Edit }
-import ./headings { Headings }
+import ./headings { Change, Headings }
 import ./markup { HeadingLink, Outline }
 import ./plans { Lines, Plan }
 import ./tracking
 
-// The rename made `renamed` to `original`. `headings` has what the undo does to each page's
+// The rename made `renamed` to `original`. `known` has what the undo does to each page's
 // headings. A line that's left is given as it is now, or if it's gone, as the rename saved it.
-pub fn plan(page: Str, original: Str, renamed: [Edit], text: Str, headings: Headings) -> Plan {
+pub fn plan(page: Str, original: Str, renamed: [Edit], text: Str, known: Headings) -> Plan {
   // Each edit takes back one of the rename's, on a line that still reads just as it was saved.
   claim every each in result.edits {
     is_moved_from(
@@ -20,8 +20,15 @@ pub fn plan(page: Str, original: Str, renamed: [Edit], text: Str, headings: Head
 
   saved = edits.apply_to_text(original, renamed)
   var plan = relocate(saved, edits.reversed(renamed), text)
-  keep_links(edit plan, page, text, headings)
+  keep_links(edit plan, page, text, known)
+  keep_headings(edit plan, text, exact_changes(original, renamed))
   plan
+}
+
+// What the undo does to the page's headings if nobody has edited it.
+pub fn exact_changes(original: Str, renamed: [Edit]) -> Set<Change> {
+  saved = edits.apply_to_text(original, renamed)
+  Set.of(headings.changes(saved, markup.parse(saved), edits.reversed(renamed)))
 }
 
 spec fn is_moved_from(moved: Edit, back: [Edit], then: Lines, now: Lines) -> Bool {
@@ -97,16 +104,15 @@ fn is_verbatim(outline: Outline, at: Int) -> Bool {
   outline.span_at(at)?.kind is some(:code | :quotation)
 }
 
-// Drops the edits to any link whose heading keeps the new name, since they would break it.
-fn keep_links(edit plan: Plan, page: Str, text: Str, headings: Headings) {
+// Drops the edits to any link whose heading keeps the new name, since it would lose its section.
+fn keep_links(edit plan: Plan, page: Str, text: Str, known: Headings) {
   claim every each in plan.edits { (old plan.edits).has(each) }
 
   outline = markup.parse(text)
   lines = Lines(text)
   all = replace(edit plan.edits, [])
   for group in all.chunks_by(each => outline.link_at(each.at)) {
-    if outline.link_at(group[0].at) is some(link)
-        and would_break(link, group, page, text, headings) {
+    if outline.link_at(group[0].at) is some(link) and would_break(link, group, page, text, known) {
       plans.leave(edit plan.left, lines, link.start, :heading_stays)
     } else {
       plan.edits.extend(group)
@@ -114,15 +120,27 @@ fn keep_links(edit plan: Plan, page: Str, text: Str, headings: Headings) {
   }
 }
 
-fn would_break(
-  link: HeadingLink,
-  changes: [Edit],
-  page: Str,
-  text: Str,
-  headings: Headings,
-) -> Bool {
+fn would_break(link: HeadingLink, changes: [Edit], page: Str, text: Str, known: Headings) -> Bool {
   name = text[link.start..link.end]
-  target = link.target(page)
   restored = edits.apply_within(name, link.start, changes)
-  headings.will_have(target, name) and not headings.will_have(target, restored)
+  known.link_fate(link.target(page), name, restored) is :loses_section
+}
+
+// Drops the edits to any heading whose old name another now has. Headings that go back as they were
+// don't stand in each other's way, so a page that nobody has edited is always restored.
+fn keep_headings(edit plan: Plan, text: Str, exact: Set<Change>) {
+  claim every each in plan.edits { (old plan.edits).has(each) }
+
+  if exact.all(change => change.before == change.after) { return }
+  outline = markup.parse(text)
+  loop {
+    changes = headings.changes(text, outline, plan.edits)
+    others = Set.of(changes.filter(change => not exact.has(change)).map(change => change.after))
+    restored = changes.filter(change => exact.has(change) and change.before != change.after)
+    taken = others.intersection(Set.of(restored.map(change => change.after)))
+    if taken.is_empty() { return }
+
+    // The name that such a heading keeps may be the old name of yet another.
+    headings.hold_back(edit plan, text, outline, taken, :old_name_taken)
+  }
 }
