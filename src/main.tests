@@ -549,6 +549,59 @@ test "undo skips a heading whose old name is kept by another that it skips" {
   })
 }
 
+// ## Links that are led to another section
+
+fn expect_broken(command: Str, link: Str) {
+  run = run_command(command)
+  expect run.exit_code == 3 and run.stdout.contains("Broken link: {link}, line 1\n")
+}
+
+test "undo reports a colleague's link that now leads to their heading of the same name" {
+  with_wiki([("G", "# Acme\nOurs\n")], () => {
+    expect run_command(apply).exit_code == 0
+    Peers.write("G", "# Nimbus\nOurs\n# Nimbus\nTheirs\n")
+    Peers.write("H", "[[G#Nimbus]]")
+    expect_broken(each(undo, "undo --record r"), "[[G#Nimbus]] in H")
+  })
+}
+
+test "a link is reported if it was saved first, and a colleague then took the name" {
+  with_wiki([("G", "# Acme\n[[H#Acme]]"), ("H", "[[G#Acme]]")], () => {
+    Peers.rival_saves = [("G", "# Acme\n[[H#Acme]]\n# Nimbus")]
+    for _ in 0..2 { expect_broken(apply, "[[G#Nimbus]] in H") }
+    expect_exact_undo([("H", "[[G#Acme]]")])
+  })
+}
+
+test "a later run doesn't take a link from a heading that has been given the old name" {
+  with_wiki([("G", "# Acme\n")], () => {
+    expect run_command(apply).exit_code == 0
+    Peers.write("G", "# Nimbus\n# Acme\n")
+    Peers.write("H", "[[G#Acme]]")
+    expect_broken(apply, "[[G#Acme]] in H")
+    expect Peers.text("H") == "[[G#Acme]]"
+  })
+}
+
+test "a link that's broken by finishing or undoing the first release's rename is reported" {
+  (from, to, headings, command, link) = each(
+    ("Acme", "Nimbus", "# /srv/@", apply, "[[G#/srv/Acme]]"),
+    ("Acme", "Nimbus", "# /srv/@", undo, "[[G#/srv/Nimbus]]"),
+    ("Acme Cloud", "Acme", "# @ Cloud\n# @", undo, "[[G#Acme Cloud]]"),
+  )
+  with_wiki([("G", headings), ("H", link)], () => {
+    rename_as_first_release(from, to)
+    expect_broken(command, "{link} in H")
+  })
+}
+
+test "a link to an unfinished page's heading isn't called broken" {
+  with_wiki(linked, () => {
+    Peers.save_errors["B"] = 500
+    expect not run_command(apply).stdout.contains("Broken")
+  })
+}
+
 // ## Trouble
 
 test "a page that can't be saved is reported, and a later run does it" {
