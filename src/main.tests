@@ -602,6 +602,26 @@ test "a link to an unfinished page's heading isn't called broken" {
   })
 }
 
+// G's link to H makes a circle, so that H is saved before it's known what becomes of G's headings.
+test "whenever colleagues edit the headings, any link keeps its section or is reported" (
+  names: Names,
+  steps: Steps,
+  is_undo: Bool,
+  is_during_run: Bool,
+) {
+  rename = "rename {each(link_model.term_pairs)} --record r --apply"
+  headings = "{link_model.heading_page(names)}[[H#Acme Cloud]]\n"
+  with_wiki([("G", headings), ("H", link_model.link_page(Name.all))], () => {
+    if is_undo { _ = run_command(rename) }
+    var before = latest_pages()
+    edited = link_model.after_steps(before.headings, steps)
+    if is_during_run { Peers.rival_saves = [("G", edited)] } else { Peers.write("G", edited) }
+    run = run_command(if is_undo { "{undo}" } else { rename })
+    if Peers.rival_saves.is_empty() { before.headings = edited }
+    link_model.expect_links_kept(before, latest_pages(), run.stdout)
+  })
+}
+
 // ## Trouble
 
 test "a page that can't be saved is reported, and a later run does it" {
