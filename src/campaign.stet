@@ -53,8 +53,17 @@ pub fn run(wiki: Wiki, take record: Record, rename: Rename, is_preview: Bool) ->
     run.tally.print_page(name, outcome)
   }
 
-  for link in links.broken(rename, run.pages) { run.tally.print_broken_link(link) }
+  for link in run.broken_links() { run.tally.print_broken_link(link) }
   run.tally
+}
+
+fn Run.broken_links(edit self) -> List<links.BrokenLink> {
+  // What was planned for these pages' headings hasn't happened.
+  for name, _ in @given_up {
+    if @pages.get(name) is some(page) { @headings.learn(name, page.text, []) }
+  }
+
+  links.broken(@rename, @pages, @headings, name => @record.attempt(name, @direction(), :saved))
 }
 
 // Fetches a page, and resolves any doubt about an earlier save of it that can be.
@@ -108,6 +117,10 @@ fn Run.change(edit self, name: Str, is_preview: Bool) -> Outcome {
     outcome: Outcome = :planned(attempt.base.text, attempt.plan)
     if attempt.plan.edits.is_empty() { return outcome }
     if is_preview or saving.send(@wiki, edit @record, name, attempt) {
+      if is_preview {
+        @record.remember(@record.entry_with(name, attempt).with_fate(:saved))
+      }
+
       @pages[name] = attempt.result()
       return outcome
     }

@@ -90,7 +90,15 @@ pub fn Headings.link_fate(self, page: Str, name: Str, new_name: Str) -> LinkFate
 
   // An undo may take a link back to the section that it had before the rename led it astray, as
   // the first release's could by merging headings.
-  goes_back =
-    sections.exact.has(sections.changes[from]) and sections.exact.has(sections.changes[to])
+  (former, latter) = (sections.changes[from], sections.changes[to])
+  was_meant = key(new_name) != key(name) or latter.before == former.before
+  goes_back = was_meant and sections.exact.has(former) and sections.exact.has(latter)
   if goes_back { :keeps_section } else { :loses_section }
+}
+
+// Whether a rename may change a link from `name` to `new_name`. If a heading has been given `name`
+// since the page was saved, there's no telling which of the two the link means.
+pub fn Headings.may_follow(self, page: Str, name: Str, new_name: Str) -> Bool {
+  @link_fate(page, name, new_name) is :keeps_section
+    and (key(new_name) == key(name) or not @by_page[page].after.has(key(name)))
 }

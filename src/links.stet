@@ -1,8 +1,10 @@
 // How the links between pages bear on a rename: which pages to save first, and which links it
 // broke.
-import ./headings { key }
-import ./markup
+import ./edits
+import ./headings { Headings, key }
+import ./markup { HeadingLink }
 import ./plans { Lines }
+import ./record { Attempt }
 import ./rename { Rename }
 import ./wiki { Page }
 
@@ -40,8 +42,14 @@ type Step = enter(Text) | finish(Text)
 
 pub data BrokenLink { page: Text, line_number: Int, target: Text }
 
-// Returns the links that miss their heading because one has the old term and the other the new.
-pub fn broken(rename: Rename, pages: Map<Text, Page>) -> List<BrokenLink> {
+// Returns the links that the run has parted from their sections, and those that miss their heading
+// because one has the old term and the other the new. `saved` gives the run's edit of a page.
+pub fn broken(
+  rename: Rename,
+  pages: Map<Text, Page>,
+  known: Headings,
+  saved: fn(Str) -> Attempt?,
+) -> List<BrokenLink> {
   var actual = Set<(Text, Text)>(), if_renamed = Set<(Text, Text)>()
   for name, page in pages {
     for heading in markup.parse(page.text).headings {
@@ -54,12 +62,17 @@ pub fn broken(rename: Rename, pages: Map<Text, Page>) -> List<BrokenLink> {
   var found = List<BrokenLink>()
   for name, page in pages {
     lines = Lines(page.text)
-    for link in markup.parse(page.text).links {
+    links = markup.parse(page.text).links
+    formerly = former_names(page.text, links, saved(name))
+    for index, link in links {
       target: Text = link.target(name)
       heading = page.text[link.start..link.end]
-      if actual.has((target, key(heading))) { continue }
-      if if_renamed.has((target, key(heading)))
-          or actual.has((target, key(rename.of_heading(heading)))) {
+      is_parted = formerly[index] is some(former)
+        and known.link_fate(target, former, heading) is :loses_section
+      has_other_term = not actual.has((target, key(heading)))
+        and (if_renamed.has((target, key(heading)))
+          or actual.has((target, key(rename.of_heading(heading)))))
+      if is_parted or has_other_term {
         line_number = lines.index_at(link.start) + 1
         found.push(BrokenLink { page: name, line_number, target: "{link.page}#{heading}" })
       }
@@ -67,4 +80,20 @@ pub fn broken(rename: Rename, pages: Map<Text, Page>) -> List<BrokenLink> {
   }
 
   found
+}
+
+// Returns the heading that each link named before the page was saved, or none if it's been added
+// since. Links that read alike are taken to be in the same order as they were then.
+fn former_names(text: Str, links: [HeadingLink], saved: Attempt?) -> List<Text?> {
+  if links.is_empty() { return [] }
+  attempt = saved else return links.map(link => some("{text[link.start..link.end]}"))
+
+  var by_saved_link = Map<(Text, Text), List<Text>>()
+  for _, link in reverse markup.parse(attempt.base.text).links {
+    former = attempt.base.text[link.start..link.end]
+    heading = edits.apply_within(former, link.start, attempt.plan.edits)
+    by_saved_link.get_or_insert((link.page, heading), []).push(former)
+  }
+
+  links.map(link => by_saved_link.get_or_insert((link.page, text[link.start..link.end]), []).pop())
 }

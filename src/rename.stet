@@ -80,8 +80,7 @@ fn Rename.why_protected(
     :prose => {
       link = try outline.link_at(span.start)
       name = text[link.start..link.end]
-      fate = known.link_fate(link.target(page), name, @of_heading(name))
-      if fate is :keeps_section { none } else { :no_heading }
+      if known.may_follow(link.target(page), name, @of_heading(name)) { none } else { :no_heading }
     }
   }
 }
