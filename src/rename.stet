@@ -44,15 +44,49 @@ pub fn Rename.plan(self, page: Str, text: Str, known: Headings) -> Plan {
 
 // Returns each name that two headings with different names either have or would get.
 fn contested(changes: [Change]) -> Set<Text> {
+  // A heading is held back if its new name is another's, now or later, and for no other reason.
+  claim every one in changes {
+    result.has(one.after) == any other in changes {
+      other.before != one.before and (other.before == one.after or other.after == one.after)
+    }
+  }
+
+  // So headings that have different names still do.
+  claim every one in changes {
+    every other in changes {
+      one.before == other.before or final_name(one, result) != final_name(other, result)
+    }
+  }
+
   var owners = Map<Text, Text>(), names = Set<Text>()
   for change in changes { owners[change.before] = change.before }
-  for change in changes {
+  for index, change in changes {
+    invariant every each in changes { owners.get(each.before) == each.before }
+    invariant every name, owner in owners {
+      any each in changes {
+        each.before == owner and (each.before == name or each.after == name)
+      }
+    }
+
+    invariant every each in changes[..index] {
+      names.has(each.after) or owners.get(each.after) == each.before
+    }
+
+    invariant every name in names {
+      owners.has(name)
+        and any each in changes { each.after == name and each.before != owners[name] }
+    }
+
     if owners.get_or_insert(change.after, change.before) != change.before {
       names.add(change.after)
     }
   }
 
   names
+}
+
+spec fn final_name(change: Change, taken: Set<Text>) -> Text {
+  if taken.has(change.after) { change.before } else { change.after }
 }
 
 // What a heading of this name would become, if it were its page's only one.
