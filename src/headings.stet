@@ -14,9 +14,11 @@ pub fn key(heading: Str) -> Text {
 
 // Returns one for each of the outline's headings, whether the edits touch it or not.
 pub fn changes(text: Str, outline: Outline, made: [Edit]) -> List<Change> {
-  outline.headings.map(heading => Change {
-    before: key(text[heading.start..heading.end]),
-    after: key(edits.apply_within(text[heading.start..heading.end], heading.start, made)),
+  outline.headings.map(heading => {
+    name = text[heading.start..heading.end]
+    new_name = edits.apply_within(name, heading.start, made)
+    before = key(name)
+    Change { before, after: if new_name == name { before } else { key(new_name) } }
   })
 }
 

@@ -34,7 +34,8 @@ fn Outline.add_inline(edit self, text: Str, start: Size) {
 
       (prose_start, at) = (span.end, span.end)
     } else {
-      at += 1
+      // Nothing starts in the middle of a word, or at a blank.
+      at = text.skip(max(at + 1, text.skip(at, name_parts)), blanks)
     }
   }
 

@@ -21,10 +21,11 @@ pub fn Rename.plan(self, page: Str, text: Str, known: Headings) -> Plan {
   outline = markup.parse(text)
   lines = Lines(text)
   all = outline.runs().flat_map(((start, end)) => @mentions(text, outline, start, end))
+  staying = @staying_links(page, text, outline, all, known)
   var plan = Plan {}
   for mentions in all.chunks_by(mention => outline.span_at(mention.start)) {
     span = outline.span_at(mentions[0].start) else panic("a run has no gaps")
-    protection = @why_protected(page, text, outline, span, known)
+    protection = why_protected(outline, span, staying)
     for mention in mentions {
       if (protection else why_unfit(mention, span)) is some(reason) {
         plans.leave(edit plan.left, lines, mention.start, reason)
@@ -44,14 +45,14 @@ pub fn Rename.plan(self, page: Str, text: Str, known: Headings) -> Plan {
 
 // Returns each name that two headings with different names either have or would get.
 fn contested(changes: [Change]) -> Set<Text> {
-  // A heading is held back if its new name is another's, now or later, and for no other reason.
+  // A heading's new name is in the result just if another heading has it or would get it.
   claim every one in changes {
     result.has(one.after) == any other in changes {
       other.before != one.before and (other.before == one.after or other.after == one.after)
     }
   }
 
-  // So headings that have different names still do.
+  // If those headings are held back, any two that have different names still do.
   claim every one in changes {
     every other in changes {
       one.before == other.before or final_name(one, result) != final_name(other, result)
@@ -99,22 +100,33 @@ pub fn Rename.is_mentioned_in(self, text: Str) -> Bool {
   not @from.mentions(text).is_empty() or not @to.mentions(text).is_empty()
 }
 
-fn Rename.why_protected(
+// Returns the start of each link that has one of the mentions, and can't follow its heading.
+fn Rename.staying_links(
   self,
   page: Str,
   text: Str,
   outline: Outline,
-  span: Span,
+  mentions: [Mention],
   known: Headings,
-) -> Reason? {
+) -> Set<Size> {
+  var staying = Set<Size>()
+  for group in mentions.chunks_by(mention => outline.link_at(mention.start)?.start) {
+    link = outline.link_at(group[0].start) else continue
+    name = text[link.start..link.end]
+    if not known.may_follow(link.target(page), name, @of_heading(name)) { staying.add(link.start) }
+  }
+
+  staying
+}
+
+fn why_protected(outline: Outline, span: Span, staying_links: Set<Size>) -> Reason? {
   match span.kind {
     :code => :in_code
     :quotation => :in_quotation
     :address => :in_address
     :prose => {
       link = try outline.link_at(span.start)
-      name = text[link.start..link.end]
-      if known.may_follow(link.target(page), name, @of_heading(name)) { none } else { :no_heading }
+      if staying_links.has(link.start) { :no_heading } else { none }
     }
   }
 }

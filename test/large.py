@@ -26,6 +26,10 @@ def all_pages(name):
     pages["Many lines"] = f"{name} again\n\n" * 50_000
     pages["One long line"] = f"{name} `Acme` “Acme” [[P0#{name} setup]] " * 30_000
     pages["Unclosed markup"] = "[[ a.b " * 100_000 + f"{name} " + "“`" * 100_000
+    pages["Addresses"] = f"{name} acme-docs.io x.io/acme /srv/acme " * 30_000 + "a." * 300_000 + "a-" * 300_000
+    pages["Many headings"] = "".join(f"# {name} {number}\n[[#{name} {number}]]\n" for number in range(20_000))
+    title = f"{name} /acme " * 20_000
+    pages["One long heading"] = f"# {title}\n[[#{title}]]"
     return pages
 
 
