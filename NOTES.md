@@ -40,7 +40,7 @@
   campaign, which also exits with 3.
 - A link that a run leads to another section is reported as broken, though a heading has its name.
 - If a heading is given the old name after its page was saved, a later run of the campaign can't tell
-  which section a link of that name means. On a page that it hasn't saved, it leaves the link and
+  which section a link of that name means. On a page that it hasn't saved yet, it leaves the link and
   reports it as broken.
 - A page waits for the next run if it links to an affected heading in a page that's unfinished.
 - A page that others save first 20 times in a row is left for the next run.

@@ -84,6 +84,9 @@ are left and listed. A product that's called Acme.io can be renamed, except in `
   their reverse gives back the original exactly.
 - No edit of a rename touches what the parser found to be code, a quotation or an address. That the
   parser finds them is only tested.
+- Among a page's heading names, a rename picks out just the new ones that another heading has or would
+  get, and holding those back is enough to keep different names different. Working out the names and
+  holding back the edits are only tested.
 - Each edit of an undo takes back one of the rename's, at the same place in a line that reads just
   as the rename saved it. Splitting a page into lines, choosing among identical lines and reporting
   the skipped ones are only tested.
@@ -93,7 +96,8 @@ are left and listed. A product that's called Acme.io can be renamed, except in `
 
 **Checked on every call:** a page's edits are in order, don't overlap and match its text.
 
-**Only tested:** finding the term, capitalization, links, redoing an edit after a conflict, and that
-a repeated run replaces nothing twice. Rename and undo each run against a fake wiki with lost and
-late calls, kills, power cuts and a failing disk. test/large.py runs the built program on 500 pages
-and some very large ones, while a colleague edits.
+**Only tested:** finding the term, capitalization, which headings an undo skips, redoing an edit after
+a conflict, and that a repeated run replaces nothing twice. That a link keeps its section or is
+reported is tested against a plain model, on generated headings and colleagues' edits. Rename and undo
+each run against a fake wiki with lost and late calls, kills, power cuts and a failing disk.
+test/large.py runs the built program on 500 pages and some very large ones, while a colleague edits.
