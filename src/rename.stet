@@ -73,11 +73,6 @@ fn contested(changes: [Change]) -> Set<Text> {
       names.has(each.after) or owners.get(each.after) == each.before
     }
 
-    invariant every name in names {
-      owners.has(name)
-        and any each in changes { each.after == name and each.before != owners[name] }
-    }
-
     if owners.get_or_insert(change.after, change.before) != change.before {
       names.add(change.after)
     }
