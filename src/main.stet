@@ -10,8 +10,17 @@ import uuid
 import ./campaign
 import ./record { Campaign, Record }
 import ./rename { Rename }
+import ./saving
 import ./terms { Term }
 import ./wiki { Trouble, Wiki }
+
+// There's no way to change the wiki or the record but through these, which each claim what they do.
+claim never uses network except [wiki.at, Wiki.get, Wiki.save]
+claim never uses Wiki.save except [saving.send, saving.cancel]
+claim never uses files except [files.read, record.lock, Record.save_campaign, Record.save]
+
+// Without campaign.json, there would be no undoing a save.
+claim before Wiki.save(_, _, _, _, _) { Record.save_campaign returned _ }
 
 // Renames a term across the wiki at WIKI_URL, signing in with WIKI_TOKEN if that's set.
 data Options {

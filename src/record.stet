@@ -115,17 +115,38 @@ pub fn Record.entry_with(self, name: Str, attempt: Attempt) -> Entry {
 // Turns the campaign around for good, once `save_campaign` is called.
 pub fn Record.begin_undo(edit self) { @campaign.direction = :undo }
 
-pub fn Record.save_campaign(self) { io.save("{@folder}/{campaign_file}", json.encode(@campaign)) }
+pub fn Record.save_campaign(self) {
+  claim before io.save(path, contents, is_durable) {
+    path == @path_of(campaign_file) and json.spells(contents, @campaign) and is_durable
+  }
 
-pub fn Record.save(edit self, entry: Entry) {
   claim if succeeds { io.save returned _ }
 
-  io.save("{@folder}/{file_name(entry.page)}", json.encode(entry))
+  io.save(@path_of(campaign_file), json.encode(@campaign))
+}
+
+pub fn Record.save(edit self, entry: Entry) {
+  // It writes only the page's own file, durably, with JSON that reads back as this entry.
+  claim before io.save(path, contents, is_durable) {
+    path == (old self).path_of(file_name(entry.page))
+      and json.spells(contents, entry)
+      and is_durable
+  }
+
+  claim never uses files except [io.save]
+
+  // The run knows of the entry just if the file was saved.
+  claim if succeeds { io.save returned _ and @entries.get(entry.page) == entry }
+  claim if fails { identical(self, old self) }
+
+  io.save(@path_of(file_name(entry.page)), json.encode(entry))
   @remember(entry)
 }
 
 // Changes the entry for this run only.
 pub fn Record.remember(edit self, entry: Entry) { @entries[entry.page] = entry }
+
+fn Record.path_of(self, file: Str) -> Path { "{@folder}/{file}" }
 
 // A page's name may be too long for a file's, or differ from another's only in case.
 fn file_name(page: Str) -> Text { "page-{codec.hex(sha256.sha256(page))}.json" }

@@ -32,6 +32,19 @@ pub fn send(wiki: Wiki, edit record: Record, name: Str, attempt: Attempt) -> Boo
 // Saves a page unchanged, so that an attempt on this revision that's still on its way can't take
 // effect. If the wiki refuses that, it would refuse the attempt too.
 pub fn cancel(wiki: Wiki, campaign: Campaign, name: Str, page: Page) {
+  // The wiki is sent the page's own text, to go on top of its own revision.
+  claim before Wiki.save(_, saved_name, revision, text, _) {
+    saved_name == name and revision == page.revision and text == page.text
+  }
+
+  // Its comment can't be taken for the rename's or the undo's, so `fate` finds the attempt lost.
+  claim before Wiki.save(_, _, _, _, sent_comment) {
+    every direction: Direction { sent_comment != comment(campaign, direction) }
+  }
+
+  claim Wiki.save.calls.size == 1
+  claim if succeeds { Wiki.save never failed :unavailable(_) }
+
   summary = "Cancel an unconfirmed rename ({campaign.id})"
   _ = wiki.save(name, page.revision, page.text, summary) catch :refused(_) {}
 }

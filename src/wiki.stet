@@ -62,7 +62,7 @@ pub fn Wiki.is_up(self) -> Bool {
 
 // Returns none if there's no such page. The name goes in the query, where it may be any text.
 pub fn Wiki.read(self, name: Str) -> Page? {
-  page = try @get<Page>("/page?name={name}")
+  page = try @get<Page>(page_path(name))
   if page.revision == Int.max_value() {
     fail Trouble.refused("the page has no revision numbers left")
   }
@@ -78,8 +78,15 @@ pub fn Wiki.comment_of(self, name: Str, revision: Int) -> Text? {
 // Returns false if the page is gone or isn't at `base_revision`. Neither that nor a failure shows
 // that nothing was saved, because the call is repeated when its reply is lost.
 pub fn Wiki.save(self, name: Str, base_revision: Revision, text: Str, comment: Str) -> Bool {
+  claim before web.Client.send(_, path, request) {
+    path == page_path(name)
+      and request.method == "PUT"
+      and request.body is :json(sent)
+      and json.spells(sent, Save { base_revision, text, comment })
+  }
+
   body = json.encode(Save { base_revision, text, comment })
-  result = @api.send("/page?name={name}", web.Request { method: "PUT", body: :json(body) })
+  result = @api.send(page_path(name), web.Request { method: "PUT", body: :json(body) })
   if result.status() is some(404 | 409) { return false }
   if parse<Saved>(result).revision != base_revision + 1 {
     fail Trouble.unavailable("the wiki didn't confirm the save as the next revision")
@@ -88,7 +95,11 @@ pub fn Wiki.save(self, name: Str, base_revision: Revision, text: Str, comment: S
   true
 }
 
+fn page_path(name: Str) -> Url { "/page?name={name}" }
+
 fn Wiki.get<T: Json + Owned>(self, path: Url) -> T? {
+  claim before web.Client.send(_, _, request) { request.method == "GET" }
+
   result = @api.send(path, web.Request { max_body: max_reply_bytes })
   if result.status() == 404 { return none }
   parse<T>(result)
