@@ -68,6 +68,11 @@ fn Run.broken_links(edit self) -> List<links.BrokenLink> {
 
 // Fetches a page, and resolves any doubt about an earlier save of it that can be.
 fn Run.read(edit self, name: Str, is_preview: Bool) {
+  claim @record.campaign == old @record.campaign
+  claim every other: Text {
+    other == name or @record.entries.get(other) == (old @record.entries).get(other)
+  }
+
   page = @wiki.read(name) else {
     _ = @pages.swap_remove(name)
     return @headings.forget(name)
@@ -105,12 +110,14 @@ fn Run.plan(self, name: Str, text: Str, headings: Headings) -> Plan {
 }
 
 fn Run.change(edit self, name: Str, is_preview: Bool) -> Outcome {
+  if @direction() is :undo and not is_preview { @cancel_rename_in_doubt(name) }
   if @record.attempt(name, @direction(), :saved) is some(done) {
     return :done_earlier(done.plan.unresolved())
   }
 
-  if @direction() is :undo and not is_preview { @cancel_rename_in_doubt(name) }
   for tries in 0..max_tries {
+    invariant @record.attempt(name, @direction(), :saved) is none
+
     page = @pages.get(name) else return :planned("", @plan(name, "", @headings))
     @check_targets(name, is_preview, is_retry: tries > 0)
     attempt = @next_attempt(name, page, @headings)
@@ -150,6 +157,9 @@ fn Run.targets(self, name: Str) -> List<Text> {
 // A colleague's new link may be to a new heading, so a retry rereads targets that are still to be
 // done.
 fn Run.check_targets(edit self, name: Str, is_preview: Bool, is_retry: Bool) {
+  claim @record.campaign == old @record.campaign
+  claim @record.entries.get(name) == (old @record.entries).get(name)
+
   for target in @targets(name) {
     match @given_up.get(target) {
       some(:unavailable(_)) => fail Trouble.unavailable("it links to {target}, which is unfinished")
@@ -165,6 +175,12 @@ fn Run.check_targets(edit self, name: Str, is_preview: Bool, is_retry: Bool) {
 
 // An attempt that's in doubt may yet take effect, so it's sent again just as it was recorded.
 fn Run.next_attempt(self, name: Str, page: Page, headings: Headings) -> Attempt {
+  claim if @record.attempt(name, @direction(), :in_doubt) is none { result.base == page }
+  claim if @record.attempt(name, @direction(), :saved) is none
+      and not result.plan.edits.is_empty() {
+    @record.may_try(name, result)
+  }
+
   @record.attempt(name, @direction(), :in_doubt)
     else Attempt { base: page, plan: @plan(name, page.text, headings) }
 }

@@ -10,6 +10,8 @@ import ./wiki { Page }
 
 // Returns the other pages that this one links to by a heading that has either term.
 pub fn targets(rename: Rename, page: Str, text: Str) -> List<Text> {
+  claim every target in result { target != page }
+
   var found = Set<Text>()
   for link in markup.parse(text).links {
     target = link.target(page)

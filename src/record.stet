@@ -30,9 +30,12 @@ pub fn Attempt.result(self) -> Page {
   Page { revision: @base.revision + 1, text: edits.apply_to_text(@base.text, @plan.edits) }
 }
 
-// A page's latest attempt in each direction. Only a rename that was saved gets an undo.
+// A page's latest attempt in each direction.
 pub data Entry { page: Text, rename: Attempt, undo: Attempt? = none }
 pub Entry is Json { is_saved = true }
+
+// Only a rename that was saved gets an undo.
+fn Entry.is_in_order(self) -> Bool { @undo is none or @rename.fate is :saved }
 
 pub fn Entry.direction(self) -> Direction {
   if @undo is none { :rename } else { :undo }
@@ -50,6 +53,11 @@ pub type Record {
   pub readonly campaign: Campaign,
   pub readonly entries: Map<Text, Entry>,
 }
+  claim every name, entry in @entries { entry.page == name and entry.is_in_order() }
+  // An attempt that has taken effect, or still may, is never changed or forgotten.
+  claim every method {
+    every name, earlier in old @entries { @entries.get(name) is some(now) and now.keeps(earlier) }
+  }
 
 pub data Damaged { why: Text }
 
@@ -77,6 +85,7 @@ pub fn load(folder: Path) -> Record? {
   for name in page_files {
     entry = read<Entry>(folder, name)
     if name != file_name(entry.page)
+        or not entry.is_in_order()
         or not entry.rename.is_sound()
         or not entry.latest().is_sound() {
       fail Damaged { why: "{name} doesn't agree with itself" }
@@ -104,8 +113,20 @@ pub fn Record.attempt(self, name: Str, direction: Direction, fate: Fate) -> Atte
   if attempt.fate == fate { attempt } else { none }
 }
 
+// A page that's been saved is never tried again, and one that's in doubt only just as it was
+// before.
+pub spec fn Record.may_try(self, name: Str, next: Attempt) -> Bool {
+  direction = @campaign.direction
+  next.fate is :in_doubt
+    and @attempt(name, direction, :saved) is none
+    and (@attempt(name, direction, :in_doubt) else next) == next
+    and (direction is :rename or @attempt(name, :rename, :saved) is not none)
+}
+
 // The page's entry as it would be with a new attempt in the campaign's direction.
 pub fn Record.entry_with(self, name: Str, attempt: Attempt) -> Entry {
+  claim if @may_try(name, attempt) { @accepts(result) and @accepts(result.with_fate(:saved)) }
+
   match @campaign.direction {
     :rename => Entry { page: name, rename: attempt }
     :undo => Entry { page: name, rename: @entries[name].rename, undo: attempt }
@@ -126,6 +147,8 @@ pub fn Record.save_campaign(self) {
 }
 
 pub fn Record.save(edit self, entry: Entry) {
+  proved require @accepts(entry)
+
   // It writes only the page's own file, durably, with JSON that reads back as this entry.
   claim before io.save(path, contents, is_durable) {
     path == (old self).path_of(file_name(entry.page))
@@ -144,7 +167,28 @@ pub fn Record.save(edit self, entry: Entry) {
 }
 
 // Changes the entry for this run only.
-pub fn Record.remember(edit self, entry: Entry) { @entries[entry.page] = entry }
+pub fn Record.remember(edit self, entry: Entry) {
+  proved require @accepts(entry)
+
+  @entries[entry.page] = entry
+}
+
+pub spec fn Record.accepts(self, entry: Entry) -> Bool {
+  entry.is_in_order() and if @entries.get(entry.page) is some(earlier) { entry.keeps(earlier) }
+}
+
+spec fn Entry.keeps(self, earlier: Entry) -> Bool {
+  may_become(earlier.rename, @rename) and may_become(earlier.undo, @undo)
+}
+
+spec fn may_become(earlier: Attempt?, later: Attempt?) -> Bool {
+  was = earlier else return true
+  match was.fate {
+    :saved => later == was
+    :in_doubt => later is some(now) and now.base == was.base and now.plan == was.plan
+    :lost => true
+  }
+}
 
 fn Record.path_of(self, file: Str) -> Path { "{@folder}/{file}" }
 

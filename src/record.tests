@@ -39,6 +39,13 @@ test "a damaged record is refused" {
   expect load("r") fails Damaged { .. }
 }
 
+test "a record with an undo of a rename that wasn't saved is refused" {
+  begin([])
+  entry = entry_for("A")
+  io.save("r/{file_name("A")}", json.encode(Entry { ..entry, undo: entry.rename }))
+  expect load("r") fails Damaged { .. }
+}
+
 test "a record that has lost campaign.json isn't taken for a new one" {
   begin(["A"])
   io.remove("r/campaign.json")

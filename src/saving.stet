@@ -9,9 +9,12 @@ import ./wiki { Page, Trouble, Wiki }
 // Returns false if the page has moved on or is gone. Then, as after a failure, the attempt stays in
 // doubt, because an earlier copy of it may have been accepted.
 pub fn send(wiki: Wiki, edit record: Record, name: Str, attempt: Attempt) -> Bool {
+  proved require record.may_try(name, attempt)
+
   // The wiki is sent the base's text with just the attempt's edits, to go on top of that revision.
-  claim before Wiki.save(_, page, revision, text, _) {
+  claim before Wiki.save(_, page, revision, text, sent_comment) {
     page == name
+      and sent_comment == comment(old record.campaign, old record.campaign.direction)
       and revision == attempt.base.revision
       and text.bytes == edits.edited(attempt.base.text, attempt.plan.edits)
   }
@@ -19,6 +22,12 @@ pub fn send(wiki: Wiki, edit record: Record, name: Str, attempt: Attempt) -> Boo
   // By then the record has the attempt.
   claim before Wiki.save(_, _, _, _, _) {
     any Record.save(_, entry) returned _ { entry.page == name and entry.latest() == attempt }
+  }
+
+  // It's recorded as saved just if the wiki confirmed it.
+  claim if succeeds {
+    result == (Wiki.save returned true)
+      and result == (record.attempt(name, record.campaign.direction, :saved) is not none)
   }
 
   entry = record.entry_with(name, attempt)
@@ -52,6 +61,20 @@ pub fn cancel(wiki: Wiki, campaign: Campaign, name: Str, page: Page) {
 // Given the page as it is now, returns its entry with the doubt resolved, if there was one and it
 // can be.
 pub fn settled(wiki: Wiki, record: Record, name: Str, current: Page) -> Entry? {
+  claim if succeeds and result is some(resolved) {
+    resolved.page == name and record.accepts(resolved)
+  }
+
+  // A doubt ends only when the history shows whose save came right after the attempt's base.
+  claim if succeeds and result is some(resolved) {
+    any Wiki.comment_of(_, page, revision) returned some(found) {
+      page == name
+        and revision == resolved.latest().base.revision + 1
+        and (resolved.latest().fate is :saved)
+          == (found == comment(record.campaign, resolved.direction()))
+    }
+  }
+
   entry = try record.entries.get(name)
   attempt = entry.latest()
   if attempt.fate is not :in_doubt or current == attempt.base { return none }
