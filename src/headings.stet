@@ -14,6 +14,8 @@ pub fn key(heading: Str) -> Text {
 
 // Returns one for each of the outline's headings, whether the edits touch it or not.
 pub fn changes(text: Str, outline: Outline, made: [Edit]) -> List<Change> {
+  claim result.size == outline.headings.size
+
   outline.headings.map(heading => {
     name = text[heading.start..heading.end]
     new_name = edits.apply_within(name, heading.start, made)
@@ -22,21 +24,68 @@ pub fn changes(text: Str, outline: Outline, made: [Edit]) -> List<Change> {
   })
 }
 
-// Drops all the edits to each heading that they would give one of the `taken` names.
-pub fn hold_back(edit plan: Plan, text: Str, outline: Outline, taken: Set<Text>, reason: Reason) {
-  claim every each in plan.edits { (old plan.edits).has(each) }
+// Drops all the edits to each heading that they would give one of the `taken` names. `wanted` is
+// the `changes` that the plan would make.
+pub fn hold_back(
+  edit plan: Plan,
+  page: Lines,
+  outline: Outline,
+  wanted: [Change],
+  taken: Set<Text>,
+  reason: Reason,
+) {
+  require wanted.size == outline.headings.size
 
-  if taken.is_empty() { return }
-  lines = Lines(text)
-  var held = Set<Size>()
-  for index, change in changes(text, outline, plan.edits) {
-    if change.after == change.before or not taken.has(change.after) { continue }
-    start = outline.headings[index].start
-    held.add(lines.index_at(start))
-    plans.leave(edit plan.left, lines, start, reason)
+  // It drops the edits on those headings' lines, and keeps all the others, in order.
+  claim plan.edits == (old plan.edits).filter(each => {
+    not has_clash(page.line_of(each.at), page, outline, wanted, taken)
+  })
+
+  // It lists those lines, and no others.
+  claim every i in 0..wanted.size {
+    if wanted[i].clashes(taken) {
+      plans.lists(plan.left, page.line_of(outline.headings[i].start), reason)
+    }
   }
 
-  plan.edits.retain(each => not held.has(lines.index_at(each.at)))
+  claim (old plan.left).is_prefix_of(plan.left)
+  claim every added in plan.left[old plan.left.size..] {
+    added.reason == reason
+      and added.quotes(page)
+      and has_clash(added.line_number - 1, page, outline, wanted, taken)
+  }
+
+  if taken.is_empty() { return }
+  var held = Set<Size>()
+  for index, change in wanted {
+    invariant every line: Size {
+      held.has(line) == has_clash(line, page, outline, wanted[..index], taken)
+    }
+
+    if change.after == change.before or not taken.has(change.after) { continue }
+    start = outline.headings[index].start
+    held.add(page.index_at(start))
+    plans.leave(edit plan.left, page, start, reason)
+  }
+
+  plan.edits.retain(each => not held.has(page.index_at(each.at)))
+}
+
+pub spec fn Change.clashes(self, taken: Set<Text>) -> Bool {
+  @after != @before and taken.has(@after)
+}
+
+// Whether the line with this index is a heading that would be given one of the `taken` names.
+pub spec fn has_clash(
+  line: Int,
+  page: Lines,
+  outline: Outline,
+  wanted: [Change],
+  taken: Set<Text>,
+) -> Bool {
+  any i in 0..min(wanted.size, outline.headings.size) {
+    wanted[i].clashes(taken) and page.line_of(outline.headings[i].start) == line
+  }
 }
 
 pub type Headings { by_page: Map<Text, Sections> }

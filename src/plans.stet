@@ -29,18 +29,52 @@ pub table Reason | is_skip: Bool | needs_person: Bool | label: Str {
 
 // Notes that something at this offset is left. Its line is noted only once for each reason.
 pub fn leave(edit left: List<Left>, page: Lines, at: Int, reason: Reason) {
+  claim lists(left, page.line_of(at), reason)
+  claim (old left).is_prefix_of(left)
+  claim every added in left[old left.size..] {
+    added.line_number == page.line_of(at) + 1 and added.reason == reason and added.quotes(page)
+  }
+
   index = page.index_at(at)
   recent = left.last_items(Reason.all.size)
   if recent.any(each => each.line_number == index + 1 and each.reason == reason) { return }
   left.push(Left { line_number: index + 1, line: page.texts[index], reason })
 }
 
+// Whether the line with this index is left for this reason.
+pub spec fn lists(left: [Left], index: Int, reason: Reason) -> Bool {
+  any each in left { each.line_number == index + 1 and each.reason == reason }
+}
+
+pub spec fn Left.quotes(self, page: Lines) -> Bool {
+  1 <= @line_number <= page.texts.size and @line == page.texts[@line_number - 1]
+}
+
 // A page's lines, without their endings, and the byte offset of each.
 pub type Lines { pub readonly texts: List<Str>, pub readonly starts: List<Size> }
+  claim @texts.size == @starts.size and @starts.first() == 0
+  claim every j in 0..@starts.size {
+    every i in 0..j { @starts[i] + @texts[i].size < @starts[j] }
+  }
 
 pub fn Lines.new(text: Str) -> Lines {
+  // The lines are just what lies between the page's line endings.
+  claim every i in 0..result.starts.size {
+    is_line(text, result.starts[i], result.texts[i], result.starts.get(i + 1) else (text.size + 1))
+  }
+
   var texts = List<Str>(), starts = List<Size>(), start = 0
   for line in text.split('\n') {
+    invariant texts.size == starts.size and (starts.first() else start) == 0
+    invariant every i in 0..starts.size { starts[i] + texts[i].size < start }
+    invariant every i in 0..starts.size {
+      is_line(text, starts[i], texts[i], starts.get(i + 1) else start)
+    }
+
+    invariant 0 <= start <= text.size + 1
+    invariant _rest.remaining()
+      == if start > text.size { [] } else { text.bytes[start..].parts('\n') }
+
     texts.push(line.trim_suffix("\r"))
     starts.push(start)
     start += line.size + 1
@@ -49,10 +83,27 @@ pub fn Lines.new(text: Str) -> Lines {
   Lines { texts, starts }
 }
 
+// `next` is where the following line starts, or one past the text's end.
+spec fn is_line(text: [u8], start: Int, line: [u8], next: Int) -> Bool {
+  0 <= start < next <= text.size + 1
+    and (next > text.size or text[next - 1] == '\n')
+    and not text[start..next - 1].has('\n')
+    and (text[start..next - 1] == line or text[start..next - 1] == line + ['\r'])
+}
+
 pub fn Lines.index_at(self, at: Int) -> Size {
-  claim @holds(result, at)
+  claim result == @line_of(at) and @holds(result, at)
 
   @starts.partition_point(start => start <= at) - 1
+}
+
+// The index of the line that has this offset.
+pub spec fn Lines.line_of(self, at: Int) -> Int {
+  opaque
+
+  claim if at >= 0 { @holds(result, at) }
+
+  (@starts.find_where(start => start > at) else @starts.size) - 1
 }
 
 pub spec fn Lines.holds(self, index: Int, at: Int) -> Bool {

@@ -38,8 +38,8 @@ pub fn Rename.plan(self, page: Str, text: Str, known: Headings) -> Plan {
     }
   }
 
-  taken = contested(headings.changes(text, outline, plan.edits))
-  headings.hold_back(edit plan, text, outline, taken, :name_taken)
+  wanted = headings.changes(text, outline, plan.edits)
+  headings.hold_back(edit plan, lines, outline, wanted, contested(wanted), :name_taken)
   plan
 }
 

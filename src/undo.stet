@@ -141,6 +141,6 @@ fn keep_headings(edit plan: Plan, text: Str, exact: Set<Change>) {
     if taken.is_empty() { return }
 
     // The name that such a heading keeps may be the old name of yet another.
-    headings.hold_back(edit plan, text, outline, taken, :old_name_taken)
+    headings.hold_back(edit plan, Lines(text), outline, changes, taken, :old_name_taken)
   }
 }
