@@ -50,8 +50,19 @@ fn Outline.add(edit self, kind: Kind, start: Size, end: Size) {
 }
 
 pub fn Outline.span_at(self, at: Int) -> Span? {
+  claim if result is some(found) { @spans.has(found) and found.start <= at < found.end }
+  claim every each in @spans {
+    if each.start <= at < each.end { result == each }
+  }
+
   span = try @spans.get(@spans.partition_point(each => each.end <= at))
   if span.start <= at { span } else { none }
+}
+
+pub spec fn Outline.has_verbatim_at(self, at: Int) -> Bool {
+  any span in @spans {
+    span.start <= at < span.end and span.kind is :code | :quotation
+  }
 }
 
 // Returns where each run of spans starts and ends, with no markup between them. A word or a term
@@ -69,8 +80,14 @@ pub fn Outline.runs(self) -> List<(Size, Size)> {
 
 // Returns the link whose heading's name includes this offset.
 pub fn Outline.link_at(self, at: Int) -> HeadingLink? {
+  claim if result is not none { @has_link_at(at) }
+
   link = try @links.get(@links.partition_point(each => each.end <= at))
   if link.start <= at { link } else { none }
+}
+
+pub spec fn Outline.has_link_at(self, at: Int) -> Bool {
+  any link in @links { link.start <= at < link.end }
 }
 
 // The name of the page that the link leads to, given the one that it's on.

@@ -2,26 +2,58 @@
 import ./edits { Edit }
 import ./headings { Change, Headings }
 import ./markup { HeadingLink, Outline }
-import ./plans { Lines, Plan }
+import ./plans { Left, Lines, Plan, Reason, lists }
 import ./tracking
 
 // The rename made `renamed` to `original`. `known` has what the undo does to each page's
 // headings. A line that's left is given as it is now, or if it's gone, as the rename saved it.
 pub fn plan(page: Str, original: Str, renamed: [Edit], text: Str, known: Headings) -> Plan {
+  spec back = edits.reversed(renamed)
+  spec saved_text = edits.apply_to_text(original, renamed)
+  spec then = Lines(saved_text)
+  spec now = Lines(text)
+  spec found = places(then, back, now)
+  spec outline = markup.parse(text)
+
   // Each edit takes back one of the rename's, on a line that still reads just as it was saved.
-  claim every each in result.edits {
-    is_moved_from(
-      each,
-      edits.reversed(renamed),
-      Lines(edits.apply_to_text(original, renamed)),
-      Lines(text),
-    )
+  claim every each in result.edits { is_moved_from(each, back, then, now) }
+
+  // That's the line that was found for it, and the place hasn't since become code or a quotation.
+  claim every made in result.edits {
+    any each in back {
+      new_offset(each.at, then, found, now) == made.at
+        and not became_verbatim(markup.parse(saved_text), each.at, outline, made.at)
+    }
   }
+
+  // Each of the rename's edits is taken back where its line is now, or else that line is listed.
+  claim every each in back { is_undone_or_listed(each, result, then, found, now) }
+
+  // On a line that's found, only an edit in code, a quotation, a link or a heading can be skipped.
+  claim every each in back { is_undone_if_plain(each, result, then, found, now, outline) }
+
+  // All that's listed counts as skipped, and is quoted rightly.
+  claim every left in result.left { is_true_skip(left, then, now) }
 
   saved = edits.apply_to_text(original, renamed)
   var plan = relocate(saved, edits.reversed(renamed), text)
+  spec moved = plan
   keep_links(edit plan, page, text, known)
+  spec linked = plan
   keep_headings(edit plan, text, exact_changes(original, renamed))
+  prove every each in moved.edits {
+    plan.edits.has(each) or not is_plain_prose(outline, now, each.at)
+  }
+
+  prove every each in back { is_undone_if_plain(each, plan, then, found, now, outline) } by {
+    stays_undone(each, moved, plan, then, found, now, outline)
+  }
+
+  prove every each in back { is_undone_or_listed(each, plan, then, found, now) } by {
+    stays_accounted_for(each, moved, linked, :heading_stays, then, found, now)
+    stays_accounted_for(each, linked, plan, :old_name_taken, then, found, now)
+  }
+
   plan
 }
 
@@ -31,38 +63,41 @@ pub fn exact_changes(original: Str, renamed: [Edit]) -> Set<Change> {
   Set.of(headings.changes(saved, markup.parse(saved), edits.reversed(renamed)))
 }
 
-spec fn is_moved_from(moved: Edit, back: [Edit], then: Lines, now: Lines) -> Bool {
-  any each in back {
-    (moved.before, moved.after) == (each.before, each.after) and any i in 0..then.texts.size {
-      any j in 0..now.texts.size { is_same_place(then, i, each.at, now, j, moved.at) }
-    }
-  }
-}
-
-spec fn is_same_place(then: Lines, i: Int, from: Int, now: Lines, j: Int, to: Int) -> Bool {
-  0 <= i < then.texts.size
-    and 0 <= j < now.texts.size
-    and i < then.starts.size
-    and j < now.starts.size
-    and then.holds(i, from)
-    and then.texts[i] == now.texts[j]
-    and from - then.starts[i] == to - now.starts[j]
-}
-
 // Moves each edit from the saved text to where its line is now, or else notes why it's left.
 fn relocate(saved: Str, back: [Edit], text: Str) -> Plan {
-  claim every each in result.edits { is_moved_from(each, back, Lines(saved), Lines(text)) }
+  spec was = Lines(saved)
+  spec lines = Lines(text)
+  spec paired = places(was, back, lines)
+  claim every each in result.edits { is_moved_from(each, back, was, lines) }
+  claim every each in back { is_undone_or_listed(each, result, was, paired, lines) }
+  claim every left in result.left { is_true_skip(left, was, lines) }
+  claim every each in back {
+    is_undone_if_plain(each, result, was, paired, lines, markup.parse(text))
+  }
+
+  claim every made in result.edits {
+    any each in back {
+      new_offset(each.at, was, paired, lines) == made.at
+        and not became_verbatim(markup.parse(saved), each.at, markup.parse(text), made.at)
+    }
+  }
 
   (then, now) = (Lines(saved), Lines(text))
   (outline_then, outline_now) = (markup.parse(saved), markup.parse(text))
-  found = tracking.follow(then.texts, original_lines(then, back), now.texts)
+  found = places(then, back, now)
   unclaimed = unclaimed_lines(now, found)
 
   var plan = Plan {}
-  for each in back {
+  for count, each in back {
+    invariant every done in back[..count] { is_undone_or_listed(done, plan, then, found, now) }
+    invariant every left in plan.left { is_true_skip(left, then, now) }
+    invariant every done in back[..count] {
+      is_undone_if_plain(done, plan, then, found, now, outline_now)
+    }
+
     index = then.index_at(each.at)
     place = found[index] else {
-      reason: plans.Reason = if unclaimed.has(then.texts[index]) { :ambiguous } else { :rewritten }
+      reason: Reason = if unclaimed.has(then.texts[index]) { :ambiguous } else { :rewritten }
       plans.leave(edit plan.left, then, each.at, reason)
       continue
     }
@@ -77,6 +112,11 @@ fn relocate(saved: Str, back: [Edit], text: Str) -> Plan {
 
   plan.edits.sort_by_int(each => each.at)  // Lines may have moved.
   plan
+}
+
+// The index of the current line that each saved one has become.
+fn places(then: Lines, back: [Edit], now: Lines) -> List<Size?> {
+  tracking.follow(then.texts, original_lines(then, back), now.texts)
 }
 
 // What each saved line would be with the rename taken back.
@@ -101,23 +141,54 @@ fn unclaimed_lines(now: Lines, found: [Size?]) -> Set<Text> {
 }
 
 fn is_verbatim(outline: Outline, at: Int) -> Bool {
+  claim result == outline.has_verbatim_at(at)
+
   outline.span_at(at)?.kind is some(:code | :quotation)
 }
 
 // Drops the edits to any link whose heading keeps the new name, since it would lose its section.
 fn keep_links(edit plan: Plan, page: Str, text: Str, known: Headings) {
-  claim every each in plan.edits { (old plan.edits).has(each) }
+  claim lists_what_it_drops(old plan, plan, Lines(text), :heading_stays)
+  claim every each in old plan.edits {
+    plan.edits.has(each) or markup.parse(text).has_link_at(each.at)
+  }
 
   outline = markup.parse(text)
   lines = Lines(text)
   all = replace(edit plan.edits, [])
-  for group in all.chunks_by(each => outline.link_at(each.at)) {
-    if outline.link_at(group[0].at) is some(link) and would_break(link, group, page, text, known) {
-      plans.leave(edit plan.left, lines, link.start, :heading_stays)
+  staying = staying_links(all, page, text, outline, known)
+  for index, each in all {
+    invariant lists_what_it_drops(
+      Plan { edits: all[..index], left: old plan.left },
+      plan,
+      lines,
+      :heading_stays,
+    )
+    invariant every done in all[..index] { plan.edits.has(done) or outline.has_link_at(done.at) }
+
+    if outline.link_at(each.at) is some(link) and staying.has(link.start) {
+      plans.leave(edit plan.left, lines, each.at, :heading_stays)
     } else {
-      plan.edits.extend(group)
+      plan.edits.push(each)
     }
   }
+}
+
+// Returns the start of each link that these edits would part from its section.
+fn staying_links(
+  all: [Edit],
+  page: Str,
+  text: Str,
+  outline: Outline,
+  known: Headings,
+) -> Set<Size> {
+  var staying = Set<Size>()
+  for group in all.chunks_by(each => outline.link_at(each.at)) {
+    link = outline.link_at(group[0].at) else continue
+    if would_break(link, group, page, text, known) { staying.add(link.start) }
+  }
+
+  staying
 }
 
 fn would_break(link: HeadingLink, changes: [Edit], page: Str, text: Str, known: Headings) -> Bool {
@@ -129,11 +200,19 @@ fn would_break(link: HeadingLink, changes: [Edit], page: Str, text: Str, known: 
 // Drops the edits to any heading whose old name another now has. Headings that go back as they were
 // don't stand in each other's way, so a page that nobody has edited is always restored.
 fn keep_headings(edit plan: Plan, text: Str, exact: Set<Change>) {
-  claim every each in plan.edits { (old plan.edits).has(each) }
+  claim lists_what_it_drops(old plan, plan, Lines(text), :old_name_taken)
+  claim every each in old plan.edits {
+    plan.edits.has(each) or is_in_heading(markup.parse(text), Lines(text), each.at)
+  }
 
   if exact.all(change => change.before == change.after) { return }
   outline = markup.parse(text)
   loop {
+    invariant lists_what_it_drops(old plan, plan, Lines(text), :old_name_taken)
+    invariant every each in old plan.edits {
+      plan.edits.has(each) or is_in_heading(outline, Lines(text), each.at)
+    }
+
     changes = headings.changes(text, outline, plan.edits)
     others = Set.of(changes.filter(change => not exact.has(change)).map(change => change.after))
     restored = changes.filter(change => exact.has(change) and change.before != change.after)
@@ -143,4 +222,132 @@ fn keep_headings(edit plan: Plan, text: Str, exact: Set<Change>) {
     // The name that such a heading keeps may be the old name of yet another.
     headings.hold_back(edit plan, Lines(text), outline, changes, taken, :old_name_taken)
   }
+}
+
+// ## The terms that the claims use
+
+spec fn is_moved_from(moved: Edit, back: [Edit], then: Lines, now: Lines) -> Bool {
+  any each in back {
+    (moved.before, moved.after) == (each.before, each.after) and any i in 0..then.texts.size {
+      any j in 0..now.texts.size { is_same_place(then, i, each.at, now, j, moved.at) }
+    }
+  }
+}
+
+spec fn is_same_place(then: Lines, i: Int, from: Int, now: Lines, j: Int, to: Int) -> Bool {
+  0 <= i < then.texts.size
+    and 0 <= j < now.texts.size
+    and i < then.starts.size
+    and j < now.starts.size
+    and then.holds(i, from)
+    and then.texts[i] == now.texts[j]
+    and from - then.starts[i] == to - now.starts[j]
+}
+
+spec fn is_undone_or_listed(
+  each: Edit,
+  undo: Plan,
+  then: Lines,
+  found: [Size?],
+  now: Lines,
+) -> Bool {
+  index = then.line_of(each.at)
+  at = new_offset(each.at, then, found, now)
+    else return lists(undo.left, index, :rewritten) or lists(undo.left, index, :ambiguous)
+
+  is_made_at(at, each, undo.edits) or is_held(now.line_of(at), undo.left)
+}
+
+spec fn is_undone_if_plain(
+  each: Edit,
+  undo: Plan,
+  then: Lines,
+  found: [Size?],
+  now: Lines,
+  outline: Outline,
+) -> Bool {
+  if new_offset(each.at, then, found, now) is some(at) and is_plain_prose(outline, now, at) {
+    is_made_at(at, each, undo.edits)
+  }
+}
+
+// Where an offset in the saved text is now, if its line was found.
+spec fn new_offset(at: Size, then: Lines, found: [Size?], now: Lines) -> Int? {
+  index = then.line_of(at)
+  some(place) = found.get(index) else return none
+  (try now.starts.get(try place)) + at - then.starts[index]
+}
+
+spec fn is_made_at(at: Int, wanted: Edit, made: [Edit]) -> Bool {
+  any each in made {
+    each.at == at and each.before == wanted.before and each.after == wanted.after
+  }
+}
+
+// Whether a line that's still there is listed.
+spec fn is_held(index: Int, left: [Left]) -> Bool {
+  lists(left, index, :now_verbatim)
+    or lists(left, index, :heading_stays)
+    or lists(left, index, :old_name_taken)
+}
+
+spec fn became_verbatim(then: Outline, from: Int, now: Outline, to: Int) -> Bool {
+  now.has_verbatim_at(to) and not then.has_verbatim_at(from)
+}
+
+spec fn is_plain_prose(outline: Outline, page: Lines, at: Int) -> Bool {
+  not (outline.has_verbatim_at(at) or outline.has_link_at(at) or is_in_heading(outline, page, at))
+}
+
+spec fn is_in_heading(outline: Outline, page: Lines, at: Int) -> Bool {
+  any heading in outline.headings { page.line_of(heading.start) == page.line_of(at) }
+}
+
+spec fn is_true_skip(left: Left, then: Lines, now: Lines) -> Bool {
+  left.reason.is_skip
+    and if left.reason is :rewritten | :ambiguous { left.quotes(then) } else { left.quotes(now) }
+}
+
+// `later` lacks only edits whose lines it lists for this reason, and has no others.
+spec fn lists_what_it_drops(earlier: Plan, later: Plan, now: Lines, reason: Reason) -> Bool {
+  (every each in later.edits { earlier.edits.has(each) })
+    and (every each in earlier.edits {
+      later.edits.has(each) or lists(later.left, now.line_of(each.at), reason)
+    })
+    and earlier.left.is_prefix_of(later.left)
+    and every added in later.left[earlier.left.size..] {
+      added.reason == reason and added.quotes(now)
+    }
+}
+
+proof fn stays_accounted_for(
+  each: Edit,
+  earlier: Plan,
+  later: Plan,
+  reason: Reason,
+  then: Lines,
+  found: [Size?],
+  now: Lines,
+) {
+  require reason is :heading_stays | :old_name_taken
+  require lists_what_it_drops(earlier, later, now, reason)
+  require is_undone_or_listed(each, earlier, then, found, now)
+  claim is_undone_or_listed(each, later, then, found, now)
+}
+
+proof fn stays_undone(
+  each: Edit,
+  earlier: Plan,
+  later: Plan,
+  then: Lines,
+  found: [Size?],
+  now: Lines,
+  outline: Outline,
+) {
+  require every made in earlier.edits {
+    later.edits.has(made) or not is_plain_prose(outline, now, made.at)
+  }
+
+  require is_undone_if_plain(each, earlier, then, found, now, outline)
+  claim is_undone_if_plain(each, later, then, found, now, outline)
 }
