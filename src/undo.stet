@@ -116,6 +116,12 @@ fn relocate(saved: Str, back: [Edit], text: Str) -> Plan {
 
 // The index of the current line that each saved one has become.
 fn places(then: Lines, back: [Edit], now: Lines) -> List<Size?> {
+  // Every line of an unchanged page is found, and so is any that has one copy then and one now.
+  claim if then.texts == now.texts { tracking.leaves_all_in_place(result) }
+  claim tracking.finds_unique_lines(result, then.texts, now.texts)
+  claim tracking.takes_no_line_twice(result)
+  claim tracking.pairs_equal_lines(result, then.texts, now.texts)
+
   tracking.follow(then.texts, original_lines(then, back), now.texts)
 }
 
