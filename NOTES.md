@@ -28,6 +28,8 @@
 - A mention that's only partly in an address is left and listed, as Acme Cloud is in "Acme cloud-docs.io".
 - A dotted name ends at its last part that's two or more letters, so acme-1.2.tar.bz2 is left.
 - A mention that's already part of the new term stays: renaming Acme to Acme Cloud leaves "Acme Cloud".
+- If the new term contains the old, a mention is left and listed where the new term couldn't be found
+  again, since another campaign would replace it twice: renaming C++ to C++ Pro leaves "C++17".
 - Lower case, capitals, title case and sentence case carry over. A mention that's spelled just as the
   old term was typed gets the new term as typed, if both have a capital or they differ only in case.
 - A term that's wrapped over two lines is replaced, which joins them. One that's split by emphasis,

@@ -18,6 +18,7 @@ pub table Reason | is_skip: Bool | needs_person: Bool | label: Str {
   in_quotation   | false         | false              | "quotation"
   in_address     | false         | false              | "address or page name"
   split          | false         | false              | "split by emphasis"
+  would_blend    | false         | false              | "the new term would blend in with its neighbor"
   no_heading     | false         | false              | "link to no heading that's renamed"
   name_taken     | false         | true               | "another heading has that name"
   rewritten      | true          | true               | "since rewritten or removed"
@@ -39,6 +40,30 @@ pub fn leave(edit left: List<Left>, page: Lines, at: Int, reason: Reason) {
   recent = left.last_items(Reason.all.size)
   if recent.any(each => each.line_number == index + 1 and each.reason == reason) { return }
   left.push(Left { line_number: index + 1, line: page.texts[index], reason })
+}
+
+// Drops the edits that start at these offsets, and lists their lines.
+pub fn Plan.drop_edits(edit self, offsets: Set<Size>, page: Lines, reason: Reason) {
+  claim lists_what_it_drops(old self, self, page, reason)
+  claim @edits == (old @edits).filter(each => not offsets.has(each.at))
+
+  for each in @edits {
+    if offsets.has(each.at) { leave(edit @left, page, each.at, reason) }
+  }
+
+  @edits.retain(each => not offsets.has(each.at))
+}
+
+// `later` lacks only edits whose lines it lists for this reason, and has no others.
+pub spec fn lists_what_it_drops(earlier: Plan, later: Plan, now: Lines, reason: Reason) -> Bool {
+  (every each in later.edits { earlier.edits.has(each) })
+    and (every each in earlier.edits {
+      later.edits.has(each) or lists(later.left, now.line_of(each.at), reason)
+    })
+    and earlier.left.is_prefix_of(later.left)
+    and every added in later.left[earlier.left.size..] {
+      added.reason == reason and added.quotes(now)
+    }
 }
 
 // Whether the line with this index is left for this reason.

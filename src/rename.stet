@@ -20,27 +20,70 @@ pub fn Rename.plan(self, page: Str, text: Str, known: Headings) -> Plan {
 
   outline = markup.parse(text)
   lines = Lines(text)
-  all = outline.runs().flat_map(((start, end)) => @mentions(text, outline, start, end))
-  staying = @staying_links(page, text, outline, all, known)
-  var plan = Plan {}
-  for mentions in all.chunks_by(mention => outline.span_at(mention.start)) {
-    span = outline.span_at(mentions[0].start) else panic("a run has no gaps")
-    protection = why_protected(outline, span, staying)
-    for mention in mentions {
-      if (protection else why_unfit(mention, span)) is some(reason) {
-        plans.leave(edit plan.left, lines, mention.start, reason)
-        continue
-      }
-
-      before = text[mention.start..mention.end]
-      after = capitals.matching(before, @from.text, @to.text)
-      if after != before { plan.edits.push(Edit { at: mention.start, before, after }) }
-    }
-  }
-
+  mentions = @mentions(text, outline)
+  staying = @staying_links(page, text, outline, mentions, known)
+  var plan = @draft(text, outline, lines, mentions, staying)
+  if @may_blend() { @leave_blending(edit plan, text, lines) }
   wanted = headings.changes(text, outline, plan.edits)
   headings.hold_back(edit plan, lines, outline, wanted, contested(wanted), :name_taken)
   plan
+}
+
+// Replaces or lists each mention, going only by where it is.
+fn Rename.draft(
+  self,
+  text: Str,
+  outline: Outline,
+  lines: Lines,
+  mentions: [Mention],
+  staying_links: Set<Size>,
+) -> Plan {
+  var plan = Plan {}
+  for mention in mentions {
+    span = outline.span_at(mention.start) else panic("a run has no gaps")
+    if (why_protected(outline, span, staying_links) else why_unfit(mention, span)) is some(reason) {
+      plans.leave(edit plan.left, lines, mention.start, reason)
+      continue
+    }
+
+    before = text[mention.start..mention.end]
+    after = capitals.matching(before, @from.text, @to.text)
+    if after != before { plan.edits.push(Edit { at: mention.start, before, after }) }
+  }
+
+  plan
+}
+
+// Whether the new term contains the old, and might not be found again where it has replaced that.
+// Plain words end just where other plain words do, unless they begin an address.
+fn Rename.may_blend(self) -> Bool {
+  are_plain =
+    is_plain(@from.text) and is_plain(@to.text) and not @to.text.lower_ascii().ends_with("www")
+  not are_plain and @from.mentions(@to.text).any(inner => inner.end - inner.start < @to.text.size)
+}
+
+fn is_plain(term: Str) -> Bool {
+  term.bytes.all(byte => byte.is_letter() or byte.is_digit() or byte == ' ')
+}
+
+// Drops each edit whose text another campaign would replace again, as it would the C++ in
+// "C++ Pro17", where it can't see the new term C++ Pro.
+fn Rename.leave_blending(self, edit plan: Plan, text: Str, lines: Lines) {
+  while not plan.edits.is_empty() {
+    renamed = edits.apply_to_text(text, plan.edits)
+    outline = markup.parse(renamed)
+    again = @draft(renamed, outline, Lines(renamed), @mentions(renamed, outline), Set()).edits
+    var blending = Set<Size>()
+    for index, made in edits.reversed(plan.edits) {
+      next = again.get(again.partition_point(each => each.at < made.at)) else break
+      if next.end() <= made.end() { blending.add(plan.edits[index].at) }
+    }
+
+    if blending.is_empty() { return }
+
+    // What's left in their place may blend with yet another.
+    plan.drop_edits(blending, lines, :would_blend)
+  }
 }
 
 // Returns each name that two headings with different names either have or would get.
@@ -136,9 +179,21 @@ fn is_within(mention: Mention, span: Span) -> Bool {
   span.start <= mention.start and mention.end <= span.end
 }
 
-// Returns the mentions of the old term in a run of spans. It leaves out one that overlaps an
-// earlier one, or is part of the new term, as "Acme" is of "Acme Cloud".
-fn Rename.mentions(self, text: Str, outline: Outline, start: Size, end: Size) -> List<Mention> {
+// Returns the page's mentions of the old term. It leaves out one that overlaps an earlier one, or
+// is part of the new term, as "Acme" is of "Acme Cloud".
+fn Rename.mentions(self, text: Str, outline: Outline) -> List<Mention> {
+  var found = List<Mention>()
+  for (start, end) in outline.runs() { found.append(@mentions_in_run(text, outline, start, end)) }
+  found
+}
+
+fn Rename.mentions_in_run(
+  self,
+  text: Str,
+  outline: Outline,
+  start: Size,
+  end: Size,
+) -> List<Mention> {
   candidates = mentions_between(@from, text, start, end)
   if candidates.is_empty() { return [] }
 

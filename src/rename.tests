@@ -84,6 +84,48 @@ test "renaming again changes nothing, when the new term contains the old" (words
   expect renamed("Acme", to, once) == once
 }
 
+const growing_terms: List<(Text, Text)> = [
+  ("Acme", "Acme Cloud"),
+  ("Acme", "3 Acme 3"),
+  ("Acme", "My-Acme Inc."),
+  ("Acme", "1. Acme"),
+  ("Acme", "Acme WWW"),
+  ("C++", "C++ Pro"),
+  (".NET", "New .NET"),
+  ("Café", "Café Cloud"),
+  ("雲", "My 雲 Cloud"),
+]
+
+// What may stand next to a mention, with commas between.
+const neighbors = ", ,x,17,é,.,.x,x_,-x.io,x.io-,@x.io,x@,://x,\",\n,雲, cloud"
+
+test "whatever is next to a mention, a second campaign doesn't replace it again" {
+  (from, to) = each(growing_terms)
+  for left in neighbors.split(',') {
+    for right in neighbors.split(',') {
+      once = renamed(from, to, "{left}{from}{right}")
+      expect renamed(from, to, once) == once
+    }
+  }
+}
+
+test "a mention is left and listed if the new term would run into its neighbor" {
+  (from, to, passage) = each(
+    ("C++", "C++ Pro", "C++17"),
+    ("Café", "Café Cloud", "Café@x.io"),
+    ("FC Köln", "1. FC Köln", "FC Köln"),
+  )
+  page = "{passage} or {from}"
+  expect renamed(from, to, page) == "{passage} or {to}"
+  expect planned(from, to, page).left.map(left => left.reason) == [:would_blend]
+}
+
+test "nothing else is left for fear of a second replacement" {
+  expect renamed("C++", "C++ Pro", "C++ Programs") == "C++ Pro Programs"
+  expect renamed("C++", "Rust", "C++17") == "Rust17"
+  expect renamed("Acme", "Acme İş", "acme") == "acme i\u{307}ş"
+}
+
 // In each piece, @ stands for a mention that has to change.
 table Piece | text: Str {
   sentence  | "Use @, é not Acmes.  \r\n@"

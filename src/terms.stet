@@ -21,7 +21,13 @@ pub fn Term.new(typed: Str) -> Term {
   if markup_characters.chars.any(mark => text.contains("{mark}")) { fail BadTerm.has_markup }
   if text[0] is '#' | '>' | '~' | '+' | '-' { fail BadTerm.starts_as_markup }
 
-  forms: List<Text> = [text, unicode.nfc(text), unicode.nfd(text), unicode.upper(text)]
+  forms: List<Text> = [
+    text,
+    unicode.nfc(text),
+    unicode.nfd(text),
+    unicode.upper(text),
+    unicode.lower(text),
+  ]
   Term { text, spellings: Set.of(forms.map(form => unicode.fold_simple(form).char_list())) }
 }
 

@@ -2,7 +2,7 @@
 import ./edits { Edit }
 import ./headings { Change, Headings }
 import ./markup { HeadingLink, Outline }
-import ./plans { Left, Lines, Plan, Reason, lists }
+import ./plans { Left, Lines, Plan, Reason, lists, lists_what_it_drops }
 import ./tracking
 
 // The rename made `renamed` to `original`. `known` has what the undo does to each page's
@@ -312,18 +312,6 @@ spec fn is_in_heading(outline: Outline, page: Lines, at: Int) -> Bool {
 spec fn is_true_skip(left: Left, then: Lines, now: Lines) -> Bool {
   left.reason.is_skip
     and if left.reason is :rewritten | :ambiguous { left.quotes(then) } else { left.quotes(now) }
-}
-
-// `later` lacks only edits whose lines it lists for this reason, and has no others.
-spec fn lists_what_it_drops(earlier: Plan, later: Plan, now: Lines, reason: Reason) -> Bool {
-  (every each in later.edits { earlier.edits.has(each) })
-    and (every each in earlier.edits {
-      later.edits.has(each) or lists(later.left, now.line_of(each.at), reason)
-    })
-    and earlier.left.is_prefix_of(later.left)
-    and every added in later.left[earlier.left.size..] {
-      added.reason == reason and added.quotes(now)
-    }
 }
 
 proof fn stays_accounted_for(
