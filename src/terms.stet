@@ -34,9 +34,16 @@ pub fn Term.new(typed: Str) -> Term {
 // `is_split` says that emphasis starts or ends between its words, as in "**Acme** Cloud".
 pub data Mention { start: Size, end: Size, is_split: Bool }
 
+pub spec fn are_in_order(mentions: [Mention]) -> Bool {
+  every j in 0..mentions.size {
+    every i in 0..j { mentions[i].start < mentions[j].start }
+  }
+}
+
 // Returns every mention in order, including any that overlap.
 pub fn Term.mentions(self, text: Str) -> List<Mention> {
-  claim every mention in result { mention.end <= text.size }
+  claim every mention in result { @is_at(text, mention) }
+  claim are_in_order(result)
 
   var found = List<Mention>()
   for (start, first) in unicode.char_indices(text) {
@@ -54,11 +61,68 @@ pub fn Term.mentions(self, text: Str) -> List<Mention> {
   found
 }
 
+pub spec fn Term.is_at(self, text: [u8], mention: Mention) -> Bool {
+  mention.start < mention.end <= text.size
+    and (mention.is_split or @is_spelled_by(text[mention.start..mention.end]))
+}
+
+// Whether this is the term and nothing else, in any case and with any white space between its
+// words.
+pub spec fn Term.is_spelled_by(self, text: [u8]) -> Bool {
+  any spelling in @spellings { spells(text, spelling) }
+}
+
+spec fn spells(text: [u8], spelling: [Char]) -> Bool {
+  decreases spelling.size
+
+  wanted = spelling.last() else return text.is_empty()
+  any at in 0..text.size {
+    stands_for(text[at..], wanted) and spells(text[..at], spelling[..spelling.size - 1])
+  }
+}
+
+spec fn stands_for(piece: [u8], wanted: Char) -> Bool {
+  if wanted == ' ' { return is_white_space(piece) }
+  piece.size > 0 and utf8_whole(piece, 0) and utf8_width(piece[0]) == piece.size and any c: Char {
+    Int(c) == utf8_point(piece, 0) and unicode.fold_char(c) == wanted
+  }
+}
+
+spec fn is_white_space(piece: [u8]) -> Bool {
+  any gap: Text {
+    gap.bytes == piece and every c in gap.chars { c.is_space() }
+  }
+}
+
+proof fn spells_one_more(text: [u8], start: Int, at: Int, end: Int, spelling: [Char], index: Int) {
+  require 0 <= start <= at < end <= text.size, 0 <= index < spelling.size
+  claim if spells(text[start..at], spelling[..index])
+      and stands_for(text[at..end], spelling[index]) {
+    spells(text[start..end], spelling[..index + 1])
+  }
+
+  prove text[start..end][at - start..] == text[at..end]
+    and text[start..end][..at - start] == text[start..at]
+}
+
 fn match_at(text: Str, start: Size, spelling: [Char]) -> Mention? {
+  claim if result is some(found) {
+    found.start == start
+      and start + spelling.size <= found.end <= text.size
+      and (found.is_split or spells(text.bytes[start..found.end], spelling))
+  }
+
   var rest = text[start..], is_split = false
   for index, wanted in spelling {
+    invariant start + index <= text.size - rest.size
+      and rest.bytes == text.bytes[text.size - rest.size..]
+    invariant is_split or spells(text.bytes[start..text.size - rest.size], spelling[..index])
+
+    spec at = text.size - rest.size
     if wanted != ' ' {
       if unicode.fold_char(try rest.next_char()) != wanted { return none }
+      prove stands_for(text.bytes[at..text.size - rest.size], wanted)
+      proof spells_one_more(text, start, at, text.size - rest.size, spelling, index)
       continue
     }
 
@@ -66,8 +130,11 @@ fn match_at(text: Str, start: Size, spelling: [Char]) -> Mention? {
     (gap, after) =
       unicode.split_prefix_where(rest, c => c.is_space() or is_emphasis(c) and c != next)
     if not gap.chars.any(c => c.is_space()) { return none }
-    if gap.chars.any(is_emphasis) { is_split = true }
+    if not gap.chars.all(c => c.is_space()) { is_split = true }
     rest = after
+    prove gap.bytes == text.bytes[at..text.size - rest.size]
+    prove is_split or is_white_space(gap)
+    proof spells_one_more(text, start, at, text.size - rest.size, spelling, index)
   }
 
   Mention { start, end: text.size - rest.size, is_split }

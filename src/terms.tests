@@ -39,3 +39,39 @@ test "a term that would change the markup is refused" {
   expect Term(each("# a", "> a", "~~~")) fails :starts_as_markup
   expect Term("C#").text == "C#"
 }
+
+table Piece | text: Str {
+  word      | "go"
+  shouted   | "GO"
+  letter    | "x"
+  digit     | "2"
+  space     | " "
+  newline   | "\n"
+  dot       | "."
+  joiner    | "_"
+  hyphen    | "-"
+}
+
+type Pieces = List<Piece> where it.size <= 12
+
+// Whether a word goes on into this ASCII text.
+fn goes_on(text: [u8]) -> Bool {
+  rest = if text.first() is some('.' | '_') { text[1..] } else { text }
+  rest.first() is some(byte) and (byte.is_letter() or byte.is_digit())
+}
+
+test "the mentions are just the stretches that a plain search finds" (pieces: Pieces) {
+  term = each("go", "go go")
+  text = pieces.map(piece => piece.text).join("")
+  var expected = List<Mention>()
+  for start in 0..text.size {
+    for end in start + 1..=text.size {
+      part = text[start..end]
+      if part != part.trim() or part.lower_ascii().words().list().join(" ") != term { continue }
+      if goes_on(text.bytes[..start].reversed()) or goes_on(text[end..]) { continue }
+      expected.push(Mention { start, end, is_split: false })
+    }
+  }
+
+  expect Term(term).mentions(text).filter(mention => not mention.is_split) == expected
+}
