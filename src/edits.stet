@@ -15,6 +15,16 @@ pub spec fn fit(text: [u8], edits: [Edit]) -> Bool {
     and fit(text[..last.at], edits[..edits.size - 1])
 }
 
+// The same, said of each edit and each pair.
+pub spec fn each_has_own_place(text: [u8], edits: [Edit]) -> Bool {
+  (every each in edits {
+    each.end() <= text.size and text[each.at..each.end()] == each.before.bytes
+  })
+    and every j in 0..edits.size {
+      every i in 0..j { edits[i].end() <= edits[j].at }
+    }
+}
+
 // The text with each edit made once, and every other byte kept.
 pub spec fn edited(text: [u8], edits: [Edit]) -> [u8] {
   last = edits.last() else return text
@@ -118,6 +128,13 @@ pub proof fn untouched_text_is_kept(text: [u8], edits: [Edit], start: Int, end: 
       untouched_text_is_kept(text[..last.at], rest, start, end, earlier)
     }
   }
+}
+
+pub proof fn own_places_fit(text: [u8], edits: [Edit]) {
+  require each_has_own_place(text, edits)
+  claim fit(text, edits)
+
+  if edits.last() is some(last) { own_places_fit(text[..last.at], edits[..edits.size - 1]) }
 }
 
 proof fn edited_size(text: [u8], edits: [Edit]) {

@@ -68,8 +68,15 @@ pub spec fn Outline.has_verbatim_at(self, at: Int) -> Bool {
 // Returns where each run of spans starts and ends, with no markup between them. A word or a term
 // may cross from one span of a run to the next, as acme_x-y.zip does into the address x-y.zip.
 pub fn Outline.runs(self) -> List<(Size, Size)> {
+  claim every j in 0..result.size {
+    every i in 0..j { result[i].1 <= result[j].0 }
+  }
+
   var runs = List<(Size, Size)>(), first = 0
   for index, span in @spans {
+    invariant 0 <= first <= index
+    invariant every run in runs { first > 0 and run.1 <= @spans[first - 1].end }
+
     if @spans.get(index + 1)?.start == span.end { continue }
     runs.push((@spans[first].start, span.end))
     first = index + 1

@@ -18,14 +18,59 @@ pub fn Rename.plan(self, page: Str, text: Str, known: Headings) -> Plan {
     }
   }
 
+  // Each edit lies in one span of prose, and replaces the old term with the new.
+  claim every each in result.edits {
+    is_in_prose(each, markup.parse(text))
+      and @from.is_spelled_by(each.before)
+      and each.after == capitals.matching(each.before, @from.text, @to.text)
+  }
+
+  // No byte is replaced twice, and no edit is part of the new term where the page has that already.
+  claim edits.fit(text, result.edits)
+  claim every run in markup.parse(text).runs() {
+    every renamed in mentions_between(@to, text, run.0, run.1) {
+      every each in result.edits {
+        not (is_in_one_span(renamed, markup.parse(text))
+          and is_part_of(each.at, each.end(), renamed))
+      }
+    }
+  }
+
+  // Each mention is replaced, unless it would stay the same or its line is listed.
+  claim every mention in @mentions(text, markup.parse(text)) {
+    is_replaced_or_listed(mention, result, Lines(text)) or @edit_of(text, mention) is none
+  }
+
   outline = markup.parse(text)
   lines = Lines(text)
   mentions = @mentions(text, outline)
   staying = @staying_links(page, text, outline, mentions, known)
   var plan = @draft(text, outline, lines, mentions, staying)
+  spec drafted = plan
   if @may_blend() { @leave_blending(edit plan, text, lines) }
+  prove every mention in mentions {
+    if is_replaced_or_listed(mention, drafted, lines) {
+      is_replaced_or_listed(mention, plan, lines)
+    }
+  } by {
+    stays_accounted_for(mention, drafted, plan, lines, :would_blend)
+  }
+
+  spec unblended = plan
   wanted = headings.changes(text, outline, plan.edits)
   headings.hold_back(edit plan, lines, outline, wanted, contested(wanted), :name_taken)
+  prove plans.lists_what_it_drops(unblended, plan, lines, :name_taken)
+  prove every mention in mentions {
+    if is_replaced_or_listed(mention, unblended, lines) {
+      is_replaced_or_listed(mention, plan, lines)
+    }
+  } by {
+    stays_accounted_for(mention, unblended, plan, lines, :name_taken)
+  }
+
+  prove every each in plan.edits { drafted.edits.has(each) }
+  prove every each in plan.edits { is_in_prose(each, outline) }
+  proof edits.own_places_fit(text, plan.edits)
   plan
 }
 
@@ -38,20 +83,60 @@ fn Rename.draft(
   mentions: [Mention],
   staying_links: Set<Size>,
 ) -> Plan {
+  proved require are_apart(mentions) and every mention in mentions { @from.is_at(text, mention) }
+  claim edits.each_has_own_place(text, result.edits)
+  claim every each in result.edits {
+    is_in_prose(each, outline)
+      and @from.is_spelled_by(each.before)
+      and each.after == capitals.matching(each.before, @from.text, @to.text)
+  }
+
+  claim every each in result.edits {
+    any mention in mentions { replaces(each, mention) }
+  }
+
+  claim every mention in mentions {
+    is_replaced_or_listed(mention, result, lines) or @edit_of(text, mention) is none
+  }
+
   var plan = Plan {}
-  for mention in mentions {
+  for index, mention in mentions {
+    invariant edits.each_has_own_place(text, plan.edits)
+    invariant every each in plan.edits {
+      any done in mentions[..index] { replaces(each, done) }
+    }
+
+    invariant every each in plan.edits {
+      is_in_prose(each, outline)
+        and @from.is_spelled_by(each.before)
+        and each.after == capitals.matching(each.before, @from.text, @to.text)
+    }
+
+    invariant every done in mentions[..index] {
+      is_replaced_or_listed(done, plan, lines) or @edit_of(text, done) is none
+    }
+
     span = outline.span_at(mention.start) else panic("a run has no gaps")
     if (why_protected(outline, span, staying_links) else why_unfit(mention, span)) is some(reason) {
       plans.leave(edit plan.left, lines, mention.start, reason)
-      continue
+    } else if @edit_of(text, mention) is some(made) {
+      plan.edits.push(made)
     }
-
-    before = text[mention.start..mention.end]
-    after = capitals.matching(before, @from.text, @to.text)
-    if after != before { plan.edits.push(Edit { at: mention.start, before, after }) }
   }
 
   plan
+}
+
+// Returns none if the mention would stay the same, as it may in a rename of just the case.
+fn Rename.edit_of(self, text: Str, mention: Mention) -> Edit? {
+  claim if result is none {
+    capitals.matching(text[mention.start..mention.end], @from.text, @to.text)
+      == text[mention.start..mention.end]
+  }
+
+  before = text[mention.start..mention.end]
+  after = capitals.matching(before, @from.text, @to.text)
+  if after == before { none } else { Edit { at: mention.start, before, after } }
 }
 
 // Whether the new term contains the old, and might not be found again where it has replaced that.
@@ -69,7 +154,14 @@ fn is_plain(term: Str) -> Bool {
 // Drops each edit whose text another campaign would replace again, as it would the C++ in
 // "C++ Pro17", where it can't see the new term C++ Pro.
 fn Rename.leave_blending(self, edit plan: Plan, text: Str, lines: Lines) {
+  proved require edits.each_has_own_place(text, plan.edits)
+  claim edits.each_has_own_place(text, plan.edits)
+  claim plans.lists_what_it_drops(old plan, plan, lines, :would_blend)
+
   while not plan.edits.is_empty() {
+    invariant edits.each_has_own_place(text, plan.edits)
+    invariant plans.lists_what_it_drops(old plan, plan, lines, :would_blend)
+
     renamed = edits.apply_to_text(text, plan.edits)
     outline = markup.parse(renamed)
     again = @draft(renamed, outline, Lines(renamed), @mentions(renamed, outline), Set()).edits
@@ -182,8 +274,29 @@ fn is_within(mention: Mention, span: Span) -> Bool {
 // Returns the page's mentions of the old term. It leaves out one that overlaps an earlier one, or
 // is part of the new term, as "Acme" is of "Acme Cloud".
 fn Rename.mentions(self, text: Str, outline: Outline) -> List<Mention> {
+  claim are_apart(result) and every mention in result { @from.is_at(text, mention) }
+  claim every run in outline.runs() {
+    avoids(result, mentions_between(@to, text, run.0, run.1), outline)
+  }
+
+  claim every run in outline.runs() {
+    every mention in @mentions_in_run(text, outline, run.0, run.1) { result.has(mention) }
+  }
+
   var found = List<Mention>()
-  for (start, end) in outline.runs() { found.append(@mentions_in_run(text, outline, start, end)) }
+  runs = outline.runs()
+  for index, (start, end) in runs {
+    invariant are_apart(found) and every mention in found { @from.is_at(text, mention) }
+    invariant every mention in found {
+      any i in 0..index {
+        runs[i].0 <= mention.start < mention.end <= runs[i].1
+          and @mentions_in_run(text, outline, runs[i].0, runs[i].1).has(mention)
+      }
+    }
+
+    found.append(@mentions_in_run(text, outline, start, end))
+  }
+
   found
 }
 
@@ -194,6 +307,17 @@ fn Rename.mentions_in_run(
   start: Size,
   end: Size,
 ) -> List<Mention> {
+  claim are_apart(result)
+  claim every mention in result {
+    start <= mention.start and mention.end <= end and @from.is_at(text, mention)
+  }
+
+  claim avoids(result, mentions_between(@to, text, start, end), outline)
+  claim every mention in mentions_between(@from, text, start, end) {
+    is_part_of_any(mention, mentions_between(@to, text, start, end))
+      or any kept in result { kept.start <= mention.start < kept.end }
+  }
+
   candidates = mentions_between(@from, text, start, end)
   if candidates.is_empty() { return [] }
 
@@ -204,9 +328,55 @@ fn Rename.mentions_in_run(
     may_have_address or outline.span_at(mention.start) is some(span) and is_within(mention, span)
   })
 
+  choose(candidates, renamed)
+}
+
+fn choose(candidates: [Mention], renamed: [Mention]) -> List<Mention> {
+  proved require terms.are_in_order(candidates) and terms.are_in_order(renamed)
+  proved require every mention in candidates { mention.start < mention.end }
+  claim are_apart(result)
+  claim every mention in result {
+    candidates.has(mention) and not is_part_of_any(mention, renamed)
+  }
+
+  claim every mention in candidates {
+    is_part_of_any(mention, renamed)
+      or any kept in result { kept.start <= mention.start < kept.end }
+  }
+
   var chosen = List<Mention>(), done = 0
-  for mention in candidates {
-    if mention.start < done or is_inside(mention, renamed) { continue }
+
+  // How many of `renamed` start before this mention, and how far the farthest of those reaches.
+  var passed = 0, reach = 0
+  for index, mention in candidates {
+    invariant 0 <= passed <= renamed.size and is_reach(reach, renamed[..passed])
+    invariant every other in renamed[..passed] {
+      index > 0 and other.start < candidates[index - 1].start
+    }
+
+    invariant are_apart(chosen) and done == (chosen.last()?.end else 0)
+    invariant every kept in chosen {
+      kept.end <= done and candidates[..index].has(kept) and not is_part_of_any(kept, renamed)
+    }
+
+    invariant every each in candidates[..index] {
+      is_part_of_any(each, renamed) or any kept in chosen { kept.start <= each.start < kept.end }
+    }
+
+    while passed < renamed.size and renamed[passed].start < mention.start {
+      invariant 0 <= passed <= renamed.size and is_reach(reach, renamed[..passed])
+      invariant every other in renamed[..passed] { other.start < mention.start }
+
+      reach = max(reach, renamed[passed].end)
+      passed += 1
+    }
+
+    is_inside = mention.end <= reach
+      or renamed.get(passed) is some(next)
+        and next.start == mention.start
+        and mention.end < next.end
+    prove is_inside == is_part_of_any(mention, renamed)
+    if mention.start < done or is_inside { continue }
     chosen.push(mention)
     done = mention.end
   }
@@ -216,12 +386,72 @@ fn Rename.mentions_in_run(
 
 // Their offsets are in the page.
 fn mentions_between(term: Term, text: Str, start: Size, end: Size) -> List<Mention> {
+  claim terms.are_in_order(result)
+  claim every mention in result {
+    start <= mention.start and mention.end <= end and term.is_at(text, mention)
+  }
+
   term.mentions(text[start..end])
     .map(mention => Mention { ..mention, start: start + mention.start, end: start + mention.end })
 }
 
-// A mention with the very same extent doesn't count, so that a rename can change just the case.
-fn is_inside(mention: Mention, others: [Mention]) -> Bool {
-  count = others.partition_point(other => other.start <= mention.start)
-  others[..count].last() is some(nearest) and mention.end <= nearest.end and nearest != mention
+// ## The terms that the claims use
+
+spec fn is_in_prose(each: Edit, outline: Outline) -> Bool {
+  any span in outline.spans {
+    span.kind is :prose and span.start <= each.at < each.end() <= span.end
+  }
+}
+
+spec fn is_in_one_span(mention: Mention, outline: Outline) -> Bool {
+  any span in outline.spans { span.start <= mention.start < mention.end <= span.end }
+}
+
+spec fn are_apart(mentions: [Mention]) -> Bool {
+  every j in 0..mentions.size {
+    every i in 0..j { mentions[i].end <= mentions[j].start }
+  }
+}
+
+// The whole of it doesn't count, so that a rename can change just the case.
+spec fn is_part_of(start: Int, end: Int, whole: Mention) -> Bool {
+  whole.start <= start and end <= whole.end and end - start < whole.end - whole.start
+}
+
+spec fn is_part_of_any(mention: Mention, others: [Mention]) -> Bool {
+  any other in others { is_part_of(mention.start, mention.end, other) }
+}
+
+spec fn avoids(chosen: [Mention], renamed: [Mention], outline: Outline) -> Bool {
+  every mention in chosen {
+    every other in renamed {
+      not (is_in_one_span(other, outline) and is_part_of(mention.start, mention.end, other))
+    }
+  }
+}
+
+spec fn is_reach(reach: Int, mentions: [Mention]) -> Bool {
+  (every each in mentions { each.end <= reach })
+    and (reach == 0 or any each in mentions { each.end == reach })
+}
+
+spec fn replaces(each: Edit, mention: Mention) -> Bool {
+  each.at == mention.start and each.end() == mention.end
+}
+
+spec fn is_replaced_or_listed(mention: Mention, plan: Plan, lines: Lines) -> Bool {
+  (any each in plan.edits { replaces(each, mention) })
+    or any left in plan.left { left.line_number == lines.line_of(mention.start) + 1 }
+}
+
+proof fn stays_accounted_for(
+  mention: Mention,
+  earlier: Plan,
+  later: Plan,
+  lines: Lines,
+  reason: Reason,
+) {
+  require plans.lists_what_it_drops(earlier, later, lines, reason)
+  require is_replaced_or_listed(mention, earlier, lines)
+  claim is_replaced_or_listed(mention, later, lines)
 }
