@@ -28,6 +28,10 @@ pub table Reason | is_skip: Bool | needs_person: Bool | label: Str {
   heading_stays  | true          | true               | "link to a heading that keeps the new name"
 }
 
+claim every reason: Reason {
+  if reason.is_skip { reason.needs_person }
+}
+
 // Notes that something at this offset is left. Its line is noted only once for each reason.
 pub fn leave(edit left: List<Left>, page: Lines, at: Int, reason: Reason) {
   claim lists(left, page.line_of(at), reason)

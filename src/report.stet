@@ -11,6 +11,14 @@ pub type Outcome =
   | refused(Text)
   | unfinished(Text)
 
+spec fn Outcome.left(self) -> [Left] {
+  match self {
+    :planned(_, plan) => plan.left
+    :done_earlier(unresolved) => unresolved
+    :refused(_) | :unfinished(_) => []
+  }
+}
+
 pub data Tally {
   replacements: Int = 0,
   changed_pages: Int = 0,
@@ -23,6 +31,14 @@ pub data Tally {
 }
 
 pub fn Tally.print_page(edit self, name: Str, outcome: Outcome) {
+  // Each line that's left is printed, and one that needs a person is noted for the exit code.
+  claim every left in outcome.left() {
+    is_printed(indented(numbered(left.line_number, left_row(left))))
+  }
+
+  claim @needs_person
+    == (old @needs_person or any left in outcome.left() { left.reason.needs_person })
+
   var lines = List<Text>()
   match outcome {
     :planned(text, plan) => {
@@ -34,7 +50,7 @@ pub fn Tally.print_page(edit self, name: Str, outcome: Outcome) {
     :done_earlier(unresolved) => {
       @earlier_pages += 1
       @count(unresolved)
-      lines = unresolved.map(left => "{left.line_number} {left_row(left)}")
+      lines = unresolved.map(left => numbered(left.line_number, left_row(left)))
     }
     :refused(why) => {
       @refused_pages += 1
@@ -47,7 +63,15 @@ pub fn Tally.print_page(edit self, name: Str, outcome: Outcome) {
   }
 
   if not lines.is_empty() { print(name) }
-  for line in lines { print("  {line}") }
+  for index, line in lines {
+    invariant every done in lines[..index] { is_printed(indented(done)) }
+
+    print(indented(line))
+  }
+}
+
+spec fn is_printed(line: Str) -> Bool {
+  any print(shown) returned _ { shown == line }
 }
 
 fn Tally.count(edit self, left: [Left]) {
@@ -75,6 +99,10 @@ pub fn Tally.print_summary(self, is_preview: Bool) {
 }
 
 pub fn Tally.exit_code(self) -> u8 {
+  claim if result == 0 {
+    not @needs_person and max(@unfinished_pages, max(@refused_pages, @broken_links)) <= 0
+  }
+
   if @unfinished_pages > 0 { return 1 }
   if @needs_person or @refused_pages > 0 or @broken_links > 0 { 3 } else { 0 }
 }
@@ -88,6 +116,8 @@ fn print(line: Str) {
 
 // Each changed line before and after, and each line where something is left, in the page's order.
 fn plan_lines(text: Str, plan: Plan) -> List<Text> {
+  claim every left in plan.left { result.has(numbered(left.line_number, left_row(left))) }
+
   if plan.edits.is_empty() and plan.left.is_empty() { return [] }
   new_text = edits.apply_to_text(text, plan.edits)
   before = Lines(text)
@@ -113,10 +143,15 @@ fn plan_lines(text: Str, plan: Plan) -> List<Text> {
     first = index + 1
   }
 
-  for left in plan.left { rows.push((left.line_number, left_row(left))) }
+  rows.append(plan.left.map(left => (left.line_number, left_row(left))))
+  prove every left in plan.left { rows.has((left.line_number, left_row(left))) }
   rows.sort_by(row => row.0)
-  rows.map(((number, row)) => "{number} {row}")
+  prove every left in plan.left { rows.has((left.line_number, left_row(left))) }
+  rows.map(((number, row)) => numbered(number, row))
 }
+
+fn numbered(number: Int, row: Str) -> Text { "{number} {row}" }
+fn indented(line: Str) -> Text { "  {line}" }
 
 fn left_row(left: Left) -> Text {
   "{if left.reason.is_skip { "skipped" } else { "left" }} ({left.reason.label}): {left.line}"
