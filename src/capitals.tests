@@ -14,6 +14,7 @@ test "the mention's capitalization is kept, however the terms were typed" {
 test "title case and sentence case are told apart" {
   expect matching("Acme Cloud", "acme cloud", "nimbus sky one") == "Nimbus Sky One"
   expect matching("Acme cloud", "Acme Cloud", "Nimbus Sky SQL") == "Nimbus sky SQL"
+  expect matching("Bank of Acme", "bank of acme", "Nimbus Bank") == "Nimbus Bank"
   expect matching("Widget", "widget", "smart gadget") == "Smart gadget"
   expect matching("Acme\nCloud", "Acme Cloud", "Bank of Clouds") == "Bank of Clouds"
 }

@@ -31,6 +31,24 @@ test "a line that's indented four columns past its list item is code" {
   expect texts("- a\n\n    b\n\n      c\n\nd\n\n    e", :prose) == ["a", "b", "d"]
 }
 
+test "a bullet that's indented far is code, unless it directly follows a list item" {
+  expect texts(each("a\n    - b", "- a\n\n      - b"), :prose) == ["a"]
+  expect texts("- a\n      - b", :prose) == ["a", "b"]
+}
+
+test "a tab goes to the next multiple of four columns" {
+  expect texts("-\ta\n\n       b\n\n        c", :prose) == ["a", "b"]
+}
+
+test "a fence takes three marks, and may be closed up to three columns further in" {
+  expect texts("~~a~~\n\n~~~\nb\n   ~~~\nc", :prose) == ["~~a~~", "c"]
+}
+
+test "a heading has one to six marks" {
+  level = each(0..=7)
+  expect parse("{"#".repeat(level)} a").headings.size == if 1 <= level <= 6 { 1 } else { 0 }
+}
+
 test "a quotation runs on to a blank line or another block" {
   page = "a\n> b\nc\n     d\ne\n\nf\n- > g\n# h"
   expect texts(page, :quotation) == ["> b\nc\n     d\ne", "> g"]
@@ -39,6 +57,7 @@ test "a quotation runs on to a blank line or another block" {
 
 test "inline code ends at as many backticks as began it" {
   expect texts("a `b` c ``d ` e\nf`` g \\` h", :code) == ["`b`", "``d ` e\nf``"]
+  expect texts("`a `` b` c", :prose) == [" c"]
   expect texts("```a``` b\nc", :prose) == [" b\nc"]
 }
 
@@ -46,6 +65,11 @@ test "text in quotation marks is a quotation" {
   expect texts("a \"b\nc\" 5\" d “e “f” g” h «i» „j“ k", :quotation)
     == ["\"b\nc\"", "“e “f” g”", "«i»", "„j“"]
   expect texts("\"run `echo \"x\"` \\\"now\\\"\" a", :prose) == [" a"]
+}
+
+test "a backslash that's escaped doesn't escape the next mark" {
+  expect texts("a \\\\`b`", :code) == ["`b`"]
+  expect texts(`\\"a\\" b "c"`, :quotation) == [`"a\\"`, `"c"`]
 }
 
 test "code or a quotation that isn't closed ends with its block" {
@@ -57,6 +81,10 @@ test "addresses aren't prose, but labels are" {
   expect texts(page, :address)
     == ["](/b_(c))", "https://e.example/f?g=h,", "i-j@k.example", "www.l.example/m", "N"]
   expect texts(page, :prose).join("") == "[a d    |o]] @p"
+}
+
+test "an address may have capitals and accents, and ends with its line at the latest" {
+  expect texts("WWW.a.io /é/b—c [d](e\nf)", :address) == ["WWW.a.io", "/é/b", "](e\n"]
 }
 
 test "a dotted name is an address if it has a hyphen, or a slash follows it" {
@@ -128,4 +156,25 @@ test "an address has no more bearing on what's code or a quotation than a word h
   (head, tail) = (before.map(token => token.text).join(""), after.map(token => token.text).join(""))
   expect verbatim_spans("{head} {address}{tail}")
     == verbatim_spans("{head} {"x".repeat(address.size)}{tail}")
+}
+
+type Tokens = List<Token> where it.size <= 24
+
+// % stands for any text that doesn't have the mark that closes it.
+table Wrapper | text: Str                 | line_start: Str | kind: Kind {
+  backticks   | "`````\n%\n`````"         | "x"             | :code
+  in_list     | "1. ~~~~\n   x%\n   ~~~~" | "   x"          | :code
+  indented    | "    %"                   | "\t"            | :code
+  block       | "> %"                     | "> "            | :quotation
+  lazy        | "> %"                     | "x"             | :quotation
+}
+
+test "whatever markup is inside a block of code or a quotation, all of it stays inside" (
+  tokens: Tokens,
+) {
+  wrapper = each(Wrapper.all)
+  inside = tokens.map(token => token.text).join("").replace("\n", "\n{wrapper.line_start}")
+  page = "a\n\n{wrapper.text.replace("%", "é{inside}é")}\n\nz"
+  expect texts(page, :prose) == ["a", "z"] and parse(page).headings.is_empty()
+  expect texts(page, wrapper.kind).join("").count("é") == page.count("é")
 }

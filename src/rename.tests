@@ -40,6 +40,11 @@ test "a link changes just as its heading does" {
     == "[[Guide#The \"Acme\" way of NIMBUS]]"
 }
 
+test "a link finds its heading in any case outside ASCII too, however its accents are encoded" {
+  expect renamed("Acme", "Nimbus", "# Acme Straße é\n[[#Acme STRASSE E\u{301}]]")
+    == "# Nimbus Straße é\n[[#Nimbus STRASSE E\u{301}]]"
+}
+
 test "a link to anything else is left" {
   plan = planned(
     "Acme",
@@ -120,6 +125,10 @@ test "a mention is left and listed if the new term would run into its neighbor" 
   expect planned(from, to, page).left.map(left => left.reason) == [:would_blend]
 }
 
+test "a mention is left if the new term would run into another that's left" {
+  expect renamed("C++", "(New) C++ Pro", "C++C++17") == "C++C++17"
+}
+
 test "nothing else is left for fear of a second replacement" {
   expect renamed("C++", "C++ Pro", "C++ Programs") == "C++ Pro Programs"
   expect renamed("C++", "Rust", "C++17") == "Rust17"
@@ -139,7 +148,9 @@ table Piece | text: Str {
   unclosed  | "@ “Acme\nAcme"
 }
 
-test "in any mix of blocks, exactly the mentions in prose change" (pieces: List<Piece>) {
+type Pieces = List<Piece> where it.size <= 32
+
+test "in any mix of blocks, exactly the mentions in prose change" (pieces: Pieces) {
   page = pieces.map(piece => piece.text).join("\n\n")
   to = each("Nimbus", "Acme Cloud")
   expect renamed("Acme", to, page.replace("@", "Acme")) == page.replace("@", to)

@@ -30,6 +30,7 @@ test "there's no guess when it matters which is which" {
   expect followed("uAav", "uav") == "uav"
   expect followed("uAv", "uaav") == "uaav"
   expect followed("Aua", "xayaz") == "xayaz"
+  expect followed("u Avaw", "x ayaz") == "x ayaz"  // A blank line is no landmark.
 }
 
 test "lines that were changed alike needn't be told apart" {

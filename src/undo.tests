@@ -33,6 +33,11 @@ test "a line that can't be told from one that always had the new term is left" {
   expect undone("a\nAcme\nNimbus\nb", "a\nNimbus\nb") == ("a\nNimbus\nb", [:ambiguous])
 }
 
+test "a line is called rewritten if its only copy is known to be another line" {
+  now = "a\nNimbus!\nb\nNimbus\nc"
+  expect undone("a\nAcme\nb\nNimbus\nc", now) == ("{now}", [:rewritten])
+}
+
 test "a line that has become code or a quotation is left" {
   now = each("```\nNimbus\n```", "> She said:\nNimbus", "\"So\nNimbus\nsays\"")
   expect undone("Acme", now) == ("{now}", [:now_verbatim])
