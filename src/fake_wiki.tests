@@ -17,7 +17,14 @@ pub shared type FakeWiki {
   // While this is set, saves fail at a gateway that passes them on much later.
   pub is_holding_saves: Bool = false,
   pub held_saves: List<(Text, PeerRequest)> = [],
+  pub releases_before_next_save: Bool = false,
+  // Each call so far, such as "GET pages", "GET page A", "GET page A 2" or "PUT page A".
+  pub log: List<Text> = [],
+  pub glitches: List<Glitch> = [],
 }
+
+// The reply that a call gets, once the call `after` has been made.
+pub data Glitch { call: Text, after: Text? = none, status: Int = 200, body: Text = "" }
 
 pub FakeWiki is Peers {
   fn respond(edit self, request: PeerRequest) -> FakeResponse {
@@ -26,6 +33,16 @@ pub FakeWiki is Peers {
     }
 
     name = request.query.get("name") else ""
+    call = "{request.route.join(" ")} {name} {request.query.get("revision") else ""}"
+    glitch = @glitches.first_where(each => {
+      each.call == call.trim() and (each.after.map(earlier => @log.has(earlier)) else true)
+    })
+
+    @log.push(call.trim())
+    if glitch is some(found) {
+      return FakeResponse { status: found.status, body: found.body }
+    }
+
     match request.route {
       ["GET", "pages"] => @list(request.query.get("from")?.to_int() else 0)
       ["GET", "page"] => @read(name, request.query.get("revision")?.to_int())
@@ -62,6 +79,7 @@ fn FakeWiki.save(edit self, name: Str, request: PeerRequest) -> FakeResponse {
     return FakeResponse { status: 504 }
   }
 
+  if replace(edit @releases_before_next_save, false) { @release_saves() }
   if @rival_saves.find_where(((page, _)) => page == name) is some(index) {
     for _ in 0..=index {
       (page, text) = @rival_saves.remove(0)

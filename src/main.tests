@@ -4,7 +4,7 @@ import json
 import sha256
 import tasks
 import server/scenarios { CommandResult, Peers, peer_address, run_command, set_peer }
-import ./fake_wiki { FakeWiki, Revision }
+import ./fake_wiki { FakeWiki, Glitch, Revision }
 import ./link_model { Name, Names, Pages, Steps }
 
 with scenarios
@@ -123,6 +123,20 @@ test "two runs at once rename each page once, with one record or with two" {
     expect runs.any(run => run.exit_code == 0)
     expect runs.all(run => run.exit_code == 0 or run.stderr.contains("another run is using"))
     expect Peers.text("A") == "Acme Cloud" and Peers.text("B") == "acme cloud"
+  })
+}
+
+test "a run keeps others out of its record until it ends" {
+  with_wiki([("A", "Acme")], () => {
+    for i in 0..15 { Peers.rival_saves.push(("A", "Acme {i}")) }
+    runs = tasks.map([true, false], is_first => {
+      while not is_first and not Peers.log.has("PUT page A") { scenarios.wait(1ms) }
+      if is_first { run_command(apply) } else { run_command(undo) }
+    })
+
+    expect runs[0].exit_code == 0 and Peers.text("A") == "Nimbus 14"
+    expect runs[1]
+      == CommandResult { exit_code: 2, stderr: "wiki-rename: another run is using the record\n" }
   })
 }
 
@@ -487,6 +501,146 @@ test "undo needs a record" {
   })
 }
 
+// ## Saves that are in doubt
+
+// Runs a rename whose saves are held up on their way to the wiki.
+fn rename_in_doubt() {
+  Peers.is_holding_saves = true
+  expect run_command(apply).exit_code == 1
+  Peers.is_holding_saves = false
+}
+
+test "a preview sees that a save in doubt has arrived, and doesn't record that" {
+  with_wiki([("A", "Acme")], () => {
+    rename_in_doubt()
+    Peers.release_saves()
+    file = "r/page-{codec.hex(sha256.sha256("A"))}.json"
+    recorded = scenarios.read_file(file)
+    expect run_command("undo --record r").stdout.starts_with("A\n  1 - Nimbus\n  1 + Acme\n")
+    expect recorded is not none and scenarios.read_file(file) == recorded
+  })
+}
+
+test "another campaign's save isn't taken for one that's in doubt" {
+  with_wiki([("A", "Acme")], () => {
+    rename_in_doubt()
+    expect run_command("rename Acme Nimbus --record s --apply").exit_code == 0
+    expect run_command(undo).exit_code == 0 and Peers.text("A") == "Nimbus"
+  })
+}
+
+test "a page is left alone while its history doesn't show whose save it was" {
+  with_wiki([("A", "Acme")], () => {
+    rename_in_doubt()
+    Peers.release_saves()
+    Peers.glitches = [Glitch { call: "GET page A 2", status: 404 }]
+    run = run_command(each(apply, undo))
+    expect run.exit_code == 1 and run.stdout.contains("history doesn't show whether it was saved")
+    expect Peers.history["A"].size == 2
+    Peers.glitches = []
+    expect_exact_undo([("A", "Acme")])
+  })
+}
+
+test "a save that arrives just ahead of its cancel is undone" {
+  with_wiki([("A", "Acme")], () => {
+    rename_in_doubt()
+    Peers.releases_before_next_save = true
+    expect_exact_undo([("A", "Acme")])
+    expect Peers.history["A"].map(revision => revision.text) == ["Acme", "Nimbus", "Acme"]
+  })
+}
+
+test "a save that arrives after its cancel was refused can still be undone" {
+  with_wiki([("A", "Acme")], () => {
+    rename_in_doubt()
+    Peers.save_errors["A"] = 403
+    expect_exact_undo([("A", "Acme")])
+    Peers.save_errors = Map()
+    Peers.release_saves()
+    expect Peers.text("A") == "Nimbus"
+    expect_exact_undo([("A", "Acme")])
+  })
+}
+
+// ## Any history of one page
+
+type Mishap = no_mishap | held_up | overtaken | reply_lost | rival | locked
+
+type Event = renames(Mishap) | undoes(Mishap) | adds_line | rewrites(line: u8) | held_saves_arrive
+type Events = List<Event> where it.size <= 6
+
+// Each line differs from all before it, and would show a second replacement.
+fn fresh_line() -> Text { "\nAcme Cloud Cloud {Peers.history["A"].size}" }
+
+fn run_despite(mishap: Mishap, command: Str) {
+  Peers.is_holding_saves = mishap is :held_up
+  Peers.releases_before_next_save = mishap is :overtaken
+  if mishap is :reply_lost { Peers.addition_after_lost_reply = "{fresh_line()} at once" }
+  if mishap is :rival { Peers.rival_saves = [("A", Peers.text("A") + fresh_line())] }
+  if mishap is :locked { Peers.save_errors["A"] = 403 }
+  _ = run_command(command)
+  (Peers.is_holding_saves, Peers.releases_before_next_save) = (false, false)
+  (Peers.addition_after_lost_reply, Peers.rival_saves, Peers.save_errors) = (none, [], Map())
+}
+
+fn Event.happen(self) {
+  match self {
+    :renames(mishap) => run_despite(mishap, "rename 'Acme Cloud' Acme --record r --apply")
+    :undoes(mishap) => run_despite(mishap, undo)
+    :adds_line => Peers.write("A", Peers.text("A") + fresh_line())
+    :rewrites(line) => {
+      var lines = Peers.text("A").lines().map(each => "{each}")
+      lines[line % lines.size] += "!"
+      Peers.write("A", lines.join("\n"))
+    }
+    :held_saves_arrive => Peers.release_saves()
+  }
+}
+
+// Checks each of the program's saves against the revision before it. Returns the original of each
+// line that the rename saved.
+fn audit(history: [Revision]) -> Map<Text, Text> {
+  var originals = Map<Text, Text>()
+  for index in 1..history.size {
+    (before, save) = (history[index - 1].text, history[index])
+    if save.comment.starts_with("Rename") {
+      expect originals.is_empty() and save.text == before.replace("Cloud Cloud", "Cloud")
+      for number, line in save.text.lines() { originals[line] = before.lines()[number] }
+    } else if save.comment.starts_with("Undo") {
+      expect save.text == before.lines().map(line => "{originals.get(line) else line}").join("\n")
+    } else if save.comment != "" {
+      expect save.text == before
+    }
+  }
+
+  originals
+}
+
+test "in any history, a page is renamed at most once, and each line is restored or reported" (
+  first: Mishap,
+  events: Events,
+) {
+  with_wiki([("A", "Acme Cloud Cloud a\nAcme Cloud Cloud b")], () => {
+    Event.renames(first).happen()
+    for event in events { event.happen() }
+    last = run_command(undo)
+    Peers.release_saves()
+
+    originals = audit(Peers.history["A"])
+    restored: Text =
+      Peers.history["A"].first_where(save => save.comment.starts_with("Undo"))?.text else ""
+    var skipped = 0
+    for line, original in originals {
+      is_reported = last.stdout.contains(" skipped (since rewritten or removed): {line}\n")
+      expect is_reported != restored.lines().has(original) and not Peers.text("A").lines().has(line)
+      if is_reported { skipped += 1 }
+    }
+
+    expect last.exit_code == if skipped > 0 { 3 } else { 0 }
+  })
+}
+
 // ## Records from before addresses and clashing headings were left
 
 // Renames each @ in the wiki's pages, and records that in the first release's format.
@@ -662,6 +816,65 @@ test "the run stops if the wiki is down or rejects the token" {
 
     set_peer("wiki", :down)
     expect run_command(preview).exit_code == 1
+  })
+}
+
+test "the run stops at the first page if the wiki goes down" {
+  with_wiki([("A", "Acme"), ("B", "Acme")], () => {
+    Peers.read_errors["A"] = 503
+    Peers.glitches = [Glitch { call: "GET pages", after: "GET page A", status: 503 }]
+    run = run_command(apply)
+    expect run.exit_code == 1 and run.stderr.contains("stopped early")
+    expect not Peers.log.has("GET page B")
+  })
+}
+
+test "the run stops if the list of pages is missing, unreadable or endless" {
+  (status, body, why) = each(
+    (404, "", "there's no wiki at this address"),
+    (200, "<html>", "the wiki's reply can't be read"),
+    (200, `{"pages":["A"],"next":"0"}`, "goes in a circle"),
+  )
+  with_wiki([("A", "Acme")], () => {
+    Peers.glitches = [Glitch { call: "GET pages", status, body }]
+    run = run_command(apply)
+    expect run.exit_code == 1 and run.stderr.contains(why) and Peers.text("A") == "Acme"
+  })
+}
+
+test "a save isn't believed unless the wiki confirms it as the next revision" {
+  with_wiki([("A", "Acme")], () => {
+    Peers.glitches = [Glitch { call: "PUT page A", body: each(`{"revision":1}`, "<html>") }]
+    expect run_command(apply).exit_code == 1
+    Peers.glitches = []
+    expect run_command(apply).exit_code == 0 and Peers.text("A") == "Nimbus"
+  })
+}
+
+test "a page that's deleted just before its save is passed over" {
+  with_wiki([("A", "Acme")], () => {
+    Peers.save_errors["A"] = 404
+    Peers.glitches = [Glitch { call: "GET page A", after: "PUT page A", status: 404 }]
+    expect run_command(apply) == CommandResult { stdout: "Made 0 replacements in 0 pages.\n" }
+  })
+}
+
+test "after a conflict, a page waits if one that it now links to can't be read again" {
+  with_wiki([("A", "Acme"), ("B", "")], () => {
+    Peers.rival_saves = [("B", "# Acme tips"), ("A", "Acme [[B#Acme tips]]")]
+    Peers.glitches = [Glitch { call: "GET page B", after: "PUT page A", status: 500 }]
+    expect run_command(apply).exit_code == 1
+    Peers.glitches = []
+    expect run_command(apply).exit_code == 0 and Peers.text("A") == "Nimbus [[B#Nimbus tips]]"
+  })
+}
+
+test "a damaged record isn't taken for an empty one" {
+  with_wiki([("A", "Acme")], () => {
+    expect run_command(apply).exit_code == 0
+    scenarios.write_file("r/page-{codec.hex(sha256.sha256("A"))}.json", "")
+    run = run_command(each(apply, undo))
+    expect run.exit_code == 2 and run.stderr.starts_with("wiki-rename: the record is damaged")
   })
 }
 

@@ -46,6 +46,16 @@ test "a record with an undo of a rename that wasn't saved is refused" {
   expect load("r") fails Damaged { .. }
 }
 
+test "a record is refused if either attempt doesn't fit its page, or splits a character" {
+  begin([])
+  good = Attempt { ..entry_for("A").rename, fate: :saved }
+  misfit = edits.Edit { at: 1, before: each("a", ""), after: "b" }
+  bad = Attempt { ..good, base: Page { revision: 1, text: "é" }, plan: Plan { edits: [misfit] } }
+  (rename, undo) = each((good, bad), (bad, good))
+  io.save("r/{file_name("A")}", json.encode(Entry { page: "A", rename, undo }))
+  expect load("r") fails Damaged { .. }
+}
+
 test "a record that has lost campaign.json isn't taken for a new one" {
   begin(["A"])
   io.remove("r/campaign.json")

@@ -90,6 +90,7 @@ try:
     check(["rename", "Acme", "Acme Cloud"], "Acme", added)
     check(["rename", "Acme", "Acme Cloud", "--apply"], "Acme Cloud", added)
     check(["rename", "Acme", "Acme Cloud", "--apply"], "Acme Cloud", added)
+    assert Path("record").stat().st_mode & 0o077 == 0, "others can read the record"
     check(["undo", "--apply"], "Acme", added)
 finally:
     wiki.kill()
