@@ -68,6 +68,10 @@ fn Run.broken_links(edit self) -> List<links.BrokenLink> {
 
 // Fetches a page, and resolves any doubt about an earlier save of it that can be.
 fn Run.read(edit self, name: Str, is_preview: Bool) {
+  claim if succeeds {
+    any Wiki.read(_, asked) returned found { asked == name and @pages.get(name) == found }
+  }
+
   claim @record.campaign == old @record.campaign
   claim every other: Text {
     other == name or @record.entries.get(other) == (old @record.entries).get(other)
@@ -143,6 +147,12 @@ fn Run.change(edit self, name: Str, is_preview: Bool) -> Outcome {
 
 // Otherwise the rename could take effect after the undo had found nothing to do.
 fn Run.cancel_rename_in_doubt(edit self, name: Str) {
+  claim before saving.cancel(_, _, saved_name, saved_page) {
+    saved_name == name
+      and (old @pages).get(name) == saved_page
+      and (old @record).attempt(name, :rename, :in_doubt) is not none
+  }
+
   page = @pages.get(name) else return
   if @record.attempt(name, :rename, :in_doubt) is none { return }
   saving.cancel(@wiki, @record.campaign, name, page)
