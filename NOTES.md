@@ -9,6 +9,9 @@
 - **How large is a passage?** It's taken to be a line. If someone has changed any part of a line,
   undo leaves all of that line, since their words may depend on the new name.
 - **Where does a link lead if several headings have its name?** It's taken to be the first of them.
+- **Does "no passage is replaced twice" reach across records?** It's taken to, if the new term contains
+  the old. Otherwise only the record can tell: renaming Acme Cloud to Acme turns "Acme Cloud Cloud" into
+  "Acme Cloud", which a campaign with another record would replace.
 
 ## Rules that must always hold
 1. Code, quotations and all text outside a replacement stay the same, character for character.
@@ -54,6 +57,8 @@
   link back to the section that it had before the rename.
 - A skipped line that no longer exists is reported with the number and text that the rename saved.
 - If a rename's save was never confirmed, undo first saves that page unchanged, so that the rename
-  can't arrive later. That adds a revision to its history.
+  can't arrive later. That adds a revision to its history. If the wiki refuses, the rename is taken to
+  have been refused too. Should it arrive after all, running undo again takes it back.
+- A page whose save is in doubt stays unfinished for as long as its history lacks the next revision.
 - Once an undo has been applied, even in part, its record can't be used to rename again.
 - A record holds the text of the pages that changed, so its folder is created private.

@@ -79,25 +79,58 @@ No rule can always tell an address from prose, so read the preview. This one mis
 are left and listed. A product that's called Acme.io can be renamed, except in `Acme.io/…`.
 
 ## What's checked
-**Proved**
-- Making a page's edits changes each replaced stretch once and keeps every other byte, and making
-  their reverse gives back the original exactly.
-- No edit of a rename touches what the parser found to be code, a quotation or an address. That the
-  parser finds them is only tested.
-- Among a page's heading names, a rename picks out just the new ones that another heading has or would
-  get, and holding those back is enough to keep different names different. Working out the names and
-  holding back the edits are only tested.
-- Each edit of an undo takes back one of the rename's, at the same place in a line that reads just
-  as the rename saved it. Splitting a page into lines, choosing among identical lines and reporting
-  the skipped ones are only tested.
-- An edit is sent only after it's been saved in the record. What's sent is the text and the revision
-  number that it was planned on, with just the recorded edits.
+Each proof is about the calls that return. None rules out a panic.
+
+**A page's rename.** It's proved that:
+- Each edit lies in one stretch of what the parser found to be prose, and touches nothing that it found
+  to be code, a quotation or an address.
+- Each edit replaces a spelling of the old term and nothing more, with the new term in matching capitals.
+- The edits match the page and don't overlap, so no byte is replaced twice. None is part of a mention
+  of the new term that was found in the same stretch of prose.
+- Each mention that's found is replaced or its line is listed, unless it overlaps an earlier one, is
+  part of the new term or would stay the same.
+- Among the headings' names, it picks out just the new ones that another heading has or would get, and
+  holding those back is enough to keep different names different. Holding back drops exactly the edits
+  on those headings' lines, and lists the lines.
+
+Only tested: the parser, working out a term's spellings and capitals, that a mention is a whole word
+and none is missed, and working out the headings' names and passing them from one step to the next.
+So is that a campaign with another record doesn't replace a passage again if the new term contains the old.
+
+**A page's undo.** It's proved that:
+- Making edits changes each replaced stretch once and keeps every other byte, and making their reverse
+  gives back the original exactly.
+- Each edit takes back one of the rename's, at the same place in a line that reads just as the rename
+  saved it. None starts in what the parser finds to have since become code or a quotation.
+- Each of the rename's edits is taken back, or else its line is listed as skipped, with its text.
+- Every line of an unchanged page is found again. So is any line that isn't blank, and has one copy
+  then and one now. No two lines are found in the same place.
+- On a line that's found, an edit is only skipped in code, a quotation, a heading or a link to one.
+
+Only tested: choosing among identical lines, and which headings and links are skipped. So it's also
+only tested that none of those is skipped if nobody has edited.
+
+**Saving.** It's proved that:
+- The wiki is sent just two kinds of save. One has the text and the revision number that an edit was
+  planned on, with just the recorded edits. The other cancels a rename that's in doubt, and has the
+  page's last known text and revision number, unchanged.
+- Before an edit is sent, campaign.json has been saved, and so has the page's own file in the record,
+  as JSON that reads back as that edit.
+- A page's rename or undo is never sent again once the record has it as saved. One that's in doubt is
+  only sent again as it was. Neither is ever dropped from the record.
 - Without `--apply`, the program never calls the functions that save a page or write the record.
 
-**Checked on every call:** a page's edits are in order, don't overlap and match its text.
+Only tested: loading and locking the record, reading the wiki's replies, and redoing an edit after a
+conflict. That no colleague's save is overwritten also rests on the wiki's 409.
 
-**Only tested:** finding the term, capitalization, which headings an undo skips, redoing an edit after
-a conflict, and that a repeated run replaces nothing twice. That a link keeps its section or is
-reported is tested against a plain model, on generated headings and colleagues' edits. Rename and undo
-each run against a fake wiki with lost and late calls, kills, power cuts and a failing disk.
-test/large.py runs the built program on 500 pages and some very large ones, while a colleague edits.
+**The report.** It's proved that printing a page's outcome prints a row for each line that's listed,
+and notes any skip, and that the exit code isn't 0 if one is noted. The rows' wording, and that each
+page's outcome is printed and counted, are only tested.
+
+**Checked as it runs:** edits are tested against their text whenever they're made, or read from a record.
+
+**The tests** compare the program with plain models on generated input: for finding the term, for
+whether a link keeps its section or is reported, and for each revision in a history of renames, undos,
+late saves and colleagues' edits. Rename and undo each run against a fake wiki with lost and late
+calls, kills, power cuts and a failing disk. test/large.py runs the built program on 500 pages and
+some very large ones, while a colleague edits.
