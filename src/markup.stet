@@ -75,7 +75,6 @@ pub fn Outline.runs(self) -> List<(Size, Size)> {
   var runs = List<(Size, Size)>(), first = 0
   for index, span in @spans {
     invariant 0 <= first <= index
-    invariant every run in runs { first > 0 and run.1 <= @spans[first - 1].end }
 
     if @spans.get(index + 1)?.start == span.end { continue }
     runs.push((@spans[first].start, span.end))

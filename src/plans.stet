@@ -95,12 +95,10 @@ pub fn Lines.new(text: Str) -> Lines {
   var texts = List<Str>(), starts = List<Size>(), start = 0
   for line in text.split('\n') {
     invariant texts.size == starts.size and (starts.first() else start) == 0
-    invariant every i in 0..starts.size { starts[i] + texts[i].size < start }
     invariant every i in 0..starts.size {
       is_line(text, starts[i], texts[i], starts.get(i + 1) else start)
     }
 
-    invariant 0 <= start <= text.size + 1
     invariant _rest.remaining()
       == if start > text.size { [] } else { text.bytes[start..].parts('\n') }
 

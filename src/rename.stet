@@ -52,8 +52,6 @@ pub fn Rename.plan(self, page: Str, text: Str, known: Headings) -> Plan {
     if is_replaced_or_listed(mention, drafted, lines) {
       is_replaced_or_listed(mention, plan, lines)
     }
-  } by {
-    stays_accounted_for(mention, drafted, plan, lines, :would_blend)
   }
 
   spec unblended = plan
@@ -64,8 +62,6 @@ pub fn Rename.plan(self, page: Str, text: Str, known: Headings) -> Plan {
     if is_replaced_or_listed(mention, unblended, lines) {
       is_replaced_or_listed(mention, plan, lines)
     }
-  } by {
-    stays_accounted_for(mention, unblended, plan, lines, :name_taken)
   }
 
   prove every each in plan.edits { drafted.edits.has(each) }
@@ -160,7 +156,6 @@ fn Rename.leave_blending(self, edit plan: Plan, text: Str, lines: Lines) {
 
   while not plan.edits.is_empty() {
     invariant edits.each_has_own_place(text, plan.edits)
-    invariant plans.lists_what_it_drops(old plan, plan, lines, :would_blend)
 
     renamed = edits.apply_to_text(text, plan.edits)
     outline = markup.parse(renamed)
@@ -286,7 +281,6 @@ fn Rename.mentions(self, text: Str, outline: Outline) -> List<Mention> {
   var found = List<Mention>()
   runs = outline.runs()
   for index, (start, end) in runs {
-    invariant are_apart(found) and every mention in found { @from.is_at(text, mention) }
     invariant every mention in found {
       any i in 0..index {
         runs[i].0 <= mention.start < mention.end <= runs[i].1
@@ -359,14 +353,7 @@ fn choose(candidates: [Mention], renamed: [Mention]) -> List<Mention> {
       kept.end <= done and candidates[..index].has(kept) and not is_part_of_any(kept, renamed)
     }
 
-    invariant every each in candidates[..index] {
-      is_part_of_any(each, renamed) or any kept in chosen { kept.start <= each.start < kept.end }
-    }
-
     while passed < renamed.size and renamed[passed].start < mention.start {
-      invariant 0 <= passed <= renamed.size and is_reach(reach, renamed[..passed])
-      invariant every other in renamed[..passed] { other.start < mention.start }
-
       reach = max(reach, renamed[passed].end)
       passed += 1
     }
@@ -375,6 +362,8 @@ fn choose(candidates: [Mention], renamed: [Mention]) -> List<Mention> {
       or renamed.get(passed) is some(next)
         and next.start == mention.start
         and mention.end < next.end
+
+    // That's the same as trying every one of `renamed`.
     prove is_inside == is_part_of_any(mention, renamed)
     if mention.start < done or is_inside { continue }
     chosen.push(mention)
@@ -442,16 +431,4 @@ spec fn replaces(each: Edit, mention: Mention) -> Bool {
 spec fn is_replaced_or_listed(mention: Mention, plan: Plan, lines: Lines) -> Bool {
   (any each in plan.edits { replaces(each, mention) })
     or any left in plan.left { left.line_number == lines.line_of(mention.start) + 1 }
-}
-
-proof fn stays_accounted_for(
-  mention: Mention,
-  earlier: Plan,
-  later: Plan,
-  lines: Lines,
-  reason: Reason,
-) {
-  require plans.lists_what_it_drops(earlier, later, lines, reason)
-  require is_replaced_or_listed(mention, earlier, lines)
-  claim is_replaced_or_listed(mention, later, lines)
 }

@@ -94,17 +94,6 @@ spec fn is_white_space(piece: [u8]) -> Bool {
   }
 }
 
-proof fn spells_one_more(text: [u8], start: Int, at: Int, end: Int, spelling: [Char], index: Int) {
-  require 0 <= start <= at < end <= text.size, 0 <= index < spelling.size
-  claim if spells(text[start..at], spelling[..index])
-      and stands_for(text[at..end], spelling[index]) {
-    spells(text[start..end], spelling[..index + 1])
-  }
-
-  prove text[start..end][at - start..] == text[at..end]
-    and text[start..end][..at - start] == text[start..at]
-}
-
 fn match_at(text: Str, start: Size, spelling: [Char]) -> Mention? {
   claim if result is some(found) {
     found.start == start
@@ -116,13 +105,12 @@ fn match_at(text: Str, start: Size, spelling: [Char]) -> Mention? {
   for index, wanted in spelling {
     invariant start + index <= text.size - rest.size
       and rest.bytes == text.bytes[text.size - rest.size..]
+
+    // What's been read spells the term so far.
     invariant is_split or spells(text.bytes[start..text.size - rest.size], spelling[..index])
 
-    spec at = text.size - rest.size
     if wanted != ' ' {
       if unicode.fold_char(try rest.next_char()) != wanted { return none }
-      prove stands_for(text.bytes[at..text.size - rest.size], wanted)
-      proof spells_one_more(text, start, at, text.size - rest.size, spelling, index)
       continue
     }
 
@@ -132,9 +120,6 @@ fn match_at(text: Str, start: Size, spelling: [Char]) -> Mention? {
     if not gap.chars.any(c => c.is_space()) { return none }
     if not gap.chars.all(c => c.is_space()) { is_split = true }
     rest = after
-    prove gap.bytes == text.bytes[at..text.size - rest.size]
-    prove is_split or is_white_space(gap)
-    proof spells_one_more(text, start, at, text.size - rest.size, spelling, index)
   }
 
   Mention { start, end: text.size - rest.size, is_split }

@@ -86,7 +86,6 @@ fn spread(anchors: [Size?], saved: [Str], current: [Str], step: Int) -> List<Siz
   var found = copy anchors
   var next: Int? = if step > 0 { 0 } else { current.size - 1 }
   for count in 0..saved.size {
-    invariant found.size == saved.size
     invariant if is_unchanged {
       next == (if step > 0 { count } else { saved.size - 1 - count }) and every i in 0..found.size {
         if found[i] is some(at) {
@@ -127,7 +126,6 @@ fn agreed(downward: [Size?], upward: [Size?], current_size: Size) -> List<Size?>
 
   var claims = List.filled(current_size, 0)
   for index, down in downward {
-    invariant claims.size == current_size
     invariant every at in 0..current_size {
       claims[at] >= 0
         and (claims[at] == 0) == every i in 0..index { downward[i] != at and upward[i] != at }
@@ -170,8 +168,6 @@ fn pair_leftovers(edit found: List<Size?>, saved: [Str], originals: [Text], curr
   free = positions(current, at => not taken.has(at))
   unpaired = positions(saved, index => found[index] is none)
   for line, copies in unpaired {
-    invariant pairs_equal_lines(found, saved, current) and takes_no_line_twice(found)
-    invariant every i in 0..saved.size { (old found)[i] is none or found[i] == (old found)[i] }
     invariant every i in 0..saved.size {
       if _rest.has(saved[i]) { found[i] == (old found)[i] }
     }

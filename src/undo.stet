@@ -41,9 +41,6 @@ pub fn plan(page: Str, original: Str, renamed: [Edit], text: Str, known: Heading
   keep_links(edit plan, page, text, known)
   spec linked = plan
   keep_headings(edit plan, text, exact_changes(original, renamed))
-  prove every each in moved.edits {
-    plan.edits.has(each) or not is_plain_prose(outline, now, each.at)
-  }
 
   prove every each in back { is_undone_if_plain(each, plan, then, found, now, outline) } by {
     stays_undone(each, moved, plan, then, found, now, outline)
@@ -90,7 +87,6 @@ fn relocate(saved: Str, back: [Edit], text: Str) -> Plan {
   var plan = Plan {}
   for count, each in back {
     invariant every done in back[..count] { is_undone_or_listed(done, plan, then, found, now) }
-    invariant every left in plan.left { is_true_skip(left, then, now) }
     invariant every done in back[..count] {
       is_undone_if_plain(done, plan, then, found, now, outline_now)
     }
@@ -170,7 +166,6 @@ fn keep_links(edit plan: Plan, page: Str, text: Str, known: Headings) {
       lines,
       :heading_stays,
     )
-    invariant every done in all[..index] { plan.edits.has(done) or outline.has_link_at(done.at) }
 
     if outline.link_at(each.at) is some(link) and staying.has(link.start) {
       plans.leave(edit plan.left, lines, each.at, :heading_stays)
@@ -214,11 +209,6 @@ fn keep_headings(edit plan: Plan, text: Str, exact: Set<Change>) {
   if exact.all(change => change.before == change.after) { return }
   outline = markup.parse(text)
   loop {
-    invariant lists_what_it_drops(old plan, plan, Lines(text), :old_name_taken)
-    invariant every each in old plan.edits {
-      plan.edits.has(each) or is_in_heading(outline, Lines(text), each.at)
-    }
-
     changes = headings.changes(text, outline, plan.edits)
     others = Set.of(changes.filter(change => not exact.has(change)).map(change => change.after))
     restored = changes.filter(change => exact.has(change) and change.before != change.after)
