@@ -53,6 +53,8 @@
 - Undo restores a line that has only moved. It skips one that has become code or a quotation, one
   that can't be told from an identical line, and a link whose heading keeps the new name,
   even if another heading has the old one.
+- If joining a wrapped term made a link of text that wasn't one, undo takes it apart again, and doesn't
+  report it as broken.
 - Undoing a record from the first release takes apart the headings that it merged, and sends each
   link back to the section that it had before the rename.
 - A skipped line that no longer exists is reported with the number and text that the rename saved.

@@ -396,6 +396,16 @@ test "undo leaves a link to a heading that it can't change back" {
   })
 }
 
+test "undo takes apart a link that the rename made by joining two lines" {
+  text = each("[[Acme#acme\nCloud]]", "[[Acme\nCloud#Acme Cloud]]")
+  pages: List<(Text, Text)> = [("Acme", "{text}\n# Acme"), ("B", text)]
+  with_wiki(pages, () => {
+    expect run_command("rename 'Acme Cloud' Acme --record r --apply").exit_code == 0
+    expect Peers.text("B").lower_ascii() == "[[acme#acme]]"
+    expect_exact_undo(pages)
+  })
+}
+
 test "undo skips a heading whose old name a colleague has taken, and the links to it" {
   with_wiki([("G", "# Acme\nUse Acme.\n"), ("H", "[[G#Acme]]\n")], () => {
     expect run_command(apply).exit_code == 0

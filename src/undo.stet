@@ -38,7 +38,7 @@ pub fn plan(page: Str, original: Str, renamed: [Edit], text: Str, known: Heading
   saved = edits.apply_to_text(original, renamed)
   var plan = relocate(saved, edits.reversed(renamed), text)
   spec moved = plan
-  keep_links(edit plan, page, text, known)
+  keep_links(edit plan, page, original, renamed, text, known)
   spec linked = plan
   keep_headings(edit plan, text, exact_changes(original, renamed))
 
@@ -149,7 +149,14 @@ fn is_verbatim(outline: Outline, at: Int) -> Bool {
 }
 
 // Drops the edits to any link whose heading keeps the new name, since it would lose its section.
-fn keep_links(edit plan: Plan, page: Str, text: Str, known: Headings) {
+fn keep_links(
+  edit plan: Plan,
+  page: Str,
+  original: Str,
+  renamed: [Edit],
+  text: Str,
+  known: Headings,
+) {
   claim lists_what_it_drops(old plan, plan, Lines(text), :heading_stays)
   claim every each in old plan.edits {
     plan.edits.has(each) or markup.parse(text).has_link_at(each.at)
@@ -158,7 +165,7 @@ fn keep_links(edit plan: Plan, page: Str, text: Str, known: Headings) {
   outline = markup.parse(text)
   lines = Lines(text)
   all = replace(edit plan.edits, [])
-  staying = staying_links(all, page, text, outline, known)
+  staying = staying_links(link_changes(text, outline, all), page, original, renamed, known)
   for index, each in all {
     invariant lists_what_it_drops(
       Plan { edits: all[..index], left: old plan.left },
@@ -175,27 +182,49 @@ fn keep_links(edit plan: Plan, page: Str, text: Str, known: Headings) {
   }
 }
 
-// Returns the start of each link that these edits would part from its section.
-fn staying_links(
-  all: [Edit],
-  page: Str,
-  text: Str,
-  outline: Outline,
-  known: Headings,
-) -> Set<Size> {
-  var staying = Set<Size>()
-  for group in all.chunks_by(each => outline.link_at(each.at)) {
-    link = outline.link_at(group[0].at) else continue
-    if would_break(link, group, page, text, known) { staying.add(link.start) }
-  }
+// A link, and the heading that it names before some edits and after them.
+data LinkChange { link: HeadingLink, before: Text, after: Text }
 
-  staying
+// Returns one for each link that has any of the edits.
+fn link_changes(text: Str, outline: Outline, made: [Edit]) -> List<LinkChange> {
+  made.chunks_by(each => outline.link_at(each.at)).filter_map(group => {
+    link = try outline.link_at(group[0].at)
+    before = text[link.start..link.end]
+    some(LinkChange { link, before, after: edits.apply_within(before, link.start, group) })
+  })
 }
 
-fn would_break(link: HeadingLink, changes: [Edit], page: Str, text: Str, known: Headings) -> Bool {
-  name = text[link.start..link.end]
-  restored = edits.apply_within(name, link.start, changes)
-  known.link_fate(link.target(page), name, restored) is :loses_section
+// The same wherever its line has moved to.
+fn LinkChange.wording(self) -> (Text, Text, Text) { (@link.page, @before, @after) }
+
+// Returns the start of each link that would lose its section, unless it wasn't a link before the
+// rename. Joining the lines of a wrapped term can make one.
+fn staying_links(
+  changes: [LinkChange],
+  page: Str,
+  original: Str,
+  renamed: [Edit],
+  known: Headings,
+) -> Set<Size> {
+  breaking = changes.filter(each => {
+    known.link_fate(each.link.target(page), each.before, each.after) is :loses_section
+  })
+
+  if breaking.is_empty() { return Set() }
+  accidents = Set.of(accidental_links(original, renamed).map(each => each.wording()))
+  Set.of(breaking.filter(each => not accidents.has(each.wording())).map(each => each.link.start))
+}
+
+// What the undo does to the links that have an edit which wasn't made in a link.
+fn accidental_links(original: Str, renamed: [Edit]) -> List<LinkChange> {
+  outline = markup.parse(original)
+  var outside = List<Edit>()
+  for index, each in edits.reversed(renamed) {
+    if outline.link_at(renamed[index].at) is none { outside.push(each) }
+  }
+
+  saved = edits.apply_to_text(original, renamed)
+  link_changes(saved, markup.parse(saved), outside)
 }
 
 // Drops the edits to any heading whose old name another now has. Headings that go back as they were

@@ -79,7 +79,14 @@ test "if nobody has edited the page, undo gives back exactly what was there" (
   tokens: List<Token>,
   terms: Terms,
 ) {
-  original = tokens.map(token => token.text).join("")
+  expect_round_trip(tokens.map(token => token.text).join(""), terms)
+}
+
+test "a link that only the rename made isn't kept" {
+  expect_round_trip("[[#acme\nCloud]]\n# Acme ", :shorter)
+}
+
+fn expect_round_trip(original: Str, terms: Terms) {
   renamed = rename_edits(terms.from, terms.to, original)
   saved = edits.apply_to_text(original, renamed)
   var known = Headings()
