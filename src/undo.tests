@@ -62,6 +62,11 @@ table Token | text: Str {
   heading   | "\n# "
   link      | "[[#"
   close     | "]]"
+  section   | "\n# Acme Cloud\n"
+  to_it     | "[[#Acme Cloud]]"
+  torn_link | "[[#Acme\nCloud]]"
+  backslash | "\\"
+  indent    | "\n    "
   quote     | "\""
   tick      | "`"
   accent    | " é "
@@ -72,6 +77,7 @@ table Terms | from: Str    | to: Str {
   longer    | "Acme"       | "Acme Cloud"
   shorter   | "Acme Cloud" | "Acme"
   number    | "Acme"       | "Model 3"
+  bullet    | "Acme"       | "1. Nimbus"
   address   | "Acme"       | "www.nimbus.example"
 }
 
