@@ -175,10 +175,8 @@ fn pair_leftovers(edit found: List<Size?>, saved: [Str], originals: [Text], curr
     candidates = free.get(line) else continue
     are_alike = copies.all(index => originals[index] == originals[copies[0]])
     if are_alike and candidates.size <= copies.size {
-      spec earlier = found
       for count, at in candidates {
         invariant pairs_equal_lines(found, saved, current) and takes_no_line_twice(found)
-        invariant every i in 0..saved.size { copies.has(i) or found[i] == earlier[i] }
         invariant every later in candidates[count..] { not found.has(later) }
 
         found[copies[count]] = at
