@@ -861,6 +861,21 @@ test "a save isn't believed unless the wiki confirms it as the next revision" {
   })
 }
 
+test "a page with half a character is refused, and not saved with another in its place" {
+  with_wiki([("A", "Acme"), ("B", "Acme")], () => {
+    Peers.glitches = [
+      Glitch { call: "GET page A", body: `{"revision":1,"text":"Acme \ud83d"}` },
+      Glitch {
+        call: "GET page B",
+        body: `{"revision":1,"text":"Acme \ud83d\ude00 \ufffd \\ud83d","comment":"\ud83d"}`,
+      },
+    ]
+    run = run_command(apply)
+    expect Peers.history["A"].size == 1 and Peers.text("B") == "Nimbus 😀 \u{fffd} \\ud83d"
+    expect run.exit_code == 3 and run.stdout.starts_with("A\n  refused: the page has half a")
+  })
+}
+
 test "a page that's deleted just before its save is passed over" {
   with_wiki([("A", "Acme")], () => {
     Peers.save_errors["A"] = 404
