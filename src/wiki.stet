@@ -22,6 +22,7 @@ pub Page is Json
 
 data Listing is Json { pages: List<Text>, next: Text? }
 
+data PageReply is Json { revision: Revision, text: json.RawJson }
 data PastRevision is Json { comment: Text }
 data Save is Json { base_revision: Revision, text: Text, comment: Text }
 data Saved is Json { revision: Revision }
@@ -62,12 +63,19 @@ pub fn Wiki.is_up(self) -> Bool {
 
 // Returns none if there's no such page. The name goes in the query, where it may be any text.
 pub fn Wiki.read(self, name: Str) -> Page? {
-  page = try @get<Page>(page_path(name))
+  page = try @get<PageReply>(page_path(name))
   if page.revision == Int.max_value() {
     fail Trouble.refused("the page has no revision numbers left")
   }
 
-  page
+  // It would be read as U+FFFD, and saved as that.
+  if json.has_lone_surrogate(page.text.text()) {
+    fail Trouble.refused("the page has half a character, which a save would lose")
+  }
+
+  text =
+    json.unquote(page.text.text()) else fail Trouble.unavailable("the wiki's reply has no text")
+  Page { revision: page.revision, text }
 }
 
 // Returns none if the page's history has no such revision.
