@@ -9,6 +9,8 @@ pub shared type FakeWiki {
   // The status with which each read or each save of a page fails.
   pub read_errors: Map<Text, Int> = Map(),
   pub save_errors: Map<Text, Int> = Map(),
+  // The pages that are locked as soon as the program has saved them.
+  pub locked_once_saved: Set<Text> = Set(),
   // A colleague's saves. Just ahead of each of the program's, they're made up to the next of that
   // page.
   pub rival_saves: List<(Text, Text)> = [],
@@ -94,6 +96,7 @@ fn FakeWiki.save(edit self, name: Str, request: PeerRequest) -> FakeResponse {
   saved = Revision { text: request.text_at("text"), comment: request.text_at("comment") }
   expect revisions.all(earlier => earlier.comment != saved.comment)  // Nothing is done twice.
   revisions.push(saved)
+  if @locked_once_saved.has(name) { @save_errors[name] = 403 }
   reply = FakeResponse { body: json.object().put("revision", revisions.size).finish() }
   addition = @addition_after_lost_reply else return reply
   @write(name, saved.text + addition)

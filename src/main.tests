@@ -759,6 +759,34 @@ test "a link that's broken by finishing or undoing the first release's rename is
   })
 }
 
+test "undo leaves a link to a heading in a page that it may no longer read" {
+  with_wiki(linked, () => {
+    expect run_command(apply).exit_code == 0
+    Peers.read_errors["B"] = 403
+    expect run_command(undo).exit_code == 3 and Peers.text("A") == "Acme: [[B#Nimbus setup]]"
+  })
+}
+
+test "a link follows a heading that was renamed before its page was hidden" {
+  with_wiki(linked, () => {
+    Peers.read_errors["A"] = 500
+    expect run_command(apply).exit_code == 1
+    Peers.read_errors = Map.of_pairs([("B", 403)])
+    expect run_command(apply).exit_code == 3 and Peers.text("A") == "Nimbus: [[B#Nimbus setup]]"
+  })
+}
+
+test "a link follows a heading whose save arrived, though it was refused when sent again" {
+  with_wiki(linked, () => {
+    rename_in_doubt()
+    Peers.releases_before_next_save = true
+    Peers.locked_once_saved.add("B")
+    run = run_command(apply)
+    expect Peers.text("B") == "# Nimbus setup" and Peers.text("A") == "Nimbus: [[B#Nimbus setup]]"
+    expect run.exit_code == 0
+  })
+}
+
 test "a link to an unfinished page's heading isn't called broken" {
   with_wiki(linked, () => {
     Peers.save_errors["B"] = 500
