@@ -814,6 +814,44 @@ test "whenever colleagues edit the headings, any link keeps its section or is re
   })
 }
 
+type Access = open | down | locked | locked_after_lost_reply | hidden
+
+// One run. The page with the links isn't hidden, since no program could then know of them.
+data Turn { is_undo: Bool, headings: Access, links: Access where it is not :hidden }
+type Turns = List<Turn> where it.size <= 3
+
+fn Access.impose(self, page: Str) {
+  match self {
+    :open => {}
+    :down => Peers.read_errors[page] = 500
+    :locked => Peers.save_errors[page] = 403
+    :locked_after_lost_reply => {
+      Peers.locked_once_saved.add(page)
+      Peers.addition_after_lost_reply = ""
+    }
+    :hidden => Peers.read_errors[page] = 403
+  }
+}
+
+test "whichever pages are refused in each run, any link keeps its section or is reported" (
+  turns: Turns,
+) {
+  before = Pages { headings: "# Acme\n", links: "{link_model.link_page([:acme])}Acme\n" }
+  with_wiki([("G", before.headings), ("H", before.links)], () => {
+    for turn in turns {
+      turn.headings.impose("G")
+      turn.links.impose("H")
+      run = run_command(if turn.is_undo { "{undo}" } else { "{apply}" })
+      if run.exit_code is 0 | 3 {
+        link_model.expect_links_kept(before, latest_pages(), run.stdout)
+      }
+
+      (Peers.read_errors, Peers.save_errors) = (Map(), Map())
+      (Peers.locked_once_saved, Peers.addition_after_lost_reply) = (Set(), none)
+    }
+  })
+}
+
 // ## Trouble
 
 test "a page that can't be saved is reported, and a later run does it" {
