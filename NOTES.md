@@ -48,6 +48,8 @@
   which section a link of that name means. On a page that it hasn't saved yet, it leaves the link and
   reports it as broken.
 - A page waits for the next run if it links to an affected heading in a page that's unfinished.
+- A page that can't be read is taken to be as the record last saw it. If the record doesn't have it,
+  its links aren't checked.
 - A page whose text has half a surrogate pair, as from a cut emoji, is reported as refused.
 - A page that others save first 20 times in a row is left for the next run.
 - A campaign saves each page once. A mention that's added after that needs a new campaign.

@@ -57,12 +57,7 @@ pub fn run(wiki: Wiki, take record: Record, rename: Rename, is_preview: Bool) ->
   run.tally
 }
 
-fn Run.broken_links(edit self) -> List<links.BrokenLink> {
-  // What was planned for these pages' headings hasn't happened.
-  for name, _ in @given_up {
-    if @pages.get(name) is some(page) { @headings.learn(name, page.text, []) }
-  }
-
+fn Run.broken_links(self) -> List<links.BrokenLink> {
   links.broken(@rename, @pages, @headings, name => @record.attempt(name, @direction(), :saved))
 }
 
@@ -127,7 +122,7 @@ fn Run.change(edit self, name: Str, is_preview: Bool) -> Outcome {
     attempt = @next_attempt(name, page, @headings)
     outcome: Outcome = :planned(attempt.base.text, attempt.plan)
     if attempt.plan.edits.is_empty() { return outcome }
-    if is_preview or saving.send(@wiki, edit @record, name, attempt) {
+    if is_preview or @send(name, attempt) {
       if is_preview {
         @record.remember(@record.entry_with(name, attempt).with_fate(:saved))
       }
@@ -143,6 +138,18 @@ fn Run.change(edit self, name: Str, is_preview: Bool) -> Outcome {
   }
 
   fail Trouble.unavailable("others saved it first {max_tries} times")
+}
+
+// Returns false if the page has moved on or is gone.
+fn Run.send(edit self, name: Str, attempt: Attempt) -> Bool {
+  proved require @record.may_try(name, attempt)
+
+  saving.send(@wiki, edit @record, name, attempt) catch Trouble(:refused(why)) {
+    // What was refused may only be the repeat of a save that arrived.
+    @read(name, is_preview: false)
+    if @record.attempt(name, @direction(), :saved) is none { fail Trouble.refused(why) }
+    true
+  }
 }
 
 // Otherwise the rename could take effect after the undo had found nothing to do.
@@ -198,20 +205,25 @@ fn Run.next_attempt(self, name: Str, page: Page, headings: Headings) -> Attempt 
 // Fails if the whole wiki is down, so that the run doesn't wait for each page in turn.
 fn Run.give_up(edit self, name: Str, trouble: Trouble) {
   @given_up[name] = trouble
+  @assume_unchanged(name)
   match trouble {
-    :refused(why) => {
-      // Its headings stay as they are, so links to them have to.
-      if @direction() is :undo and @pages.get(name) is some(page) {
-        @headings.learn(name, page.text, [])
-      } else {
-        @headings.forget(name)
-      }
-
-      @tally.print_page(name, :refused(why))
-    }
+    :refused(why) => @tally.print_page(name, :refused(why))
     :unavailable(why) => {
       @tally.print_page(name, :unfinished(why))
       if not @wiki.is_up() { fail trouble }
     }
+  }
+}
+
+// Takes the page to stay as it was last seen, by this run or else by an earlier one.
+fn Run.assume_unchanged(edit self, name: Str) {
+  if not @pages.has(name) {
+    @pages[name] = (@record.entries.get(name) else return).last_seen()
+  }
+
+  if @record.attempt(name, @direction(), :saved) is none {
+    @headings.learn(name, @pages[name].text, [])
+  } else {
+    @learn_headings(name, @pages[name])
   }
 }

@@ -43,6 +43,11 @@ pub fn Entry.direction(self) -> Direction {
 
 pub fn Entry.latest(self) -> Attempt { @undo else @rename }
 
+pub fn Entry.last_seen(self) -> Page {
+  attempt = @latest()
+  if attempt.fate is :saved { attempt.result() } else { attempt.base }
+}
+
 pub fn Entry.with_fate(self, fate: Fate) -> Entry {
   attempt = Attempt { ..@latest(), fate }
   if @undo is none { Entry { ..self, rename: attempt } } else { Entry { ..self, undo: attempt } }
