@@ -573,6 +573,18 @@ test "a save that arrives after its cancel was refused can still be undone" {
   })
 }
 
+test "undo reports a page that's gone if its rename may have arrived" {
+  with_wiki([("A", "Acme")], () => {
+    rename_in_doubt()
+    Peers.release_saves()
+    Peers.write("Moved", Peers.text("A"))
+    _ = Peers.history.swap_remove("A")
+    run = run_command(each(undo, "undo --record r"))
+    expect run.stdout.starts_with("A\n  1 skipped (since rewritten or removed): Nimbus\n")
+    expect run.exit_code == 3
+  })
+}
+
 // ## Any history of one page
 
 type Mishap = no_mishap | held_up | overtaken | reply_lost | rival | locked
