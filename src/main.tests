@@ -663,6 +663,26 @@ test "in any history, a page is renamed at most once, and each line is restored 
   })
 }
 
+test "in any history, if the page is then removed, undo reports each line that's still renamed" (
+  events: Events,
+) {
+  first = each(Mishap.all)
+  with_wiki([("A", "Acme Cloud Cloud a\nAcme Cloud Cloud b")], () => {
+    Event.renames(first).happen()
+    for event in events { event.happen() }
+    Peers.release_saves()
+    originals = audit(Peers.history["A"])
+    last_text = Peers.text("A")
+    _ = Peers.history.swap_remove("A")
+
+    run = run_command(undo)
+    for line in last_text.lines().filter(each => originals.has(each)) {
+      expect run.stdout.contains(" skipped (since rewritten or removed): {line}\n")
+      expect run.exit_code == 3
+    }
+  })
+}
+
 // ## Records from before addresses and clashing headings were left
 
 // Renames each @ in the wiki's pages, and records that in the first release's format.
