@@ -65,5 +65,6 @@
   can't arrive later. That adds a revision to its history. If the wiki refuses, the rename is taken to
   have been refused too. Should it arrive after all, running undo again takes it back.
 - A page whose save is in doubt stays unfinished for as long as its history lacks the next revision.
+- If a page is gone and its rename was never confirmed, undo reports the rename's lines as skipped.
 - Once an undo has been applied, even in part, its record can't be used to rename again.
 - A record holds the text of the pages that changed, so its folder is created private.

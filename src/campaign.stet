@@ -108,6 +108,14 @@ fn Run.plan(self, name: Str, text: Str, headings: Headings) -> Plan {
   undo.plan(name, renamed.base.text, renamed.plan.edits, text, headings)
 }
 
+// With the history gone, a rename that's in doubt has to be taken to have arrived.
+fn Run.plan_for_missing(self, name: Str) -> Plan {
+  if @direction() is :rename { return Plan {} }
+  renamed = @record.entries.get(name)?.rename else return Plan {}
+  if renamed.fate is :lost { return Plan {} }
+  undo.plan(name, renamed.base.text, renamed.plan.edits, "", @headings)
+}
+
 fn Run.change(edit self, name: Str, is_preview: Bool) -> Outcome {
   if @direction() is :undo and not is_preview { @cancel_rename_in_doubt(name) }
   if @record.attempt(name, @direction(), :saved) is some(done) {
@@ -117,7 +125,7 @@ fn Run.change(edit self, name: Str, is_preview: Bool) -> Outcome {
   for tries in 0..max_tries {
     invariant @record.attempt(name, @direction(), :saved) is none
 
-    page = @pages.get(name) else return :planned("", @plan(name, "", @headings))
+    page = @pages.get(name) else return :planned("", @plan_for_missing(name))
     @check_targets(name, is_preview, is_retry: tries > 0)
     attempt = @next_attempt(name, page, @headings)
     outcome: Outcome = :planned(attempt.base.text, attempt.plan)
