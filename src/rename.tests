@@ -33,6 +33,11 @@ test "code, quotations and addresses are left, and listed" {
   ]
 }
 
+test "a mark that opens a quotation isn't taken to close an earlier one" {
+  page = each(`"He said "Acme" to me"`, `A 3½" disk, and "Acme rocks"`, `"Good” and "Acme rocks"`)
+  expect renamed("Acme", "Nimbus", page) == page
+}
+
 test "a link changes just as its heading does" {
   expect renamed("Acme", "Nimbus", "[[Guide#acme  Setup|Acme]] [[#On Acme]]\n# On Acme")
     == "[[Guide#nimbus  Setup|Nimbus]] [[#On Nimbus]]\n# On Nimbus"
