@@ -178,3 +178,32 @@ test "whatever markup is inside a block of code or a quotation, all of it stays 
   expect texts(page, :prose) == ["a", "z"] and parse(page).headings.is_empty()
   expect texts(page, wrapper.kind).join("").count("é") == page.count("é")
 }
+
+table Marks | opening: Str | closing: Str {
+  straight  | "\""         | "\""
+  curly     | "“"          | "”"
+  angled    | "«"          | "»"
+}
+
+// % stands for a quotation.
+table Context | text: Str {
+  between     | "q % q"
+  first       | "% q"
+  last        | "q, %"
+  sentence    | "...q: %."
+  parentheses | "q (%) q"
+  emphasis    | "*q* **%**, q"
+  dashes      | "q—%—q"
+  wrapped     | "q\n%\nq"
+}
+
+type Layers = List<(Marks, Context)> where 1 <= it.size <= 4
+
+test "however quotations are nested, the prose is just what's outside them all" (layers: Layers) {
+  var quotation = "q"
+  for (marks, context) in layers {
+    quotation = "{marks.opening}{context.text.replace("%", quotation)}{marks.closing}"
+  }
+
+  expect texts("a {quotation} b {quotation} c", :prose) == ["a ", " b ", " c"]
+}
