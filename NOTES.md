@@ -40,6 +40,7 @@
 - A term can't have markup or quotation marks in it, or start with any of `# > ~ + -`.
 - Single quotation marks don't make a quotation, and nor does a `"` after a digit. Inline code or a
   quotation that isn't closed runs to the end of its paragraph.
+- Inside "…", a `"` at the front of a word opens another quotation, and doesn't close the first.
 - Pages keep their names. A link names its page exactly, and its heading in any case and spacing.
 - A heading that's left because another has its new name is listed again by each later run of the
   campaign, which also exits with 3.

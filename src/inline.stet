@@ -15,6 +15,11 @@ const mailbox_parts =
 const name_parts = ascii_set_where(c => c.is_letter() or c.is_digit() or c == '-')
 const path_roots: List<Text> = ["/", "./", "../", "~/"]
 
+// How much punctuation is looked through to see which way a mark faces. With no limit, a row of
+// marks would take quadratic time.
+const context_bytes = 32
+const two_way_marks = ascii_set("*_\"")
+
 fn Outline.add_inline(edit self, text: Str, start: Size) {
   var prose_start = start, at = start
   while at < text.size {
@@ -113,7 +118,7 @@ fn quotation_end(text: Str, start: Size) -> Size? {
       at = code_end(text, at)
     } else if rest.starts_with("\\\"") or rest.starts_with("\\\\") {
       at += 2
-    } else if rest.starts_with(closing) {
+    } else if rest.starts_with(closing) and not (closing == opening and faces_forward(text, at)) {
       (at, depth) = (at + closing.size, depth - 1)
     } else if rest.starts_with(opening) {
       (at, depth) = (at + opening.size, depth + 1)
@@ -123,6 +128,27 @@ fn quotation_end(text: Str, start: Size) -> Size? {
   }
 
   at
+}
+
+// A straight quotation mark may open or close. It opens if it's at the front of a word.
+fn faces_forward(text: Str, at: Size) -> Bool {
+  ends_with_gap(text[..at]) and not starts_with_gap(text[at + 1..])
+}
+
+fn ends_with_gap(text: Str) -> Bool {
+  var before = text.last_bytes(context_bytes).trim_end_chars(two_way_marks)
+  last = before.next_back() else return true
+  last.is_space() or last is '(' | '[' | '|' | '=' | '“' | '„' | '«' | '—'
+}
+
+// Punctuation may come before the gap.
+fn starts_with_gap(text: Str) -> Bool {
+  (_, after) = unicode.split_prefix_where(
+    text.first_bytes(context_bytes),
+    c => unicode.is_punctuation_or_symbol(c) and c is not '|' | '—',
+  )
+  first = after.chars.first() else return true
+  first.is_space() or first is '|' | '—'
 }
 
 // An address that has a mark of its own: "](", "://", "www." or "@".
