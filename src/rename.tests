@@ -38,6 +38,19 @@ test "a mark that opens a quotation isn't taken to close an earlier one" {
   expect renamed("Acme", "Nimbus", page) == page
 }
 
+test "code or a quotation that seemed to end too soon is left up to its closing mark" {
+  page = each(
+    "She said \"we chose it in\n2019. Acme was cheap\" and left.",
+    "He wrote: \"Do this:\n- install Acme\n- run Acme\"",
+    "“One.\n\nAcme two.\n\nAcme three.”",
+    "\"The 27\" Acme monitor is great,\" she said.",
+    "Run `cat log\n| acme parse` and then `acme stop`.",
+    "Run `cat\n    log\nacme` now.",
+    "“Roses\n    are red,\nAcme\n    is blue.”",
+  )
+  expect renamed("Acme", "Nimbus", page) == page
+}
+
 test "a link changes just as its heading does" {
   expect renamed("Acme", "Nimbus", "[[Guide#acme  Setup|Acme]] [[#On Acme]]\n# On Acme")
     == "[[Guide#nimbus  Setup|Nimbus]] [[#On Nimbus]]\n# On Nimbus"
