@@ -207,3 +207,25 @@ test "however quotations are nested, the prose is just what's outside them all" 
 
   expect texts("a {quotation} b {quotation} c", :prose) == ["a ", " b ", " c"]
 }
+
+// What can make code or a quotation seem to end.
+table Break | text: Str {
+  wrap      | "\n"
+  blank     | "\n\n"
+  bullet    | "\n- "
+  year      | "\n2019. "
+  pipe      | "\n| "
+  indent    | "\n        "
+  inches    | " 27\" "
+}
+
+type Breaks = List<Break> where it.size <= 5
+
+test "whatever breaks up code or a quotation, none of it is prose, and the blocks around it are" (
+  breaks: Breaks,
+) {
+  (opening, closing) = each(("\"", "\""), ("“", "”"), ("„", "“"), ("«", "»"), ("`", "`"))
+  inside = breaks.map(each => "{each.text}q").join("")
+  prose = texts("a\n\nb {opening}q{inside}.{closing} c\n\nz", :prose)
+  expect not prose.join("").has('q') and prose.first() == "a" and prose.last() == "z"
+}
