@@ -40,6 +40,9 @@
 - A term can't have markup or quotation marks in it, or start with any of `# > ~ + -`.
 - Single quotation marks don't make a quotation, and nor does a `"` after a digit. Inline code or a
   quotation that isn't closed runs to the end of its paragraph.
+- A backtick or a quotation mark at the back of a word, with nothing open for it to close, leaves its
+  whole block. It also leaves every block back to the section's latest one with a mark that isn't closed,
+  or only by what may be an inch mark.
 - Inside "…", a `"` at the front of a word opens another quotation, and doesn't close the first.
 - Pages keep their names. A link names its page exactly, and its heading in any case and spacing.
 - A heading that's left because another has its new name is listed again by each later run of the

@@ -20,8 +20,17 @@ const path_roots: List<Text> = ["/", "./", "../", "~/"]
 const context_bytes = 32
 const two_way_marks = ascii_set("*_\"")
 
-fn Outline.add_inline(edit self, text: Str, start: Size) {
-  var prose_start = start, at = start
+// The marks in a block that don't pair up.
+data LooseMarks {
+  // Whether code or a quotation may go on into the next block.
+  may_go_on: Bool = false,
+  // What the block closes, with no sign of having opened it.
+  closes: Kind? = none,
+}
+
+// If a mark closes what wasn't open, the others can't be trusted to pair, so no part is prose.
+fn Outline.add_inline(edit self, text: Str, start: Size) -> LooseMarks {
+  var prose_start = start, at = start, may_go_on = false
   while at < text.size {
     if text[at] == '\\' and text.get(at + 1) is some('\\' | '`' | '"' | '[' | ']') {
       at += 2
@@ -29,10 +38,15 @@ fn Outline.add_inline(edit self, text: Str, start: Size) {
       @add(:prose, prose_start, at)
       @add_link(text[..end], at + 2)
       (prose_start, at) = (end, end)
+    } else if closed_at(text, at) is some(kind) {
+      @drop_from(start)
+      @add_verbatim(kind, text, start)
+      return LooseMarks { may_go_on: true, closes: if may_go_on { none } else { kind } }
     } else if span_at(text, start, at) is some(span) {
+      if is_end_in_doubt(text, span) { may_go_on = true }
       @add(:prose, prose_start, at)
       if span.kind is :quotation {
-        @add_quotation(text[..span.end], at)
+        @add_verbatim(:quotation, text[..span.end], at)
       } else {
         @add(span.kind, at, span.end)
       }
@@ -45,6 +59,7 @@ fn Outline.add_inline(edit self, text: Str, start: Size) {
   }
 
   @add(:prose, prose_start, text.size)
+  LooseMarks { may_go_on }
 }
 
 // If a link starts here, returns where its target ends. A label after that is ordinary prose.
@@ -57,14 +72,14 @@ fn link_target_end(text: Str, at: Size) -> Size? {
 fn Outline.add_link(edit self, text: Str, start: Size) {
   @add(:address, start, start + text[start..].find_or_end('#'))
   if heading_link(text, start) is some(link) {
+    _ = @add_inline(text, link.start)
     @links.push(link)
-    @add_inline(text, link.start)
   }
 }
 
-// A link in a quotation never changes, but it's listed so that the user can be told if it breaks.
-fn Outline.add_quotation(edit self, text: Str, start: Size) {
-  @add(:quotation, start, text.size)
+// A link in such a span never changes, but it's listed so that the user can be told if it breaks.
+fn Outline.add_verbatim(edit self, kind: Kind, text: Str, start: Size) {
+  @add(kind, start, text.size)
   for at in start..text.size {
     end = link_target_end(text, at) else continue
     if heading_link(text[..end], at + 2) is some(link) { @links.push(link) }
@@ -82,18 +97,21 @@ fn heading_link(text: Str, start: Size) -> HeadingLink? {
 fn span_at(text: Str, first: Size, at: Size) -> Span? {
   if not text.is_boundary(at) { return none }
   if text[at] == '`' {
-    return Span { start: at, end: code_end(text, at), kind: :code }
+    return Span { start: at, end: code_end(text, at) else text.size, kind: :code }
   }
 
-  if quotation_end(text, at) is some(end) { return Span { start: at, end, kind: :quotation } }
+  if marks_opening_at(text, at) is not none {
+    return Span { start: at, end: quotation_end(text, at) else text.size, kind: :quotation }
+  }
+
   end = try (marked_address_end(text, at)
     else dotted_name_end(text, at)
     else path_end(text, first, at))
   Span { start: at, end, kind: :address }
 }
 
-// Code ends at as many backticks as began it, or else with the block.
-fn code_end(text: Str, start: Size) -> Size {
+// Code ends at as many backticks as began it. Returns none if it isn't closed in this block.
+fn code_end(text: Str, start: Size) -> Size? {
   length = run_length(text, start)
   var at = start + length
   while text.bytes[at..].find('`') is some(offset) {
@@ -102,20 +120,24 @@ fn code_end(text: Str, start: Size) -> Size {
     if run == length { return at }
   }
 
-  text.size
+  none
 }
 
-// One that isn't closed ends with the block, as each paragraph of a long quotation does.
-fn quotation_end(text: Str, start: Size) -> Size? {
-  (opening, closing) = try quotation_marks.first_where(marks => text[start..].starts_with(marks.0))
-  is_inches = opening == "\"" and start > 0 and text[start - 1].is_digit()
+fn marks_opening_at(text: Str, at: Size) -> (Str, Str)? {
+  is_inches = text[at] == '"' and at > 0 and text[at - 1].is_digit()
   if is_inches { return none }
+  marks = try quotation_marks.first_where(each => text[at..].starts_with(each.0))
+  (marks.0[..], marks.1[..])
+}
 
+// Returns none if it isn't closed in this block.
+fn quotation_end(text: Str, start: Size) -> Size? {
+  (opening, closing) = marks_opening_at(text, start) else panic("a quotation starts here")
   var at = start + opening.size, depth = 1
   while at < text.size and depth > 0 {
     rest = text.bytes[at..]
     if rest[0] == '`' {
-      at = code_end(text, at)
+      at = try code_end(text, at)
     } else if rest.starts_with("\\\"") or rest.starts_with("\\\\") {
       at += 2
     } else if rest.starts_with(closing) and not (closing == opening and faces_forward(text, at)) {
@@ -127,7 +149,33 @@ fn quotation_end(text: Str, start: Size) -> Size? {
     }
   }
 
-  at
+  if depth == 0 { at } else { none }
+}
+
+// Whether the span isn't closed, or only by what may be an inch mark.
+fn is_end_in_doubt(text: Str, span: Span) -> Bool {
+  match span.kind {
+    :code => span.end == text.size and code_end(text, span.start) is none
+    :quotation => span.end == text.size and quotation_end(text, span.start) is none
+      or ends_with_number(text[..span.end].trim_suffix("\"").trim_suffix("”"))
+    :prose | :address => false
+  }
+}
+
+// If there's a mark here at the back of a word, returns what it closes.
+fn closed_at(text: Str, at: Size) -> Kind? {
+  if not text.is_boundary(at) { return none }
+  var after = text[at..]
+  mark = try after.next_char()
+  if mark is not '`' | '"' | '”' | '“' | '»' or ends_with_gap(text[..at]) { return none }
+  if mark is '"' | '”' and ends_with_number(text[..at]) { return none }
+  if mark != '”' and not starts_with_gap(after) { return none }
+  if mark == '`' { :code } else { :quotation }
+}
+
+fn ends_with_number(text: Str) -> Bool {
+  var before = text
+  before.next_back() is some(last) and unicode.category(last) is :decimal_number | :other_number
 }
 
 // A straight quotation mark may open or close. It opens if it's at the front of a word.
@@ -138,7 +186,7 @@ fn faces_forward(text: Str, at: Size) -> Bool {
 fn ends_with_gap(text: Str) -> Bool {
   var before = text.last_bytes(context_bytes).trim_end_chars(two_way_marks)
   last = before.next_back() else return true
-  last.is_space() or last is '(' | '[' | '|' | '=' | '“' | '„' | '«' | '—'
+  last.is_space() or last is '(' | '[' | '|' | '=' | '/' | '“' | '„' | '«' | '—'
 }
 
 // Punctuation may come before the gap.

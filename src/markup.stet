@@ -27,20 +27,61 @@ pub type Outline {
   }
 
 pub fn parse(text: Str) -> Outline {
-  var outline = Outline {}
-  for block in blocks(text) {
+  all = blocks(text)
+
+  // `opened` is the section's latest block whose code or quotation may go on past its end.
+  var outline = Outline {}, opened: Size? = none
+  for index, block in all {
+    loose = outline.add_block(text[..block.end], block)
     if block.kind is :heading {
       outline.headings.push(Heading { start: block.start, end: block.end })
+      opened = none
+      continue
     }
 
-    match block.kind {
-      :code => outline.add(:code, block.start, block.end)
-      :quotation => outline.add_quotation(text[..block.end], block.start)
-      :heading | :paragraph | :table_row => outline.add_inline(text[..block.end], block.start)
+    if opened is some(first) and (loose.closes else closed_in_code(text, block)) is some(kind) {
+      outline.make_verbatim(kind, text, all[first..=index])
+      opened = none
     }
+
+    if loose.may_go_on { opened = index }
   }
 
   outline
+}
+
+fn Outline.add_block(edit self, text: Str, block: Block) -> LooseMarks {
+  match block.kind {
+    :code => @add(:code, block.start, block.end)
+    :quotation => @add_verbatim(:quotation, text, block.start)
+    :heading | :paragraph | :table_row => return @add_inline(text, block.start)
+  }
+
+  LooseMarks {}
+}
+
+// The last line of a quotation may be indented, as in verse.
+fn closed_in_code(text: Str, block: Block) -> Kind? {
+  if block.kind is not :code { return none }
+  var as_prose = Outline {}
+  as_prose.add_inline(text[..block.end], block.start).closes
+}
+
+// Adds the latest blocks afresh, with `kind` in place of their prose.
+fn Outline.make_verbatim(edit self, kind: Kind, text: Str, latest: [Block]) {
+  @drop_from(latest[0].start)
+  for block in latest {
+    if block.kind is :code | :quotation {
+      _ = @add_block(text[..block.end], block)
+    } else {
+      @add_verbatim(kind, text[..block.end], block.start)
+    }
+  }
+}
+
+fn Outline.drop_from(edit self, start: Size) {
+  @spans.truncate(@spans.partition_point(span => span.start < start))
+  @links.truncate(@links.partition_point(link => link.start < start))
 }
 
 fn Outline.add(edit self, kind: Kind, start: Size, end: Size) {

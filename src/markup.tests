@@ -229,3 +229,21 @@ test "whatever breaks up code or a quotation, none of it is prose, and the block
   prose = texts("a\n\nb {opening}q{inside}.{closing} c\n\nz", :prose)
   expect not prose.join("").has('q') and prose.first() == "a" and prose.last() == "z"
 }
+
+test "a closing mark reaches back only to the latest that's open, and not past a heading" {
+  expect texts("“q\n\na\n\n“q\n\nq”\n\nb", :prose) == ["a", "b"]
+  expect texts("“q\n\na\n# b\nc\n\nq”", :prose) == ["a", "b", "c"]
+  expect texts("“q\n\na\n\n\"q 5\" q\"", :prose) == ["a"]
+}
+
+test "marks that pair up, inches and arrows close nothing" {
+  text =
+    each("`.a`/`.b`", "`+`/`-`", `sep=", "`, `("...b")`, `""`, "**\"?\"**", "5” b", `5" b`, "b » c")
+  expect texts("“q\n\na\n\n{text} z", :prose).first() == "a"
+}
+
+test "a link is still found in a block that's left whole, and its heading is read as any other" {
+  outline = parse(each("[[A#b]] c`", "`a\n- [[A#b]]\n- c`", "a [[A#b”]] c"))
+  expect outline.links.size == 1
+  expect outline.span_at(outline.links[0].start)?.kind is some(:code | :quotation)
+}
