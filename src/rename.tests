@@ -51,6 +51,11 @@ test "code or a quotation that seemed to end too soon is left up to its closing 
   expect renamed("Acme", "Nimbus", page) == page
 }
 
+test "indented code stays after a horizontal rule, and right after a bullet" {
+  page = each("* * *\n\n    acme run", "- a\n---\n\n    acme run", "-     acme get\n      acme run")
+  expect renamed("Acme", "Nimbus", page) == page
+}
+
 test "a link changes just as its heading does" {
   expect renamed("Acme", "Nimbus", "[[Guide#acme  Setup|Acme]] [[#On Acme]]\n# On Acme")
     == "[[Guide#nimbus  Setup|Nimbus]] [[#On Nimbus]]\n# On Nimbus"
