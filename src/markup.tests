@@ -179,6 +179,34 @@ test "whatever markup is inside a block of code or a quotation, all of it stays 
   expect texts(page, wrapper.kind).join("").count("é") == page.count("é")
 }
 
+// `margin` is the column at which the text of the list item that's then open starts.
+table Lead   | text: Str         | margin: Size {
+  paragraph  | "a"               | 0
+  item       | "- a"             | 2
+  nested     | "1. a\n   - a"    | 5
+  wide_item  | "-    a"          | 5
+  code_item  | "-     q"         | 2
+  stars      | "* * *"           | 0
+  dashes     | "- - - -"         | 0
+  rule_below | "- a\n___"        | 0
+  rule_in    | "- a\n\n  * * *"  | 2
+  bare_mark  | "- a\n##"         | 0
+  code_below | "100. a\n\n    q" | 0
+}
+
+type Leads = List<Lead> where it.size <= 3
+
+test "whatever comes before, a line is code just if it's four columns past its list item" (
+  earlier: Leads,
+) {
+  lead = each(Lead.all)
+  head = "{earlier.map(each => "{each.text}\n\n").join("")}{lead.text}\n\n"
+  for extra in 0..8 {
+    prose = texts("{head}{" ".repeat(lead.margin + extra)}z", :prose).join("")
+    expect prose.has('z') == (extra < 4) and not prose.has('q')
+  }
+}
+
 table Marks | opening: Str | closing: Str {
   straight  | "\""         | "\""
   curly     | "“"          | "”"
