@@ -38,6 +38,8 @@
 - A term that's wrapped over two lines is replaced, which joins them. One that's split by emphasis,
   as in `**Acme** Cloud`, is left and listed.
 - A term can't have markup or quotation marks in it, or start with any of `# > ~ + -`.
+- In a list, code is indented four columns past its item's text, and may start on the bullet's line.
+  A horizontal rule such as `* * *` isn't a list item.
 - Single quotation marks don't make a quotation, and nor does a `"` after a digit. Inline code or a
   quotation that isn't closed runs to the end of its paragraph.
 - A backtick or a quotation mark at the back of a word, with nothing open for it to close, leaves its

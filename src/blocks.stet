@@ -47,19 +47,21 @@ fn BlockReader.read(edit self, line: Str, start: Size) {
   }
 
   margin = @list_columns.last_where(each => each <= column) else 0
-  text_start = skip_bullets(line, indent)
+  divides = is_divider(line[indent..])
+  text_start = if divides { indent } else { skip_bullets(line, indent) }
   has_bullet = text_start > indent
   if column >= margin + code_indent and not (has_bullet and margin > 0 and @is_open) {
     if @open_kind() is some(:quotation) { return @extend(end) }
+    if not @is_open { @close_items_past(column) }
     return @add(:code, start, end)
   }
 
   text = line[text_start..]
   text_column = column_after(line[..text_start])
   kind = kind_of(text)
-  if kind is :paragraph and not has_bullet and @is_open { return @extend(end) }
+  if kind is :paragraph and not has_bullet and not divides and @is_open { return @extend(end) }
 
-  @list_columns.retain(each => each <= column)
+  @close_items_past(column)
   if has_bullet { @list_columns.push(text_column) }
   @fence = opening_fence(text, text_column)
   marks = if kind is :heading {
@@ -69,6 +71,10 @@ fn BlockReader.read(edit self, line: Str, start: Size) {
   }
 
   @add(kind, start + text_start + marks, end)
+}
+
+fn BlockReader.close_items_past(edit self, column: Int) {
+  @list_columns.retain(each => each <= column)
 }
 
 fn BlockReader.open_kind(self) -> BlockKind? {
@@ -84,11 +90,19 @@ fn BlockReader.extend(edit self, end: Size) { @blocks[@blocks.size - 1].end = en
 
 // What a line begins, given its text after any indent and bullets.
 fn kind_of(text: Str) -> BlockKind {
-  if opening_fence(text, 0) is not none { return :code }
+  if opening_fence(text, 0) is not none or text.skip(0, blanks) > 0 { return :code }
   if text.starts_with(">") { return :quotation }
   if text.starts_with("|") { return :table_row }
   level = text.skip(0, "#")
   if 1 <= level <= 6 and text.get(level) is some(' ' | '\t') { :heading } else { :paragraph }
+}
+
+// A horizontal rule, such as "* * *", or a heading with no name.
+fn is_divider(text: Str) -> Bool {
+  mark = text[0]
+  if mark is not '-' | '*' | '_' | '#' { return false }
+  text.bytes.all(byte => byte == mark or blanks.has(byte))
+    and (mark == '#' or text.bytes.count(byte => byte == mark) >= 3)
 }
 
 fn opening_fence(text: Str, column: Int) -> Fence? {
@@ -103,7 +117,8 @@ fn Fence.is_closed_by(self, text: Str, column: Int) -> Bool {
   column < @column + code_indent and text.size >= @length and text.bytes.all(byte => byte == @mark)
 }
 
-// Returns where the text starts after any bullets, such as "- " or "12. ".
+// Returns where the text starts after any bullets, such as "- " or "12. ". If it's indented as
+// code, it keeps that indent.
 fn skip_bullets(line: Str, from: Size) -> Size {
   var at = from
   loop {
@@ -116,6 +131,7 @@ fn skip_bullets(line: Str, from: Size) -> Size {
 
     if not is_bullet or line.get(number_end + 1) is not some(' ' | '\t') { return at }
     at = line.skip(number_end + 1, blanks)
+    if column_after(line[number_end + 1..at]) > code_indent { return number_end + 2 }
   }
 }
 
