@@ -221,6 +221,11 @@ test "an escaped quotation mark after an address doesn't expose the next quotati
   expect renamed("Acme", "Nimbus", page) == page
 }
 
+test "an e-mail address stays though it has an accent or an apostrophe" {
+  address = each("acme-büro@example.de", "acme-o'neil@example.com", "josé@acme-müller.de")
+  expect renamed("Acme", "Nimbus", "Acme: {address}") == "Nimbus: {address}"
+}
+
 test "a mention that runs into an address is left, and listed" {
   plan = planned("Acme Cloud", "Sky", each("Acme cloud-docs.io", "/srv/acme cloud"))
   expect plan.edits.is_empty() and plan.left.map(left => left.reason) == [:in_address]
