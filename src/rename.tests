@@ -304,3 +304,19 @@ test "an address stays and is listed, and the prose around it changes" (address:
   expect renamed("Acme", "Nimbus", before) == page.replace("@", "Nimbus")
   expect planned("Acme", "Nimbus", before).left.any(left => left.reason is :in_address)
 }
+
+table Name   | text: Str {
+  ascii      | "jo"
+  accent     | "josé"
+  combining  | "jose\u{301}"
+  capital    | "Österreich"
+  cyrillic   | "иван"
+  apostrophe | "o'neil"
+}
+
+test "an e-mail address stays, whoever it's named for" (first: Name, last: Name, host: Name) {
+  address = "{first.text}+acme-{last.text}@{host.text}-acme.de"
+  page = each(Setting.all).text
+  expect renamed("Acme", "Nimbus", page.replace("@", "Acme").replace("%", address))
+    == page.replace("@", "Nimbus").replace("%", address)
+}
