@@ -29,6 +29,7 @@
 - A term matches whole words in any case, so "Acme's" and "Acme-based" match, but "Acmes",
   "acme_client" and "acme.conf" don't. The last three aren't listed as left.
 - A mention that's only partly in an address is left and listed, as Acme Cloud is in "Acme cloud-docs.io".
+- The name in an e-mail address may have apostrophes, and letters of any script that has capitals.
 - A dotted name ends at its last part that's two or more letters, so acme-1.2.tar.bz2 is left.
 - A mention that's already part of the new term stays: renaming Acme to Acme Cloud leaves "Acme Cloud".
 - If the new term contains the old, a mention is left and listed where the new term couldn't be found

@@ -9,8 +9,7 @@ const quotation_marks: List<(Text, Text)> = [("\"", "\""), ("“", "”"), ("„
 const link_stops = ascii_set("[]|\n")
 const url_parts = ascii_set_where(c => c > ' ' and c is not '<' | '>' | '"' | '`' | '[' | ']' | '|')
 
-const mailbox_parts =
-  ascii_set_where(c => c.is_letter() or c.is_digit() or c is '.' | '_' | '+' | '-')
+const word_parts = ascii_set_where(c => c.is_letter() or c.is_digit() or c is '.' | '_' | '+' | '-')
 
 const name_parts = ascii_set_where(c => c.is_letter() or c.is_digit() or c == '-')
 const path_roots: List<Text> = ["/", "./", "../", "~/"]
@@ -105,6 +104,7 @@ fn span_at(text: Str, first: Size, at: Size) -> Span? {
   }
 
   end = try (marked_address_end(text, at)
+    else email_end(text, at)
     else dotted_name_end(text, at)
     else path_end(text, first, at))
   Span { start: at, end, kind: :address }
@@ -199,17 +199,30 @@ fn starts_with_gap(text: Str) -> Bool {
   first.is_space() or first is '|' | '—'
 }
 
-// An address that has a mark of its own: "](", "://", "www." or "@".
+// An address that has a mark of its own: "](", "://" or "www.".
 fn marked_address_end(text: Str, at: Size) -> Size? {
   if text[at..].starts_with("](") { return destination_end(text, at + 2) }
-  if not mailbox_parts.has(text[at]) or at > 0 and mailbox_parts.has(text[at - 1]) { return none }
+  if not word_parts.has(text[at]) or at > 0 and word_parts.has(text[at - 1]) { return none }
 
-  word_end = text.skip(at, mailbox_parts)
-  rest = text[word_end..]
-  is_address = rest.starts_with("://")
-    or text[at..word_end].lower_ascii().starts_with("www.")
-    or rest.starts_with("@") and rest.skip(1, mailbox_parts) > 1
+  word_end = text.skip(at, word_parts)
+  is_address =
+    text[word_end..].starts_with("://") or text[at..word_end].lower_ascii().starts_with("www.")
   if is_address { url_end(text, word_end) } else { none }
+}
+
+fn email_end(text: Str, at: Size) -> Size? {
+  var before = text[..at]
+  if before.next_back() is some(c) and is_mailbox_part(c) { return none }
+  (mailbox, rest) = unicode.split_prefix_where(text[at..], is_mailbox_part)
+  host = try rest.strip_prefix("@")
+  if mailbox.is_empty() or not is_mailbox_part(try host.chars.first()) { return none }
+  url_end(text, at + mailbox.size)
+}
+
+// A script without capitals may have no spaces either, to show where an address starts.
+fn is_mailbox_part(c: Char) -> Bool {
+  if u8.of(Int(c)) is some(byte) and byte < 128 { return word_parts.has(byte) or byte == '\'' }
+  unicode.category(c) is :uppercase_letter | :lowercase_letter | :nonspacing_mark
 }
 
 // A name such as example.com may be a product's, so it takes a hyphen or a slash to be an address.

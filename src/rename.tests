@@ -138,14 +138,15 @@ test "whatever is next to a mention, a second campaign doesn't replace it again"
 }
 
 test "a mention is left and listed if the new term would run into its neighbor" {
-  (from, to, passage) = each(
-    ("C++", "C++ Pro", "C++17"),
-    ("Café", "Café Cloud", "Café@x.io"),
-    ("FC Köln", "1. FC Köln", "FC Köln"),
+  (from, to, passage, reason) = each(
+    ("C++", "C++ Pro", "C++17", Reason.would_blend),
+    ("Café", "Café Cloud", "Café@x.io", :in_address),
+    ("雲", "雲 Cloud", "雲@x.io", :would_blend),
+    ("FC Köln", "1. FC Köln", "FC Köln", :would_blend),
   )
   page = "{passage} or {from}"
   expect renamed(from, to, page) == "{passage} or {to}"
-  expect planned(from, to, page).left.map(left => left.reason) == [:would_blend]
+  expect planned(from, to, page).left.map(left => left.reason) == [reason]
 }
 
 test "a mention is left if the new term would run into another that's left" {
