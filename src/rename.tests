@@ -153,6 +153,11 @@ test "a mention is left if the new term would run into another that's left" {
   expect renamed("C++", "(New) C++ Pro", "C++C++17") == "C++C++17"
 }
 
+test "a mention is left if the new term's end and the next word would spell the old term" {
+  plan = planned("Acme Cloud", "Acme Cloud by Acme", "Acme Cloud cloud storage")
+  expect plan.edits.is_empty() and plan.left.map(left => left.reason) == [:would_blend]
+}
+
 test "nothing else is left for fear of a second replacement" {
   expect renamed("C++", "C++ Pro", "C++ Programs") == "C++ Pro Programs"
   expect renamed("C++", "Rust", "C++17") == "Rust17"
