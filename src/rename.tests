@@ -137,6 +137,24 @@ test "whatever is next to a mention, a second campaign doesn't replace it again"
   }
 }
 
+type Syllable = go | on
+type Phrase = List<Syllable> where it.size <= 2
+type Sentence = List<Syllable> where it.size <= 8
+
+fn spoken(syllables: [Syllable]) -> Text { syllables.map(each => each.name).join(" ") }
+
+test "however the new term contains the old, a second campaign changes nothing" (
+  head: Phrase,
+  middle: Phrase,
+  tail: Phrase,
+  sentence: Sentence,
+) {
+  from = "go {spoken(middle)}"
+  to = "{spoken(head)} {from} {spoken(tail)}"
+  once = renamed(from, to, spoken(sentence))
+  expect renamed(from, to, once) == once
+}
+
 test "a mention is left and listed if the new term would run into its neighbor" {
   (from, to, passage, reason) = each(
     ("C++", "C++ Pro", "C++17", Reason.would_blend),
