@@ -47,7 +47,7 @@ pub fn Rename.plan(self, page: Str, text: Str, known: Headings) -> Plan {
   staying = @staying_links(page, text, outline, mentions, known)
   var plan = @draft(text, outline, lines, mentions, staying)
   spec drafted = plan
-  if @may_blend() { @leave_blending(edit plan, text, lines) }
+  if @may_blend() { @leave_blending(edit plan, text, outline, lines) }
   prove every mention in mentions {
     if is_replaced_or_listed(mention, drafted, lines) {
       is_replaced_or_listed(mention, plan, lines)
@@ -136,10 +136,13 @@ fn Rename.edit_of(self, text: Str, mention: Mention) -> Edit? {
 }
 
 // Whether the new term contains the old, and might not be found again where it has replaced that.
-// Plain words end just where other plain words do, unless they begin an address.
+// Plain words end just where other plain words do, unless they begin an address, and a single one
+// can't lie across the new term's edge.
 fn Rename.may_blend(self) -> Bool {
-  are_plain =
-    is_plain(@from.text) and is_plain(@to.text) and not @to.text.lower_ascii().ends_with("www")
+  are_plain = is_plain(@from.text)
+    and not @from.text.has(' ')
+    and is_plain(@to.text)
+    and not @to.text.lower_ascii().ends_with("www")
   not are_plain and @from.mentions(@to.text).any(inner => inner.end - inner.start < @to.text.size)
 }
 
@@ -147,23 +150,24 @@ fn is_plain(term: Str) -> Bool {
   term.bytes.all(byte => byte.is_letter() or byte.is_digit() or byte == ' ')
 }
 
-// Drops each edit whose text another campaign would replace again, as it would the C++ in
+// Drops each edit if another campaign would replace any of its text again, as it would the C++ in
 // "C++ Pro17", where it can't see the new term C++ Pro.
-fn Rename.leave_blending(self, edit plan: Plan, text: Str, lines: Lines) {
+fn Rename.leave_blending(self, edit plan: Plan, text: Str, outline: Outline, lines: Lines) {
   proved require edits.each_has_own_place(text, plan.edits)
   claim edits.each_has_own_place(text, plan.edits)
   claim plans.lists_what_it_drops(old plan, plan, lines, :would_blend)
 
+  plan.drop_edits(@across_new_term(text, outline, plan.edits), lines, :would_blend)
   while not plan.edits.is_empty() {
     invariant edits.each_has_own_place(text, plan.edits)
 
     renamed = edits.apply_to_text(text, plan.edits)
-    outline = markup.parse(renamed)
-    again = @draft(renamed, outline, Lines(renamed), @mentions(renamed, outline), Set()).edits
+    parsed = markup.parse(renamed)
+    again = @draft(renamed, parsed, Lines(renamed), @mentions(renamed, parsed), Set()).edits
     var blending = Set<Size>()
     for index, made in edits.reversed(plan.edits) {
-      next = again.get(again.partition_point(each => each.at < made.at)) else break
-      if next.end() <= made.end() { blending.add(plan.edits[index].at) }
+      next = again.get(again.partition_point(each => each.end() <= made.at)) else break
+      if next.at < made.end() { blending.add(plan.edits[index].at) }
     }
 
     if blending.is_empty() { return }
@@ -171,6 +175,24 @@ fn Rename.leave_blending(self, edit plan: Plan, text: Str, lines: Lines) {
     // What's left in their place may blend with yet another.
     plan.drop_edits(blending, lines, :would_blend)
   }
+}
+
+// Returns where each edit starts that would tear one end off a mention of the new term.
+fn Rename.across_new_term(self, text: Str, outline: Outline, made: [Edit]) -> Set<Size> {
+  var edges = Set<Int>(), across = Set<Size>()
+  for (start, end) in outline.runs() {
+    for mention in mentions_between(@to, text, start, end) {
+      edges.extend([mention.start, mention.end])
+    }
+  }
+
+  for each in made {
+    for inner in each.at + 1..each.end() {
+      if edges.has(inner) { across.add(each.at) }
+    }
+  }
+
+  across
 }
 
 // Returns each name that two headings with different names either have or would get.

@@ -172,8 +172,13 @@ test "a mention is left if the new term would run into another that's left" {
 }
 
 test "a mention is left if the new term's end and the next word would spell the old term" {
-  plan = planned("Acme Cloud", "Acme Cloud by Acme", "Acme Cloud cloud storage")
+  page = each("Acme Cloud cloud storage", "Acme Cloud by Acme cloud storage")
+  plan = planned("Acme Cloud", "Acme Cloud by Acme", page)
   expect plan.edits.is_empty() and plan.left.map(left => left.reason) == [:would_blend]
+}
+
+test "a new term that's already there isn't torn apart" {
+  expect renamed("go go", "on go go go", "on go go go go") == "on go go go go"
 }
 
 test "nothing else is left for fear of a second replacement" {
