@@ -181,6 +181,11 @@ test "a new term that's already there isn't torn apart" {
   expect renamed("go go", "on go go go", "on go go go go") == "on go go go go"
 }
 
+test "a long row of mentions that would each run into the next is left in good time" {
+  page = "{"C++".repeat(10_000)}17"
+  expect renamed("C++", "C++ Pro", page) == page
+}
+
 test "nothing else is left for fear of a second replacement" {
   expect renamed("C++", "C++ Pro", "C++ Programs") == "C++ Pro Programs"
   expect renamed("C++", "Rust", "C++17") == "Rust17"
