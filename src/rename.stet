@@ -6,6 +6,9 @@ import ./markup { Outline, Span }
 import ./plans { Lines, Plan, Reason }
 import ./terms { Mention, Term }
 
+// How many times a page may be read through to see what a second campaign would do to it.
+const max_blend_rounds = 10
+
 pub data Rename { from: Term, to: Term }
 
 // `known` has what the rename does to each page's headings, including this page's. A link is only
@@ -156,6 +159,7 @@ fn Rename.leave_blending(self, edit plan: Plan, text: Str, outline: Outline, lin
   proved require edits.each_has_own_place(text, plan.edits)
   claim edits.each_has_own_place(text, plan.edits)
   claim plans.lists_what_it_drops(old plan, plan, lines, :would_blend)
+  claim markup.parse.calls.size <= max_blend_rounds
 
   plan.drop_edits(@across_new_term(text, outline, plan.edits), lines, :would_blend)
   while not plan.edits.is_empty() {
