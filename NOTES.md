@@ -34,7 +34,8 @@
 - A mention that's already part of the new term stays: renaming Acme to Acme Cloud leaves "Acme Cloud".
 - If the new term contains the old, a mention is left and listed where the new term couldn't be found
   again, since another campaign would replace it twice: renaming C++ to C++ Pro leaves "C++17".
-  So is one that lies across an end of the new term.
+  So is one that lies across an end of the new term. If leaving one means leaving another, ten times
+  over, every mention on that page is left and listed.
 - Lower case, capitals, title case and sentence case carry over. A mention that's spelled just as the
   old term was typed gets the new term as typed, if both have a capital or they differ only in case.
 - A term that's wrapped over two lines is replaced, which joins them. One that's split by emphasis,

@@ -162,9 +162,11 @@ fn Rename.leave_blending(self, edit plan: Plan, text: Str, outline: Outline, lin
   claim markup.parse.calls.size <= max_blend_rounds
 
   plan.drop_edits(@across_new_term(text, outline, plan.edits), lines, :would_blend)
-  while not plan.edits.is_empty() {
+  for round in 0..max_blend_rounds {
     invariant edits.each_has_own_place(text, plan.edits)
+    invariant markup.parse.calls.size <= round
 
+    if plan.edits.is_empty() { return }
     renamed = edits.apply_to_text(text, plan.edits)
     parsed = markup.parse(renamed)
     again = @draft(renamed, parsed, Lines(renamed), @mentions(renamed, parsed), Set()).edits
@@ -179,6 +181,9 @@ fn Rename.leave_blending(self, edit plan: Plan, text: Str, outline: Outline, lin
     // What's left in their place may blend with yet another.
     plan.drop_edits(blending, lines, :would_blend)
   }
+
+  // It hasn't settled, so no edit is known to be safe.
+  plan.drop_edits(Set.of(plan.edits.map(each => each.at)), lines, :would_blend)
 }
 
 // Returns where each edit starts that would tear one end off a mention of the new term.
