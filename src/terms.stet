@@ -2,7 +2,9 @@
 import unicode
 
 // `spellings` has the term's case-folded characters, once for each way that Unicode can write them.
-pub type Term { pub readonly text: Text, spellings: Set<List<Char>> }
+pub type Term { pub readonly text: Text, spellings: Set<Spelling> }
+
+type Spelling = List<Char> where not it.is_empty()
 
 // A term can't have anything that would change how the markup around it is read.
 pub table BadTerm  | message: Str {
@@ -28,7 +30,10 @@ pub fn Term.new(typed: Str) -> Term {
     unicode.upper(text),
     unicode.lower(text),
   ]
-  Term { text, spellings: Set.of(forms.map(form => unicode.fold_simple(form).char_list())) }
+  Term {
+    text,
+    spellings: Set.of(forms.map(form => Spelling(unicode.fold_simple(form).char_list()))),
+  }
 }
 
 // `is_split` says that emphasis starts or ends between its words, as in "**Acme** Cloud".
