@@ -44,6 +44,13 @@ pub fn Rename.plan(self, page: Str, text: Str, known: Headings) -> Plan {
     is_replaced_or_listed(mention, result, Lines(text)) or @edit_of(text, mention) is none
   }
 
+  // One in plain prose is only left for a heading's name, or for fear of a second replacement.
+  claim every mention in @mentions(text, markup.parse(text)) {
+    if @is_due(mention, text, markup.parse(text)) {
+      is_replaced_or_held(mention, result, Lines(text))
+    }
+  }
+
   outline = markup.parse(text)
   lines = Lines(text)
   mentions = @mentions(text, outline)
@@ -65,6 +72,10 @@ pub fn Rename.plan(self, page: Str, text: Str, known: Headings) -> Plan {
     if is_replaced_or_listed(mention, unblended, lines) {
       is_replaced_or_listed(mention, plan, lines)
     }
+  }
+
+  prove every mention in mentions {
+    if is_replaced(mention, drafted) { is_replaced_or_held(mention, plan, lines) }
   }
 
   prove every each in plan.edits { drafted.edits.has(each) }
@@ -98,6 +109,10 @@ fn Rename.draft(
     is_replaced_or_listed(mention, result, lines) or @edit_of(text, mention) is none
   }
 
+  claim every mention in mentions {
+    if @is_due(mention, text, outline) { is_replaced(mention, result) }
+  }
+
   var plan = Plan {}
   for index, mention in mentions {
     invariant edits.each_has_own_place(text, plan.edits)
@@ -113,6 +128,10 @@ fn Rename.draft(
 
     invariant every done in mentions[..index] {
       is_replaced_or_listed(done, plan, lines) or @edit_of(text, done) is none
+    }
+
+    invariant every done in mentions[..index] {
+      if @is_due(done, text, outline) { is_replaced(done, plan) }
     }
 
     span = outline.span_at(mention.start) else panic("a run has no gaps")
@@ -459,7 +478,26 @@ spec fn replaces(each: Edit, mention: Mention) -> Bool {
   each.at == mention.start and each.end() == mention.end
 }
 
+// The mention would change, and lies whole in prose outside any link.
+spec fn Rename.is_due(self, mention: Mention, text: Str, outline: Outline) -> Bool {
+  not mention.is_split and @edit_of(text, mention) is not none and any span in outline.spans {
+    span.kind is :prose
+      and span.start <= mention.start < mention.end <= span.end
+      and not outline.has_link_at(span.start)
+  }
+}
+
+spec fn is_replaced(mention: Mention, plan: Plan) -> Bool {
+  any each in plan.edits { replaces(each, mention) }
+}
+
+spec fn is_replaced_or_held(mention: Mention, plan: Plan, lines: Lines) -> Bool {
+  is_replaced(mention, plan)
+    or plans.lists(plan.left, lines.line_of(mention.start), :would_blend)
+    or plans.lists(plan.left, lines.line_of(mention.start), :name_taken)
+}
+
 spec fn is_replaced_or_listed(mention: Mention, plan: Plan, lines: Lines) -> Bool {
-  (any each in plan.edits { replaces(each, mention) })
+  is_replaced(mention, plan)
     or any left in plan.left { left.line_number == lines.line_of(mention.start) + 1 }
 }
