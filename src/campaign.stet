@@ -117,6 +117,14 @@ fn Run.plan_for_missing(self, name: Str) -> Plan {
 }
 
 fn Run.change(edit self, name: Str, is_preview: Bool) -> Outcome {
+  // What's sent is what was planned for this page.
+  claim before Run.send(_, sent_name, sent) {
+    sent_name == name
+      and any Run.next_attempt(_, planned_name, _, _) returned planned {
+        planned_name == name and planned == sent
+      }
+  }
+
   if @direction() is :undo and not is_preview { @cancel_rename_in_doubt(name) }
   if @record.attempt(name, @direction(), :saved) is some(done) {
     return :done_earlier(done.plan.unresolved())
@@ -151,6 +159,7 @@ fn Run.change(edit self, name: Str, is_preview: Bool) -> Outcome {
 // Returns false if the page has moved on or is gone.
 fn Run.send(edit self, name: Str, attempt: Attempt) -> Bool {
   proved require @record.may_try(name, attempt)
+  claim before saving.send(_, _, sent_name, sent) { sent_name == name and sent == attempt }
 
   saving.send(@wiki, edit @record, name, attempt) catch Trouble(:refused(why)) {
     // What was refused may only be the repeat of a save that arrived.
@@ -200,7 +209,10 @@ fn Run.check_targets(edit self, name: Str, is_preview: Bool, is_retry: Bool) {
 
 // An attempt that's in doubt may yet take effect, so it's sent again just as it was recorded.
 fn Run.next_attempt(self, name: Str, page: Page, headings: Headings) -> Attempt {
-  claim if @record.attempt(name, @direction(), :in_doubt) is none { result.base == page }
+  claim if @record.attempt(name, @direction(), :in_doubt) is none {
+    result.base == page and result.plan == @plan(name, page.text, headings)
+  }
+
   claim if @record.attempt(name, @direction(), :saved) is none
       and not result.plan.edits.is_empty() {
     @record.may_try(name, result)
