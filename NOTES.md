@@ -12,6 +12,21 @@
 - **Does "no passage is replaced twice" reach across records?** It's taken to, if the new term contains
   the old. Otherwise only the record can tell: renaming Acme Cloud to Acme turns "Acme Cloud Cloud" into
   "Acme Cloud", which a campaign with another record would replace.
+- **Should a later run go back to a page that it has partly done?** It doesn't: a campaign saves each page
+  once, and undoes it once. So a link that was left because its heading's page was locked is only reported
+  as broken once that page is done, and a line that undo skipped stays skipped even if it's put back as it
+  was, as by undoing a later campaign. That falls short of rule 4. Going back would take a record of
+  several saves for each page, and would give up the proof that no page is sent twice.
+- **Should undo report a cancel that the wiki refuses?** It doesn't, and exits with 0, since the usual
+  cause is a locked page that refused the rename too. A held-up rename could still arrive if the page is
+  unlocked. Reporting it would make every undo exit with 3 for as long as such a page is locked.
+- **Should more things count as addresses?** README.md has the owner's rule, and lists what it misses, such
+  as `localhost:8080/acme`. Rule 8 only reaches as far as that rule does.
+- **Where does a fence end if it's out of line with its list item?** At the next matching fence that's at
+  most three columns further in. Strict Markdown also ends it with its item, and counts those columns from
+  the item's text. On some pages, each reading renames what the other takes for code.
+- **Does the wiki have other markup?** `<code>`, `<pre>`, ‘…’ and 「…」 are taken to be prose. A link
+  such as `[label](#acme-setup)` is listed as an address, and neither follows its heading nor is called broken.
 
 ## Rules that must always hold
 1. Code, quotations and all text outside a replacement stay the same, character for character.

@@ -60,6 +60,8 @@ The markup is a small part of Markdown, with wiki links:
   heading in `[[Page#Heading]]`, `[[#Heading]]` or `[[Page#Heading|label]]` if that heading changes.
 - **Code:** blocks fenced by backticks or tildes, lines indented by four columns, and `` `spans` ``.
 - **Quotations:** `>` blocks, up to the next blank line or block, and text in "…", “…”, „…“ or «…».
+  If a block has a closing mark or backtick that nothing in it opened, all of it is left, and so are
+  the blocks back to the opening one.
 - **Addresses,** which also stay: page names, URLs, e-mail addresses and the target in `[label](target)`.
 
 People seldom type the https://, so outside code and quotations these are addresses too:
@@ -74,8 +76,9 @@ From a slash, either one runs on as a URL does: up to white space, one of ``< > 
 punctuation that isn't ASCII. The heading in a link is read just as the heading itself is.
 
 No rule can always tell an address from prose, so read the preview. This one misses `docs/acme`,
-`localhost:8080/acme`, `10.0.0.1/acme`, `example.com?q=acme`, `acme-intro.mp4`, `C:\acme` and
-`**/srv/acme**`, which get renamed. It takes `Node.js/Acme` and `Acme-based.It` for addresses, which
+`localhost:8080/acme`, `10.0.0.1/acme`, `example.com?q=acme`, `acme-intro.mp4`, `C:\acme`,
+`acme-müller.de`, the end of `https://x.io/?a[]=acme` and `**/srv/acme**`, which get renamed.
+It takes `Node.js/Acme` and `Acme-based.It` for addresses, which
 are left and listed. A product that's called Acme.io can be renamed, except in `Acme.io/…`.
 
 ## What's checked
@@ -89,13 +92,16 @@ Each proof is about the calls that return. None rules out a panic.
   of the new term that was found in the same stretch of prose.
 - Each mention that's found is replaced or its line is listed, unless it overlaps an earlier one, is
   part of the new term or would stay the same.
+- One that's whole in prose, outside a link, is replaced unless its line is listed for a heading's name
+  or for fear of a second replacement.
 - Among the headings' names, it picks out just the new ones that another heading has or would get, and
   holding those back is enough to keep different names different. Holding back drops exactly the edits
   on those headings' lines, and lists the lines.
 
 Only tested: the parser, working out a term's spellings and capitals, that a mention is a whole word
 and none is missed, and working out the headings' names and passing them from one step to the next.
-So is that a campaign with another record doesn't replace a passage again if the new term contains the old.
+So is that a campaign with another record doesn't replace a passage again if the new term contains the old,
+and that no more is left on that account than has to be.
 
 **A page's undo.** It's proved that:
 - Making edits changes each replaced stretch once and keeps every other byte, and making their reverse
@@ -106,6 +112,8 @@ So is that a campaign with another record doesn't replace a passage again if the
 - Every line of an unchanged page is found again. So is any line that isn't blank, and has one copy
   then and one now. No two lines are found in the same place.
 - On a line that's found, an edit is only skipped in code, a quotation, a heading or a link to one.
+
+A place that the parser finds to be code or a quotation even as the rename saved it is undone regardless.
 
 Only tested: choosing among identical lines, and which headings and links are skipped. So it's also
 only tested that none of those is skipped if nobody has edited.
@@ -120,8 +128,9 @@ only tested that none of those is skipped if nobody has edited.
   only sent again as it was. Neither is ever dropped from the record.
 - Without `--apply`, the program never calls the functions that save a page or write the record.
 
-Only tested: loading and locking the record, reading the wiki's replies, and redoing an edit after a
-conflict. That no colleague's save is overwritten also rests on the wiki's 409.
+Only tested: loading and locking the record, reading the wiki's replies, handing a page's recorded rename
+to its undo, and redoing an edit after a conflict.
+That no colleague's save is overwritten also rests on the wiki's 409.
 
 **The report.** It's proved that printing a page's outcome prints a row for each line that's listed,
 and notes any skip, and that the exit code isn't 0 if one is noted. The rows' wording, and that each
@@ -130,7 +139,8 @@ page's outcome is printed and counted, are only tested.
 **Checked as it runs:** edits are tested against their text whenever they're made, or read from a record.
 
 **The tests** compare the program with plain models on generated input: for finding the term, for
-whether a link keeps its section or is reported, and for each revision in a history of renames, undos,
+whether a link keeps its section or is reported, even if pages are locked or hidden,
+and for each revision in a history of renames, undos,
 late saves and colleagues' edits. Rename and undo each run against a fake wiki with lost and late
 calls, kills, power cuts and a failing disk. test/large.py runs the built program on 500 pages and
 some very large ones, while a colleague edits.
