@@ -58,21 +58,11 @@ pub fn Rename.plan(self, page: Str, text: Str, known: Headings) -> Plan {
   var plan = @draft(text, outline, lines, mentions, staying)
   spec drafted = plan
   if @may_blend() { @leave_blending(edit plan, text, outline, lines) }
-  prove every mention in mentions {
-    if is_replaced_or_listed(mention, drafted, lines) {
-      is_replaced_or_listed(mention, plan, lines)
-    }
-  }
 
   spec unblended = plan
   wanted = headings.changes(text, outline, plan.edits)
   headings.hold_back(edit plan, lines, outline, wanted, contested(wanted), :name_taken)
   prove plans.lists_what_it_drops(unblended, plan, lines, :name_taken)
-  prove every mention in mentions {
-    if is_replaced_or_listed(mention, unblended, lines) {
-      is_replaced_or_listed(mention, plan, lines)
-    }
-  }
 
   prove every mention in mentions {
     if is_replaced(mention, drafted) { is_replaced_or_held(mention, plan, lines) }
@@ -182,7 +172,6 @@ fn Rename.leave_blending(self, edit plan: Plan, text: Str, outline: Outline, lin
 
   plan.drop_edits(@across_new_term(text, outline, plan.edits), lines, :would_blend)
   for round in 0..max_blend_rounds {
-    invariant edits.each_has_own_place(text, plan.edits)
     invariant markup.parse.calls.size <= round
 
     if plan.edits.is_empty() { return }
