@@ -91,4 +91,5 @@
 - A page whose save is in doubt stays unfinished for as long as its history lacks the next revision.
 - If a page is gone and its rename was never confirmed, undo reports the rename's lines as skipped.
 - Once an undo has been applied, even in part, its record can't be used to rename again.
-- A record holds the text of the pages that changed, so its folder is created private.
+- A record holds the text of the pages that changed, so its folder is created private. A folder that's
+  there already keeps its permissions.

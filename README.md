@@ -61,7 +61,7 @@ The markup is a small part of Markdown, with wiki links:
 - **Code:** blocks fenced by backticks or tildes, lines indented by four columns, and `` `spans` ``.
 - **Quotations:** `>` blocks, up to the next blank line or block, and text in "…", “…”, „…“ or «…».
   If a block has a closing mark or backtick that nothing in it opened, all of it is left, and so are
-  the blocks back to the opening one.
+  the blocks back to the opening one. A mark after a digit or a space isn't seen as such a closing mark.
 - **Addresses,** which also stay: page names, URLs, e-mail addresses and the target in `[label](target)`.
 
 People seldom type the https://, so outside code and quotations these are addresses too:
