@@ -1013,3 +1013,42 @@ test "bad terms and settings are refused" {
     ).exit_code == 2
   })
 }
+
+// ## HTML tags
+
+// Each @ is a mention in code, and each % is one in prose.
+const tagged = "Run <code>@ up</code> for %.\n\n<PRE class=\"sh\">\n@ install\n\n# @\n</PRE>\n\n"
+  + "% has a `<pre>` tag, says %.\n"
+
+// The start of each row for a line that's left, such as "1 left (code)".
+fn left_rows(report: Str) -> List<Text> {
+  report.lines().filter(row => row.contains(" left (")).map(row => "{row.cut(':').0.trim()}")
+}
+
+test "code in HTML tags is left and listed" {
+  page = tagged.replace("# @", "# Acme").replace("@", "acme")
+  with_wiki([("P", page.replace("%", "Acme"))], () => {
+    run = run_command(apply)
+    expect Peers.text("P") == page.replace("%", "Nimbus")
+    expect left_rows(run.stdout) == ["1 left (code)", "4 left (code)", "6 left (code)"]
+    expect run.exit_code == 0 and run.stdout.ends_with("Made 3 replacements in 1 page.\n")
+  })
+}
+
+test "a rename from before HTML tags were left is undone exactly" {
+  page = tagged.replace("%", "@")
+  with_wiki([("P", page)], () => {
+    rename_as_first_release("Acme", "Nimbus")
+    expect_exact_undo([("P", page.replace("@", "Acme"))])
+  })
+}
+
+test "tags nest, and one that's never closed runs to the end of the page" {
+  page = "<blockquote>A<blockquote>Acme</blockquote>Acme</blockquote> %\n\n<code>Acme\n\nAcme\n"
+  with_wiki([("P", page.replace("%", "Acme"))], () => {
+    run = run_command(apply)
+    expect Peers.text("P") == page.replace("%", "Nimbus")
+    expect left_rows(run.stdout) == ["1 left (quotation)", "3 left (code)", "5 left (code)"]
+    expect run.exit_code == 0 and run.stdout.ends_with("Made 1 replacement in 1 page.\n")
+  })
+}
