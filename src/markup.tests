@@ -275,3 +275,43 @@ test "a link is still found in a block that's left whole, and its heading is rea
   expect outline.links.size == 1
   expect outline.span_at(outline.links[0].start)?.kind is some(:code | :quotation)
 }
+
+// ## HTML tags
+
+table Element | opening: Str                    | closing: Str    | kind: Kind {
+  code        | "<code>"                        | "</code>"       | :code
+  shouted     | "<PRE class=\"sh\">"            | "</Pre >"       | :code
+  wrapped     | "<pre\n    id=a\n>"             | "</pre\n>"      | :code
+  odd_value   | "<code a='>' b = \"</code>\">"  | "</CODE>"       | :code
+  quoted      | "<blockquote cite=//x.io/it's>" | "</blockquote>" | :quotation
+}
+
+test "whatever is between two tags stays inside, and what's around them is prose" (
+  head: Tokens,
+  tail: Tokens,
+  element: Element,
+  inner: Element?,
+) {
+  lead = each("", "# ", "- ", "| ", "a\n")
+  nested = inner.map(each => "{each.opening}é{each.closing}") else ""
+  inside = "é{head.map(each => each.text).join("")}{nested}{tail.map(each => each.text).join("")}é"
+  whole = "{element.opening}{inside}{element.closing}"
+  page = "{lead}a{whole} y\nz\n# b"
+  expect texts(page, element.kind) == [whole]
+  expect texts(page, :prose)[0].ends_with("a") and texts(page, :prose)[1..] == [" y\nz", "b"]
+  expect parse(page).headings.size == if lead == "# " { 2 } else { 1 }
+
+  unclosed = "{element.opening}{inside}\n\n# é\n"
+  expect texts("{lead}a{unclosed}", element.kind) == [unclosed]
+}
+
+test "a tag in code or a quotation starts nothing" {
+  tag = each("<code>", "<blockquote>")
+  place = each("`%`", "```\n%\n```", "    %", "> %", "> q\n%", "\"%\"", "“q\n%”", "<pre>%</pre>")
+  expect texts("a\n\n{place.replace("%", tag)}\n\nz", :prose) == ["a", "z"]
+}
+
+test "other HTML is prose" {
+  page = "a {each("<b>", "<preview>", "<code-x>", "< pre>", "</code>", "<pre", "<pre b <i>")} z"
+  expect texts(page, :prose) == [page]
+}
