@@ -25,7 +25,7 @@
 - **Where does a fence end if it's out of line with its list item?** At the next matching fence that's at
   most three columns further in. Strict Markdown also ends it with its item, and counts those columns from
   the item's text. On some pages, each reading renames what the other takes for code.
-- **Does the wiki have other markup?** `<code>`, `<pre>`, ‘…’ and 「…」 are taken to be prose. A link
+- **Does the wiki have other markup?** Other HTML, ‘…’ and 「…」 are taken to be prose. A link
   such as `[label](#acme-setup)` is listed as an address, and neither follows its heading nor is called broken.
 
 ## Rules that must always hold
@@ -64,6 +64,12 @@
   whole block. It also leaves every block back to the section's latest one with a mark that isn't closed,
   or only by what may be an inch mark.
 - Inside "…", a `"` at the front of a word opens another quotation, and doesn't close the first.
+- Inside `<code>`, `<pre>` or `<blockquote>`, only tags of that name count as markup, even between backticks.
+  The text after the closing tag goes on as a paragraph.
+- `<code/>` and `\<code>` are opening tags too. A tag in a page's name or a link's `(target)` is part of
+  that address.
+- Code or a quotation that's carried over from an earlier block doesn't stop a tag from opening, so more
+  may be left than has to be.
 - Pages keep their names. A link names its page exactly, and its heading in any case and spacing.
 - A heading that's left because another has its new name is listed again by each later run of the
   campaign, which also exits with 3.

@@ -58,11 +58,22 @@ Every accepted save adds one to the page's revision, even if its text is the sam
 The markup is a small part of Markdown, with wiki links:
 - **Changed:** paragraphs, list items, `|` table rows, `#` headings, the labels of links, and the
   heading in `[[Page#Heading]]`, `[[#Heading]]` or `[[Page#Heading|label]]` if that heading changes.
-- **Code:** blocks fenced by backticks or tildes, lines indented by four columns, and `` `spans` ``.
-- **Quotations:** `>` blocks, up to the next blank line or block, and text in "…", “…”, „…“ or «…».
+- **Code:** blocks fenced by backticks or tildes, lines indented by four columns, `` `spans` ``,
+  and everything from `<code>` or `<pre>` through its closing tag.
+- **Quotations:** `>` blocks, up to the next blank line or block, everything from `<blockquote>` through
+  its closing tag, and text in "…", “…”, „…“ or «…».
   If a block has a closing mark or backtick that nothing in it opened, all of it is left, and so are
   the blocks back to the opening one. A mark after a digit or a space isn't seen as such a closing mark.
 - **Addresses,** which also stay: page names, URLs, e-mail addresses and the target in `[label](target)`.
+
+Those three tags may be in any case, have attributes and reach across blank lines, and tags of the same
+name nest. One that's never closed runs to the end of the page, and one that's itself in code or a
+quotation starts nothing. All other markup is prose and gets renamed: other HTML such as `<kbd>` or `<q>`,
+and text in ‘…’ or 「…」.
+
+A fence ends at the next matching fence that's at most three columns further in. Strict Markdown also ends
+it with its list item, and counts those columns from the item's text. So code can be renamed after a
+fence that's out of line with its item.
 
 People seldom type the https://, so outside code and quotations these are addresses too:
 - **A dotted name** that has a hyphen in it, or is directly followed by a slash, or by a colon, digits

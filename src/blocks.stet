@@ -8,7 +8,9 @@ data Block { start: Size, end: Size, kind: BlockKind }
 data Fence { mark: u8, length: Int, column: Int }
 
 type BlockReader {
-  blocks: List<Block> = [],
+  page: Str,
+  // Where the next line starts.
+  at: Size,
   fence: Fence? = none,
   // The column at which the text of each enclosing list item starts, innermost last.
   list_columns: List<Int> = [],
@@ -21,48 +23,69 @@ const byte_order_mark = "\u{feff}"
 const blanks = ascii_set(" \t")
 const digits = ascii_set("0123456789")
 
-fn blocks(text: Str) -> List<Block> {
-  body = text.trim_prefix(byte_order_mark)
-  var reader = BlockReader {}, start: Size = text.size - body.size
-  for line in body.split_inclusive('\n') {
-    reader.read(line.trim_end(), start)
-    start += line.size
-  }
+// How a line that isn't blank begins. Its text starts after any indent and bullets.
+data LineStart { column: Int, text_start: Size, has_bullet: Bool, divides: Bool, is_code: Bool }
 
-  reader.blocks
+fn BlockReader.new(page: Str) -> BlockReader {
+  BlockReader { page, at: page.size - page.trim_prefix(byte_order_mark).size }
 }
 
-fn BlockReader.read(edit self, line: Str, start: Size) {
-  end = start + line.size
-  indent = line.skip(0, blanks)
-  column = column_after(line[..indent])
-  if line.is_empty() {
+fn BlockReader.next(edit self) -> Block? {
+  while @at < @page.size {
+    (start, line) = (@at, rest_of_line(@page, @at))
+    @skip_line()
+    if not line.is_empty() { return @extend(@begin(line, start)) }
     @is_open = false
-    return
   }
 
+  none
+}
+
+// Returns the block that an HTML element starts, where `first` breaks off. The element's lines
+// can't start blocks of their own, and a paragraph goes on from its closing tag.
+fn BlockReader.resume(edit self, first: Block, element: Element) -> Block {
+  span = element.span
+  if not element.is_closed {
+    @at = span.end
+    kind: BlockKind = if span.kind is :code { :code } else { :quotation }
+    return Block { start: span.start, end: span.end, kind }
+  }
+
+  if span.end <= first.end {
+    return Block { start: span.start, end: first.end, kind: :paragraph }
+  }
+
+  @at = span.end
+  end = @at + rest_of_line(@page, @at).size
+  @skip_line()
+  @extend(Block { start: span.start, end, kind: :paragraph })
+}
+
+fn rest_of_line(page: Str, from: Size) -> Str { page[from..].cut('\n').0.trim_end() }
+
+fn BlockReader.skip_line(edit self) {
+  @at = min(@at + @page[@at..].find_or_end('\n') + 1, @page.size)
+}
+
+fn BlockReader.begin(edit self, line: Str, start: Size) -> Block {
+  end = start + line.size
   if @fence is some(fence) {
-    if fence.is_closed_by(line[indent..], column) { @fence = none }
-    return @add(:code, start, end)
+    indent = line.skip(0, blanks)
+    if fence.is_closed_by(line[indent..], column_after(line[..indent])) { @fence = none }
+    return Block { start, end, kind: :code }
   }
 
-  margin = @list_columns.last_where(each => each <= column) else 0
-  divides = is_divider(line[indent..])
-  text_start = if divides { indent } else { skip_bullets(line, indent) }
-  has_bullet = text_start > indent
-  if column >= margin + code_indent and not (has_bullet and margin > 0 and @is_open) {
-    if @open_kind() is some(:quotation) { return @extend(end) }
-    if not @is_open { @close_items_past(column) }
-    return @add(:code, start, end)
+  front = @line_start(line)
+  if front.is_code {
+    if not @is_open { @close_items_past(front.column) }
+    return Block { start, end, kind: :code }
   }
 
-  text = line[text_start..]
-  text_column = column_after(line[..text_start])
+  text = line[front.text_start..]
+  text_column = column_after(line[..front.text_start])
   kind = kind_of(text)
-  if kind is :paragraph and not has_bullet and not divides and @is_open { return @extend(end) }
-
-  @close_items_past(column)
-  if has_bullet { @list_columns.push(text_column) }
+  @close_items_past(front.column)
+  if front.has_bullet { @list_columns.push(text_column) }
   @fence = opening_fence(text, text_column)
   marks = if kind is :heading {
     text.size - text.trim_start_chars("#").trim_start().size
@@ -70,23 +93,43 @@ fn BlockReader.read(edit self, line: Str, start: Size) {
     0
   }
 
-  @add(kind, start + text_start + marks, end)
+  Block { start: start + front.text_start + marks, end, kind }
+}
+
+// Takes in the lines that continue the block.
+fn BlockReader.extend(edit self, block: Block) -> Block {
+  @is_open = block.kind is :paragraph | :quotation
+  var end = block.end
+  while @is_open {
+    line = rest_of_line(@page, @at)
+    if line.is_empty() or not @continues(block.kind, line) { break }
+    end = @at + line.size
+    @skip_line()
+  }
+
+  Block { ..block, end }
+}
+
+fn BlockReader.continues(self, kind: BlockKind, line: Str) -> Bool {
+  front = @line_start(line)
+  if front.is_code { return kind is :quotation }
+  not front.has_bullet and not front.divides and kind_of(line[front.text_start..]) is :paragraph
+}
+
+fn BlockReader.line_start(self, line: Str) -> LineStart {
+  indent = line.skip(0, blanks)
+  column = column_after(line[..indent])
+  margin = @list_columns.last_where(each => each <= column) else 0
+  divides = is_divider(line[indent..])
+  text_start = if divides { indent } else { skip_bullets(line, indent) }
+  has_bullet = text_start > indent
+  is_code = column >= margin + code_indent and not (has_bullet and margin > 0 and @is_open)
+  LineStart { column, text_start, has_bullet, divides, is_code }
 }
 
 fn BlockReader.close_items_past(edit self, column: Int) {
   @list_columns.retain(each => each <= column)
 }
-
-fn BlockReader.open_kind(self) -> BlockKind? {
-  if @is_open { @blocks.last()?.kind } else { none }
-}
-
-fn BlockReader.add(edit self, kind: BlockKind, start: Size, end: Size) {
-  @blocks.push(Block { start, end, kind })
-  @is_open = kind is :paragraph | :quotation
-}
-
-fn BlockReader.extend(edit self, end: Size) { @blocks[@blocks.size - 1].end = end }
 
 // What a line begins, given its text after any indent and bullets.
 fn kind_of(text: Str) -> BlockKind {

@@ -25,24 +25,32 @@ data LooseMarks {
   may_go_on: Bool = false,
   // What the block closes, with no sign of having opened it.
   closes: Kind? = none,
+  // An HTML element that isn't closed in the block, or in the link that it starts in. The block has
+  // only been added up to its start.
+  element: Element? = none,
 }
 
 // If a mark closes what wasn't open, the others can't be trusted to pair, so no part is prose.
-fn Outline.add_inline(edit self, text: Str, start: Size) -> LooseMarks {
-  var prose_start = start, at = start, may_go_on = false
-  while at < text.size {
-    if text[at] == '\\' and text.get(at + 1) is some('\\' | '`' | '"' | '[' | ']') {
+// HTML tags are looked for in `page`, which is the whole page, or empty if they're to be ignored.
+fn Outline.add_inline(edit self, text: Str, start: Size, page: Str) -> LooseMarks {
+  var prose_start = start, at = start, loose = LooseMarks {}, stray: Kind? = none
+  while at < text.size and loose.element is none {
+    element = element_at(page, at)
+    if element is some(found) and (not found.is_closed or found.span.end > text.size) {
+      loose.element = found
+    } else if text[at] == '\\' and text.get(at + 1) is some('\\' | '`' | '"' | '[' | ']') {
       at += 2
     } else if link_target_end(text, at) is some(end) {
       @add(:prose, prose_start, at)
-      @add_link(text[..end], at + 2)
-      (prose_start, at) = (end, end)
+      loose.element = @add_link(text[..end], at + 2, page)
+      at = loose.element?.span.start else end
+      prose_start = at
     } else if closed_at(text, at) is some(kind) {
-      @drop_from(start)
-      @add_verbatim(kind, text, start)
-      return LooseMarks { may_go_on: true, closes: if may_go_on { none } else { kind } }
-    } else if span_at(text, start, at) is some(span) {
-      if is_end_in_doubt(text, span) { may_go_on = true }
+      if not loose.may_go_on { loose.closes = kind }
+      (stray, loose.may_go_on) = (stray else kind, true)
+      at += run_length(text, at)
+    } else if (element?.span else span_at(text, start, at)) is some(span) {
+      if element is none and is_end_in_doubt(text, span) { loose.may_go_on = true }
       @add(:prose, prose_start, at)
       if span.kind is :quotation {
         @add_verbatim(:quotation, text[..span.end], at)
@@ -57,8 +65,13 @@ fn Outline.add_inline(edit self, text: Str, start: Size) -> LooseMarks {
     }
   }
 
-  @add(:prose, prose_start, text.size)
-  LooseMarks { may_go_on }
+  @add(:prose, prose_start, at)
+  if stray is some(kind) {
+    @drop_from(start)
+    @add_verbatim(kind, text[..at], start)
+  }
+
+  loose
 }
 
 // If a link starts here, returns where its target ends. A label after that is ordinary prose.
@@ -68,12 +81,13 @@ fn link_target_end(text: Str, at: Size) -> Size? {
   if text[end] == '|' or text[end..].starts_with("]]") { end } else { none }
 }
 
-fn Outline.add_link(edit self, text: Str, start: Size) {
+// Returns any HTML element that starts in the link's heading and isn't closed there.
+fn Outline.add_link(edit self, text: Str, start: Size, page: Str) -> Element? {
   @add(:address, start, start + text[start..].find_or_end('#'))
-  if heading_link(text, start) is some(link) {
-    _ = @add_inline(text, link.start)
-    @links.push(link)
-  }
+  link = try heading_link(text, start)
+  loose = @add_inline(text, link.start, page)
+  @links.push(link)
+  loose.element
 }
 
 // A link in such a span never changes, but it's listed so that the user can be told if it breaks.

@@ -1,6 +1,6 @@
 // Divides a page into spans, and says what each one is. README.md describes the markup.
 // Where the markup is in doubt, text is taken to be code or a quotation, so that it's left alone.
-part blocks, inline
+part blocks, inline, tags
 
 // An address is a URL, a path, an e-mail address or the name of the page that a link leads to.
 pub type Kind = prose | code | quotation | address
@@ -27,44 +27,56 @@ pub type Outline {
   }
 
 pub fn parse(text: Str) -> Outline {
-  all = blocks(text)
+  var reader = BlockReader(text), all = List<Block>()
+  var next = reader.next()
 
   // `opened` is the section's latest block whose code or quotation may go on past its end.
   var outline = Outline {}, opened: Size? = none
-  for index, block in all {
-    loose = outline.add_block(text[..block.end], block)
+  while next is some(whole) {
+    loose = outline.add_block(text, whole)
+    next = if loose.element is some(element) {
+      reader.resume(whole, element)
+    } else {
+      reader.next()
+    }
+
+    block = Block { ..whole, end: loose.element?.span.start else whole.end }
+    all.push(block)
     if block.kind is :heading {
-      outline.headings.push(Heading { start: block.start, end: block.end })
+      outline.headings.push(Heading { start: whole.start, end: whole.end })
       opened = none
       continue
     }
 
-    if opened is some(first) and (loose.closes else closed_in_code(text, block)) is some(kind) {
-      outline.make_verbatim(kind, text, all[first..=index])
+    if opened is some(first) and (loose.closes else closed_in_verbatim(text, block)) is some(kind) {
+      outline.make_verbatim(kind, text, all[first..])
       opened = none
     }
 
-    if loose.may_go_on { opened = index }
+    if loose.may_go_on { opened = all.size - 1 }
   }
 
   outline
 }
 
-fn Outline.add_block(edit self, text: Str, block: Block) -> LooseMarks {
+fn Outline.add_block(edit self, page: Str, block: Block) -> LooseMarks {
+  text = page[..block.end]
   match block.kind {
     :code => @add(:code, block.start, block.end)
     :quotation => @add_verbatim(:quotation, text, block.start)
-    :heading | :paragraph | :table_row => return @add_inline(text, block.start)
+    :heading | :paragraph | :table_row => return @add_inline(text, block.start, page)
   }
 
   LooseMarks {}
 }
 
-// The last line of a quotation may be indented, as in verse.
-fn closed_in_code(text: Str, block: Block) -> Kind? {
-  if block.kind is not :code { return none }
+// The last line of a quotation may be indented, as in verse. And a tag that's never closed may only
+// have been quoted.
+fn closed_in_verbatim(text: Str, block: Block) -> Kind? {
+  is_unclosed_blockquote = block.kind is :quotation and text[block.start] == '<'
+  if block.kind is not :code and not is_unclosed_blockquote { return none }
   var as_prose = Outline {}
-  as_prose.add_inline(text[..block.end], block.start).closes
+  as_prose.add_inline(text[..block.end], block.start, page: "").closes
 }
 
 // Adds the latest blocks afresh, with `kind` in place of their prose.
@@ -72,7 +84,7 @@ fn Outline.make_verbatim(edit self, kind: Kind, text: Str, latest: [Block]) {
   @drop_from(latest[0].start)
   for block in latest {
     if block.kind is :code | :quotation {
-      _ = @add_block(text[..block.end], block)
+      _ = @add_block(text, block)
     } else {
       @add_verbatim(kind, text[..block.end], block.start)
     }

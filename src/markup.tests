@@ -133,7 +133,10 @@ table Token | text: Str {
 }
 
 test "in any page, the spans are in order and hold every word" (tokens: List<Token>) {
-  page = tokens.map(token => token.text).join("")
+  expect_every_word_held(tokens.map(token => token.text).join(""))
+}
+
+fn expect_every_word_held(page: Str) {
   var done = 0, words = 0
   for span in parse(page).spans {
     expect done <= span.start < span.end
@@ -278,7 +281,7 @@ test "a link is still found in a block that's left whole, and its heading is rea
 
 // ## HTML tags
 
-table Element | opening: Str                    | closing: Str    | kind: Kind {
+table TagPair | opening: Str                    | closing: Str    | kind: Kind {
   code        | "<code>"                        | "</code>"       | :code
   shouted     | "<PRE class=\"sh\">"            | "</Pre >"       | :code
   wrapped     | "<pre\n    id=a\n>"             | "</pre\n>"      | :code
@@ -289,8 +292,8 @@ table Element | opening: Str                    | closing: Str    | kind: Kind {
 test "whatever is between two tags stays inside, and what's around them is prose" (
   head: Tokens,
   tail: Tokens,
-  element: Element,
-  inner: Element?,
+  element: TagPair,
+  inner: TagPair?,
 ) {
   lead = each("", "# ", "- ", "| ", "a\n")
   nested = inner.map(each => "{each.opening}é{each.closing}") else ""
@@ -298,7 +301,11 @@ test "whatever is between two tags stays inside, and what's around them is prose
   whole = "{element.opening}{inside}{element.closing}"
   page = "{lead}a{whole} y\nz\n# b"
   expect texts(page, element.kind) == [whole]
-  expect texts(page, :prose)[0].ends_with("a") and texts(page, :prose)[1..] == [" y\nz", "b"]
+
+  // A heading or a table row still ends with its line.
+  is_one_line = (lead == "# " or lead == "| ") and not whole.has('\n')
+  rest: List<Text> = if is_one_line { [" y", "z", "b"] } else { [" y\nz", "b"] }
+  expect texts(page, :prose)[0].ends_with("a") and texts(page, :prose)[1..] == rest
   expect parse(page).headings.size == if lead == "# " { 2 } else { 1 }
 
   unclosed = "{element.opening}{inside}\n\n# é\n"
@@ -314,4 +321,30 @@ test "a tag in code or a quotation starts nothing" {
 test "other HTML is prose" {
   page = "a {each("<b>", "<preview>", "<code-x>", "< pre>", "</code>", "<pre", "<pre b <i>")} z"
   expect texts(page, :prose) == [page]
+}
+
+test "a tag opens after a stray closing mark, or in a link's heading" {
+  front = each("“a\n\nb” <pre>", "a`\n<pre>", "[[#a <pre>]]")
+  prose = texts("{front}{each(" ", "\n\n")}q</pre>\n\nz", :prose)
+  expect not prose.join("").has('q') and prose.last() == "z"
+}
+
+test "a tag that's never closed doesn't hide the end of the quotation that it's in" {
+  expect texts("a\n\n“q\n\nq {each("<code>", "<blockquote>")} q”", :prose) == ["a"]
+}
+
+test "a link is found in a blockquote, but not in code" {
+  page = "<code>[[A#b]]\n\n[[A#b]]</code> <blockquote>[[C#d]]\n\n[[E#f]]{each("", "</blockquote>")}"
+  expect parse(page).links.map(link => link.page) == ["C", "E"]
+}
+
+test "however tags are scattered, the spans are in order and hold every word" (
+  parts: List<(Token, Token, TagPair, Bool)>,
+) {
+  var page = ""
+  for (first, second, pair, opens) in parts {
+    page += "{first.text}{second.text}{if opens { pair.opening } else { pair.closing }}"
+  }
+
+  expect_every_word_held(page)
 }
