@@ -1052,3 +1052,47 @@ test "tags nest, and one that's never closed runs to the end of the page" {
     expect run.exit_code == 0 and run.stdout.ends_with("Made 1 replacement in 1 page.\n")
   })
 }
+
+// ## Links to anchors
+
+fn broken_rows(report: Str) -> List<Text> {
+  report.lines().filter_map(row => row.strip_prefix("Broken link: ").map(link => "{link}"))
+}
+
+test "a link to an anchor is reported if a rename or an undo parts it from its heading" {
+  links = "(#whats-acme) [x](#other) [y](#acme-gone)"
+  with_wiki([("P", "[Acme intro]{links}\n# What's Acme?\n# Other\n")], () => {
+    for command in [preview, apply] {
+      run = run_command(command)
+      expect broken_rows(run.stdout) == ["(#whats-acme) in P, line 1"]
+      expect run.exit_code == 3 and run.stdout.contains(" 2 replacements in 1 page.")
+    }
+
+    expect Peers.text("P") == "[Nimbus intro]{links}\n# What's Nimbus?\n# Other\n"
+    mended = "[Nimbus intro]{links.replace("whats-acme", "whats-nimbus")}"
+    Peers.write("P", "{mended}\n# What's Nimbus?\n# Other\n")
+    run = run_command(undo)
+    expect Peers.text("P") == "{mended}\n# What's Acme?\n# Other\n"
+    expect broken_rows(run.stdout) == ["(#whats-nimbus) in P, line 1"]
+    expect run.stdout.ends_with("Made 1 replacement in 1 page.\nSkipped 1 passage.\n")
+    expect run.exit_code == 3
+  })
+}
+
+test "a later run reports a parted anchor until a colleague mends the link or the heading" {
+  with_wiki([("P", "# Acme\n[a](#acme)")], () => {
+    expect run_command(apply).exit_code == 3
+    Peers.write("P", "New.\n\n# Nimbus\n[a](#acme)")
+    expect broken_rows(run_command(apply).stdout) == ["(#acme) in P, line 4"]
+    Peers.write("P", each("# Nimbus\n[a](#nimbus)", "# Acme\n[a](#acme)"))
+    expect run_command(apply).exit_code == 0
+  })
+}
+
+test "an anchor isn't reported from code, from another page or if its page wasn't saved" {
+  page = "# Acme\n`[a](#acme)` <code>[b](#acme)</code> [c](Q#acme) [d](#Acme)\n\n    [e](#acme)"
+  with_wiki([("P", page), ("Q", "[a](#acme)"), ("R", "# Acme\n[a](#acme)")], () => {
+    Peers.save_errors["R"] = 403
+    expect broken_rows(run_command(apply).stdout).is_empty()
+  })
+}
