@@ -1096,3 +1096,58 @@ test "an anchor isn't reported from code, from another page or if its page wasn'
     expect broken_rows(run_command(apply).stdout).is_empty()
   })
 }
+
+// Each @ is either term, which is in lower case in the anchor.
+table Title | text: Str     | anchor: Str {
+  plain     | "@"           | "@"
+  marked    | "@!"          | "@"
+  spaced    | "It's @ & Co" | "its-@--co"
+  joined    | "Its @--co"   | "its-@--co"
+  accented  | "É_2 – @"     | "é_2--@"
+  in_code   | "`Acme` @"    | "acme-@"
+  unrelated | "Other"       | "other"
+}
+
+type Titles = List<(Title, Bool)> where it.size <= 4
+
+const both_terms: List<Text> = ["Acme", "Nimbus"]
+
+// The index of the first heading that has this anchor.
+fn anchored_section(page: Str, anchor: Str) -> Size? {
+  page.lines().filter(line => line.starts_with("# ")).find_where(line => {
+    Title.all.any(title => both_terms.any(term => {
+      line == "# {title.text.replace("@", term)}"
+        and anchor == title.anchor.replace("@", term.lower_ascii())
+    }))
+  })
+}
+
+test "whatever the headings, a link to an anchor is reported just if it loses its section" (
+  titles: Titles,
+) {
+  (opening, closing) = each(("", ""), ("> ", ""), ("| “", "” |"), ("", " stray`"))
+  anchors = Title.all.flat_map(title => {
+    both_terms.map(term => title.anchor.replace("@", term.lower_ascii()))
+  })
+
+  links = anchors.map(anchor => "{opening}[a](#{anchor}){closing}\n\n")
+  headings = titles.map(((title, is_new)) => {
+    "# {title.text.replace("@", if is_new { "Nimbus" } else { "Acme" })}\n"
+  })
+
+  with_wiki([("P", (links + headings).join(""))], () => {
+    for command in [apply, undo] {
+      before = Peers.text("P")
+      run = run_command(command)
+      var parted = List<Text>()
+      for index, anchor in anchors {
+        section = anchored_section(before, anchor) else continue
+        if anchored_section(Peers.text("P"), anchor) != section {
+          parted.push("(#{anchor}) in P, line {2 * index + 1}")
+        }
+      }
+
+      expect broken_rows(run.stdout) == parted and (parted.is_empty() or run.exit_code == 3)
+    }
+  })
+}
