@@ -25,8 +25,7 @@
 - **Where does a fence end if it's out of line with its list item?** At the next matching fence that's at
   most three columns further in. Strict Markdown also ends it with its item, and counts those columns from
   the item's text. On some pages, each reading renames what the other takes for code.
-- **Does the wiki have other markup?** Other HTML, ‘…’ and 「…」 are taken to be prose. A link
-  such as `[label](#acme-setup)` is listed as an address, and neither follows its heading nor is called broken.
+- **Does the wiki have other markup?** Other HTML, ‘…’ and 「…」 are taken to be prose.
 
 ## Rules that must always hold
 1. Code, quotations and all text outside a replacement stay the same, character for character.
@@ -73,6 +72,8 @@
 - Pages keep their names. A link names its page exactly, and its heading in any case and spacing.
 - A heading that's left because another has its new name is listed again by each later run of the
   campaign, which also exits with 3.
+- A parted `[label](#anchor)` is reported again by each later run, until its target or its heading is mended.
+  An undo reports one even if that only leaves it as it was before the rename.
 - A link that a run leads to another section is reported as broken, though a heading has its name.
 - If a heading is given the old name after its page was saved, a later run of the campaign can't tell
   which section a link of that name means. On a page that it hasn't saved yet, it leaves the link and

@@ -71,6 +71,13 @@ name nest. One that's never closed runs to the end of the page, and one that's i
 quotation starts nothing. All other markup is prose and gets renamed: other HTML such as `<kbd>` or `<q>`,
 and text in ‘…’ or 「…」.
 
+A link `[label](#anchor)` leads to the first heading on its page that has that anchor. A heading's anchor
+is its name in lower case, keeping only letters, digits, spaces, hyphens and underscores, with each space
+then made a hyphen. The target is an address, so it never follows its heading. If a rename or an undo
+parts such a link from its section, and the link isn't in code, the run or its preview prints
+`Broken link: (#installing-acme) in Guide, line 1`, and somebody has to mend it. No other target is
+checked: not `(Guide#installing-acme)`, a URL, or an anchor with capitals, `%` escapes or a title.
+
 A fence ends at the next matching fence that's at most three columns further in. Strict Markdown also ends
 it with its list item, and counts those columns from the item's text. So code can be renamed after a
 fence that's out of line with its item.

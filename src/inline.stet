@@ -7,6 +7,7 @@ import unicode
 const quotation_marks: List<(Text, Text)> = [("\"", "\""), ("“", "”"), ("„", "“"), ("«", "»")]
 
 const link_stops = ascii_set("[]|\n")
+const anchor_stops = ascii_set("()\n")
 const url_parts = ascii_set_where(c => c > ' ' and c is not '<' | '>' | '"' | '`' | '[' | ']' | '|')
 
 const word_parts = ascii_set_where(c => c.is_letter() or c.is_digit() or c is '.' | '_' | '+' | '-')
@@ -56,6 +57,7 @@ fn Outline.add_inline(edit self, text: Str, start: Size, page: Str) -> LooseMark
         @add_verbatim(:quotation, text[..span.end], at)
       } else {
         @add(span.kind, at, span.end)
+        if span.kind is :address { @add_anchor_links(text[..span.end], at) }
       }
 
       (prose_start, at) = (span.end, span.end)
@@ -93,9 +95,21 @@ fn Outline.add_link(edit self, text: Str, start: Size, page: Str) -> Element? {
 // A link in such a span never changes, but it's listed so that the user can be told if it breaks.
 fn Outline.add_verbatim(edit self, kind: Kind, text: Str, start: Size) {
   @add(kind, start, text.size)
+  @add_anchor_links(text, start)
   for at in start..text.size {
     end = link_target_end(text, at) else continue
     if heading_link(text[..end], at + 2) is some(link) { @links.push(link) }
+  }
+}
+
+fn Outline.add_anchor_links(edit self, text: Str, start: Size) {
+  var at = start
+  while text[at..].find_bytes("](#") is some(offset) {
+    at += offset + 3
+    end = at + (text[at..].find_in(anchor_stops) else return)
+    if text[end] == ')' {
+      @anchor_links.push(AnchorLink { anchor: text[at..end], start: at - 1 })
+    }
   }
 }
 

@@ -1,8 +1,9 @@
 // How the links between pages bear on a rename: which pages to save first, and which links it
 // broke.
+import ./anchors
 import ./edits
 import ./headings { Headings, key }
-import ./markup { HeadingLink }
+import ./markup { AnchorLink, HeadingLink, Outline }
 import ./plans { Lines }
 import ./record { Attempt }
 import ./rename { Rename }
@@ -42,6 +43,7 @@ pub fn targets_first(targets_by_page: Map<Text, List<Text>>) -> List<Text> {
 
 type Step = enter(Text) | finish(Text)
 
+// `target` is in its brackets, as in [[Page#Heading]] or (#anchor).
 pub data BrokenLink { page: Text, line_number: Int, target: Text }
 
 // Returns the links that the run has parted from their sections, and those that miss their heading
@@ -64,9 +66,12 @@ pub fn broken(
   var found = List<BrokenLink>()
   for name, page in pages {
     lines = Lines(page.text)
-    links = markup.parse(page.text).links
-    formerly = former_names(page.text, links, saved(name))
-    for index, link in links {
+    outline = markup.parse(page.text)
+    attempt = saved(name)
+    formerly = former_names(page.text, outline.links, attempt)
+    var by_offset =
+      parted_anchors(page.text, outline, attempt).map(link => (link.start, "(#{link.anchor})"))
+    for index, link in outline.links {
       target: Text = link.target(name)
       heading = page.text[link.start..link.end]
       is_parted = formerly[index] is some(former)
@@ -74,14 +79,22 @@ pub fn broken(
       has_other_term = not actual.has((target, key(heading)))
         and (if_renamed.has((target, key(heading)))
           or actual.has((target, key(rename.of_heading(heading)))))
-      if is_parted or has_other_term {
-        line_number = lines.index_at(link.start) + 1
-        found.push(BrokenLink { page: name, line_number, target: "{link.page}#{heading}" })
-      }
+      if is_parted or has_other_term { by_offset.push((link.start, "[[{link.page}#{heading}]]")) }
+    }
+
+    for (at, target) in by_offset.sorted() {
+      found.push(BrokenLink { page: name, line_number: lines.index_at(at) + 1, target })
     }
   }
 
   found
+}
+
+fn parted_anchors(text: Str, outline: Outline, saved: Attempt?) -> List<AnchorLink> {
+  if outline.anchor_links.is_empty() { return [] }
+  attempt = saved else return []
+  parted = anchors.parted(attempt.base.text, attempt.plan.edits, text, outline)
+  outline.anchor_links.filter(link => parted.has(link.anchor))
 }
 
 // Returns the heading that each link named before the page was saved, or none if it's been added

@@ -15,11 +15,15 @@ pub data Heading { start: Size, end: Size }
 // the heading's name, which is divided into spans just as that heading is.
 pub data HeadingLink { page: Text, start: Size, end: Size }
 
+// A link such as [label](#anchor). `start` is where its target does.
+pub data AnchorLink { anchor: Text, start: Size }
+
 // Each list is in the page's order.
 pub type Outline {
   pub readonly spans: List<Span> = [],
   pub readonly headings: List<Heading> = [],
   pub readonly links: List<HeadingLink> = [],
+  pub readonly anchor_links: List<AnchorLink> = [],
 }
   // No byte is in two spans.
   claim every i in 0..@spans.size {
@@ -94,6 +98,7 @@ fn Outline.make_verbatim(edit self, kind: Kind, text: Str, latest: [Block]) {
 fn Outline.drop_from(edit self, start: Size) {
   @spans.truncate(@spans.partition_point(span => span.start < start))
   @links.truncate(@links.partition_point(link => link.start < start))
+  @anchor_links.truncate(@anchor_links.partition_point(link => link.start < start))
 }
 
 fn Outline.add(edit self, kind: Kind, start: Size, end: Size) {

@@ -81,7 +81,7 @@ fn Tally.count(edit self, left: [Left]) {
 
 pub fn Tally.print_broken_link(edit self, link: BrokenLink) {
   @broken_links += 1
-  print("Broken link: [[{link.target}]] in {link.page}, line {link.line_number}")
+  print("Broken link: {link.target} in {link.page}, line {link.line_number}")
 }
 
 pub fn Tally.print_summary(self, is_preview: Bool) {
