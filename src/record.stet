@@ -30,18 +30,54 @@ pub fn Attempt.result(self) -> Page {
   Page { revision: @base.revision + 1, text: edits.apply_to_text(@base.text, @plan.edits) }
 }
 
-// A page's latest attempt in each direction.
-pub data Entry { page: Text, rename: Attempt, undo: Attempt? = none }
+// A page's latest attempt in each direction, and the saves that came before those, oldest first.
+pub data Entry {
+  page: Text,
+  rename: Attempt,
+  undo: Attempt? = none,
+  earlier_renames: List<Attempt> = [],
+  earlier_undos: List<Attempt> = [],
+}
+
 pub Entry is Json { is_saved = true }
 
-// Only a rename that was saved gets an undo.
-fn Entry.is_in_order(self) -> Bool { @undo is none or @rename.fate is :saved }
+// Only a page that a rename has saved gets an undo, and not while another rename is in doubt.
+fn Entry.is_in_order(self) -> Bool {
+  if @undo is none { return @earlier_undos.is_empty() }
+  @save_count(:rename) > 0 and @rename.fate is not :in_doubt
+}
+
+// The attempts in this direction that have taken effect, oldest first.
+fn Entry.saves(self, direction: Direction) -> List<Attempt> {
+  match direction {
+    :rename => with_if_saved(@earlier_renames, @rename)
+    :undo => with_if_saved(@earlier_undos, @undo)
+  }
+}
+
+fn with_if_saved(earlier: [Attempt], latest: Attempt?) -> List<Attempt> {
+  var saves = copy earlier
+  if latest is some(attempt) and attempt.fate is :saved { saves.push(attempt) }
+  saves
+}
+
+fn Entry.save_count(self, direction: Direction) -> Int {
+  match direction {
+    :rename => @earlier_renames.size + if @rename.fate is :saved { 1 } else { 0 }
+    :undo => @earlier_undos.size + if @undo?.fate is some(:saved) { 1 } else { 0 }
+  }
+}
 
 pub fn Entry.direction(self) -> Direction {
   if @undo is none { :rename } else { :undo }
 }
 
 pub fn Entry.latest(self) -> Attempt { @undo else @rename }
+
+// Which of the page's saves in its direction the latest attempt is, or would be, counting from 1.
+pub fn Entry.save_number(self) -> Int {
+  1 + if @undo is none { @earlier_renames.size } else { @earlier_undos.size }
+}
 
 pub fn Entry.last_seen(self) -> Page {
   attempt = @latest()
@@ -59,6 +95,7 @@ pub type Record {
   pub readonly entries: Map<Text, Entry>,
 }
   claim every name, entry in @entries { entry.page == name and entry.is_in_order() }
+  claim @campaign.direction is :undo or every _, entry in @entries { entry.undo is none }
   // An attempt that has taken effect, or still may, is never changed or forgotten.
   claim every method {
     every name, earlier in old @entries { @entries.get(name) is some(now) and now.keeps(earlier) }
@@ -89,11 +126,12 @@ pub fn load(folder: Path) -> Record? {
   var record = Record(folder, read<Campaign>(folder, campaign_file))
   for name in page_files {
     entry = read<Entry>(folder, name)
-    if name != file_name(entry.page)
-        or not entry.is_in_order()
-        or not entry.rename.is_sound()
-        or not entry.latest().is_sound() {
+    if name != file_name(entry.page) or not entry.is_in_order() or not entry.is_sound() {
       fail Damaged { why: "{name} doesn't agree with itself" }
+    }
+
+    if entry.undo is not none and record.campaign.direction is :rename {
+      fail Damaged { why: "{name} has an undo that {campaign_file} doesn't know of" }
     }
 
     record.entries[entry.page] = entry
@@ -107,6 +145,12 @@ fn read<T: Json + Owned>(folder: Path, name: Str) -> T {
   json.decode_saved<T>(contents) catch e { fail Damaged { why: "{name}: {e}" } }
 }
 
+fn Entry.is_sound(self) -> Bool {
+  @rename.is_sound()
+    and @latest().is_sound()
+    and (@earlier_renames + @earlier_undos).all(save => save.fate is :saved and save.is_sound())
+}
+
 fn Attempt.is_sound(self) -> Bool {
   edits.apply(@base.text, @plan.edits) is some(bytes) and bytes.utf8() is not none
 }
@@ -118,23 +162,33 @@ pub fn Record.attempt(self, name: Str, direction: Direction, fate: Fate) -> Atte
   if attempt.fate == fate { attempt } else { none }
 }
 
-// A page that's been saved is never tried again, and one that's in doubt only just as it was
-// before.
+// The page's attempts in this direction that have taken effect, oldest first.
+pub fn Record.saves(self, name: Str, direction: Direction) -> List<Attempt> {
+  (@entries.get(name) else return []).saves(direction)
+}
+
+pub fn Record.save_count(self, name: Str, direction: Direction) -> Int {
+  (@entries.get(name) else return 0).save_count(direction)
+}
+
+// While an attempt is in doubt, nothing is tried but that same one.
 pub spec fn Record.may_try(self, name: Str, next: Attempt) -> Bool {
   direction = @campaign.direction
   next.fate is :in_doubt
-    and @attempt(name, direction, :saved) is none
     and (@attempt(name, direction, :in_doubt) else next) == next
-    and (direction is :rename or @attempt(name, :rename, :saved) is not none)
+    and if direction is :undo {
+      @save_count(name, :rename) > 0 and @attempt(name, :rename, :in_doubt) is none
+    }
 }
 
 // The page's entry as it would be with a new attempt in the campaign's direction.
 pub fn Record.entry_with(self, name: Str, attempt: Attempt) -> Entry {
   claim if @may_try(name, attempt) { @accepts(result) and @accepts(result.with_fate(:saved)) }
 
+  earlier = @saves(name, @campaign.direction)
   match @campaign.direction {
-    :rename => Entry { page: name, rename: attempt }
-    :undo => Entry { page: name, rename: @entries[name].rename, undo: attempt }
+    :rename => Entry { page: name, rename: attempt, earlier_renames: earlier }
+    :undo => Entry { ..@entries[name], undo: attempt, earlier_undos: earlier }
   }
 }
 
@@ -179,19 +233,29 @@ pub fn Record.remember(edit self, entry: Entry) {
 }
 
 pub spec fn Record.accepts(self, entry: Entry) -> Bool {
-  entry.is_in_order() and if @entries.get(entry.page) is some(earlier) { entry.keeps(earlier) }
+  entry.is_in_order()
+    and (@campaign.direction is :undo or entry.undo is none)
+    and if @entries.get(entry.page) is some(earlier) { entry.keeps(earlier) }
 }
 
 spec fn Entry.keeps(self, earlier: Entry) -> Bool {
-  may_become(earlier.rename, @rename) and may_become(earlier.undo, @undo)
+  may_become(earlier.earlier_renames, earlier.rename, @earlier_renames, @rename)
+    and may_become(earlier.earlier_undos, earlier.undo, @earlier_undos, @undo)
 }
 
-spec fn may_become(earlier: Attempt?, later: Attempt?) -> Bool {
-  was = earlier else return true
+// Each pair is a page's earlier saves in one direction, and its latest attempt.
+spec fn may_become(
+  saves: [Attempt],
+  latest: Attempt?,
+  new_saves: [Attempt],
+  new: Attempt?,
+) -> Bool {
+  was = latest else return new_saves == saves
   match was.fate {
-    :saved => later == was
-    :in_doubt => later is some(now) and now.base == was.base and now.plan == was.plan
-    :lost => true
+    :saved => new_saves == saves and new == was or new_saves == saves + [was]
+    :in_doubt =>
+      new_saves == saves and new is some(now) and now.base == was.base and now.plan == was.plan
+    :lost => new_saves == saves
   }
 }
 

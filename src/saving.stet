@@ -14,7 +14,11 @@ pub fn send(wiki: Wiki, edit record: Record, name: Str, attempt: Attempt) -> Boo
   // The wiki is sent the base's text with just the attempt's edits, to go on top of that revision.
   claim before Wiki.save(_, page, revision, text, sent_comment) {
     page == name
-      and sent_comment == comment(old record.campaign, old record.campaign.direction)
+      and sent_comment == comment(
+        old record.campaign,
+        old record.campaign.direction,
+        (old record).save_count(name, old record.campaign.direction) + 1,
+      )
       and revision == attempt.base.revision
       and text.bytes == edits.edited(attempt.base.text, attempt.plan.edits)
   }
@@ -32,7 +36,7 @@ pub fn send(wiki: Wiki, edit record: Record, name: Str, attempt: Attempt) -> Boo
 
   entry = record.entry_with(name, attempt)
   record.save(entry)
-  summary = comment(record.campaign, entry.direction())
+  summary = comment(record.campaign, entry.direction(), entry.save_number())
   if not wiki.save(name, attempt.base.revision, attempt.result().text, summary) { return false }
   record.save(entry.with_fate(:saved))
   true
@@ -48,7 +52,9 @@ pub fn cancel(wiki: Wiki, campaign: Campaign, name: Str, page: Page) {
 
   // Its comment can't be taken for the rename's or the undo's, so `fate` finds the attempt lost.
   claim before Wiki.save(_, _, _, _, sent_comment) {
-    every direction: Direction { sent_comment != comment(campaign, direction) }
+    every direction: Direction {
+      every number: Int { sent_comment != comment(campaign, direction, number) }
+    }
   }
 
   claim Wiki.save.calls.size == 1
@@ -71,14 +77,15 @@ pub fn settled(wiki: Wiki, record: Record, name: Str, current: Page) -> Entry? {
       page == name
         and revision == resolved.latest().base.revision + 1
         and (resolved.latest().fate is :saved)
-          == (found == comment(record.campaign, resolved.direction()))
+          == (found == comment(record.campaign, resolved.direction(), resolved.save_number()))
     }
   }
 
   entry = try record.entries.get(name)
   attempt = entry.latest()
   if attempt.fate is not :in_doubt or current == attempt.base { return none }
-  entry.with_fate(fate(wiki, name, attempt, comment(record.campaign, entry.direction())))
+  our_comment = comment(record.campaign, entry.direction(), entry.save_number())
+  entry.with_fate(fate(wiki, name, attempt, our_comment))
 }
 
 // The comment decides and not the text, since a colleague may have made the very same change.
@@ -88,11 +95,13 @@ fn fate(wiki: Wiki, name: Str, attempt: Attempt, our_comment: Str) -> Fate {
   if found == our_comment { :saved } else { :lost }
 }
 
-fn comment(campaign: Campaign, direction: Direction) -> Text {
+// Each of a page's saves has its own, so that one can't be taken for another.
+fn comment(campaign: Campaign, direction: Direction, save_number: Int) -> Text {
   verb = match direction {
     :rename => "Rename"
     :undo => "Undo renaming"
   }
 
-  "{verb} {campaign.old_term} to {campaign.new_term} ({campaign.id})"
+  part = if save_number == 1 { "" } else { ", part {save_number}" }
+  "{verb} {campaign.old_term} to {campaign.new_term}{part} ({campaign.id})"
 }
