@@ -7,6 +7,7 @@ import ./record { Attempt, Direction, Record }
 import ./rename { Rename }
 import ./report { Outcome, Tally }
 import ./saving
+import ./trails { Trail }
 import ./undo
 import ./wiki { Page, Trouble, Wiki }
 
@@ -98,14 +99,15 @@ fn Run.learn_headings(edit self, name: Str, page: Page) {
 
 fn Run.exact_changes(self, name: Str, page: Page) -> Set<Change> {
   if @direction() is :rename { return Set() }
-  renamed = @record.attempt(name, :rename, :saved) else return undo.exact_changes(page.text, [])
-  undo.exact_changes(renamed.base.text, renamed.plan.edits)
+  renamed =
+    @record.attempt(name, :rename, :saved) else return undo.exact_changes(Trail(page.text, []))
+  undo.exact_changes(Trail(renamed.base.text, renamed.plan.edits))
 }
 
 fn Run.plan(self, name: Str, text: Str, headings: Headings) -> Plan {
   if @direction() is :rename { return @rename.plan(name, text, headings) }
   renamed = @record.attempt(name, :rename, :saved) else return Plan {}
-  undo.plan(name, renamed.base.text, renamed.plan.edits, text, headings)
+  undo.plan(name, Trail(renamed.base.text, renamed.plan.edits), text, headings)
 }
 
 // With the history gone, a rename that's in doubt has to be taken to have arrived.
@@ -113,7 +115,7 @@ fn Run.plan_for_missing(self, name: Str) -> Plan {
   if @direction() is :rename { return Plan {} }
   renamed = @record.entries.get(name)?.rename else return Plan {}
   if renamed.fate is :lost { return Plan {} }
-  undo.plan(name, renamed.base.text, renamed.plan.edits, "", @headings)
+  undo.plan(name, Trail(renamed.base.text, renamed.plan.edits), "", @headings)
 }
 
 fn Run.change(edit self, name: Str, is_preview: Bool) -> Outcome {

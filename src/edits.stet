@@ -87,6 +87,15 @@ pub fn reversed(edits: [Edit]) -> List<Edit> {
   back
 }
 
+// Returns where each offset is once the edits are made. None may be inside an edit.
+pub fn moved(offsets: [Size], edits: [Edit]) -> List<Size> {
+  back = reversed(edits)
+  offsets.map(at => {
+    count = edits.partition_point(each => each.end() <= at)
+    if count == 0 { at } else { back[count - 1].end() + at - edits[count - 1].end() }
+  })
+}
+
 pub spec fn reverses(back: [Edit], edits: [Edit]) -> Bool {
   back.size == edits.size and every i in 0..edits.size {
     back[i].at == edits[i].at + growth(edits[..i])

@@ -3,16 +3,16 @@ import ./edits { Edit }
 import ./headings { Change, Headings }
 import ./markup { HeadingLink, Outline }
 import ./plans { Left, Lines, Plan, Reason, lists, lists_what_it_drops }
-import ./tracking
+import ./trails { Trail }
 
-// The rename made `renamed` to `original`. `known` has what the undo does to each page's
-// headings. A line that's left is given as it is now, or if it's gone, as the rename saved it.
-pub fn plan(page: Str, original: Str, renamed: [Edit], text: Str, known: Headings) -> Plan {
-  spec back = edits.reversed(renamed)
-  spec saved_text = edits.apply_to_text(original, renamed)
+// Takes back the trail's standing replacements. `known` has what the undo does to each page's
+// headings. A line that's left is given as it is now, or if it's gone, as the campaign left it.
+pub fn plan(page: Str, trail: Trail, text: Str, known: Headings) -> Plan {
+  spec back = edits.reversed(trail.standing)
+  spec saved_text = trail.text()
   spec then = Lines(saved_text)
   spec now = Lines(text)
-  spec found = places(then, back, now)
+  spec found = trail.places(now)
   spec outline = markup.parse(text)
 
   // Each edit takes back one of the rename's, on a line that still reads just as it was saved.
@@ -35,12 +35,11 @@ pub fn plan(page: Str, original: Str, renamed: [Edit], text: Str, known: Heading
   // All that's listed counts as skipped, and is quoted rightly.
   claim every left in result.left { is_true_skip(left, then, now) }
 
-  saved = edits.apply_to_text(original, renamed)
-  var plan = relocate(saved, edits.reversed(renamed), text)
+  var plan = relocate(trail, text)
   spec moved = plan
-  keep_links(edit plan, page, original, renamed, text, known)
+  keep_links(edit plan, page, trail.original, trail.standing, text, known)
   spec linked = plan
-  keep_headings(edit plan, text, exact_changes(original, renamed))
+  keep_headings(edit plan, text, exact_changes(trail))
 
   prove every each in back { is_undone_if_plain(each, plan, then, found, now, outline) } by {
     stays_undone(each, moved, plan, then, found, now, outline)
@@ -55,33 +54,37 @@ pub fn plan(page: Str, original: Str, renamed: [Edit], text: Str, known: Heading
 }
 
 // What the undo does to the page's headings if nobody has edited it.
-pub fn exact_changes(original: Str, renamed: [Edit]) -> Set<Change> {
-  saved = edits.apply_to_text(original, renamed)
-  Set.of(headings.changes(saved, markup.parse(saved), edits.reversed(renamed)))
+pub fn exact_changes(trail: Trail) -> Set<Change> {
+  saved = trail.text()
+  Set.of(headings.changes(saved, markup.parse(saved), edits.reversed(trail.standing)))
 }
 
 // Moves each edit from the saved text to where its line is now, or else notes why it's left.
-fn relocate(saved: Str, back: [Edit], text: Str) -> Plan {
-  spec was = Lines(saved)
+fn relocate(trail: Trail, text: Str) -> Plan {
+  spec wanted = edits.reversed(trail.standing)
+  spec saved_text = trail.text()
+  spec was = Lines(saved_text)
   spec lines = Lines(text)
-  spec paired = places(was, back, lines)
-  claim every each in result.edits { is_moved_from(each, back, was, lines) }
-  claim every each in back { is_undone_or_listed(each, result, was, paired, lines) }
+  spec paired = trail.places(lines)
+  claim every each in result.edits { is_moved_from(each, wanted, was, lines) }
+  claim every each in wanted { is_undone_or_listed(each, result, was, paired, lines) }
   claim every left in result.left { is_true_skip(left, was, lines) }
-  claim every each in back {
+  claim every each in wanted {
     is_undone_if_plain(each, result, was, paired, lines, markup.parse(text))
   }
 
   claim every made in result.edits {
-    any each in back {
+    any each in wanted {
       new_offset(each.at, was, paired, lines) == made.at
-        and not became_verbatim(markup.parse(saved), each.at, markup.parse(text), made.at)
+        and not became_verbatim(markup.parse(saved_text), each.at, markup.parse(text), made.at)
     }
   }
 
+  saved = trail.text()
+  back = edits.reversed(trail.standing)
   (then, now) = (Lines(saved), Lines(text))
   (outline_then, outline_now) = (markup.parse(saved), markup.parse(text))
-  found = places(then, back, now)
+  found = trail.places(now)
   unclaimed = unclaimed_lines(now, found)
 
   var plan = Plan {}
@@ -108,28 +111,6 @@ fn relocate(saved: Str, back: [Edit], text: Str) -> Plan {
 
   plan.edits.sort_by_int(each => each.at)  // Lines may have moved.
   plan
-}
-
-// The index of the current line that each saved one has become.
-fn places(then: Lines, back: [Edit], now: Lines) -> List<Size?> {
-  // Every line of an unchanged page is found, and so is any that has one copy then and one now.
-  claim if then.texts == now.texts { tracking.leaves_all_in_place(result) }
-  claim tracking.finds_unique_lines(result, then.texts, now.texts)
-  claim tracking.takes_no_line_twice(result)
-  claim tracking.pairs_equal_lines(result, then.texts, now.texts)
-
-  tracking.follow(then.texts, original_lines(then, back), now.texts)
-}
-
-// What each saved line would be with the rename taken back.
-fn original_lines(saved: Lines, back: [Edit]) -> List<Text> {
-  var lines: List<Text> = saved.texts.map(line => "{line}")
-  for group in back.chunks_by(each => saved.index_at(each.at)) {
-    index = saved.index_at(group[0].at)
-    lines[index] = edits.apply_within(saved.texts[index], saved.starts[index], group)
-  }
-
-  lines
 }
 
 fn unclaimed_lines(now: Lines, found: [Size?]) -> Set<Text> {

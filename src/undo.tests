@@ -10,7 +10,7 @@ fn rename_edits(from: Str, to: Str, text: Str) -> List<Edit> {
 
 // Renames Acme to Nimbus, and undoes that in the text that colleagues then left.
 fn undone(original: Str, now: Str, known: Headings = Headings()) -> (Text, List<plans.Reason>) {
-  result = plan("Home", original, rename_edits("Acme", "Nimbus", original), now, known)
+  result = plan("Home", Trail(original, rename_edits("Acme", "Nimbus", original)), now, known)
   (edits.apply_to_text(now, result.edits), result.left.map(left => left.reason))
 }
 
@@ -97,7 +97,7 @@ fn expect_round_trip(original: Str, terms: Terms) {
   saved = edits.apply_to_text(original, renamed)
   var known = Headings()
   known.learn("Home", saved, edits.reversed(renamed))
-  result = plan("Home", original, renamed, saved, known)
+  result = plan("Home", Trail(original, renamed), saved, known)
   expect edits.apply_to_text(saved, result.edits) == original and result.left.is_empty()
 }
 
