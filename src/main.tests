@@ -1151,3 +1151,89 @@ test "whatever the headings, a link to an anchor is reported just if it loses it
     }
   })
 }
+
+// ## Going back to a page in an undo
+
+const half_done: List<(Text, Text)> = [("G", "# Acme\n"), ("H", "Acme: [[G#Acme]]\n")]
+
+fn run_with_locked(pages: [Str], command: Str) -> CommandResult {
+  for page in pages { Peers.save_errors[page] = 403 }
+  run = run_command(command)
+  Peers.save_errors = Map()
+  run
+}
+
+test "a second undo takes back a link once its heading's page is unlocked" {
+  with_wiki(half_done, () => {
+    expect run_command(apply).exit_code == 0
+    expect run_with_locked(["G"], undo).exit_code == 3 and Peers.text("H") == "Acme: [[G#Nimbus]]\n"
+    expect run_command(undo) == CommandResult {
+      stdout: """
+        G
+          1 - # Nimbus
+          1 + # Acme
+        H
+          1 - Acme: [[G#Nimbus]]
+          1 + Acme: [[G#Acme]]
+        Made 2 replacements in 2 pages.
+
+        """,
+    }
+
+    for (name, text) in half_done { expect Peers.text(name) == text }
+    expect run_command(undo)
+      == CommandResult { stdout: "Made 0 replacements in 0 pages.\nAn earlier run did 2 pages.\n" }
+  })
+}
+
+test "a second undo finishes a page whose refused save would have left a link" {
+  with_wiki(half_done, () => {
+    expect run_command(apply).exit_code == 0
+    expect run_with_locked(["G", "H"], undo).exit_code == 3
+    for command in ["undo --record r", undo] {
+      run = run_command(command)
+      expect run.exit_code == 0 and run.stdout.contains(" 3 replacements in 2 pages.")
+      expect run.stdout.count("H\n") == 1 and not run.stdout.contains("kipped")
+    }
+
+    for (name, text) in half_done { expect Peers.text(name) == text }
+  })
+}
+
+test "a second undo takes back a line once a later campaign is undone, and nothing twice" {
+  with_wiki([("P", "Acme is here.\nAcme has Widgets.\n")], () => {
+    expect run_command(apply).exit_code == 0
+    expect run_command("rename Widgets Gadgets --record b --apply").exit_code == 0
+    expect run_command(undo).exit_code == 3
+    expect Peers.text("P") == "Acme is here.\nNimbus has Gadgets.\n"
+    expect run_command("undo --record b --apply").exit_code == 0
+    Peers.write("P", "Nimbus is here.\nNimbus has Widgets.\n")
+    run = run_command(undo)
+    expect Peers.text("P") == "Nimbus is here.\nAcme has Widgets.\n"
+    expect run.exit_code == 0 and run.stdout.ends_with("Made 1 replacement in 1 page.\n")
+  })
+}
+
+test "a second undo takes back a heading whose old name is free again, and the links to it" {
+  with_wiki([("G", "# Acme\n# Acme tips\n"), ("H", "Acme: [[G#Acme]] [[G#Acme tips]]")], () => {
+    expect run_command(apply).exit_code == 0
+    Peers.write("G", "# Nimbus\n# Nimbus tips\n# Acme\n")
+    if each(true, false) { Peers.save_errors["H"] = 403 }
+    expect run_command(undo).exit_code == 3
+    Peers.save_errors = Map()
+    Peers.write("G", "# Nimbus\n# Acme tips\n[a](#nimbus)")
+    expect broken_rows(run_command(undo).stdout) == ["(#nimbus) in G, line 3"]
+    expect Peers.text("G") == "# Acme\n# Acme tips\n[a](#nimbus)"
+    expect Peers.text("H") == "Acme: [[G#Acme]] [[G#Acme tips]]"
+  })
+}
+
+test "whatever fails in a second undo, running it again finishes it and keeps a colleague's work" {
+  with_wiki(half_done, () => {
+    expect run_command(apply).exit_code == 0 and run_with_locked(["G"], undo).exit_code == 3
+    Peers.rival_saves = [("H", "Nimbus\nAcme: [[G#Nimbus]]\n")]
+    _ = simulate(() => run_command(undo))
+    expect run_command(undo).exit_code == 0
+    expect Peers.text("G") == "# Acme\n" and Peers.text("H") == "Nimbus\nAcme: [[G#Acme]]\n"
+  })
+}
