@@ -47,6 +47,14 @@ pub fn expect_links_kept(before: Pages, after: Pages, report: Str) {
   }
 }
 
+// A later run also reports what an earlier one broke, so its report may have more.
+pub fn expect_parted_links_reported(before: Pages, after: Pages, report: Str) {
+  for line in 0..before.links.lines().size {
+    section = before.section(line) else continue
+    expect after.section(line) == section or report.contains("]] in H, line {line + 1}\n")
+  }
+}
+
 // Headings have the same name afterward just if they had before.
 pub fn expect_headings_kept_apart(before: Pages, after: Pages) {
   (then, now) = (before.headings.lines(), after.headings.lines())

@@ -589,7 +589,14 @@ test "undo reports a page that's gone if its rename may have arrived" {
 
 type Mishap = no_mishap | held_up | overtaken | reply_lost | rival | locked
 
-type Event = renames(Mishap) | undoes(Mishap) | adds_line | rewrites(line: u8) | held_saves_arrive
+type Event =
+  | renames(Mishap)
+  | undoes(Mishap)
+  | adds_line
+  | rewrites(line: u8)
+  | reverts_rewrites
+  | held_saves_arrive
+
 type Events = List<Event> where it.size <= 6
 
 // Each line differs from all before it, and would show a second replacement.
@@ -616,6 +623,7 @@ fn Event.happen(self) {
       lines[line % lines.size] += "!"
       Peers.write("A", lines.join("\n"))
     }
+    :reverts_rewrites => Peers.write("A", Peers.text("A").replace("!", ""))
     :held_saves_arrive => Peers.release_saves()
   }
 }
@@ -645,13 +653,20 @@ test "in any history, a page is renamed at most once, and each line is restored 
 ) {
   with_wiki([("A", "Acme Cloud Cloud a\nAcme Cloud Cloud b")], () => {
     Event.renames(first).happen()
+    if each(false, true) {
+      Event.rewrites(0).happen()
+      Event.undoes(:no_mishap).happen()
+    }
+
     for event in events { event.happen() }
     last = run_command(undo)
     Peers.release_saves()
 
     originals = audit(Peers.history["A"])
-    restored: Text =
-      Peers.history["A"].first_where(save => save.comment.starts_with("Undo"))?.text else ""
+    restored = Peers.history["A"]
+      .filter(save => save.comment.starts_with("Undo"))
+      .map(save => "{save.text}")
+      .join("\n")
     var skipped = 0
     for line, original in originals {
       is_reported = last.stdout.contains(" skipped (since rewritten or removed): {line}\n")
@@ -865,6 +880,11 @@ fn Access.impose(self, page: Str) {
   }
 }
 
+fn open_all_pages() {
+  (Peers.read_errors, Peers.save_errors) = (Map(), Map())
+  (Peers.locked_once_saved, Peers.addition_after_lost_reply) = (Set(), none)
+}
+
 test "whichever pages are refused in each run, any link keeps its section or is reported" (
   turns: Turns,
 ) {
@@ -878,8 +898,7 @@ test "whichever pages are refused in each run, any link keeps its section or is 
         link_model.expect_links_kept(before, latest_pages(), run.stdout)
       }
 
-      (Peers.read_errors, Peers.save_errors) = (Map(), Map())
-      (Peers.locked_once_saved, Peers.addition_after_lost_reply) = (Set(), none)
+      open_all_pages()
     }
   })
 }
@@ -1235,5 +1254,67 @@ test "whatever fails in a second undo, running it again finishes it and keeps a 
     _ = simulate(() => run_command(undo))
     expect run_command(undo).exit_code == 0
     expect Peers.text("G") == "# Acme\n" and Peers.text("H") == "Nimbus\nAcme: [[G#Acme]]\n"
+  })
+}
+
+type Refusals = List<(Access, Access)> where it.size <= 2
+
+fn run_despite_refusals(refusals: Refusals, command: Str) {
+  for (headings, links) in refusals {
+    headings.impose("G")
+    links.impose("H")
+    _ = run_command(command)
+    open_all_pages()
+  }
+}
+
+// H has identical lines and a wrapped term, and G may link back to it.
+fn twin_pages(names: Names, has_circle: Bool) -> Pages {
+  lines = names.map(name => "Acme\nCloud [[G#{name.text}]] [[#Acme Cloud]]\n\n")
+  Pages {
+    headings: link_model.heading_page(names)
+      + if has_circle { "Acme [[H#Acme Cloud]]" } else { "" },
+    links: "{(lines + lines).join("")}# Acme Cloud\n",
+  }
+}
+
+fn expect_nothing_saved(command: Str) {
+  history = Peers.history
+  _ = run_command(command)
+  expect Peers.history == history
+}
+
+test "whichever pages earlier undos were refused, one that's accepted gives back every page" (
+  names: Names,
+  has_circle: Bool,
+  refusals: Refusals,
+) {
+  before = twin_pages(names, has_circle)
+  with_wiki([("G", before.headings), ("H", before.links)], () => {
+    _ = run_command("rename {each(link_model.term_pairs)} --record r --apply")
+    run_despite_refusals(refusals, undo)
+    expect run_command(undo).exit_code == 0 and latest_pages() == before
+    expect_nothing_saved(undo)
+  })
+}
+
+test "whatever colleagues do to the headings between undos, any link keeps its section or is reported" (
+  names: Names,
+  steps: Steps,
+  later_steps: Steps?,
+) {
+  with_wiki([("G", link_model.heading_page(names)), ("H", link_model.link_page(names))], () => {
+    _ = run_command("rename {each(link_model.term_pairs)} --record r --apply")
+    Peers.write("G", link_model.after_steps(Peers.text("G"), steps))
+    _ = run_command(undo)
+    expect_nothing_saved(undo)
+
+    reverted = Peers.text("G").replace("##", "#")
+    Peers.write("G", link_model.after_steps(reverted, later_steps else []))
+    Peers.write("H", Peers.text("H") + link_model.link_page(Name.all))
+    before = latest_pages()
+    run = run_command(undo)
+    link_model.expect_parted_links_reported(before, latest_pages(), run.stdout)
+    expect_nothing_saved(undo)
   })
 }
