@@ -12,11 +12,6 @@
 - **Does "no passage is replaced twice" reach across records?** It's taken to, if the new term contains
   the old. Otherwise only the record can tell: renaming Acme Cloud to Acme turns "Acme Cloud Cloud" into
   "Acme Cloud", which a campaign with another record would replace.
-- **Should a later run go back to a page that it has partly done?** It doesn't: a campaign saves each page
-  once, and undoes it once. So a link that was left because its heading's page was locked is only reported
-  as broken once that page is done, and a line that undo skipped stays skipped even if it's put back as it
-  was, as by undoing a later campaign. That falls short of rule 4. Going back would take a record of
-  several saves for each page, and would give up the proof that no page is sent twice.
 - **Should undo report a cancel that the wiki refuses?** It doesn't, and exits with 0, since the usual
   cause is a locked page that refused the rename too. A held-up rename could still arrive if the page is
   unlocked. Reporting it would make every undo exit with 3 for as long as such a page is locked.
@@ -30,9 +25,10 @@
 ## Rules that must always hold
 1. Code, quotations and all text outside a replacement stay the same, character for character.
 2. A colleague's save is never overwritten.
-3. No passage is replaced twice, even if the new term contains the old or a run is repeated.
+3. No passage is replaced twice, or taken back twice, even if the new term contains the old, and however
+   often a run is repeated.
 4. Every change to the wiki can be undone from the record, whenever the run was cut off. If nobody
-   has edited since, undo gives back exactly the pages that were there.
+   has edited since, undo gives back exactly the pages that were there, once the wiki accepts its saves.
 5. Undo leaves any passage that someone has since rewritten, and says so.
 6. After a rename or an undo, a link that led to a section still leads to that same section, or is
    reported as broken.
@@ -84,6 +80,10 @@
 - A page whose text has half a surrogate pair, as from a cut emoji, is reported as refused.
 - A page that others save first 20 times in a row is left for the next run.
 - A campaign saves each page once. A mention that's added after that needs a new campaign.
+- A page that's saved again counts among this run's pages, and not the earlier run's. That save's comment
+  has its number, as in "part 2".
+- A save that was refused or never confirmed is sent again just as it was. If that leaves something that
+  can now be done, the same run saves the page once more, and prints both changes under one name.
 - Undo restores a line that has only moved. It skips one that has become code or a quotation, one
   that can't be told from an identical line, and a link whose heading keeps the new name,
   even if another heading has the old one.
@@ -91,7 +91,8 @@
   report it as broken.
 - Undoing a record from the first release takes apart the headings that it merged, and sends each
   link back to the section that it had before the rename.
-- A skipped line that no longer exists is reported with the number and text that the rename saved.
+- A skipped line that no longer exists is reported as the campaign left it, and numbered as if nobody else
+  had edited since its first save. A later undo lists each skipped line with the reason that holds then.
 - If a rename's save was never confirmed, undo first saves that page unchanged, so that the rename
   can't arrive later. That adds a revision to its history. If the wiki refuses, the rename is taken to
   have been refused too. Should it arrive after all, running undo again takes it back.

@@ -36,6 +36,12 @@ another, and the links to it.
 
 Give each campaign its own record folder. If a run is cut off, run the same command again, or undo it.
 
+A later run goes back to the pages that the campaign has saved, and saves one again if there's more to do:
+- **An undo** tries again each replacement that it skipped, as when a page was locked, or a later campaign
+  had changed the line and has now been undone. What it has taken back is never touched again.
+
+The campaign's own saves don't count as rewriting a line.
+
 | Exit code | Meaning |
 |-|-|
 | 0 | Done. |

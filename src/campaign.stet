@@ -1,9 +1,10 @@
 // One run over the whole wiki: it reads every page, and then goes through them one at a time.
 import tasks
-import ./headings { Change, Headings }
+import ./edits
+import ./headings { Headings }
 import ./links
 import ./plans { Plan }
-import ./record { Attempt, Direction, Record }
+import ./record { Attempt, Direction, Record, trail_of }
 import ./rename { Rename }
 import ./report { Outcome, Tally }
 import ./saving
@@ -18,6 +19,8 @@ type Run {
   wiki: Wiki,
   record: Record,
   rename: Rename,
+  // How many times earlier runs in this direction had saved each page, if they had.
+  earlier_saves: Map<Text, Size> = Map(),
   // The latest that's known of each page. In a preview, it's what the page would become.
   pages: Map<Text, Page> = Map(),
   headings: Headings = Headings(),
@@ -31,6 +34,10 @@ type Run {
 // reported.
 pub fn run(wiki: Wiki, take record: Record, rename: Rename, is_preview: Bool) -> Tally {
   var run = Run { wiki, record, rename }
+  for name in run.record.entries.keys() {
+    if run.save_count(name) > 0 { run.earlier_saves[name] = run.save_count(name) }
+  }
+
   var names = Set.of(wiki.names())
   names.extend(run.record.entries.keys())  // An undo reports pages that have been deleted.
   if not is_preview { run.record.save_campaign() }
@@ -46,12 +53,7 @@ pub fn run(wiki: Wiki, take record: Record, rename: Rename, is_preview: Bool) ->
   targets = Map.of(run.waiting.keys(), name => (name, run.targets(name)))
   for name in links.targets_first(targets) {
     _ = run.waiting.swap_remove(name)
-    outcome = run.change(name, is_preview) catch Trouble(trouble) {
-      run.give_up(name, trouble)
-      continue
-    }
-
-    run.tally.print_page(name, outcome)
+    run.finish(name, is_preview) catch Trouble(trouble) { run.give_up(name, trouble) }
   }
 
   for link in run.broken_links() { run.tally.print_broken_link(link) }
@@ -59,7 +61,13 @@ pub fn run(wiki: Wiki, take record: Record, rename: Rename, is_preview: Bool) ->
 }
 
 fn Run.broken_links(self) -> List<links.BrokenLink> {
-  links.broken(@rename, @pages, @headings, name => @record.attempt(name, @direction(), :saved))
+  links.broken(
+    @rename,
+    @pages,
+    @headings,
+    @earlier_saves,
+    name => @record.saves(name, @direction()),
+  )
 }
 
 // Fetches a page, and resolves any doubt about an earlier save of it that can be.
@@ -88,36 +96,80 @@ fn Run.read(edit self, name: Str, is_preview: Bool) {
 
 fn Run.direction(self) -> Direction { @record.campaign.direction }
 
+fn Run.save_count(self, name: Str) -> Size { @record.save_count(name, @direction()) }
+
 // A heading that can be linked to has no link in it, so its fate can be planned before any other
 // page's is known.
 fn Run.learn_headings(edit self, name: Str, page: Page) {
-  done = @record.attempt(name, @direction(), :saved)
-  attempt = done else @next_attempt(name, page, Headings())
-  @headings.learn(name, attempt.base.text, attempt.plan.edits, @exact_changes(name, page))
-  if done is not none { @headings.catch_up(name, page.text) }
+  @learn_saves(name, @next_attempt(name, page, Headings()))
 }
 
-fn Run.exact_changes(self, name: Str, page: Page) -> Set<Change> {
-  if @direction() is :rename { return Set() }
-  renamed =
-    @record.attempt(name, :rename, :saved) else return undo.exact_changes(Trail(page.text, []))
-  undo.exact_changes(Trail(renamed.base.text, renamed.plan.edits))
+// Works out what the page's saves so far, and then the next, do to its headings.
+fn Run.learn_saves(edit self, name: Str, next: Attempt) {
+  var saves = @record.saves(name, @direction())
+  if saves.is_empty() or not next.plan.edits.is_empty() { saves.push(next) }
+  var undoing: Trail? = none
+  if @direction() is :undo {
+    undoing = trail_of(@record.saves(name, :rename), []) else Trail(next.base.text, [])
+  }
+
+  @headings.forget(name)
+  for index, save in saves {
+    exact = undoing.map(trail => undo.exact_changes(trail)) else Set()
+    @headings.learn(name, save.base.text, save.plan.edits, exact)
+    if index + 1 < saves.size and edit undoing is some(trail) {
+      trail.add_undo(save.base.text, save.plan.edits)
+    }
+  }
+
+  if @save_count(name) > 0 {
+    @headings.catch_up(name, edits.apply_to_text(next.base.text, next.plan.edits))
+  }
 }
 
+// What's still to be done to the page, after the saves that the record has.
 fn Run.plan(self, name: Str, text: Str, headings: Headings) -> Plan {
-  if @direction() is :rename { return @rename.plan(name, text, headings) }
-  renamed = @record.attempt(name, :rename, :saved) else return Plan {}
-  undo.plan(name, Trail(renamed.base.text, renamed.plan.edits), text, headings)
+  renames = @record.saves(name, :rename)
+  if @direction() is :undo {
+    return plan_undo(name, renames, @record.saves(name, :undo), text, headings)
+  }
+
+  first = renames.first() else return @rename.plan(name, text, headings)
+  Plan { left: first.plan.unresolved() }
 }
 
 // With the history gone, a rename that's in doubt has to be taken to have arrived.
 fn Run.plan_for_missing(self, name: Str) -> Plan {
-  if @direction() is :rename { return Plan {} }
-  renamed = @record.entries.get(name)?.rename else return Plan {}
-  if renamed.fate is :lost { return Plan {} }
-  undo.plan(name, Trail(renamed.base.text, renamed.plan.edits), "", @headings)
+  if @direction() is :rename { return @plan(name, "", @headings) }
+  var renames = @record.saves(name, :rename)
+  if @record.attempt(name, :rename, :in_doubt) is some(attempt) { renames.push(attempt) }
+  plan_undo(name, renames, @record.saves(name, :undo), "", @headings)
 }
 
+fn plan_undo(name: Str, renames: [Attempt], undos: [Attempt], text: Str, known: Headings) -> Plan {
+  if undos.last() is some(last) and last.plan.left.is_empty() { return Plan {} }
+  undo.plan(name, trail_of(renames, undos) else return Plan {}, text, known)
+}
+
+// Gives the page its turn, and prints what became of it. An attempt that was in doubt was planned
+// by an earlier run, so it may leave something that can be done now.
+fn Run.finish(edit self, name: Str, is_preview: Bool) {
+  was_in_doubt = @record.attempt(name, @direction(), :in_doubt) is not none
+  var outcome = @change(name, is_preview)
+  if was_in_doubt and @pages.has(name) and outcome is :planned(text, plan) {
+    @learn_headings(name, @pages[name])
+    if not @plan(name, @pages[name].text, @headings).edits.is_empty() {
+      // The next plan lists again whatever still needs a person.
+      left = plan.left.filter(each => not each.reason.needs_person)
+      @tally.print_page(name, :planned(text, Plan { ..plan, left }))
+      outcome = @change(name, is_preview)
+    }
+  }
+
+  @tally.print_page(name, outcome)
+}
+
+// Saves the page once, if there's anything to do.
 fn Run.change(edit self, name: Str, is_preview: Bool) -> Outcome {
   // What's sent is what was planned for this page.
   claim before Run.send(_, sent_name, sent) {
@@ -128,18 +180,26 @@ fn Run.change(edit self, name: Str, is_preview: Bool) -> Outcome {
   }
 
   if @direction() is :undo and not is_preview { @cancel_rename_in_doubt(name) }
-  if @record.attempt(name, @direction(), :saved) is some(done) {
-    return :done_earlier(done.plan.unresolved())
-  }
-
+  save_count = @save_count(name)
   for tries in 0..max_tries {
-    invariant @record.attempt(name, @direction(), :saved) is none
+    page = @pages.get(name) else {
+      plan = @plan_for_missing(name)
+      return if save_count > 0 { :done_earlier(plan.unresolved()) } else { :planned("", plan) }
+    }
 
-    page = @pages.get(name) else return :planned("", @plan_for_missing(name))
+    // A page that's been saved only waits for others if it has more to do.
+    if save_count > 0 {
+      plan = @next_attempt(name, page, @headings).plan
+      if plan.edits.is_empty() { return :done_earlier(plan.unresolved()) }
+    }
+
     @check_targets(name, is_preview, is_retry: tries > 0)
     attempt = @next_attempt(name, page, @headings)
     outcome: Outcome = :planned(attempt.base.text, attempt.plan)
-    if attempt.plan.edits.is_empty() { return outcome }
+    if attempt.plan.edits.is_empty() {
+      return if save_count > 0 { :done_earlier(attempt.plan.unresolved()) } else { outcome }
+    }
+
     if is_preview or @send(name, attempt) {
       if is_preview {
         @record.remember(@record.entry_with(name, attempt).with_fate(:saved))
@@ -152,7 +212,7 @@ fn Run.change(edit self, name: Str, is_preview: Bool) -> Outcome {
     // The pause keeps this run from staying in step with another program that edits the page.
     _ = tasks.sleep(1ms * Random.below(1 + 50 * tries))
     @read(name, is_preview)
-    if @record.attempt(name, @direction(), :saved) is not none { return outcome }
+    if @save_count(name) > save_count { return outcome }
   }
 
   fail Trouble.unavailable("others saved it first {max_tries} times")
@@ -163,10 +223,11 @@ fn Run.send(edit self, name: Str, attempt: Attempt) -> Bool {
   proved require @record.may_try(name, attempt)
   claim before saving.send(_, _, sent_name, sent) { sent_name == name and sent == attempt }
 
+  save_count = @save_count(name)
   saving.send(@wiki, edit @record, name, attempt) catch Trouble(:refused(why)) {
     // What was refused may only be the repeat of a save that arrived.
     @read(name, is_preview: false)
-    if @record.attempt(name, @direction(), :saved) is none { fail Trouble.refused(why) }
+    if @save_count(name) == save_count { fail Trouble.refused(why) }
     true
   }
 }
@@ -215,10 +276,7 @@ fn Run.next_attempt(self, name: Str, page: Page, headings: Headings) -> Attempt 
     result.base == page and result.plan == @plan(name, page.text, headings)
   }
 
-  claim if @record.attempt(name, @direction(), :saved) is none
-      and not result.plan.edits.is_empty() {
-    @record.may_try(name, result)
-  }
+  claim if not result.plan.edits.is_empty() { @record.may_try(name, result) }
 
   @record.attempt(name, @direction(), :in_doubt)
     else Attempt { base: page, plan: @plan(name, page.text, headings) }
@@ -243,9 +301,10 @@ fn Run.assume_unchanged(edit self, name: Str) {
     @pages[name] = (@record.entries.get(name) else return).last_seen()
   }
 
-  if @record.attempt(name, @direction(), :saved) is none {
+  if @save_count(name) == 0 {
+    @headings.forget(name)
     @headings.learn(name, @pages[name].text, [])
   } else {
-    @learn_headings(name, @pages[name])
+    @learn_saves(name, Attempt { base: @pages[name], plan: Plan {} })
   }
 }

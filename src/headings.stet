@@ -88,7 +88,8 @@ pub spec fn has_clash(
   }
 }
 
-pub type Headings { by_page: Map<Text, Sections> }
+// For each page, what each of the campaign's saves in this direction does, oldest first.
+pub type Headings { by_page: Map<Text, List<Sections>> }
 
 data Sections {
   changes: List<Change> = [],
@@ -107,24 +108,25 @@ fn Sections.add(edit self, change: Change) {
 
 pub fn Headings.new() -> Headings { Headings { by_page: Map() } }
 
-// `made` is the edits that the run makes to this text.
+// Adds a save of the page, which makes these edits to this text.
 pub fn Headings.learn(edit self, page: Str, text: Str, made: [Edit], exact: Set<Change> = Set()) {
   var sections = Sections { exact }
   for change in changes(text, markup.parse(text), made) { sections.add(change) }
-  @by_page[page] = sections
+  @by_page.get_or_insert(page, []).push(sections)
 }
 
-// Takes in the names that others have added or removed since the page was saved.
+// Takes in the names that have been added or removed since each of the page's saves.
 pub fn Headings.catch_up(edit self, page: Str, text: Str) {
-  edit sections = @by_page[page]
   present = Set.of(changes(text, markup.parse(text), []))
-  sections.before.retain((_, index) => {
-    name = sections.changes[index].after
-    present.has(Change { before: name, after: name })
-  })
+  for edit sections in @by_page[page] {
+    sections.before.retain((_, index) => {
+      name = sections.changes[index].after
+      present.has(Change { before: name, after: name })
+    })
 
-  for change in present {
-    if not sections.after.has(change.after) { sections.add(change) }
+    for change in present {
+      if not sections.after.has(change.after) { sections.add(change) }
+    }
   }
 }
 
@@ -132,9 +134,28 @@ pub fn Headings.forget(edit self, page: Str) { _ = @by_page.swap_remove(page) }
 
 pub type LinkFate = had_no_section | keeps_section | loses_section
 
-// What becomes of a link to this page that has `name` before the run, and `new_name` after it.
-pub fn Headings.link_fate(self, page: Str, name: Str, new_name: Str) -> LinkFate {
-  sections = @by_page.get(page) else return :had_no_section
+// The first of the page's saves that takes this name from its section, or else the first of all.
+fn Headings.deciding_save(self, page: Str, name: Str, passed_over: Size) -> read Sections? {
+  saves = try @by_page.get(page)
+  wanted = key(name)
+  for index in passed_over..saves.size {
+    section = saves[index].before.get(wanted) else continue
+    if saves[index].after.get(wanted) != section { return saves[index] }
+  }
+
+  if passed_over == 0 { saves.first() } else { none }
+}
+
+// What becomes of a link to this page that has `name` before its saves, and `new_name` after them.
+// The first `passed_over` of those saves don't count.
+pub fn Headings.link_fate(
+  self,
+  page: Str,
+  name: Str,
+  new_name: Str,
+  passed_over: Size = 0,
+) -> LinkFate {
+  sections = @deciding_save(page, name, passed_over) else return :had_no_section
   from = sections.before.get(key(name)) else return :had_no_section
   to = sections.after.get(key(new_name)) else return :loses_section
   if from == to { return :keeps_section }
@@ -151,5 +172,5 @@ pub fn Headings.link_fate(self, page: Str, name: Str, new_name: Str) -> LinkFate
 // since the page was saved, there's no telling which of the two the link means.
 pub fn Headings.may_follow(self, page: Str, name: Str, new_name: Str) -> Bool {
   @link_fate(page, name, new_name) is :keeps_section
-    and (key(new_name) == key(name) or not @by_page[page].after.has(key(name)))
+    and (key(new_name) == key(name) or not @by_page[page][0].after.has(key(name)))
 }

@@ -47,12 +47,14 @@ type Step = enter(Text) | finish(Text)
 pub data BrokenLink { page: Text, line_number: Int, target: Text }
 
 // Returns the links that the run has parted from their sections, and those that miss their heading
-// because one has the old term and the other the new. `saved` gives the run's edit of a page.
+// because one has the old term and the other the new. `saves_of` gives a page's saves in the
+// run's direction, and `earlier` has how many of those were made by earlier runs.
 pub fn broken(
   rename: Rename,
   pages: Map<Text, Page>,
   known: Headings,
-  saved: fn(Str) -> Attempt?,
+  earlier: Map<Text, Size>,
+  saves_of: fn(Str) -> List<Attempt>,
 ) -> List<BrokenLink> {
   var actual = Set<(Text, Text)>(), if_renamed = Set<(Text, Text)>()
   for name, page in pages {
@@ -67,19 +69,28 @@ pub fn broken(
   for name, page in pages {
     lines = Lines(page.text)
     outline = markup.parse(page.text)
-    attempt = saved(name)
-    formerly = former_names(page.text, outline.links, attempt)
+    saves = saves_of(name)
+    formerly = former_names(page.text, outline.links, saves)
+
+    // A link may have come to a section since an earlier run saved its page.
+    recently =
+      earlier.get(name).map(count => former_names(page.text, outline.links, saves[count..]))
     var by_offset =
-      parted_anchors(page.text, outline, attempt).map(link => (link.start, "(#{link.anchor})"))
+      parted_anchors(page.text, outline, saves).map(link => (link.start, "(#{link.anchor})"))
     for index, link in outline.links {
       target: Text = link.target(name)
       heading = page.text[link.start..link.end]
       is_parted = formerly[index] is some(former)
         and known.link_fate(target, former, heading) is :loses_section
+      is_parted_anew = recently is some(names)
+        and names[index] is some(recent)
+        and known.link_fate(target, recent, heading, earlier.get(target) else 0) is :loses_section
       has_other_term = not actual.has((target, key(heading)))
         and (if_renamed.has((target, key(heading)))
           or actual.has((target, key(rename.of_heading(heading)))))
-      if is_parted or has_other_term { by_offset.push((link.start, "[[{link.page}#{heading}]]")) }
+      if is_parted or is_parted_anew or has_other_term {
+        by_offset.push((link.start, "[[{link.page}#{heading}]]"))
+      }
     }
 
     for (at, target) in by_offset.sorted() {
@@ -90,25 +101,35 @@ pub fn broken(
   found
 }
 
-fn parted_anchors(text: Str, outline: Outline, saved: Attempt?) -> List<AnchorLink> {
+fn parted_anchors(text: Str, outline: Outline, saves: [Attempt]) -> List<AnchorLink> {
   if outline.anchor_links.is_empty() { return [] }
-  attempt = saved else return []
-  parted = anchors.parted(attempt.base.text, attempt.plan.edits, text, outline)
+  var parted = Set<Text>()
+  for save in saves {
+    parted.add_all(anchors.parted(save.base.text, save.plan.edits, text, outline))
+  }
+
   outline.anchor_links.filter(link => parted.has(link.anchor))
 }
 
-// Returns the heading that each link named before the page was saved, or none if it's been added
-// since. Links that read alike are taken to be in the same order as they were then.
-fn former_names(text: Str, links: [HeadingLink], saved: Attempt?) -> List<Text?> {
+// Returns the heading that each link named before these saves, or none if it's been added since the
+// first of them. Links that read alike are taken to be in the same order as they were then.
+fn former_names(text: Str, links: [HeadingLink], saves: [Attempt]) -> List<Text?> {
   if links.is_empty() { return [] }
-  attempt = saved else return links.map(link => some("{text[link.start..link.end]}"))
+  var names: List<Text> = links.map(link => "{text[link.start..link.end]}")
+  var formerly = names.map(name => some(name))
+  for _, save in reverse saves {
+    var by_saved_link = Map<(Text, Text), List<Text>>()
+    for _, link in reverse markup.parse(save.base.text).links {
+      former = save.base.text[link.start..link.end]
+      heading = edits.apply_within(former, link.start, save.plan.edits)
+      by_saved_link.get_or_insert((link.page, heading), []).push(former)
+    }
 
-  var by_saved_link = Map<(Text, Text), List<Text>>()
-  for _, link in reverse markup.parse(attempt.base.text).links {
-    former = attempt.base.text[link.start..link.end]
-    heading = edits.apply_within(former, link.start, attempt.plan.edits)
-    by_saved_link.get_or_insert((link.page, heading), []).push(former)
+    for index, link in links {
+      formerly[index] = by_saved_link.get_or_insert((link.page, names[index]), []).pop()
+      if formerly[index] is some(former) { names[index] = former }
+    }
   }
 
-  links.map(link => by_saved_link.get_or_insert((link.page, text[link.start..link.end]), []).pop())
+  formerly
 }

@@ -28,7 +28,13 @@ test "a link is broken by the rename only if it would work with the other term" 
       },
     ),
   ])
-  expect broken(Rename { from: Term("Acme"), to: Term("Nimbus") }, pages, Headings(), _ => none)
+  expect broken(
+    Rename { from: Term("Acme"), to: Term("Nimbus") },
+    pages,
+    Headings(),
+    Map(),
+    _ => [],
+  )
     == [
       BrokenLink { page: "B", line_number: 1, target: "[[A#Acme one]]" },
       BrokenLink { page: "B", line_number: 3, target: "[[A#Nimbus two]]" },

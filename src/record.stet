@@ -6,6 +6,7 @@ import json { Json }
 import sha256
 import ./edits
 import ./plans { Plan }
+import ./trails { Trail }
 import ./wiki { Page }
 
 // `id` goes in the comment of each save, so that the wiki's history shows which were ours.
@@ -28,6 +29,14 @@ pub type Fate = in_doubt | saved | lost
 // The page once the attempt has taken effect.
 pub fn Attempt.result(self) -> Page {
   Page { revision: @base.revision + 1, text: edits.apply_to_text(@base.text, @plan.edits) }
+}
+
+// What these saves have done to their page. It's none if no rename has saved it.
+pub fn trail_of(renames: [Attempt], undos: [Attempt]) -> Trail? {
+  first = try renames.first()
+  var trail = Trail(first.base.text, first.plan.edits)
+  for save in undos { trail.add_undo(save.base.text, save.plan.edits) }
+  trail
 }
 
 // A page's latest attempt in each direction, and the saves that came before those, oldest first.
@@ -61,7 +70,7 @@ fn with_if_saved(earlier: [Attempt], latest: Attempt?) -> List<Attempt> {
   saves
 }
 
-fn Entry.save_count(self, direction: Direction) -> Int {
+fn Entry.save_count(self, direction: Direction) -> Size {
   match direction {
     :rename => @earlier_renames.size + if @rename.fate is :saved { 1 } else { 0 }
     :undo => @earlier_undos.size + if @undo?.fate is some(:saved) { 1 } else { 0 }
@@ -167,7 +176,7 @@ pub fn Record.saves(self, name: Str, direction: Direction) -> List<Attempt> {
   (@entries.get(name) else return []).saves(direction)
 }
 
-pub fn Record.save_count(self, name: Str, direction: Direction) -> Int {
+pub fn Record.save_count(self, name: Str, direction: Direction) -> Size {
   (@entries.get(name) else return 0).save_count(direction)
 }
 

@@ -28,6 +28,8 @@ pub data Tally {
   refused_pages: Int = 0,
   unfinished_pages: Int = 0,
   broken_links: Int = 0,
+  // A page that's saved twice in a row has two outcomes, but it's named and counted once.
+  last_changed: Text? = none,
 }
 
 pub fn Tally.print_page(edit self, name: Str, outcome: Outcome) {
@@ -39,16 +41,21 @@ pub fn Tally.print_page(edit self, name: Str, outcome: Outcome) {
   claim @needs_person
     == (old @needs_person or any left in outcome.left() { left.reason.needs_person })
 
+  is_new = @last_changed != name
   var lines = List<Text>()
   match outcome {
     :planned(text, plan) => {
       @replacements += plan.edits.size
-      if not plan.edits.is_empty() { @changed_pages += 1 }
+      if is_new and not plan.edits.is_empty() {
+        @changed_pages += 1
+        @last_changed = name
+      }
+
       @count(plan.left)
       lines = plan_lines(text, plan)
     }
     :done_earlier(unresolved) => {
-      @earlier_pages += 1
+      if is_new { @earlier_pages += 1 }
       @count(unresolved)
       lines = unresolved.map(left => numbered(left.line_number, left_row(left)))
     }
@@ -62,7 +69,7 @@ pub fn Tally.print_page(edit self, name: Str, outcome: Outcome) {
     }
   }
 
-  if not lines.is_empty() { print(name) }
+  if is_new and not lines.is_empty() { print(name) }
   for index, line in lines {
     invariant every done in lines[..index] { is_printed(indented(done)) }
 
