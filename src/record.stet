@@ -155,13 +155,20 @@ fn read<T: Json + Owned>(folder: Path, name: Str) -> T {
 }
 
 fn Entry.is_sound(self) -> Bool {
-  @rename.is_sound()
-    and @latest().is_sound()
-    and (@earlier_renames + @earlier_undos).all(save => save.fate is :saved and save.is_sound())
+  @rename.is_sound(:rename)
+    and (@undo?.is_sound(:undo) else true)
+    and @earlier_renames.all(save => save.fate is :saved and save.is_sound(:rename))
+    and @earlier_undos.all(save => save.fate is :saved and save.is_sound(:undo))
 }
 
-fn Attempt.is_sound(self) -> Bool {
-  edits.apply(@base.text, @plan.edits) is some(bytes) and bytes.utf8() is not none
+// The new term is never wrapped over two lines.
+fn Attempt.is_sound(self, direction: Direction) -> Bool {
+  @base.revision < Int.max_value()
+    and @plan.edits.all(
+      each => not (if direction is :undo { each.before } else { each.after }).has('\n')
+    )
+    and edits.apply(@base.text, @plan.edits) is some(bytes)
+    and bytes.utf8() is not none
 }
 
 // The page's latest attempt in this direction, if that has this fate.

@@ -34,7 +34,13 @@ test "a record reads back, whatever its pages are called" {
 test "a damaged record is refused" {
   begin(["A"])
   path: Path = "r/{file_name("A")}"
-  (part, damage) = each(("x a", "x c"), (`"A"`, `"B"`), ("edits", "e"))
+  (part, damage) = each(
+    ("x a", "x c"),
+    (`"A"`, `"B"`),
+    ("edits", "e"),
+    (":1,", ":9223372036854775807,"),
+    (`"b"`, `"b\n"`),
+  )
   io.save(path, io.read_text(path).replace(part, damage))
   expect load("r") fails Damaged { .. }
 }
