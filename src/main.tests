@@ -1318,3 +1318,146 @@ test "whatever colleagues do to the headings between undos, any link keeps its s
     expect_nothing_saved(undo)
   })
 }
+
+// ## Going back to a page in a rename
+
+test "a second rename changes a link once its heading's page is unlocked" {
+  with_wiki(half_done, () => {
+    expect run_with_locked(["G"], apply).exit_code == 3
+      and Peers.text("H") == "Nimbus: [[G#Acme]]\n"
+    expect run_command(apply) == CommandResult {
+      stdout: """
+        G
+          1 - # Acme
+          1 + # Nimbus
+        H
+          1 - Nimbus: [[G#Acme]]
+          1 + Nimbus: [[G#Nimbus]]
+        Made 2 replacements in 2 pages.
+
+        """,
+    }
+
+    expect Peers.text("G") == "# Nimbus\n" and Peers.text("H") == "Nimbus: [[G#Nimbus]]\n"
+    expect run_command(apply)
+      == CommandResult { stdout: "Made 0 replacements in 0 pages.\nAn earlier run did 2 pages.\n" }
+    expect Peers.history["H"].size == 3
+    expect run_command("undo --record r").stdout.contains("Would make 3 replacements in 2 pages.")
+    expect_exact_undo(half_done)
+  })
+}
+
+test "a second rename leaves a mention that was added since, and undo keeps it" {
+  added = each("More on Acme.\n", "See [[G#Acme Cloud]].\n")
+  with_wiki(half_done, () => {
+    expect run_with_locked(["G"], "{to_cloud} --apply").exit_code == 3
+    Peers.write("H", Peers.text("H") + added)
+    history = Peers.history
+    expect run_command(to_cloud).stdout.contains("Would make 2 replacements in 2 pages.")
+    expect Peers.history == history and run_command("{to_cloud} --apply").exit_code == 0
+    expect Peers.text("H") == "Acme Cloud: [[G#Acme Cloud]]\n{added}"
+    expect run_command(undo).exit_code == if added.has('#') { 3 } else { 0 }
+    expect Peers.text("G") == "# Acme\n" and Peers.text("H") == "Acme: [[G#Acme]]\n{added}"
+  })
+}
+
+test "a second rename reports a link whose line has been rewritten, or quoted" {
+  with_wiki(half_done, () => {
+    expect run_with_locked(["G"], apply).exit_code == 3
+    Peers.write("H", each("Nimbus, see [[G#Acme]]\n", "“Nimbus: [[G#Acme]]”\n"))
+    expect_broken(apply, "[[G#Acme]] in H")
+    expect Peers.text("G") == "# Nimbus\n" and Peers.history["H"].size == 3
+  })
+}
+
+test "a second rename finishes a page whose refused save would have left a link" {
+  with_wiki(half_done, () => {
+    expect run_with_locked(["G", "H"], apply).exit_code == 3
+    for command in [preview, apply] {
+      run = run_command(command)
+      expect run.exit_code == 0 and run.stdout.contains(" 3 replacements in 2 pages.")
+    }
+
+    expect Peers.text("H") == "Nimbus: [[G#Nimbus]]\n"
+    expect_exact_undo(half_done)
+  })
+}
+
+test "a second rename doesn't change a link ahead of its heading, even in a circle" {
+  with_wiki([("G", "# Acme\n[[H#Acme]]"), ("H", "# Acme\n[[G#Acme]]")], () => {
+    Peers.read_errors["G"] = 403
+    expect run_command(apply).exit_code == 3
+    Peers.read_errors = Map()
+    expect run_with_locked(["G"], apply).exit_code == 3 and Peers.history["H"].size == 2
+    expect run_command(apply).exit_code == 0 and Peers.text("H") == "# Nimbus\n[[G#Nimbus]]"
+  })
+}
+
+test "a second rename finishes the first release's, and still lists a heading that was left" {
+  with_wiki([("G", "# Acme\n"), ("H", "@: [[G#Acme]]\n# Acme\n# Nimbus")], () => {
+    if each(true, false) {
+      rename_as_first_release("Acme", "Nimbus")
+      file: Text = "r/page-{codec.hex(sha256.sha256("H"))}.json"
+      left = `{"line_number":1,"line":"Acme: [[G#Acme]]","reason":"no_heading"},`
+        + `{"line_number":2,"line":"# Acme","reason":"name_taken"}`
+      recorded = scenarios.read_file(file) else panic("it was just written")
+      scenarios.write_file(file, recorded.replace(`"left":[]`, "\"left\":[{left}]"))
+    } else {
+      Peers.write("H", Peers.text("H").replace("@", "Acme"))
+      _ = run_with_locked(["G"], apply)
+    }
+
+    for _ in 0..2 {
+      run = run_command(apply)
+      expect run.exit_code == 3
+        and left_rows(run.stdout) == ["2 left (another heading has that name)"]
+      expect Peers.text("H") == "Nimbus: [[G#Nimbus]]\n# Acme\n# Nimbus"
+    }
+
+    expect_exact_undo([("G", "# Acme\n"), ("H", "Acme: [[G#Acme]]\n# Acme\n# Nimbus")])
+  })
+}
+
+test "undo treats a line that two renames saved as one passage" {
+  with_wiki(half_done, () => {
+    expect run_with_locked(["G"], apply).exit_code == 3 and run_command(apply).exit_code == 0
+    Peers.write("H", "Rewritten.\n")
+    expect run_command(undo).stdout.ends_with(
+      "H\n  1 skipped (since rewritten or removed): Nimbus: [[G#Nimbus]]\n"
+        + "Made 1 replacement in 1 page.\nSkipped 1 passage.\n"
+    )
+
+    Peers.write("H", "Nimbus: [[G#Nimbus]]\n")
+    expect_exact_undo(half_done)
+  })
+}
+
+test "undo waits for a second rename that's in doubt and can't be canceled" {
+  with_wiki(half_done, () => {
+    expect run_with_locked(["G"], apply).exit_code == 3
+    expect run_with_locked(["H"], apply).exit_code == 3
+    expect run_command("undo --record r").stdout.contains("Would make 2 replacements in 2 pages.")
+    run = run_with_locked(["H"], undo)
+    expect run.exit_code == 3 and run.stdout.contains("H\n  refused: the wiki answered 403\n")
+    expect_exact_undo(half_done)
+  })
+}
+
+test "whatever fails in a second rename, it can be finished or undone" {
+  is_finished = each(true, false)
+  with_wiki(half_done, () => {
+    expect run_with_locked(["G"], apply).exit_code == 3
+    _ = simulate(() => run_command(apply))
+    if is_finished {
+      Peers.rival_saves = [("H", "Acme\n{Peers.text("H")}")]
+      expect run_command(apply).exit_code == 0
+        and Peers.text("H").ends_with("Nimbus: [[G#Nimbus]]\n")
+    }
+
+    added = if is_finished and Peers.rival_saves.is_empty() { "Acme\n" } else { "" }
+    Peers.rival_saves = []
+    expect run_command(undo).exit_code == 0
+    scenarios.wait(1m)
+    expect Peers.text("G") == "# Acme\n" and Peers.text("H") == "{added}Acme: [[G#Acme]]\n"
+  })
+}
