@@ -1461,3 +1461,25 @@ test "whatever fails in a second rename, it can be finished or undone" {
     expect Peers.text("G") == "# Acme\n" and Peers.text("H") == "{added}Acme: [[G#Acme]]\n"
   })
 }
+
+test "whichever pages earlier renames were refused, one that's accepted ends as a first would" (
+  names: Names,
+  has_circle: Bool,
+  refusals: Refusals,
+  undo_refusals: Refusals,
+) {
+  rename = "rename {each(link_model.term_pairs)} --apply --record"
+  before = twin_pages(names, has_circle)
+  with_wiki([("G", before.headings), ("H", before.links)], () => {
+    untroubled = run_command("{rename} s")
+    wanted = latest_pages()
+    expect run_command("undo --record s --apply").exit_code == 0
+
+    run_despite_refusals(refusals, "{rename} r")
+    expect run_command("{rename} r").exit_code == untroubled.exit_code and latest_pages() == wanted
+    expect_nothing_saved("{rename} r")
+
+    run_despite_refusals(undo_refusals, undo)
+    expect run_command(undo).exit_code == 0 and latest_pages() == before
+  })
+}
