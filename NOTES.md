@@ -79,7 +79,7 @@
   its links aren't checked.
 - A page whose text has half a surrogate pair, as from a cut emoji, is reported as refused.
 - A page that others save first 20 times in a row is left for the next run.
-- A campaign saves each page once. A mention that's added after that needs a new campaign.
+- On a page that it has saved, a rename only goes back for links, and not for a heading that it left.
 - A page that's saved again counts among this run's pages, and not the earlier run's. That save's comment
   has its number, as in "part 2".
 - A save that was refused or never confirmed is sent again just as it was. If that leaves something that
@@ -95,7 +95,8 @@
   had edited since its first save. A later undo lists each skipped line with the reason that holds then.
 - If a rename's save was never confirmed, undo first saves that page unchanged, so that the rename
   can't arrive later. That adds a revision to its history. If the wiki refuses, the rename is taken to
-  have been refused too. Should it arrive after all, running undo again takes it back.
+  have been refused too. Should it arrive after all, running undo again takes it back. If an earlier save of
+  that page is still to be undone, the page is reported as refused.
 - A page whose save is in doubt stays unfinished for as long as its history lacks the next revision.
 - If a page is gone and its rename was never confirmed, undo reports the rename's lines as skipped.
 - Once an undo has been applied, even in part, its record can't be used to rename again.

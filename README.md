@@ -37,10 +37,13 @@ another, and the links to it.
 Give each campaign its own record folder. If a run is cut off, run the same command again, or undo it.
 
 A later run goes back to the pages that the campaign has saved, and saves one again if there's more to do:
+- **A rename** changes each link that it left, once the campaign has renamed that link's heading. If
+  somebody has rewritten the link's line, it's reported as broken. A mention that was added since needs a
+  new campaign.
 - **An undo** tries again each replacement that it skipped, as when a page was locked, or a later campaign
   had changed the line and has now been undone. What it has taken back is never touched again.
 
-The campaign's own saves don't count as rewriting a line.
+The campaign's own saves don't count as rewriting a line, and undo takes back all of them.
 
 | Exit code | Meaning |
 |-|-|

@@ -50,7 +50,7 @@ pub fn run(wiki: Wiki, take record: Record, rename: Rename, is_preview: Bool) ->
     run.waiting.add(name)
   }
 
-  targets = Map.of(run.waiting.keys(), name => (name, run.targets(name)))
+  targets = Map.of(run.waiting.keys(), name => (name, run.unsettled_targets(name)))
   for name in links.targets_first(targets) {
     _ = run.waiting.swap_remove(name)
     run.finish(name, is_preview) catch Trouble(trouble) { run.give_up(name, trouble) }
@@ -110,7 +110,8 @@ fn Run.learn_saves(edit self, name: Str, next: Attempt) {
   if saves.is_empty() or not next.plan.edits.is_empty() { saves.push(next) }
   var undoing: Trail? = none
   if @direction() is :undo {
-    undoing = trail_of(@record.saves(name, :rename), []) else Trail(next.base.text, [])
+    renames = @record.saves(name, :rename)
+    undoing = if renames.is_empty() { Trail(next.base.text, []) } else { trail_of(renames, []) }
   }
 
   @headings.forget(name)
@@ -135,7 +136,15 @@ fn Run.plan(self, name: Str, text: Str, headings: Headings) -> Plan {
   }
 
   first = renames.first() else return @rename.plan(name, text, headings)
-  Plan { left: first.plan.unresolved() }
+
+  // A link that was left is on a line that was listed.
+  var plan = Plan {}
+  if first.plan.left.any(each => each.line.contains("[[")) {
+    plan = @rename.plan_links(name, trail_of(renames, []), text, headings)
+  }
+
+  for each in first.plan.unresolved() { plan.left.push_unique(each) }
+  plan
 }
 
 // With the history gone, a rename that's in doubt has to be taken to have arrived.
@@ -147,8 +156,11 @@ fn Run.plan_for_missing(self, name: Str) -> Plan {
 }
 
 fn plan_undo(name: Str, renames: [Attempt], undos: [Attempt], text: Str, known: Headings) -> Plan {
-  if undos.last() is some(last) and last.plan.left.is_empty() { return Plan {} }
-  undo.plan(name, trail_of(renames, undos) else return Plan {}, text, known)
+  if renames.is_empty() or undos.last() is some(last) and last.plan.left.is_empty() {
+    return Plan {}
+  }
+
+  undo.plan(name, trail_of(renames, undos), text, known)
 }
 
 // Gives the page its turn, and prints what became of it. An attempt that was in doubt was planned
@@ -179,7 +191,7 @@ fn Run.change(edit self, name: Str, is_preview: Bool) -> Outcome {
       }
   }
 
-  if @direction() is :undo and not is_preview { @cancel_rename_in_doubt(name) }
+  refusal = if @direction() is :undo { @cancel_rename_in_doubt(name, is_preview) } else { none }
   save_count = @save_count(name)
   for tries in 0..max_tries {
     page = @pages.get(name) else {
@@ -198,6 +210,11 @@ fn Run.change(edit self, name: Str, is_preview: Bool) -> Outcome {
     outcome: Outcome = :planned(attempt.base.text, attempt.plan)
     if attempt.plan.edits.is_empty() {
       return if save_count > 0 { :done_earlier(attempt.plan.unresolved()) } else { outcome }
+    }
+
+    // An undo can't be sent while a rename may still arrive in its place.
+    if @direction() is :undo and @record.attempt(name, :rename, :in_doubt) is not none {
+      fail refusal else Trouble.unavailable("a rename of it is still in doubt")
     }
 
     if is_preview or @send(name, attempt) {
@@ -232,22 +249,35 @@ fn Run.send(edit self, name: Str, attempt: Attempt) -> Bool {
   }
 }
 
-// Otherwise the rename could take effect after the undo had found nothing to do.
-fn Run.cancel_rename_in_doubt(edit self, name: Str) {
+// Otherwise the rename could take effect after the undo had found nothing to do. Returns the
+// wiki's refusal, if there's one.
+fn Run.cancel_rename_in_doubt(edit self, name: Str, is_preview: Bool) -> Trouble? {
   claim before saving.cancel(_, _, saved_name, saved_page) {
     saved_name == name
       and (old @pages).get(name) == saved_page
       and (old @record).attempt(name, :rename, :in_doubt) is not none
   }
 
-  page = @pages.get(name) else return
-  if @record.attempt(name, :rename, :in_doubt) is none { return }
-  saving.cancel(@wiki, @record.campaign, name, page)
+  page = try @pages.get(name)
+  if @record.attempt(name, :rename, :in_doubt) is none { return none }
+  if is_preview {
+    @record.remember(@record.entries[name].with_fate(:lost))
+    return none
+  }
+
+  refusal = saving.cancel(@wiki, @record.campaign, name, page)
   @read(name, is_preview: false)
+  refusal
 }
 
 fn Run.targets(self, name: Str) -> List<Text> {
   if @pages.get(name) is some(page) { links.targets(@rename, name, page.text) } else { [] }
+}
+
+// A rename only goes back for links, so a page that it has saved needn't come before any other.
+// That page is then in no circle, and its links never change ahead of their headings.
+fn Run.unsettled_targets(self, name: Str) -> List<Text> {
+  @targets(name).filter(target => @direction() is :undo or @save_count(target) == 0)
 }
 
 // Fails if the page has to wait, because what becomes of a heading that it links to isn't known.
@@ -276,7 +306,10 @@ fn Run.next_attempt(self, name: Str, page: Page, headings: Headings) -> Attempt 
     result.base == page and result.plan == @plan(name, page.text, headings)
   }
 
-  claim if not result.plan.edits.is_empty() { @record.may_try(name, result) }
+  claim if not result.plan.edits.is_empty()
+      and (@direction() is :rename or @record.attempt(name, :rename, :in_doubt) is none) {
+    @record.may_try(name, result)
+  }
 
   @record.attempt(name, @direction(), :in_doubt)
     else Attempt { base: page, plan: @plan(name, page.text, headings) }

@@ -31,11 +31,19 @@ pub fn Attempt.result(self) -> Page {
   Page { revision: @base.revision + 1, text: edits.apply_to_text(@base.text, @plan.edits) }
 }
 
-// What these saves have done to their page. It's none if no rename has saved it.
-pub fn trail_of(renames: [Attempt], undos: [Attempt]) -> Trail? {
-  first = try renames.first()
-  var trail = Trail(first.base.text, first.plan.edits)
+// What these saves have done to their page. There has to be a rename.
+pub fn trail_of(renames: [Attempt], undos: [Attempt]) -> Trail {
+  var trail = trail_of_renames(renames) else panic("each rename was planned from those before it")
   for save in undos { trail.add_undo(save.base.text, save.plan.edits) }
+  trail
+}
+
+fn trail_of_renames(renames: [Attempt]) -> Trail? {
+  var trail = Trail(renames[0].base.text, renames[0].plan.edits)
+  for save in renames[1..] {
+    if not trail.add_rename(save.base.text, save.plan.edits) { return none }
+  }
+
   trail
 }
 
@@ -159,6 +167,7 @@ fn Entry.is_sound(self) -> Bool {
     and (@undo?.is_sound(:undo) else true)
     and @earlier_renames.all(save => save.fate is :saved and save.is_sound(:rename))
     and @earlier_undos.all(save => save.fate is :saved and save.is_sound(:undo))
+    and (@earlier_renames.is_empty() or trail_of_renames(@earlier_renames + [@rename]) is not none)
 }
 
 // The new term is never wrapped over two lines.

@@ -63,6 +63,7 @@ test "a record is refused if any attempt doesn't fit its page, or splits a chara
     Entry { ..whole, undo: bad },
     Entry { ..whole, earlier_renames: [bad] },
     Entry { ..whole, earlier_undos: [bad] },
+    Entry { ..whole, earlier_renames: [good] },
   )
   io.save("r/{file_name("A")}", json.encode(entry))
   expect load("r") fails Damaged { .. }

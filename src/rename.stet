@@ -5,6 +5,7 @@ import ./headings { Change, Headings }
 import ./markup { Outline, Span }
 import ./plans { Lines, Plan, Reason }
 import ./terms { Mention, Term }
+import ./trails { Trail }
 
 // How many times a page may be read through to see what a second campaign would do to it.
 const max_blend_rounds = 10
@@ -71,6 +72,24 @@ pub fn Rename.plan(self, page: Str, text: Str, known: Headings) -> Plan {
   prove every each in plan.edits { drafted.edits.has(each) }
   prove every each in plan.edits { is_in_prose(each, outline) }
   proof edits.own_places_fit(text, plan.edits)
+  plan
+}
+
+// For a page that the campaign has saved, changes just the links that it left there and that can
+// now follow their headings.
+pub fn Rename.plan_links(self, page: Str, trail: Trail, text: Str, known: Headings) -> Plan {
+  outline = markup.parse(text)
+  wanted = @plan(page, text, known).edits.filter(each => outline.link_at(each.at) is not none)
+  if wanted.is_empty() { return Plan {} }
+
+  var plan = Plan {}
+  for index, offset in trail.unreplaced_offsets(text, wanted) {
+    if offset is not none { plan.edits.push(wanted[index]) }
+  }
+
+  // A link may be part of a heading's name.
+  changes = headings.changes(text, outline, plan.edits)
+  headings.hold_back(edit plan, Lines(text), outline, changes, contested(changes), :name_taken)
   plan
 }
 

@@ -43,8 +43,8 @@ pub fn send(wiki: Wiki, edit record: Record, name: Str, attempt: Attempt) -> Boo
 }
 
 // Saves a page unchanged, so that an attempt on this revision that's still on its way can't take
-// effect. If the wiki refuses that, it would refuse the attempt too.
-pub fn cancel(wiki: Wiki, campaign: Campaign, name: Str, page: Page) {
+// effect. If the wiki refuses that, it would refuse the attempt too, and this returns why.
+pub fn cancel(wiki: Wiki, campaign: Campaign, name: Str, page: Page) -> Trouble? {
   // The wiki is sent the page's own text, to go on top of its own revision.
   claim before Wiki.save(_, saved_name, revision, text, _) {
     saved_name == name and revision == page.revision and text == page.text
@@ -61,7 +61,11 @@ pub fn cancel(wiki: Wiki, campaign: Campaign, name: Str, page: Page) {
   claim if succeeds { Wiki.save never failed :unavailable(_) }
 
   summary = "Cancel an unconfirmed rename ({campaign.id})"
-  _ = wiki.save(name, page.revision, page.text, summary) catch :refused(_) {}
+  _ = wiki.save(name, page.revision, page.text, summary) catch :refused(why) {
+    return Trouble.refused(why)
+  }
+
+  none
 }
 
 // Given the page as it is now, returns its entry with the doubt resolved, if there was one and it

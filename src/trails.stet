@@ -25,6 +25,47 @@ pub fn Trail.new(original: Str, made: [Edit]) -> Trail {
 // The page as the campaign would have left it, if nobody else had edited.
 pub fn Trail.text(self) -> Text { edits.apply_to_text(@original, @standing) }
 
+// Takes in a later rename's save, which made these edits to `text`. Returns false if they couldn't
+// have been planned from this trail.
+pub fn Trail.add_rename(edit self, text: Str, made: [Edit]) -> Bool {
+  var offsets = List<Size>(), standing = copy @standing
+  for at in @unreplaced_offsets(text, made) { offsets.push(at else return false) }
+  for index, at in edits.moved(offsets, edits.reversed(@standing)) {
+    standing.push(Edit { ..made[index], at })
+  }
+
+  standing.sort_by_int(each => each.at)
+  if edits.apply(@original, standing) is none { return false }
+  @standing = standing
+  @later_saves.push(Save { base: text, edits: made })
+  true
+}
+
+// Returns where each of these edits of `text` would be in `text()`. That's none if its line has
+// been rewritten or added, or if it would touch what the campaign has already replaced.
+pub fn Trail.unreplaced_offsets(self, text: Str, wanted: [Edit]) -> List<Size?> {
+  saved = @text()
+  (then, now) = (Lines(saved), Lines(text))
+  var sources = Map<Size, Size>(), replaced = Set<Int>()
+  for line, found in @places(now) {
+    if found is some(place) { sources[place] = line }
+  }
+
+  for each in edits.reversed(@standing) {
+    for at in each.at..each.end() { replaced.add(at) }
+  }
+
+  wanted.map(each => {
+    place = now.index_at(each.at)
+    start = then.starts[try sources.get(place)] + each.at - now.starts[place]
+    for at in start..start + each.before.size {
+      if replaced.has(at) { return none }
+    }
+
+    some(Size(start))
+  })
+}
+
 // Takes in an undo's save, which made these edits to `text`.
 pub fn Trail.add_undo(edit self, text: Str, made: [Edit]) {
   saved = @text()

@@ -54,3 +54,22 @@ test "an undo doesn't settle which of two identical lines is left, by changing t
   trail = undone("a", "b", "x\n^a\nb\n^a 2", "x\nb\n^b 2")
   expect trail.places(Lines("x\nb\na 2")) == [0, none, none, 2]
 }
+
+// The trail after a later rename of a to b at the marks.
+fn Trail.renamed_again(self, page: Str) -> Trail? {
+  (text, made) = marked(page, "a", "b")
+  var trail = self
+  if trail.add_rename(text, made) { trail } else { none }
+}
+
+test "a later rename's replacements stand among the first's, wherever their lines had moved to" {
+  (original, made) = marked("^a a\na ^a", "a", "aa")
+  trail = Trail(original, made).renamed_again("^a aa\nnew\naa ^a") else panic("both are unreplaced")
+  expect trail.text() == "aa b\nb aa" and trail.standing.map(each => each.at) == [0, 2, 4, 6]
+  expect trail.places(Lines("b aa\nnew\naa b")) == [2, 0]
+}
+
+test "a later rename can't replace a replacement, or touch a line that's rewritten or new" {
+  (original, made) = marked("^a a", "a", "aa")
+  expect Trail(original, made).renamed_again(each("^aa a", "a^a a", "aa ^a!", "aa a\n^a")) is none
+}
