@@ -15,8 +15,8 @@ PAGE_COUNT = 500
 BUSY_PAGES = [f"P{number}" for number in range(0, PAGE_COUNT, 50)]
 
 
-def all_pages(name):
-    """Every page, as it should be while the product has this name."""
+def all_pages(name, late_name):
+    """Every page, as it should be while the product has this name, and `late_name` in links to Late."""
     pages = {
         f"P{number}": f"# {name} setup\nSee [[P{(number + 1) % PAGE_COUNT}#{name} setup]].\n\n"
         + f"{name.upper()} is `acme`, and {name.lower()} is “Acme”.\r\n" * 100
@@ -30,6 +30,9 @@ def all_pages(name):
     pages["Many headings"] = "".join(f"# {name} {number}\n[[#{name} {number}]]\n" for number in range(20_000))
     title = f"{name} /acme " * 20_000
     pages["One long heading"] = f"# {title}\n[[#{title}]]"
+    pages["Tags"] = f"<code>Acme</code> <pre a='>'>\n\nAcme</pre> {name} <pre " * 20_000 + "<code>Acme" * 50_000
+    pages["Anchors"] = "".join(f"# Part {number}\n[{name}](#part-{number})\n" for number in range(20_000)) + "](#" * 100_000
+    pages["Late links"] = f"{name} [[Late#{late_name}]]\n\n" * 20_000 + f"{name} [[Late#{late_name}]] " * 20_000 + "\n"
     return pages
 
 
@@ -37,6 +40,11 @@ def call(name, body=None):
     data = body and json.dumps(body).encode()
     request = Request(f"{URL}/page?name={name.replace(' ', '%20')}", data, method="PUT" if body else "GET")
     return json.load(urlopen(request))
+
+
+def replace_in(name, old, new):
+    page = call(name)
+    call(name, {"base_revision": page["revision"], "text": page["text"].replace(old, new), "comment": ""})
 
 
 def colleague(added, stop):
@@ -51,7 +59,7 @@ def colleague(added, stop):
                 assert error.code == 409
 
 
-def check(arguments, name, added):
+def check(arguments, name, late_name, added, exit_code=0):
     stop = threading.Event()
     thread = threading.Thread(target=colleague, args=(added, stop))
     thread.start()
@@ -63,9 +71,9 @@ def check(arguments, name, added):
     stop.set()
     thread.join()
     print(arguments, f"{time.monotonic() - started:.1f} s, {len(run.stdout)} characters printed")
-    assert run.returncode == 0, run.stdout[-500:] + run.stderr
+    assert run.returncode == exit_code, run.stdout[-500:] + run.stderr
     assert len(run.stdout) < 50_000_000
-    for page, text in all_pages(name).items():
+    for page, text in all_pages(name, late_name).items():
         assert call(page)["text"] == text + "More.\n" * added.get(page, 0), page
 
 
@@ -79,7 +87,8 @@ def wait_for_wiki():
 
 
 Path("pages").mkdir()
-for page, text in all_pages("Acme").items():
+Path("pages/Late.md").write_text("# Soon")
+for page, text in all_pages("Acme", "Acme").items():
     Path(f"pages/{page}.md").write_bytes(text.encode())
 
 demo = Path(__file__).resolve().parent.parent / "demo/wiki.py"
@@ -87,10 +96,20 @@ wiki = subprocess.Popen([sys.executable, demo, "pages", os.environ["PORT"]])
 try:
     wait_for_wiki()
     added = dict.fromkeys(BUSY_PAGES, 0)
-    check(["rename", "Acme", "Acme Cloud"], "Acme", added)
-    check(["rename", "Acme", "Acme Cloud", "--apply"], "Acme Cloud", added)
-    check(["rename", "Acme", "Acme Cloud", "--apply"], "Acme Cloud", added)
+    rename = ["rename", "Acme", "Acme Cloud"]
+    check(rename, "Acme", "Acme", added)
+    check([*rename, "--apply"], "Acme Cloud", "Acme", added)
     assert Path("record").stat().st_mode & 0o077 == 0, "others can read the record"
-    check(["undo", "--apply"], "Acme", added)
+
+    # The second rename and the second undo each go back for the links to Late.
+    replace_in("Late", "Soon", "Acme")
+    replace_in("Late links", " \n", " \nMore.\n")
+    added["Late links"] = 1
+    check([*rename, "--apply"], "Acme Cloud", "Acme Cloud", added)
+    check([*rename, "--apply"], "Acme Cloud", "Acme Cloud", added)
+    replace_in("Late", "#", "##")
+    check(["undo", "--apply"], "Acme", "Acme Cloud", added, exit_code=3)
+    replace_in("Late", "##", "#")
+    check(["undo", "--apply"], "Acme", "Acme", added)
 finally:
     wiki.kill()
