@@ -1,4 +1,5 @@
 // One run over the whole wiki: it reads every page, and then goes through them one at a time.
+import io
 import tasks
 import ./edits
 import ./headings { Headings }
@@ -33,6 +34,8 @@ type Run {
 // Fails if the wiki can't be reached or the record can't be written. Trouble with one page is only
 // reported.
 pub fn run(wiki: Wiki, take record: Record, rename: Rename, is_preview: Bool) -> Tally {
+  claim if is_preview { Wiki.save never called and io.save never called }
+
   var run = Run { wiki, record, rename }
   for name in run.record.entries.keys() {
     if run.save_count(name) > 0 { run.earlier_saves[name] = run.save_count(name) }
@@ -166,6 +169,8 @@ fn plan_undo(name: Str, renames: [Attempt], undos: [Attempt], text: Str, known: 
 // Gives the page its turn, and prints what became of it. An attempt that was in doubt was planned
 // by an earlier run, so it may leave something that can be done now.
 fn Run.finish(edit self, name: Str, is_preview: Bool) {
+  claim if is_preview { Wiki.save never called and io.save never called }
+
   was_in_doubt = @record.attempt(name, @direction(), :in_doubt) is not none
   var outcome = @change(name, is_preview)
   if was_in_doubt and @pages.has(name) and outcome is :planned(text, plan) {

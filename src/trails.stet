@@ -190,6 +190,11 @@ fn confirmed(guesses: [Size?], saved: [Str], current: [Str]) -> List<Size?> {
 
   var found = List<Size?>(), taken = Set<Size>()
   for index, guess in guesses {
+    invariant tracking.takes_no_line_twice(found)
+    invariant every place in found {
+      if place is some(line) { taken.has(line) }
+    }
+
     if guess is some(at) and current.get(at) == saved[index] and not taken.has(at) {
       taken.add(at)
       found.push(at)
