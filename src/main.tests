@@ -1072,6 +1072,25 @@ test "tags nest, and one that's never closed runs to the end of the page" {
   })
 }
 
+test "an unconfirmed rename from before HTML tags were left isn't sent as it was" {
+  with_wiki([("P", "<code>@</code> @")], () => {
+    rename_as_first_release("Acme", "Nimbus")
+    Peers.history["P"].truncate(1)
+    file: Text = "r/page-{codec.hex(sha256.sha256("P"))}.json"
+    recorded = scenarios.read_file(file) else panic("it was just written")
+    scenarios.write_file(file, recorded.replace(`"saved"`, `"in_doubt"`))
+
+    expect run_with_locked(["P"], apply).stdout.starts_with("P\n  refused: the wiki answered 403\n")
+    for command in [preview, apply] {
+      run = run_command(command)
+      expect run.exit_code == 0 and run.stdout.contains(" 1 replacement in 1 page.")
+    }
+
+    expect Peers.text("P") == "<code>Acme</code> Nimbus"
+    expect_exact_undo([("P", "<code>Acme</code> Acme")])
+  })
+}
+
 // ## Links to anchors
 
 fn broken_rows(report: Str) -> List<Text> {
