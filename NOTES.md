@@ -97,6 +97,8 @@
   can't arrive later. That adds a revision to its history. If the wiki refuses, the rename is taken to
   have been refused too. Should it arrive after all, running undo again takes it back. If an earlier save of
   that page is still to be undone, the page is reported as refused.
+- A rename cancels an unconfirmed save in the same way, and plans it afresh, if an earlier release planned
+  it and it would change code, a quotation or an address.
 - A page whose save is in doubt stays unfinished for as long as its history lacks the next revision.
 - If a page is gone and its rename was never confirmed, undo reports the rename's lines as skipped.
 - Once an undo has been applied, even in part, its record can't be used to rename again.

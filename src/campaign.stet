@@ -4,6 +4,7 @@ import tasks
 import ./edits
 import ./headings { Headings }
 import ./links
+import ./markup
 import ./plans { Plan }
 import ./record { Attempt, Direction, Record, trail_of }
 import ./rename { Rename }
@@ -196,7 +197,12 @@ fn Run.change(edit self, name: Str, is_preview: Bool) -> Outcome {
       }
   }
 
-  refusal = if @direction() is :undo { @cancel_rename_in_doubt(name, is_preview) } else { none }
+  refusal = if @has_unwanted_rename(name) {
+    @cancel_rename_in_doubt(name, is_preview)
+  } else {
+    none
+  }
+
   save_count = @save_count(name)
   for tries in 0..max_tries {
     page = @pages.get(name) else {
@@ -217,8 +223,8 @@ fn Run.change(edit self, name: Str, is_preview: Bool) -> Outcome {
       return if save_count > 0 { :done_earlier(attempt.plan.unresolved()) } else { outcome }
     }
 
-    // An undo can't be sent while a rename may still arrive in its place.
-    if @direction() is :undo and @record.attempt(name, :rename, :in_doubt) is not none {
+    // Nothing else can be sent while that rename may still arrive in its place.
+    if @has_unwanted_rename(name) {
       fail refusal else Trouble.unavailable("a rename of it is still in doubt")
     }
 
@@ -254,8 +260,16 @@ fn Run.send(edit self, name: Str, attempt: Attempt) -> Bool {
   }
 }
 
-// Otherwise the rename could take effect after the undo had found nothing to do. Returns the
-// wiki's refusal, if there's one.
+// Whether a rename is in doubt that mustn't take effect. It may be too late for it, or an earlier
+// release may have planned it, that took more of a page for prose.
+fn Run.has_unwanted_rename(self, name: Str) -> Bool {
+  attempt = @record.attempt(name, :rename, :in_doubt) else return false
+  if @direction() is :undo { return true }
+  outline = markup.parse(attempt.base.text)
+  attempt.plan.edits.any(each => outline.span_at(each.at)?.kind is not some(:prose))
+}
+
+// Returns the wiki's refusal, if there's one.
 fn Run.cancel_rename_in_doubt(edit self, name: Str, is_preview: Bool) -> Trouble? {
   claim before saving.cancel(_, _, saved_name, saved_page) {
     saved_name == name
@@ -263,10 +277,11 @@ fn Run.cancel_rename_in_doubt(edit self, name: Str, is_preview: Bool) -> Trouble
       and (old @record).attempt(name, :rename, :in_doubt) is not none
   }
 
-  page = try @pages.get(name)
+  page = copy try @pages.get(name)
   if @record.attempt(name, :rename, :in_doubt) is none { return none }
   if is_preview {
     @record.remember(@record.entries[name].with_fate(:lost))
+    @learn_headings(name, page)
     return none
   }
 
