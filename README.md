@@ -133,17 +133,30 @@ and that no more is left on that account than has to be.
 **A page's undo.** It's proved that:
 - Making edits changes each replaced stretch once and keeps every other byte, and making their reverse
   gives back the original exactly.
-- Each edit takes back one of the rename's, at the same place in a line that reads just as the rename
-  saved it. None starts in what the parser finds to have since become code or a quotation.
-- Each of the rename's edits is taken back, or else its line is listed as skipped, with its text.
-- Every line of an unchanged page is found again. So is any line that isn't blank, and has one copy
-  then and one now. No two lines are found in the same place.
+- Each edit takes back a replacement that still stands, at the same place in a line that reads just as the
+  campaign left it. None starts in what the parser finds to have since become code or a quotation.
+- Each replacement that still stands is taken back, or else its line is listed as skipped, with its text.
+- Every line is found again on a page that nobody else has edited. If the campaign has saved the page just
+  once, so is any line that isn't blank, and has one copy then and one now. No two lines are found in the
+  same place.
 - On a line that's found, an edit is only skipped in code, a quotation, a heading or a link to one.
 
-A place that the parser finds to be code or a quotation even as the rename saved it is undone regardless.
+A place that the parser finds to be code or a quotation even as the campaign left it is undone regardless.
 
 Only tested: choosing among identical lines, and which headings and links are skipped. So it's also
 only tested that none of those is skipped if nobody has edited.
+
+**Going back to a page.** No replacement is made twice, or taken back twice, as far as lines are told
+apart rightly. It's proved that:
+- Once a page has been saved, any more edits are planned from all the saves that the record has for it.
+- A later rename makes only edits that a first one would, and only in links. Each is on a line that reads
+  just as the campaign left it, and has no byte of an earlier replacement.
+- Each of a rename's edits adds a replacement to those that stand. An undo's save strikes off just the
+  ones that it took back.
+
+Only tested: finding lines when both the campaign and others have edited since its first save, working out
+where a later rename's replacement was in the original page, that every link that can now follow does, and
+that a page whose last undo skipped nothing needs no more.
 
 **Saving.** It's proved that:
 - The wiki is sent just two kinds of save. One has the text and the revision number that an edit was
@@ -151,23 +164,23 @@ only tested that none of those is skipped if nobody has edited.
   page's last known text and revision number, unchanged.
 - Before an edit is sent, campaign.json has been saved, and so has the page's own file in the record,
   as JSON that reads back as that edit.
-- A page's rename or undo is never sent again once the record has it as saved. One that's in doubt is
-  only sent again as it was. Neither is ever dropped from the record.
+- While a rename or an undo of a page is in doubt, no other edit is sent for it, and that one only as it
+  was. Neither such a save nor one that arrived is ever dropped from the record.
 - Without `--apply`, the program never calls the functions that save a page or write the record.
 
-Only tested: loading and locking the record, reading the wiki's replies, handing a page's recorded rename
-to its undo, and redoing an edit after a conflict.
+Only tested: loading and locking the record, reading the wiki's replies, and redoing an edit after a conflict.
 That no colleague's save is overwritten also rests on the wiki's 409.
 
 **The report.** It's proved that printing a page's outcome prints a row for each line that's listed,
 and notes any skip, and that the exit code isn't 0 if one is noted. The rows' wording, and that each
-page's outcome is printed and counted, are only tested.
+page's outcome is printed and counted, are only tested. So is finding the broken links, of either kind.
 
 **Checked as it runs:** edits are tested against their text whenever they're made, or read from a record.
+So is that no two of a page's replacements overlap, over all its renames.
 
 **The tests** compare the program with plain models on generated input: for finding the term, for
-whether a link keeps its section or is reported, even if pages are locked or hidden,
-and for each revision in a history of renames, undos,
+whether a link or an anchor keeps its section or is reported, even if pages are locked or hidden,
+for whether repeated runs end as an untroubled one would, and for each revision in a history of renames, undos,
 late saves and colleagues' edits. Rename and undo each run against a fake wiki with lost and late
 calls, kills, power cuts and a failing disk. test/large.py runs the built program on 500 pages and
 some very large ones, while a colleague edits.

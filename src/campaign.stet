@@ -134,6 +134,18 @@ fn Run.learn_saves(edit self, name: Str, next: Attempt) {
 
 // What's still to be done to the page, after the saves that the record has.
 fn Run.plan(self, name: Str, text: Str, headings: Headings) -> Plan {
+  spec renamed = @record.saves(name, :rename)
+  spec undone = @record.saves(name, :undo)
+
+  // Once a page has been saved, any more edits are planned from the trail of all its saves.
+  claim if @direction() is :rename and not renamed.is_empty() and not result.edits.is_empty() {
+    result.edits == @rename.plan_links(name, trail_of(renamed, []), text, headings).edits
+  }
+
+  claim if @direction() is :undo and not result.edits.is_empty() {
+    result == undo.plan(name, trail_of(renamed, undone), text, headings)
+  }
+
   renames = @record.saves(name, :rename)
   if @direction() is :undo {
     return plan_undo(name, renames, @record.saves(name, :undo), text, headings)

@@ -33,12 +33,24 @@ pub fn Attempt.result(self) -> Page {
 
 // What these saves have done to their page. There has to be a rename.
 pub fn trail_of(renames: [Attempt], undos: [Attempt]) -> Trail {
+  // It takes in every save.
+  claim every save in undos {
+    any Trail.add_undo(_, text, made) returned _ {
+      text == save.base.text and made == save.plan.edits
+    }
+  }
+
   var trail = trail_of_renames(renames) else panic("each rename was planned from those before it")
   for save in undos { trail.add_undo(save.base.text, save.plan.edits) }
   trail
 }
 
 fn trail_of_renames(renames: [Attempt]) -> Trail? {
+  claim if result is some(found) {
+    found.original == renames[0].base.text
+      and found.standing.size == renames.sum(save => save.plan.edits.size)
+  }
+
   var trail = Trail(renames[0].base.text, renames[0].plan.edits)
   for save in renames[1..] {
     if not trail.add_rename(save.base.text, save.plan.edits) { return none }

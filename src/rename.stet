@@ -78,6 +78,19 @@ pub fn Rename.plan(self, page: Str, text: Str, known: Headings) -> Plan {
 // For a page that the campaign has saved, changes just the links that it left there and that can
 // now follow their headings.
 pub fn Rename.plan_links(self, page: Str, trail: Trail, text: Str, known: Headings) -> Plan {
+  spec back = edits.reversed(trail.standing)
+  spec left_text = trail.text()
+
+  // Each edit is one that a first rename would make, in a link.
+  claim every each in result.edits {
+    @plan(page, text, known).edits.has(each) and markup.parse(text).has_link_at(each.at)
+  }
+
+  // Its line reads as the campaign left it, and no byte of it is part of an earlier replacement.
+  claim every each in result.edits {
+    trails.is_unreplaced(each, back, Lines(left_text), trail.places(Lines(text)), Lines(text))
+  }
+
   outline = markup.parse(text)
   wanted = @plan(page, text, known).edits.filter(each => outline.link_at(each.at) is not none)
   if wanted.is_empty() { return Plan {} }

@@ -28,6 +28,11 @@ pub fn Trail.text(self) -> Text { edits.apply_to_text(@original, @standing) }
 // Takes in a later rename's save, which made these edits to `text`. Returns false if they couldn't
 // have been planned from this trail.
 pub fn Trail.add_rename(edit self, text: Str, made: [Edit]) -> Bool {
+  // Every replacement still stands, there's one more for each edit, and no two overlap.
+  claim every each in old @standing { @standing.has(each) }
+  claim if result { @standing.size == old @standing.size + made.size }
+  claim if result { edits.fit(@original, @standing) }
+
   var offsets = List<Size>(), standing = copy @standing
   for at in @unreplaced_offsets(text, made) { offsets.push(at else return false) }
   for index, at in edits.moved(offsets, edits.reversed(@standing)) {
@@ -44,30 +49,104 @@ pub fn Trail.add_rename(edit self, text: Str, made: [Edit]) -> Bool {
 // Returns where each of these edits of `text` would be in `text()`. That's none if its line has
 // been rewritten or added, or if it would touch what the campaign has already replaced.
 pub fn Trail.unreplaced_offsets(self, text: Str, wanted: [Edit]) -> List<Size?> {
+  spec back = edits.reversed(@standing)
+  spec left_text = @text()
+  claim result.size == wanted.size
+  claim every i in 0..wanted.size {
+    result[i] is none
+      or is_unreplaced(wanted[i], back, Lines(left_text), @places(Lines(text)), Lines(text))
+  }
+
   saved = @text()
   (then, now) = (Lines(saved), Lines(text))
-  var sources = Map<Size, Size>(), replaced = Set<Int>()
-  for line, found in @places(now) {
-    if found is some(place) { sources[place] = line }
-  }
-
-  for each in edits.reversed(@standing) {
-    for at in each.at..each.end() { replaced.add(at) }
-  }
-
+  found = @places(now)
+  line_by_place = inverted(found)
+  replaced = offsets_in(edits.reversed(@standing))
   wanted.map(each => {
     place = now.index_at(each.at)
-    start = then.starts[try sources.get(place)] + each.at - now.starts[place]
-    for at in start..start + each.before.size {
-      if replaced.has(at) { return none }
-    }
-
+    line = try line_by_place.get(place)
+    start = then.starts[line] + each.at - now.starts[place]
+    if has_any_of(replaced, start, each.before.size) { return none }
+    prove is_clear(start, each.before.size, back)
+    prove is_unreplaced(each, back, then, found, now)
     some(Size(start))
   })
 }
 
+// Which line was found at each place.
+fn inverted(found: [Size?]) -> Map<Size, Size> {
+  claim every place, line in result { line < found.size and found[line] == place }
+
+  var line_by_place = Map<Size, Size>()
+  for line, each in found {
+    if each is some(place) { line_by_place[place] = line }
+  }
+
+  line_by_place
+}
+
+// The offset of each byte that the edits replace.
+fn offsets_in(made: [Edit]) -> Set<Int> {
+  claim every each in made {
+    every at in each.at..each.end() { result.has(at) }
+  }
+
+  var offsets = Set<Int>()
+  for index, each in made {
+    invariant every done in made[..index] {
+      every at in done.at..done.end() { offsets.has(at) }
+    }
+
+    for at in each.at..each.end() {
+      invariant every done in made[..index] {
+        every inner in done.at..done.end() { offsets.has(inner) }
+      }
+
+      invariant every inner in each.at..at { offsets.has(inner) }
+
+      offsets.add(at)
+    }
+  }
+
+  offsets
+}
+
+fn has_any_of(offsets: Set<Int>, start: Int, size: Int) -> Bool {
+  claim result or every at in start..start + size { not offsets.has(at) }
+
+  for at in start..start + size {
+    if offsets.has(at) { return true }
+  }
+
+  false
+}
+
 // Takes in an undo's save, which made these edits to `text`.
 pub fn Trail.add_undo(edit self, text: Str, made: [Edit]) {
+  claim @standing == (old self).standing_after_undo(text, made)
+
+  @standing = @standing_after_undo(text, made)
+  @later_saves.push(Save { base: text, edits: made })
+}
+
+fn Trail.standing_after_undo(self, text: Str, made: [Edit]) -> List<Edit> {
+  spec back = edits.reversed(@standing)
+  spec left_text = @text()
+  spec was = Lines(left_text)
+  spec lines = Lines(text)
+  spec paired = @places(lines)
+
+  // The replacements that still stand are just those that did, and that the save didn't take back.
+  claim every each in result {
+    any i in 0..@standing.size {
+      @standing[i] == each and not is_made(back[i], made, was, paired, lines)
+    }
+  }
+
+  claim every i in 0..@standing.size {
+    is_made(back[i], made, was, paired, lines) or result.has(@standing[i])
+  }
+
   saved = @text()
   (then, now) = (Lines(saved), Lines(text))
   found = @places(now)
@@ -80,8 +159,7 @@ pub fn Trail.add_undo(edit self, text: Str, made: [Edit]) {
     if not is_undone { kept.push(@standing[index]) }
   }
 
-  @standing = kept
-  @later_saves.push(Save { base: text, edits: made })
+  kept
 }
 
 // The index of the current line that each line of `text()` has become.
@@ -154,13 +232,10 @@ fn Save.take_out_of(self, rows: [Row]) -> List<Row> {
 
   originals: List<Text> = sources.map(source => "{before.texts[source]}")
   found = tracking.follow(after.texts, originals, rows.map(row => row.text[..]))
-  var line_by_row = Map<Size, Size>(), missing = Set<Text>()
-  for line, place in found {
-    if place is some(row) {
-      line_by_row[row] = line
-    } else if after.texts[line] != originals[line] {
-      missing.add(after.texts[line])
-    }
+  line_by_row = inverted(found)
+  var missing = Set<Text>()
+  for line, text in after.texts {
+    if found[line] is none and text != originals[line] { missing.add(text) }
   }
 
   var earlier = List<Row>()
@@ -204,4 +279,40 @@ fn confirmed(guesses: [Size?], saved: [Str], current: [Str]) -> List<Size?> {
   }
 
   found
+}
+
+// ## The terms that the claims use
+
+// Where an offset in the saved text is now, if its line was found.
+pub spec fn new_offset(at: Size, then: Lines, found: [Size?], now: Lines) -> Int? {
+  index = then.line_of(at)
+  some(place) = found.get(index) else return none
+  (try now.starts.get(try place)) + at - then.starts[index]
+}
+
+// Whether one of the edits that were made starts where this one's place had moved to.
+spec fn is_made(each: Edit, made: [Edit], then: Lines, found: [Size?], now: Lines) -> Bool {
+  any other in made { new_offset(each.at, then, found, now) == other.at }
+}
+
+// Whether the edit is on a line that was found, at a place that has no byte of any of `back`.
+pub spec fn is_unreplaced(
+  each: Edit,
+  back: [Edit],
+  then: Lines,
+  found: [Size?],
+  now: Lines,
+) -> Bool {
+  place = now.line_of(each.at)
+  any line in 0..min(found.size, then.starts.size) {
+    found[line] is some(at)
+      and at == place
+      and is_clear(then.starts[line] + each.at - now.starts[place], each.before.size, back)
+  }
+}
+
+spec fn is_clear(start: Int, size: Int, back: [Edit]) -> Bool {
+  every at in start..start + size {
+    every each in back { not (each.at <= at < each.end()) }
+  }
 }

@@ -3,7 +3,7 @@ import ./edits { Edit }
 import ./headings { Change, Headings }
 import ./markup { HeadingLink, Outline }
 import ./plans { Left, Lines, Plan, Reason, lists, lists_what_it_drops }
-import ./trails { Trail }
+import ./trails { Trail, new_offset }
 
 // Takes back the trail's standing replacements. `known` has what the undo does to each page's
 // headings. A line that's left is given as it is now, or if it's gone, as the campaign left it.
@@ -275,13 +275,6 @@ spec fn is_undone_if_plain(
   if new_offset(each.at, then, found, now) is some(at) and is_plain_prose(outline, now, at) {
     is_made_at(at, each, undo.edits)
   }
-}
-
-// Where an offset in the saved text is now, if its line was found.
-spec fn new_offset(at: Size, then: Lines, found: [Size?], now: Lines) -> Int? {
-  index = then.line_of(at)
-  some(place) = found.get(index) else return none
-  (try now.starts.get(try place)) + at - then.starts[index]
 }
 
 spec fn is_made_at(at: Int, wanted: Edit, made: [Edit]) -> Bool {
