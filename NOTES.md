@@ -1,26 +1,7 @@
 # Notes
 
 ## Open questions
-- **Which wiki?** SPEC.md names no API and no markup, so README.md defines a small one of each. The
-  API includes a page's history, because nothing else can tell whether a save whose reply was lost
-  went through. src/wiki.stet is the only module that knows the API.
-- **Is text in quotation marks a quotation?** It's taken to be one, as a `>` block is, since
-  misquoting someone is worse than missing a mention. Each mention that's left is listed.
-- **How large is a passage?** It's taken to be a line. If someone has changed any part of a line,
-  undo leaves all of that line, since their words may depend on the new name.
-- **Where does a link lead if several headings have its name?** It's taken to be the first of them.
-- **Does "no passage is replaced twice" reach across records?** It's taken to, if the new term contains
-  the old. Otherwise only the record can tell: renaming Acme Cloud to Acme turns "Acme Cloud Cloud" into
-  "Acme Cloud", which a campaign with another record would replace.
-- **Should undo report a cancel that the wiki refuses?** It doesn't, and exits with 0, since the usual
-  cause is a locked page that refused the rename too. A held-up rename could still arrive if the page is
-  unlocked. Reporting it would make every undo exit with 3 for as long as such a page is locked.
-- **Should more things count as addresses?** README.md has the owner's rule, and lists what it misses, such
-  as `localhost:8080/acme`. Rule 8 only reaches as far as that rule does.
-- **Where does a fence end if it's out of line with its list item?** At the next matching fence that's at
-  most three columns further in. Strict Markdown also ends it with its item, and counts those columns from
-  the item's text. On some pages, each reading renames what the other takes for code.
-- **Does the wiki have other markup?** Other HTML, ‘…’ and 「…」 are taken to be prose.
+None.
 
 ## Rules that must always hold
 1. Code, quotations and all text outside a replacement stay the same, character for character.
@@ -33,9 +14,15 @@
 6. After a rename or an undo, a link that led to a section still leads to that same section, or is
    reported as broken.
 7. A preview changes nothing.
-8. A rename never changes an address.
+8. A rename never changes an address, as README.md defines one.
 
 ## Other rules
+- The wiki's API and markup are the ones in README.md. src/wiki.stet is the only module that knows the API.
+- Text in quotation marks is a quotation, as a `>` block is. Each mention that's left is listed.
+- A passage is a line. If someone has changed any part of a line, undo leaves all of that line.
+- If several headings have a link's name, it leads to the first of them.
+- Rule 3 reaches across records only if the new term contains the old. Renaming Acme Cloud to Acme turns
+  "Acme Cloud Cloud" into "Acme Cloud", which a campaign with another record would replace.
 - A term matches whole words in any case, so "Acme's" and "Acme-based" match, but "Acmes",
   "acme_client" and "acme.conf" don't. The last three aren't listed as left.
 - A mention that's only partly in an address is left and listed, as Acme Cloud is in "Acme cloud-docs.io".
@@ -95,8 +82,7 @@
   had edited since its first save. A later undo lists each skipped line with the reason that holds then.
 - If a rename's save was never confirmed, undo first saves that page unchanged, so that the rename
   can't arrive later. That adds a revision to its history. If the wiki refuses, the rename is taken to
-  have been refused too. Should it arrive after all, running undo again takes it back. If an earlier save of
-  that page is still to be undone, the page is reported as refused.
+  have been refused too, and that isn't reported, unless an earlier save of the page is still to be undone.
 - A rename cancels an unconfirmed save in the same way, and plans it afresh, if an earlier release planned
   it and it would change code, a quotation or an address.
 - A page whose save is in doubt stays unfinished for as long as its history lacks the next revision.

@@ -45,6 +45,11 @@ A later run goes back to the pages that the campaign has saved, and saves one ag
 
 The campaign's own saves don't count as rewriting a line, and undo takes back all of them.
 
+If a rename's save was never confirmed, undo first cancels it by saving the page unchanged. If the wiki
+refuses that, as for a locked page, undo doesn't report it and can exit with 0, unless the page has an
+earlier save to take back. A held-up rename could still arrive once the page is unlocked. Running undo
+again then takes it back.
+
 | Exit code | Meaning |
 |-|-|
 | 0 | Done. |
