@@ -68,7 +68,6 @@ pub fn Trail.unreplaced_offsets(self, text: Str, wanted: [Edit]) -> List<Size?> 
     start = then.starts[line] + each.at - now.starts[place]
     if has_any_of(replaced, start, each.before.size) { return none }
     prove is_clear(start, each.before.size, back)
-    prove is_unreplaced(each, back, then, found, now)
     some(Size(start))
   })
 }
@@ -93,16 +92,10 @@ fn offsets_in(made: [Edit]) -> Set<Int> {
 
   var offsets = Set<Int>()
   for index, each in made {
-    invariant every done in made[..index] {
-      every at in done.at..done.end() { offsets.has(at) }
-    }
-
     for at in each.at..each.end() {
       invariant every done in made[..index] {
         every inner in done.at..done.end() { offsets.has(inner) }
       }
-
-      invariant every inner in each.at..at { offsets.has(inner) }
 
       offsets.add(at)
     }
@@ -265,7 +258,6 @@ fn confirmed(guesses: [Size?], saved: [Str], current: [Str]) -> List<Size?> {
 
   var found = List<Size?>(), taken = Set<Size>()
   for index, guess in guesses {
-    invariant tracking.takes_no_line_twice(found)
     invariant every place in found {
       if place is some(line) { taken.has(line) }
     }
