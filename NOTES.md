@@ -1,7 +1,9 @@
 # Notes
 
 ## Open questions
-None.
+- **Does a tag open inside a quotation or backticks that began in an earlier block?** It does, since only a
+  later closing mark shows that they went on, and that mark may be the tag's own text. So if such a tag is
+  never closed, the rest of the page is left and listed. The other reading could rename code, against rule 1.
 
 ## Rules that must always hold
 1. Code, quotations and all text outside a replacement stay the same, character for character.
@@ -50,8 +52,6 @@ None.
   The text after the closing tag goes on as a paragraph.
 - `<code/>` and `\<code>` are opening tags too. A tag in a page's name or a link's `(target)` is part of
   that address.
-- Code or a quotation that's carried over from an earlier block doesn't stop a tag from opening, so more
-  may be left than has to be.
 - Pages keep their names. A link names its page exactly, and its heading in any case and spacing.
 - A heading that's left because another has its new name is listed again by each later run of the
   campaign, which also exits with 3.

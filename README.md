@@ -82,8 +82,8 @@ The markup is a small part of Markdown, with wiki links:
 
 Those three tags may be in any case, have attributes and reach across blank lines, and tags of the same
 name nest. One that's never closed runs to the end of the page, and one that's itself in code or a
-quotation starts nothing. All other markup is prose and gets renamed: other HTML such as `<kbd>` or `<q>`,
-and text in ‘…’ or 「…」.
+quotation starts nothing, unless that began with a quotation mark or a backtick in an earlier block. All
+other markup is prose and gets renamed: other HTML such as `<kbd>` or `<q>`, and text in ‘…’ or 「…」.
 
 A link `[label](#anchor)` leads to the first heading on its page that has that anchor. A heading's anchor
 is its name in lower case, keeping only letters, digits, spaces, hyphens and underscores, with each space
@@ -141,7 +141,7 @@ and that no more is left on that account than has to be.
 - Each edit takes back a replacement that still stands, at the same place in a line that reads just as the
   campaign left it. None starts in what the parser finds to have since become code or a quotation.
 - Each replacement that still stands is taken back, or else its line is listed as skipped, with its text.
-- Every line is found again on a page that nobody else has edited. If the campaign has saved the page just
+- Every line is found again on a page that reads as the campaign left it. If it has saved the page just
   once, so is any line that isn't blank, and has one copy then and one now. No two lines are found in the
   same place.
 - On a line that's found, an edit is only skipped in code, a quotation, a heading or a link to one.
