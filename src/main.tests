@@ -1266,6 +1266,22 @@ test "a second undo takes back a heading whose old name is free again, and the l
   })
 }
 
+test "a second undo restores a heading beside its twin, but not beside a colleague's" {
+  (now, headings, link, exit_code) = each(
+    ("# Nimbus\n# Acme\n", "# Acme\n# Acme\n", "[[G#Acme]]", 0),
+    ("# Acme\n# Nimbus\n# Acme\n", "# Acme\n# Nimbus\n# Acme\n", "[[G#Nimbus]]", 3),
+    ("# Acme\nMoved.\n# Nimbus\n", "# Acme\nMoved.\n# Acme\n", "[[G#Nimbus]]", 3),
+  )
+  with_wiki([("G", "# Acme\n# Acme\n"), ("H", "[[G#Acme]]")], () => {
+    expect run_command(apply).exit_code == 0
+    Peers.write("G", "## Nimbus\n# Nimbus\n")
+    expect run_command(undo).exit_code == 3 and Peers.text("G") == "## Nimbus\n# Acme\n"
+    Peers.write("G", now)
+    expect run_command(undo).exit_code == exit_code
+    expect Peers.text("G") == headings and Peers.text("H") == link
+  })
+}
+
 test "whatever fails in a second undo, running it again finishes it and keeps a colleague's work" {
   with_wiki(half_done, () => {
     expect run_command(apply).exit_code == 0 and run_with_locked(["G"], undo).exit_code == 3
