@@ -2,7 +2,7 @@
 import io
 import tasks
 import ./edits
-import ./headings { Headings }
+import ./headings { Change, Headings }
 import ./links
 import ./markup
 import ./plans { Plan }
@@ -112,24 +112,23 @@ fn Run.learn_headings(edit self, name: Str, page: Page) {
 fn Run.learn_saves(edit self, name: Str, next: Attempt) {
   var saves = @record.saves(name, @direction())
   if saves.is_empty() or not next.plan.edits.is_empty() { saves.push(next) }
-  var undoing: Trail? = none
-  if @direction() is :undo {
-    renames = @record.saves(name, :rename)
-    undoing = if renames.is_empty() { Trail(next.base.text, []) } else { trail_of(renames, []) }
-  }
-
+  exact = @exact_changes(name, next.base.text)
   @headings.forget(name)
-  for index, save in saves {
-    exact = undoing.map(trail => undo.exact_changes(trail)) else Set()
+  for save in saves {
     @headings.learn(name, save.base.text, save.plan.edits, exact)
-    if index + 1 < saves.size and edit undoing is some(trail) {
-      trail.add_undo(save.base.text, save.plan.edits)
-    }
   }
 
   if @save_count(name) > 0 {
     @headings.catch_up(name, edits.apply_to_text(next.base.text, next.plan.edits))
   }
+}
+
+fn Run.exact_changes(self, name: Str, text: Str) -> Set<Change> {
+  if @direction() is :rename { return Set() }
+  renames = @record.saves(name, :rename)
+  Set.of(
+    undo.exact_changes(if renames.is_empty() { Trail(text, []) } else { trail_of(renames, []) })
+  )
 }
 
 // What's still to be done to the page, after the saves that the record has.

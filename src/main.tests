@@ -1270,7 +1270,7 @@ test "a second undo restores a heading beside its twin, but not beside a colleag
   (now, headings, link, exit_code) = each(
     ("# Nimbus\n# Acme\n", "# Acme\n# Acme\n", "[[G#Acme]]", 0),
     ("# Acme\n# Nimbus\n# Acme\n", "# Acme\n# Nimbus\n# Acme\n", "[[G#Nimbus]]", 3),
-    ("# Acme\nMoved.\n# Nimbus\n", "# Acme\nMoved.\n# Acme\n", "[[G#Nimbus]]", 3),
+    ("# Acme\nMoved.\n# Nimbus\n", "# Acme\nMoved.\n# Nimbus\n", "[[G#Nimbus]]", 3),
   )
   with_wiki([("G", "# Acme\n# Acme\n"), ("H", "[[G#Acme]]")], () => {
     expect run_command(apply).exit_code == 0

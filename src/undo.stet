@@ -54,9 +54,9 @@ pub fn plan(page: Str, trail: Trail, text: Str, known: Headings) -> Plan {
 }
 
 // What the undo does to the page's headings if nobody has edited it.
-pub fn exact_changes(trail: Trail) -> Set<Change> {
+pub fn exact_changes(trail: Trail) -> List<Change> {
   saved = trail.text()
-  Set.of(headings.changes(saved, markup.parse(saved), edits.reversed(trail.standing)))
+  headings.changes(saved, markup.parse(saved), edits.reversed(trail.standing))
 }
 
 // Moves each edit from the saved text to where its line is now, or else notes why it's left.
@@ -210,14 +210,23 @@ fn accidental_links(original: Str, renamed: [Edit]) -> List<LinkChange> {
 
 // Drops the edits to any heading whose old name another now has. Headings that go back as they were
 // don't stand in each other's way, so a page that nobody has edited is always restored.
-fn keep_headings(edit plan: Plan, text: Str, exact: Set<Change>) {
+fn keep_headings(edit plan: Plan, text: Str, expected: [Change]) {
   claim lists_what_it_drops(old plan, plan, Lines(text), :old_name_taken)
   claim every each in old plan.edits {
     plan.edits.has(each) or is_in_heading(markup.parse(text), Lines(text), each.at)
   }
 
-  if exact.all(change => change.before == change.after) { return }
+  if expected.all(change => change.before == change.after) { return }
   outline = markup.parse(text)
+
+  // If more headings keep a name than were expected to, one of them is a colleague's.
+  var spare = Map<Change, Int>()
+  for change in expected { spare.increment(change) }
+  for change in headings.changes(text, outline, plan.edits) {
+    if change.before == change.after { spare.get_or_insert(change, 0) -= 1 }
+  }
+
+  exact = Set.of(expected.filter(change => spare[change] >= 0))
   loop {
     changes = headings.changes(text, outline, plan.edits)
     others = Set.of(changes.filter(change => not exact.has(change)).map(change => change.after))
