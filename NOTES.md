@@ -58,6 +58,8 @@
 - A parted `[label](#anchor)` is reported again by each later run, until its target or its heading is mended.
   An undo reports one even if that only leaves it as it was before the rename.
 - A link that a run leads to another section is reported as broken, though a heading has its name.
+- A link that an earlier run parted from its section goes back to it once its line can be changed, even if
+  it has since led to a colleague's heading of the same name. That isn't reported again.
 - If a heading is given the old name after its page was saved, a later run of the campaign can't tell
   which section a link of that name means. On a page that it hasn't saved yet, it leaves the link and
   reports it as broken.
