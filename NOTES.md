@@ -1,9 +1,12 @@
 # Notes
 
 ## Open questions
-- **Does a tag open inside a quotation or backticks that began in an earlier block?** It does, since only a
-  later closing mark shows that they went on, and that mark may be the tag's own text. So if such a tag is
-  never closed, the rest of the page is left and listed. The other reading could rename code, against rule 1.
+- **Which section does a link mean, if a rename has left its name to a kept heading further down?** One that
+  was seen before the heading's page was saved means the renamed section, and follows it in any run. Of any
+  other, as on a page that couldn't be read then, a later run can't tell. It leaves the link and reports it
+  as broken, since following could take it from the kept section, against rules 6 and 9.
+- **Does a `Kept` line count a mention that's already part of the new term,** as Acme is of Acme Cloud? It
+  doesn't, just as such a mention is never listed. So an exception that covers nothing else counts 0.
 
 ## Rules that must always hold
 1. Code, quotations and all text outside a replacement stay the same, character for character.
@@ -17,6 +20,8 @@
    reported as broken.
 7. A preview changes nothing.
 8. A rename never changes an address, as README.md defines one.
+9. No run of a campaign changes a mention that its exceptions keep, however it's cut off or repeated.
+10. Exceptions hold back nothing else, except through the rules for headings and links, and rule 3.
 
 ## Other rules
 - The wiki's API and markup are the ones in README.md. src/wiki.stet is the only module that knows the API.
@@ -50,6 +55,8 @@
 - Inside "…", a `"` at the front of a word opens another quotation, and doesn't close the first.
 - Inside `<code>`, `<pre>` or `<blockquote>`, only tags of that name count as markup, even between backticks.
   The text after the closing tag goes on as a paragraph.
+- A tag opens even inside a quotation or backticks that began in an earlier block. If it's never closed,
+  the rest of the page is left and listed.
 - `<code/>` and `\<code>` are opening tags too. A tag in a page's name or a link's `(target)` is part of
   that address.
 - Pages keep their names. A link names its page exactly, and its heading in any case and spacing.
@@ -92,3 +99,17 @@
 - Once an undo has been applied, even in part, its record can't be used to rename again.
 - A record holds the text of the pages that changed, so its folder is created private. A folder that's
   there already keeps its permissions.
+- A file of exceptions is UTF-8, and may have a byte-order mark. `phrase`, `page` and `section` are in lower
+  case, and white space around a NAME or a HEADING is ignored.
+- Two files have the same exceptions if they differ only in order, in repeats, or in the case and spacing of
+  a phrase or a heading. A repeated exception gets a `Kept` line each time.
+- As in a term, emphasis only splits a phrase at a space: `phrase Acme, Inc.` doesn't find `**Acme**, Inc.`
+- A phrase only keeps a mention in a link's heading if all of it is in that heading. So `phrase #acme` doesn't
+  hold back `[[Guide#Acme]]`.
+- A line of `#` marks with no name doesn't end a kept section.
+- A rename of just the case corrects a link even if its heading needs no change, unless a `page` or `section`
+  exception names the page at either end.
+- The `Kept` lines count every page that was read, even if it couldn't be saved.
+- A campaign starts once the wiki has listed its pages. A run that stops before that records no exceptions.
+- An undo reports a link that it leads from a kept heading back to an earlier one of the same name, even if
+  that only leaves the link as it was before the rename.
