@@ -1,4 +1,6 @@
 // Finds a term in text: as whole words, in any case, and even if a line break falls inside it.
+part phrases
+
 import unicode
 
 // `spellings` has the term's case-folded characters, once for each way that Unicode can write them.
@@ -17,12 +19,18 @@ pub table BadTerm  | message: Str {
 const markup_characters = "`[]|*\\\"“”„«»"
 
 pub fn Term.new(typed: Str) -> Term {
-  text = unicode.words(typed).list().join(" ")
-  if text.is_empty() { fail BadTerm.blank }
+  term = Term.of_any_characters(typed) else fail BadTerm.blank
+  text = term.text
   if text.has_controls() { fail BadTerm.has_control }
   if markup_characters.chars.any(mark => text.contains("{mark}")) { fail BadTerm.has_markup }
   if text[0] is '#' | '>' | '~' | '+' | '-' { fail BadTerm.starts_as_markup }
+  term
+}
 
+// One that's only looked for, and never replaced or written. Returns none if it's blank.
+fn Term.of_any_characters(typed: Str) -> Term? {
+  text = unicode.words(typed).list().join(" ")
+  if text.is_empty() { return none }
   forms: List<Text> = [
     text,
     unicode.nfc(text),
@@ -55,11 +63,8 @@ pub fn Term.mentions(self, text: Str) -> List<Mention> {
     folded = unicode.fold_char(first)
     for spelling in @spellings {
       if spelling[0] != folded { continue }
-      mention = match_at(text, start, spelling) else continue
-      if is_word_edge(text, start) and is_word_edge(text, mention.end) {
-        found.push(mention)
-        break
-      }
+      found.push(whole_words_at(text, start, spelling) else continue)
+      break
     }
   }
 
@@ -97,6 +102,11 @@ spec fn is_white_space(piece: [u8]) -> Bool {
   any gap: Text {
     gap.bytes == piece and every c in gap.chars { c.is_space() }
   }
+}
+
+fn whole_words_at(text: Str, start: Size, spelling: [Char]) -> Mention? {
+  mention = try match_at(text, start, spelling)
+  if is_word_edge(text, start) and is_word_edge(text, mention.end) { mention } else { none }
 }
 
 fn match_at(text: Str, start: Size, spelling: [Char]) -> Mention? {

@@ -75,3 +75,57 @@ test "the mentions are just the stretches that a plain search finds" (pieces: Pi
 
   expect Term(term).mentions(text).filter(mention => not mention.is_split) == expected
 }
+
+// ## Phrases
+
+fn phrases_in(text: Str, typed: [Text]) -> List<(Size, Mention)> {
+  var phrases = Phrases()
+  for id, phrase in typed { phrases.add(id, phrase) }
+  phrases.mentions(text)
+}
+
+test "a phrase may have any characters" {
+  (phrase, passage) = each(
+    ("#acme-support", "#ACME-support"),
+    ("the “Acme” [[way]]", "The\n“Acme” [[way]]"),
+    ("**Acme** Corp", "**acme** _corp"),
+    ("* Straße _", "* STRASSE _"),
+  )
+  expect phrases_in("a {passage}.", [phrase]).map(((_, found)) => (found.start, found.end))
+    == [(2, 2 + passage.size)]
+}
+
+test "a long row of emphasis marks is searched in good time" {
+  expect phrases_in("*".repeat(200_000), ["**Acme**"]).is_empty()
+}
+
+table Token | text: Str {
+  word      | "go"
+  shouted   | "GO"
+  accented  | "É"
+  combining | "e\u{301}"
+  space     | " "
+  newline   | "\n"
+  star      | "*"
+  joiner    | "_"
+  hash      | "#"
+}
+
+type Tokens = List<Token> where it.size <= 12
+type Cuts = List<(u8, u8)> where it.size <= 4
+
+fn written(tokens: [Token]) -> Text { tokens.map(token => token.text).join("") }
+
+test "phrases are found together just where each would be as a term" (tokens: Tokens, cuts: Cuts) {
+  text = written(tokens)
+  pieces = cuts.map(((from, size)) => {
+    written(tokens[from % (tokens.size + 1)..].first_items(1 + size % 5))
+  })
+
+  typed = (pieces + ["go go", "go", "é go"]).filter(phrase => not phrase.is_blank())
+  together = phrases_in(text, typed)
+  for id, phrase in typed {
+    term = Term.of_any_characters(phrase) else panic("it isn't blank")
+    expect together.filter(each => each.0 == id).map(each => each.1) == term.mentions(text)
+  }
+}
