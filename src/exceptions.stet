@@ -1,0 +1,64 @@
+// A campaign's exceptions, which say where the old term stays.
+import unicode
+import ./headings
+import ./terms { Phrases }
+
+// Each exception is known by its index in `lines`.
+pub type Exceptions {
+  // As they were written, without the white space around them.
+  pub readonly lines: List<Text> = [],
+  rules: Set<Rule> = Set(),
+  phrases: Phrases = Phrases(),
+}
+
+// A phrase or a heading is in one form for any case and spacing.
+type Rule = phrase(Text) | page(Pattern) | section(Pattern, heading: Text)
+
+// A page's name, or how the names of several begin.
+type Pattern = exactly(Text) | starting(Text)
+
+// Lines are numbered from 1.
+pub data BadLine { number: Int }
+
+pub fn Exceptions.new() -> Exceptions { Exceptions {} }
+
+// Reads the lines of a file of exceptions.
+pub fn parse(lines: [Str]) -> Exceptions {
+  var all = Exceptions()
+  for index, written in lines {
+    line = unicode.trim(written)
+    if line.is_empty() or line.starts_with("#") { continue }
+    (keyword, rest) = unicode.split_prefix_where(line, c => not c.is_space())
+    rule = parse_rule(keyword, rest) else fail BadLine { number: index + 1 }
+    if rule is :phrase(_) { all.phrases.add(all.lines.size, rest) }
+    all.rules.add(rule)
+    all.lines.push(line)
+  }
+
+  all
+}
+
+fn parse_rule(keyword: Str, rest: Str) -> Rule? {
+  match keyword {
+    "phrase" => :phrase(unicode.nfc(unicode.fold_simple(unicode.words(try filled(rest)).join(" "))))
+    "page" => :page(try parse_pattern(rest))
+    "section" => {
+      (name, heading) = rest.cut('#')
+      :section(try parse_pattern(name), headings.key(try filled(try heading)))
+    }
+    else => none
+  }
+}
+
+fn parse_pattern(written: Str) -> Pattern? {
+  name = try filled(written)
+  if name.strip_suffix("*") is some(start) { :starting(start) } else { :exactly(name) }
+}
+
+// The part without the white space around it, unless that's all there is.
+fn filled(part: Str) -> Str? {
+  trimmed = unicode.trim(part)
+  if trimmed.is_empty() { none } else { trimmed }
+}
+
+pub fn Exceptions.is_same_as(self, other: Exceptions) -> Bool { @rules == other.rules }
