@@ -1,7 +1,8 @@
 // A campaign's exceptions, which say where the old term stays.
 import unicode
 import ./headings
-import ./terms { Phrases }
+import ./markup { Outline }
+import ./terms { Mention, Phrases }
 
 // Each exception is known by its index in `lines`.
 pub type Exceptions {
@@ -62,3 +63,42 @@ fn filled(part: Str) -> Str? {
 }
 
 pub fn Exceptions.is_same_as(self, other: Exceptions) -> Bool { @rules == other.rules }
+
+// A stretch of a page that an exception covers.
+pub data Cover { start: Size, end: Size, exception: Size }
+
+// Returns each place where the page has one of the phrases.
+pub fn Exceptions.phrase_covers(self, text: Str, outline: Outline) -> List<Cover> {
+  if @phrases.is_empty() { return [] }
+  var covers = List<Cover>()
+  for (start, end) in outline.blocks {
+    for (exception, found) in @phrases.mentions(text[start..end]) {
+      covers.push(Cover { start: start + found.start, end: start + found.end, exception })
+    }
+  }
+
+  covers
+}
+
+// Returns where each mention starts that the covers keep. The mentions are in order and apart.
+pub fn kept(mentions: [Mention], covers: [Cover], outline: Outline) -> Set<Size> {
+  var starts = Set<Size>()
+  for cover in covers {
+    for mention in cover.overlapping(mentions) {
+      if cover.applies_at(mention.start, outline) { starts.add(mention.start) }
+    }
+  }
+
+  starts
+}
+
+fn Cover.overlapping(self, mentions: [Mention]) -> [Mention] {
+  later = mentions[mentions.partition_point(each => each.end <= @start)..]
+  later[..later.partition_point(each => each.start < @end)]
+}
+
+// A link's heading does as the heading that it leads to, so what's around it doesn't count.
+fn Cover.applies_at(self, at: Size, outline: Outline) -> Bool {
+  link = outline.link_at(at) else return true
+  link.start <= @start and @end <= link.end
+}

@@ -20,6 +20,8 @@ pub data AnchorLink { anchor: Text, start: Size }
 
 // Each list is in the page's order.
 pub type Outline {
+  // Where each block starts and ends. An HTML element is part of the one that it starts in.
+  pub readonly blocks: List<(Size, Size)> = [],
   pub readonly spans: List<Span> = [],
   pub readonly headings: List<Heading> = [],
   pub readonly links: List<HeadingLink> = [],
@@ -46,6 +48,7 @@ pub fn parse(text: Str) -> Outline {
 
     block = Block { ..whole, end: loose.element?.span.start else whole.end }
     all.push(block)
+    outline.add_bounds(block)
     if block.kind is :heading {
       outline.headings.push(Heading { start: whole.start, end: whole.end })
       opened = none
@@ -61,6 +64,14 @@ pub fn parse(text: Str) -> Outline {
   }
 
   outline
+}
+
+fn Outline.add_bounds(edit self, block: Block) {
+  if edit @blocks.last() is some(last) and last.1 == block.start {
+    last.1 = block.end
+  } else {
+    @blocks.push((block.start, block.end))
+  }
 }
 
 fn Outline.add_block(edit self, page: Str, block: Block) -> LooseMarks {

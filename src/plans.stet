@@ -17,6 +17,7 @@ pub table Reason | is_skip: Bool | needs_person: Bool | label: Str {
   in_code        | false         | false              | "code"
   in_quotation   | false         | false              | "quotation"
   in_address     | false         | false              | "address or page name"
+  kept           | false         | false              | "kept"
   split          | false         | false              | "split by emphasis"
   would_blend    | false         | false              | "the new term would blend in with its neighbor"
   no_heading     | false         | false              | "link to no heading that's renamed"

@@ -1,6 +1,7 @@
 // Works out the edits that rename a term in one page.
 import ./capitals
 import ./edits { Edit }
+import ./exceptions { Exceptions }
 import ./headings { Change, Headings }
 import ./markup { Outline, Span }
 import ./plans { Lines, Plan, Reason }
@@ -10,7 +11,7 @@ import ./trails { Trail }
 // How many times a page may be read through to see what a second campaign would do to it.
 const max_blend_rounds = 10
 
-pub data Rename { from: Term, to: Term }
+pub data Rename { from: Term, to: Term, exceptions: Exceptions = Exceptions() }
 
 // `known` has what the rename does to each page's headings, including this page's. A link is only
 // changed if it then leads to the same section.
@@ -56,7 +57,8 @@ pub fn Rename.plan(self, page: Str, text: Str, known: Headings) -> Plan {
   lines = Lines(text)
   mentions = @mentions(text, outline)
   staying = @staying_links(page, text, outline, mentions, known)
-  var plan = @draft(text, outline, lines, mentions, staying)
+  kept = exceptions.kept(mentions, @exceptions.phrase_covers(text, outline), outline)
+  var plan = @draft(text, outline, lines, mentions, staying, kept)
   spec drafted = plan
   if @may_blend() { @leave_blending(edit plan, text, outline, lines) }
 
@@ -114,6 +116,7 @@ fn Rename.draft(
   lines: Lines,
   mentions: [Mention],
   staying_links: Set<Size>,
+  kept: Set<Size>,
 ) -> Plan {
   proved require are_apart(mentions) and every mention in mentions { @from.is_at(text, mention) }
   claim edits.each_has_own_place(text, result.edits)
@@ -157,7 +160,8 @@ fn Rename.draft(
     }
 
     span = outline.span_at(mention.start) else panic("a run has no gaps")
-    if (why_protected(outline, span, staying_links) else why_unfit(mention, span)) is some(reason) {
+    why_left = why_protected(outline, span, staying_links) else why_unfit(mention, span, kept)
+    if why_left is some(reason) {
       plans.leave(edit plan.left, lines, mention.start, reason)
     } else if @edit_of(text, mention) is some(made) {
       plan.edits.push(made)
@@ -209,7 +213,9 @@ fn Rename.leave_blending(self, edit plan: Plan, text: Str, outline: Outline, lin
     if plan.edits.is_empty() { return }
     renamed = edits.apply_to_text(text, plan.edits)
     parsed = markup.parse(renamed)
-    again = @draft(renamed, parsed, Lines(renamed), @mentions(renamed, parsed), Set()).edits
+
+    // The other campaign may have no exceptions.
+    again = @draft(renamed, parsed, Lines(renamed), @mentions(renamed, parsed), Set(), Set()).edits
     var blending = Set<Size>()
     for index, made in edits.reversed(plan.edits) {
       next = again.get(again.partition_point(each => each.end() <= made.at)) else break
@@ -328,8 +334,9 @@ fn why_protected(outline: Outline, span: Span, staying_links: Set<Size>) -> Reas
 }
 
 // A term has no backtick or quotation mark, so an address is all that it can run into from prose.
-fn why_unfit(mention: Mention, span: Span) -> Reason? {
+fn why_unfit(mention: Mention, span: Span, kept: Set<Size>) -> Reason? {
   if not is_within(mention, span) { return :in_address }
+  if kept.has(mention.start) { return :kept }
   if mention.is_split { :split } else { none }
 }
 

@@ -1,8 +1,9 @@
 import ./link_model { is_alike }
 
 // Plans the page Home, in a wiki whose only other page is Guide.
-fn planned(from: Str, to: Str, text: Str) -> Plan {
-  rename = Rename { from: Term(from), to: Term(to) }
+fn planned(from: Str, to: Str, text: Str, keep: Str = "") -> Plan {
+  excepted = exceptions.parse(keep.lines()) catch _ { panic("the tests' exceptions are valid") }
+  rename = Rename { from: Term(from), to: Term(to), exceptions: excepted }
   guide = "# Acme setup\n## The \"Acme\" way of ACME\n```\n# Acme comment\n```"
   var known = Headings()
   known.learn("Guide", guide, rename.plan("Guide", guide, Headings()).edits)
@@ -10,8 +11,8 @@ fn planned(from: Str, to: Str, text: Str) -> Plan {
   rename.plan("Home", text, known)
 }
 
-fn renamed(from: Str, to: Str, text: Str) -> Text {
-  edits.apply_to_text(text, planned(from, to, text).edits)
+fn renamed(from: Str, to: Str, text: Str, keep: Str = "") -> Text {
+  edits.apply_to_text(text, planned(from, to, text, keep).edits)
 }
 
 test "prose and headings change, and nothing around them" {
@@ -353,4 +354,61 @@ test "an e-mail address stays, whoever it's named for" (first: Name, last: Name,
   page = each(Setting.all).text
   expect renamed("Acme", "Nimbus", page.replace("@", "Acme").replace("%", address))
     == page.replace("@", "Nimbus").replace("%", address)
+}
+
+// ## Exceptions
+
+// In `page`, each @ is a mention of Acme that has to change.
+fn expect_renamed(keep: Str, page: Str) {
+  expect renamed("Acme", "Nimbus", page.replace("@", "Acme"), keep) == page.replace("@", "Nimbus")
+}
+
+fn listed(plan: Plan) -> List<(Int, Reason)> {
+  plan.left.map(left => (left.line_number, left.reason))
+}
+
+test "a phrase keeps the mentions that it overlaps, within one block" {
+  expect_renamed(
+    "phrase Acme Corp\nphrase Corp and Acme",
+    each(
+      "@ ACME corp and acme, @ Corporation",
+      "- _Acme_\r\n  **Corp** @\n- Corp",
+      "# @\nCorp @\n\nCorp @\n| Corp |",
+      "[Acme Corp](/x) [[Guide|Acme Corp]] @ `Corp`",
+    ),
+  )
+}
+
+test "a phrase keeps a mention that it only partly overlaps, and none that it only touches" {
+  page = "Acme Cloud Ltd, Acme Cloud, (Acme Cloud)"
+  expect renamed("Acme Cloud", "Sky", page, "phrase Cloud Ltd\nphrase (\nphrase )")
+    == "Acme Cloud Ltd, Sky, (Sky)"
+}
+
+test "a phrase may reach across markup" {
+  phrase =
+    each("Acme [[Corp#x|Ltd]]", "[[Legal|Acme]]", "| Acme |", "Acme `1`", "Acme <pre>a\n\nb</pre>")
+  expect_renamed("phrase {phrase.replace("\n", " ")}", "{phrase} @")
+}
+
+test "a mention that a phrase keeps is listed as kept, unless it's in code or the like" {
+  page = "Acme Corp\n`Acme Corp`\n“Acme Corp”\n/srv/acme corp\n[[#Acme Corp]]\n# Acme Corp"
+  expect listed(planned("Acme", "Nimbus", page, "phrase Acme Corp"))
+    == [(1, :kept), (2, :in_code), (3, :in_quotation), (4, :in_address), (5, :kept), (6, :kept)]
+}
+
+test "a link stays as far as its heading does, whatever phrase is around it" {
+  keep = "phrase Acme Corp\nphrase #acme\nphrase see [[#Acme]] or Acme"
+  expect_renamed(keep, "# @ by Acme Corp\n# @\n[[#@ by acme  corp]] see [[#@]] or Acme")
+}
+
+test "a heading's new name is what it would really become" {
+  keep = "phrase Acme Corp"
+  expect_renamed(keep, "# @ by Acme Corp\n# Nimbus by Nimbus Corp\n# Acme Corp\n# Nimbus Corp")
+  expect_renamed(keep, "# Acme by Acme Corp\n# Nimbus by Acme Corp\n[[#Acme by Acme Corp]]")
+}
+
+test "a mention is left if the new term would run into one that's kept" {
+  plan = planned("C++", "(New) C++ Pro", "C++C++ Builder", "phrase C++ Builder")
+  expect plan.edits.is_empty() and listed(plan) == [(1, :kept), (1, :would_blend)]
 }
