@@ -2,6 +2,7 @@
 import unicode
 import ./headings
 import ./markup { Outline }
+import ./plans { Lines, Plan }
 import ./terms { Mention, Phrases }
 
 // Each exception is known by its index in `lines`.
@@ -10,6 +11,9 @@ pub type Exceptions {
   pub readonly lines: List<Text> = [],
   rules: Set<Rule> = Set(),
   phrases: Phrases = Phrases(),
+  pages: List<(Size, Pattern)> = [],
+  // By the `key` of their heading.
+  sections: Map<Text, List<(Size, Pattern)>> = Map(),
 }
 
 // A phrase or a heading is in one form for any case and spacing.
@@ -17,6 +21,13 @@ type Rule = phrase(Text) | page(Pattern) | section(Pattern, heading: Text)
 
 // A page's name, or how the names of several begin.
 type Pattern = exactly(Text) | starting(Text)
+
+fn Pattern.matches(self, page: Str) -> Bool {
+  match self {
+    :exactly(name) => page == name
+    :starting(start) => page.starts_with(start)
+  }
+}
 
 // Lines are numbered from 1.
 pub data BadLine { number: Int }
@@ -31,7 +42,13 @@ pub fn parse(lines: [Str]) -> Exceptions {
     if line.is_empty() or line.starts_with("#") { continue }
     (keyword, rest) = unicode.split_prefix_where(line, c => not c.is_space())
     rule = parse_rule(keyword, rest) else fail BadLine { number: index + 1 }
-    if rule is :phrase(_) { all.phrases.add(all.lines.size, rest) }
+    id = all.lines.size
+    match rule {
+      :phrase(_) => all.phrases.add(id, rest)
+      :page(pattern) => all.pages.push((id, pattern))
+      :section(pattern, heading) => all.sections.get_or_insert(heading, []).push((id, pattern))
+    }
+
     all.rules.add(rule)
     all.lines.push(line)
   }
@@ -78,6 +95,44 @@ pub fn Exceptions.phrase_covers(self, text: Str, outline: Outline) -> List<Cover
   }
 
   covers
+}
+
+// Returns the parts of the page that are kept, which are the whole of it or sections.
+pub fn Exceptions.parts(self, page: Str, text: Str, outline: Outline) -> List<Cover> {
+  var parts = List<Cover>()
+  for (exception, pattern) in @pages {
+    if pattern.matches(page) { parts.push(Cover { start: 0, end: text.size, exception }) }
+  }
+
+  if @sections.is_empty() { return parts }
+  for index, heading in outline.headings {
+    named = @sections.get(headings.key(text[heading.start..heading.end])) else continue
+    next = outline.headings[index + 1..].first_where(each => each.level <= heading.level)
+    start = line_start(text, heading.start)
+    end = if next is some(found) { line_start(text, found.start) } else { text.size }
+    for (exception, pattern) in named {
+      if pattern.matches(page) { parts.push(Cover { start, end, exception }) }
+    }
+  }
+
+  parts
+}
+
+fn line_start(text: Str, at: Size) -> Size {
+  if text[..at].find_last('\n') is some(ending) { ending + 1 } else { 0 }
+}
+
+// Strikes what's in the page's kept parts off the plan's list of what's left.
+pub fn unlist(edit plan: Plan, parts: [Cover], text: Str) {
+  if parts.is_empty() or plan.left.is_empty() { return }
+  starts = Lines(text).starts
+  var hidden = Set<Int>()
+  for part in parts {
+    first = starts.partition_point(start => start < part.start)
+    for index in first..starts.partition_point(start => start < part.end) { hidden.add(index + 1) }
+  }
+
+  plan.left.retain(left => not hidden.has(left.line_number))
 }
 
 // Returns where each mention starts that the covers keep. The mentions are in order and apart.

@@ -8,8 +8,8 @@ pub type Kind = prose | code | quotation | address
 // Byte offsets in the page. What's in no span is only markup, such as a bullet or a blank line.
 pub data Span { start: Size, end: Size, kind: Kind }
 
-// The offsets of a heading's name, without its # marks.
-pub data Heading { start: Size, end: Size }
+// The offsets of a heading's name, without its # marks, and how many of those it has.
+pub data Heading { start: Size, end: Size, level: Size }
 
 // A link such as [[Page#Heading]], whose `page` is empty in [[#Heading]]. `start` and `end` enclose
 // the heading's name, which is divided into spans just as that heading is.
@@ -50,7 +50,9 @@ pub fn parse(text: Str) -> Outline {
     all.push(block)
     outline.add_bounds(block)
     if block.kind is :heading {
-      outline.headings.push(Heading { start: whole.start, end: whole.end })
+      front = text[..whole.start].trim_end()
+      level = front.size - front.trim_end_chars("#").size
+      outline.headings.push(Heading { start: whole.start, end: whole.end, level })
       opened = none
       continue
     }

@@ -1,7 +1,7 @@
 // Works out the edits that rename a term in one page.
 import ./capitals
 import ./edits { Edit }
-import ./exceptions { Exceptions }
+import ./exceptions { Cover, Exceptions }
 import ./headings { Change, Headings }
 import ./markup { Outline, Span }
 import ./plans { Lines, Plan, Reason }
@@ -16,48 +16,62 @@ pub data Rename { from: Term, to: Term, exceptions: Exceptions = Exceptions() }
 // `known` has what the rename does to each page's headings, including this page's. A link is only
 // changed if it then leads to the same section.
 pub fn Rename.plan(self, page: Str, text: Str, known: Headings) -> Plan {
+  outline = markup.parse(text)
+  parts = @exceptions.parts(page, text, outline)
+  var plan = @plan_around(parts, page, text, outline, known)
+  exceptions.unlist(edit plan, parts, text)
+  plan
+}
+
+// The same, given the page's kept parts, except that it also lists what's left in those.
+fn Rename.plan_around(
+  self,
+  parts: [Cover],
+  page: Str,
+  text: Str,
+  outline: Outline,
+  known: Headings,
+) -> Plan {
   // No edit touches code, a quotation or an address.
   claim every each in result.edits {
-    every span in markup.parse(text).spans {
+    every span in outline.spans {
       span.kind is :prose or each.end() <= span.start or span.end <= each.at
     }
   }
 
   // Each edit lies in one span of prose, and replaces the old term with the new.
   claim every each in result.edits {
-    is_in_prose(each, markup.parse(text))
+    is_in_prose(each, outline)
       and @from.is_spelled_by(each.before)
       and each.after == capitals.matching(each.before, @from.text, @to.text)
   }
 
   // No byte is replaced twice, and no edit is part of the new term where the page has that already.
   claim edits.fit(text, result.edits)
-  claim every run in markup.parse(text).runs() {
+  claim every run in outline.runs() {
     every renamed in mentions_between(@to, text, run.0, run.1) {
       every each in result.edits {
-        not (is_in_one_span(renamed, markup.parse(text))
-          and is_part_of(each.at, each.end(), renamed))
+        not (is_in_one_span(renamed, outline) and is_part_of(each.at, each.end(), renamed))
       }
     }
   }
 
   // Each mention is replaced, unless it would stay the same or its line is listed.
-  claim every mention in @mentions(text, markup.parse(text)) {
+  claim every mention in @mentions(text, outline) {
     is_replaced_or_listed(mention, result, Lines(text)) or @edit_of(text, mention) is none
   }
 
   // One in plain prose is only left for a heading's name, or for fear of a second replacement.
-  claim every mention in @mentions(text, markup.parse(text)) {
-    if @is_due(mention, text, markup.parse(text)) {
-      is_replaced_or_held(mention, result, Lines(text))
-    }
+  claim every mention in @mentions(text, outline) {
+    if @is_due(mention, text, outline) { is_replaced_or_held(mention, result, Lines(text)) }
   }
 
-  outline = markup.parse(text)
   lines = Lines(text)
   mentions = @mentions(text, outline)
+  if mentions.is_empty() { return Plan {} }
+
   staying = @staying_links(page, text, outline, mentions, known)
-  kept = exceptions.kept(mentions, @exceptions.phrase_covers(text, outline), outline)
+  kept = exceptions.kept(mentions, parts + @exceptions.phrase_covers(text, outline), outline)
   var plan = @draft(text, outline, lines, mentions, staying, kept)
   spec drafted = plan
   if @may_blend() { @leave_blending(edit plan, text, outline, lines) }
@@ -105,6 +119,7 @@ pub fn Rename.plan_links(self, page: Str, trail: Trail, text: Str, known: Headin
   // A link may be part of a heading's name.
   changes = headings.changes(text, outline, plan.edits)
   headings.hold_back(edit plan, Lines(text), outline, changes, contested(changes), :name_taken)
+  exceptions.unlist(edit plan, @exceptions.parts(page, text, outline), text)
   plan
 }
 
@@ -292,10 +307,11 @@ spec fn final_name(change: Change, taken: Set<Text>) -> Text {
   if taken.has(change.after) { change.before } else { change.after }
 }
 
-// What a heading of this name would become, if it were its page's only one.
+// What a heading of this name would become, if it were its page's only one and in no kept part.
 pub fn Rename.of_heading(self, name: Str) -> Text {
   line = "# {name}"
-  edits.apply_to_text(line, @plan("", line, Headings()).edits).trim_prefix("# ")
+  plan = @plan_around([], "", line, markup.parse(line), Headings())
+  edits.apply_to_text(line, plan.edits).trim_prefix("# ")
 }
 
 pub fn Rename.is_mentioned_in(self, text: Str) -> Bool {

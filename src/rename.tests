@@ -412,3 +412,46 @@ test "a mention is left if the new term would run into one that's kept" {
   plan = planned("C++", "(New) C++ Pro", "C++C++ Builder", "phrase C++ Builder")
   expect plan.edits.is_empty() and listed(plan) == [(1, :kept), (1, :would_blend)]
 }
+
+test "a page is named exactly, or by how its name begins" {
+  expect_renamed("page {each("Home", "Home*", "Ho*", "*")}", "Acme")
+  expect_renamed("page {each("home", "Hom", "Homes*", "*me", "H*e", "Home#Acme")}", "@")
+  expect_renamed("section {each("Guide", "home")}#Acme", "# @")
+}
+
+test "a section is kept up to the next heading with as many marks or fewer" {
+  expect_renamed(
+    "section H*#old  DAYS",
+    each(
+      "@\n## Old days\nAcme\n### Acme\nAcme\n## @\n### @\n# old days\n## Acme",
+      "## Old days\n### Old days\n### Acme\n- #\t@",
+      "# Old days\n```\n# x\n```\n> # y\n\n<pre>\n# z\n</pre>\n#\n#Acme\n # @",
+      "`# Old days`\n@\n# Old days and @\n@",
+    ),
+  )
+}
+
+test "in a kept part, only a link's heading changes, and nothing is listed" {
+  part = "# Acme past\nAcme: [[Guide#@ setup|Acme]] `acme` [[Gone#Acme]]\n\n> Acme\n"
+  page = "{part}# `acme` [[#Acme past]]"
+  expect_renamed(each("page Home", "section *#Acme past"), page)
+  before = page.replace("@", "Acme")
+  expect planned("Acme", "Nimbus", before, "page Home").left.is_empty()
+  expect listed(planned("Acme", "Nimbus", before, "section *#Acme past"))
+    == [(5, :in_code), (5, :no_heading)]
+}
+
+test "a kept heading isn't listed even if its link would give it another's name" {
+  page = "# [[Guide#Acme setup]]\n# [[Guide#Nimbus setup]]"
+  expect planned("Acme", "Nimbus", page, "page Home") == Plan {}
+}
+
+test "a kept heading keeps its name from others, and wants no new one" {
+  expect_renamed("section *#Acme", "# Acme\n# Nimbus\n@")
+  page = "# Acme\n# Acme Cloud"
+  expect listed(planned("Acme Cloud", "Acme", page, "section *#Acme")) == [(2, :name_taken)]
+}
+
+test "a link follows a heading whose name is only kept on another page" {
+  expect_renamed("section Ho*#Acme setup", "[[Guide#@ setup]]")
+}
