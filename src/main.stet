@@ -1,4 +1,4 @@
-// wiki-rename rename OLD NEW --record FOLDER [--apply]
+// wiki-rename rename OLD NEW --record FOLDER [--keep FILE] [--apply]
 // wiki-rename undo --record FOLDER [--apply]
 //
 // Renames a term across the wiki at WIKI_URL. README.md has the exit codes.
@@ -8,6 +8,7 @@ import settings
 import system
 import uuid
 import ./campaign
+import ./exceptions { Exceptions }
 import ./record { Campaign, Record }
 import ./rename { Rename }
 import ./saving
@@ -26,6 +27,7 @@ claim before Wiki.save(_, _, _, _, _) { Record.save_campaign returned _ }
 data Options {
   command: Command,
   record: cli.File,  // the folder that keeps this campaign's record
+  keep: cli.File?,   // a file of exceptions, which say where the old term stays
   apply: Bool,       // save the changes, and don't just preview them
 }
 
@@ -33,7 +35,9 @@ type Command =
   | rename(old_term: Text, new_term: Text)  // replace a term in every page
   | undo                                    // take back the rename that the record is of
 
-Options is cli.Cli { command as "COMMAND", record as "--record FOLDER" }
+Options is cli.Cli {
+  command as "COMMAND", record as "--record FOLDER", keep as "--keep FILE"
+}
 
 // Each holds the message for the user.
 type Failure = cannot_start(Text) | stopped(Text)
@@ -54,6 +58,27 @@ fn parse_rename(old_term: Str, new_term: Str) -> Rename {
 
   if rename.from.text == rename.to.text { fail Failure.cannot_start("the two terms are the same") }
   rename
+}
+
+// Returns none without --keep.
+fn given_exceptions(options: Options) -> Exceptions? {
+  file = try options.keep
+  if options.command is :undo { fail Failure.cannot_start("an undo takes no --keep") }
+  text = io.read_text(file.path()) catch e {
+    fail Failure.cannot_start("can't read the exceptions: {e}")
+  }
+
+  exceptions.parse(text.lines()) catch bad {
+    fail Failure.cannot_start(
+      "line {bad.number} of the exceptions isn't phrase TEXT, page NAME or section NAME#HEADING"
+    )
+  }
+}
+
+fn recorded_exceptions(recorded: Campaign) -> Exceptions {
+  exceptions.parse(recorded.exceptions.map(line => line[..])) catch bad {
+    fail Failure.cannot_start("the record is damaged: its exception {bad.number} isn't one")
+  }
 }
 
 fn lock_record(folder: Path, may_create: Bool) -> io.Lock {
@@ -82,11 +107,12 @@ fn load_record(folder: Path, url: Url) -> Record? {
 fn address_of(url: Url) -> Text { Str(url).trim_end_chars("/") }
 
 // Begins a campaign, or takes up the one that's in the folder.
-fn record_for_rename(folder: Path, url: Url, rename: Rename) -> Record {
+fn record_for_rename(folder: Path, url: Url, rename: Rename, given: Exceptions?) -> Record {
   (old_term, new_term) = (rename.from.text, rename.to.text)
   found = load_record(folder, url) else {
     id = "{uuid.v4(Random.bytes(16))}"
-    return Record(folder, Campaign { id, wiki_url: address_of(url), old_term, new_term })
+    begun = Campaign { id, wiki_url: address_of(url), old_term, new_term }
+    return Record(folder, Campaign { ..begun, exceptions: given?.lines else [] })
   }
 
   if (found.campaign.old_term, found.campaign.new_term) != (old_term, new_term) {
@@ -97,6 +123,10 @@ fn record_for_rename(folder: Path, url: Url, rename: Rename) -> Record {
 
   if found.campaign.direction is :undo {
     fail Failure.cannot_start("that rename's undo has begun, so a new one needs a new record")
+  }
+
+  if given is some(again) and not again.is_same_as(recorded_exceptions(found.campaign)) {
+    fail Failure.cannot_start("the record has other exceptions, which are used without --keep")
   }
 
   found
@@ -119,6 +149,7 @@ fn run(options: Options) -> u8 {
   site = connect(url)
   folder = options.record.path()
   is_preview = not options.apply
+  given = given_exceptions(options)
 
   _lock = if is_preview {
     none
@@ -126,13 +157,18 @@ fn run(options: Options) -> u8 {
     some(lock_record(folder, may_create: options.command is :rename(_, _)))
   }
 
-  kept = match options.command {
-    :rename(old_term, new_term) => record_for_rename(folder, url, parse_rename(old_term, new_term))
+  held = match options.command {
+    :rename(old_term, new_term) =>
+      record_for_rename(folder, url, parse_rename(old_term, new_term), given)
     :undo => record_for_undo(folder, url)
   }
 
-  rename = parse_rename(kept.campaign.old_term, kept.campaign.new_term)
-  tally = campaign.run(site, kept, rename, is_preview) catch e {
+  rename = Rename {
+    ..parse_rename(held.campaign.old_term, held.campaign.new_term),
+    exceptions: recorded_exceptions(held.campaign),
+  }
+
+  tally = campaign.run(site, held, rename, is_preview) catch e {
     fail Failure.stopped(match e {
       Trouble(trouble) => trouble.message()
       io.Error(problem) => "can't write the record: {problem}"

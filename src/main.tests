@@ -1518,3 +1518,80 @@ test "whichever pages earlier renames were refused, one that's accepted ends as 
     expect run_command(undo).exit_code == 0 and latest_pages() == before
   })
 }
+
+// ## Exceptions
+
+// Writes a file of exceptions, and returns the command with that file.
+fn keeping(file: Str, command: Str = apply) -> Text {
+  scenarios.write_file("keep.txt", file)
+  "{command} --keep keep.txt"
+}
+
+test "a later rename uses the record's exceptions, and refuses any others" {
+  pages: List<(Text, Text)> = [("G", "# Acme\nAcme Corp\n"), ("Log", "Acme: [[G#Acme]]\n")]
+  with_wiki(pages, () => {
+    history = Peers.history
+    expect run_with_locked(["G"], keeping("page Log\nphrase Acme Corp\n")).exit_code == 3
+    expect run_command(keeping(each("page Log\n", ""))).exit_code == 2
+    expect Peers.history == history
+
+    scenarios.main_host().edit_disk(disk => { _ = disk.files.swap_remove("keep.txt") })
+    expect scenarios.read_file("keep.txt") is none
+    run = run_command(apply)
+    expect run.exit_code == 0 and not run.stdout.contains("Kept")
+    expect Peers.text("G") == "# Nimbus\nAcme Corp\n"
+      and Peers.text("Log") == "Acme: [[G#Nimbus]]\n"
+
+    expect run_command(keeping("phrase Acme Corp\npage Log\n"))
+      == CommandResult { stdout: "Made 0 replacements in 0 pages.\nAn earlier run did 2 pages.\n" }
+    expect run_command("{undo} --keep keep.txt").exit_code == 2
+    expect Peers.history["G"].size == 2 and Peers.history["Log"].size == 2
+    expect_exact_undo(pages)
+  })
+}
+
+test "a bad line is refused by its number, before the wiki is called" {
+  line = each("pages B", "phrase", "section A", "section A#")
+  with_wiki([("A", "Acme")], () => {
+    run = run_command(keeping("page A\n{line}\n"))
+    expect run.exit_code == 2 and run.stderr.contains("line 2") and Peers.log.is_empty()
+  })
+}
+
+test "a file of exceptions that can't be read is refused, before the wiki is called" {
+  with_wiki([("A", "Acme")], () => {
+    scenarios.write_file("latin.txt", concat(["phrase Acme caf", [u8(0xe9)]]))
+    run = run_command("{apply} --keep {each("missing.txt", "latin.txt")}")
+    expect run.exit_code == 2 and run.stderr.contains("can't read") and Peers.log.is_empty()
+  })
+}
+
+test "a record from before exceptions has none, and can be continued and undone" {
+  with_wiki([("A", "@"), ("B", "Acme")], () => {
+    rename_as_first_release("Acme", "Nimbus")
+    expect run_command(keeping("page A")).exit_code == 2 and Peers.text("B") == "Acme"
+    expect run_command(each("{apply}", keeping("# None"))).exit_code == 0
+    expect Peers.text("B") == "Nimbus"
+    expect_exact_undo([("A", "Acme"), ("B", "Acme")])
+  })
+}
+
+test "a record whose exceptions are damaged isn't taken to have none" {
+  with_wiki([("A", "Acme")], () => {
+    expect run_command(keeping("page A")).exit_code == 0
+    recorded = scenarios.read_file("r/campaign.json") else panic("it was just written")
+    scenarios.write_file("r/campaign.json", recorded.replace("page A", "pa"))
+    run = run_command(apply)
+    expect run.exit_code == 2 and run.stderr.contains("damaged") and Peers.text("A") == "Acme"
+  })
+}
+
+test "whatever fails, no run changes a mention that's kept" {
+  with_wiki([("A", "Acme, Acme Corp")], () => {
+    first = keeping("phrase Acme Corp")
+    _ = simulate(() => run_command(first))
+    has_record = scenarios.read_file("r/campaign.json") is not none
+    expect run_command(if has_record { "{apply}" } else { first }).exit_code == 0
+    expect Peers.history["A"].map(save => save.text) == ["Acme, Acme Corp", "Nimbus, Acme Corp"]
+  })
+}

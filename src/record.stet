@@ -16,6 +16,8 @@ pub data Campaign {
   old_term: Text,
   new_term: Text,
   direction: Direction = :rename,
+  // The lines of its file of exceptions.
+  exceptions: List<Text> = [],
 }
 
 pub Campaign is Json { is_saved = true }
