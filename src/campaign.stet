@@ -152,9 +152,10 @@ fn Run.plan(self, name: Str, text: Str, headings: Headings) -> Plan {
 
   first = renames.first() else return @rename.plan(name, text, headings)
 
-  // A link that was left is on a line that was listed.
+  // A link that was left is on a line that was listed, or else in a kept part.
   var plan = Plan {}
-  if first.plan.left.any(each => each.line.contains("[[")) {
+  if first.plan.left.any(each => each.line.contains("[["))
+      or first.base.text.contains("[[") and @rename.exceptions.names(name) {
     plan = @rename.plan_links(name, trail_of(renames, []), text, headings)
   }
 

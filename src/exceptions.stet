@@ -81,6 +81,12 @@ fn filled(part: Str) -> Str? {
 
 pub fn Exceptions.is_same_as(self, other: Exceptions) -> Bool { @rules == other.rules }
 
+// Whether a `page` or a `section` exception names this page.
+pub fn Exceptions.names(self, page: Str) -> Bool {
+  @pages.any(each => each.1.matches(page))
+    or @sections.any((_, named) => named.any(each => each.1.matches(page)))
+}
+
 // A stretch of a page that an exception covers.
 pub data Cover { start: Size, end: Size, exception: Size }
 

@@ -1595,3 +1595,15 @@ test "whatever fails, no run changes a mention that's kept" {
     expect Peers.history["A"].map(save => save.text) == ["Acme, Acme Corp", "Nimbus, Acme Corp"]
   })
 }
+
+test "a second rename goes back for a link in a kept part, though it wasn't listed" {
+  log = "# Old\nAcme [[F#Acme]]\nAcme [[G#Acme]]\n"
+  pages: List<(Text, Text)> = [("F", "# Acme"), ("G", "# Acme"), ("Log", log)]
+  with_wiki(pages, () => {
+    first = run_with_locked(["G"], keeping(each("page Log", "section *#Old")))
+    expect left_rows(first.stdout).is_empty() and Peers.history["Log"].size == 2
+    expect run_command(apply).exit_code == 0
+      and Peers.text("Log") == log.replace("#Acme", "#Nimbus")
+    expect_exact_undo(pages)
+  })
+}
