@@ -98,6 +98,8 @@ data Sections {
   after: Map<Text, Size> = Map(),
   // In an undo, the changes that give back the headings that the page had before the rename.
   exact: Set<Change>,
+  // The index of each section whose heading is edited, if only in its case.
+  edited: Set<Size> = Set(),
 }
 
 fn Sections.add(edit self, change: Change) {
@@ -111,7 +113,13 @@ pub fn Headings.new() -> Headings { Headings { by_page: Map() } }
 // Adds a save of the page, which makes these edits to this text.
 pub fn Headings.learn(edit self, page: Str, text: Str, made: [Edit], exact: Set<Change> = Set()) {
   var sections = Sections { exact }
-  for change in changes(text, markup.parse(text), made) { sections.add(change) }
+  outline = markup.parse(text)
+  for change in changes(text, outline, made) { sections.add(change) }
+  for index, heading in outline.headings {
+    next = made.get(made.partition_point(each => each.at < heading.start)) else break
+    if next.at < heading.end { sections.edited.add(index) }
+  }
+
   @by_page.get_or_insert(page, []).push(sections)
 }
 
@@ -173,4 +181,10 @@ pub fn Headings.link_fate(
 pub fn Headings.may_follow(self, page: Str, name: Str, new_name: Str) -> Bool {
   @link_fate(page, name, new_name) is :keeps_section
     and (key(new_name) == key(name) or not @by_page[page][0].after.has(key(name)))
+}
+
+// Whether the heading that this name leads to is edited at all.
+pub fn Headings.is_edited(self, page: Str, name: Str) -> Bool {
+  sections = @deciding_save(page, name, 0) else return false
+  sections.before.get(key(name)) is some(section) and sections.edited.has(section)
 }

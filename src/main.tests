@@ -1607,3 +1607,18 @@ test "a second rename goes back for a link in a kept part, though it wasn't list
     expect_exact_undo(pages)
   })
 }
+
+test "in a rename of just the case, a link to or from a kept page changes only with its heading" {
+  pages: List<(Text, Text)> = [
+    ("G", "# Github\n# GitHub tips\n[[Log#Github]] [[#Github tips]]"),
+    ("Log", "# Github\n[[#Github]] [[G#Github]] [[G#Github tips]]"),
+  ]
+  with_wiki(pages, () => {
+    command = "rename Github GitHub --record r --apply"
+    expect run_command(keeping(each("page Log", "section Log#github"), command)).exit_code == 0
+    expect Peers.text("G") == "# GitHub\n# GitHub tips\n[[Log#Github]] [[#GitHub tips]]"
+    expect Peers.text("Log") == "# Github\n[[#Github]] [[G#GitHub]] [[G#Github tips]]"
+    expect_nothing_saved(command)
+    expect_exact_undo(pages)
+  })
+}

@@ -330,11 +330,23 @@ fn Rename.staying_links(
   var staying = Set<Size>()
   for group in mentions.chunks_by(mention => outline.link_at(mention.start)?.start) {
     link = outline.link_at(group[0].start) else continue
-    name = text[link.start..link.end]
-    if not known.may_follow(link.target(page), name, @of_heading(name)) { staying.add(link.start) }
+    if not @may_follow(page, link.target(page), text[link.start..link.end], known) {
+      staying.add(link.start)
+    }
   }
 
   staying
+}
+
+// Whether a link on `page` may be changed as the heading that it names on `target` would be.
+fn Rename.may_follow(self, page: Str, target: Str, name: Str, known: Headings) -> Bool {
+  new_name = @of_heading(name)
+  if not known.may_follow(target, name, new_name) { return false }
+
+  // A change of case would keep the link's section even if the heading stays.
+  new_name == name
+    or known.is_edited(target, name)
+    or not (@exceptions.names(page) or @exceptions.names(target))
 }
 
 fn why_protected(outline: Outline, span: Span, staying_links: Set<Size>) -> Reason? {
