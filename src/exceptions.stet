@@ -124,6 +124,20 @@ pub fn Exceptions.parts(self, page: Str, text: Str, outline: Outline) -> List<Co
   parts
 }
 
+// Returns where the name starts of each heading in the page's kept parts.
+pub fn Exceptions.kept_headings(self, page: Str, text: Str, outline: Outline) -> Set<Size> {
+  var starts = Set<Size>()
+  for part in @parts(page, text, outline) {
+    later = outline.headings[outline.headings.partition_point(each => each.start < part.start)..]
+    for heading in later {
+      if heading.start >= part.end { break }
+      starts.add(heading.start)
+    }
+  }
+
+  starts
+}
+
 fn line_start(text: Str, at: Size) -> Size {
   if text[..at].find_last('\n') is some(ending) { ending + 1 } else { 0 }
 }

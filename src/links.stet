@@ -58,10 +58,12 @@ pub fn broken(
 ) -> List<BrokenLink> {
   var actual = Set<(Text, Text)>(), if_renamed = Set<(Text, Text)>()
   for name, page in pages {
-    for heading in markup.parse(page.text).headings {
+    outline = markup.parse(page.text)
+    kept = rename.exceptions.kept_headings(name, page.text, outline)
+    for heading in outline.headings {
       title = page.text[heading.start..heading.end]
       actual.add((name, key(title)))
-      if_renamed.add((name, key(rename.of_heading(title))))
+      if not kept.has(heading.start) { if_renamed.add((name, key(rename.of_heading(title)))) }
     }
   }
 

@@ -1622,3 +1622,11 @@ test "in a rename of just the case, a link to or from a kept page changes only w
     expect_exact_undo(pages)
   })
 }
+
+test "a link that never led to a kept heading isn't called broken, but one in a kept page may be" {
+  with_wiki([("G", "# Acme\n[[Log#Nimbus]]"), ("Log", "# Acme\n> [[G#Acme]]")], () => {
+    run = run_command(keeping(each("page Log", "section Log#Acme")))
+    expect broken_rows(run.stdout) == ["[[G#Acme]] in Log, line 2"] and run.exit_code == 3
+    expect left_rows(run.stdout).is_empty()
+  })
+}
