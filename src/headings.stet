@@ -100,6 +100,8 @@ data Sections {
   exact: Set<Change>,
   // The index of each section whose heading is edited, if only in its case.
   edited: Set<Size> = Set(),
+  // Whether the save had been made when the page was last read.
+  is_past: Bool = false,
 }
 
 fn Sections.add(edit self, change: Change) {
@@ -127,6 +129,7 @@ pub fn Headings.learn(edit self, page: Str, text: Str, made: [Edit], exact: Set<
 pub fn Headings.catch_up(edit self, page: Str, text: Str) {
   present = Set.of(changes(text, markup.parse(text), []))
   for edit sections in @by_page[page] {
+    sections.is_past = true
     sections.before.retain((_, index) => {
       name = sections.changes[index].after
       present.has(Change { before: name, after: name })
@@ -176,11 +179,19 @@ pub fn Headings.link_fate(
   if goes_back { :keeps_section } else { :loses_section }
 }
 
-// Whether a rename may change a link from `name` to `new_name`. If a heading has been given `name`
-// since the page was saved, there's no telling which of the two the link means.
+// Whether a rename may change a link from `name` to `new_name`. If a heading has had `name` since
+// the page was saved, there's no telling which of the two the link means.
 pub fn Headings.may_follow(self, page: Str, name: Str, new_name: Str) -> Bool {
-  @link_fate(page, name, new_name) is :keeps_section
-    and (key(new_name) == key(name) or not @by_page[page][0].after.has(key(name)))
+  if @link_fate(page, name, new_name) is not :keeps_section { return false }
+  first = @by_page[page][0]
+  key(new_name) == key(name)
+    or not first.after.has(key(name))
+    or not first.is_past and first.passes_on(key(name))
+}
+
+// Whether the save renames the first heading that has this name, and leaves it to a later one.
+fn Sections.passes_on(self, name: Str) -> Bool {
+  @after.get(name) is some(heir) and @changes[heir].before == name and @before.get(name) != heir
 }
 
 // Whether the heading that this name leads to is edited at all.

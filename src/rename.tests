@@ -455,3 +455,10 @@ test "a kept heading keeps its name from others, and wants no new one" {
 test "a link follows a heading whose name is only kept on another page" {
   expect_renamed("section Ho*#Acme setup", "[[Guide#@ setup]]")
 }
+
+test "of headings that share a name, one may be kept, and a link does as the first does" {
+  expect_renamed(
+    "section *#Old",
+    each("# @\n# Old\n## Acme\n[[#@]]\n# New\n[[#@]]", "# Old\n## Acme\n# @\n[[#Acme]]"),
+  )
+}
