@@ -33,8 +33,14 @@ type Run {
 }
 
 // Fails if the wiki can't be reached or the record can't be written. Trouble with one page is only
-// reported.
-pub fn run(wiki: Wiki, take record: Record, rename: Rename, is_preview: Bool) -> Tally {
+// reported. `is_first` says that this run starts the campaign.
+pub fn run(
+  wiki: Wiki,
+  take record: Record,
+  rename: Rename,
+  is_preview: Bool,
+  is_first: Bool,
+) -> Tally {
   claim if is_preview { Wiki.save never called and io.save never called }
 
   var run = Run { wiki, record, rename }
@@ -61,7 +67,21 @@ pub fn run(wiki: Wiki, take record: Record, rename: Rename, is_preview: Bool) ->
   }
 
   for link in run.broken_links() { run.tally.print_broken_link(link) }
+  if is_first { run.print_kept() }
   run.tally
+}
+
+// Each page counts as it was last read, before this run changed it.
+fn Run.print_kept(edit self) {
+  if @rename.exceptions.lines.is_empty() { return }
+  var totals = List.filled(@rename.exceptions.lines.size, 0)
+  for name, page in @pages {
+    saves = @record.saves(name, :rename)
+    base = if saves.is_empty() { page } else { saves[0].base }
+    for exception, count in @rename.count_kept(name, base.text) { totals[exception] += count }
+  }
+
+  for exception, line in @rename.exceptions.lines { @tally.print_kept(line, totals[exception]) }
 }
 
 fn Run.broken_links(self) -> List<links.BrokenLink> {

@@ -167,6 +167,17 @@ pub fn kept(mentions: [Mention], covers: [Cover], outline: Outline) -> Set<Size>
   starts
 }
 
+// Returns how many of the mentions each exception covers, if it covers any.
+pub fn counts(mentions: [Mention], covers: [Cover]) -> Map<Size, Int> {
+  var covered = Set<(Size, Size)>(), by_exception = Map<Size, Int>()
+  for cover in covers {
+    for mention in cover.overlapping(mentions) { covered.add((cover.exception, mention.start)) }
+  }
+
+  for (exception, _) in covered { by_exception.increment(exception) }
+  by_exception
+}
+
 fn Cover.overlapping(self, mentions: [Mention]) -> [Mention] {
   later = mentions[mentions.partition_point(each => each.end <= @start)..]
   later[..later.partition_point(each => each.start < @end)]

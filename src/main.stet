@@ -106,13 +106,13 @@ fn load_record(folder: Path, url: Url) -> Record? {
 
 fn address_of(url: Url) -> Text { Str(url).trim_end_chars("/") }
 
-// Begins a campaign, or takes up the one that's in the folder.
-fn record_for_rename(folder: Path, url: Url, rename: Rename, given: Exceptions?) -> Record {
+// Begins a campaign, or takes up the one that's in the folder. Also returns whether it's new.
+fn record_for_rename(folder: Path, url: Url, rename: Rename, given: Exceptions?) -> (Record, Bool) {
   (old_term, new_term) = (rename.from.text, rename.to.text)
   found = load_record(folder, url) else {
     id = "{uuid.v4(Random.bytes(16))}"
     begun = Campaign { id, wiki_url: address_of(url), old_term, new_term }
-    return Record(folder, Campaign { ..begun, exceptions: given?.lines else [] })
+    return (Record(folder, Campaign { ..begun, exceptions: given?.lines else [] }), true)
   }
 
   if (found.campaign.old_term, found.campaign.new_term) != (old_term, new_term) {
@@ -129,7 +129,7 @@ fn record_for_rename(folder: Path, url: Url, rename: Rename, given: Exceptions?)
     fail Failure.cannot_start("the record has other exceptions, which are used without --keep")
   }
 
-  found
+  (found, false)
 }
 
 fn record_for_undo(folder: Path, url: Url) -> Record {
@@ -157,10 +157,10 @@ fn run(options: Options) -> u8 {
     some(lock_record(folder, may_create: options.command is :rename(_, _)))
   }
 
-  held = match options.command {
+  (held, is_new) = match options.command {
     :rename(old_term, new_term) =>
       record_for_rename(folder, url, parse_rename(old_term, new_term), given)
-    :undo => record_for_undo(folder, url)
+    :undo => (record_for_undo(folder, url), false)
   }
 
   rename = Rename {
@@ -168,7 +168,7 @@ fn run(options: Options) -> u8 {
     exceptions: recorded_exceptions(held.campaign),
   }
 
-  tally = campaign.run(site, held, rename, is_preview) catch e {
+  tally = campaign.run(site, held, rename, is_preview, is_first: is_new) catch e {
     fail Failure.stopped(match e {
       Trouble(trouble) => trouble.message()
       io.Error(problem) => "can't write the record: {problem}"

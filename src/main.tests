@@ -1630,3 +1630,145 @@ test "a link that never led to a kept heading isn't called broken, but one in a 
     expect left_rows(run.stdout).is_empty()
   })
 }
+
+// ## Counting what's kept
+
+fn expect_ending(run: CommandResult, exit_code: Int, lines: [Str]) {
+  expect run.exit_code == exit_code and run.stdout.lines().last_items(lines.size) == lines
+}
+
+test "phrases keep their mentions, which are listed and counted" {
+  rest = "Nimbus (formerly\nAcme) is in #acme-support.\n**Acme** Corp's `acme corp`\n"
+  with_wiki([("P", "Acme is by ACME CORP, not Acme Corporation.\n{rest}")], () => {
+    run = run_command(keeping("phrase Acme Corp\nphrase formerly Acme\nphrase #acme-support\n"))
+    expect Peers.text("P") == "Nimbus is by ACME CORP, not Nimbus Corporation.\n{rest}"
+    expect left_rows(run.stdout)
+      == ["1 left (kept)", "3 left (kept)", "4 left (kept)", "4 left (code)"]
+    expect_ending(run, 0, [
+      "Kept 2 mentions: phrase Acme Corp",
+      "Kept 1 mention: phrase formerly Acme",
+      "Kept 1 mention: phrase #acme-support",
+      "Made 2 replacements in 1 page.",
+    ])
+  })
+}
+
+test "a kept page's link follows its heading, and a link to its heading stays" {
+  pages: List<(Text, Text)> = [
+    ("G", "# Acme\n"),
+    ("Log/2019", "# Acme 2\nAcme: [[G#Acme|Acme]] `acme`\n"),
+    ("Logbook", "Acme [[Log/2019#Acme 2]]\n"),
+  ]
+  with_wiki(pages, () => {
+    expect run_command(keeping("page Log/*")) == CommandResult {
+      stdout: """
+        G
+          1 - # Acme
+          1 + # Nimbus
+        Log/2019
+          2 - Acme: [[G#Acme|Acme]] `acme`
+          2 + Acme: [[G#Nimbus|Acme]] `acme`
+        Logbook
+          1 - Acme [[Log/2019#Acme 2]]
+          1 + Nimbus [[Log/2019#Acme 2]]
+          1 left (link to no heading that's renamed): Acme [[Log/2019#Acme 2]]
+        Kept 3 mentions: page Log/*
+        Made 3 replacements in 3 pages.
+
+        """,
+    }
+
+    expect Peers.text("G") == "# Nimbus\n"
+    expect Peers.text("Log/2019") == "# Acme 2\nAcme: [[G#Nimbus|Acme]] `acme`\n"
+    expect Peers.text("Logbook") == "Nimbus [[Log/2019#Acme 2]]\n"
+    expect_exact_undo(pages)
+  })
+}
+
+test "a section is kept on every page, even if another heading has a name in it" {
+  p = "# @\n## History\nAcme began.\n### Acme\n~~~\n# x\n~~~\nAcme grew.\n## Now\n@ [[#@]]\n"
+  q = "## History\n### Acme\n## @\n[[#Acme]]\n"
+  pages: List<(Text, Text)> = [("P", p.replace("@", "Acme")), ("Q", q.replace("@", "Acme"))]
+  with_wiki(pages, () => {
+    run = run_command(keeping("section *#history"))
+    expect Peers.text("P") == p.replace("@", "Nimbus")
+      and Peers.text("Q") == q.replace("@", "Nimbus")
+    expect_ending(run, 0, ["Kept 4 mentions: section *#history", "Made 4 replacements in 2 pages."])
+    expect broken_rows(run.stdout).is_empty() and run_command(apply).exit_code == 0
+    expect_exact_undo(pages)
+  })
+}
+
+const partly_kept = "# Acme by Acme Corp\n# Acme Corp\n# Nimbus Corp\n"
+const partly_kept_links = "[[G#acme by acme corp]] [[G#Acme Corp]]\n"
+
+test "a heading may be partly kept, and so is a link to it" {
+  pages: List<(Text, Text)> = [("G", partly_kept), ("H", partly_kept_links)]
+  with_wiki(pages, () => {
+    run = run_command(keeping("phrase Acme Corp"))
+    expect Peers.text("G") == "# Nimbus by Acme Corp\n# Acme Corp\n# Nimbus Corp\n"
+    expect Peers.text("H") == "[[G#nimbus by acme corp]] [[G#Acme Corp]]\n"
+    expect_ending(run, 0, ["Kept 2 mentions: phrase Acme Corp", "Made 2 replacements in 2 pages."])
+    expect_exact_undo(pages)
+  })
+}
+
+test "a partly kept heading is left if another has the name that it would get" {
+  with_wiki([("G", "{partly_kept}# Nimbus by Acme Corp"), ("H", partly_kept_links)], () => {
+    history = Peers.history
+    run = run_command(keeping("phrase Acme Corp"))
+    expect run.exit_code == 3 and Peers.history == history
+    expect left_rows(run.stdout).has("1 left (another heading has that name)")
+  })
+}
+
+test "exceptions apply afresh after a conflict" {
+  with_wiki([("P", "Acme and Acme\n")], () => {
+    Peers.rival_saves = [("P", "Acme and Acme Corp\n")]
+    run = run_command(keeping("phrase Acme Corp", "{to_cloud} --apply"))
+    expect Peers.text("P") == "Acme Cloud and Acme Corp\n"
+    expect_ending(run, 0, ["Kept 1 mention: phrase Acme Corp", "Made 1 replacement in 1 page."])
+    expect_exact_undo([("P", "Acme and Acme Corp\n")])
+  })
+}
+
+test "an exception that covers nothing gives exit 3, and a preview doesn't fix the exceptions" {
+  with_wiki([("Changelog", "Acme\n")], () => {
+    expect_ending(run_command(keeping("# Ours\r\n\r\n  page Chnagelog \r\n", preview)), 3, [
+      "Kept 0 mentions: page Chnagelog",
+      "Would make 1 replacement in 1 page. Add --apply to save.",
+    ])
+    expect scenarios.read_file("r/campaign.json") is none
+    expect run_command(keeping("page Changelog")) == CommandResult {
+      stdout: "Kept 1 mention: page Changelog\nMade 0 replacements in 0 pages.\n",
+    }
+
+    expect Peers.history["Changelog"].size == 1 and not run_command(preview).stdout.contains("Kept")
+  })
+}
+
+test "a mention counts once under each exception that covers it, even on a locked page" {
+  page = "Acme\n# Old\n## Old\nAcme Acme Acme `Acme` “Acme” /acme [[Acme#Acme]]"
+  with_wiki([("P", page), ("Q", "Acme")], () => {
+    run = run_with_locked(["P"], keeping("section P#Old\nphrase Acme Acme\npage Q\npage Q*"))
+    expect_ending(run, 3, [
+      "Kept 3 mentions: section P#Old",
+      "Kept 3 mentions: phrase Acme Acme",
+      "Kept 1 mention: page Q",
+      "Kept 1 mention: page Q*",
+      "Made 0 replacements in 0 pages.",
+      "The wiki refused 1 page.",
+    ])
+  })
+}
+
+test "a page is counted as it was before its save, and the run goes ahead despite a typo" {
+  with_wiki([("P", "# Acme\nAcme Corp")], () => {
+    Peers.addition_after_lost_reply = each(none, some("\nAcme Corp"))
+    expect_ending(run_command(keeping("section P#Nimbus\nphrase Acme Corp")), 3, [
+      "Kept 0 mentions: section P#Nimbus",
+      "Kept 1 mention: phrase Acme Corp",
+      "Made 1 replacement in 1 page.",
+    ])
+  })
+}

@@ -314,6 +314,21 @@ pub fn Rename.of_heading(self, name: Str) -> Text {
   edits.apply_to_text(line, plan.edits).trim_prefix("# ")
 }
 
+// Returns how many mentions each exception covers on this page, of those in prose outside links.
+pub fn Rename.count_kept(self, page: Str, text: Str) -> Map<Size, Int> {
+  outline = markup.parse(text)
+  mentions = @mentions(text, outline).filter(mention => {
+    outline.span_at(mention.start) is some(span)
+      and span.kind is :prose
+      and is_within(mention, span)
+      and outline.link_at(mention.start) is none
+  })
+
+  if mentions.is_empty() { return Map() }
+  parts = @exceptions.parts(page, text, outline)
+  exceptions.counts(mentions, parts + @exceptions.phrase_covers(text, outline))
+}
+
 pub fn Rename.is_mentioned_in(self, text: Str) -> Bool {
   not @from.mentions(text).is_empty() or not @to.mentions(text).is_empty()
 }

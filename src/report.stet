@@ -28,6 +28,8 @@ pub data Tally {
   refused_pages: Int = 0,
   unfinished_pages: Int = 0,
   broken_links: Int = 0,
+  // An exception that covers nothing is probably a typo.
+  has_idle_exception: Bool = false,
   // A page that's saved twice in a row has two outcomes, but it's named and counted once.
   last_changed: Text? = none,
 }
@@ -91,6 +93,13 @@ pub fn Tally.print_broken_link(edit self, link: BrokenLink) {
   print("Broken link: {link.target} in {link.page}, line {link.line_number}")
 }
 
+pub fn Tally.print_kept(edit self, exception: Str, count: Int) {
+  claim @has_idle_exception == (old @has_idle_exception or count == 0)
+
+  if count == 0 { @has_idle_exception = true }
+  print("Kept {count.with_noun("mention", "mentions")}: {exception}")
+}
+
 pub fn Tally.print_summary(self, is_preview: Bool) {
   changes = "{@replacements.with_noun("replacement", "replacements")} in {pages(@changed_pages)}"
   print(if is_preview { "Would make {changes}. Add --apply to save." } else { "Made {changes}." })
@@ -107,11 +116,17 @@ pub fn Tally.print_summary(self, is_preview: Bool) {
 
 pub fn Tally.exit_code(self) -> u8 {
   claim if result == 0 {
-    not @needs_person and max(@unfinished_pages, max(@refused_pages, @broken_links)) <= 0
+    not @needs_person
+      and not @has_idle_exception
+      and max(@unfinished_pages, max(@refused_pages, @broken_links)) <= 0
   }
 
   if @unfinished_pages > 0 { return 1 }
-  if @needs_person or @refused_pages > 0 or @broken_links > 0 { 3 } else { 0 }
+  if @needs_person or @has_idle_exception or @refused_pages > 0 or @broken_links > 0 {
+    3
+  } else {
+    0
+  }
 }
 
 fn pages(count: Int) -> Text { count.with_noun("page", "pages") }
