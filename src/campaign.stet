@@ -60,6 +60,7 @@ pub fn run(
     run.waiting.add(name)
   }
 
+  if run.direction() is :rename { run.note_older_links(is_preview) }
   targets = Map.of(run.waiting.keys(), name => (name, run.unsettled_targets(name)))
   for name in links.targets_first(targets) {
     _ = run.waiting.swap_remove(name)
@@ -69,6 +70,23 @@ pub fn run(
   for link in run.broken_links() { run.tally.print_broken_link(link) }
   if is_first { run.print_kept() }
   run.tally
+}
+
+// Once a save has passed a heading's name on to a kept heading, a link of that name may mean
+// either. So the record first notes the links that there are, for a later run to finish.
+fn Run.note_older_links(edit self, is_preview: Bool) {
+  unsaved = Set.of(@waiting.keys().filter(name => @pages.has(name) and @save_count(name) == 0))
+  var passed_on = Set<(Text, Text)>()
+  for name in unsaved {
+    for heading in @headings.passed_on(name) { passed_on.add((name, heading)) }
+  }
+
+  noted = @record.campaign.older_links.filter(each => not unsaved.has(each.target))
+    + links.counted(@pages, passed_on)
+  @headings.learn_older(noted)
+  if is_preview or noted == @record.campaign.older_links { return }
+  @record.note_older_links(noted)
+  @record.save_campaign()
 }
 
 // Each page counts as it was last read, before this run changed it.

@@ -89,7 +89,15 @@ pub spec fn has_clash(
 }
 
 // For each page, what each of the campaign's saves in this direction does, oldest first.
-pub type Headings { by_page: Map<Text, List<Sections>> }
+pub type Headings {
+  by_page: Map<Text, List<Sections>>,
+  // The counts of the campaign's OlderLinks, by their page and then their target and heading.
+  older: Map<Text, Map<(Text, Text), Int>> = Map(),
+}
+
+// How many links `page` had to a heading of `target`, before a save passed that heading's name on
+// to a kept one. The heading is given as its `key`.
+pub data OlderLinks { page: Text, target: Text, heading: Text, count: Int }
 
 data Sections {
   changes: List<Change> = [],
@@ -180,18 +188,53 @@ pub fn Headings.link_fate(
 }
 
 // Whether a rename may change a link from `name` to `new_name`. If a heading has had `name` since
-// the page was saved, there's no telling which of the two the link means.
-pub fn Headings.may_follow(self, page: Str, name: Str, new_name: Str) -> Bool {
+// the page was saved, there's no telling which of the two the link means, unless it `is_older`.
+pub fn Headings.may_follow(self, page: Str, name: Str, new_name: Str, is_older: Bool) -> Bool {
   if @link_fate(page, name, new_name) is not :keeps_section { return false }
   first = @by_page[page][0]
   key(new_name) == key(name)
     or not first.after.has(key(name))
-    or not first.is_past and first.passes_on(key(name))
+    or (is_older or not first.is_past) and first.passes_on(key(name))
 }
 
 // Whether the save renames the first heading that has this name, and leaves it to a later one.
 fn Sections.passes_on(self, name: Str) -> Bool {
   @after.get(name) is some(heir) and @changes[heir].before == name and @before.get(name) != heir
+}
+
+// The names that the page's first save passes on.
+pub fn Headings.passed_on(self, page: Str) -> List<Text> {
+  first = @by_page[page][0]
+  first.before.keys().filter(name => first.passes_on(name))
+}
+
+pub fn Headings.learn_older(edit self, noted: [OlderLinks]) {
+  for links in noted {
+    @older.get_or_insert(links.page, Map())[(links.target, links.heading)] = links.count
+  }
+}
+
+// Returns the start of each link that's known to be older than its target's save. If the page now
+// has more links of a name than it had, there's no telling which those are.
+pub fn Headings.older_links(self, page: Str, text: Str, outline: Outline) -> Set<Size> {
+  counts = @older.get(page) else return Set()
+  var older = Set<Size>()
+  for named, starts in links_by_name(page, text, outline) {
+    if counts.get(named) is some(count) and starts.size <= count { older.extend(starts) }
+  }
+
+  older
+}
+
+// Returns where the page's links start, by their target and their heading's `key`.
+pub fn links_by_name(page: Str, text: Str, outline: Outline) -> Map<(Text, Text), List<Size>> {
+  var starts = Map<(Text, Text), List<Size>>()
+  for link in outline.links {
+    target: Text = link.target(page)
+    starts.get_or_insert((target, key(text[link.start..link.end])), []).push(link.start)
+  }
+
+  starts
 }
 
 // Whether the heading that this name leads to is edited at all.

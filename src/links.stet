@@ -2,7 +2,7 @@
 // broke.
 import ./anchors
 import ./edits
-import ./headings { Headings, key }
+import ./headings { Headings, OlderLinks, key }
 import ./markup { AnchorLink, HeadingLink, Outline }
 import ./plans { Lines }
 import ./record { Attempt }
@@ -42,6 +42,21 @@ pub fn targets_first(targets_by_page: Map<Text, List<Text>>) -> List<Text> {
 }
 
 type Step = enter(Text) | finish(Text)
+
+// Counts each page's links to the `wanted` headings, which are each a page's name and a `key`.
+pub fn counted(pages: Map<Text, Page>, wanted: Set<(Text, Text)>) -> List<OlderLinks> {
+  if wanted.is_empty() { return [] }
+  var found = List<OlderLinks>()
+  for name, page in pages {
+    by_name = headings.links_by_name(name, page.text, markup.parse(page.text))
+    for named, starts in by_name {
+      if not wanted.has(named) { continue }
+      found.push(OlderLinks { page: name, target: named.0, heading: named.1, count: starts.size })
+    }
+  }
+
+  found
+}
 
 // `target` is in its brackets, as in [[Page#Heading]] or (#anchor).
 pub data BrokenLink { page: Text, line_number: Int, target: Text }

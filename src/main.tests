@@ -1772,3 +1772,85 @@ test "a page is counted as it was before its save, and the run goes ahead despit
     ])
   })
 }
+
+// ## A name that passes to a kept heading
+
+const namesakes: List<(Text, Text)> = [("G", "# Acme\n# Old\n## Acme\n"), ("H", "[[G#Acme]]\n")]
+const keep_old = "section *#Old"
+
+// Renames G, and stops before H, which it has read.
+fn rename_until_cut_off() {
+  Peers.glitches = [Glitch { call: "GET pages", after: "PUT page F", status: 503 }]
+  Peers.save_errors["F"] = 503
+  expect run_command(keeping(keep_old)).exit_code == 1
+  expect Peers.text("G") == "# Nimbus\n# Old\n## Acme\n" and not Peers.log.has("PUT page H")
+  (Peers.glitches, Peers.save_errors) = ([], Map())
+}
+
+test "a link that was there before its name passed on follows its heading in a later run" {
+  with_wiki([namesakes[0], ("F", "Acme"), namesakes[1]], () => {
+    rename_until_cut_off()
+    Peers.write("H", "Now: [[G#Acme]]\n")
+    expect run_command(preview).exit_code == 0 and run_command(apply).exit_code == 0
+    expect Peers.text("H") == "Now: [[G#Nimbus]]\n"
+    expect_exact_undo([namesakes[0], ("H", "Now: [[G#Acme]]\n")])
+  })
+}
+
+test "a link that may have been made to the kept heading since is left, and reported" {
+  (page, text) = each(("New", "[[G#Acme]]"), ("H", "[[G#acme]] [[G#Acme]]\n"))
+  with_wiki([namesakes[0], ("F", "Acme"), namesakes[1]], () => {
+    rename_until_cut_off()
+    Peers.write(page, text)
+    expect_broken(apply, "[[G#Acme]] in {page}")
+    expect Peers.text(page) == text
+  })
+}
+
+test "so is one in a page that couldn't be read when the name passed on" {
+  with_wiki(namesakes, () => {
+    Peers.read_errors["H"] = 500
+    expect run_command(keeping(keep_old)).exit_code == 1
+    open_all_pages()
+    expect_broken(apply, "[[G#Acme]] in H")
+    expect Peers.history["H"].size == 1
+  })
+}
+
+test "a link to the kept heading that's added to a finished page stays, and isn't reported" {
+  with_wiki(namesakes, () => {
+    expect run_command(keeping(keep_old)).exit_code == 0
+    Peers.write("H", "[[G#Nimbus]]\n[[G#Acme]]\n")
+    expect run_command(apply).exit_code == 0 and Peers.history["H"].size == 3
+  })
+}
+
+test "a link that's added while the heading's page is locked follows once it's unlocked" {
+  with_wiki(namesakes, () => {
+    expect run_with_locked(["G"], keeping(keep_old)).exit_code == 3
+    Peers.write("New", "[[G#Acme]]")
+    expect run_command(apply).exit_code == 0
+    expect Peers.text("H") == "[[G#Nimbus]]\n" and Peers.text("New") == "[[G#Nimbus]]"
+  })
+}
+
+test "undo reports a link that it leads away from the kept heading" {
+  with_wiki(namesakes, () => {
+    expect run_command(keeping(keep_old)).exit_code == 0
+    Peers.write("New", "[[G#Acme]]")
+    expect_broken(undo, "[[G#Acme]] in New")
+  })
+}
+
+test "whatever fails, a link follows a heading whose name passes on, or else is reported" {
+  with_wiki(namesakes, () => {
+    command = keeping(keep_old)
+    _ = simulate(() => run_command(command))
+    was_seen = scenarios.read_file("r/campaign.json") is some(file) and file.contains(`"page":"H"`)
+    is_in_doubt = Peers.history["G"].size > 1 and not was_seen
+    run = run_command(command)
+    expect Peers.text("G") == "# Nimbus\n# Old\n## Acme\n"
+    expect Peers.text("H") == if is_in_doubt { "[[G#Acme]]\n" } else { "[[G#Nimbus]]\n" }
+    expect broken_rows(run.stdout).size == if is_in_doubt { 1 } else { 0 }
+  })
+}

@@ -5,6 +5,7 @@ import io
 import json { Json }
 import sha256
 import ./edits
+import ./headings { OlderLinks }
 import ./plans { Plan }
 import ./trails { Trail }
 import ./wiki { Page }
@@ -18,6 +19,7 @@ pub data Campaign {
   direction: Direction = :rename,
   // The lines of its file of exceptions.
   exceptions: List<Text> = [],
+  older_links: List<OlderLinks> = [],
 }
 
 pub Campaign is Json { is_saved = true }
@@ -233,6 +235,9 @@ pub fn Record.entry_with(self, name: Str, attempt: Attempt) -> Entry {
 
 // Turns the campaign around for good, once `save_campaign` is called.
 pub fn Record.begin_undo(edit self) { @campaign.direction = :undo }
+
+// This too only lasts once `save_campaign` is called.
+pub fn Record.note_older_links(edit self, noted: [OlderLinks]) { @campaign.older_links = noted }
 
 pub fn Record.save_campaign(self) {
   claim before io.save(path, contents, is_durable) {

@@ -342,10 +342,12 @@ fn Rename.staying_links(
   mentions: [Mention],
   known: Headings,
 ) -> Set<Size> {
+  older = known.older_links(page, text, outline)
   var staying = Set<Size>()
   for group in mentions.chunks_by(mention => outline.link_at(mention.start)?.start) {
     link = outline.link_at(group[0].start) else continue
-    if not @may_follow(page, link.target(page), text[link.start..link.end], known) {
+    name = text[link.start..link.end]
+    if not @may_follow(page, link.target(page), name, known, older.has(link.start)) {
       staying.add(link.start)
     }
   }
@@ -354,9 +356,16 @@ fn Rename.staying_links(
 }
 
 // Whether a link on `page` may be changed as the heading that it names on `target` would be.
-fn Rename.may_follow(self, page: Str, target: Str, name: Str, known: Headings) -> Bool {
+fn Rename.may_follow(
+  self,
+  page: Str,
+  target: Str,
+  name: Str,
+  known: Headings,
+  is_older: Bool,
+) -> Bool {
   new_name = @of_heading(name)
-  if not known.may_follow(target, name, new_name) { return false }
+  if not known.may_follow(target, name, new_name, is_older) { return false }
 
   // A change of case would keep the link's section even if the heading stays.
   new_name == name
