@@ -5,6 +5,7 @@ import sha256
 import tasks
 import server/scenarios { CommandResult, Peers, peer_address, run_command, set_peer }
 import ./fake_wiki { FakeWiki, Glitch, Revision }
+import ./keep_model { Place, Site }
 import ./link_model { Name, Names, Pages, Steps }
 
 with scenarios
@@ -1852,5 +1853,95 @@ test "whatever fails, a link follows a heading whose name passes on, or else is 
     expect Peers.text("G") == "# Nimbus\n# Old\n## Acme\n"
     expect Peers.text("H") == if is_in_doubt { "[[G#Acme]]\n" } else { "[[G#Nimbus]]\n" }
     expect broken_rows(run.stdout).size == if is_in_doubt { 1 } else { 0 }
+  })
+}
+
+// ## Any exceptions
+
+// Half the time, G starts with a name that passes on, and H with a link to it.
+fn with_namesakes(drawn: Site) -> Site {
+  if each(true, false) { return drawn }
+  start: List<keep_model.Line> = [
+    :heading(:acme, false),
+    :heading(:history, false),
+    :heading(:acme, true),
+  ]
+  link: List<keep_model.Line> = [:link(:g, :acme)]
+  Site {
+    g: start + drawn.g.first_items(3),
+    h: link + drawn.h.first_items(5),
+    keeps: drawn.keeps.first_items(2) + [keep_model.Keep.old_sections],
+  }
+}
+
+fn site_pages(site: Site) -> List<(Text, Text)> {
+  Place.all.map(place => ("{place.title}", site.before(place)))
+}
+
+fn site_command(site: Site) -> Text { keeping(site.keeps.map(keep => keep.text).join("\n")) }
+
+test "whatever the exceptions, just what they keep stays, and they're counted rightly" (
+  drawn: Site,
+) {
+  site = with_namesakes(drawn)
+  with_wiki(site_pages(site), () => {
+    run = run_command(site_command(site))
+    for place in Place.all {
+      expect Peers.text(place.title) == site.after(place)
+      for index, line in site.lines(place) {
+        if site.section(line) is none { continue }
+        expect not run.stdout.contains("]] in {place.title}, line {2 * index + 1}\n")
+      }
+    }
+
+    var place = Place.g
+    for row in run.stdout.lines() {
+      if row is "G" | "H" {
+        place = if row == "G" { :g } else { :h }
+      }
+
+      if row.cut_text(" left (") is (number, some(_)) and number.trim().to_int() is some(line) {
+        expect not site.is_kept(place, line / 2)
+      }
+    }
+
+    expect run.stdout.lines().filter(row => row.starts_with("Kept")).map(row => "{row}")
+      == site.keeps.map(keep => "Kept {site.count(keep).with_noun("mention")}: {keep.text}")
+    expect_nothing_saved(apply)
+
+    // A link that led nowhere may have come to a section, and be parted from it by the undo.
+    has_dead_link =
+      (site.g + site.h).any(line => line is :link(_, _) and site.section(line) is none)
+    expect run_command(undo).exit_code == 0 or has_dead_link
+    for (name, text) in site_pages(site) { expect Peers.text(name) == text }
+  })
+}
+
+test "whichever pages are refused, a campaign with exceptions ends as an untroubled one would" (
+  drawn: Site,
+  refusals: Refusals,
+  undo_refusals: Refusals,
+) {
+  site = with_namesakes(drawn)
+  with_wiki(site_pages(site), () => {
+    command = site_command(site)
+    run_despite_refusals(refusals, command)
+    run = run_command(if refusals.is_empty() { command } else { "{apply}" })
+    for place in Place.all {
+      was_unread = refusals.any(((g, h)) => (if place is :g { g } else { h }) is :down | :hidden)
+      (before, wanted) = (site.before(place), site.after(place))
+      for index, line in Peers.text(place.title).lines() {
+        // Only a link in a page that wasn't read can be in doubt, and then it's reported.
+        is_in_doubt = was_unread
+          and line == before.lines()[index]
+          and run.stdout.contains("]] in {place.title}, line {index + 1}\n")
+        expect line == wanted.lines()[index] or is_in_doubt
+      }
+    }
+
+    expect_nothing_saved(apply)
+    run_despite_refusals(undo_refusals, undo)
+    _ = run_command(undo)
+    for (name, text) in site_pages(site) { expect Peers.text(name) == text }
   })
 }
