@@ -36,6 +36,27 @@ def all_pages(name, late_name):
     return pages
 
 
+# Most of the phrases start as the term does and are nowhere, so the first run exits with 3.
+EXCEPTIONS = [
+    "phrase Acme again",
+    "page Addr*",
+    *(f"phrase Acme is number {number}" for number in range(300)),
+    *(f"page Old/{number}*" for number in range(100)),
+    *(f"section *#Part {number}" for number in range(100)),
+    *(f"section Many headings#Acme {number}" for number in range(100)),
+]
+
+
+def with_exceptions(pages):
+    """The renamed pages, with what EXCEPTIONS keeps put back."""
+    original = all_pages("Acme", "Acme")
+    for page in ["Many lines", "Addresses"]:
+        pages[page] = original[page]
+    for page in ["Anchors", "Many headings"]:
+        pages[page] = "\n".join(original[page].split("\n")[:200] + pages[page].split("\n")[200:])
+    return pages
+
+
 def call(name, body=None):
     data = body and json.dumps(body).encode()
     request = Request(f"{URL}/page?name={name.replace(' ', '%20')}", data, method="PUT" if body else "GET")
@@ -59,13 +80,14 @@ def colleague(added, stop):
                 assert error.code == 409
 
 
-def check(arguments, name, late_name, added, exit_code=0):
+def check(arguments, name, late_name, added, exit_code=0, record="record", adjust=lambda pages: pages):
+    """Runs the program, checks every page and returns how many seconds of CPU time it took."""
     stop = threading.Event()
     thread = threading.Thread(target=colleague, args=(added, stop))
     thread.start()
-    started = time.monotonic()
+    started, cpu_before = time.monotonic(), os.times().children_user
     run = subprocess.run(
-        [os.environ["PROGRAM"], *arguments, "--record", "record"],
+        [os.environ["PROGRAM"], *arguments, "--record", record],
         env={"WIKI_URL": URL}, capture_output=True, text=True,
     )
     stop.set()
@@ -73,8 +95,9 @@ def check(arguments, name, late_name, added, exit_code=0):
     print(arguments, f"{time.monotonic() - started:.1f} s, {len(run.stdout)} characters printed")
     assert run.returncode == exit_code, run.stdout[-500:] + run.stderr
     assert len(run.stdout) < 50_000_000
-    for page, text in all_pages(name, late_name).items():
+    for page, text in adjust(all_pages(name, late_name)).items():
         assert call(page)["text"] == text + "More.\n" * added.get(page, 0), page
+    return os.times().children_user - cpu_before
 
 
 def wait_for_wiki():
@@ -97,7 +120,7 @@ try:
     wait_for_wiki()
     added = dict.fromkeys(BUSY_PAGES, 0)
     rename = ["rename", "Acme", "Acme Cloud"]
-    check(rename, "Acme", "Acme", added)
+    plain_seconds = check(rename, "Acme", "Acme", added)
     check([*rename, "--apply"], "Acme Cloud", "Acme", added)
     assert Path("record").stat().st_mode & 0o077 == 0, "others can read the record"
 
@@ -111,5 +134,14 @@ try:
     check(["undo", "--apply"], "Acme", "Acme Cloud", added, exit_code=3)
     replace_in("Late", "##", "#")
     check(["undo", "--apply"], "Acme", "Acme", added)
+
+    Path("keep.txt").write_text("\n".join(EXCEPTIONS))
+    keeping = [*rename, "--keep", "keep.txt"]
+    seconds = check(keeping, "Acme", "Acme", added, exit_code=3, record="second")
+    assert seconds < 3 * plain_seconds, f"{seconds} s with exceptions, and {plain_seconds} s without"
+    renamed = dict(name="Acme Cloud", late_name="Acme Cloud", added=added, record="second", adjust=with_exceptions)
+    check([*keeping, "--apply"], exit_code=3, **renamed)
+    check([*rename, "--apply"], **renamed)
+    check(["undo", "--apply"], "Acme", "Acme", added, record="second")
 finally:
     wiki.kill()
