@@ -105,6 +105,13 @@ pub fn Exceptions.phrase_covers(self, text: Str, outline: Outline) -> List<Cover
 
 // Returns the parts of the page that are kept, which are the whole of it or sections.
 pub fn Exceptions.parts(self, page: Str, text: Str, outline: Outline) -> List<Cover> {
+  // A page that's named is kept whole.
+  claim every named in @pages {
+    if named.1.matches(page) {
+      any part in result { part.start == 0 and part.end == text.size }
+    }
+  }
+
   var parts = List<Cover>()
   for (exception, pattern) in @pages {
     if pattern.matches(page) { parts.push(Cover { start: 0, end: text.size, exception }) }
@@ -144,22 +151,60 @@ fn line_start(text: Str, at: Size) -> Size {
 
 // Strikes what's in the page's kept parts off the plan's list of what's left.
 pub fn unlist(edit plan: Plan, parts: [Cover], text: Str) {
-  if parts.is_empty() or plan.left.is_empty() { return }
-  starts = Lines(text).starts
-  var hidden = Set<Int>()
-  for part in parts {
-    first = starts.partition_point(start => start < part.start)
-    for index in first..starts.partition_point(start => start < part.end) { hidden.add(index + 1) }
+  claim plan.edits == old plan.edits
+  claim every left in plan.left { (old plan.left).has(left) }
+  claim every left in old plan.left {
+    plan.left.has(left) == not hides(parts, left.line_number, Lines(text))
   }
 
+  if parts.is_empty() or plan.left.is_empty() { return }
+  hidden = lines_in(parts, Lines(text))
   plan.left.retain(left => not hidden.has(left.line_number))
 }
 
-// Returns where each mention starts that the covers keep. The mentions are in order and apart.
+// Returns the number of each line that starts in one of the parts.
+fn lines_in(parts: [Cover], page: Lines) -> Set<Int> {
+  claim every number: Int { result.has(number) == hides(parts, number, page) }
+
+  var numbers = Set<Int>()
+  for done, part in parts {
+    invariant every number: Int { numbers.has(number) == hides(parts[..done], number, page) }
+
+    first = page.starts.partition_point(start => start < part.start)
+    end = page.starts.partition_point(start => start < part.end)
+    for index in first..end {
+      invariant every number: Int {
+        numbers.has(number) == (hides(parts[..done], number, page) or first < number <= index)
+      }
+
+      numbers.add(index + 1)
+    }
+  }
+
+  numbers
+}
+
+// Returns where each mention starts that the covers keep.
 pub fn kept(mentions: [Mention], covers: [Cover], outline: Outline) -> Set<Size> {
+  proved require are_sound(mentions)
+  claim every mention in mentions {
+    result.has(mention.start) == is_kept(mention.start, mention.end, covers, outline)
+  }
+
   var starts = Set<Size>()
-  for cover in covers {
-    for mention in cover.overlapping(mentions) {
+  for done, cover in covers {
+    invariant every each in mentions {
+      starts.has(each.start) == is_kept(each.start, each.end, covers[..done], outline)
+    }
+
+    overlapping = cover.overlapping(mentions)
+    for index, mention in overlapping {
+      invariant every each in mentions {
+        starts.has(each.start)
+          == (is_kept(each.start, each.end, covers[..done], outline)
+            or overlapping[..index].has(each) and cover.applies_at(each.start, outline))
+      }
+
       if cover.applies_at(mention.start, outline) { starts.add(mention.start) }
     }
   }
@@ -179,6 +224,14 @@ pub fn counts(mentions: [Mention], covers: [Cover]) -> Map<Size, Int> {
 }
 
 fn Cover.overlapping(self, mentions: [Mention]) -> [Mention] {
+  claim if are_sound(mentions) {
+    every each in mentions {
+      result.has(each) == (@start < each.end and each.start < @end)
+    }
+  }
+
+  claim every each in result { mentions.has(each) }
+
   later = mentions[mentions.partition_point(each => each.end <= @start)..]
   later[..later.partition_point(each => each.start < @end)]
 }
@@ -187,4 +240,27 @@ fn Cover.overlapping(self, mentions: [Mention]) -> [Mention] {
 fn Cover.applies_at(self, at: Size, outline: Outline) -> Bool {
   link = outline.link_at(at) else return true
   link.start <= @start and @end <= link.end
+}
+
+// ## The terms that the claims use
+
+spec fn are_sound(mentions: [Mention]) -> Bool {
+  terms.are_apart(mentions) and every each in mentions { each.start < each.end }
+}
+
+// Whether a cover overlaps these bytes, and lies within the link's heading if they start in one.
+pub spec fn is_kept(start: Size, end: Int, covers: [Cover], outline: Outline) -> Bool {
+  any cover in covers {
+    cover.start < end
+      and start < cover.end
+      and if outline.link_at(start) is some(link) {
+        link.start <= cover.start and cover.end <= link.end
+      }
+  }
+}
+
+// Whether the line with this number starts in one of the parts.
+pub spec fn hides(parts: [Cover], number: Int, page: Lines) -> Bool {
+  1 <= number <= page.starts.size
+    and any part in parts { part.start <= page.starts[number - 1] < part.end }
 }

@@ -1,11 +1,11 @@
 // Works out the edits that rename a term in one page.
 import ./capitals
 import ./edits { Edit }
-import ./exceptions { Cover, Exceptions }
+import ./exceptions { Cover, Exceptions, is_kept }
 import ./headings { Change, Headings }
 import ./markup { Outline, Span }
 import ./plans { Lines, Plan, Reason }
-import ./terms { Mention, Term }
+import ./terms { Mention, Term, are_apart }
 import ./trails { Trail }
 
 // How many times a page may be read through to see what a second campaign would do to it.
@@ -16,6 +16,16 @@ pub data Rename { from: Term, to: Term, exceptions: Exceptions = Exceptions() }
 // `known` has what the rename does to each page's headings, including this page's. A link is only
 // changed if it then leads to the same section.
 pub fn Rename.plan(self, page: Str, text: Str, known: Headings) -> Plan {
+  spec kept_parts = @exceptions.parts(page, text, markup.parse(text))
+  spec whole = @plan_around(kept_parts, page, text, markup.parse(text), known)
+
+  // It makes just the edits of `plan_around`, and lists just its lines that are in no kept part.
+  claim result.edits == whole.edits
+  claim every left in result.left { whole.left.has(left) }
+  claim every left in whole.left {
+    result.left.has(left) == not exceptions.hides(kept_parts, left.line_number, Lines(text))
+  }
+
   outline = markup.parse(text)
   parts = @exceptions.parts(page, text, outline)
   var plan = @plan_around(parts, page, text, outline, known)
@@ -32,6 +42,8 @@ fn Rename.plan_around(
   outline: Outline,
   known: Headings,
 ) -> Plan {
+  spec covers = parts + @exceptions.phrase_covers(text, outline)
+
   // No edit touches code, a quotation or an address.
   claim every each in result.edits {
     every span in outline.spans {
@@ -61,9 +73,21 @@ fn Rename.plan_around(
     is_replaced_or_listed(mention, result, Lines(text)) or @edit_of(text, mention) is none
   }
 
-  // One in plain prose is only left for a heading's name, or for fear of a second replacement.
+  // No edit replaces a mention that's kept. So only in a link does any byte change that's covered.
+  claim every each in result.edits { not is_kept(each.at, each.end(), covers, outline) }
+  claim every each in result.edits {
+    every cover in covers {
+      each.end() <= cover.start or cover.end <= each.at or outline.has_link_at(each.at)
+    }
+  }
+
+  // One in plain prose is only left if it's kept, for a heading's name, or for fear of a second
+  // replacement.
   claim every mention in @mentions(text, outline) {
-    if @is_due(mention, text, outline) { is_replaced_or_held(mention, result, Lines(text)) }
+    if @is_due(mention, text, outline)
+        and not is_kept(mention.start, mention.end, covers, outline) {
+      is_replaced_or_held(mention, result, Lines(text))
+    }
   }
 
   lines = Lines(text)
@@ -150,8 +174,12 @@ fn Rename.draft(
   }
 
   claim every mention in mentions {
-    if @is_due(mention, text, outline) { is_replaced(mention, result) }
+    if @is_due(mention, text, outline) and not kept.has(mention.start) {
+      is_replaced(mention, result)
+    }
   }
+
+  claim every each in result.edits { not kept.has(each.at) }
 
   var plan = Plan {}
   for index, mention in mentions {
@@ -171,7 +199,7 @@ fn Rename.draft(
     }
 
     invariant every done in mentions[..index] {
-      if @is_due(done, text, outline) { is_replaced(done, plan) }
+      if @is_due(done, text, outline) and not kept.has(done.start) { is_replaced(done, plan) }
     }
 
     span = outline.span_at(mention.start) else panic("a run has no gaps")
@@ -524,12 +552,6 @@ spec fn is_in_prose(each: Edit, outline: Outline) -> Bool {
 
 spec fn is_in_one_span(mention: Mention, outline: Outline) -> Bool {
   any span in outline.spans { span.start <= mention.start < mention.end <= span.end }
-}
-
-spec fn are_apart(mentions: [Mention]) -> Bool {
-  every j in 0..mentions.size {
-    every i in 0..j { mentions[i].end <= mentions[j].start }
-  }
 }
 
 // The whole of it doesn't count, so that a rename can change just the case.

@@ -47,6 +47,12 @@ fn Term.of_any_characters(typed: Str) -> Term? {
 // `is_split` says that emphasis starts or ends between its words, as in "**Acme** Cloud".
 pub data Mention { start: Size, end: Size, is_split: Bool }
 
+pub spec fn are_apart(mentions: [Mention]) -> Bool {
+  every j in 0..mentions.size {
+    every i in 0..j { mentions[i].end <= mentions[j].start }
+  }
+}
+
 pub spec fn are_in_order(mentions: [Mention]) -> Bool {
   every j in 0..mentions.size {
     every i in 0..j { mentions[i].start < mentions[j].start }
@@ -62,9 +68,13 @@ pub fn Term.mentions(self, text: Str) -> List<Mention> {
   for (start, first) in unicode.char_indices(text) {
     folded = unicode.fold_char(first)
     for spelling in @spellings {
+      invariant are_in_order(found) and every mention in found { mention.start < start }
+
       if spelling[0] != folded { continue }
-      found.push(whole_words_at(text, start, spelling) else continue)
-      break
+      if whole_words_at(text, start, spelling) is some(mention) {
+        found.push(mention)
+        break
+      }
     }
   }
 
@@ -105,6 +115,10 @@ spec fn is_white_space(piece: [u8]) -> Bool {
 }
 
 fn whole_words_at(text: Str, start: Size, spelling: [Char]) -> Mention? {
+  claim if result is some(found) {
+    match_at(text, start, spelling) == found and found.start == start
+  }
+
   mention = try match_at(text, start, spelling)
   if is_word_edge(text, start) and is_word_edge(text, mention.end) { mention } else { none }
 }
