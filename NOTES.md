@@ -2,9 +2,10 @@
 
 ## Open questions
 - **Which section does a link mean, if a rename has left its name to a kept heading further down?** One that
-  was seen before the heading's page was saved means the renamed section, and follows it in any run. Of any
-  other, as on a page that couldn't be read then, a later run can't tell. It leaves the link and reports it
-  as broken, since following could take it from the kept section, against rules 6 and 9.
+  was seen before the heading's page was saved means the renamed section, and follows it in any run. If a page
+  has more such links now, or couldn't be read then, a later run can't tell. It leaves them, since following
+  could take one from the kept section, against rules 6 and 9. They're reported as broken, except for one that
+  was added to a page that the campaign had saved.
 - **Does a `Kept` line count a mention that's already part of the new term,** as Acme is of Acme Cloud? It
   doesn't, just as such a mention is never listed. So an exception that covers nothing else counts 0.
 
@@ -106,10 +107,12 @@
 - As in a term, emphasis only splits a phrase at a space: `phrase Acme, Inc.` doesn't find `**Acme**, Inc.`
 - A phrase only keeps a mention in a link's heading if all of it is in that heading. So `phrase #acme` doesn't
   hold back `[[Guide#Acme]]`.
+- A link that can't follow its heading is listed for that reason, and not also for a phrase in it.
 - A line of `#` marks with no name doesn't end a kept section.
 - A rename of just the case corrects a link even if its heading needs no change, unless a `page` or `section`
   exception names the page at either end.
 - The `Kept` lines count every page that was read, even if it couldn't be saved.
 - A campaign starts once the wiki has listed its pages. A run that stops before that records no exceptions.
+- An earlier release refuses any record that this one has written.
 - An undo reports a link that it leads from a kept heading back to an earlier one of the same name, even if
   that only leaves the link as it was before the rename.

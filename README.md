@@ -54,8 +54,39 @@ again then takes it back.
 |-|-|
 | 0 | Done. |
 | 1 | Unfinished, because of trouble with the wiki or the disk. Run it again. |
-| 2 | Nothing was tried: a bad term, setting or record, or another run has the record. |
-| 3 | Done, but read the report: a heading needs a name, a passage was skipped, a page was refused or a link is broken. |
+| 2 | Nothing was tried: a bad term, setting, record or file of exceptions, or another run has the record. |
+| 3 | Done, but read the report: a heading needs a name, a passage was skipped, a page was refused, a link is broken or an exception covers nothing. |
+
+## Exceptions
+To leave the old name in some places, give the rename `--keep FILE`, with one exception on each line:
+
+    # The company keeps its name, and the past stays as it was.
+    phrase Acme Corp
+    phrase formerly Acme
+    page Legal/*
+    section *#History
+
+White space around a line is ignored, as are blank lines and those that start with `#`.
+- **`phrase TEXT`** keeps each mention that overlaps the phrase, and lists its line as `left (kept)`. It's
+  found as a term is: whole words in any case, even if wrapped or split by emphasis, within one block. It
+  may have any characters, as in `#acme-support`.
+- **`page NAME`** keeps every mention on the page. The name is exact, but a final `*` stands for any
+  ending, or none.
+- **`section NAME#HEADING`** keeps each heading of that name, in any case and spacing, and all that follows
+  up to the next heading with as many `#` marks or fewer. NAME is as for `page`, and ends at the first `#`.
+
+The heading in a `[[Page#Heading]]` link does just as the heading that it leads to does. So it follows even
+in a kept page or section, and stays as far as its heading stays. Nothing in a kept page or section is
+listed as left, but changed lines and broken links are shown. A heading may be partly kept, and its new
+name is then what it really becomes. Of headings that share a name, one may be kept and another renamed.
+
+A run or a preview that starts a campaign prints a line for each exception, just before the totals:
+
+    Kept 12 mentions: phrase Acme Corp
+
+That leaves out mentions in code, quotations, addresses and links' headings. A count of 0 is probably a
+typo, so the run goes ahead but exits with 3. Preview first, since the record then holds the exceptions
+for good. A later rename uses them without `--keep`, and refuses any others. An undo takes no `--keep`.
 
 ## The wiki
 WIKI_URL is its address. WIKI_TOKEN, if set, is sent as a bearer token. Bodies are JSON.
@@ -123,17 +154,21 @@ Each proof is about the calls that return. None rules out a panic.
 - The edits match the page and don't overlap, so no byte is replaced twice. None is part of a mention
   of the new term that was found in the same stretch of prose.
 - Each mention that's found is replaced or its line is listed, unless it overlaps an earlier one, is
-  part of the new term or would stay the same.
-- One that's whole in prose, outside a link, is replaced unless its line is listed for a heading's name
-  or for fear of a second replacement.
+  part of the new term, would stay the same or is on a line in a kept page or section.
+- One that's whole in prose, outside a link, is replaced unless an exception keeps it, or it's held back
+  for a heading's name or for fear of a second replacement.
+- No edit outside a link's heading touches a phrase, a page or a section that was found to be kept. A page
+  that matches a `page` exception is found to be kept whole. No line that starts in a kept page or section
+  is listed as left.
 - Among the headings' names, it picks out just the new ones that another heading has or would get, and
   holding those back is enough to keep different names different. Holding back drops exactly the edits
-  on those headings' lines, and lists the lines.
+  on those headings' lines, and lists the lines that aren't kept.
 
 Only tested: the parser, working out a term's spellings and capitals, that a mention is a whole word
 and none is missed, and working out the headings' names and passing them from one step to the next.
 So is that a campaign with another record doesn't replace a passage again if the new term contains the old,
-and that no more is left on that account than has to be.
+and that no more is left on that account than has to be. So are reading the exceptions, finding their
+phrases and sections, that a link does as its heading does, and that a later run gets the same exceptions.
 
 **A page's undo.** It's proved that:
 - Making edits changes each replaced stretch once and keeps every other byte, and making their reverse
@@ -178,14 +213,16 @@ That no colleague's save is overwritten also rests on the wiki's 409.
 
 **The report.** It's proved that printing a page's outcome prints a row for each line that's listed,
 and notes any skip, and that the exit code isn't 0 if one is noted. The rows' wording, and that each
-page's outcome is printed and counted, are only tested. So is finding the broken links, of either kind.
+page's outcome is printed and counted, are only tested. So are finding the broken links, of either kind,
+and the `Kept` counts.
 
 **Checked as it runs:** edits are tested against their text whenever they're made, or read from a record.
 So is that no two of a page's replacements overlap, over all its renames.
 
 **The tests** compare the program with plain models on generated input: for finding the term, for
 whether a link or an anchor keeps its section or is reported, even if pages are locked or hidden,
+for what exceptions keep and count,
 for whether repeated runs end as an untroubled one would, and for each revision in a history of renames, undos,
 late saves and colleagues' edits. Rename and undo each run against a fake wiki with lost and late
 calls, kills, power cuts and a failing disk. test/large.py runs the built program on 500 pages and
-some very large ones, while a colleague edits.
+some very large ones, while a colleague edits, with no exceptions and with 600.
