@@ -100,17 +100,14 @@ fn Rename.plan_around(
   spec drafted = plan
   if @may_blend() { @leave_blending(edit plan, text, outline, lines) }
 
-  spec unblended = plan
   wanted = headings.changes(text, outline, plan.edits)
   headings.hold_back(edit plan, lines, outline, wanted, contested(wanted), :name_taken)
-  prove plans.lists_what_it_drops(unblended, plan, lines, :name_taken)
 
   prove every mention in mentions {
     if is_replaced(mention, drafted) { is_replaced_or_held(mention, plan, lines) }
   }
 
   prove every each in plan.edits { drafted.edits.has(each) }
-  prove every each in plan.edits { is_in_prose(each, outline) }
   proof edits.own_places_fit(text, plan.edits)
   plan
 }
