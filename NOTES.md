@@ -113,6 +113,5 @@
   exception names the page at either end.
 - The `Kept` lines count every page that was read, even if it couldn't be saved.
 - A campaign starts once the wiki has listed its pages. A run that stops before that records no exceptions.
-- An earlier release refuses any record that this one has written.
 - An undo reports a link that it leads from a kept heading back to an earlier one of the same name, even if
   that only leaves the link as it was before the rename.
