@@ -225,4 +225,4 @@ for what exceptions keep and count,
 for whether repeated runs end as an untroubled one would, and for each revision in a history of renames, undos,
 late saves and colleagues' edits. Rename and undo each run against a fake wiki with lost and late
 calls, kills, power cuts and a failing disk. test/large.py runs the built program on 500 pages and
-some very large ones, while a colleague edits, with no exceptions and with 600.
+some very large ones, while a colleague edits, and test/exceptions.sh does so with 600 exceptions.

@@ -11,6 +11,7 @@ from urllib.error import HTTPError, URLError
 from urllib.request import Request, urlopen
 
 URL = os.environ["URL"]
+RENAME = ["rename", "Acme", "Acme Cloud"]
 PAGE_COUNT = 500
 BUSY_PAGES = [f"P{number}" for number in range(0, PAGE_COUNT, 50)]
 
@@ -80,14 +81,14 @@ def colleague(added, stop):
                 assert error.code == 409
 
 
-def check(arguments, name, late_name, added, exit_code=0, record="record", adjust=lambda pages: pages):
+def check(arguments, name, late_name, added, exit_code=0, adjust=lambda pages: pages):
     """Runs the program, checks every page and returns how many seconds of CPU time it took."""
     stop = threading.Event()
     thread = threading.Thread(target=colleague, args=(added, stop))
     thread.start()
     started, cpu_before = time.monotonic(), os.times().children_user
     run = subprocess.run(
-        [os.environ["PROGRAM"], *arguments, "--record", record],
+        [os.environ["PROGRAM"], *arguments, "--record", "record"],
         env={"WIKI_URL": URL}, capture_output=True, text=True,
     )
     stop.set()
@@ -98,6 +99,34 @@ def check(arguments, name, late_name, added, exit_code=0, record="record", adjus
     for page, text in adjust(all_pages(name, late_name)).items():
         assert call(page)["text"] == text + "More.\n" * added.get(page, 0), page
     return os.times().children_user - cpu_before
+
+
+def check_plain(added):
+    check(RENAME, "Acme", "Acme", added)
+    check([*RENAME, "--apply"], "Acme Cloud", "Acme", added)
+    assert Path("record").stat().st_mode & 0o077 == 0, "others can read the record"
+
+    # The second rename and the second undo each go back for the links to Late.
+    replace_in("Late", "Soon", "Acme")
+    replace_in("Late links", " \n", " \nMore.\n")
+    added["Late links"] = 1
+    check([*RENAME, "--apply"], "Acme Cloud", "Acme Cloud", added)
+    check([*RENAME, "--apply"], "Acme Cloud", "Acme Cloud", added)
+    replace_in("Late", "#", "##")
+    check(["undo", "--apply"], "Acme", "Acme Cloud", added, exit_code=3)
+    replace_in("Late", "##", "#")
+    check(["undo", "--apply"], "Acme", "Acme", added)
+
+
+def check_exceptions(added):
+    Path("keep.txt").write_text("\n".join(EXCEPTIONS))
+    keeping = [*RENAME, "--keep", "keep.txt"]
+    plain_seconds = check(RENAME, "Acme", "Acme", added)
+    seconds = check(keeping, "Acme", "Acme", added, exit_code=3)
+    assert seconds < 3 * plain_seconds, f"{seconds} s with exceptions, and {plain_seconds} s without"
+    check([*keeping, "--apply"], "Acme Cloud", "Acme", added, exit_code=3, adjust=with_exceptions)
+    check([*RENAME, "--apply"], "Acme Cloud", "Acme", added, adjust=with_exceptions)
+    check(["undo", "--apply"], "Acme", "Acme", added)
 
 
 def wait_for_wiki():
@@ -118,30 +147,7 @@ demo = Path(__file__).resolve().parent.parent / "demo/wiki.py"
 wiki = subprocess.Popen([sys.executable, demo, "pages", os.environ["PORT"]])
 try:
     wait_for_wiki()
-    added = dict.fromkeys(BUSY_PAGES, 0)
-    rename = ["rename", "Acme", "Acme Cloud"]
-    plain_seconds = check(rename, "Acme", "Acme", added)
-    check([*rename, "--apply"], "Acme Cloud", "Acme", added)
-    assert Path("record").stat().st_mode & 0o077 == 0, "others can read the record"
-
-    # The second rename and the second undo each go back for the links to Late.
-    replace_in("Late", "Soon", "Acme")
-    replace_in("Late links", " \n", " \nMore.\n")
-    added["Late links"] = 1
-    check([*rename, "--apply"], "Acme Cloud", "Acme Cloud", added)
-    check([*rename, "--apply"], "Acme Cloud", "Acme Cloud", added)
-    replace_in("Late", "#", "##")
-    check(["undo", "--apply"], "Acme", "Acme Cloud", added, exit_code=3)
-    replace_in("Late", "##", "#")
-    check(["undo", "--apply"], "Acme", "Acme", added)
-
-    Path("keep.txt").write_text("\n".join(EXCEPTIONS))
-    keeping = [*rename, "--keep", "keep.txt"]
-    seconds = check(keeping, "Acme", "Acme", added, exit_code=3, record="second")
-    assert seconds < 3 * plain_seconds, f"{seconds} s with exceptions, and {plain_seconds} s without"
-    renamed = dict(name="Acme Cloud", late_name="Acme Cloud", added=added, record="second", adjust=with_exceptions)
-    check([*keeping, "--apply"], exit_code=3, **renamed)
-    check([*rename, "--apply"], **renamed)
-    check(["undo", "--apply"], "Acme", "Acme", added, record="second")
+    story = check_exceptions if sys.argv[1:] == ["exceptions"] else check_plain
+    story(dict.fromkeys(BUSY_PAGES, 0))
 finally:
     wiki.kill()
