@@ -1,13 +1,11 @@
 # Notes
 
 ## Open questions
-- **Which section does a link mean, if a rename has left its name to a kept heading further down?** One that
-  was seen before the heading's page was saved means the renamed section, and follows it in any run. If a page
-  has more such links now, or couldn't be read then, a later run can't tell. It leaves them, since following
-  could take one from the kept section, against rules 6 and 9. They're reported as broken, except for one that
-  was added to a page that the campaign had saved.
-- **Does a `Kept` line count a mention that's already part of the new term,** as Acme is of Acme Cloud? It
-  doesn't, just as such a mention is never listed. So an exception that covers nothing else counts 0.
+- **What should undo do if an article and its mention are on two lines, and someone has rewritten just one?**
+  A passage is still a line, so it restores the other, and lists the rewritten one as skipped. Until that's
+  mended, the two may not fit, as in "an⏎Nimbus keys". The replacement counts when its mention is taken back.
+- **Should a `phrase` exception protect an article,** as `phrase plan A` might in "plan A Acme"? It doesn't,
+  since a phrase keeps only mentions, and by rule 10 nothing else. `phrase plan A Acme` keeps both.
 
 ## Rules that must always hold
 1. Code, quotations and all text outside a replacement stay the same, character for character.
@@ -23,6 +21,8 @@
 8. A rename never changes an address, as README.md defines one.
 9. No run of a campaign changes a mention that its exceptions keep, however it's cut off or repeated.
 10. Exceptions hold back nothing else, except through the rules for headings and links, and rule 3.
+11. A rename never changes an article unless it replaces the mention after it.
+12. Without `--article`, a campaign changes no article, and reports and counts as if there were no such option.
 
 ## Other rules
 - The wiki's API and markup are the ones in README.md. src/wiki.stet is the only module that knows the API.
@@ -112,6 +112,20 @@
 - A rename of just the case corrects a link even if its heading needs no change, unless a `page` or `section`
   exception names the page at either end.
 - The `Kept` lines count every page that was read, even if it couldn't be saved.
-- A campaign starts once the wiki has listed its pages. A run that stops before that records no exceptions.
+- A campaign starts once the wiki has listed its pages. A run that stops before that records no exceptions
+  and no article.
 - An undo reports a link that it leads from a kept heading back to an earlier one of the same name, even if
   that only leaves the link as it was before the rename.
+- If a rename leaves a heading's name to a kept heading further down, a link of that name that was seen before
+  the heading's page was saved means the renamed section, and follows it in any run. If a page has more such
+  links now, or couldn't be read then, a later run leaves them. They're reported as broken, except for one that
+  was added to a page that the campaign had saved.
+- A `Kept` line doesn't count a mention that's already part of the new term, as Acme is of Acme Cloud. So an
+  exception that covers nothing else counts 0.
+- An article is a whole word just as a term is, so "Q&A" and "type-A" end in one. `aN` becomes `a`.
+- Emphasis marks are `*` and `_`. A `[` only starts a link if its `]` is followed by `(`, so "an [Acme] box"
+  keeps its article. So does "an [[Guide#Acme]]", which has no label.
+- An article in a heading is part of its new name, so it changes in the links to that heading too.
+- An article stays if it's in an address, or is itself part of a mention of either term.
+- If the new term contains the old, a mention is left and listed where its new article would help to spell the
+  old term, as in renaming Plan A to Plan A Plus in "we plan an Plan A launch".
