@@ -7,6 +7,7 @@ import unicode
 const quotation_marks: List<(Text, Text)> = [("\"", "\""), ("“", "”"), ("„", "“"), ("«", "»")]
 
 const link_stops = ascii_set("[]|\n")
+const label_marks = ascii_set("[]\\")
 const anchor_stops = ascii_set("()\n")
 const url_parts = ascii_set_where(c => c > ' ' and c is not '<' | '>' | '"' | '`' | '[' | ']' | '|')
 
@@ -81,6 +82,27 @@ fn link_target_end(text: Str, at: Size) -> Size? {
   if not text.bytes[at..].starts_with("[[") { return none }
   end = at + 2 + try text.bytes[at + 2..].find_in(link_stops)
   if text[end] == '|' or text[end..].starts_with("]]") { end } else { none }
+}
+
+// Returns where the label starts of each [label](target) and [[target|label]] in the block that
+// begins at `start`, by where its link starts.
+pub fn Outline.label_starts(self, text: Str, start: Size) -> Map<Size, Size> {
+  var labels = Map<Size, Size>(), open = List<Size>(), at = start
+  while text.bytes[at..].find_in(label_marks) is some(offset) {
+    mark = at + offset
+    at = mark + 1
+    if @span_at(mark)?.kind is some(:code) { continue }
+    if text[mark] == '\\' {
+      at = min(at + 1, text.size)
+    } else if text[mark] == '[' {
+      open.push(mark)
+      if link_target_end(text, mark) is some(end) and text[end] == '|' { labels[mark] = end + 1 }
+    } else if open.pop() is some(opening) and text.get(at) == '(' {
+      _ = labels.get_or_insert(opening, opening + 1)
+    }
+  }
+
+  labels
 }
 
 // Returns any HTML element that starts in the link's heading and isn't closed there.

@@ -348,3 +348,25 @@ test "however tags are scattered, the spans are in order and hold every word" (
 
   expect_every_word_held(page)
 }
+
+// ## Labels
+
+// The text from the start of each link up to its label.
+fn link_fronts(page: Str) -> List<Text> {
+  parse(page).label_starts(page, 0).map((link, label) => "{page[link..label]}")
+}
+
+test "a label starts after a link's bracket, or after its target" {
+  expect link_fronts("[a](b) [[C|d]] [[E#f g|h]]") == ["[", "[[C|", "[[E#f g|"]
+  expect link_fronts("[[C|d]](e)") == ["[[C|"]
+}
+
+test "a label may have brackets, code or a line break" {
+  expect link_fronts(each("[a [b] c](d)", "[a `]` c](d)", "[a \\] c](d)", "[a\nb](d)")) == ["["]
+}
+
+test "other brackets start no label" {
+  page =
+    each("[a] (b)", "[a][b]", "[a", "a](b)", "[[A#b]]", "\\[a](b)", "[a `](b)`", "[[A\n|b]] \\")
+  expect link_fronts(page).is_empty()
+}
