@@ -23,6 +23,14 @@ pub fn matching(mention: Str, old_term: Str, new_term: Str) -> Text {
   styled.join(" ")
 }
 
+// Spells `new_article` with the capitalization of the one before a mention. A lone "A" doesn't show
+// whether the text is in capitals, and nor does a name that always is.
+pub fn matching_article(article: Str, new_article: Str, mention: Str, old_term: Str) -> Text {
+  if not starts_upper(article) { return new_article }
+  is_shouted = is_in_capitals(mention) and not is_in_capitals(old_term)
+  if is_shouted { unicode.upper(new_article) } else { capitalized(new_article) }
+}
+
 // "IBM" to "Lenovo" doesn't ask for "LENOVO", and "acme" to "Acme" asks only for a new capital.
 fn is_typed_on_purpose(old_term: Str, new_term: Str) -> Bool {
   has_upper(old_term) and has_upper(new_term) or unicode.equals_no_case(old_term, new_term)
@@ -54,5 +62,6 @@ fn starts_upper(text: Str) -> Bool {
     and unicode.is_upper(first)
 }
 
+fn is_in_capitals(text: Str) -> Bool { has_upper(text) and not has_lower(text) }
 fn has_upper(text: Str) -> Bool { text.chars.any(unicode.is_upper) }
 fn has_lower(text: Str) -> Bool { text.chars.any(unicode.is_lower) }

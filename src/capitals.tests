@@ -32,3 +32,16 @@ test "letters outside ASCII have capitals too, or none" {
   expect matching("ACME", "acme", "straße") == "STRASSE"
   expect matching("雲", "雲", "Nimbus") == "Nimbus"
 }
+
+test "an article's capitals carry over" {
+  (mention, old_term) = each(("Acme", "Acme"), ("ACME", "Acme"), ("NASA", "NASA"))
+  expect matching_article("a", "an", mention, old_term) == "an"
+  expect matching_article(each("an", "aN"), "a", mention, old_term) == "a"
+  expect matching_article(each("An", "AN"), "a", mention, old_term) == "A"
+}
+
+test "A becomes AN only if the mention is in capitals, and the old term wasn't typed in them" {
+  expect matching_article("A", "an", "ZETA 2", each("Zeta 2", "zeta 2")) == "AN"
+  (mention, old_term) = each(("Zeta", "Zeta"), ("zeta", "ZETA"), ("NASA", "NASA"), ("雲", "雲"))
+  expect matching_article("A", "an", mention, old_term) == "An"
+}

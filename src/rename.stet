@@ -5,7 +5,7 @@ import ./exceptions { Cover, Exceptions, is_kept }
 import ./headings { Change, Headings }
 import ./markup { Outline, Span }
 import ./plans { Lines, Plan, Reason }
-import ./terms { Mention, Term, are_apart }
+import ./terms { Mention, Term, are_apart, mentions_between }
 import ./trails { Trail }
 
 // How many times a page may be read through to see what a second campaign would do to it.
@@ -526,17 +526,6 @@ fn choose(candidates: [Mention], renamed: [Mention]) -> List<Mention> {
   }
 
   chosen
-}
-
-// Their offsets are in the page.
-fn mentions_between(term: Term, text: Str, start: Size, end: Size) -> List<Mention> {
-  claim terms.are_in_order(result)
-  claim every mention in result {
-    start <= mention.start and mention.end <= end and term.is_at(text, mention)
-  }
-
-  term.mentions(text[start..end])
-    .map(mention => Mention { ..mention, start: start + mention.start, end: start + mention.end })
 }
 
 // ## The terms that the claims use

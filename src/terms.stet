@@ -81,6 +81,17 @@ pub fn Term.mentions(self, text: Str) -> List<Mention> {
   found
 }
 
+// Their offsets are in the page.
+pub fn mentions_between(term: Term, text: Str, start: Size, end: Size) -> List<Mention> {
+  claim are_in_order(result)
+  claim every mention in result {
+    start <= mention.start and mention.end <= end and term.is_at(text, mention)
+  }
+
+  term.mentions(text[start..end])
+    .map(mention => Mention { ..mention, start: start + mention.start, end: start + mention.end })
+}
+
 pub spec fn Term.is_at(self, text: [u8], mention: Mention) -> Bool {
   mention.start < mention.end <= text.size
     and (mention.is_split or @is_spelled_by(text[mention.start..mention.end]))
@@ -154,7 +165,7 @@ fn match_at(text: Str, start: Size, spelling: [Char]) -> Mention? {
   Mention { start, end: text.size - rest.size, is_split }
 }
 
-fn is_emphasis(c: Char) -> Bool { c is '*' | '_' }
+pub fn is_emphasis(c: Char) -> Bool { c is '*' | '_' }
 
 // Names such as acme_client and acme.conf count as one word, but "_Acme_" and "Acme." don't.
 fn is_word_edge(text: Str, at: Size) -> Bool {
