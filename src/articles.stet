@@ -43,6 +43,23 @@ pub fn misfits(
   found
 }
 
+// Returns these edits of mentions, with the edits to their articles among them.
+pub fn added(take made: List<Edit>, misfits: Map<Size, Edit>) -> List<Edit> {
+  if misfits.is_empty() { return made }
+  var all = List<Edit>()
+  for each in made {
+    all.push(each)
+    article = misfits.get(each.at) else continue
+
+    // A link's heading may have edits between an article and a mention in the link's label.
+    place = all.partition_point(other => other.end() <= article.at)
+    if all[place].at < article.end() { panic("an article is part of no mention") }
+    all.insert(place, article)
+  }
+
+  all
+}
+
 fn all_mentions(term: Term, text: Str, outline: Outline) -> List<Mention> {
   outline.runs().flat_map(((start, end)) => mentions_between(term, text, start, end))
 }

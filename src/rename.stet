@@ -1,4 +1,5 @@
 // Works out the edits that rename a term in one page.
+import ./articles { Article }
 import ./capitals
 import ./edits { Edit }
 import ./exceptions { Cover, Exceptions, is_kept }
@@ -11,16 +12,25 @@ import ./trails { Trail }
 // How many times a page may be read through to see what a second campaign would do to it.
 const max_blend_rounds = 10
 
-pub data Rename { from: Term, to: Term, exceptions: Exceptions = Exceptions() }
+pub data Rename {
+  from: Term,
+  to: Term,
+  exceptions: Exceptions = Exceptions(),
+  // The one that the new term takes, if articles are to be changed.
+  article: Article? = none,
+}
 
 // `known` has what the rename does to each page's headings, including this page's. A link is only
 // changed if it then leads to the same section.
 pub fn Rename.plan(self, page: Str, text: Str, known: Headings) -> Plan {
   spec kept_parts = @exceptions.parts(page, text, markup.parse(text))
-  spec whole = @plan_around(kept_parts, page, text, markup.parse(text), known)
+  spec unfit = @misfits(text, markup.parse(text))
+  spec whole = @plan_around(kept_parts, unfit, page, text, markup.parse(text), known)
 
-  // It makes just the edits of `plan_around`, and lists just its lines that are in no kept part.
-  claim result.edits == whole.edits
+  // It makes just the edits of `plan_around` and those to their articles, and lists just its lines
+  // that are in no kept part.
+  claim result.edits == articles.added(whole.edits, unfit)
+  claim if @article is none { result.edits == whole.edits }
   claim every left in result.left { whole.left.has(left) }
   claim every left in whole.left {
     result.left.has(left) == not exceptions.hides(kept_parts, left.line_number, Lines(text))
@@ -28,15 +38,23 @@ pub fn Rename.plan(self, page: Str, text: Str, known: Headings) -> Plan {
 
   outline = markup.parse(text)
   parts = @exceptions.parts(page, text, outline)
-  var plan = @plan_around(parts, page, text, outline, known)
+  misfits = @misfits(text, outline)
+  var plan = @plan_around(parts, misfits, page, text, outline, known)
+  plan.edits = articles.added(take plan.edits, misfits)
   exceptions.unlist(edit plan, parts, text)
   plan
 }
 
-// The same, given the page's kept parts, except that it also lists what's left in those.
+fn Rename.misfits(self, text: Str, outline: Outline) -> Map<Size, Edit> {
+  articles.misfits(@article else return Map(), @from, @to, text, outline)
+}
+
+// The same, given the page's kept parts and its misfit articles, except that it edits only the
+// mentions, and also lists what's left in those parts.
 fn Rename.plan_around(
   self,
   parts: [Cover],
+  misfits: Map<Size, Edit>,
   page: Str,
   text: Str,
   outline: Outline,
@@ -100,7 +118,7 @@ fn Rename.plan_around(
   spec drafted = plan
   if @may_blend() { @leave_blending(edit plan, text, outline, lines) }
 
-  wanted = headings.changes(text, outline, plan.edits)
+  wanted = headings.changes(text, outline, articles.added(plan.edits, misfits))
   headings.hold_back(edit plan, lines, outline, wanted, contested(wanted), :name_taken)
 
   prove every mention in mentions {
@@ -335,8 +353,10 @@ spec fn final_name(change: Change, taken: Set<Text>) -> Text {
 // What a heading of this name would become, if it were its page's only one and in no kept part.
 pub fn Rename.of_heading(self, name: Str) -> Text {
   line = "# {name}"
-  plan = @plan_around([], "", line, markup.parse(line), Headings())
-  edits.apply_to_text(line, plan.edits).trim_prefix("# ")
+  outline = markup.parse(line)
+  misfits = @misfits(line, outline)
+  plan = @plan_around([], misfits, "", line, outline, Headings())
+  edits.apply_to_text(line, articles.added(plan.edits, misfits)).trim_prefix("# ")
 }
 
 // Returns how many mentions each exception covers on this page, of those in prose outside links.

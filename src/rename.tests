@@ -1,9 +1,9 @@
 import ./link_model { is_alike }
 
 // Plans the page Home, in a wiki whose only other page is Guide.
-fn planned(from: Str, to: Str, text: Str, keep: Str = "") -> Plan {
+fn planned(from: Str, to: Str, text: Str, keep: Str = "", article: Article? = none) -> Plan {
   excepted = exceptions.parse(keep.lines()) catch _ { panic("the tests' exceptions are valid") }
-  rename = Rename { from: Term(from), to: Term(to), exceptions: excepted }
+  rename = Rename { from: Term(from), to: Term(to), exceptions: excepted, article }
   guide = "# Acme setup\n## The \"Acme\" way of ACME\n```\n# Acme comment\n```"
   var known = Headings()
   known.learn("Guide", guide, rename.plan("Guide", guide, Headings()).edits)
@@ -11,8 +11,8 @@ fn planned(from: Str, to: Str, text: Str, keep: Str = "") -> Plan {
   rename.plan("Home", text, known)
 }
 
-fn renamed(from: Str, to: Str, text: Str, keep: Str = "") -> Text {
-  edits.apply_to_text(text, planned(from, to, text, keep).edits)
+fn renamed(from: Str, to: Str, text: Str, keep: Str = "", article: Article? = none) -> Text {
+  edits.apply_to_text(text, planned(from, to, text, keep, article).edits)
 }
 
 test "prose and headings change, and nothing around them" {
@@ -461,4 +461,49 @@ test "of headings that share a name, one may be kept, and a link does as the fir
     "section *#Old",
     each("# @\n# Old\n## Acme\n[[#@]]\n# New\n[[#@]]", "# Old\n## Acme\n# @\n[[#Acme]]"),
   )
+}
+
+// ## Articles
+
+// In `page`, each @ is a mention of Acme that has to change, and each % an "an" that has to.
+fn expect_fitted(page: Str, keep: Str = "") {
+  expect renamed("Acme", "Nimbus", page.replace("@", "Acme").replace("%", "an"), keep, :a)
+    == page.replace("@", "Nimbus").replace("%", "a")
+}
+
+test "an article changes with its mention, and only if one has been chosen" {
+  expect_fitted("% @, a @, an old @, an Nimbus")
+  expect renamed("Acme", "Nimbus", "an Acme, a Acme") == "an Nimbus, a Nimbus"
+}
+
+test "an article stays if its mention is left" {
+  expect_fitted(
+    "an Acme Corp, an acme-docs.io, % @\n# Old\nan Acme",
+    "phrase Acme Corp\nsection *#Old",
+  )
+  (from, to, page) = each(
+    ("Acme Cloud", "Sky", "an **Acme** Cloud"),
+    ("Acme", "Acme Cloud", "an Acme Cloud"),
+    ("C++", "C++ Pro", "an C++17"),
+    ("Github", "GitHub", "an GitHub"),
+    ("Acme", "Nimbus", "[[Gone#an Acme]]"),
+  )
+  expect renamed(from, to, page, article: :a) == page
+}
+
+test "a phrase that covers only an article doesn't keep it" {
+  expect_fitted("get % @", "phrase get an")
+}
+
+test "an article changes in a heading, and in the links to it" {
+  expect_fitted("# Get % @\n[[#get  % @]] % [[#Get % @|@]] an [[Guide#@ setup]]")
+}
+
+test "in a kept section, only an article in a link's heading changes" {
+  expect_fitted("# % @\n# Old\nan [[#% @|Acme]]", "section *#Old")
+}
+
+test "a heading's article is part of the name that it would get" {
+  expect_fitted(each("# an Acme\n# a Nimbus\n[[#an Acme]]", "# an Acme\n# a Acme"))
+  expect_fitted("# % @\n# an Nimbus\n[[#% @]]")
 }
