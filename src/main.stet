@@ -1,4 +1,4 @@
-// wiki-rename rename OLD NEW --record FOLDER [--keep FILE] [--apply]
+// wiki-rename rename OLD NEW --record FOLDER [--keep FILE] [--article a|an] [--apply]
 // wiki-rename undo --record FOLDER [--apply]
 //
 // Renames a term across the wiki at WIKI_URL. README.md has the exit codes.
@@ -7,6 +7,7 @@ import io
 import settings
 import system
 import uuid
+import ./articles { Article }
 import ./campaign
 import ./exceptions { Exceptions }
 import ./record { Campaign, Record }
@@ -26,9 +27,10 @@ claim before Wiki.save(_, _, _, _, _) { Record.save_campaign returned _ }
 // Renames a term across the wiki at WIKI_URL, signing in with WIKI_TOKEN if that's set.
 data Options {
   command: Command,
-  record: cli.File,  // the folder that keeps this campaign's record
-  keep: cli.File?,   // a file of exceptions, which say where the old term stays
-  apply: Bool,       // save the changes, and don't just preview them
+  record: cli.File,   // the folder that keeps this campaign's record
+  keep: cli.File?,    // a file of exceptions, which say where the old term stays
+  article: Article?,  // the article that the new term takes, to replace the other just before it
+  apply: Bool,        // save the changes, and don't just preview them
 }
 
 type Command =
@@ -36,7 +38,7 @@ type Command =
   | undo                                    // take back the rename that the record is of
 
 Options is cli.Cli {
-  command as "COMMAND", record as "--record FOLDER", keep as "--keep FILE"
+  command as "COMMAND", record as "--record FOLDER", keep as "--keep FILE", article as "--article"
 }
 
 // Each holds the message for the user.
@@ -107,11 +109,17 @@ fn load_record(folder: Path, url: Url) -> Record? {
 fn address_of(url: Url) -> Text { Str(url).trim_end_chars("/") }
 
 // Begins a campaign, or takes up the one that's in the folder. Also returns whether it's new.
-fn record_for_rename(folder: Path, url: Url, rename: Rename, given: Exceptions?) -> (Record, Bool) {
+fn record_for_rename(
+  folder: Path,
+  url: Url,
+  rename: Rename,
+  given: Exceptions?,
+  article: Article?,
+) -> (Record, Bool) {
   (old_term, new_term) = (rename.from.text, rename.to.text)
   found = load_record(folder, url) else {
     id = "{uuid.v4(Random.bytes(16))}"
-    begun = Campaign { id, wiki_url: address_of(url), old_term, new_term }
+    begun = Campaign { id, wiki_url: address_of(url), old_term, new_term, article }
     return (Record(folder, Campaign { ..begun, exceptions: given?.lines else [] }), true)
   }
 
@@ -127,6 +135,13 @@ fn record_for_rename(folder: Path, url: Url, rename: Rename, given: Exceptions?)
 
   if given is some(again) and not again.is_same_as(recorded_exceptions(found.campaign)) {
     fail Failure.cannot_start("the record has other exceptions, which are used without --keep")
+  }
+
+  if article is not none and article != found.campaign.article {
+    fail Failure.cannot_start(match found.campaign.article {
+      some(chosen) => "the record has --article {chosen.name}"
+      none => "that rename began without --article"
+    })
   }
 
   (found, false)
@@ -150,6 +165,9 @@ fn run(options: Options) -> u8 {
   folder = options.record.path()
   is_preview = not options.apply
   given = given_exceptions(options)
+  if options.command is :undo and options.article is not none {
+    fail Failure.cannot_start("an undo takes no --article")
+  }
 
   _lock = if is_preview {
     none
@@ -159,13 +177,14 @@ fn run(options: Options) -> u8 {
 
   (held, is_new) = match options.command {
     :rename(old_term, new_term) =>
-      record_for_rename(folder, url, parse_rename(old_term, new_term), given)
+      record_for_rename(folder, url, parse_rename(old_term, new_term), given, options.article)
     :undo => (record_for_undo(folder, url), false)
   }
 
   rename = Rename {
     ..parse_rename(held.campaign.old_term, held.campaign.new_term),
     exceptions: recorded_exceptions(held.campaign),
+    article: held.campaign.article,
   }
 
   tally = campaign.run(site, held, rename, is_preview, is_first: is_new) catch e {

@@ -1945,3 +1945,50 @@ test "whichever pages are refused, a campaign with exceptions ends as an untroub
     for (name, text) in site_pages(site) { expect Peers.text(name) == text }
   })
 }
+
+// ## Articles
+
+const with_a = "{apply} --article a"
+
+fn expect_refused(command: Str, why: Str) {
+  calls = Peers.log.size
+  run = run_command(command)
+  expect run.exit_code == 2 and run.stderr.contains(why) and Peers.log.size == calls
+}
+
+test "a later rename uses the record's article, and refuses the other" {
+  with_wiki([("A", "an Acme key\n"), ("B", "an Acme key\n")], () => {
+    expect run_with_locked(["B"], with_a).exit_code == 3 and Peers.text("A") == "a Nimbus key\n"
+    expect_refused("{each(apply, preview)} --article an", "the record has --article a\n")
+    expect run_command(apply).exit_code == 0 and Peers.text("B") == "a Nimbus key\n"
+    expect run_command(with_a)
+      == CommandResult { stdout: "Made 0 replacements in 0 pages.\nAn earlier run did 2 pages.\n" }
+    expect Peers.history["A"].size == 2 and Peers.history["B"].size == 2
+  })
+}
+
+test "an article is a or an, and is refused by an undo or a campaign that began without one" {
+  with_wiki([("P", "an Acme key\n")], () => {
+    expect_refused("{apply} --article {each("the", "A", "''")}", "--article")
+    expect run_command(apply).exit_code == 0 and Peers.text("P") == "an Nimbus key\n"
+    expect_refused(with_a, "began without --article")
+    expect_refused("{undo} --article a", "an undo takes no --article")
+  })
+}
+
+test "a record from before articles has none" {
+  with_wiki([("A", "an @"), ("B", "an Acme")], () => {
+    rename_as_first_release("Acme", "Nimbus")
+    expect_refused(with_a, "began without --article")
+    expect run_command(apply).exit_code == 0 and Peers.text("B") == "an Nimbus"
+  })
+}
+
+test "a preview doesn't fix the article, and an undo refuses even the record's own" {
+  with_wiki([("A", "an Acme")], () => {
+    expect run_command("{preview} --article an").exit_code == 0
+    expect run_command(with_a).exit_code == 0 and Peers.text("A") == "a Nimbus"
+    expect_refused("{undo} --article a", "an undo takes no --article")
+    expect_exact_undo([("A", "an Acme")])
+  })
+}

@@ -4,6 +4,7 @@ import codec
 import io
 import json { Json }
 import sha256
+import ./articles { Article }
 import ./edits
 import ./headings { OlderLinks }
 import ./plans { Plan }
@@ -20,6 +21,7 @@ pub data Campaign {
   // The lines of its file of exceptions.
   exceptions: List<Text> = [],
   older_links: List<OlderLinks> = [],
+  article: Article? = none,
 }
 
 pub Campaign is Json { is_saved = true }
