@@ -36,7 +36,7 @@ pub fn misfits(
       before = text[word.start..word.end]
       after =
         capitals.matching_article(before, wanted.name, text[mention.start..mention.end], from.text)
-      found[mention.start] = Edit { at: word.start, before, after }
+      found[mention.start] = Edit { at: word.start, before, after, article: wanted }
     }
   }
 

@@ -1,11 +1,20 @@
 // Replacements in a text. This is the only code that changes a page, for a rename and for its undo.
 import json { Json }
+import ./articles { Article }
 
 // Replaces `before`, which starts at the byte offset `at`, with `after`.
-pub data Edit { at: Size, before: Text, after: Text }
+pub data Edit {
+  at: Size,
+  before: Text,
+  after: Text,
+  // The campaign's article, if this edit puts that in or takes it back. Others are of mentions.
+  article: Article? = none,
+}
+
 pub Edit is Json
 
 pub fn Edit.end(self) -> Int { @at + @before.size }
+pub fn Edit.is_of_article(self) -> Bool { @article is not none }
 
 // The edits are in order and don't overlap, and the text has what each one says that it replaces.
 pub spec fn fit(text: [u8], edits: [Edit]) -> Bool {
@@ -80,7 +89,7 @@ pub fn reversed(edits: [Edit]) -> List<Edit> {
 
   var back = List<Edit>(), shift = 0
   for each in edits {
-    back.push(Edit { at: each.at + shift, before: each.after, after: each.before })
+    back.push(Edit { ..each, at: each.at + shift, before: each.after, after: each.before })
     shift += each.after.size - each.before.size
   }
 

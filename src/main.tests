@@ -1956,6 +1956,99 @@ fn expect_refused(command: Str, why: Str) {
   expect run.exit_code == 2 and run.stderr.contains(why) and Peers.log.size == calls
 }
 
+// Previews a rename of the one page P, makes it and undoes it. Returns the rows that it showed.
+fn check_fitted(rename: Str, before: Str, after: Str, count: Int) -> List<Text> {
+  total = "{count.with_noun("replacement")} in 1 page."
+  var rows = ""
+  with_wiki([("P", before)], () => {
+    shown = run_command("rename {rename} --record r")
+    rows = shown.stdout.trim_suffix("Would make {total} Add --apply to save.\n")
+    expect shown.exit_code == 0
+    expect run_command("rename {rename} --record r --apply")
+      == CommandResult { stdout: "{rows}Made {total}\n" }
+    expect Peers.text("P") == after
+    expect_ending(run_command(undo), 0, ["Made {total}"])
+    expect Peers.text("P") == before
+  })
+
+  rows.lines()[1..].map(row => "{row.trim()}")
+}
+
+const to_nimbus = "Acme Nimbus --article a"
+
+test "an article and its mention count as one replacement" {
+  _ = check_fitted(
+    to_nimbus,
+    "An Acme key needs an Acme account, not a Acme login.\nGET AN ACME KEY from an old Acme admin.\n",
+    "A Nimbus key needs a Nimbus account, not a Nimbus login.\nGET A NIMBUS KEY from an old Nimbus admin.\n",
+    5,
+  )
+}
+
+test "A becomes An, or AN before a mention in capitals" {
+  _ = check_fitted(
+    "Zeta Orbit --article an",
+    "A Zeta key, a zeta tip, A ZETA DEAL, a Zeta-based app, a banana Zeta.\n",
+    "An Orbit key, an orbit tip, AN ORBIT DEAL, an Orbit-based app, a banana Orbit.\n",
+    5,
+  )
+}
+
+test "A becomes An before a term that was typed in capitals" {
+  _ = check_fitted("NASA ESA --article an", "A NASA probe\n", "An ESA probe\n", 1)
+}
+
+test "emphasis and the start of a link stay between an article and its mention" {
+  _ = check_fitted(
+    to_nimbus,
+    "an **Acme** key, an  _Acme_ tip, an [Acme key](/keys), an [[Keys|Acme key]], an (Acme) box\n",
+    "a **Nimbus** key, a  _Nimbus_ tip, a [Nimbus key](/keys), a [[Keys|Nimbus key]], an (Nimbus) box\n",
+    5,
+  )
+}
+
+test "so does a line break, and both lines are shown" {
+  rows = check_fitted(
+    to_nimbus,
+    "Get an\nAcme key, or an\n\nAcme tip.\n- an\n- Acme\n",
+    "Get a\nNimbus key, or an\n\nNimbus tip.\n- an\n- Nimbus\n",
+    3,
+  )
+  expect rows == [
+    "1 - Get an",
+    "1 + Get a",
+    "2 - Acme key, or an",
+    "2 + Nimbus key, or an",
+    "4 - Acme tip.",
+    "4 + Nimbus tip.",
+    "6 - - Acme",
+    "6 + - Nimbus",
+  ]
+}
+
+test "without --article, a term that reads as an article counts as any other" {
+  _ = check_fitted("an a", "an an", "a a", 2)
+}
+
+test "undo takes an article's line and its mention's each by itself, and counts them once" {
+  (rewritten, half_undone, skipped, first_count) = each(
+    ("Get a\nNimbus keys", "Get an\nNimbus keys", "2 skipped", 0),
+    ("Get your\nNimbus key", "Get your\nAcme key", "1 skipped", 1),
+  )
+  with_wiki([("P", "Get an\nAcme key")], () => {
+    expect run_command(with_a).exit_code == 0
+    Peers.write("P", rewritten)
+    run = run_command(undo)
+    expect run.exit_code == 3 and Peers.text("P") == half_undone
+    expect run.stdout.contains(skipped) and run.stdout.contains("Made {first_count} replacement")
+
+    Peers.write("P", half_undone.replace("keys", "key").replace("your", "a"))
+    run_again = run_command(undo)
+    expect run_again.exit_code == 0 and Peers.text("P") == "Get an\nAcme key"
+    expect run_again.stdout.contains("Made {1 - first_count} replacement")
+  })
+}
+
 test "a later rename uses the record's article, and refuses the other" {
   with_wiki([("A", "an Acme key\n"), ("B", "an Acme key\n")], () => {
     expect run_with_locked(["B"], with_a).exit_code == 3 and Peers.text("A") == "a Nimbus key\n"

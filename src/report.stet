@@ -47,7 +47,8 @@ pub fn Tally.print_page(edit self, name: Str, outcome: Outcome) {
   var lines = List<Text>()
   match outcome {
     :planned(text, plan) => {
-      @replacements += plan.edits.size
+      // An article and its mention count as one.
+      @replacements += plan.edits.count(each => not each.is_of_article())
       if is_new and not plan.edits.is_empty() {
         @changed_pages += 1
         @last_changed = name
