@@ -2085,3 +2085,16 @@ test "a preview doesn't fix the article, and an undo refuses even the record's o
     expect_exact_undo([("A", "an Acme")])
   })
 }
+
+test "a second rename changes a link's article along with its mention" {
+  pages: List<(Text, Text)> = [("G", "# Get an Acme\n"), ("H", "An [[G#Get an Acme|Acme]]\n")]
+  with_wiki(pages, () => {
+    expect run_with_locked(["G"], with_a).exit_code == 3
+    expect Peers.text("H") == "A [[G#Get an Acme|Nimbus]]\n"
+    expect_ending(run_command(apply), 0, ["Made 2 replacements in 2 pages."])
+    expect latest_pages()
+      == Pages { headings: "# Get a Nimbus\n", links: "A [[G#Get a Nimbus|Nimbus]]\n" }
+    expect run_command("undo --record r").stdout.contains("Would make 3 replacements in 2 pages.")
+    expect_exact_undo(pages)
+  })
+}

@@ -151,8 +151,11 @@ pub fn Rename.plan_links(self, page: Str, trail: Trail, text: Str, known: Headin
   if wanted.is_empty() { return Plan {} }
 
   var plan = Plan {}
-  for index, offset in trail.unreplaced_offsets(text, wanted) {
-    if offset is not none { plan.edits.push(wanted[index]) }
+  offsets = trail.unreplaced_offsets(text, wanted)
+  for index, each in wanted {
+    // In a link's heading, the edit that follows an article's is its mention's.
+    if each.is_of_article() and offsets[index + 1] is none { continue }
+    if offsets[index] is not none { plan.edits.push(each) }
   }
 
   // A link may be part of a heading's name.

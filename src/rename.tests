@@ -507,3 +507,13 @@ test "a heading's article is part of the name that it would get" {
   expect_fitted(each("# an Acme\n# a Nimbus\n[[#an Acme]]", "# an Acme\n# a Acme"))
   expect_fitted("# % @\n# an Nimbus\n[[#% @]]")
 }
+
+test "a later rename leaves a link's article if the mention was part of an earlier replacement" {
+  rename = Rename { from: Term("big Acme"), to: Term("Acme"), article: :a }
+  guide = "# an big Acme"
+  var known = Headings()
+  known.learn("Guide", guide, rename.plan("Guide", guide, Headings()).edits)
+  trail = Trail("[[Guide#an big big Acme]]", [Edit { at: 15, before: "big Acme", after: "Acme" }])
+  expect rename.plan("Home", trail.text(), known).edits.size == 2
+  expect rename.plan_links("Home", trail, trail.text(), known).edits.is_empty()
+}
