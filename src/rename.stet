@@ -116,7 +116,7 @@ fn Rename.plan_around(
   kept = exceptions.kept(mentions, parts + @exceptions.phrase_covers(text, outline), outline)
   var plan = @draft(text, outline, lines, mentions, staying, kept)
   spec drafted = plan
-  if @may_blend() { @leave_blending(edit plan, text, outline, lines) }
+  if @may_blend() { @leave_blending(edit plan, misfits, text, outline, lines) }
 
   wanted = headings.changes(text, outline, articles.added(plan.edits, misfits))
   headings.hold_back(edit plan, lines, outline, wanted, contested(wanted), :name_taken)
@@ -246,10 +246,11 @@ fn Rename.edit_of(self, text: Str, mention: Mention) -> Edit? {
 
 // Whether the new term contains the old, and might not be found again where it has replaced that.
 // Plain words end just where other plain words do, unless they begin an address, and a single one
-// can't lie across the new term's edge.
+// can't lie across the new term's edge, or be spelled by a new article unless it is one.
 fn Rename.may_blend(self) -> Bool {
   are_plain = is_plain(@from.text)
     and not @from.text.has(' ')
+    and @article?.name != @from.text.lower_ascii()
     and is_plain(@to.text)
     and not @to.text.lower_ascii().ends_with("www")
   not are_plain and @from.mentions(@to.text).any(inner => inner.end - inner.start < @to.text.size)
@@ -260,8 +261,15 @@ fn is_plain(term: Str) -> Bool {
 }
 
 // Drops each edit if another campaign would replace any of its text again, as it would the C++ in
-// "C++ Pro17", where it can't see the new term C++ Pro.
-fn Rename.leave_blending(self, edit plan: Plan, text: Str, outline: Outline, lines: Lines) {
+// "C++ Pro17", where it can't see the new term C++ Pro. That includes its article's new text.
+fn Rename.leave_blending(
+  self,
+  edit plan: Plan,
+  misfits: Map<Size, Edit>,
+  text: Str,
+  outline: Outline,
+  lines: Lines,
+) {
   proved require edits.each_has_own_place(text, plan.edits)
   claim edits.each_has_own_place(text, plan.edits)
   claim plans.lists_what_it_drops(old plan, plan, lines, :would_blend)
@@ -272,18 +280,22 @@ fn Rename.leave_blending(self, edit plan: Plan, text: Str, outline: Outline, lin
     invariant markup.parse.calls.size <= round
 
     if plan.edits.is_empty() { return }
-    renamed = edits.apply_to_text(text, plan.edits)
+    all = articles.added(copy plan.edits, misfits)
+    renamed = edits.apply_to_text(text, all)
     parsed = markup.parse(renamed)
 
     // The other campaign may have no exceptions.
     again = @draft(renamed, parsed, Lines(renamed), @mentions(renamed, parsed), Set(), Set()).edits
     var blending = Set<Size>()
-    for index, made in edits.reversed(plan.edits) {
+    for index, made in edits.reversed(all) {
       next = again.get(again.partition_point(each => each.end() <= made.at)) else break
-      if next.at < made.end() { blending.add(plan.edits[index].at) }
+      if next.at < made.end() { blending.add(all[index].at) }
     }
 
     if blending.is_empty() { return }
+    for mention_start, article in misfits {
+      if blending.has(article.at) { blending.add(mention_start) }
+    }
 
     // What's left in their place may blend with yet another.
     plan.drop_edits(blending, lines, :would_blend)

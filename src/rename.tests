@@ -517,3 +517,41 @@ test "a later rename leaves a link's article if the mention was part of an earli
   expect rename.plan("Home", trail.text(), known).edits.size == 2
   expect rename.plan_links("Home", trail, trail.text(), known).edits.is_empty()
 }
+
+test "a mention is left if its new article would help to spell the old term" {
+  (from, to, passage) = each(("Plan A", "Plan A Plus", "plan an Plan A"), ("A", "A Plus", "an A"))
+  page = "{passage} or {from}"
+  expect renamed(from, to, page, article: :a) == "{passage} or {to}"
+  expect planned(from, to, page, article: :a).left.map(left => left.reason) == [:would_blend]
+}
+
+type Particle = go | a | an
+type Particles = List<Particle> where it.size <= 1
+type Chant = List<Particle> where it.size <= 6
+
+fn chanted(particles: [Particle]) -> Text { particles.map(each => each.name).join(" ") }
+
+test "however the terms contain articles, a second campaign replaces nothing again" (
+  head: Particles,
+  first: Particle,
+  second: Particles,
+  tail: Particles,
+  chant: Chant,
+) {
+  from = "{first.name} {chanted(second)}"
+  to = "{chanted(head)} {from} {chanted(tail)}"
+  article = each(Article.all)
+  made = planned(from, to, chanted(chant), article: article).edits
+  once = edits.apply_to_text(chanted(chant), made)
+  expect renamed(from, to, once, article: article) == once
+
+  // With another choice, it may be safe to replace a mention that the first campaign left.
+  for again in planned(
+    from,
+    to,
+    once,
+    article: each(none, some(Article.a), some(Article.an)),
+  ).edits {
+    expect edits.reversed(made).all(each => each.end() <= again.at or again.end() <= each.at)
+  }
+}
