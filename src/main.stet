@@ -157,7 +157,10 @@ fn record_for_undo(folder: Path, url: Url) -> Record {
 fn run(options: Options) -> u8 {
   // A preview saves nothing, to the wiki or to the record.
   claim if not options.apply {
-    Wiki.save never called and io.save never called and io.make_private_folders never called
+    Wiki.save never called
+      and io.save never called
+      and io.make_private_folders never called
+      and io.make_folders never called
   }
 
   url = wiki_url()

@@ -506,6 +506,17 @@ test "whatever fails in an undo, running it again finishes it and keeps a collea
   })
 }
 
+test "a record survives a power cut, even if an earlier run couldn't sync its folder" {
+  with_wiki([("A", "Acme")], () => {
+    expect simulate(
+      replay: "error(Disk.sync_yielding, 1, failed(other)), late_power_loss(after_failed_sync, 1)",
+      () => run_command(apply),
+    ).exit_code == 2
+    expect run_command(apply).exit_code == 0
+    expect_exact_undo([("A", "Acme")])
+  })
+}
+
 test "undo needs a record" {
   with_wiki([], () => {
     expect run_command(each(undo, "undo --record r")).exit_code == 2

@@ -147,8 +147,12 @@ pub fn Record.new(folder: Path, campaign: Campaign) -> Record {
 
 // Keeps other runs out until the result is dropped. Fails with `busy` if one is using the record.
 pub fn lock(folder: Path, may_create: Bool = true) -> io.Lock {
-  // The folder is private, since it will hold the wiki's text.
-  if may_create and not io.exists(folder) { io.make_private_folders(folder) }
+  // A new folder is private, since it will hold the wiki's text. One that's there still has to be
+  // made durable, since the run that made it may have stopped short of that.
+  if may_create {
+    if io.exists(folder) { io.make_folders(folder) } else { io.make_private_folders(folder) }
+  }
+
   io.lock("{folder}/", 0s)
 }
 
