@@ -8,6 +8,8 @@ pub table Words | text: Str {
   company       | "Acme Corp"
   both          | "Acme by Acme Corp"
   half_done     | "Nimbus by Acme Corp"
+  misfit        | "an Acme, an Acme Corp"
+  fitted        | "a Nimbus, an Acme Corp"
   history       | "Old"
 }
 
@@ -27,7 +29,9 @@ pub table Keep | text: Str {
 }
 
 pub type Keeps = List<Keep> where it.size <= 3
-pub data Site { g: Lines, h: Lines, keeps: Keeps }
+
+// `takes_a` says that the campaign has --article a.
+pub data Site { g: Lines, h: Lines, keeps: Keeps, takes_a: Bool }
 
 pub fn Site.lines(self, place: Place) -> [Line] {
   if place is :g { @g } else { @h }
@@ -86,7 +90,8 @@ fn is_alike(one: Str, other: Str) -> Bool { one.lower_ascii() == other.lower_asc
 
 fn Site.replaced(self, words: Str) -> Text {
   all = words.replace("Acme", "Nimbus").replace("ACME", "NIMBUS")
-  if @keeps.has(:phrase) { all.replace("Nimbus Corp", "Acme Corp") } else { all }
+  named = if @keeps.has(:phrase) { all.replace("Nimbus Corp", "Acme Corp") } else { all }
+  if @takes_a { named.replace("an Nimbus", "a Nimbus") } else { named }
 }
 
 fn Site.wanted(self, place: Place, index: Int) -> Text {

@@ -11,11 +11,18 @@ pub table Name | text: Str {
   acme_first   | "Acme vs Nimbus"
   acme_last    | "Nimbus vs Acme"
   path         | "Acme in /acme"
+  misfit       | "An Acme"
+  fitted       | "a nimbus"
 }
 
 pub type Names = List<Name> where it.size <= 5
 
-pub const term_pairs: List<Text> = ["Acme Nimbus", "Acme 'Acme Cloud'", "'Acme Cloud' Acme"]
+pub const term_pairs: List<Text> = [
+  "Acme Nimbus",
+  "Acme 'Acme Cloud'",
+  "'Acme Cloud' Acme",
+  "Acme Nimbus --article a",
+]
 
 pub fn heading_page(names: [Name]) -> Text { names.map(name => "# {name.text}\n").join("") }
 

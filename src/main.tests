@@ -4,6 +4,7 @@ import json
 import sha256
 import tasks
 import server/scenarios { CommandResult, Peers, peer_address, run_command, set_peer }
+import ./article_model
 import ./fake_wiki { FakeWiki, Glitch, Revision }
 import ./keep_model { Place, Site }
 import ./link_model { Name, Names, Pages, Steps }
@@ -1882,6 +1883,7 @@ fn with_namesakes(drawn: Site) -> Site {
     g: start + drawn.g.first_items(3),
     h: link + drawn.h.first_items(5),
     keeps: drawn.keeps.first_items(2) + [keep_model.Keep.old_sections],
+    takes_a: drawn.takes_a,
   }
 }
 
@@ -1889,7 +1891,12 @@ fn site_pages(site: Site) -> List<(Text, Text)> {
   Place.all.map(place => ("{place.title}", site.before(place)))
 }
 
-fn site_command(site: Site) -> Text { keeping(site.keeps.map(keep => keep.text).join("\n")) }
+fn site_command(site: Site) -> Text {
+  keeping(
+    site.keeps.map(keep => keep.text).join("\n"),
+    if site.takes_a { "{with_a}" } else { "{apply}" },
+  )
+}
 
 test "whatever the exceptions, just what they keep stays, and they're counted rightly" (
   drawn: Site,
@@ -2107,5 +2114,38 @@ test "a second rename changes a link's article along with its mention" {
       == Pages { headings: "# Get a Nimbus\n", links: "A [[G#Get a Nimbus|Nimbus]]\n" }
     expect run_command("undo --record r").stdout.contains("Would make 3 replacements in 2 pages.")
     expect_exact_undo(pages)
+  })
+}
+
+test "whatever comes before each mention, just the articles that should change do" (
+  phrases: article_model.Phrases,
+) {
+  choice: Str? = each(none, some("a"), some("an"))
+  option = choice.map(article => "--article {article}") else ""
+  before = phrases.map(phrase => phrase.before()).join("")
+  made = "Made {phrases.count(phrase => phrase.is_replaced()).with_noun("replacement")} in"
+  with_wiki([("P", before)], () => {
+    run = run_command("{apply} {option}")
+    expect Peers.text("P") == phrases.map(phrase => phrase.after(choice)).join("")
+    expect run.exit_code == 0 and run.stdout.contains(made)
+    expect run_command(undo).stdout.contains(made) and Peers.text("P") == before
+  })
+}
+
+test "whatever fails, an article is saved together with its mention, and undone with it" {
+  with_wiki([("A", "an\nAcme")], () => {
+    _ = simulate(() => run_command(with_a))
+    has_record = scenarios.read_file("r/campaign.json") is not none
+    expect run_command(if has_record { "{apply}" } else { "{with_a}" }).exit_code == 0
+    expect Peers.history["A"].map(save => save.text) == ["an\nAcme", "a\nNimbus"]
+    expect_ending(run_command(undo), 0, ["Made 1 replacement in 1 page."])
+    expect Peers.text("A") == "an\nAcme"
+  })
+}
+
+test "articles are found afresh after a conflict" {
+  with_wiki([("A", "an Acme")], () => {
+    Peers.rival_saves = [("A", "an old Acme, an Acme")]
+    expect run_command(with_a).exit_code == 0 and Peers.text("A") == "an old Nimbus, a Nimbus"
   })
 }
