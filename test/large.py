@@ -58,6 +58,18 @@ def with_exceptions(pages):
     return pages
 
 
+def article_pages(phrase):
+    """More pages, as they should be while `phrase` is the product's name with its article."""
+    article, name = phrase.split(" ", 1)
+    title = f"{phrase} " * 20_000
+    return {
+        "Wrapped articles": f"Get {article}\n{name} key\n\n" * 30_000,
+        "Articles in links": f"# Get {phrase}\n" + f"{article} [[#Get {phrase}|{name}]] {article} [{name}](/x) " * 20_000,
+        "Long gaps": f"{article} {'* ' * 200_000}{name} " + f"an [{name} an an " * 30_000,
+        "One long target": f"# {title}\n{article} [[#{title}|{name}]]",
+    }
+
+
 def call(name, body=None):
     data = body and json.dumps(body).encode()
     request = Request(f"{URL}/page?name={name.replace(' ', '%20')}", data, method="PUT" if body else "GET")
@@ -129,6 +141,12 @@ def check_exceptions(added):
     check(["undo", "--apply"], "Acme", "Acme", added)
 
 
+def check_articles(added):
+    fitted, original = article_pages("a Acme Cloud"), article_pages("an Acme")
+    check([*RENAME, "--article", "a", "--apply"], "Acme Cloud", "Acme", added, adjust=lambda pages: pages | fitted)
+    check(["undo", "--apply"], "Acme", "Acme", added, adjust=lambda pages: pages | original)
+
+
 def wait_for_wiki():
     for _ in range(300):
         try:
@@ -138,16 +156,17 @@ def wait_for_wiki():
     sys.exit("the wiki didn't start")
 
 
+story = {"exceptions": check_exceptions, "articles": check_articles}[sys.argv[1]] if sys.argv[1:] else check_plain
+more_pages = article_pages("an Acme") if story is check_articles else {}
 Path("pages").mkdir()
 Path("pages/Late.md").write_text("# Soon")
-for page, text in all_pages("Acme", "Acme").items():
+for page, text in (all_pages("Acme", "Acme") | more_pages).items():
     Path(f"pages/{page}.md").write_bytes(text.encode())
 
 demo = Path(__file__).resolve().parent.parent / "demo/wiki.py"
 wiki = subprocess.Popen([sys.executable, demo, "pages", os.environ["PORT"]])
 try:
     wait_for_wiki()
-    story = check_exceptions if sys.argv[1:] == ["exceptions"] else check_plain
     story(dict.fromkeys(BUSY_PAGES, 0))
 finally:
     wiki.kill()
