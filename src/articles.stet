@@ -20,18 +20,41 @@ pub fn misfits(
   text: Str,
   outline: Outline,
 ) -> Map<Size, Edit> {
+  // Each edit replaces the other article and nothing more, in prose.
+  claim every _, each in result { is_misfit(each, wanted, text, outline) }
+
+  // It comes before its mention, in the same block.
+  claim every start, each in result { precedes(each, start, outline) }
+
+  // It doesn't start in a mention of either term.
+  claim every _, each in result {
+    is_outside(each.at, from, text, outline) and is_outside(each.at, to, text, outline)
+  }
+
   mentions = all_mentions(from, text, outline)
   if mentions.is_empty() { return Map() }
   by_start = Map.of(mentions, mention => (mention.start, mention))
 
   // The "A" in a term such as Plan A isn't an article.
   named = offsets_in(mentions + all_mentions(to, text, outline))
+  prove every at: Size {
+    named.has(at) or is_outside(at, from, text, outline) and is_outside(at, to, text, outline)
+  }
+
   other = wanted.other()
   var found = Map<Size, Edit>()
   for (start, end) in outline.blocks {
+    invariant every _, each in found {
+      is_misfit(each, wanted, text, outline) and not named.has(each.at)
+    }
+
     labels = outline.label_starts(text[..end], start)
     for word in mentions_between(other, text, start, end) {
-      if named.has(word.start) or not is_prose(word, outline) { continue }
+      invariant every _, each in found {
+        is_misfit(each, wanted, text, outline) and not named.has(each.at)
+      }
+
+      if named.has(word.start) or not is_whole_in_prose(word, outline) { continue }
       mention = mention_after(text[..end], word.end, labels, by_start) else continue
       before = text[word.start..word.end]
       after =
@@ -45,6 +68,18 @@ pub fn misfits(
 
 // Returns these edits of mentions, with the edits to their articles among them.
 pub fn added(take made: List<Edit>, misfits: Map<Size, Edit>) -> List<Edit> {
+  // It has just those edits, and the article of each.
+  claim every each in old made {
+    result.has(each) and if misfits.get(each.at) is some(article) { result.has(article) }
+  }
+
+  claim every each in result {
+    (old made).has(each) or any mention in old made { misfits.get(mention.at) == each }
+  }
+
+  claim if edits.are_apart(old made) { edits.are_apart(result) }
+  claim if misfits.is_empty() { result == old made }
+
   if misfits.is_empty() { return made }
   var all = List<Edit>()
   for each in made {
@@ -61,20 +96,39 @@ pub fn added(take made: List<Edit>, misfits: Map<Size, Edit>) -> List<Edit> {
 }
 
 fn all_mentions(term: Term, text: Str, outline: Outline) -> List<Mention> {
-  outline.runs().flat_map(((start, end)) => mentions_between(term, text, start, end))
+  claim every run in outline.runs() {
+    every mention in mentions_between(term, text, run.0, run.1) { result.has(mention) }
+  }
+
+  var found = List<Mention>()
+  for (start, end) in outline.runs() { found.append(mentions_between(term, text, start, end)) }
+  found
 }
 
 fn offsets_in(mentions: [Mention]) -> Set<Int> {
+  claim every mention in mentions {
+    every at in mention.start..mention.end { result.has(at) }
+  }
+
   var offsets = Set<Int>()
-  for mention in mentions {
-    for at in mention.start..mention.end { offsets.add(at) }
+  for index, mention in mentions {
+    for at in mention.start..mention.end {
+      invariant every done in mentions[..index] {
+        every inner in done.start..done.end { offsets.has(inner) }
+      }
+
+      offsets.add(at)
+    }
   }
 
   offsets
 }
 
-fn is_prose(word: Mention, outline: Outline) -> Bool {
-  outline.span_at(word.start) is some(span) and span.kind is :prose and word.end <= span.end
+fn is_whole_in_prose(word: Mention, outline: Outline) -> Bool {
+  not word.is_split
+    and outline.span_at(word.start) is some(span)
+    and span.kind is :prose
+    and word.end <= span.end
 }
 
 // Returns the mention that comes next, if only white space, emphasis and the start of a link lead
@@ -85,6 +139,11 @@ fn mention_after(
   labels: Map<Size, Size>,
   mentions: Map<Size, Mention>,
 ) -> Mention? {
+  proved require from <= text.size and every link, label in labels { link < label <= text.size }
+  claim if result is some(found) {
+    any at in from..=text.size { mentions.get(at) == found }
+  }
+
   var at = from
   loop {
     if mentions.get(at) is some(mention) { return mention }
@@ -93,6 +152,31 @@ fn mention_after(
       at + next.utf8_size()
     } else {
       try labels.get(at)
+    }
+  }
+}
+
+// ## The terms that the claims use
+
+pub spec fn is_misfit(each: Edit, wanted: Article, text: Str, outline: Outline) -> Bool {
+  each.article == wanted
+    and wanted.other().is_spelled_by(each.before)
+    and each.is_in(text)
+    and any span in outline.spans {
+      span.kind is :prose and span.start <= each.at < each.end() <= span.end
+    }
+}
+
+pub spec fn precedes(each: Edit, mention_start: Size, outline: Outline) -> Bool {
+  any block in outline.blocks {
+    block.0 <= each.at and each.end() <= mention_start <= block.1
+  }
+}
+
+pub spec fn is_outside(at: Size, term: Term, text: Str, outline: Outline) -> Bool {
+  every run in outline.runs() {
+    every mention in mentions_between(term, text, run.0, run.1) {
+      not (mention.start <= at < mention.end)
     }
   }
 }

@@ -26,12 +26,17 @@ pub spec fn fit(text: [u8], edits: [Edit]) -> Bool {
 
 // The same, said of each edit and each pair.
 pub spec fn each_has_own_place(text: [u8], edits: [Edit]) -> Bool {
-  (every each in edits {
-    each.end() <= text.size and text[each.at..each.end()] == each.before.bytes
-  })
-    and every j in 0..edits.size {
-      every i in 0..j { edits[i].end() <= edits[j].at }
-    }
+  (every each in edits { each.is_in(text) }) and are_apart(edits)
+}
+
+pub spec fn Edit.is_in(self, text: [u8]) -> Bool {
+  @end() <= text.size and text[@at..@end()] == @before.bytes
+}
+
+pub spec fn are_apart(edits: [Edit]) -> Bool {
+  every j in 0..edits.size {
+    every i in 0..j { edits[i].end() <= edits[j].at }
+  }
 }
 
 // The text with each edit made once, and every other byte kept.

@@ -79,6 +79,8 @@ fn Outline.add_inline(edit self, text: Str, start: Size, page: Str) -> LooseMark
 
 // If a link starts here, returns where its target ends. A label after that is ordinary prose.
 fn link_target_end(text: Str, at: Size) -> Size? {
+  claim if result is some(end) { at < end < text.size }
+
   if not text.bytes[at..].starts_with("[[") { return none }
   end = at + 2 + try text.bytes[at + 2..].find_in(link_stops)
   if text[end] == '|' or text[end..].starts_with("]]") { end } else { none }
@@ -87,8 +89,13 @@ fn link_target_end(text: Str, at: Size) -> Size? {
 // Returns where the label starts of each [label](target) and [[target|label]] in the block that
 // begins at `start`, by where its link starts.
 pub fn Outline.label_starts(self, text: Str, start: Size) -> Map<Size, Size> {
+  claim every link, label in result { link < label <= text.size }
+
   var labels = Map<Size, Size>(), open = List<Size>(), at = start
   while text.bytes[at..].find_in(label_marks) is some(offset) {
+    invariant every link, label in labels { link < label <= text.size }
+    invariant every opening in open { opening < text.size }
+
     mark = at + offset
     at = mark + 1
     if @span_at(mark)?.kind is some(:code) { continue }

@@ -29,23 +29,54 @@ pub fn Rename.plan(self, page: Str, text: Str, known: Headings) -> Plan {
 
   // It makes just the edits of `plan_around` and those to their articles, and lists just its lines
   // that are in no kept part.
-  claim result.edits == articles.added(whole.edits, unfit)
+  claim every each in whole.edits {
+    result.edits.has(each) and if unfit.get(each.at) is some(article) { result.edits.has(article) }
+  }
+
+  claim every each in result.edits { whole.edits.has(each) or each.is_of_article() }
   claim if @article is none { result.edits == whole.edits }
   claim every left in result.left { whole.left.has(left) }
   claim every left in whole.left {
     result.left.has(left) == not exceptions.hides(kept_parts, left.line_number, Lines(text))
   }
 
+  // An article only changes if a mention after it in its block is replaced.
+  claim every each in result.edits {
+    if each.is_of_article() {
+      any mention in result.edits {
+        not mention.is_of_article()
+          and unfit.get(mention.at) == each
+          and articles.precedes(each, mention.at, markup.parse(text))
+      }
+    }
+  }
+
+  // It's the other article, in prose, and in no mention of either term.
+  claim every each in result.edits {
+    if each.is_of_article() { @is_misfit(each, text, markup.parse(text)) }
+  }
+
+  // With the articles too, no byte is replaced twice, and nothing but prose is touched.
+  claim edits.fit(text, result.edits)
+  claim every each in result.edits { touches_only_prose(each, markup.parse(text)) }
+
   outline = markup.parse(text)
   parts = @exceptions.parts(page, text, outline)
   misfits = @misfits(text, outline)
   var plan = @plan_around(parts, misfits, page, text, outline, known)
   plan.edits = articles.added(take plan.edits, misfits)
+  proof edits.own_places_fit(text, plan.edits)
   exceptions.unlist(edit plan, parts, text)
   plan
 }
 
 fn Rename.misfits(self, text: Str, outline: Outline) -> Map<Size, Edit> {
+  claim every start, each in result {
+    @is_misfit(each, text, outline) and articles.precedes(each, start, outline)
+  }
+
+  claim if @article is none { result.is_empty() }
+
   articles.misfits(@article else return Map(), @from, @to, text, outline)
 }
 
@@ -63,11 +94,8 @@ fn Rename.plan_around(
   spec covers = parts + @exceptions.phrase_covers(text, outline)
 
   // No edit touches code, a quotation or an address.
-  claim every each in result.edits {
-    every span in outline.spans {
-      span.kind is :prose or each.end() <= span.start or span.end <= each.at
-    }
-  }
+  claim every each in result.edits { touches_only_prose(each, outline) }
+  claim every each in result.edits { not each.is_of_article() }
 
   // Each edit lies in one span of prose, and replaces the old term with the new.
   claim every each in result.edits {
@@ -77,7 +105,7 @@ fn Rename.plan_around(
   }
 
   // No byte is replaced twice, and no edit is part of the new term where the page has that already.
-  claim edits.fit(text, result.edits)
+  claim edits.each_has_own_place(text, result.edits)
   claim every run in outline.runs() {
     every renamed in mentions_between(@to, text, run.0, run.1) {
       every each in result.edits {
@@ -126,7 +154,6 @@ fn Rename.plan_around(
   }
 
   prove every each in plan.edits { drafted.edits.has(each) }
-  proof edits.own_places_fit(text, plan.edits)
   plan
 }
 
@@ -153,6 +180,10 @@ pub fn Rename.plan_links(self, page: Str, trail: Trail, text: Str, known: Headin
   var plan = Plan {}
   offsets = trail.unreplaced_offsets(text, wanted)
   for index, each in wanted {
+    invariant every made in plan.edits {
+      any i in 0..index { wanted[i] == made and offsets[i] is not none }
+    }
+
     // In a link's heading, the edit that follows an article's is its mention's.
     if each.is_of_article() and offsets[index + 1] is none { continue }
     if offsets[index] is not none { plan.edits.push(each) }
@@ -197,7 +228,7 @@ fn Rename.draft(
     }
   }
 
-  claim every each in result.edits { not kept.has(each.at) }
+  claim every each in result.edits { not kept.has(each.at) and not each.is_of_article() }
 
   var plan = Plan {}
   for index, mention in mentions {
@@ -569,6 +600,19 @@ spec fn is_in_prose(each: Edit, outline: Outline) -> Bool {
   any span in outline.spans {
     span.kind is :prose and span.start <= each.at < each.end() <= span.end
   }
+}
+
+spec fn touches_only_prose(each: Edit, outline: Outline) -> Bool {
+  every span in outline.spans {
+    span.kind is :prose or each.end() <= span.start or span.end <= each.at
+  }
+}
+
+spec fn Rename.is_misfit(self, each: Edit, text: Str, outline: Outline) -> Bool {
+  @article is some(wanted)
+    and articles.is_misfit(each, wanted, text, outline)
+    and articles.is_outside(each.at, @from, text, outline)
+    and articles.is_outside(each.at, @to, text, outline)
 }
 
 spec fn is_in_one_span(mention: Mention, outline: Outline) -> Bool {

@@ -146,6 +146,10 @@ fn Trail.standing_after_undo(self, text: Str, made: [Edit]) -> List<Edit> {
   starts = Set.of(made.map(each => Int(each.at)))
   var kept = List<Edit>()
   for index, each in edits.reversed(@standing) {
+    invariant every i in 0..index {
+      is_made(back[i], made, was, paired, lines) or kept.has(@standing[i])
+    }
+
     line = then.index_at(each.at)
     is_undone =
       found[line] is some(place) and starts.has(now.starts[place] + each.at - then.starts[line])
