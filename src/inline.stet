@@ -93,7 +93,6 @@ pub fn Outline.label_starts(self, text: Str, start: Size) -> Map<Size, Size> {
 
   var labels = Map<Size, Size>(), open = List<Size>(), at = start
   while text.bytes[at..].find_in(label_marks) is some(offset) {
-    invariant every link, label in labels { link < label <= text.size }
     invariant every opening in open { opening < text.size }
 
     mark = at + offset

@@ -167,7 +167,6 @@ fn plan_lines(text: Str, plan: Plan) -> List<Text> {
   }
 
   rows.append(plan.left.map(left => (left.line_number, left_row(left))))
-  prove every left in plan.left { rows.has((left.line_number, left_row(left))) }
   rows.sort_by(row => row.0)
   prove every left in plan.left { rows.has((left.line_number, left_row(left))) }
   rows.map(((number, row)) => numbered(number, row))

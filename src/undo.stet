@@ -41,6 +41,7 @@ pub fn plan(page: Str, trail: Trail, text: Str, known: Headings) -> Plan {
   spec linked = plan
   keep_headings(edit plan, text, exact_changes(trail))
 
+  // Both of those only drop edits in links and headings, and list the lines that they're on.
   prove every each in back { is_undone_if_plain(each, plan, then, found, now, outline) } by {
     stays_undone(each, moved, plan, then, found, now, outline)
   }
@@ -89,6 +90,7 @@ fn relocate(trail: Trail, text: Str) -> Plan {
 
   var plan = Plan {}
   for count, each in back {
+    // The claims on what's undone hold of the edits so far.
     invariant every done in back[..count] { is_undone_or_listed(done, plan, then, found, now) }
     invariant every done in back[..count] {
       is_undone_if_plain(done, plan, then, found, now, outline_now)
