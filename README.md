@@ -54,7 +54,7 @@ again then takes it back.
 |-|-|
 | 0 | Done. |
 | 1 | Unfinished, because of trouble with the wiki or the disk. Run it again. |
-| 2 | Nothing was tried: a bad term, setting, record or file of exceptions, or another run has the record. |
+| 2 | Nothing was tried: a bad term, article, setting, record or file of exceptions, or another run has the record. |
 | 3 | Done, but read the report: a heading needs a name, a passage was skipped, a page was refused, a link is broken or an exception covers nothing. |
 
 ## Exceptions
@@ -87,6 +87,29 @@ A run or a preview that starts a campaign prints a line for each exception, just
 That leaves out mentions in code, quotations, addresses and links' headings. A count of 0 is probably a
 typo, so the run goes ahead but exits with 3. Preview first, since the record then holds the exceptions
 for good. A later rename uses them without `--keep`, and refuses any others. An undo takes no `--keep`.
+
+## "A" and "an"
+Spelling can't tell "an SDK" from "a Unity", so say which article the new name takes, with `--article a` or
+`--article an`:
+
+    tmp/main rename Acme Nimbus --article a --record tmp/nimbus
+
+Where a mention is replaced and has the other article just before it, that's changed too, so "create an Acme
+account" becomes "create a Nimbus account". The two count as one replacement.
+- **An article** is the whole word "a" or "an", in any case, unless it's part of either term or an address.
+- **Just before** means in the same block, with only white space, emphasis marks and the start of a link up to
+  its label between them, as in `an **Acme**`, `an [Acme key](/keys)` or `an [[Keys|Acme key]]`. All of that
+  stays, including a line break.
+- **Capitals** carry over: `a` and `an` swap, and `An` and `AN` become `A`. `A` becomes `AN` if the mention is
+  in capitals and the old term wasn't typed that way, and otherwise `An`.
+
+That also takes the letter in "plan A Acme" for an article, and `--article an` makes it "plan An Nimbus". So
+read the preview. An exception only protects such a letter by keeping the mention after it.
+
+The record holds the choice. A later rename uses it without `--article`, or may be given the same one again.
+It refuses the other, and refuses both if the campaign began without one. An undo takes no `--article`, and
+puts the articles back. It goes line by line, so if an article and its mention are on two lines and someone
+has rewritten one of them, it skips that one and restores the other.
 
 ## The wiki
 WIKI_URL is its address. WIKI_TOKEN, if set, is sent as a bearer token. Bodies are JSON.
@@ -150,16 +173,19 @@ Each proof is about the calls that return. None rules out a panic.
 **A page's rename.** It's proved that:
 - Each edit lies in one stretch of what the parser found to be prose, and touches nothing that it found
   to be code, a quotation or an address.
-- Each edit replaces a spelling of the old term and nothing more, with the new term in matching capitals.
+- Each edit replaces a spelling of the old term and nothing more, with the new term in matching capitals,
+  or else is an article's. Without `--article`, none is an article's.
+- An article's edit replaces just a spelling of the other article. It's only made if the later mention in
+  its block that it was found for is replaced, and then it always is.
 - The edits match the page and don't overlap, so no byte is replaced twice. None is part of a mention
   of the new term that was found in the same stretch of prose.
 - Each mention that's found is replaced or its line is listed, unless it overlaps an earlier one, is
   part of the new term, would stay the same or is on a line in a kept page or section.
 - One that's whole in prose, outside a link, is replaced unless an exception keeps it, or it's held back
   for a heading's name or for fear of a second replacement.
-- No edit outside a link's heading touches a phrase, a page or a section that was found to be kept. A page
-  that matches a `page` exception is found to be kept whole. No line that starts in a kept page or section
-  is listed as left.
+- Outside a link's heading, no mention is replaced that touches a phrase, a page or a section that was found
+  to be kept. A page that matches a `page` exception is found to be kept whole. No line that starts in a kept
+  page or section is listed as left.
 - Among the headings' names, it picks out just the new ones that another heading has or would get, and
   holding those back is enough to keep different names different. Holding back drops exactly the edits
   on those headings' lines, and lists the lines that aren't kept.
@@ -169,8 +195,10 @@ and none is missed, and working out the headings' names and passing them from on
 So is that a campaign with another record doesn't replace a passage again if the new term contains the old,
 and that no more is left on that account than has to be. So are reading the exceptions, finding their
 phrases and sections, that a link does as its heading does, and that a later run gets the same exceptions.
+For articles, it's only tested which ones are found to be just before a mention, what each becomes, that a
+later run gets the same choice, and that one which goes back for a link changes its article only with its mention.
 
-**A page's undo.** It's proved that:
+**A page's undo.** Here and in going back to a page, an article's edit is a replacement of its own. It's proved that:
 - Making edits changes each replaced stretch once and keeps every other byte, and making their reverse
   gives back the original exactly.
 - Each edit takes back a replacement that still stands, at the same place in a line that reads just as the
@@ -214,15 +242,16 @@ That no colleague's save is overwritten also rests on the wiki's 409.
 **The report.** It's proved that printing a page's outcome prints a row for each line that's listed,
 and notes any skip, and that the exit code isn't 0 if one is noted. The rows' wording, and that each
 page's outcome is printed and counted, are only tested. So are finding the broken links, of either kind,
-and the `Kept` counts.
+the count of replacements and the `Kept` counts.
 
 **Checked as it runs:** edits are tested against their text whenever they're made, or read from a record.
 So is that no two of a page's replacements overlap, over all its renames.
 
 **The tests** compare the program with plain models on generated input: for finding the term, for
 whether a link or an anchor keeps its section or is reported, even if pages are locked or hidden,
-for what exceptions keep and count,
+for what exceptions keep and count, for which articles change,
 for whether repeated runs end as an untroubled one would, and for each revision in a history of renames, undos,
 late saves and colleagues' edits. Rename and undo each run against a fake wiki with lost and late
 calls, kills, power cuts and a failing disk. test/large.py runs the built program on 500 pages and
-some very large ones, while a colleague edits, and test/exceptions.sh does so with 600 exceptions.
+some very large ones, while a colleague edits. test/exceptions.sh does so with 600 exceptions, and
+test/articles.sh with `--article`.
