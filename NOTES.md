@@ -125,7 +125,8 @@
 - An article is a whole word just as a term is, so "Q&A" and "type-A" end in one. `aN` becomes `a`.
 - Emphasis marks are `*` and `_`. A `[` only starts a link if its `]` is followed by `(`, so "an [Acme] box"
   keeps its article. So does "an [[Guide#Acme]]", which has no label.
-- An article in a heading is part of its new name, so it changes in the links to that heading too.
+- An article in a heading is part of its new name, so it changes in the links to that heading too. In a
+  rename of just the case, a link whose mention needs no change keeps its article, and is reported as broken.
 - An article stays if it's in an address, or is itself part of a mention of either term.
 - If the new term contains the old, a mention is left and listed where its new article would help to spell the
   old term, as in renaming Plan A to Plan A Plus in "we plan an Plan A launch".

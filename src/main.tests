@@ -2149,3 +2149,11 @@ test "articles are found afresh after a conflict" {
     expect run_command(with_a).exit_code == 0 and Peers.text("A") == "an old Nimbus, a Nimbus"
   })
 }
+
+test "a link is reported if its heading's article changes, and it has no mention to replace" {
+  with_wiki([("G", "# an Github tip"), ("H", "[[G#an github tip]] [[G#an Github tip]]")], () => {
+    run = run_command("rename Github GitHub --article a --record r --apply")
+    expect Peers.text("H") == "[[G#an github tip]] [[G#a GitHub tip]]"
+    expect run.exit_code == 3 and broken_rows(run.stdout) == ["[[G#an github tip]] in H, line 1"]
+  })
+}
