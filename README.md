@@ -92,7 +92,7 @@ for good. A later rename uses them without `--keep`, and refuses any others. An 
 Spelling can't tell "an SDK" from "a Unity", so say which article the new name takes, with `--article a` or
 `--article an`:
 
-    tmp/main rename Acme Nimbus --article a --record tmp/nimbus
+    tmp/main rename Acme Nimbus --article a --record tmp/fitted
 
 Where a mention is replaced and has the other article just before it, that's changed too, so "create an Acme
 account" becomes "create a Nimbus account". The two count as one replacement.
@@ -245,7 +245,8 @@ page's outcome is printed and counted, are only tested. So are finding the broke
 the count of replacements and the `Kept` counts.
 
 **Checked as it runs:** edits are tested against their text whenever they're made, or read from a record.
-So is that no two of a page's replacements overlap, over all its renames.
+So is that no two of a page's replacements overlap, over all its renames, and that an article's edit
+overlaps no other.
 
 **The tests** compare the program with plain models on generated input: for finding the term, for
 whether a link or an anchor keeps its section or is reported, even if pages are locked or hidden,
