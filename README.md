@@ -168,85 +168,86 @@ It takes `Node.js/Acme` and `Acme-based.It` for addresses, which
 are left and listed. A product that's called Acme.io can be renamed, except in `Acme.io/…`.
 
 ## What's checked
-Each proof is about the calls that return. None rules out a panic.
+A *plan* is the edits that a run would make to one page, and the lines that it would list as left or skipped.
+Three limits apply to all the proofs:
+- They take the parser's word for what's prose, code, a quotation, an address, a heading or a link. The
+  parser is only tested.
+- The rules for renaming and undoing are proved of the code that makes a plan. It's only tested that a run
+  uses that code on every page, with the terms, exceptions and article that you gave.
+- They're about the calls that return, so none rules out a panic.
 
-**A page's rename.** It's proved that:
-- Each edit lies in one stretch of what the parser found to be prose, and touches nothing that it found
-  to be code, a quotation or an address.
-- Each edit replaces a spelling of the old term and nothing more, with the new term in matching capitals,
-  or else is an article's. Without `--article`, none is an article's.
-- An article's edit replaces just a spelling of the other article. It's only made if the later mention in
-  its block that it was found for is replaced, and then it always is.
-- The edits match the page and don't overlap, so no byte is replaced twice. None is part of a mention
-  of the new term that was found in the same stretch of prose.
-- Each mention that's found is replaced or its line is listed, unless it overlaps an earlier one, is
-  part of the new term, would stay the same or is on a line in a kept page or section.
-- One that's whole in prose, outside a link, is replaced unless an exception keeps it, or it's held back
-  for a heading's name or for fear of a second replacement.
-- Outside a link's heading, no mention is replaced that touches a phrase, a page or a section that was found
-  to be kept. A page that matches a `page` exception is found to be kept whole. No line that starts in a kept
-  page or section is listed as left.
-- Among the headings' names, it picks out just the new ones that another heading has or would get, and
-  holding those back is enough to keep different names different. Holding back drops exactly the edits
-  on those headings' lines, and lists the lines that aren't kept.
+**Renaming a page.** It's proved that:
+- Edits are made only in prose, and never touch code, a quotation or an address.
+- Each edit replaces just the old term, or just the other article. Without `--article`, no article changes.
+- An article that's paired with a mention changes if that mention is replaced, and never otherwise. The mention
+  comes after it, in the same block.
+- No character is replaced twice, and no edit is inside a mention of the new term that was found in prose.
+- Each mention that's found is replaced, or its line is listed. That leaves out one that overlaps an earlier
+  one, is part of the new term, would stay the same, or is in a kept page or section.
+- A mention in plain prose, not split by emphasis or in a link's heading, is only left for one of three
+  reasons: an exception keeps it, its heading's new name is taken, or it might be replaced a second time.
+- Outside a link's heading, no mention is replaced in a phrase, a page or a section that was found to be kept.
+  A `page` exception is found to cover all of its page. No line of a kept page or section is listed as left.
+- The check of headings picks out just those whose new name another has, or would get. Leaving those is
+  enough to keep different names different.
 
-Only tested: the parser, working out a term's spellings and capitals, that a mention is a whole word
-and none is missed, and working out the headings' names and passing them from one step to the next.
-So is that a campaign with another record doesn't replace a passage again if the new term contains the old,
-and that no more is left on that account than has to be. So are reading the exceptions, finding their
-phrases and sections, that a link does as its heading does, and that a later run gets the same exceptions.
-For articles, it's only tested which ones are found to be just before a mention, what each becomes, that a
-later run gets the same choice, and that one which goes back for a link changes its article only with its mention.
+Only tested:
+- Finding the terms and the articles: that each is a whole word in any case, and that none is missed.
+- What an edit writes: that it's the new term or article, with the right capitals.
+- Which article is just before a mention, and so is paired with it.
+- Reading the exceptions, and finding their phrases and sections.
+- Working out the headings' old and new names for that check, and that a plan leaves just the headings that it
+  picks out. So is that a link does as its heading does.
+- That a campaign with another record doesn't replace a passage again if the new term contains the old, and
+  that no more is left on that account than has to be.
 
-**A page's undo.** Here and in going back to a page, an article's edit is a replacement of its own. It's proved that:
-- Making edits changes each replaced stretch once and keeps every other byte, and making their reverse
-  gives back the original exactly.
-- Each edit takes back a replacement that still stands, at the same place in a line that reads just as the
-  campaign left it. None starts in what the parser finds to have since become code or a quotation.
-- Each replacement that still stands is taken back, or else its line is listed as skipped, with its text.
-- Every line is found again on a page that reads as the campaign left it. If it has saved the page just
-  once, so is any line that isn't blank, and has one copy then and one now. No two lines are found in the
-  same place.
-- On a line that's found, an edit is only skipped in code, a quotation, a heading or a link to one.
-
-A place that the parser finds to be code or a quotation even as the campaign left it is undone regardless.
+**Undoing a page.** A replacement *stands* until it's taken back. Here and in going back to a page, an article
+is a replacement of its own. It's proved that:
+- Edits keep every character that they don't replace, and reversing them gives back the original exactly.
+- Undo only takes back a replacement that stands, in a line that reads just as the campaign left it. It
+  leaves one that was in prose then, and is in code or a quotation now.
+- Each replacement that stands is taken back, or else its line is listed as skipped, with its text.
+- Every line is found again if the page reads as the campaign left it. If it has saved the page just once,
+  so is any line that isn't blank, and has one copy then and one now. No two lines are found in the same place.
+- On a line that's found, a replacement is only skipped in code, a quotation, a heading or a link to one.
 
 Only tested: choosing among identical lines, and which headings and links are skipped. So it's also
 only tested that none of those is skipped if nobody has edited.
 
-**Going back to a page.** No replacement is made twice, or taken back twice, as far as lines are told
-apart rightly. It's proved that:
+**Going back to a page.** No replacement is made twice, or taken back twice, as long as each line is found
+in its right place. It's proved that:
 - Once a page has been saved, any more edits are planned from all the saves that the record has for it.
 - A later rename makes only edits that a first one would, and only in links. Each is on a line that reads
-  just as the campaign left it, and has no byte of an earlier replacement.
+  just as the campaign left it, and touches no earlier replacement.
 - Each of a rename's edits adds a replacement to those that stand. An undo's save strikes off just the
   ones that it took back.
 
-Only tested: finding lines when both the campaign and others have edited since its first save, working out
-where a later rename's replacement was in the original page, that every link that can now follow does, and
-that a page whose last undo skipped nothing needs no more.
+Only tested:
+- Finding lines when both the campaign and others have edited since its first save, and working out where a
+  later rename's replacement was in the original page.
+- That every link that can now follow its heading does, and that its article changes only with its mention.
+- That a page whose last undo skipped nothing needs no more.
 
-**Saving.** It's proved that:
-- The wiki is sent just two kinds of save. One has the text and the revision number that an edit was
-  planned on, with just the recorded edits. The other cancels a rename that's in doubt, and has the
-  page's last known text and revision number, unchanged.
-- Before an edit is sent, campaign.json has been saved, and so has the page's own file in the record,
-  as JSON that reads back as that edit.
-- While a rename or an undo of a page is in doubt, no other edit is sent for it, and that one only as it
-  was. Neither such a save nor one that arrived is ever dropped from the record.
+**Saving.** A save is *in doubt* until the wiki's reply or the page's history shows whether it arrived. It's
+proved that:
+- The wiki is sent just two kinds of save. One is the page that a plan was made for, with that revision number
+  and just the recorded edits. The other cancels a rename that's in doubt, by saving the page unchanged.
+- Before edits are sent, they've been written to the record, and so has campaign.json.
+- While a save of a page is in doubt, no other edits are sent for that page.
+- The record never drops a save that it holds to be in doubt, or to have arrived.
 - Without `--apply`, the program never calls the functions that save a page or write the record.
 
-Only tested: loading and locking the record, reading the wiki's replies, and redoing an edit after a conflict.
+Only tested: that a save which arrived is never written off as lost, which would hide it from undo. So are
+loading and locking the record, reading the wiki's replies, and redoing an edit after a conflict.
 That no colleague's save is overwritten also rests on the wiki's 409.
 
-**The report.** It's proved that printing a page's outcome prints a row for each line that's listed,
-and notes any skip, and that the exit code isn't 0 if one is noted. The rows' wording, and that each
-page's outcome is printed and counted, are only tested. So are finding the broken links, of either kind,
-the count of replacements and the `Kept` counts.
+**The report.** It's proved that a page's report has a row for each line that its plan lists, and that the
+exit code worked out from it isn't 0 after a skip. The rest is only tested: that every page is reported, that
+each changed line is shown, the rows' wording, finding broken links, and the counts.
 
 **Checked as it runs:** edits are tested against their text whenever they're made, or read from a record.
-So is that no two of a page's replacements overlap, over all its renames, and that an article's edit
-overlaps no other.
+So is that no two of a page's replacements overlap, over all its renames. For an article, the proof that no
+character is replaced twice rests on such a check.
 
 **The tests** compare the program with plain models on generated input: for finding the term, for
 whether a link or an anchor keeps its section or is reported, even if pages are locked or hidden,
