@@ -14,6 +14,7 @@ pub shared type FakeWiki {
   // A colleague's saves. Just ahead of each of the program's, they're made up to the next of that
   // page.
   pub rival_saves: List<(Text, Text)> = [],
+  pub remake: Remake? = none,
   // While this is set, the reply to each save is lost, and a colleague at once adds this text.
   pub addition_after_lost_reply: Text? = none,
   // While this is set, saves fail at a gateway that passes them on much later.
@@ -28,6 +29,9 @@ pub shared type FakeWiki {
 // The reply that a call gets, once the call `after` has been made.
 pub data Glitch { call: Text, after: Text? = none, status: Int = 200, body: Text = "" }
 
+// As the call `during` arrives, a colleague deletes the page and makes it again, with these texts.
+pub data Remake { during: Text, page: Text, texts: List<Text> }
+
 pub FakeWiki is Peers {
   fn respond(edit self, request: PeerRequest) -> FakeResponse {
     if request.header("authorization") != "Bearer placeholder-token" {
@@ -41,6 +45,10 @@ pub FakeWiki is Peers {
     })
 
     @log.push(call.trim())
+    if @remake?.during == call.trim() and @remake.take() is some(remake) {
+      @make_again(remake.page, remake.texts)
+    }
+
     if glitch is some(found) {
       return FakeResponse { status: found.status, body: found.body }
     }
@@ -112,4 +120,9 @@ pub fn FakeWiki.text(self, name: Str) -> Text { @history[name][@history[name].si
 // Saves a page as a colleague would.
 pub fn FakeWiki.write(edit self, name: Str, text: Str) {
   @history.get_or_insert(name, []).push(Revision { text })
+}
+
+// Deletes a page and makes another of that name, whose revisions are numbered from 1 again.
+pub fn FakeWiki.make_again(edit self, name: Str, texts: [Text]) {
+  @history[name] = texts.map(text => Revision { text })
 }

@@ -5,7 +5,7 @@ import sha256
 import tasks
 import server/scenarios { CommandResult, Peers, peer_address, run_command, set_peer }
 import ./article_model
-import ./fake_wiki { FakeWiki, Glitch, Revision }
+import ./fake_wiki { FakeWiki, Glitch, Remake, Revision }
 import ./keep_model { Place, Site }
 import ./link_model { Name, Names, Pages, Steps }
 
@@ -595,6 +595,29 @@ test "undo reports a page that's gone if its rename may have arrived" {
     run = run_command(each(undo, "undo --record r"))
     expect run.stdout.starts_with("A\n  1 skipped (since rewritten or removed): Nimbus\n")
     expect run.exit_code == 3
+  })
+}
+
+// ## Pages that are deleted and made again
+
+fn texts_of(page: Str) -> List<Text> { Peers.history[page].map(revision => revision.text) }
+
+test "a page that's made again during a rename is a conflict, though its revision is the same" {
+  with_wiki([("A", "Acme\n"), ("P", "Acme\n")], () => {
+    Peers.remake = Remake { during: "PUT page A", page: "P", texts: ["A new page on Acme\n"] }
+    expect run_command(apply).exit_code == 0
+    expect texts_of("P") == ["A new page on Acme\n", "A new page on Nimbus\n"]
+    expect_exact_undo([("A", "Acme\n"), ("P", "A new page on Acme\n")])
+  })
+}
+
+test "undo skips a page that's made again as it runs, though its revision is the same" {
+  with_wiki([("A", "Acme\n"), ("P", "Acme\n")], () => {
+    expect run_command(apply).exit_code == 0
+    Peers.remake = Remake { during: "PUT page A", page: "P", texts: ["Ours\n", "Our own page\n"] }
+    run = run_command(undo)
+    expect Peers.text("A") == "Acme\n" and texts_of("P") == ["Ours\n", "Our own page\n"]
+    expect run.exit_code == 3 and run.stdout.contains("P\n  1 skipped (since rewritten or removed)")
   })
 }
 
