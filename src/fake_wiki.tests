@@ -24,6 +24,8 @@ pub shared type FakeWiki {
   // Each call so far, such as "GET pages", "GET page A", "GET page A 2" or "PUT page A".
   pub log: List<Text> = [],
   pub glitches: List<Glitch> = [],
+  // Each page's name and text, as the program has read or saved it.
+  pub seen: Set<(Text, Text)> = Set(),
 }
 
 // The reply that a call gets, once the call `after` has been made.
@@ -69,11 +71,12 @@ fn FakeWiki.list(self, from: Int) -> FakeResponse {
   FakeResponse { body: "\{\"pages\":{names},\"next\":{next}\}" }
 }
 
-fn FakeWiki.read(self, name: Str, wanted: Int?) -> FakeResponse {
+fn FakeWiki.read(edit self, name: Str, wanted: Int?) -> FakeResponse {
   if @read_errors.get(name) is some(status) { return FakeResponse { status } }
   revisions = @history.get(name) else return FakeResponse { status: 404 }
   number = wanted else revisions.size
   found = revisions.get(number - 1) else return FakeResponse { status: 404 }
+  @seen.add((name, found.text))
   FakeResponse {
     body: json.object()
       .put("revision", number)
@@ -103,7 +106,9 @@ fn FakeWiki.save(edit self, name: Str, request: PeerRequest) -> FakeResponse {
 
   saved = Revision { text: request.text_at("text"), comment: request.text_at("comment") }
   expect revisions.all(earlier => earlier.comment != saved.comment)  // Nothing is done twice.
+  expect @seen.has((name, revisions[revisions.size - 1].text))  // Nothing is saved over unread.
   revisions.push(saved)
+  @seen.add((name, saved.text))
   if @locked_once_saved.has(name) { @save_errors[name] = 403 }
   reply = FakeResponse { body: json.object().put("revision", revisions.size).finish() }
   addition = @addition_after_lost_reply else return reply

@@ -621,6 +621,47 @@ test "undo skips a page that's made again as it runs, though its revision is the
   })
 }
 
+// A run whose saves all stay in doubt.
+type Doubt = locked | held_up
+
+fn Doubt.leave(self, command: Str) {
+  Peers.is_holding_saves = self is :held_up
+  _ = run_with_locked(if self is :locked { ["A", "P"] } else { [] }, command)
+  Peers.is_holding_saves = false
+}
+
+test "whenever a page is made again, and at whatever revision, a run starts from its new text" {
+  (is_renamed, unconfirmed, command, exit_code) = each<(Bool, Str?, Str, Int)>(
+    (false, none, apply, 0),
+    (false, some(apply), apply, 0),
+    (false, some(apply), undo, 0),
+    (true, none, undo, 3),
+    (true, some(undo), undo, 3),
+  )
+  theirs: Text = each("Ours\n", "Our Acme\n")
+  texts = List.filled(each(1..=4), theirs)
+  with_wiki([("A", "Acme\n"), ("P", "Draft\n"), ("P", "Acme\n")], () => {
+    if is_renamed { expect run_command(apply).exit_code == 0 }
+    if unconfirmed is some(earlier) { each(Doubt.all).leave(earlier) }
+    former_revision = Peers.history["P"].size
+    if each(true, false) {
+      Peers.make_again("P", texts)
+    } else {
+      Peers.remake = Remake { during: "PUT page A", page: "P", texts }
+    }
+
+    run = run_command(command)
+
+    // Only the wiki could stop a late save for a revision that the new page has yet to reach.
+    if texts.size >= former_revision { Peers.release_saves() }
+    expect Peers.text("P")
+      == if command == apply { theirs.replace("Acme", "Nimbus") } else { theirs }
+    expect run.exit_code == exit_code
+    _ = run_command(undo)
+    expect Peers.text("P") == theirs and Peers.text("A") == "Acme\n"
+  })
+}
+
 // ## Any history of one page
 
 type Mishap = no_mishap | held_up | overtaken | reply_lost | rival | locked
@@ -1023,6 +1064,7 @@ test "a page with half a character is refused, and not saved with another in its
         body: `{"revision":1,"text":"Acme \ud83d\ude00 \ufffd \\ud83d","comment":"\ud83d"}`,
       },
     ]
+    Peers.seen.add(("B", "Acme"))  // The glitch is what reading it gives.
     run = run_command(apply)
     expect Peers.history["A"].size == 1 and Peers.text("B") == "Nimbus 😀 \u{fffd} \\ud83d"
     expect run.exit_code == 3 and run.stdout.starts_with("A\n  refused: the page has half a")
