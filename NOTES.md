@@ -9,7 +9,8 @@
 
 ## Rules that must always hold
 1. Code, quotations and all text outside a replacement stay the same, character for character.
-2. A colleague's save is never overwritten.
+2. A colleague's save is never overwritten: no run saves over text that it hasn't read, unless that was
+   written as the run was saving that page.
 3. No passage is replaced twice, or taken back twice, even if the new term contains the old, and however
    often a run is repeated.
 4. Every change to the wiki can be undone from the record, whenever the run was cut off. If nobody
@@ -95,7 +96,10 @@
   have been refused too, and that isn't reported, unless an earlier save of the page is still to be undone.
 - A rename cancels an unconfirmed save in the same way, and plans it afresh, if an earlier release planned
   it and it would change code, a quotation or an address.
-- A page whose save is in doubt stays unfinished for as long as its history lacks the next revision.
+- Either run does so too if the page has been made again, and has the revision that the save was meant for.
+  If it has a lower one, the save is written off, and the page is planned afresh.
+- A page that has gone past a save that's in doubt stays unfinished for as long as its history lacks the next
+  revision.
 - If a page is gone and its rename was never confirmed, undo reports the rename's lines as skipped.
 - Once an undo has been applied, even in part, its record can't be used to rename again.
 - A record holds the text of the pages that changed, so its folder is created private. A folder that's

@@ -123,6 +123,12 @@ WIKI_URL is its address. WIKI_TOKEN, if set, is sent as a bearer token. Bodies a
 
 Every accepted save adds one to the page's revision, even if its text is the same.
 
+A page that's deleted and made again may get a revision number that it had before. So a run reads each page
+again just before it saves it, and any change is a conflict, whatever the number. **Only the wiki can guard the
+moment of saving,** from that read until the save arrives, which takes longer if the save is held up or its reply
+is lost. A page that's made again in that time, and has the same number, is overwritten, and undo can't bring
+it back. A wiki that never uses a page's numbers twice has no such gap.
+
 The markup is a small part of Markdown, with wiki links:
 - **Changed:** paragraphs, list items, `|` table rows, `#` headings, the labels of links, and the
   heading in `[[Page#Heading]]`, `[[#Heading]]` or `[[Page#Heading|label]]` if that heading changes.
@@ -231,7 +237,8 @@ Only tested:
 **Saving.** A save is *in doubt* until the wiki's reply or the page's history shows whether it arrived. It's
 proved that:
 - The wiki is sent just two kinds of save. One is the page that a plan was made for, with that revision number
-  and just the recorded edits. The other cancels a rename that's in doubt, by saving the page unchanged.
+  and just the recorded edits. The other cancels a save that's in doubt, by saving the page unchanged.
+- Neither is sent unless the page's text and revision, when last read, were the ones that it was made for.
 - Before edits are sent, they've been written to the record, and so has campaign.json.
 - While a save of a page is in doubt, no other edits are sent for that page.
 - The record never drops a save that it holds to be in doubt, or to have arrived.
@@ -239,7 +246,7 @@ proved that:
 
 Only tested: that a save which arrived is never written off as lost, which would hide it from undo. So are
 loading and locking the record, reading the wiki's replies, and redoing an edit after a conflict.
-That no colleague's save is overwritten also rests on the wiki's 409.
+After that last read, only the wiki's 409 keeps a colleague's save from being overwritten.
 
 **The report.** It's proved that a page's report has a row for each line that its plan lists, and that the
 exit code worked out from it isn't 0 after a skip. The rest is only tested: that every page is reported, that

@@ -247,12 +247,7 @@ fn Run.change(edit self, name: Str, is_preview: Bool) -> Outcome {
       }
   }
 
-  refusal = if @has_unwanted_rename(name) {
-    @cancel_rename_in_doubt(name, is_preview)
-  } else {
-    none
-  }
-
+  var refusal = @cancel_unwanted_save(name, is_preview)
   save_count = @save_count(name)
   for tries in 0..max_tries {
     page = @pages.get(name) else {
@@ -273,9 +268,9 @@ fn Run.change(edit self, name: Str, is_preview: Bool) -> Outcome {
       return if save_count > 0 { :done_earlier(attempt.plan.unresolved()) } else { outcome }
     }
 
-    // Nothing else can be sent while that rename may still arrive in its place.
-    if @has_unwanted_rename(name) {
-      fail refusal else Trouble.unavailable("a rename of it is still in doubt")
+    // Nothing else can be sent while that save may still arrive in its place.
+    if @has_unwanted_save(name) {
+      fail refusal else Trouble.unavailable("a save of it is still in doubt")
     }
 
     if is_preview or @send(name, attempt) {
@@ -290,13 +285,14 @@ fn Run.change(edit self, name: Str, is_preview: Bool) -> Outcome {
     // The pause keeps this run from staying in step with another program that edits the page.
     _ = tasks.sleep(1ms * Random.below(1 + 50 * tries))
     @read(name, is_preview)
+    refusal = @cancel_unwanted_save(name, is_preview)
     if @save_count(name) > save_count { return outcome }
   }
 
   fail Trouble.unavailable("others saved it first {max_tries} times")
 }
 
-// Returns false if the page has moved on or is gone.
+// Returns false if the page has changed or is gone.
 fn Run.send(edit self, name: Str, attempt: Attempt) -> Bool {
   proved require @record.may_try(name, attempt)
   claim before saving.send(_, _, sent_name, sent) { sent_name == name and sent == attempt }
@@ -310,32 +306,46 @@ fn Run.send(edit self, name: Str, attempt: Attempt) -> Bool {
   }
 }
 
-// Whether a rename is in doubt that mustn't take effect. It may be too late for it, or an earlier
-// release may have planned it, that took more of a page for prose.
-fn Run.has_unwanted_rename(self, name: Str) -> Bool {
-  attempt = @record.attempt(name, :rename, :in_doubt) else return false
-  if @direction() is :undo { return true }
+// Whether a save is in doubt that mustn't take effect. Its page may have been made again since. If
+// it's a rename, it may be too late for it, or an earlier release may have planned it, that took
+// more of a page for prose.
+fn Run.has_unwanted_save(self, name: Str) -> Bool {
+  entry = @record.entries.get(name) else return false
+  attempt = entry.latest()
+  if attempt.fate is not :in_doubt { return false }
+  if entry.direction() != @direction() or @pages.get(name) != attempt.base { return true }
+  if @direction() is :undo { return false }
   outline = markup.parse(attempt.base.text)
   attempt.plan.edits.any(each => outline.span_at(each.at)?.kind is not some(:prose))
 }
 
 // Returns the wiki's refusal, if there's one.
-fn Run.cancel_rename_in_doubt(edit self, name: Str, is_preview: Bool) -> Trouble? {
-  claim before saving.cancel(_, _, saved_name, saved_page) {
+fn Run.cancel_unwanted_save(edit self, name: Str, is_preview: Bool) -> Trouble? {
+  for _ in 0..max_tries {
+    if not @pages.has(name) or not @has_unwanted_save(name) { return none }
+    if @cancel_in_doubt(name, is_preview) is some(refusal) { return refusal }
+  }
+
+  fail Trouble.unavailable("others saved it first {max_tries} times")
+}
+
+fn Run.cancel_in_doubt(edit self, name: Str, is_preview: Bool) -> Trouble? {
+  claim before saving.cancel(_, _, _, saved_name, saved_page) {
     saved_name == name
       and (old @pages).get(name) == saved_page
-      and (old @record).attempt(name, :rename, :in_doubt) is not none
+      and (old @record).entries.get(name)?.latest().fate is some(:in_doubt)
   }
 
   page = copy try @pages.get(name)
-  if @record.attempt(name, :rename, :in_doubt) is none { return none }
+  entry = try @record.entries.get(name)
+  if entry.latest().fate is not :in_doubt { return none }
   if is_preview {
-    @record.remember(@record.entries[name].with_fate(:lost))
+    @record.remember(entry.with_fate(:lost))
     @learn_headings(name, page)
     return none
   }
 
-  refusal = saving.cancel(@wiki, @record.campaign, name, page)
+  refusal = saving.cancel(@wiki, @record.campaign, entry.direction(), name, page)
   @read(name, is_preview: false)
   refusal
 }

@@ -6,20 +6,20 @@ import ./edits
 import ./record { Attempt, Campaign, Direction, Entry, Fate, Record }
 import ./wiki { Page, Trouble, Wiki }
 
-// Returns false if the page has moved on or is gone. Then, as after a failure, the attempt stays in
-// doubt, because an earlier copy of it may have been accepted.
+// Returns false if the page has changed or is gone. Then, as after a failure, the attempt stays in
+// doubt if any copy of it may have been accepted.
 pub fn send(wiki: Wiki, edit record: Record, name: Str, attempt: Attempt) -> Bool {
   proved require record.may_try(name, attempt)
 
-  // The wiki is sent the base's text with just the attempt's edits, to go on top of that revision.
-  claim before Wiki.save(_, page, revision, text, sent_comment) {
+  // The wiki is sent the base's text with just the attempt's edits, to go on top of that base.
+  claim before Wiki.save(_, page, base, text, sent_comment) {
     page == name
       and sent_comment == comment(
         old record.campaign,
         old record.campaign.direction,
         (old record).save_count(name, old record.campaign.direction) + 1,
       )
-      and revision == attempt.base.revision
+      and base == attempt.base
       and text.bytes == edits.edited(attempt.base.text, attempt.plan.edits)
   }
 
@@ -30,24 +30,26 @@ pub fn send(wiki: Wiki, edit record: Record, name: Str, attempt: Attempt) -> Boo
 
   // It's recorded as saved just if the wiki confirmed it.
   claim if succeeds {
-    result == (Wiki.save returned true)
+    result == (Wiki.save returned :confirmed)
       and result == (record.attempt(name, record.campaign.direction, :saved) is not none)
   }
 
+  is_repeat = record.attempt(name, record.campaign.direction, :in_doubt) is not none
   entry = record.entry_with(name, attempt)
   record.save(entry)
   summary = comment(record.campaign, entry.direction(), entry.save_number())
-  if not wiki.save(name, attempt.base.revision, attempt.result().text, summary) { return false }
-  record.save(entry.with_fate(:saved))
-  true
+  saving = wiki.save(name, attempt.base, attempt.result().text, summary)
+  if saving is :confirmed { record.save(entry.with_fate(:saved)) }
+  if saving is :withheld and not is_repeat { record.save(entry.with_fate(:lost)) }
+  saving is :confirmed
 }
 
 // Saves a page unchanged, so that an attempt on this revision that's still on its way can't take
 // effect. If the wiki refuses that, it would refuse the attempt too, and this returns why.
-pub fn cancel(wiki: Wiki, campaign: Campaign, name: Str, page: Page) -> Trouble? {
+pub fn cancel(wiki: Wiki, campaign: Campaign, of: Direction, name: Str, page: Page) -> Trouble? {
   // The wiki is sent the page's own text, to go on top of its own revision.
-  claim before Wiki.save(_, saved_name, revision, text, _) {
-    saved_name == name and revision == page.revision and text == page.text
+  claim before Wiki.save(_, saved_name, base, text, _) {
+    saved_name == name and base == page and text == page.text
   }
 
   // Its comment can't be taken for the rename's or the undo's, so `fate` finds the attempt lost.
@@ -60,10 +62,8 @@ pub fn cancel(wiki: Wiki, campaign: Campaign, name: Str, page: Page) -> Trouble?
   claim Wiki.save.calls.size == 1
   claim if succeeds { Wiki.save never failed :unavailable(_) }
 
-  summary = "Cancel an unconfirmed rename ({campaign.id})"
-  _ = wiki.save(name, page.revision, page.text, summary) catch :refused(why) {
-    return Trouble.refused(why)
-  }
+  summary = "Cancel an unconfirmed {of.name} ({campaign.id})"
+  _ = wiki.save(name, page, page.text, summary) catch :refused(why) { return Trouble.refused(why) }
 
   none
 }
@@ -75,19 +75,22 @@ pub fn settled(wiki: Wiki, record: Record, name: Str, current: Page) -> Entry? {
     resolved.page == name and record.accepts(resolved)
   }
 
-  // A doubt ends only when the history shows whose save came right after the attempt's base.
+  // A doubt ends only when the history shows whose save came right after the attempt's base, or
+  // when that base went with a deleted page, as the page of this name has fewer revisions.
   claim if succeeds and result is some(resolved) {
-    any Wiki.comment_of(_, page, revision) returned some(found) {
-      page == name
-        and revision == resolved.latest().base.revision + 1
-        and (resolved.latest().fate is :saved)
-          == (found == comment(record.campaign, resolved.direction(), resolved.save_number()))
-    }
+    resolved.latest().fate is :lost and current.revision < resolved.latest().base.revision
+      or any Wiki.comment_of(_, page, revision) returned some(found) {
+        page == name
+          and revision == resolved.latest().base.revision + 1
+          and (resolved.latest().fate is :saved)
+            == (found == comment(record.campaign, resolved.direction(), resolved.save_number()))
+      }
   }
 
   entry = try record.entries.get(name)
   attempt = entry.latest()
-  if attempt.fate is not :in_doubt or current == attempt.base { return none }
+  if attempt.fate is not :in_doubt or current.revision == attempt.base.revision { return none }
+  if current.revision < attempt.base.revision { return entry.with_fate(:lost) }
   our_comment = comment(record.campaign, entry.direction(), entry.save_number())
   entry.with_fate(fate(wiki, name, attempt, our_comment))
 }

@@ -83,24 +83,36 @@ pub fn Wiki.comment_of(self, name: Str, revision: Int) -> Text? {
   @get<PastRevision>("/page?name={name}&revision={revision}")?.comment
 }
 
-// Returns false if the page is gone or isn't at `base_revision`. Neither that nor a failure shows
-// that nothing was saved, because the call is repeated when its reply is lost.
-pub fn Wiki.save(self, name: Str, base_revision: Revision, text: Str, comment: Str) -> Bool {
+// Unless a save is `confirmed`, its page has changed or is gone. One that's `withheld` can't have
+// arrived. A `conflict` or a failure doesn't show that, as the call is repeated if its reply is
+// lost.
+pub type Saving = confirmed | withheld | conflict
+
+// The wiki checks only the revision's number, which a page that was made again may have too. So
+// this first reads the page once more.
+pub fn Wiki.save(self, name: Str, base: Page, text: Str, comment: Str) -> Saving {
   claim before web.Client.send(_, path, request) {
-    path == page_path(name)
-      and request.method == "PUT"
-      and request.body is :json(sent)
-      and json.spells(sent, Save { base_revision, text, comment })
+    request.method == "GET"
+      or path == page_path(name)
+        and request.method == "PUT"
+        and request.body is :json(sent)
+        and json.spells(sent, Save { base_revision: base.revision, text, comment })
   }
 
-  body = json.encode(Save { base_revision, text, comment })
+  // It's only sent if the page's text and revision were the base's when they were last read.
+  claim before web.Client.send(_, _, request) {
+    request.method == "GET" or last Wiki.read(_, name) returned some(found) and found == base
+  }
+
+  body = json.encode(Save { base_revision: base.revision, text, comment })
+  if @read(name) != base { return :withheld }
   result = @api.send(page_path(name), web.Request { method: "PUT", body: :json(body) })
-  if result.status() is some(404 | 409) { return false }
-  if parse<Saved>(result).revision != base_revision + 1 {
+  if result.status() is some(404 | 409) { return :conflict }
+  if parse<Saved>(result).revision != base.revision + 1 {
     fail Trouble.unavailable("the wiki didn't confirm the save as the next revision")
   }
 
-  true
+  :confirmed
 }
 
 fn page_path(name: Str) -> Url { "/page?name={name}" }
