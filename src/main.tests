@@ -195,6 +195,17 @@ test "an address in a heading stays, and so does its copy in a link" {
   })
 }
 
+// ## Quotations
+
+test "a quotation is left though its marks have backslashes, and an inch mark opens none" {
+  page = `He said \"Acme is great\" of %.` + "\n\n" + `A 12\" % pipe.` + "\n"
+  with_wiki([("P", page.replace("%", "Acme"))], () => {
+    run = run_command(apply)
+    expect Peers.text("P") == page.replace("%", "Nimbus")
+    expect run.exit_code == 0 and left_rows(run.stdout) == ["1 left (quotation)"]
+  })
+}
+
 // ## Links
 
 const linked: List<(Text, Text)> = [("A", "Acme: [[B#Acme setup]]"), ("B", "# Acme setup")]
