@@ -273,6 +273,39 @@ test "marks that pair up, inches and arrows close nothing" {
   expect texts("“q\n\na\n\n{text} z", :prose).first() == "a"
 }
 
+// A quotation mark, or something that bears on how one is read. A backslash may go at each %.
+table Neighbor | text: Str {
+  word         | "é"
+  digit        | "2"
+  space        | " "
+  blank        | "\n\n"
+  star         | "*"
+  dot          | "."
+  code         | "`é`"
+  address      | "x.io/a"
+  straight     | "%\""
+  curly        | "%“"
+  curly_end    | "%”"
+  low          | "%„"
+  angled       | "%«"
+  angled_end   | "%»"
+}
+
+type Neighbors = List<(Neighbor, Bool)> where it.size <= 12
+
+fn kinds_of_words(page: Str) -> List<Kind> {
+  parse(page).spans.flat_map(span => List.filled(page[span.start..span.end].count("é"), span.kind))
+}
+
+test "a backslash before a quotation mark changes nothing of what any word is" (parts: Neighbors) {
+  page = each("% é", "é%é", "é \"é%é", "“é\n\né\n\né %", "é “é%\n\né\n\né” é")
+  plain = parts.map(((part, _)) => part.text.replace("%", ""))
+  escaped =
+    parts.map(((part, is_escaped)) => part.text.replace("%", if is_escaped { "\\" } else { "" }))
+  expect kinds_of_words(page.replace("%", escaped.join("")))
+    == kinds_of_words(page.replace("%", plain.join("")))
+}
+
 test "a link is still found in a block that's left whole, and its heading is read as any other" {
   outline = parse(each("[[A#b]] c`", "`a\n- [[A#b]]\n- c`", "a [[A#b”]] c"))
   expect outline.links.size == 1
