@@ -135,7 +135,7 @@ The markup is a small part of Markdown, with wiki links:
 - **Code:** blocks fenced by backticks or tildes, lines indented by four columns, `` `spans` ``,
   and everything from `<code>` or `<pre>` through its closing tag.
 - **Quotations:** `>` blocks, up to the next blank line or block, everything from `<blockquote>` through
-  its closing tag, and text in "…", “…”, „…“ or «…».
+  its closing tag, and text in "…", “…”, „…“ or «…». A quotation mark counts the same with a backslash before it.
   If a block has a closing mark or backtick that nothing in it opened, all of it is left, and so are
   the blocks back to the opening one. A mark after a digit or a space isn't seen as such a closing mark.
 - **Addresses,** which also stay: page names, URLs, e-mail addresses and the target in `[label](target)`.

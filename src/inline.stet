@@ -19,7 +19,6 @@ const path_roots: List<Text> = ["/", "./", "../", "~/"]
 // How much punctuation is looked through to see which way a mark faces. With no limit, a row of
 // marks would take quadratic time.
 const context_bytes = 32
-const two_way_marks = ascii_set("*_\"")
 
 // The marks in a block that don't pair up.
 data LooseMarks {
@@ -40,7 +39,7 @@ fn Outline.add_inline(edit self, text: Str, start: Size, page: Str) -> LooseMark
     element = element_at(page, at)
     if element is some(found) and (not found.is_closed or found.span.end > text.size) {
       loose.element = found
-    } else if text[at] == '\\' and text.get(at + 1) is some('\\' | '`' | '"' | '[' | ']') {
+    } else if text[at] == '\\' and text.get(at + 1) is some('\\' | '`' | '[' | ']') {
       at += 2
     } else if link_target_end(text, at) is some(end) {
       @add(:prose, prose_start, at)
@@ -179,8 +178,11 @@ fn code_end(text: Str, start: Size) -> Size? {
   none
 }
 
+// What comes before the quotation mark that's here, which counts the same with a backslash.
+fn before_mark(text: Str, at: Size) -> Str { text[..at].trim_end_chars("\\") }
+
 fn marks_opening_at(text: Str, at: Size) -> (Str, Str)? {
-  is_inches = text[at] == '"' and at > 0 and text[at - 1].is_digit()
+  is_inches = text[at] == '"' and before_mark(text, at).bytes.last() is some('0'..='9')
   if is_inches { return none }
   marks = try quotation_marks.first_where(each => text[at..].starts_with(each.0))
   (marks.0[..], marks.1[..])
@@ -194,8 +196,6 @@ fn quotation_end(text: Str, start: Size) -> Size? {
     rest = text.bytes[at..]
     if rest[0] == '`' {
       at = try code_end(text, at)
-    } else if rest.starts_with("\\\"") or rest.starts_with("\\\\") {
-      at += 2
     } else if rest.starts_with(closing) and not (closing == opening and faces_forward(text, at)) {
       (at, depth) = (at + closing.size, depth - 1)
     } else if rest.starts_with(opening) {
@@ -213,9 +213,13 @@ fn is_end_in_doubt(text: Str, span: Span) -> Bool {
   match span.kind {
     :code => span.end == text.size and code_end(text, span.start) is none
     :quotation => span.end == text.size and quotation_end(text, span.start) is none
-      or ends_with_number(text[..span.end].trim_suffix("\"").trim_suffix("”"))
+      or ends_with_number(without_mark(without_mark(text[..span.end], "\""), "”"))
     :prose | :address => false
   }
+}
+
+fn without_mark(text: Str, mark: Str) -> Str {
+  if text.ends_with(mark) { before_mark(text, text.size - mark.size) } else { text }
 }
 
 // If there's a mark here at the back of a word, returns what it closes.
@@ -223,8 +227,9 @@ fn closed_at(text: Str, at: Size) -> Kind? {
   if not text.is_boundary(at) { return none }
   var after = text[at..]
   mark = try after.next_char()
-  if mark is not '`' | '"' | '”' | '“' | '»' or ends_with_gap(text[..at]) { return none }
-  if mark is '"' | '”' and ends_with_number(text[..at]) { return none }
+  if mark is not '`' | '"' | '”' | '“' | '»' { return none }
+  before = if mark == '`' { text[..at] } else { before_mark(text, at) }
+  if ends_with_gap(before) or mark is '"' | '”' and ends_with_number(before) { return none }
   if mark != '”' and not starts_with_gap(after) { return none }
   if mark == '`' { :code } else { :quotation }
 }
@@ -236,23 +241,34 @@ fn ends_with_number(text: Str) -> Bool {
 
 // A straight quotation mark may open or close. It opens if it's at the front of a word.
 fn faces_forward(text: Str, at: Size) -> Bool {
-  ends_with_gap(text[..at]) and not starts_with_gap(text[at + 1..])
+  ends_with_gap(before_mark(text, at)) and not starts_with_gap(text[at + 1..])
 }
 
+// Emphasis and straight quotation marks may come after the gap.
 fn ends_with_gap(text: Str) -> Bool {
-  var before = text.last_bytes(context_bytes).trim_end_chars(two_way_marks)
-  last = before.next_back() else return true
-  last.is_space() or last is '(' | '[' | '|' | '=' | '/' | '“' | '„' | '«' | '—'
+  var before = text
+  for _ in 0..context_bytes {
+    last = before.next_back() else break
+    if last == '"' {
+      before = before_mark(before, before.size)
+    } else if last is not '*' | '_' {
+      return last.is_space() or last is '(' | '[' | '|' | '=' | '/' | '“' | '„' | '«' | '—'
+    }
+  }
+
+  true
 }
 
 // Punctuation may come before the gap.
 fn starts_with_gap(text: Str) -> Bool {
-  (_, after) = unicode.split_prefix_where(
-    text.first_bytes(context_bytes),
-    c => unicode.is_punctuation_or_symbol(c) and c is not '|' | '—',
-  )
-  first = after.chars.first() else return true
-  first.is_space() or first is '|' | '—'
+  var passed = 0
+  for c in text.chars {
+    if c != '\\' { passed += c.utf8_size() }
+    if passed > context_bytes or c.is_space() or c is '|' | '—' { break }
+    if not unicode.is_punctuation_or_symbol(c) { return false }
+  }
+
+  true
 }
 
 // An address that has a mark of its own: "](", "://" or "www.".

@@ -1151,6 +1151,13 @@ test "a rename from before HTML tags were left is undone exactly" {
   })
 }
 
+test "a rename from before backslashed quotations were left is undone exactly" {
+  with_wiki([("P", `\"@\" @`)], () => {
+    rename_as_first_release("Acme", "Nimbus")
+    expect_exact_undo([("P", `\"Acme\" Acme`)])
+  })
+}
+
 test "tags nest, and one that's never closed runs to the end of the page" {
   page = "<blockquote>A<blockquote>Acme</blockquote>Acme</blockquote> %\n\n<code>Acme\n\nAcme\n"
   with_wiki([("P", page.replace("%", "Acme"))], () => {
