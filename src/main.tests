@@ -1727,6 +1727,32 @@ test "a link that never led to a kept heading isn't called broken, but one in a 
   })
 }
 
+// ## Emoji
+
+test "a term or a phrase is found directly after an emoji or a long vowel, but not an accent" {
+  page = "## ⚙\u{fe0f}%\n⚠\u{fe0f}formerly Acme, ℹ\u{fe0f}%, 1\u{fe0f}\u{20e3}%, サーバー%, "
+    + "cafe\u{301}Acme\n"
+  with_wiki([("P", page.replace("%", "Acme"))], () => {
+    run = run_command(keeping("phrase formerly Acme"))
+    expect Peers.text("P") == page.replace("%", "Nimbus")
+    expect_ending(run, 0, [
+      "Kept 1 mention: phrase formerly Acme",
+      "Made 4 replacements in 1 page.",
+    ])
+  })
+}
+
+test "so is the new term" {
+  with_wiki([("P", "⚠\u{fe0f}Acme Cloud\n")], () => {
+    expect run_command("rename Cloud 'Acme Cloud' --record r --apply").exit_code == 0
+    expect Peers.history["P"].size == 1
+  })
+}
+
+test "so is an article" {
+  _ = check_fitted(to_nimbus, "⚠\u{fe0f}An Acme key\n", "⚠\u{fe0f}A Nimbus key\n", 1)
+}
+
 // ## Counting what's kept
 
 fn expect_ending(run: CommandResult, exit_code: Int, lines: [Str]) {
