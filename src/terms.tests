@@ -76,6 +76,40 @@ test "the mentions are just the stretches that a plain search finds" (pieces: Pi
   expect Term(term).mentions(text).filter(mention => not mention.is_split) == expected
 }
 
+// Whether "go" is a whole word beside this, as a term and as a phrase, with or without emphasis.
+fn expect_edge(neighbor: Str, is_edge: Bool) {
+  for text in ["{neighbor}go", "{neighbor}_go_", "go{neighbor}", "_go_{neighbor}"] {
+    wanted = if is_edge { 1 } else { 0 }
+    expect (text, found("go", text).size, phrases_in(text, ["go"]).size) == (text, wanted, wanted)
+  }
+}
+
+test "every emoji ends a word, however it's written" {
+  ranges = unicode.property_ranges("Emoji") else panic("Unicode has that property")
+  for range in ranges.chunks(2) {
+    for code in range[0]..=range[1] {
+      emoji = Char.of(u32(code)) else panic("it's a character")
+      if emoji.is_digit() or emoji is '#' | '*' {
+        for keycap in ["\u{fe0f}", "\u{20e3}", "\u{fe0f}\u{20e3}"] {
+          expect_edge("{emoji}{keycap}", true)
+        }
+      } else {
+        for ending in ["", "\u{fe0e}", "\u{fe0f}", "\u{1f3fd}", "\u{200d}♂\u{fe0f}"] {
+          expect_edge("{emoji}{ending}", true)
+        }
+      }
+    }
+  }
+}
+
+test "a letter keeps its accents, and goes on a word only in a script that has spaces" {
+  marks = each("", "\u{301}", "\u{323}\u{302}", "\u{3099}", "\u{fe00}")
+  for letter in ["e", "é", "я", "ω", "2", "कि"] { expect_edge("{letter}{marks}", false) }
+  for letter in ["カ", "か", "漢", "々", "〆", "ー", "ｰ", "ﾞ", "ﾟ"] {
+    expect_edge("{letter}{marks}", true)
+  }
+}
+
 // ## Phrases
 
 fn phrases_in(text: Str, typed: [Text]) -> List<(Size, Mention)> {
