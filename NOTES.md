@@ -34,6 +34,8 @@
   "Acme Cloud Cloud" into "Acme Cloud", which a campaign with another record would replace.
 - A term matches whole words in any case, so "Acme's" and "Acme-based" match, but "Acmes",
   "acme_client" and "acme.conf" don't. The last three aren't listed as left.
+- An emoji on either side ends a word, even ℹ️ or 1️⃣, and so does any Japanese letter, such as ー. An accent
+  belongs to its letter.
 - A mention that's only partly in an address is left and listed, as Acme Cloud is in "Acme cloud-docs.io".
 - The name in an e-mail address may have apostrophes, and letters of any script that has capitals.
 - A dotted name ends at its last part that's two or more letters, so acme-1.2.tar.bz2 is left.

@@ -165,7 +165,8 @@ People seldom type the https://, so outside code and quotations these are addres
   white space, `(` or `|`.
 
 From a slash, either one runs on as a URL does: up to white space, one of ``< > " ` [ ] |``, or
-punctuation that isn't ASCII. The heading in a link is read just as the heading itself is.
+punctuation or a symbol that isn't ASCII, other than an emoji. The heading in a link is read just as the
+heading itself is.
 
 No rule can always tell an address from prose, so read the preview. This one misses `docs/acme`,
 `localhost:8080/acme`, `10.0.0.1/acme`, `example.com?q=acme`, `acme-intro.mp4`, `C:\acme`,

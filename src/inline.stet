@@ -16,6 +16,9 @@ const word_parts = ascii_set_where(c => c.is_letter() or c.is_digit() or c is '.
 const name_parts = ascii_set_where(c => c.is_letter() or c.is_digit() or c == '-')
 const path_roots: List<Text> = ["/", "./", "../", "~/"]
 
+// The first and the last code point of each.
+const emoji_ranges: List<Int> = unicode.property_ranges("Emoji") else panic("Unicode lists them")
+
 // How much punctuation is looked through to see which way a mark faces. With no limit, a row of
 // marks would take quadratic time.
 const context_bytes = 32
@@ -338,7 +341,12 @@ fn url_end(text: Str, from: Size) -> Size {
 
 fn is_url_part(c: Char) -> Bool {
   if u8.of(Int(c)) is some(byte) and byte < 128 { return url_parts.has(byte) }
-  not c.is_space() and not unicode.is_punctuation_or_symbol(c)
+  not c.is_space() and not unicode.is_punctuation_or_symbol(c) or is_emoji(c)
+}
+
+fn is_emoji(c: Char) -> Bool {
+  index = emoji_ranges.partition_point(code => code < Int(c))
+  index % 2 == 1 or emoji_ranges.get(index) == Int(c)
 }
 
 // The address in [label](address) may have parentheses of its own.

@@ -87,6 +87,11 @@ test "an address may have capitals and accents, and ends with its line at the la
   expect texts("WWW.a.io /é/b—c [d](e\nf)", :address) == ["WWW.a.io", "/é/b", "](e\n"]
 }
 
+test "an address runs on through an emoji, but not another symbol" {
+  address = "https://x.io/{each("⚠\u{fe0f}", "‼\u{fe0f}", "🚀", "👍🏽", "©")}acme"
+  expect texts("{address}→b {address} c", :address) == [address, address]
+}
+
 test "a dotted name is an address if it has a hyphen, or a slash follows it" {
   page = "a-b.io. _c.d-e.fg_ h.io/i,j k.io:80/l m-n.io:80 o-1.2.tar.bz2 p..q.io/r s-t.io?u"
   expect texts(page, :address)

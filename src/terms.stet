@@ -170,28 +170,48 @@ pub fn is_emphasis(c: Char) -> Bool { c is '*' | '_' }
 // Names such as acme_client and acme.conf count as one word, but "_Acme_" and "Acme." don't.
 fn is_word_edge(text: Str, at: Size) -> Bool {
   var left = text[..at], right = text[at..]
-  before = left.next_back() else return true
-  after = right.next_char() else return true
-  if is_word_part(before) and is_word_part(after) { return false }
-  if is_word_part(before) and is_joiner(after) {
-    return not is_word_part(right.next_char() else ' ')
+  if ends_in_word(left) {
+    if starts_in_word(right) { return false }
+    return not (right.next_char() is some(after) and is_joiner(after) and starts_in_word(right))
   }
 
-  if is_joiner(before) and is_word_part(after) {
-    return not is_word_part(left.next_back() else ' ')
-  }
-
-  true
+  not (left.next_back() is some(before)
+    and is_joiner(before)
+    and ends_in_word(left)
+    and starts_in_word(right))
 }
 
 fn is_joiner(c: Char) -> Bool { c is '_' | '.' }
 
-// In these scripts, no space sets a name apart from the word or the particle beside it.
-fn is_word_part(c: Char) -> Bool {
-  if unicode.script(c) is :han | :hiragana | :katakana | :hangul | :thai | :lao | :khmer
-      | :myanmar {
-    return false
-  }
+fn ends_in_word(text: Str) -> Bool { last_letter(text) is some(c) and not has_no_spaces(c) }
 
-  unicode.is_letter(c) or unicode.is_digit(c) or unicode.category(c).label.starts_with("M")
+fn starts_in_word(text: Str) -> Bool {
+  var rest = text
+  first = rest.next_char() else return false
+  (is_mark(first) or is_letter_or_digit(first, rest)) and not has_no_spaces(first)
+}
+
+// The letter or digit that the text ends with, apart from any accents.
+fn last_letter(text: Str) -> Char? {
+  (front, marks) = unicode.split_suffix_where(text, is_mark)
+  var rest = front
+  base = try rest.next_back()
+  if is_letter_or_digit(base, marks) { base } else { none }
+}
+
+// Unicode has the emoji ℹ️ as a letter, and writes 1️⃣ as a digit with marks after it.
+fn is_letter_or_digit(c: Char, after: Str) -> Bool {
+  is_emoji = c == 'ℹ' or c.is_digit() and after.chars.first() is some('\u{fe0f}' | '\u{20e3}')
+  (unicode.is_letter(c) or unicode.is_digit(c)) and not is_emoji
+}
+
+fn is_mark(c: Char) -> Bool {
+  unicode.category(c) is :nonspacing_mark | :spacing_mark | :enclosing_mark
+}
+
+// In these scripts, no space sets a name apart from the word or the particle beside it. A few
+// Japanese letters are shared between them, and so belong to none.
+fn has_no_spaces(c: Char) -> Bool {
+  unicode.script(c) is :han | :hiragana | :katakana | :hangul | :thai | :lao | :khmer | :myanmar
+    or c is 'ー' | 'ｰ' | 'ﾞ' | 'ﾟ' | '〆'
 }
