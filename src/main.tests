@@ -1168,14 +1168,22 @@ test "tags nest, and one that's never closed runs to the end of the page" {
   })
 }
 
+fn edit_record(file: Str, old_text: Str, new_text: Str) {
+  recorded = scenarios.read_file("r/{file}") else panic("there's a record")
+  expect recorded.contains(old_text)
+  scenarios.write_file("r/{file}", recorded.replace(old_text, new_text))
+}
+
+// As `rename_as_first_release`, but the save of the page P never arrives.
+fn leave_first_release_in_doubt(from: Str, to: Str) {
+  rename_as_first_release(from, to)
+  Peers.history["P"].truncate(1)
+  edit_record("page-{codec.hex(sha256.sha256("P"))}.json", `"saved"`, `"in_doubt"`)
+}
+
 test "an unconfirmed rename from before HTML tags were left isn't sent as it was" {
   with_wiki([("P", "<code>@</code> @")], () => {
-    rename_as_first_release("Acme", "Nimbus")
-    Peers.history["P"].truncate(1)
-    file: Text = "r/page-{codec.hex(sha256.sha256("P"))}.json"
-    recorded = scenarios.read_file(file) else panic("it was just written")
-    scenarios.write_file(file, recorded.replace(`"saved"`, `"in_doubt"`))
-
+    leave_first_release_in_doubt("Acme", "Nimbus")
     expect run_with_locked(["P"], apply).stdout.starts_with("P\n  refused: the wiki answered 403\n")
     for command in [preview, apply] {
       run = run_command(command)
@@ -1751,6 +1759,21 @@ test "so is the new term" {
 
 test "so is an article" {
   _ = check_fitted(to_nimbus, "⚠\u{fe0f}An Acme key\n", "⚠\u{fe0f}A Nimbus key\n", 1)
+}
+
+test "an earlier release's unconfirmed rename isn't sent if it changes what's now left" {
+  (from, to, page) = each(
+    ("Acme", "Nimbus", "⚠\u{fe0f}formerly @, %"),
+    ("Cloud", "Acme Cloud", "⚠\u{fe0f}Acme @, %"),
+    ("Acme", "Nimbus", `\"@\", %`),
+  )
+  with_wiki([("P", page.replace("%", "@"))], () => {
+    leave_first_release_in_doubt(from, to)
+    edit_record("campaign.json", `"direction"`, `"exceptions":["phrase formerly Acme"],"direction"`)
+    expect run_command("rename {from} '{to}' --record r --apply").exit_code == 0
+    expect Peers.text("P") == page.replace("@", from).replace("%", to)
+    expect_exact_undo([("P", page.replace("@", from).replace("%", from))])
+  })
 }
 
 // ## Counting what's kept
