@@ -307,8 +307,8 @@ fn Run.send(edit self, name: Str, attempt: Attempt) -> Bool {
 }
 
 // Whether a save is in doubt that mustn't take effect. Its page may have been made again since. If
-// it's a rename, it may be too late for it, or an earlier release may have planned it, that took
-// more of a page for prose.
+// it's a rename, it may be too late for it, or an earlier release may have planned it, that changed
+// more than this one would.
 fn Run.has_unwanted_save(self, name: Str) -> Bool {
   entry = @record.entries.get(name) else return false
   attempt = entry.latest()
@@ -316,7 +316,13 @@ fn Run.has_unwanted_save(self, name: Str) -> Bool {
   if entry.direction() != @direction() or @pages.get(name) != attempt.base { return true }
   if @direction() is :undo { return false }
   outline = markup.parse(attempt.base.text)
-  attempt.plan.edits.any(each => outline.span_at(each.at)?.kind is not some(:prose))
+  wanted = Set.of(@rename.plan(name, attempt.base.text, @headings).edits)
+
+  // Whether a link changes depended on what was then known of its heading.
+  attempt.plan.edits.any(each => {
+    outline.span_at(each.at)?.kind is not some(:prose)
+      or outline.link_at(each.at) is none and not wanted.has(each)
+  })
 }
 
 // Returns the wiki's refusal, if there's one.
