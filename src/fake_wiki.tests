@@ -24,6 +24,7 @@ pub shared type FakeWiki {
   // Each call so far, such as "GET pages", "GET page A", "GET page A 2" or "PUT page A".
   pub log: List<Text> = [],
   pub glitches: List<Glitch> = [],
+  pub rate_limit: RateLimit? = none,
   // Each page's name and text, as the program has read or saved it.
   pub seen: Set<(Text, Text)> = Set(),
 }
@@ -33,6 +34,34 @@ pub data Glitch { call: Text, after: Text? = none, status: Int = 200, body: Text
 
 // As the call `during` arrives, a colleague deletes the page and makes it again, with these texts.
 pub data Remake { during: Text, page: Text, texts: List<Text> }
+
+// Once `allowance` calls that start with `covers` are through, those get 429 for a time.
+pub data RateLimit {
+  allowance: Int,
+  lasts: Duration,
+  covers: Text = "",
+  has_retry_after: Bool = false,
+  used: Int = 0,
+  lifts_at: Moment? = none,
+}
+
+// Returns none if the call may go through.
+fn RateLimit.refusal(edit self, call: Str, now: Moment) -> FakeResponse? {
+  if not call.starts_with(@covers) { return none }
+  if @lifts_at is some(end) and now >= end { (@used, @lifts_at) = (0, none) }
+  if @used < @allowance {
+    @used += 1
+    return none
+  }
+
+  end = @lifts_at else (now + @lasts)
+  @lifts_at = end
+  seconds = (end - now).ms().ceil_div(1000)
+  FakeResponse {
+    status: 429,
+    headers: if @has_retry_after { [("retry-after", "{seconds}")] } else { [] },
+  }
+}
 
 pub FakeWiki is Peers {
   fn respond(edit self, request: PeerRequest) -> FakeResponse {
@@ -49,6 +78,10 @@ pub FakeWiki is Peers {
     @log.push(call.trim())
     if @remake?.during == call.trim() and @remake.take() is some(remake) {
       @make_again(remake.page, remake.texts)
+    }
+
+    if edit @rate_limit is some(limit) and limit.refusal(call, request.at) is some(refusal) {
+      return refusal
     }
 
     if glitch is some(found) {

@@ -5,7 +5,7 @@ import sha256
 import tasks
 import server/scenarios { CommandResult, Peers, peer_address, run_command, set_peer }
 import ./article_model
-import ./fake_wiki { FakeWiki, Glitch, Remake, Revision }
+import ./fake_wiki { FakeWiki, Glitch, RateLimit, Remake, Revision }
 import ./keep_model { Place, Site }
 import ./link_model { Name, Names, Pages, Steps }
 
@@ -1119,6 +1119,21 @@ test "bad terms and settings are refused" {
         "WIKI_URL= {preview}",
       )
     ).exit_code == 2
+  })
+}
+
+// ## Rate limits
+
+fn numbered_pages(count: Size) -> List<(Text, Text)> {
+  List.filled_by(count, number => ("P{number}", "Acme\n"))
+}
+
+test "one run gets through a wiki that has more pages than its rate limit allows calls" {
+  pages = numbered_pages(150)
+  with_wiki(pages, () => {
+    Peers.rate_limit = RateLimit { allowance: 100, lasts: 3s }
+    expect_ending(run_command(apply), 0, ["Made 150 replacements in 150 pages."])
+    for (name, _) in pages { expect Peers.text(name) == "Nimbus\n" }
   })
 }
 
