@@ -40,7 +40,7 @@ pub data RateLimit {
   allowance: Int,
   lasts: Duration,
   covers: Text = "",
-  has_retry_after: Bool = false,
+  retry_after: Int? = none,
   used: Int = 0,
   lifts_at: Moment? = none,
 }
@@ -54,12 +54,10 @@ fn RateLimit.refusal(edit self, call: Str, now: Moment) -> FakeResponse? {
     return none
   }
 
-  end = @lifts_at else (now + @lasts)
-  @lifts_at = end
-  seconds = (end - now).ms().ceil_div(1000)
+  @lifts_at = @lifts_at else (now + @lasts)
   FakeResponse {
     status: 429,
-    headers: if @has_retry_after { [("retry-after", "{seconds}")] } else { [] },
+    headers: if @retry_after is some(seconds) { [("retry-after", "{seconds}")] } else { [] },
   }
 }
 

@@ -1137,6 +1137,35 @@ test "one run gets through a wiki that has more pages than its rate limit allows
   })
 }
 
+test "whichever calls meet a limit that lifts within a minute, each run ends as it would without" {
+  lasts = each(50ms, 3s, 60s)
+  retry_after = each(none, some(1), some(lasts.seconds()))
+  limit = RateLimit { allowance: each(1..=5), lasts, covers: each("", "PUT"), retry_after }
+
+  with_wiki(linked, () => {
+    commands: [Str] = [preview, apply, "undo --record r", undo]
+    untroubled = commands.map(command => run_command(command.replace("record r", "record s")))
+    Peers.rate_limit = limit
+    for index, command in commands {
+      calls = Peers.log.size
+      expect run_command(command) == untroubled[index]
+      expect Peers.log.size - calls < 250  // It pauses between tries.
+    }
+
+    for (name, text) in linked { expect Peers.text(name) == text }
+  })
+}
+
+test "whenever a limit starts that doesn't lift, the run ends within five minutes" {
+  covers: Text = each("", "PUT")
+  allowance = each(0..if covers == "" { 13 } else { 5 })
+  retry_after = each(none, some(1), some(60), some(120), some(3600))
+  with_wiki(numbered_pages(5), () => {
+    Peers.rate_limit = RateLimit { allowance, lasts: 24h, covers, retry_after }
+    expect scenarios.start_command(apply).wait_for_exit(5m) == 1
+  })
+}
+
 // ## HTML tags
 
 // Each @ is a mention in code, and each % is one in prose.
