@@ -125,9 +125,13 @@ Every accepted save adds one to the page's revision, even if its text is the sam
 
 A page that's deleted and made again may get a revision number that it had before. So a run reads each page
 again just before it saves it, and any change is a conflict, whatever the number. **Only the wiki can guard the
-moment of saving,** from that read until the save arrives, which takes longer if the save is held up or its reply
-is lost. A page that's made again in that time, and has the same number, is overwritten, and undo can't bring
+moment of saving,** from that read until the save arrives, which takes longer if the save is held up, its reply
+is lost or a rate limit allows only one call at a time. A page that's made again in that time, and has the same number, is overwritten, and undo can't bring
 it back. A wiki that never uses a page's numbers twice has no such gap.
+
+A call that gets 429 is tried again for about two minutes, with pauses of up to 5 seconds, or as long as
+Retry-After asks. If the limit hasn't lifted by then, the page is left unfinished. The run stops, with exit 1,
+if that happens to two pages in a row or to the list of pages.
 
 The markup is a small part of Markdown, with wiki links:
 - **Changed:** paragraphs, list items, `|` table rows, `#` headings, the labels of links, and the

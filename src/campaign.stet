@@ -29,6 +29,8 @@ type Run {
   // The pages whose turn hasn't come yet.
   waiting: Set<Text> = Set(),
   given_up: Map<Text, Trouble> = Map(),
+  // Whether a rate limit has held up a page for good, and no other has been read or saved since.
+  is_limited: Bool = false,
   tally: Tally = Tally {},
 }
 
@@ -58,6 +60,7 @@ pub fn run(
     }
 
     run.waiting.add(name)
+    run.is_limited = false
   }
 
   if run.direction() is :rename { run.note_older_links(is_preview) }
@@ -279,6 +282,7 @@ fn Run.change(edit self, name: Str, is_preview: Bool) -> Outcome {
       }
 
       @pages[name] = attempt.result()
+      @is_limited = false
       return outcome
     }
 
@@ -375,7 +379,8 @@ fn Run.check_targets(edit self, name: Str, is_preview: Bool, is_retry: Bool) {
 
   for target in @targets(name) {
     match @given_up.get(target) {
-      some(:unavailable(_)) => fail Trouble.unavailable("it links to {target}, which is unfinished")
+      some(:unavailable(_) | :limited) =>
+        fail Trouble.unavailable("it links to {target}, which is unfinished")
       some(:refused(_)) => {}
       none => if is_retry and @waiting.has(target) {
         @read(target, is_preview) catch Trouble(trouble) {
@@ -401,7 +406,8 @@ fn Run.next_attempt(self, name: Str, page: Page, headings: Headings) -> Attempt 
     else Attempt { base: page, plan: @plan(name, page.text, headings) }
 }
 
-// Fails if the whole wiki is down, so that the run doesn't wait for each page in turn.
+// Fails if the whole wiki is down or rate-limited, so that the run doesn't wait for each page in
+// turn.
 fn Run.give_up(edit self, name: Str, trouble: Trouble) {
   @given_up[name] = trouble
   @assume_unchanged(name)
@@ -410,6 +416,10 @@ fn Run.give_up(edit self, name: Str, trouble: Trouble) {
     :unavailable(why) => {
       @tally.print_page(name, :unfinished(why))
       if not @wiki.is_up() { fail trouble }
+    }
+    :limited => {
+      @tally.print_page(name, :unfinished(trouble.message()))
+      if replace(edit @is_limited, true) { fail trouble }
     }
   }
 }

@@ -1166,6 +1166,35 @@ test "whenever a limit starts that doesn't lift, the run ends within five minute
   })
 }
 
+test "a page that's made again while its save waits for a limit is a conflict" {
+  limit = each(
+    RateLimit { allowance: 3, lasts: 20s },
+    RateLimit { allowance: 0, lasts: 20s, covers: "PUT" },
+  )
+  with_wiki([("P", "Acme\n")], () => {
+    Peers.rate_limit = RateLimit { ..limit, retry_after: each(none, some(20)) }
+    run = scenarios.start_command(apply)
+    scenarios.wait(15s)
+    expect Peers.log.has("PUT page P")
+    Peers.make_again("P", ["Our Acme\n"])
+    Peers.rate_limit = none
+    expect run.wait_for_exit(1m) == 0 and texts_of("P") == ["Our Acme\n", "Our Nimbus\n"]
+  })
+}
+
+test "a page that always gets 429 doesn't hold up the others" {
+  with_wiki(numbered_pages(4), () => {
+    limited = Map.of_pairs<Text, Int>([("P0", 429), ("P2", 429)])
+    if each(true, false) { Peers.read_errors = limited } else { Peers.save_errors = limited }
+    run = run_command(apply)
+    expect run.stdout.contains("P2\n  unfinished: the wiki answered 429\n")
+    expect_ending(run, 1, [
+      "Made 2 replacements in 2 pages.",
+      "Couldn't finish 2 pages. Run the same command again.",
+    ])
+  })
+}
+
 // ## HTML tags
 
 // Each @ is a mention in code, and each % is one in prose.
@@ -1962,6 +1991,36 @@ test "a page is counted as it was before its save, and the run goes ahead despit
   })
 }
 
+const with_typo = "phrase Acme Corp\npage Chnagelog\n"
+const typo_pages: List<(Text, Text)> = [("A", "Acme Corp and Acme\n"), ("Changelog", "Acme\n")]
+
+const typo_rows: List<Text> = [
+  "Kept 1 mention: phrase Acme Corp",
+  "Kept 0 mentions: page Chnagelog",
+]
+
+fn kept_rows(report: Str) -> List<Text> {
+  report.lines().filter(row => row.starts_with("Kept")).map(row => "{row}")
+}
+
+test "if the first run is killed, later ones print the Kept lines until one with --apply has" {
+  with_wiki(typo_pages, () => {
+    Peers.save_errors["Changelog"] = 503
+    first = scenarios.start_command(keeping(with_typo))
+    while not Peers.log.has("PUT page Changelog") { scenarios.wait(1ms) }
+    first.signal(:kill)
+    open_all_pages()
+    expect Peers.text("A") == "Acme Corp and Nimbus\n"
+    for command in [preview, apply] {
+      run = run_command(keeping(with_typo, command))
+      expect run.exit_code == 3 and kept_rows(run.stdout) == typo_rows
+    }
+
+    last = run_command(keeping(with_typo))
+    expect last.exit_code == 0 and kept_rows(last.stdout).is_empty()
+  })
+}
+
 // ## A name that passes to a kept heading
 
 const namesakes: List<(Text, Text)> = [("G", "# Acme\n# Old\n## Acme\n"), ("H", "[[G#Acme]]\n")]
@@ -2099,7 +2158,7 @@ test "whatever the exceptions, just what they keep stays, and they're counted ri
       }
     }
 
-    expect run.stdout.lines().filter(row => row.starts_with("Kept")).map(row => "{row}")
+    expect kept_rows(run.stdout)
       == site.keeps.map(keep => "Kept {site.count(keep).with_noun("mention")}: {keep.text}")
     expect_nothing_saved(apply)
 

@@ -60,7 +60,7 @@ pub fn cancel(wiki: Wiki, campaign: Campaign, of: Direction, name: Str, page: Pa
   }
 
   claim Wiki.save.calls.size == 1
-  claim if succeeds { Wiki.save never failed :unavailable(_) }
+  claim if succeeds { Wiki.save never failed :unavailable(_) | :limited }
 
   summary = "Cancel an unconfirmed {of.name} ({campaign.id})"
   _ = wiki.save(name, page, page.text, summary) catch :refused(why) { return Trouble.refused(why) }

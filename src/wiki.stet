@@ -2,15 +2,19 @@
 import json { Json }
 import settings
 import web
+import ./rate_limits { Pauses, is_limited }
 
-pub type Wiki { api: web.Client }
+// `patience` is how long a call may wait for a rate limit to lift.
+pub type Wiki { api: web.Client, patience: Duration = rate_limits.max_wait }
 
-// A refusal is the wiki's decision, such as for a locked page. Anything else may pass with time.
-pub type Trouble = refused(Text) | unavailable(Text)
+// A refusal is the wiki's decision, such as for a locked page. Anything else may pass with time,
+// even a rate limit that has been waited on in vain.
+pub type Trouble = refused(Text) | unavailable(Text) | limited
 
 pub fn Trouble.message(self) -> Str {
   match self {
     :refused(message) | :unavailable(message) => message
+    :limited => "the wiki answered 429"
   }
 }
 
@@ -28,6 +32,7 @@ data Save is Json { base_revision: Revision, text: Text, comment: Text }
 data Saved is Json { revision: Revision }
 
 const max_reply_bytes = 1 << 30
+const get_request = web.Request { max_body: max_reply_bytes }
 
 // The token goes only to this URL's host, and no other code can read it.
 pub fn at(url: Url) -> Wiki {
@@ -37,7 +42,7 @@ pub fn at(url: Url) -> Wiki {
     none
   }
 
-  retry = web.Retry { statuses: [429, 500, 502, 503, 504], keep_last_response: true }
+  retry = web.Retry { statuses: [500, 502, 503, 504], keep_last_response: true }
   Wiki { api: web.Client { site: web.site(url), auth, timeout: 30s, retry } }
 }
 
@@ -89,7 +94,7 @@ pub fn Wiki.comment_of(self, name: Str, revision: Int) -> Text? {
 pub type Saving = confirmed | withheld | conflict
 
 // The wiki checks only the revision's number, which a page that was made again may have too. So
-// this first reads the page once more.
+// this first reads the page once more, and again after each pause for a rate limit.
 pub fn Wiki.save(self, name: Str, base: Page, text: Str, comment: Str) -> Saving {
   claim before web.Client.send(_, path, request) {
     request.method == "GET"
@@ -105,8 +110,34 @@ pub fn Wiki.save(self, name: Str, base: Page, text: Str, comment: Str) -> Saving
   }
 
   body = json.encode(Save { base_revision: base.revision, text, comment })
-  if @read(name) != base { return :withheld }
-  result = @api.send(page_path(name), web.Request { method: "PUT", body: :json(body) })
+  put = web.Request { method: "PUT", body: :json(body) }
+  var pauses = Pauses(@patience), may_have_arrived = false
+  loop {
+    if Wiki { ..self, patience: pauses.time_left() }.read(name) != base {
+      return if may_have_arrived { :conflict } else { :withheld }
+    }
+
+    reply = @api.send(page_path(name), put)
+    if not reply.shows_not_done() { may_have_arrived = true }
+
+    // If the limit lets just one call through at a time, another read would only use that up.
+    if is_limited(reply) and pauses.count == 1 and not @allows_two_reads(name) {
+      return outcome(@call(page_path(name), put), base)
+    }
+
+    if not pauses.wait_out(reply) { return outcome(reply, base) }
+  }
+}
+
+fn Wiki.allows_two_reads(self, name: Str) -> Bool {
+  for _ in 0..2 {
+    if is_limited(@api.send(page_path(name), get_request)) { return false }
+  }
+
+  true
+}
+
+fn outcome(result: web.SendResult, base: Page) -> Saving {
   if result.status() is some(404 | 409) { return :conflict }
   if parse<Saved>(result).revision != base.revision + 1 {
     fail Trouble.unavailable("the wiki didn't confirm the save as the next revision")
@@ -120,12 +151,21 @@ fn page_path(name: Str) -> Url { "/page?name={name}" }
 fn Wiki.get<T: Json + Owned>(self, path: Url) -> T? {
   claim before web.Client.send(_, _, request) { request.method == "GET" }
 
-  result = @api.send(path, web.Request { max_body: max_reply_bytes })
+  result = @call(path, get_request)
   if result.status() == 404 { return none }
   parse<T>(result)
 }
 
+fn Wiki.call(self, path: Url, request: web.Request) -> web.SendResult {
+  var pauses = Pauses(@patience)
+  loop {
+    reply = @api.send(path, request)
+    if not pauses.wait_out(reply) { return reply }
+  }
+}
+
 fn parse<T: Json + Owned>(result: web.SendResult) -> T {
+  if is_limited(result) { fail Trouble.limited }
   :response(response) = result else fail Trouble.unavailable(result.describe())
   if not response.ok() {
     message = "the wiki answered {response.status}"
@@ -141,5 +181,5 @@ fn parse<T: Json + Owned>(result: web.SendResult) -> T {
   }
 }
 
-// A bad token, a timeout and a rate limit say nothing about the page.
-fn is_refusal(status: u16) -> Bool { 400 <= status < 500 and status is not 401 | 408 | 429 }
+// A bad token and a timeout say nothing about the page.
+fn is_refusal(status: u16) -> Bool { 400 <= status < 500 and status is not 401 | 408 }
