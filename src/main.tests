@@ -2021,6 +2021,19 @@ test "if the first run is killed, later ones print the Kept lines until one with
   })
 }
 
+test "whatever fails, no campaign finishes without reporting an exception that covers nothing" {
+  with_wiki(typo_pages, () => {
+    command = keeping(with_typo)
+    first = simulate(() => run_command(command))
+    second = run_command(command)
+    if kept_rows(second.stdout).is_empty() {
+      expect kept_rows(first.stdout).has(typo_rows[1]) and second.exit_code == 0
+    } else {
+      expect kept_rows(second.stdout) == typo_rows and second.exit_code == 3
+    }
+  })
+}
+
 // ## A name that passes to a kept heading
 
 const namesakes: List<(Text, Text)> = [("G", "# Acme\n# Old\n## Acme\n"), ("H", "[[G#Acme]]\n")]
