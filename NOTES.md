@@ -24,6 +24,7 @@
 10. Exceptions hold back nothing else, except through the rules for headings and links, and rule 3.
 11. A rename never changes an article unless it replaces the mention after it.
 12. Without `--article`, a campaign changes no article, and reports and counts as if there were no such option.
+13. No campaign finishes without having reported each exception that covers nothing.
 
 ## Other rules
 - The wiki's API and markup are the ones in README.md. src/wiki.stet is the only module that knows the API.
@@ -117,7 +118,10 @@
 - A line of `#` marks with no name doesn't end a kept section.
 - A rename of just the case corrects a link even if its heading needs no change, unless a `page` or `section`
   exception names the page at either end.
-- The `Kept` lines count every page that was read, even if it couldn't be saved.
+- The `Kept` lines count every page that was read, even if it couldn't be saved. One that the campaign has saved
+  counts as it was before that, unless it has since been deleted.
+- A run that leaves a page unfinished still prints them, and exits with 1. An undo never prints them, and a
+  record from a release that didn't note them counts as having printed them.
 - A campaign starts once the wiki has listed its pages. A run that stops before that records no exceptions
   and no article.
 - An undo reports a link that it leads from a kept heading back to an earlier one of the same name, even if

@@ -80,13 +80,15 @@ in a kept page or section, and stays as far as its heading stays. Nothing in a k
 listed as left, but changed lines and broken links are shown. A heading may be partly kept, and its new
 name is then what it really becomes. Of headings that share a name, one may be kept and another renamed.
 
-A run or a preview that starts a campaign prints a line for each exception, just before the totals:
+Until a run with `--apply` has printed them, each rename or preview of a campaign prints a line for each
+exception, just before the totals:
 
     Kept 12 mentions: phrase Acme Corp
 
-That leaves out mentions in code, quotations, addresses and links' headings. A count of 0 is probably a
-typo, so the run goes ahead but exits with 3. Preview first, since the record then holds the exceptions
-for good. A later rename uses them without `--keep`, and refuses any others. An undo takes no `--keep`.
+That counts pages that are already saved, and leaves out mentions in code, quotations, addresses and links'
+headings. A count of 0 is probably a typo, so the run goes ahead but exits with 3. Preview first, since the
+record then holds the exceptions for good. A later rename uses them without `--keep`, and refuses any others.
+An undo takes no `--keep`.
 
 ## "A" and "an"
 Spelling can't tell "an SDK" from "a Unity", so say which article the new name takes, with `--article a` or

@@ -35,14 +35,8 @@ type Run {
 }
 
 // Fails if the wiki can't be reached or the record can't be written. Trouble with one page is only
-// reported. `is_first` says that this run starts the campaign.
-pub fn run(
-  wiki: Wiki,
-  take record: Record,
-  rename: Rename,
-  is_preview: Bool,
-  is_first: Bool,
-) -> Tally {
+// reported.
+pub fn run(wiki: Wiki, take record: Record, rename: Rename, is_preview: Bool) -> Tally {
   claim if is_preview { Wiki.save never called and io.save never called }
 
   var run = Run { wiki, record, rename }
@@ -71,7 +65,10 @@ pub fn run(
   }
 
   for link in run.broken_links() { run.tally.print_broken_link(link) }
-  if is_first { run.print_kept() }
+  if run.direction() is :rename and run.record.campaign.owes_kept_lines {
+    run.print_kept(is_preview)
+  }
+
   run.tally
 }
 
@@ -92,9 +89,8 @@ fn Run.note_older_links(edit self, is_preview: Bool) {
   @record.save_campaign()
 }
 
-// Each page counts as it was last read, before this run changed it.
-fn Run.print_kept(edit self) {
-  if @rename.exceptions.lines.is_empty() { return }
+// Each page counts as it was last read, before the campaign changed it.
+fn Run.print_kept(edit self, is_preview: Bool) {
   var totals = List.filled(@rename.exceptions.lines.size, 0)
   for name, page in @pages {
     saves = @record.saves(name, :rename)
@@ -103,6 +99,11 @@ fn Run.print_kept(edit self) {
   }
 
   for exception, line in @rename.exceptions.lines { @tally.print_kept(line, totals[exception]) }
+
+  // Lines that never got out are still owed.
+  if is_preview or Stdout.flush() is not :done { return }
+  @record.note_kept_lines_printed()
+  @record.save_campaign()
 }
 
 fn Run.broken_links(self) -> List<links.BrokenLink> {

@@ -108,19 +108,24 @@ fn load_record(folder: Path, url: Url) -> Record? {
 
 fn address_of(url: Url) -> Text { Str(url).trim_end_chars("/") }
 
-// Begins a campaign, or takes up the one that's in the folder. Also returns whether it's new.
+// Begins a campaign, or takes up the one that's in the folder.
 fn record_for_rename(
   folder: Path,
   url: Url,
   rename: Rename,
   given: Exceptions?,
   article: Article?,
-) -> (Record, Bool) {
+) -> Record {
   (old_term, new_term) = (rename.from.text, rename.to.text)
   found = load_record(folder, url) else {
     id = "{uuid.v4(Random.bytes(16))}"
     begun = Campaign { id, wiki_url: address_of(url), old_term, new_term, article }
-    return (Record(folder, Campaign { ..begun, exceptions: given?.lines else [] }), true)
+    lines = given?.lines else []
+    return Record(folder, Campaign {
+      ..begun,
+      exceptions: lines,
+      owes_kept_lines: not lines.is_empty(),
+    })
   }
 
   if (found.campaign.old_term, found.campaign.new_term) != (old_term, new_term) {
@@ -144,7 +149,7 @@ fn record_for_rename(
     })
   }
 
-  (found, false)
+  found
 }
 
 fn record_for_undo(folder: Path, url: Url) -> Record {
@@ -178,10 +183,10 @@ fn run(options: Options) -> u8 {
     some(lock_record(folder, may_create: options.command is :rename(_, _)))
   }
 
-  (held, is_new) = match options.command {
+  held = match options.command {
     :rename(old_term, new_term) =>
       record_for_rename(folder, url, parse_rename(old_term, new_term), given, options.article)
-    :undo => (record_for_undo(folder, url), false)
+    :undo => record_for_undo(folder, url)
   }
 
   rename = Rename {
@@ -190,7 +195,7 @@ fn run(options: Options) -> u8 {
     article: held.campaign.article,
   }
 
-  tally = campaign.run(site, held, rename, is_preview, is_first: is_new) catch e {
+  tally = campaign.run(site, held, rename, is_preview) catch e {
     fail Failure.stopped(match e {
       Trouble(trouble) => trouble.message()
       io.Error(problem) => "can't write the record: {problem}"

@@ -2034,6 +2034,19 @@ test "whatever fails, no campaign finishes without reporting an exception that c
   })
 }
 
+test "the Kept lines aren't owed by an undo, or by an earlier release's record" {
+  is_earlier = each(true, false)
+  with_wiki(typo_pages, () => {
+    Peers.save_errors["Changelog"] = 503
+    Peers.glitches = [Glitch { call: "GET pages", after: "PUT page Changelog", status: 503 }]
+    expect run_command(keeping(with_typo)).stderr.contains("stopped early")
+    (Peers.save_errors, Peers.glitches) = (Map(), [])
+    if is_earlier { edit_record("campaign.json", `,"owes_kept_lines":true`, "") }
+    run = run_command(if is_earlier { each(preview, apply) } else { each("undo --record r", undo) })
+    expect run.exit_code == 0 and kept_rows(run.stdout).is_empty()
+  })
+}
+
 // ## A name that passes to a kept heading
 
 const namesakes: List<(Text, Text)> = [("G", "# Acme\n# Old\n## Acme\n"), ("H", "[[G#Acme]]\n")]

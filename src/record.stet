@@ -22,6 +22,8 @@ pub data Campaign {
   exceptions: List<Text> = [],
   older_links: List<OlderLinks> = [],
   article: Article? = none,
+  // Whether it has exceptions, and no run that saves has printed their counts yet.
+  owes_kept_lines: Bool = false,
 }
 
 pub Campaign is Json { is_saved = true }
@@ -244,6 +246,9 @@ pub fn Record.begin_undo(edit self) { @campaign.direction = :undo }
 
 // This too only lasts once `save_campaign` is called.
 pub fn Record.note_older_links(edit self, noted: [OlderLinks]) { @campaign.older_links = noted }
+
+// And so does this.
+pub fn Record.note_kept_lines_printed(edit self) { @campaign.owes_kept_lines = false }
 
 pub fn Record.save_campaign(self) {
   claim before io.save(path, contents, is_durable) {
