@@ -2418,3 +2418,28 @@ test "a link is reported if its heading's article changes, and it has no mention
     expect run.exit_code == 3 and broken_rows(run.stdout) == ["[[G#an github tip]] in H, line 1"]
   })
 }
+
+// ## Options that are repeated
+
+test "an option with a value is refused if it's given twice, before anything is called or written" {
+  (option, arguments) = each(
+    ("--keep", "--record x --keep a --keep b"),
+    ("--keep", "--keep=a --record x --keep a"),
+    ("--article", "--record x --article a --article a"),
+    ("--record", "--record x --record y"),
+  )
+  command = each("rename Acme Nimbus --apply", "rename Acme Nimbus", "undo --apply")
+  with_wiki([("A", "Acme"), ("B", "Acme")], () => {
+    scenarios.write_file("a", "page A")
+    scenarios.write_file("b", "page B")
+    expect_refused("{command} {arguments}", "{option} was given twice")
+    scenarios.main_host()
+      .edit_disk(disk => { expect not disk.is_folder("x") and not disk.is_folder("y") })
+  })
+}
+
+test "--apply may be given twice" {
+  with_wiki([("A", "Acme")], () => {
+    expect run_command("{apply} --apply").exit_code == 0 and Peers.text("A") == "Nimbus"
+  })
+}
