@@ -34,6 +34,8 @@ links to it stay too, and somebody has to choose a name. Headings that already s
 renamed together. Likewise, undo skips a heading whose old name a colleague has since given to
 another, and the links to it.
 
+`--record`, `--keep` and `--article` may each be given only once.
+
 Give each campaign its own record folder. If a run is cut off, run the same command again, or undo it.
 
 A later run goes back to the pages that the campaign has saved, and saves one again if there's more to do:
@@ -54,7 +56,7 @@ again then takes it back.
 |-|-|
 | 0 | Done. |
 | 1 | Unfinished, because of trouble with the wiki or the disk. Run it again. |
-| 2 | Nothing was tried: a bad term, article, setting, record or file of exceptions, or another run has the record. |
+| 2 | Nothing was tried: a bad term, option, setting, record or file of exceptions, or another run has the record. |
 | 3 | Done, but read the report: a heading needs a name, a passage was skipped, a page was refused, a link is broken or an exception covers nothing. |
 
 ## Exceptions

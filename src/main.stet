@@ -211,7 +211,7 @@ fn report_error(exit_code: u8, message: Str) -> u8 {
 }
 
 fn main() -> u8 {
-  options = cli.read<Options>("wiki-rename") catch e { return cli.report(e) }
+  options = cli.read<Options>("wiki-rename", reject_repeats: true) catch e { return cli.report(e) }
   run(options) catch failure {
     match failure {
       :stopped(why) => report_error(1, "stopped early: {why}")
