@@ -2273,6 +2273,15 @@ test "A becomes An, or AN before a mention in capitals" {
   )
 }
 
+test "the end of a word isn't an article, though its mention is replaced" {
+  _ = check_fitted(
+    "Zeta Orbit --article an",
+    "Q&A Zeta, N/A Zeta, USB-A Zeta, run -a zeta, Ka'a Zeta, (a Zeta), 'a Zeta'\n- a Zeta\n",
+    "Q&A Orbit, N/A Orbit, USB-A Orbit, run -a orbit, Ka'a Orbit, (an Orbit), 'an Orbit'\n- an Orbit\n",
+    8,
+  )
+}
+
 test "A becomes An before a term that was typed in capitals" {
   _ = check_fitted("NASA ESA --article an", "A NASA probe\n", "An ESA probe\n", 1)
 }
