@@ -132,7 +132,7 @@
   was added to a page that the campaign had saved.
 - A `Kept` line doesn't count a mention that's already part of the new term, as Acme is of Acme Cloud. So an
   exception that covers nothing else counts 0.
-- An article is a whole word just as a term is, so "Q&A" and "type-A" end in one. `aN` becomes `a`.
+- `aN` becomes `a`.
 - Emphasis marks are `*` and `_`. A `[` only starts a link if its `]` is followed by `(`, so "an [Acme] box"
   keeps its article. So does "an [[Guide#Acme]]", which has no label.
 - An article in a heading is part of its new name, so it changes in the links to that heading too. In a

@@ -101,6 +101,8 @@ Spelling can't tell "an SDK" from "a Unity", so say which article the new name t
 Where a mention is replaced and has the other article just before it, that's changed too, so "create an Acme
 account" becomes "create a Nimbus account". The two count as one replacement.
 - **An article** is the whole word "a" or "an", in any case, unless it's part of either term or an address.
+  Nor is it one directly after `-`, `/` or `&`, or after an apostrophe (' or ’) that directly follows a letter
+  or digit, as in USB-A, N/A, Q&A and Ka'a. The mention is still replaced.
 - **Just before** means in the same block, with only white space, emphasis marks and the start of a link up to
   its label between them, as in `an **Acme**`, `an [Acme key](/keys)` or `an [[Keys|Acme key]]`. All of that
   stays, including a line break.

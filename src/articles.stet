@@ -55,6 +55,7 @@ pub fn misfits(
       }
 
       if named.has(word.start) or not is_whole_in_prose(word, outline) { continue }
+      if joins_next_word(text[..word.start]) { continue }
       mention = mention_after(text[..end], word.end, labels, by_start) else continue
       before = text[word.start..word.end]
       after =
@@ -129,6 +130,13 @@ fn is_whole_in_prose(word: Mention, outline: Outline) -> Bool {
     and outline.span_at(word.start) is some(span)
     and span.kind is :prose
     and word.end <= span.end
+}
+
+// Whether what follows this text is only the end of a word, as in Q&A, USB-A or Ka'a.
+fn joins_next_word(text: Str) -> Bool {
+  var before = text
+  last = before.next_back() else return false
+  last is '-' | '/' | '&' or last is '\'' | '’' and terms.last_letter(before) is not none
 }
 
 // Returns the mention that comes next, if only white space, emphasis and the start of a link lead

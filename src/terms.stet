@@ -192,7 +192,7 @@ fn starts_in_word(text: Str) -> Bool {
 }
 
 // The letter or digit that the text ends with, apart from any accents.
-fn last_letter(text: Str) -> Char? {
+pub fn last_letter(text: Str) -> Char? {
   (front, marks) = unicode.split_suffix_where(text, is_mark)
   var rest = front
   base = try rest.next_back()
