@@ -1,11 +1,8 @@
 # Notes
 
 ## Open questions
-- **What should undo do if an article and its mention are on two lines, and someone has rewritten just one?**
-  A passage is still a line, so it restores the other, and lists the rewritten one as skipped. Until that's
-  mended, the two may not fit, as in "an⏎Nimbus keys". The replacement counts when its mention is taken back.
-- **Should a `phrase` exception protect an article,** as `phrase plan A` might in "plan A Acme"? It doesn't,
-  since a phrase keeps only mentions, and by rule 10 nothing else. `phrase plan A Acme` keeps both.
+- **Should an emoji end an address,** as in `https://x.io/⚠️Acme`? A term is found directly after any emoji, but
+  an address never changes. The address runs on, so that mention is left and listed.
 
 ## Rules that must always hold
 1. Code, quotations and all text outside a replacement stay the same, character for character.
@@ -140,3 +137,6 @@
 - An article stays if it's in an address, or is itself part of a mention of either term.
 - If the new term contains the old, a mention is left and listed where its new article would help to spell the
   old term, as in renaming Plan A to Plan A Plus in "we plan an Plan A launch".
+- A `phrase` exception doesn't protect an article, as `phrase plan A` might seem to in "plan A Acme".
+  `phrase plan A Acme` keeps both.
+- If undo takes back an article and its mention in different runs, the replacement counts with its mention.

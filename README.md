@@ -115,7 +115,8 @@ read the preview. An exception only protects such a letter by keeping the mentio
 The record holds the choice. A later rename uses it without `--article`, or may be given the same one again.
 It refuses the other, and refuses both if the campaign began without one. An undo takes no `--article`, and
 puts the articles back. It goes line by line, so if an article and its mention are on two lines and someone
-has rewritten one of them, it skips that one and restores the other.
+has rewritten one of them, it skips that one and restores the other. It also restores an article after someone
+has put a line between it and its mention.
 
 ## The wiki
 WIKI_URL is its address. WIKI_TOKEN, if set, is sent as a bearer token. Bodies are JSON.

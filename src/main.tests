@@ -2337,6 +2337,14 @@ test "undo takes an article's line and its mention's each by itself, and counts 
   })
 }
 
+test "undo restores an article after someone has put a line between it and its mention" {
+  with_wiki([("P", "Get an\nAcme key")], () => {
+    expect run_command(with_a).exit_code == 0
+    Peers.write("P", "Get a\npassword for your\nNimbus key")
+    expect_exact_undo([("P", "Get an\npassword for your\nAcme key")])
+  })
+}
+
 test "a later rename uses the record's article, and refuses the other" {
   with_wiki([("A", "an Acme key\n"), ("B", "an Acme key\n")], () => {
     expect run_with_locked(["B"], with_a).exit_code == 3 and Peers.text("A") == "a Nimbus key\n"
