@@ -33,6 +33,8 @@ def all_pages(name, late_name):
     pages["One long heading"] = f"# {title}\n[[#{title}]]"
     pages["Tags"] = f"<code>Acme</code> <pre a='>'>\n\nAcme</pre> {name} <pre " * 20_000 + "<code>Acme" * 50_000
     pages["Anchors"] = "".join(f"# Part {number}\n[{name}](#part-{number})\n" for number in range(20_000)) + "](#" * 100_000
+    pages["Backslashes"] = f'\\"Acme\\" 2\\" {name} ' * 5_000 + "\n\n" + ("\\" * 5_000 + '"') * 100
+    pages["Emoji"] = f"⚠\ufe0f{name} ー{name} " * 5_000 + "\ne" + "\u0301" * 200_000 + "Acme\nx.io/" + "🚀acme" * 50_000
     pages["Late links"] = f"{name} [[Late#{late_name}]]\n\n" * 20_000 + f"{name} [[Late#{late_name}]] " * 20_000 + "\n"
     return pages
 
