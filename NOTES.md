@@ -95,9 +95,9 @@
   can't arrive later. That adds a revision to its history. If the wiki refuses, the rename is taken to
   have been refused too, and that isn't reported, unless an earlier save of the page is still to be undone.
 - A rename cancels an unconfirmed save in the same way, and plans it afresh, if an earlier release planned
-  it and it would change code, a quotation, an address or, outside a link's heading, anything else that's now left.
-- Either run does so too if the page has been made again, and has the revision that the save was meant for.
-  If it has a lower one, the save is written off, and the page is planned afresh.
+  it and it would change code, a quotation or an address, or anything outside a link's heading that's now left.
+- A rename or an undo also cancels one if the page has been made again, and has the revision that the save
+  was meant for. If it has a lower one, the save is written off, and the page is planned afresh.
 - A page that has gone past a save that's in doubt stays unfinished for as long as its history lacks the next
   revision.
 - If a page is gone and its rename was never confirmed, undo reports the rename's lines as skipped.

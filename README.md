@@ -82,8 +82,8 @@ in a kept page or section, and stays as far as its heading stays. Nothing in a k
 listed as left, but changed lines and broken links are shown. A heading may be partly kept, and its new
 name is then what it really becomes. Of headings that share a name, one may be kept and another renamed.
 
-Until a run with `--apply` has printed them, each rename or preview of a campaign prints a line for each
-exception, just before the totals:
+Each rename of a campaign, or preview of one, prints a line for each exception just before the totals, until a
+run with `--apply` has done so:
 
     Kept 12 mentions: phrase Acme Corp
 
@@ -133,8 +133,8 @@ Every accepted save adds one to the page's revision, even if its text is the sam
 A page that's deleted and made again may get a revision number that it had before. So a run reads each page
 again just before it saves it, and any change is a conflict, whatever the number. **Only the wiki can guard the
 moment of saving,** from that read until the save arrives, which takes longer if the save is held up, its reply
-is lost or a rate limit allows only one call at a time. A page that's made again in that time, and has the same number, is overwritten, and undo can't bring
-it back. A wiki that never uses a page's numbers twice has no such gap.
+is lost or a rate limit allows only one call at a time. A page that's made again in that time, and has the same
+number, is overwritten, and undo can't bring it back. A wiki that never uses a page's numbers twice has no such gap.
 
 A call that gets 429 is tried again for about two minutes, with pauses of up to 5 seconds, or as long as
 Retry-After asks. If the limit hasn't lifted by then, the page is left unfinished. The run stops, with exit 1,
@@ -146,9 +146,9 @@ The markup is a small part of Markdown, with wiki links:
 - **Code:** blocks fenced by backticks or tildes, lines indented by four columns, `` `spans` ``,
   and everything from `<code>` or `<pre>` through its closing tag.
 - **Quotations:** `>` blocks, up to the next blank line or block, everything from `<blockquote>` through
-  its closing tag, and text in "…", “…”, „…“ or «…». A quotation mark counts the same with a backslash before it.
-  If a block has a closing mark or backtick that nothing in it opened, all of it is left, and so are
-  the blocks back to the opening one. A mark after a digit or a space isn't seen as such a closing mark.
+  its closing tag, and text in "…", “…”, „…“ or «…». A quotation mark counts the same with a backslash
+  before it. If a block has a closing mark or backtick that nothing in it opened, all of it is left, and so
+  are the blocks back to the opening one. A mark after a digit or a space isn't seen as such a closing mark.
 - **Addresses,** which also stay: page names, URLs, e-mail addresses and the target in `[label](target)`.
 
 Those three tags may be in any case, have attributes and reach across blank lines, and tags of the same
@@ -256,13 +256,15 @@ proved that:
 - The record never drops a save that it holds to be in doubt, or to have arrived.
 - Without `--apply`, the program never calls the functions that save a page or write the record.
 
-Only tested: that a save which arrived is never written off as lost, which would hide it from undo. So are
-loading and locking the record, reading the wiki's replies, and redoing an edit after a conflict.
-After that last read, only the wiki's 409 keeps a colleague's save from being overwritten.
+Only tested: that a save which arrived is never written off as lost while its page exists, which would hide it
+from undo. So are loading and locking the record, reading the wiki's replies, waiting out a rate limit, and
+redoing an edit after a conflict. So is that a page's last read is a fresh one, after any pause for a rate limit.
+From then on, only the wiki's 409 keeps a colleague's save from being overwritten.
 
 **The report.** It's proved that a page's report has a row for each line that its plan lists, and that the
 exit code worked out from it isn't 0 after a skip. The rest is only tested: that every page is reported, that
-each changed line is shown, the rows' wording, finding broken links, and the counts.
+each changed line is shown, the rows' wording, finding broken links, the counts, and that no campaign finishes
+without its `Kept` lines.
 
 **Checked as it runs:** edits are tested against their text whenever they're made, or read from a record.
 So is that no two of a page's replacements overlap, over all its renames. For an article, the proof that no
@@ -273,6 +275,7 @@ whether a link or an anchor keeps its section or is reported, even if pages are 
 for what exceptions keep and count, for which articles change,
 for whether repeated runs end as an untroubled one would, and for each revision in a history of renames, undos,
 late saves and colleagues' edits. Rename and undo each run against a fake wiki with lost and late
-calls, kills, power cuts and a failing disk. test/large.py runs the built program on 500 pages and
+calls, kills, power cuts, a failing disk, rate limits and pages that are made again. That wiki fails any test
+that saves over text which the program hasn't read. test/large.py runs the built program on 500 pages and
 some very large ones, while a colleague edits. test/exceptions.sh does so with 600 exceptions, and
 test/articles.sh with `--article`.
