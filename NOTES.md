@@ -1,9 +1,5 @@
 # Notes
 
-## Open questions
-- **Should an emoji end an address,** as in `https://x.io/⚠️Acme`? A term is found directly after any emoji, but
-  an address never changes. The address runs on, so that mention is left and listed.
-
 ## Rules that must always hold
 1. Code, quotations and all text outside a replacement stay the same, character for character.
 2. A colleague's save is never overwritten: no run saves over text that it hasn't read, unless that was
@@ -34,6 +30,7 @@
   "acme_client" and "acme.conf" don't. The last three aren't listed as left.
 - An emoji on either side ends a word, even ℹ️ or 1️⃣, and so does any Japanese letter, such as ー. An accent
   belongs to its letter.
+- An address runs on through an emoji, so the mention in `https://x.io/⚠️Acme` is left and listed.
 - A mention that's only partly in an address is left and listed, as Acme Cloud is in "Acme cloud-docs.io".
 - The name in an e-mail address may have apostrophes, and letters of any script that has capitals.
 - A dotted name ends at its last part that's two or more letters, so acme-1.2.tar.bz2 is left.
