@@ -210,7 +210,7 @@ fn report_error(exit_code: u8, message: Str) -> u8 {
   io.report(exit_code, "wiki-rename: {system.unquoted_line(message)}")
 }
 
-fn main() -> u8 {
+pub fn main() -> u8 {
   options = cli.read<Options>("wiki-rename", reject_repeats: true) catch e { return cli.report(e) }
   run(options) catch failure {
     match failure {

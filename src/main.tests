@@ -5,22 +5,17 @@ import sha256
 import tasks
 import server/scenarios { CommandResult, Peers, peer_address, run_command, set_peer }
 import ./article_model
+import ./end_to_end/harness {
+  apply, broken_rows, expect_broken, expect_ending, expect_exact_undo, expect_nothing_saved,
+  expect_refused, expect_round_trip, heading_and_link, keeping, kept_rows, latest_pages, left_rows,
+  linked, preview, texts_of, to_cloud, undo, undo_preview, with_a, with_wiki,
+}
 import ./fake_wiki { FakeWiki, Glitch, RateLimit, Remake, Revision }
 import ./keep_model { Place, Site }
 import ./link_model { Name, Names, Pages, Steps }
 
 with scenarios
 with Peers = FakeWiki {}
-
-fn with_wiki(pages: [(Text, Text)], story: fn()) {
-  for (name, text) in pages { Peers.write(name, text) }
-  variables: [Str] = ["WIKI_URL={peer_address("wiki")}", "WIKI_TOKEN=placeholder-token"]
-  scenarios.run(main, autostart: false, settings: variables, story)
-}
-
-const preview = "rename Acme Nimbus --record r"
-const undo = "undo --record r --apply"
-const apply = "{preview} --apply"
 
 // ## Previews
 
@@ -144,41 +139,33 @@ test "a run keeps others out of its record until it ends" {
 
 // ## Addresses
 
-fn expect_exact_undo(pages: [(Text, Text)]) {
-  expect run_command(undo).exit_code == 0
-  for (name, text) in pages { expect Peers.text(name) == text }
-}
-
-// Renames a wiki of one line, checks all that's printed, and undoes the rename.
-fn check_line(old_term: Str, before: Str, after: Str, replacements: Int, has_address: Bool) {
-  left = if has_address { "  1 left (address or page name): {before}\n" } else { "" }
-  summary = "Made {replacements.with_noun("replacement", "replacements")} in 1 page.\n"
-  with_wiki([("A", before)], () => {
-    expect run_command("rename {old_term} Nimbus --record r --apply")
-      == CommandResult { stdout: "A\n  1 - {before}\n  1 + {after}\n{left}{summary}" }
-    expect Peers.text("A") == after
-    expect_exact_undo([("A", before)])
-  })
-}
-
 test "an address without https:// is left, and listed once" {
   rest = each(
     "from git.example.com/acme/server, sign in at acme-docs.example.com and look in /srv/acme/logs.",
     "|~/acme/a| (./acme) ../acme wiki.example.com:8080/acme acme-logo.png |",
   )
   start = if rest.ends_with("|") { "|" } else { "Get" }
-  check_line("Acme", "{start} Acme {rest}", "{start} Nimbus {rest}", 1, has_address: true)
+  (before, after) = ("{start} Acme {rest}", "{start} Nimbus {rest}")
+  expect_round_trip("Acme Nimbus", before, after, 1, rows: [
+    "1 - {before}",
+    "1 + {after}",
+    "1 left (address or page name): {before}",
+  ])
 }
 
 test "a slash or a hyphen in prose doesn't make an address" {
   before = "Acme/Globex, Globex/Acme, Acme / Acme, Acme-based, Acme-2.0"
   after = "Nimbus/Globex, Globex/Nimbus, Nimbus / Nimbus, Nimbus-based, Nimbus-2.0"
-  check_line("Acme", before, after, 6, has_address: false)
+  expect_round_trip("Acme Nimbus", before, after, 6, rows: ["1 - {before}", "1 + {after}"])
 }
 
 test "a product with a dot in its name can be renamed" {
   rest = "has its guide at acme.io/guide."
-  check_line("Acme.io", "Acme.io {rest}", "Nimbus {rest}", 1, has_address: true)
+  expect_round_trip("Acme.io Nimbus", "Acme.io {rest}", "Nimbus {rest}", 1, rows: [
+    "1 - Acme.io {rest}",
+    "1 + Nimbus {rest}",
+    "1 left (address or page name): Acme.io {rest}",
+  ])
 }
 
 test "an address in a heading stays, and so does its copy in a link" {
@@ -207,8 +194,6 @@ test "a quotation is left though its marks have backslashes, and an inch mark op
 }
 
 // ## Links
-
-const linked: List<(Text, Text)> = [("A", "Acme: [[B#Acme setup]]"), ("B", "# Acme setup")]
 
 test "a link follows its heading, even if that was renamed by an earlier run" {
   with_wiki(linked, () => {
@@ -257,8 +242,6 @@ const plans_and_home: List<(Text, Text)> = [
   ("Plans", "# Acme Cloud\nHosted.\n# Acme\nRun Acme yourself.\n"),
   ("Home", "See [[Plans#Acme]].\n"),
 ]
-
-const to_cloud = "rename Acme 'Acme Cloud' --record r"
 
 test "a heading is left if another has its new name, and so is a link to it" {
   listing = """
@@ -331,8 +314,6 @@ test "a heading is left if a colleague takes its new name meanwhile" {
   })
 }
 
-fn latest_pages() -> Pages { Pages { headings: Peers.text("G"), links: Peers.text("H") } }
-
 test "whatever the headings, a rename keeps them apart and each link keeps its section" (
   names: Names,
 ) {
@@ -353,7 +334,7 @@ test "whatever the headings, a rename keeps them apart and each link keeps its s
 test "undo restores every page, and a preview of it saves nothing" {
   with_wiki(linked, () => {
     expect run_command(apply).exit_code == 0
-    expect run_command("undo --record r").stdout
+    expect run_command(undo_preview).stdout
       .ends_with("3 replacements in 2 pages. Add --apply to save.\n")
     expect Peers.text("B") == "# Nimbus setup" and run_command(apply).exit_code == 0
     expect run_command(undo).exit_code == 0
@@ -530,9 +511,7 @@ test "a record survives a power cut, even if an earlier run couldn't sync its fo
 }
 
 test "undo needs a record" {
-  with_wiki([], () => {
-    expect run_command(each(undo, "undo --record r")).exit_code == 2
-  })
+  with_wiki([], () => { expect run_command(each(undo, undo_preview)).exit_code == 2 })
 }
 
 // ## Saves that are in doubt
@@ -550,7 +529,7 @@ test "a preview sees that a save in doubt has arrived, and doesn't record that" 
     Peers.release_saves()
     file = "r/page-{codec.hex(sha256.sha256("A"))}.json"
     recorded = scenarios.read_file(file)
-    expect run_command("undo --record r").stdout.starts_with("A\n  1 - Nimbus\n  1 + Acme\n")
+    expect run_command(undo_preview).stdout.starts_with("A\n  1 - Nimbus\n  1 + Acme\n")
     expect recorded is not none and scenarios.read_file(file) == recorded
   })
 }
@@ -603,15 +582,13 @@ test "undo reports a page that's gone if its rename may have arrived" {
     Peers.release_saves()
     Peers.write("Moved", Peers.text("A"))
     _ = Peers.history.swap_remove("A")
-    run = run_command(each(undo, "undo --record r"))
+    run = run_command(each(undo, undo_preview))
     expect run.stdout.starts_with("A\n  1 skipped (since rewritten or removed): Nimbus\n")
     expect run.exit_code == 3
   })
 }
 
 // ## Pages that are deleted and made again
-
-fn texts_of(page: Str) -> List<Text> { Peers.history[page].map(revision => revision.text) }
 
 test "a page that's made again during a rename is a conflict, though its revision is the same" {
   with_wiki([("A", "Acme\n"), ("P", "Acme\n")], () => {
@@ -850,17 +827,12 @@ test "undo skips a heading whose old name is kept by another that it skips" {
 
 // ## Links that are led to another section
 
-fn expect_broken(command: Str, link: Str) {
-  run = run_command(command)
-  expect run.exit_code == 3 and run.stdout.contains("Broken link: {link}, line 1\n")
-}
-
 test "undo reports a colleague's link that now leads to their heading of the same name" {
   with_wiki([("G", "# Acme\nOurs\n")], () => {
     expect run_command(apply).exit_code == 0
     Peers.write("G", "# Nimbus\nOurs\n# Nimbus\nTheirs\n")
     Peers.write("H", "[[G#Nimbus]]")
-    expect_broken(each(undo, "undo --record r"), "[[G#Nimbus]] in H")
+    expect_broken(each(undo, undo_preview), "[[G#Nimbus]] in H")
   })
 }
 
@@ -1143,7 +1115,7 @@ test "whichever calls meet a limit that lifts within a minute, each run ends as 
   limit = RateLimit { allowance: each(1..=5), lasts, covers: each("", "PUT"), retry_after }
 
   with_wiki(linked, () => {
-    commands: [Str] = [preview, apply, "undo --record r", undo]
+    commands: [Str] = [preview, apply, undo_preview, undo]
     untroubled = commands.map(command => run_command(command.replace("record r", "record s")))
     Peers.rate_limit = limit
     for index, command in commands {
@@ -1200,11 +1172,6 @@ test "a page that always gets 429 doesn't hold up the others" {
 // Each @ is a mention in code, and each % is one in prose.
 const tagged = "Run <code>@ up</code> for %.\n\n<PRE class=\"sh\">\n@ install\n\n# @\n</PRE>\n\n"
   + "% has a `<pre>` tag, says %.\n"
-
-// The start of each row for a line that's left, such as "1 left (code)".
-fn left_rows(report: Str) -> List<Text> {
-  report.lines().filter(row => row.contains(" left (")).map(row => "{row.cut(':').0.trim()}")
-}
 
 test "code in HTML tags is left and listed" {
   page = tagged.replace("# @", "# Acme").replace("@", "acme")
@@ -1269,10 +1236,6 @@ test "an unconfirmed rename from before HTML tags were left isn't sent as it was
 }
 
 // ## Links to anchors
-
-fn broken_rows(report: Str) -> List<Text> {
-  report.lines().filter_map(row => row.strip_prefix("Broken link: ").map(link => "{link}"))
-}
 
 test "a link to an anchor is reported if a rename or an undo parts it from its heading" {
   links = "(#whats-acme) [x](#other) [y](#acme-gone)"
@@ -1369,8 +1332,6 @@ test "whatever the headings, a link to an anchor is reported just if it loses it
 
 // ## Going back to a page in an undo
 
-const half_done: List<(Text, Text)> = [("G", "# Acme\n"), ("H", "Acme: [[G#Acme]]\n")]
-
 fn run_with_locked(pages: [Str], command: Str) -> CommandResult {
   for page in pages { Peers.save_errors[page] = 403 }
   run = run_command(command)
@@ -1379,7 +1340,7 @@ fn run_with_locked(pages: [Str], command: Str) -> CommandResult {
 }
 
 test "a second undo takes back a link once its heading's page is unlocked" {
-  with_wiki(half_done, () => {
+  with_wiki(heading_and_link, () => {
     expect run_command(apply).exit_code == 0
     expect run_with_locked(["G"], undo).exit_code == 3 and Peers.text("H") == "Acme: [[G#Nimbus]]\n"
     expect run_command(undo) == CommandResult {
@@ -1395,23 +1356,23 @@ test "a second undo takes back a link once its heading's page is unlocked" {
         """,
     }
 
-    for (name, text) in half_done { expect Peers.text(name) == text }
+    for (name, text) in heading_and_link { expect Peers.text(name) == text }
     expect run_command(undo)
       == CommandResult { stdout: "Made 0 replacements in 0 pages.\nAn earlier run did 2 pages.\n" }
   })
 }
 
 test "a second undo finishes a page whose refused save would have left a link" {
-  with_wiki(half_done, () => {
+  with_wiki(heading_and_link, () => {
     expect run_command(apply).exit_code == 0
     expect run_with_locked(["G", "H"], undo).exit_code == 3
-    for command in ["undo --record r", undo] {
+    for command in [undo_preview, undo] {
       run = run_command(command)
       expect run.exit_code == 0 and run.stdout.contains(" 3 replacements in 2 pages.")
       expect run.stdout.count("H\n") == 1 and not run.stdout.contains("kipped")
     }
 
-    for (name, text) in half_done { expect Peers.text(name) == text }
+    for (name, text) in heading_and_link { expect Peers.text(name) == text }
   })
 }
 
@@ -1460,7 +1421,7 @@ test "a second undo restores a heading beside its twin, but not beside a colleag
 }
 
 test "whatever fails in a second undo, running it again finishes it and keeps a colleague's work" {
-  with_wiki(half_done, () => {
+  with_wiki(heading_and_link, () => {
     expect run_command(apply).exit_code == 0 and run_with_locked(["G"], undo).exit_code == 3
     Peers.rival_saves = [("H", "Nimbus\nAcme: [[G#Nimbus]]\n")]
     _ = simulate(() => run_command(undo))
@@ -1488,12 +1449,6 @@ fn twin_pages(names: Names, has_circle: Bool) -> Pages {
       + if has_circle { "Acme [[H#Acme Cloud]]" } else { "" },
     links: "{(lines + lines).join("")}# Acme Cloud\n",
   }
-}
-
-fn expect_nothing_saved(command: Str) {
-  history = Peers.history
-  _ = run_command(command)
-  expect Peers.history == history
 }
 
 test "whichever pages earlier undos were refused, one that's accepted gives back every page" (
@@ -1534,7 +1489,7 @@ test "whatever colleagues do to the headings between undos, any link keeps its s
 // ## Going back to a page in a rename
 
 test "a second rename changes a link once its heading's page is unlocked" {
-  with_wiki(half_done, () => {
+  with_wiki(heading_and_link, () => {
     expect run_with_locked(["G"], apply).exit_code == 3
       and Peers.text("H") == "Nimbus: [[G#Acme]]\n"
     expect run_command(apply) == CommandResult {
@@ -1554,14 +1509,14 @@ test "a second rename changes a link once its heading's page is unlocked" {
     expect run_command(apply)
       == CommandResult { stdout: "Made 0 replacements in 0 pages.\nAn earlier run did 2 pages.\n" }
     expect Peers.history["H"].size == 3
-    expect run_command("undo --record r").stdout.contains("Would make 3 replacements in 2 pages.")
-    expect_exact_undo(half_done)
+    expect run_command(undo_preview).stdout.contains("Would make 3 replacements in 2 pages.")
+    expect_exact_undo(heading_and_link)
   })
 }
 
 test "a second rename leaves a mention that was added since, and undo keeps it" {
   added = each("More on Acme.\n", "See [[G#Acme Cloud]].\n")
-  with_wiki(half_done, () => {
+  with_wiki(heading_and_link, () => {
     expect run_with_locked(["G"], "{to_cloud} --apply").exit_code == 3
     Peers.write("H", Peers.text("H") + added)
     history = Peers.history
@@ -1574,7 +1529,7 @@ test "a second rename leaves a mention that was added since, and undo keeps it" 
 }
 
 test "a second rename reports a link whose line has been rewritten, or quoted" {
-  with_wiki(half_done, () => {
+  with_wiki(heading_and_link, () => {
     expect run_with_locked(["G"], apply).exit_code == 3
     Peers.write("H", each("Nimbus, see [[G#Acme]]\n", "“Nimbus: [[G#Acme]]”\n"))
     expect_broken(apply, "[[G#Acme]] in H")
@@ -1583,7 +1538,7 @@ test "a second rename reports a link whose line has been rewritten, or quoted" {
 }
 
 test "a second rename finishes a page whose refused save would have left a link" {
-  with_wiki(half_done, () => {
+  with_wiki(heading_and_link, () => {
     expect run_with_locked(["G", "H"], apply).exit_code == 3
     for command in [preview, apply] {
       run = run_command(command)
@@ -1591,7 +1546,7 @@ test "a second rename finishes a page whose refused save would have left a link"
     }
 
     expect Peers.text("H") == "Nimbus: [[G#Nimbus]]\n"
-    expect_exact_undo(half_done)
+    expect_exact_undo(heading_and_link)
   })
 }
 
@@ -1631,7 +1586,7 @@ test "a second rename finishes the first release's, and still lists a heading th
 }
 
 test "undo treats a line that two renames saved as one passage" {
-  with_wiki(half_done, () => {
+  with_wiki(heading_and_link, () => {
     expect run_with_locked(["G"], apply).exit_code == 3 and run_command(apply).exit_code == 0
     Peers.write("H", "Rewritten.\n")
     expect run_command(undo).stdout.ends_with(
@@ -1640,24 +1595,24 @@ test "undo treats a line that two renames saved as one passage" {
     )
 
     Peers.write("H", "Nimbus: [[G#Nimbus]]\n")
-    expect_exact_undo(half_done)
+    expect_exact_undo(heading_and_link)
   })
 }
 
 test "undo waits for a second rename that's in doubt and can't be canceled" {
-  with_wiki(half_done, () => {
+  with_wiki(heading_and_link, () => {
     expect run_with_locked(["G"], apply).exit_code == 3
     expect run_with_locked(["H"], apply).exit_code == 3
-    expect run_command("undo --record r").stdout.contains("Would make 2 replacements in 2 pages.")
+    expect run_command(undo_preview).stdout.contains("Would make 2 replacements in 2 pages.")
     run = run_with_locked(["H"], undo)
     expect run.exit_code == 3 and run.stdout.contains("H\n  refused: the wiki answered 403\n")
-    expect_exact_undo(half_done)
+    expect_exact_undo(heading_and_link)
   })
 }
 
 test "whatever fails in a second rename, it can be finished or undone" {
   is_finished = each(true, false)
-  with_wiki(half_done, () => {
+  with_wiki(heading_and_link, () => {
     expect run_with_locked(["G"], apply).exit_code == 3
     _ = simulate(() => run_command(apply))
     if is_finished {
@@ -1697,12 +1652,6 @@ test "whichever pages earlier renames were refused, one that's accepted ends as 
 }
 
 // ## Exceptions
-
-// Writes a file of exceptions, and returns the command with that file.
-fn keeping(file: Str, command: Str = apply) -> Text {
-  scenarios.write_file("keep.txt", file)
-  "{command} --keep keep.txt"
-}
 
 test "a later rename uses the record's exceptions, and refuses any others" {
   pages: List<(Text, Text)> = [("G", "# Acme\nAcme Corp\n"), ("Log", "Acme: [[G#Acme]]\n")]
@@ -1831,7 +1780,12 @@ test "so is the new term" {
 }
 
 test "so is an article" {
-  _ = check_fitted(to_nimbus, "⚠\u{fe0f}An Acme key\n", "⚠\u{fe0f}A Nimbus key\n", 1)
+  expect_round_trip(
+    "Acme Nimbus --article a",
+    "⚠\u{fe0f}An Acme key\n",
+    "⚠\u{fe0f}A Nimbus key\n",
+    1,
+  )
 }
 
 test "an earlier release's unconfirmed rename isn't sent if it changes what's now left" {
@@ -1850,10 +1804,6 @@ test "an earlier release's unconfirmed rename isn't sent if it changes what's no
 }
 
 // ## Counting what's kept
-
-fn expect_ending(run: CommandResult, exit_code: Int, lines: [Str]) {
-  expect run.exit_code == exit_code and run.stdout.lines().last_items(lines.size) == lines
-}
 
 test "phrases keep their mentions, which are listed and counted" {
   rest = "Nimbus (formerly\nAcme) is in #acme-support.\n**Acme** Corp's `acme corp`\n"
@@ -1999,10 +1949,6 @@ const typo_rows: List<Text> = [
   "Kept 0 mentions: page Chnagelog",
 ]
 
-fn kept_rows(report: Str) -> List<Text> {
-  report.lines().filter(row => row.starts_with("Kept")).map(row => "{row}")
-}
-
 test "if the first run is killed, later ones print the Kept lines until one with --apply has" {
   with_wiki(typo_pages, () => {
     Peers.save_errors["Changelog"] = 503
@@ -2042,7 +1988,7 @@ test "the Kept lines aren't owed by an undo, or by an earlier release's record" 
     expect run_command(keeping(with_typo)).stderr.contains("stopped early")
     (Peers.save_errors, Peers.glitches) = (Map(), [])
     if is_earlier { edit_record("campaign.json", `,"owes_kept_lines":true`, "") }
-    run = run_command(if is_earlier { each(preview, apply) } else { each("undo --record r", undo) })
+    run = run_command(if is_earlier { each(preview, apply) } else { each(undo_preview, undo) })
     expect run.exit_code == 0 and kept_rows(run.stdout).is_empty()
   })
 }
@@ -2227,37 +2173,9 @@ test "whichever pages are refused, a campaign with exceptions ends as an untroub
 
 // ## Articles
 
-const with_a = "{apply} --article a"
-
-fn expect_refused(command: Str, why: Str) {
-  calls = Peers.log.size
-  run = run_command(command)
-  expect run.exit_code == 2 and run.stderr.contains(why) and Peers.log.size == calls
-}
-
-// Previews a rename of the one page P, makes it and undoes it. Returns the rows that it showed.
-fn check_fitted(rename: Str, before: Str, after: Str, count: Int) -> List<Text> {
-  total = "{count.with_noun("replacement")} in 1 page."
-  var rows = ""
-  with_wiki([("P", before)], () => {
-    shown = run_command("rename {rename} --record r")
-    rows = shown.stdout.trim_suffix("Would make {total} Add --apply to save.\n")
-    expect shown.exit_code == 0
-    expect run_command("rename {rename} --record r --apply")
-      == CommandResult { stdout: "{rows}Made {total}\n" }
-    expect Peers.text("P") == after
-    expect_ending(run_command(undo), 0, ["Made {total}"])
-    expect Peers.text("P") == before
-  })
-
-  rows.lines()[1..].map(row => "{row.trim()}")
-}
-
-const to_nimbus = "Acme Nimbus --article a"
-
 test "an article and its mention count as one replacement" {
-  _ = check_fitted(
-    to_nimbus,
+  expect_round_trip(
+    "Acme Nimbus --article a",
     "An Acme key needs an Acme account, not a Acme login.\nGET AN ACME KEY from an old Acme admin.\n",
     "A Nimbus key needs a Nimbus account, not a Nimbus login.\nGET A NIMBUS KEY from an old Nimbus admin.\n",
     5,
@@ -2265,7 +2183,7 @@ test "an article and its mention count as one replacement" {
 }
 
 test "A becomes An, or AN before a mention in capitals" {
-  _ = check_fitted(
+  expect_round_trip(
     "Zeta Orbit --article an",
     "A Zeta key, a zeta tip, A ZETA DEAL, a Zeta-based app, a banana Zeta.\n",
     "An Orbit key, an orbit tip, AN ORBIT DEAL, an Orbit-based app, a banana Orbit.\n",
@@ -2274,7 +2192,7 @@ test "A becomes An, or AN before a mention in capitals" {
 }
 
 test "the end of a word isn't an article, though its mention is replaced" {
-  _ = check_fitted(
+  expect_round_trip(
     "Zeta Orbit --article an",
     "Q&A Zeta, N/A Zeta, USB-A Zeta, run -a zeta, Ka'a Zeta, (a Zeta), 'a Zeta'\n- a Zeta\n",
     "Q&A Orbit, N/A Orbit, USB-A Orbit, run -a orbit, Ka'a Orbit, (an Orbit), 'an Orbit'\n- an Orbit\n",
@@ -2283,12 +2201,12 @@ test "the end of a word isn't an article, though its mention is replaced" {
 }
 
 test "A becomes An before a term that was typed in capitals" {
-  _ = check_fitted("NASA ESA --article an", "A NASA probe\n", "An ESA probe\n", 1)
+  expect_round_trip("NASA ESA --article an", "A NASA probe\n", "An ESA probe\n", 1)
 }
 
 test "emphasis and the start of a link stay between an article and its mention" {
-  _ = check_fitted(
-    to_nimbus,
+  expect_round_trip(
+    "Acme Nimbus --article a",
     "an **Acme** key, an  _Acme_ tip, an [Acme key](/keys), an [[Keys|Acme key]], an (Acme) box\n",
     "a **Nimbus** key, a  _Nimbus_ tip, a [Nimbus key](/keys), a [[Keys|Nimbus key]], an (Nimbus) box\n",
     5,
@@ -2296,26 +2214,26 @@ test "emphasis and the start of a link stay between an article and its mention" 
 }
 
 test "so does a line break, and both lines are shown" {
-  rows = check_fitted(
-    to_nimbus,
+  expect_round_trip(
+    "Acme Nimbus --article a",
     "Get an\nAcme key, or an\n\nAcme tip.\n- an\n- Acme\n",
     "Get a\nNimbus key, or an\n\nNimbus tip.\n- an\n- Nimbus\n",
     3,
+    rows: [
+      "1 - Get an",
+      "1 + Get a",
+      "2 - Acme key, or an",
+      "2 + Nimbus key, or an",
+      "4 - Acme tip.",
+      "4 + Nimbus tip.",
+      "6 - - Acme",
+      "6 + - Nimbus",
+    ],
   )
-  expect rows == [
-    "1 - Get an",
-    "1 + Get a",
-    "2 - Acme key, or an",
-    "2 + Nimbus key, or an",
-    "4 - Acme tip.",
-    "4 + Nimbus tip.",
-    "6 - - Acme",
-    "6 + - Nimbus",
-  ]
 }
 
 test "without --article, a term that reads as an article counts as any other" {
-  _ = check_fitted("an a", "an an", "a a", 2)
+  expect_round_trip("an a", "an an", "a a", 2)
 }
 
 test "undo takes an article's line and its mention's each by itself, and counts them once" {
@@ -2390,7 +2308,7 @@ test "a second rename changes a link's article along with its mention" {
     expect_ending(run_command(apply), 0, ["Made 2 replacements in 2 pages."])
     expect latest_pages()
       == Pages { headings: "# Get a Nimbus\n", links: "A [[G#Get a Nimbus|Nimbus]]\n" }
-    expect run_command("undo --record r").stdout.contains("Would make 3 replacements in 2 pages.")
+    expect run_command(undo_preview).stdout.contains("Would make 3 replacements in 2 pages.")
     expect_exact_undo(pages)
   })
 }
