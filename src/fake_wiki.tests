@@ -17,10 +17,11 @@ pub shared type FakeWiki {
   pub remake: Remake? = none,
   // While this is set, the reply to each save is lost, and a colleague at once adds this text.
   pub addition_after_lost_reply: Text? = none,
-  // While this is set, saves fail at a gateway that passes them on much later.
-  pub is_holding_saves: Bool = false,
+  // The saves of these pages fail at a gateway that passes them on much later.
+  pub held_pages: Set<Text> = Set(),
   pub held_saves: List<(Text, PeerRequest)> = [],
-  pub releases_before_next_save: Bool = false,
+  // The held saves arrive just ahead of this page's next.
+  pub overtaken_page: Text? = none,
   // Each call so far, such as "GET pages", "GET page A", "GET page A 2" or "PUT page A".
   pub log: List<Text> = [],
   pub glitches: List<Glitch> = [],
@@ -118,12 +119,16 @@ fn FakeWiki.read(edit self, name: Str, wanted: Int?) -> FakeResponse {
 }
 
 fn FakeWiki.save(edit self, name: Str, request: PeerRequest) -> FakeResponse {
-  if @is_holding_saves {
+  if @held_pages.has(name) {
     @held_saves.push((name, request))
     return FakeResponse { status: 504 }
   }
 
-  if replace(edit @releases_before_next_save, false) { @release_saves() }
+  if @overtaken_page == name {
+    @overtaken_page = none
+    @release_saves()
+  }
+
   if @rival_saves.find_where(((page, _)) => page == name) is some(index) {
     for _ in 0..=index {
       (page, text) = @rival_saves.remove(0)
@@ -149,6 +154,11 @@ fn FakeWiki.save(edit self, name: Str, request: PeerRequest) -> FakeResponse {
 
 pub fn FakeWiki.release_saves(edit self) {
   for (name, request) in replace(edit @held_saves, []) { _ = @save(name, request) }
+}
+
+// Ends every kind of trouble. Saves that were held up are still on their way.
+pub fn FakeWiki.recover(edit self) {
+  self = FakeWiki { history: @history, held_saves: @held_saves, log: @log, seen: @seen }
 }
 
 pub fn FakeWiki.text(self, name: Str) -> Text { @history[name][@history[name].size - 1].text }

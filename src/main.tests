@@ -10,6 +10,9 @@ import ./end_to_end/harness {
   expect_refused, expect_round_trip, heading_and_link, keeping, kept_rows, latest_pages, left_rows,
   linked, preview, texts_of, to_cloud, undo, undo_preview, with_a, with_wiki,
 }
+import ./end_to_end/mishaps {
+  Mishap, Refusal, Refusals, SaveMishap, fresh_line, is_of_saving, repeat_despite, run_despite,
+}
 import ./fake_wiki { FakeWiki, Glitch, RateLimit, Remake, Revision }
 import ./keep_model { Place, Site }
 import ./link_model { Name, Names, Pages, Steps }
@@ -197,25 +200,23 @@ test "a quotation is left though its marks have backslashes, and an inch mark op
 
 test "a link follows its heading, even if that was renamed by an earlier run" {
   with_wiki(linked, () => {
-    Peers.save_errors["A"] = 500
-    expect run_command(apply).exit_code == 1 and Peers.text("B") == "# Nimbus setup"
-    Peers.save_errors = Map()
+    expect run_despite([("A", :save_fails)], apply).exit_code == 1
+    expect Peers.text("B") == "# Nimbus setup"
     expect run_command(apply).exit_code == 0 and Peers.text("A") == "Nimbus: [[B#Nimbus setup]]"
   })
 }
 
 test "a link to a locked page's heading stays" {
   with_wiki(linked, () => {
-    Peers.save_errors["B"] = 403
-    expect run_command(apply).exit_code == 3 and Peers.text("A") == "Nimbus: [[B#Acme setup]]"
+    expect run_despite([("B", :locked)], apply).exit_code == 3
+    expect Peers.text("A") == "Nimbus: [[B#Acme setup]]"
   })
 }
 
 test "a page waits for an unfinished one that it links to" {
   with_wiki(linked, () => {
-    if each(true, false) { Peers.save_errors["B"] = 500 } else { Peers.read_errors["B"] = 500 }
-    expect run_command(apply).stdout.contains("A\n  unfinished: it links to B, which is unfinished")
-    (Peers.save_errors, Peers.read_errors) = (Map(), Map())
+    run = run_despite([("B", each(Mishap.save_fails, Mishap.read_fails))], apply)
+    expect run.stdout.contains("A\n  unfinished: it links to B, which is unfinished")
     expect run_command(apply).exit_code == 0 and Peers.text("A") == "Nimbus: [[B#Nimbus setup]]"
   })
 }
@@ -292,14 +293,8 @@ test "headings that would get one name are left, unless they have one already" {
 
 test "a run that finishes an earlier one still lists its heading, and leaves the link" {
   with_wiki([plans_and_home[0], ("Home", "Acme: [[Plans#Acme]]")], () => {
-    if each(true, false) {
-      Peers.save_errors["Home"] = 500
-    } else {
-      Peers.read_errors["Home"] = 500
-    }
-
-    expect run_command("{to_cloud} --apply").exit_code == 1
-    (Peers.save_errors, Peers.read_errors) = (Map(), Map())
+    mishap = each(Mishap.save_fails, Mishap.read_fails)
+    expect run_despite([("Home", mishap)], "{to_cloud} --apply").exit_code == 1
     run = run_command("{to_cloud} --apply")
     expect run.exit_code == 3 and Peers.text("Home") == "Acme Cloud: [[Plans#Acme]]"
     expect run.stdout.starts_with("Plans\n  3 left (another heading has that name): # Acme\nHome\n")
@@ -380,13 +375,10 @@ test "undo leaves a change that a colleague made first, though it's the same as 
 test "undo leaves a link to a heading that it can't change back" {
   with_wiki(linked, () => {
     expect run_command(apply).exit_code == 0
-    if each(true, false) {
-      Peers.save_errors["B"] = 403
-    } else {
-      Peers.write("B", "## Nimbus setup")
-    }
-
-    expect run_command(undo).exit_code == 3 and Peers.text("A") == "Acme: [[B#Nimbus setup]]"
+    mishap = each(Mishap.locked, Mishap.no_mishap)
+    if mishap is :no_mishap { Peers.write("B", "## Nimbus setup") }
+    run = run_despite([("B", mishap)], undo)
+    expect run.exit_code == 3 and Peers.text("A") == "Acme: [[B#Nimbus setup]]"
   })
 }
 
@@ -428,9 +420,8 @@ test "undo skips a heading whose old name a colleague has taken, and the links t
 test "undo leaves a link if a colleague has put the new name back since an earlier run" {
   with_wiki(linked, () => {
     expect run_command(apply).exit_code == 0
-    Peers.read_errors["A"] = 500
-    expect run_command(undo).exit_code == 1 and Peers.text("B") == "# Acme setup"
-    Peers.read_errors = Map()
+    expect run_despite([("A", :read_fails)], undo).exit_code == 1
+    expect Peers.text("B") == "# Acme setup"
     Peers.write("B", "# Nimbus setup")
     expect run_command(undo).exit_code == 3 and Peers.text("A") == "Acme: [[B#Nimbus setup]]"
   })
@@ -469,9 +460,7 @@ test "undo reports a colleague's link to a heading that it changes back" {
 
 test "a save that's still on its way can't take effect after the undo" {
   with_wiki([("A", "Acme")], () => {
-    Peers.is_holding_saves = true
-    expect run_command(apply).exit_code == 1
-    Peers.is_holding_saves = false
+    expect run_despite([("A", :held_up)], apply).exit_code == 1
     expect run_command(undo).exit_code == 0
     Peers.release_saves()
     expect Peers.text("A") == "Acme"
@@ -516,16 +505,9 @@ test "undo needs a record" {
 
 // ## Saves that are in doubt
 
-// Runs a rename whose saves are held up on their way to the wiki.
-fn rename_in_doubt() {
-  Peers.is_holding_saves = true
-  expect run_command(apply).exit_code == 1
-  Peers.is_holding_saves = false
-}
-
 test "a preview sees that a save in doubt has arrived, and doesn't record that" {
   with_wiki([("A", "Acme")], () => {
-    rename_in_doubt()
+    expect run_despite([("A", :held_up)], apply).exit_code == 1
     Peers.release_saves()
     file = "r/page-{codec.hex(sha256.sha256("A"))}.json"
     recorded = scenarios.read_file(file)
@@ -536,7 +518,7 @@ test "a preview sees that a save in doubt has arrived, and doesn't record that" 
 
 test "another campaign's save isn't taken for one that's in doubt" {
   with_wiki([("A", "Acme")], () => {
-    rename_in_doubt()
+    expect run_despite([("A", :held_up)], apply).exit_code == 1
     expect run_command("rename Acme Nimbus --record s --apply").exit_code == 0
     expect run_command(undo).exit_code == 0 and Peers.text("A") == "Nimbus"
   })
@@ -544,7 +526,7 @@ test "another campaign's save isn't taken for one that's in doubt" {
 
 test "a page is left alone while its history doesn't show whose save it was" {
   with_wiki([("A", "Acme")], () => {
-    rename_in_doubt()
+    expect run_despite([("A", :held_up)], apply).exit_code == 1
     Peers.release_saves()
     Peers.glitches = [Glitch { call: "GET page A 2", status: 404 }]
     run = run_command(each(apply, undo))
@@ -557,19 +539,16 @@ test "a page is left alone while its history doesn't show whose save it was" {
 
 test "a save that arrives just ahead of its cancel is undone" {
   with_wiki([("A", "Acme")], () => {
-    rename_in_doubt()
-    Peers.releases_before_next_save = true
-    expect_exact_undo([("A", "Acme")])
+    expect run_despite([("A", :held_up)], apply).exit_code == 1
+    expect run_despite([("A", :overtaken)], undo).exit_code == 0
     expect Peers.history["A"].map(revision => revision.text) == ["Acme", "Nimbus", "Acme"]
   })
 }
 
 test "a save that arrives after its cancel was refused can still be undone" {
   with_wiki([("A", "Acme")], () => {
-    rename_in_doubt()
-    Peers.save_errors["A"] = 403
-    expect_exact_undo([("A", "Acme")])
-    Peers.save_errors = Map()
+    expect run_despite([("A", :held_up)], apply).exit_code == 1
+    expect run_despite([("A", :locked)], undo).exit_code == 0 and Peers.text("A") == "Acme"
     Peers.release_saves()
     expect Peers.text("A") == "Nimbus"
     expect_exact_undo([("A", "Acme")])
@@ -578,7 +557,7 @@ test "a save that arrives after its cancel was refused can still be undone" {
 
 test "undo reports a page that's gone if its rename may have arrived" {
   with_wiki([("A", "Acme")], () => {
-    rename_in_doubt()
+    expect run_despite([("A", :held_up)], apply).exit_code == 1
     Peers.release_saves()
     Peers.write("Moved", Peers.text("A"))
     _ = Peers.history.swap_remove("A")
@@ -609,15 +588,6 @@ test "undo skips a page that's made again as it runs, though its revision is the
   })
 }
 
-// A run whose saves all stay in doubt.
-type Doubt = locked | held_up
-
-fn Doubt.leave(self, command: Str) {
-  Peers.is_holding_saves = self is :held_up
-  _ = run_with_locked(if self is :locked { ["A", "P"] } else { [] }, command)
-  Peers.is_holding_saves = false
-}
-
 test "whenever a page is made again, and at whatever revision, a run starts from its new text" {
   (is_renamed, unconfirmed, command, exit_code) = each<(Bool, Str?, Str, Int)>(
     (false, none, apply, 0),
@@ -630,7 +600,11 @@ test "whenever a page is made again, and at whatever revision, a run starts from
   texts = List.filled(each(1..=4), theirs)
   with_wiki([("A", "Acme\n"), ("P", "Draft\n"), ("P", "Acme\n")], () => {
     if is_renamed { expect run_command(apply).exit_code == 0 }
-    if unconfirmed is some(earlier) { each(Doubt.all).leave(earlier) }
+    if unconfirmed is some(earlier) {
+      mishap = each(Mishap.locked, Mishap.held_up)
+      _ = run_despite([("A", mishap), ("P", mishap)], earlier)
+    }
+
     former_revision = Peers.history["P"].size
     if each(true, false) {
       Peers.make_again("P", texts)
@@ -652,11 +626,9 @@ test "whenever a page is made again, and at whatever revision, a run starts from
 
 // ## Any history of one page
 
-type Mishap = no_mishap | held_up | overtaken | reply_lost | rival | locked
-
 type Event =
-  | renames(Mishap)
-  | undoes(Mishap)
+  | renames(SaveMishap)
+  | undoes(SaveMishap)
   | adds_line
   | rewrites(line: u8)
   | reverts_rewrites
@@ -664,25 +636,12 @@ type Event =
 
 type Events = List<Event> where it.size <= 6
 
-// Each line differs from all before it, and would show a second replacement.
-fn fresh_line() -> Text { "\nAcme Cloud Cloud {Peers.history["A"].size}" }
-
-fn run_despite(mishap: Mishap, command: Str) {
-  Peers.is_holding_saves = mishap is :held_up
-  Peers.releases_before_next_save = mishap is :overtaken
-  if mishap is :reply_lost { Peers.addition_after_lost_reply = "{fresh_line()} at once" }
-  if mishap is :rival { Peers.rival_saves = [("A", Peers.text("A") + fresh_line())] }
-  if mishap is :locked { Peers.save_errors["A"] = 403 }
-  _ = run_command(command)
-  (Peers.is_holding_saves, Peers.releases_before_next_save) = (false, false)
-  (Peers.addition_after_lost_reply, Peers.rival_saves, Peers.save_errors) = (none, [], Map())
-}
-
 fn Event.happen(self) {
   match self {
-    :renames(mishap) => run_despite(mishap, "rename 'Acme Cloud' Acme --record r --apply")
-    :undoes(mishap) => run_despite(mishap, undo)
-    :adds_line => Peers.write("A", Peers.text("A") + fresh_line())
+    :renames(mishap) =>
+      _ = run_despite([("A", mishap)], "rename 'Acme Cloud' Acme --record r --apply")
+    :undoes(mishap) => _ = run_despite([("A", mishap)], undo)
+    :adds_line => Peers.write("A", Peers.text("A") + fresh_line("A"))
     :rewrites(line) => {
       var lines = Peers.text("A").lines().map(each => "{each}")
       lines[line % lines.size] += "!"
@@ -713,7 +672,7 @@ fn audit(history: [Revision]) -> Map<Text, Text> {
 }
 
 test "in any history, a page is renamed at most once, and each line is restored or reported" (
-  first: Mishap,
+  first: SaveMishap,
   events: Events,
 ) {
   with_wiki([("A", "Acme Cloud Cloud a\nAcme Cloud Cloud b")], () => {
@@ -746,7 +705,7 @@ test "in any history, a page is renamed at most once, and each line is restored 
 test "in any history, if the page is then removed, undo reports each line that's still renamed" (
   events: Events,
 ) {
-  first = each(Mishap.all)
+  first = each(Mishap.all.filter(is_of_saving))
   with_wiki([("A", "Acme Cloud Cloud a\nAcme Cloud Cloud b")], () => {
     Event.renames(first).happen()
     for event in events { event.happen() }
@@ -869,26 +828,24 @@ test "a link that's broken by finishing or undoing the first release's rename is
 test "undo leaves a link to a heading in a page that it may no longer read" {
   with_wiki(linked, () => {
     expect run_command(apply).exit_code == 0
-    Peers.read_errors["B"] = 403
-    expect run_command(undo).exit_code == 3 and Peers.text("A") == "Acme: [[B#Nimbus setup]]"
+    expect run_despite([("B", :hidden)], undo).exit_code == 3
+    expect Peers.text("A") == "Acme: [[B#Nimbus setup]]"
   })
 }
 
 test "a link follows a heading that was renamed before its page was hidden" {
   with_wiki(linked, () => {
-    Peers.read_errors["A"] = 500
-    expect run_command(apply).exit_code == 1
-    Peers.read_errors = Map.of_pairs([("B", 403)])
-    expect run_command(apply).exit_code == 3 and Peers.text("A") == "Nimbus: [[B#Nimbus setup]]"
+    expect run_despite([("A", :read_fails)], apply).exit_code == 1
+    expect run_despite([("B", :hidden)], apply).exit_code == 3
+    expect Peers.text("A") == "Nimbus: [[B#Nimbus setup]]"
   })
 }
 
 test "a link follows a heading whose save arrived, though it was refused when sent again" {
   with_wiki(linked, () => {
-    rename_in_doubt()
-    Peers.releases_before_next_save = true
+    expect run_despite([("B", :held_up)], apply).exit_code == 1
     Peers.locked_once_saved.add("B")
-    run = run_command(apply)
+    run = run_despite([("B", :overtaken)], apply)
     expect Peers.text("B") == "# Nimbus setup" and Peers.text("A") == "Nimbus: [[B#Nimbus setup]]"
     expect run.exit_code == 0
   })
@@ -896,8 +853,7 @@ test "a link follows a heading whose save arrived, though it was refused when se
 
 test "a link to an unfinished page's heading isn't called broken" {
   with_wiki(linked, () => {
-    Peers.save_errors["B"] = 500
-    expect not run_command(apply).stdout.contains("Broken")
+    expect not run_despite([("B", :save_fails)], apply).stdout.contains("Broken")
   })
 }
 
@@ -921,29 +877,9 @@ test "whenever colleagues edit the headings, any link keeps its section or is re
   })
 }
 
-type Access = open | down | locked | locked_after_lost_reply | hidden
-
 // One run. The page with the links isn't hidden, since no program could then know of them.
-data Turn { is_undo: Bool, headings: Access, links: Access where it is not :hidden }
+data Turn { is_undo: Bool, headings: Refusal, links: Refusal where it is not :hidden }
 type Turns = List<Turn> where it.size <= 3
-
-fn Access.impose(self, page: Str) {
-  match self {
-    :open => {}
-    :down => Peers.read_errors[page] = 500
-    :locked => Peers.save_errors[page] = 403
-    :locked_after_lost_reply => {
-      Peers.locked_once_saved.add(page)
-      Peers.addition_after_lost_reply = ""
-    }
-    :hidden => Peers.read_errors[page] = 403
-  }
-}
-
-fn open_all_pages() {
-  (Peers.read_errors, Peers.save_errors) = (Map(), Map())
-  (Peers.locked_once_saved, Peers.addition_after_lost_reply) = (Set(), none)
-}
 
 test "whichever pages are refused in each run, any link keeps its section or is reported" (
   turns: Turns,
@@ -951,14 +887,11 @@ test "whichever pages are refused in each run, any link keeps its section or is 
   before = Pages { headings: "# Acme\n", links: "{link_model.link_page([:acme])}Acme\n" }
   with_wiki([("G", before.headings), ("H", before.links)], () => {
     for turn in turns {
-      turn.headings.impose("G")
-      turn.links.impose("H")
-      run = run_command(if turn.is_undo { "{undo}" } else { "{apply}" })
+      command = if turn.is_undo { undo } else { apply }
+      run = run_despite([("G", turn.headings), ("H", turn.links)], command)
       if run.exit_code is 0 | 3 {
         link_model.expect_links_kept(before, latest_pages(), run.stdout)
       }
-
-      open_all_pages()
     }
   })
 }
@@ -966,11 +899,10 @@ test "whichever pages are refused in each run, any link keeps its section or is 
 // ## Trouble
 
 test "a page that can't be saved is reported, and a later run does it" {
-  (status, exit_code) = each((403, 3), (500, 1))
+  (mishap, exit_code) = each((Mishap.locked, 3), (Mishap.save_fails, 1))
   with_wiki([("A", "Acme"), ("B", "Acme")], () => {
-    Peers.save_errors["A"] = status
-    expect run_command(apply).exit_code == exit_code and Peers.text("B") == "Nimbus"
-    Peers.save_errors = Map()
+    expect run_despite([("A", mishap)], apply).exit_code == exit_code
+    expect Peers.text("B") == "Nimbus"
     expect run_command(apply).exit_code == 0 and Peers.text("A") == "Nimbus"
   })
 }
@@ -985,12 +917,14 @@ test "a record isn't used for other terms or another wiki" {
 }
 
 test "a page that can't be read is reported, and the others go on" {
-  (status, exit_code, line) = each((403, 3, "refused"), (500, 1, "unfinished"))
+  (mishap, exit_code, row) = each(
+    (Mishap.hidden, 3, "refused: the wiki answered 403"),
+    (Mishap.read_fails, 1, "unfinished: the wiki answered 500"),
+  )
   with_wiki([("A", "Acme"), ("B", "Acme")], () => {
-    Peers.read_errors["A"] = status
-    run = run_command(preview)
+    run = run_despite([("A", mishap)], preview)
     expect run.exit_code == exit_code
-    expect run.stdout.starts_with("A\n  {line}: the wiki answered {status}\nB\n  1 - Acme\n")
+    expect run.stdout.starts_with("A\n  {row}\nB\n  1 - Acme\n")
   })
 }
 
@@ -1224,7 +1158,8 @@ fn leave_first_release_in_doubt(from: Str, to: Str) {
 test "an unconfirmed rename from before HTML tags were left isn't sent as it was" {
   with_wiki([("P", "<code>@</code> @")], () => {
     leave_first_release_in_doubt("Acme", "Nimbus")
-    expect run_with_locked(["P"], apply).stdout.starts_with("P\n  refused: the wiki answered 403\n")
+    expect run_despite([("P", :locked)], apply).stdout
+      .starts_with("P\n  refused: the wiki answered 403\n")
     for command in [preview, apply] {
       run = run_command(command)
       expect run.exit_code == 0 and run.stdout.contains(" 1 replacement in 1 page.")
@@ -1270,8 +1205,7 @@ test "a later run reports a parted anchor until a colleague mends the link or th
 test "an anchor isn't reported from code, from another page or if its page wasn't saved" {
   page = "# Acme\n`[a](#acme)` <code>[b](#acme)</code> [c](Q#acme) [d](#Acme)\n\n    [e](#acme)"
   with_wiki([("P", page), ("Q", "[a](#acme)"), ("R", "# Acme\n[a](#acme)")], () => {
-    Peers.save_errors["R"] = 403
-    expect broken_rows(run_command(apply).stdout).is_empty()
+    expect broken_rows(run_despite([("R", :locked)], apply).stdout).is_empty()
   })
 }
 
@@ -1332,17 +1266,11 @@ test "whatever the headings, a link to an anchor is reported just if it loses it
 
 // ## Going back to a page in an undo
 
-fn run_with_locked(pages: [Str], command: Str) -> CommandResult {
-  for page in pages { Peers.save_errors[page] = 403 }
-  run = run_command(command)
-  Peers.save_errors = Map()
-  run
-}
-
 test "a second undo takes back a link once its heading's page is unlocked" {
   with_wiki(heading_and_link, () => {
     expect run_command(apply).exit_code == 0
-    expect run_with_locked(["G"], undo).exit_code == 3 and Peers.text("H") == "Acme: [[G#Nimbus]]\n"
+    expect run_despite([("G", :locked)], undo).exit_code == 3
+    expect Peers.text("H") == "Acme: [[G#Nimbus]]\n"
     expect run_command(undo) == CommandResult {
       stdout: """
         G
@@ -1365,7 +1293,7 @@ test "a second undo takes back a link once its heading's page is unlocked" {
 test "a second undo finishes a page whose refused save would have left a link" {
   with_wiki(heading_and_link, () => {
     expect run_command(apply).exit_code == 0
-    expect run_with_locked(["G", "H"], undo).exit_code == 3
+    expect run_despite([("G", :locked), ("H", :locked)], undo).exit_code == 3
     for command in [undo_preview, undo] {
       run = run_command(command)
       expect run.exit_code == 0 and run.stdout.contains(" 3 replacements in 2 pages.")
@@ -1394,9 +1322,7 @@ test "a second undo takes back a heading whose old name is free again, and the l
   with_wiki([("G", "# Acme\n# Acme tips\n"), ("H", "Acme: [[G#Acme]] [[G#Acme tips]]")], () => {
     expect run_command(apply).exit_code == 0
     Peers.write("G", "# Nimbus\n# Nimbus tips\n# Acme\n")
-    if each(true, false) { Peers.save_errors["H"] = 403 }
-    expect run_command(undo).exit_code == 3
-    Peers.save_errors = Map()
+    expect run_despite([("H", each(Mishap.locked, Mishap.no_mishap))], undo).exit_code == 3
     Peers.write("G", "# Nimbus\n# Acme tips\n[a](#nimbus)")
     expect broken_rows(run_command(undo).stdout) == ["(#nimbus) in G, line 3"]
     expect Peers.text("G") == "# Acme\n# Acme tips\n[a](#nimbus)"
@@ -1422,23 +1348,12 @@ test "a second undo restores a heading beside its twin, but not beside a colleag
 
 test "whatever fails in a second undo, running it again finishes it and keeps a colleague's work" {
   with_wiki(heading_and_link, () => {
-    expect run_command(apply).exit_code == 0 and run_with_locked(["G"], undo).exit_code == 3
+    expect run_command(apply).exit_code == 0 and run_despite([("G", :locked)], undo).exit_code == 3
     Peers.rival_saves = [("H", "Nimbus\nAcme: [[G#Nimbus]]\n")]
     _ = simulate(() => run_command(undo))
     expect run_command(undo).exit_code == 0
     expect Peers.text("G") == "# Acme\n" and Peers.text("H") == "Nimbus\nAcme: [[G#Acme]]\n"
   })
-}
-
-type Refusals = List<(Access, Access)> where it.size <= 2
-
-fn run_despite_refusals(refusals: Refusals, command: Str) {
-  for (headings, links) in refusals {
-    headings.impose("G")
-    links.impose("H")
-    _ = run_command(command)
-    open_all_pages()
-  }
 }
 
 // H has identical lines and a wrapped term, and G may link back to it.
@@ -1459,7 +1374,7 @@ test "whichever pages earlier undos were refused, one that's accepted gives back
   before = twin_pages(names, has_circle)
   with_wiki([("G", before.headings), ("H", before.links)], () => {
     _ = run_command("rename {each(link_model.term_pairs)} --record r --apply")
-    run_despite_refusals(refusals, undo)
+    repeat_despite(refusals, undo)
     expect run_command(undo).exit_code == 0 and latest_pages() == before
     expect_nothing_saved(undo)
   })
@@ -1490,8 +1405,8 @@ test "whatever colleagues do to the headings between undos, any link keeps its s
 
 test "a second rename changes a link once its heading's page is unlocked" {
   with_wiki(heading_and_link, () => {
-    expect run_with_locked(["G"], apply).exit_code == 3
-      and Peers.text("H") == "Nimbus: [[G#Acme]]\n"
+    expect run_despite([("G", :locked)], apply).exit_code == 3
+    expect Peers.text("H") == "Nimbus: [[G#Acme]]\n"
     expect run_command(apply) == CommandResult {
       stdout: """
         G
@@ -1517,7 +1432,7 @@ test "a second rename changes a link once its heading's page is unlocked" {
 test "a second rename leaves a mention that was added since, and undo keeps it" {
   added = each("More on Acme.\n", "See [[G#Acme Cloud]].\n")
   with_wiki(heading_and_link, () => {
-    expect run_with_locked(["G"], "{to_cloud} --apply").exit_code == 3
+    expect run_despite([("G", :locked)], "{to_cloud} --apply").exit_code == 3
     Peers.write("H", Peers.text("H") + added)
     history = Peers.history
     expect run_command(to_cloud).stdout.contains("Would make 2 replacements in 2 pages.")
@@ -1530,7 +1445,7 @@ test "a second rename leaves a mention that was added since, and undo keeps it" 
 
 test "a second rename reports a link whose line has been rewritten, or quoted" {
   with_wiki(heading_and_link, () => {
-    expect run_with_locked(["G"], apply).exit_code == 3
+    expect run_despite([("G", :locked)], apply).exit_code == 3
     Peers.write("H", each("Nimbus, see [[G#Acme]]\n", "“Nimbus: [[G#Acme]]”\n"))
     expect_broken(apply, "[[G#Acme]] in H")
     expect Peers.text("G") == "# Nimbus\n" and Peers.history["H"].size == 3
@@ -1539,7 +1454,7 @@ test "a second rename reports a link whose line has been rewritten, or quoted" {
 
 test "a second rename finishes a page whose refused save would have left a link" {
   with_wiki(heading_and_link, () => {
-    expect run_with_locked(["G", "H"], apply).exit_code == 3
+    expect run_despite([("G", :locked), ("H", :locked)], apply).exit_code == 3
     for command in [preview, apply] {
       run = run_command(command)
       expect run.exit_code == 0 and run.stdout.contains(" 3 replacements in 2 pages.")
@@ -1552,10 +1467,8 @@ test "a second rename finishes a page whose refused save would have left a link"
 
 test "a second rename doesn't change a link ahead of its heading, even in a circle" {
   with_wiki([("G", "# Acme\n[[H#Acme]]"), ("H", "# Acme\n[[G#Acme]]")], () => {
-    Peers.read_errors["G"] = 403
-    expect run_command(apply).exit_code == 3
-    Peers.read_errors = Map()
-    expect run_with_locked(["G"], apply).exit_code == 3 and Peers.history["H"].size == 2
+    expect run_despite([("G", :hidden)], apply).exit_code == 3
+    expect run_despite([("G", :locked)], apply).exit_code == 3 and Peers.history["H"].size == 2
     expect run_command(apply).exit_code == 0 and Peers.text("H") == "# Nimbus\n[[G#Nimbus]]"
   })
 }
@@ -1571,7 +1484,7 @@ test "a second rename finishes the first release's, and still lists a heading th
       scenarios.write_file(file, recorded.replace(`"left":[]`, "\"left\":[{left}]"))
     } else {
       Peers.write("H", Peers.text("H").replace("@", "Acme"))
-      _ = run_with_locked(["G"], apply)
+      _ = run_despite([("G", :locked)], apply)
     }
 
     for _ in 0..2 {
@@ -1587,7 +1500,7 @@ test "a second rename finishes the first release's, and still lists a heading th
 
 test "undo treats a line that two renames saved as one passage" {
   with_wiki(heading_and_link, () => {
-    expect run_with_locked(["G"], apply).exit_code == 3 and run_command(apply).exit_code == 0
+    expect run_despite([("G", :locked)], apply).exit_code == 3 and run_command(apply).exit_code == 0
     Peers.write("H", "Rewritten.\n")
     expect run_command(undo).stdout.ends_with(
       "H\n  1 skipped (since rewritten or removed): Nimbus: [[G#Nimbus]]\n"
@@ -1601,10 +1514,10 @@ test "undo treats a line that two renames saved as one passage" {
 
 test "undo waits for a second rename that's in doubt and can't be canceled" {
   with_wiki(heading_and_link, () => {
-    expect run_with_locked(["G"], apply).exit_code == 3
-    expect run_with_locked(["H"], apply).exit_code == 3
+    expect run_despite([("G", :locked)], apply).exit_code == 3
+    expect run_despite([("H", :locked)], apply).exit_code == 3
     expect run_command(undo_preview).stdout.contains("Would make 2 replacements in 2 pages.")
-    run = run_with_locked(["H"], undo)
+    run = run_despite([("H", :locked)], undo)
     expect run.exit_code == 3 and run.stdout.contains("H\n  refused: the wiki answered 403\n")
     expect_exact_undo(heading_and_link)
   })
@@ -1613,7 +1526,7 @@ test "undo waits for a second rename that's in doubt and can't be canceled" {
 test "whatever fails in a second rename, it can be finished or undone" {
   is_finished = each(true, false)
   with_wiki(heading_and_link, () => {
-    expect run_with_locked(["G"], apply).exit_code == 3
+    expect run_despite([("G", :locked)], apply).exit_code == 3
     _ = simulate(() => run_command(apply))
     if is_finished {
       Peers.rival_saves = [("H", "Acme\n{Peers.text("H")}")]
@@ -1642,11 +1555,11 @@ test "whichever pages earlier renames were refused, one that's accepted ends as 
     wanted = latest_pages()
     expect run_command("undo --record s --apply").exit_code == 0
 
-    run_despite_refusals(refusals, "{rename} r")
+    repeat_despite(refusals, "{rename} r")
     expect run_command("{rename} r").exit_code == untroubled.exit_code and latest_pages() == wanted
     expect_nothing_saved("{rename} r")
 
-    run_despite_refusals(undo_refusals, undo)
+    repeat_despite(undo_refusals, undo)
     expect run_command(undo).exit_code == 0 and latest_pages() == before
   })
 }
@@ -1657,7 +1570,7 @@ test "a later rename uses the record's exceptions, and refuses any others" {
   pages: List<(Text, Text)> = [("G", "# Acme\nAcme Corp\n"), ("Log", "Acme: [[G#Acme]]\n")]
   with_wiki(pages, () => {
     history = Peers.history
-    expect run_with_locked(["G"], keeping("page Log\nphrase Acme Corp\n")).exit_code == 3
+    expect run_despite([("G", :locked)], keeping("page Log\nphrase Acme Corp\n")).exit_code == 3
     expect run_command(keeping(each("page Log\n", ""))).exit_code == 2
     expect Peers.history == history
 
@@ -1726,7 +1639,7 @@ test "a second rename goes back for a link in a kept part, though it wasn't list
   log = "# Old\nAcme [[F#Acme]]\nAcme [[G#Acme]]\n"
   pages: List<(Text, Text)> = [("F", "# Acme"), ("G", "# Acme"), ("Log", log)]
   with_wiki(pages, () => {
-    first = run_with_locked(["G"], keeping(each("page Log", "section *#Old")))
+    first = run_despite([("G", :locked)], keeping(each("page Log", "section *#Old")))
     expect left_rows(first.stdout).is_empty() and Peers.history["Log"].size == 2
     expect run_command(apply).exit_code == 0
       and Peers.text("Log") == log.replace("#Acme", "#Nimbus")
@@ -1918,7 +1831,7 @@ test "an exception that covers nothing gives exit 3, and a preview doesn't fix t
 test "a mention counts once under each exception that covers it, even on a locked page" {
   page = "Acme\n# Old\n## Old\nAcme Acme Acme `Acme` “Acme” /acme [[Acme#Acme]]"
   with_wiki([("P", page), ("Q", "Acme")], () => {
-    run = run_with_locked(["P"], keeping("section P#Old\nphrase Acme Acme\npage Q\npage Q*"))
+    run = run_despite([("P", :locked)], keeping("section P#Old\nphrase Acme Acme\npage Q\npage Q*"))
     expect_ending(run, 3, [
       "Kept 3 mentions: section P#Old",
       "Kept 3 mentions: phrase Acme Acme",
@@ -1955,7 +1868,7 @@ test "if the first run is killed, later ones print the Kept lines until one with
     first = scenarios.start_command(keeping(with_typo))
     while not Peers.log.has("PUT page Changelog") { scenarios.wait(1ms) }
     first.signal(:kill)
-    open_all_pages()
+    Peers.recover()
     expect Peers.text("A") == "Acme Corp and Nimbus\n"
     for command in [preview, apply] {
       run = run_command(keeping(with_typo, command))
@@ -1983,10 +1896,8 @@ test "whatever fails, no campaign finishes without reporting an exception that c
 test "the Kept lines aren't owed by an undo, or by an earlier release's record" {
   is_earlier = each(true, false)
   with_wiki(typo_pages, () => {
-    Peers.save_errors["Changelog"] = 503
-    Peers.glitches = [Glitch { call: "GET pages", after: "PUT page Changelog", status: 503 }]
-    expect run_command(keeping(with_typo)).stderr.contains("stopped early")
-    (Peers.save_errors, Peers.glitches) = (Map(), [])
+    expect run_despite([("Changelog", :outage)], keeping(with_typo)).stderr
+      .contains("stopped early")
     if is_earlier { edit_record("campaign.json", `,"owes_kept_lines":true`, "") }
     run = run_command(if is_earlier { each(preview, apply) } else { each(undo_preview, undo) })
     expect run.exit_code == 0 and kept_rows(run.stdout).is_empty()
@@ -2000,11 +1911,8 @@ const keep_old = "section *#Old"
 
 // Renames G, and stops before H, which it has read.
 fn rename_until_cut_off() {
-  Peers.glitches = [Glitch { call: "GET pages", after: "PUT page F", status: 503 }]
-  Peers.save_errors["F"] = 503
-  expect run_command(keeping(keep_old)).exit_code == 1
+  expect run_despite([("F", :outage)], keeping(keep_old)).exit_code == 1
   expect Peers.text("G") == "# Nimbus\n# Old\n## Acme\n" and not Peers.log.has("PUT page H")
-  (Peers.glitches, Peers.save_errors) = ([], Map())
 }
 
 test "a link that was there before its name passed on follows its heading in a later run" {
@@ -2029,9 +1937,7 @@ test "a link that may have been made to the kept heading since is left, and repo
 
 test "so is one in a page that couldn't be read when the name passed on" {
   with_wiki(namesakes, () => {
-    Peers.read_errors["H"] = 500
-    expect run_command(keeping(keep_old)).exit_code == 1
-    open_all_pages()
+    expect run_despite([("H", :read_fails)], keeping(keep_old)).exit_code == 1
     expect_broken(apply, "[[G#Acme]] in H")
     expect Peers.history["H"].size == 1
   })
@@ -2047,7 +1953,7 @@ test "a link to the kept heading that's added to a finished page stays, and isn'
 
 test "a link that's added while the heading's page is locked follows once it's unlocked" {
   with_wiki(namesakes, () => {
-    expect run_with_locked(["G"], keeping(keep_old)).exit_code == 3
+    expect run_despite([("G", :locked)], keeping(keep_old)).exit_code == 3
     Peers.write("New", "[[G#Acme]]")
     expect run_command(apply).exit_code == 0
     expect Peers.text("H") == "[[G#Nimbus]]\n" and Peers.text("New") == "[[G#Nimbus]]"
@@ -2150,10 +2056,11 @@ test "whichever pages are refused, a campaign with exceptions ends as an untroub
   site = with_namesakes(drawn)
   with_wiki(site_pages(site), () => {
     command = site_command(site)
-    run_despite_refusals(refusals, command)
+    repeat_despite(refusals, command)
     run = run_command(if refusals.is_empty() { command } else { "{apply}" })
     for place in Place.all {
-      was_unread = refusals.any(((g, h)) => (if place is :g { g } else { h }) is :down | :hidden)
+      was_unread =
+        refusals.any(((g, h)) => (if place is :g { g } else { h }) is :read_fails | :hidden)
       (before, wanted) = (site.before(place), site.after(place))
       for index, line in Peers.text(place.title).lines() {
         // Only a link in a page that wasn't read can be in doubt, and then it's reported.
@@ -2165,7 +2072,7 @@ test "whichever pages are refused, a campaign with exceptions ends as an untroub
     }
 
     expect_nothing_saved(apply)
-    run_despite_refusals(undo_refusals, undo)
+    repeat_despite(undo_refusals, undo)
     _ = run_command(undo)
     for (name, text) in site_pages(site) { expect Peers.text(name) == text }
   })
@@ -2265,7 +2172,8 @@ test "undo restores an article after someone has put a line between it and its m
 
 test "a later rename uses the record's article, and refuses the other" {
   with_wiki([("A", "an Acme key\n"), ("B", "an Acme key\n")], () => {
-    expect run_with_locked(["B"], with_a).exit_code == 3 and Peers.text("A") == "a Nimbus key\n"
+    expect run_despite([("B", :locked)], with_a).exit_code == 3
+    expect Peers.text("A") == "a Nimbus key\n"
     expect_refused("{each(apply, preview)} --article an", "the record has --article a\n")
     expect run_command(apply).exit_code == 0 and Peers.text("B") == "a Nimbus key\n"
     expect run_command(with_a)
@@ -2303,7 +2211,7 @@ test "a preview doesn't fix the article, and an undo refuses even the record's o
 test "a second rename changes a link's article along with its mention" {
   pages: List<(Text, Text)> = [("G", "# Get an Acme\n"), ("H", "An [[G#Get an Acme|Acme]]\n")]
   with_wiki(pages, () => {
-    expect run_with_locked(["G"], with_a).exit_code == 3
+    expect run_despite([("G", :locked)], with_a).exit_code == 3
     expect Peers.text("H") == "A [[G#Get an Acme|Nimbus]]\n"
     expect_ending(run_command(apply), 0, ["Made 2 replacements in 2 pages."])
     expect latest_pages()
