@@ -1,7 +1,4 @@
 // These tests run the real main against a fake wiki, on a simulated machine.
-import codec
-import json
-import sha256
 import tasks
 import server/scenarios { CommandResult, Peers, peer_address, run_command, set_peer }
 import ./article_model
@@ -12,6 +9,10 @@ import ./end_to_end/harness {
 }
 import ./end_to_end/mishaps {
   Mishap, Refusal, Refusals, SaveMishap, fresh_line, is_of_saving, repeat_despite, run_despite,
+}
+import ./end_to_end/record_files {
+  campaign_file, edit_record, has_record, leave_first_release_in_doubt, page_file,
+  rename_as_first_release,
 }
 import ./fake_wiki { FakeWiki, Glitch, RateLimit, Remake, Revision }
 import ./keep_model { Place, Site }
@@ -57,7 +58,7 @@ test "a preview shows both lines of a wrapped term" {
 test "a preview saves nothing" {
   with_wiki([("A", "Acme")], () => {
     expect run_command(preview).exit_code == 0
-    expect Peers.history["A"].size == 1 and scenarios.read_file("r/campaign.json") is none
+    expect Peers.history["A"].size == 1 and not has_record()
   })
 }
 
@@ -471,8 +472,7 @@ test "whatever fails in a rename, undo restores every page" {
   with_wiki(linked, () => {
     _ = simulate(() => run_command(apply))
     run = run_command(undo)
-    has_record = scenarios.read_file("r/campaign.json") is not none
-    expect run.exit_code == if has_record { 0 } else { 2 }
+    expect run.exit_code == if has_record() { 0 } else { 2 }
     scenarios.wait(1m)
     for (name, text) in linked { expect Peers.text(name) == text }
   })
@@ -509,7 +509,7 @@ test "a preview sees that a save in doubt has arrived, and doesn't record that" 
   with_wiki([("A", "Acme")], () => {
     expect run_despite([("A", :held_up)], apply).exit_code == 1
     Peers.release_saves()
-    file = "r/page-{codec.hex(sha256.sha256("A"))}.json"
+    file = page_file("A")
     recorded = scenarios.read_file(file)
     expect run_command(undo_preview).stdout.starts_with("A\n  1 - Nimbus\n  1 + Acme\n")
     expect recorded is not none and scenarios.read_file(file) == recorded
@@ -723,42 +723,6 @@ test "in any history, if the page is then removed, undo reports each line that's
 }
 
 // ## Records from before addresses and clashing headings were left
-
-// Renames each @ in the wiki's pages, and records that in the first release's format.
-fn rename_as_first_release(from: Str, to: Str) {
-  scenarios.write_file(
-    "r/campaign.json",
-    json.object()
-      .put("id", "1")
-      .put("wiki_url", "{peer_address("wiki")}")
-      .put("old_term", from)
-      .put("new_term", to)
-      .put("direction", "rename")
-      .finish(),
-  )
-
-  for name in Peers.history.keys() {
-    marked = Peers.text(name)
-    if not marked.has('@') { continue }
-    var base = "", made = List<Text>()
-    for c in marked.chars {
-      if c == '@' {
-        made.push("\{\"at\":{base.size},\"before\":\"{from}\",\"after\":\"{to}\"\}")
-      }
-
-      base += if c == '@' { "{from}" } else { "{c}" }
-    }
-
-    Peers.history[name] = [Revision { text: base }, Revision { text: marked.replace("@", to) }]
-    scenarios.write_file(
-      "r/page-{codec.hex(sha256.sha256(name))}.json",
-      """
-        \{"page":"{name}","rename":\{"base":\{"revision":1,"text":{json.encode(base)}\},
-        "plan":\{"edits":[{made.join(",")}],"left":[]\},"fate":"saved"\}\}
-        """,
-    )
-  }
-}
 
 test "undo gives back exactly the pages whose headings were merged or addresses changed" {
   (from, to, g, h) = each(
@@ -1009,7 +973,7 @@ test "after a conflict, a page waits if one that it now links to can't be read a
 test "a damaged record isn't taken for an empty one" {
   with_wiki([("A", "Acme")], () => {
     expect run_command(apply).exit_code == 0
-    scenarios.write_file("r/page-{codec.hex(sha256.sha256("A"))}.json", "")
+    scenarios.write_file(page_file("A"), "")
     run = run_command(each(apply, undo))
     expect run.exit_code == 2 and run.stderr.starts_with("wiki-rename: the record is damaged")
   })
@@ -1140,19 +1104,6 @@ test "tags nest, and one that's never closed runs to the end of the page" {
     expect left_rows(run.stdout) == ["1 left (quotation)", "3 left (code)", "5 left (code)"]
     expect run.exit_code == 0 and run.stdout.ends_with("Made 1 replacement in 1 page.\n")
   })
-}
-
-fn edit_record(file: Str, old_text: Str, new_text: Str) {
-  recorded = scenarios.read_file("r/{file}") else panic("there's a record")
-  expect recorded.contains(old_text)
-  scenarios.write_file("r/{file}", recorded.replace(old_text, new_text))
-}
-
-// As `rename_as_first_release`, but the save of the page P never arrives.
-fn leave_first_release_in_doubt(from: Str, to: Str) {
-  rename_as_first_release(from, to)
-  Peers.history["P"].truncate(1)
-  edit_record("page-{codec.hex(sha256.sha256("P"))}.json", `"saved"`, `"in_doubt"`)
 }
 
 test "an unconfirmed rename from before HTML tags were left isn't sent as it was" {
@@ -1477,11 +1428,9 @@ test "a second rename finishes the first release's, and still lists a heading th
   with_wiki([("G", "# Acme\n"), ("H", "@: [[G#Acme]]\n# Acme\n# Nimbus")], () => {
     if each(true, false) {
       rename_as_first_release("Acme", "Nimbus")
-      file: Text = "r/page-{codec.hex(sha256.sha256("H"))}.json"
       left = `{"line_number":1,"line":"Acme: [[G#Acme]]","reason":"no_heading"},`
         + `{"line_number":2,"line":"# Acme","reason":"name_taken"}`
-      recorded = scenarios.read_file(file) else panic("it was just written")
-      scenarios.write_file(file, recorded.replace(`"left":[]`, "\"left\":[{left}]"))
+      edit_record(page_file("H"), `"left":[]`, "\"left\":[{left}]")
     } else {
       Peers.write("H", Peers.text("H").replace("@", "Acme"))
       _ = run_despite([("G", :locked)], apply)
@@ -1618,8 +1567,7 @@ test "a record from before exceptions has none, and can be continued and undone"
 test "a record whose exceptions are damaged isn't taken to have none" {
   with_wiki([("A", "Acme")], () => {
     expect run_command(keeping("page A")).exit_code == 0
-    recorded = scenarios.read_file("r/campaign.json") else panic("it was just written")
-    scenarios.write_file("r/campaign.json", recorded.replace("page A", "pa"))
+    edit_record(campaign_file, "page A", "pa")
     run = run_command(apply)
     expect run.exit_code == 2 and run.stderr.contains("damaged") and Peers.text("A") == "Acme"
   })
@@ -1629,8 +1577,7 @@ test "whatever fails, no run changes a mention that's kept" {
   with_wiki([("A", "Acme, Acme Corp")], () => {
     first = keeping("phrase Acme Corp")
     _ = simulate(() => run_command(first))
-    has_record = scenarios.read_file("r/campaign.json") is not none
-    expect run_command(if has_record { "{apply}" } else { first }).exit_code == 0
+    expect run_command(if has_record() { "{apply}" } else { first }).exit_code == 0
     expect Peers.history["A"].map(save => save.text) == ["Acme, Acme Corp", "Nimbus, Acme Corp"]
   })
 }
@@ -1709,7 +1656,7 @@ test "an earlier release's unconfirmed rename isn't sent if it changes what's no
   )
   with_wiki([("P", page.replace("%", "@"))], () => {
     leave_first_release_in_doubt(from, to)
-    edit_record("campaign.json", `"direction"`, `"exceptions":["phrase formerly Acme"],"direction"`)
+    edit_record(campaign_file, `"direction"`, `"exceptions":["phrase formerly Acme"],"direction"`)
     expect run_command("rename {from} '{to}' --record r --apply").exit_code == 0
     expect Peers.text("P") == page.replace("@", from).replace("%", to)
     expect_exact_undo([("P", page.replace("@", from).replace("%", from))])
@@ -1819,7 +1766,7 @@ test "an exception that covers nothing gives exit 3, and a preview doesn't fix t
       "Kept 0 mentions: page Chnagelog",
       "Would make 1 replacement in 1 page. Add --apply to save.",
     ])
-    expect scenarios.read_file("r/campaign.json") is none
+    expect not has_record()
     expect run_command(keeping("page Changelog")) == CommandResult {
       stdout: "Kept 1 mention: page Changelog\nMade 0 replacements in 0 pages.\n",
     }
@@ -1898,7 +1845,7 @@ test "the Kept lines aren't owed by an undo, or by an earlier release's record" 
   with_wiki(typo_pages, () => {
     expect run_despite([("Changelog", :outage)], keeping(with_typo)).stderr
       .contains("stopped early")
-    if is_earlier { edit_record("campaign.json", `,"owes_kept_lines":true`, "") }
+    if is_earlier { edit_record(campaign_file, `,"owes_kept_lines":true`, "") }
     run = run_command(if is_earlier { each(preview, apply) } else { each(undo_preview, undo) })
     expect run.exit_code == 0 and kept_rows(run.stdout).is_empty()
   })
@@ -1972,7 +1919,7 @@ test "whatever fails, a link follows a heading whose name passes on, or else is 
   with_wiki(namesakes, () => {
     command = keeping(keep_old)
     _ = simulate(() => run_command(command))
-    was_seen = scenarios.read_file("r/campaign.json") is some(file) and file.contains(`"page":"H"`)
+    was_seen = scenarios.read_file(campaign_file) is some(file) and file.contains(`"page":"H"`)
     is_in_doubt = Peers.history["G"].size > 1 and not was_seen
     run = run_command(command)
     expect Peers.text("G") == "# Nimbus\n# Old\n## Acme\n"
@@ -2239,8 +2186,7 @@ test "whatever comes before each mention, just the articles that should change d
 test "whatever fails, an article is saved together with its mention, and undone with it" {
   with_wiki([("A", "an\nAcme")], () => {
     _ = simulate(() => run_command(with_a))
-    has_record = scenarios.read_file("r/campaign.json") is not none
-    expect run_command(if has_record { "{apply}" } else { "{with_a}" }).exit_code == 0
+    expect run_command(if has_record() { "{apply}" } else { "{with_a}" }).exit_code == 0
     expect Peers.history["A"].map(save => save.text) == ["an\nAcme", "a\nNimbus"]
     expect_ending(run_command(undo), 0, ["Made 1 replacement in 1 page."])
     expect Peers.text("A") == "an\nAcme"
