@@ -20,7 +20,7 @@ test "white space, emphasis and the start of a link may come before the mention"
   expect fitted(page.replace("%", "an")) == page.replace("%", "a")
 }
 
-test "nothing else may" {
+test "an article stays if anything else comes between it and the mention" {
   page = each(
     "an old Acme",
     "an (Acme), an, Acme, an-Acme, an 'Acme', an `x` Acme, an ~~Acme~~",
@@ -31,7 +31,7 @@ test "nothing else may" {
   expect fitted(page) == page
 }
 
-test "they have to be in one block" {
+test "an article stays if the mention is in another block" {
   page =
     each("an\n\nAcme", "# an\nAcme", "an\n# Acme", "* an\n* Acme", "an\n***\nAcme", "an\n> Acme")
   expect fitted(page) == page

@@ -189,10 +189,10 @@ test "an address in a heading stays, and so does its copy in a link" {
 // ## Quotations
 
 test "a quotation is left though its marks have backslashes, and an inch mark opens none" {
-  page = `He said \"Acme is great\" of %.` + "\n\n" + `A 12\" % pipe.` + "\n"
-  with_wiki([("P", page.replace("%", "Acme"))], () => {
+  page = `He said \"Acme is great\" of @.` + "\n\n" + `A 12\" @ pipe.` + "\n"
+  with_wiki([("P", page.replace("@", "Acme"))], () => {
     run = run_command(apply)
-    expect Peers.text("P") == page.replace("%", "Nimbus")
+    expect Peers.text("P") == page.replace("@", "Nimbus")
     expect run.exit_code == 0 and left_rows(run.stdout) == ["1 left (quotation)"]
   })
 }
@@ -1067,22 +1067,20 @@ test "a page that always gets 429 doesn't hold up the others" {
 
 // ## HTML tags
 
-// Each @ is a mention in code, and each % is one in prose.
-const tagged = "Run <code>@ up</code> for %.\n\n<PRE class=\"sh\">\n@ install\n\n# @\n</PRE>\n\n"
-  + "% has a `<pre>` tag, says %.\n"
-
 test "code in HTML tags is left and listed" {
-  page = tagged.replace("# @", "# Acme").replace("@", "acme")
-  with_wiki([("P", page.replace("%", "Acme"))], () => {
+  page = "Run <code>acme up</code> for @.\n\n<PRE class=\"sh\">\nacme install\n\n# Acme\n</PRE>\n\n"
+    + "@ has a `<pre>` tag, says @.\n"
+  with_wiki([("P", page.replace("@", "Acme"))], () => {
     run = run_command(apply)
-    expect Peers.text("P") == page.replace("%", "Nimbus")
+    expect Peers.text("P") == page.replace("@", "Nimbus")
     expect left_rows(run.stdout) == ["1 left (code)", "4 left (code)", "6 left (code)"]
     expect run.exit_code == 0 and run.stdout.ends_with("Made 3 replacements in 1 page.\n")
   })
 }
 
 test "a rename from before HTML tags were left is undone exactly" {
-  page = tagged.replace("%", "@")
+  page = "Run <code>@ up</code> for @.\n\n<PRE class=\"sh\">\n@ install\n\n# @\n</PRE>\n\n"
+    + "@ has a `<pre>` tag, says @.\n"
   with_wiki([("P", page)], () => {
     rename_as_first_release("Acme", "Nimbus")
     expect_exact_undo([("P", page.replace("@", "Acme"))])
@@ -1097,10 +1095,10 @@ test "a rename from before backslashed quotations were left is undone exactly" {
 }
 
 test "tags nest, and one that's never closed runs to the end of the page" {
-  page = "<blockquote>A<blockquote>Acme</blockquote>Acme</blockquote> %\n\n<code>Acme\n\nAcme\n"
-  with_wiki([("P", page.replace("%", "Acme"))], () => {
+  page = "<blockquote>A<blockquote>Acme</blockquote>Acme</blockquote> @\n\n<code>Acme\n\nAcme\n"
+  with_wiki([("P", page.replace("@", "Acme"))], () => {
     run = run_command(apply)
-    expect Peers.text("P") == page.replace("%", "Nimbus")
+    expect Peers.text("P") == page.replace("@", "Nimbus")
     expect left_rows(run.stdout) == ["1 left (quotation)", "3 left (code)", "5 left (code)"]
     expect run.exit_code == 0 and run.stdout.ends_with("Made 1 replacement in 1 page.\n")
   })
@@ -1160,7 +1158,7 @@ test "an anchor isn't reported from code, from another page or if its page wasn'
   })
 }
 
-// Each @ is either term, which is in lower case in the anchor.
+// An anchor has the term in lower case.
 table Title | text: Str     | anchor: Str {
   plain     | "@"           | "@"
   marked    | "@!"          | "@"
@@ -1620,11 +1618,11 @@ test "a link that never led to a kept heading isn't called broken, but one in a 
 // ## Emoji
 
 test "a term or a phrase is found directly after an emoji or a long vowel, but not an accent" {
-  page = "## ⚙\u{fe0f}%\n⚠\u{fe0f}formerly Acme, ℹ\u{fe0f}%, 1\u{fe0f}\u{20e3}%, サーバー%, "
+  page = "## ⚙\u{fe0f}@\n⚠\u{fe0f}formerly Acme, ℹ\u{fe0f}@, 1\u{fe0f}\u{20e3}@, サーバー@, "
     + "cafe\u{301}Acme\n"
-  with_wiki([("P", page.replace("%", "Acme"))], () => {
+  with_wiki([("P", page.replace("@", "Acme"))], () => {
     run = run_command(keeping("phrase formerly Acme"))
-    expect Peers.text("P") == page.replace("%", "Nimbus")
+    expect Peers.text("P") == page.replace("@", "Nimbus")
     expect_ending(run, 0, [
       "Kept 1 mention: phrase formerly Acme",
       "Made 4 replacements in 1 page.",
@@ -1632,14 +1630,14 @@ test "a term or a phrase is found directly after an emoji or a long vowel, but n
   })
 }
 
-test "so is the new term" {
+test "the new term is found directly after an emoji, so the old one inside it stays" {
   with_wiki([("P", "⚠\u{fe0f}Acme Cloud\n")], () => {
     expect run_command("rename Cloud 'Acme Cloud' --record r --apply").exit_code == 0
     expect Peers.history["P"].size == 1
   })
 }
 
-test "so is an article" {
+test "an article is found directly after an emoji" {
   expect_round_trip(
     "Acme Nimbus --article a",
     "⚠\u{fe0f}An Acme key\n",
@@ -1649,17 +1647,17 @@ test "so is an article" {
 }
 
 test "an earlier release's unconfirmed rename isn't sent if it changes what's now left" {
-  (from, to, page) = each(
-    ("Acme", "Nimbus", "⚠\u{fe0f}formerly @, %"),
-    ("Cloud", "Acme Cloud", "⚠\u{fe0f}Acme @, %"),
-    ("Acme", "Nimbus", `\"@\", %`),
+  (from, to, planned_then, planned_now) = each(
+    ("Acme", "Nimbus", "⚠\u{fe0f}formerly @, @", "⚠\u{fe0f}formerly Acme, @"),
+    ("Cloud", "Acme Cloud", "⚠\u{fe0f}Acme @, @", "⚠\u{fe0f}Acme Cloud, @"),
+    ("Acme", "Nimbus", `\"@\", @`, `\"Acme\", @`),
   )
-  with_wiki([("P", page.replace("%", "@"))], () => {
+  with_wiki([("P", planned_then)], () => {
     leave_first_release_in_doubt(from, to)
     edit_record(campaign_file, `"direction"`, `"exceptions":["phrase formerly Acme"],"direction"`)
     expect run_command("rename {from} '{to}' --record r --apply").exit_code == 0
-    expect Peers.text("P") == page.replace("@", from).replace("%", to)
-    expect_exact_undo([("P", page.replace("@", from).replace("%", from))])
+    expect Peers.text("P") == planned_now.replace("@", to)
+    expect_exact_undo([("P", planned_then.replace("@", from))])
   })
 }
 
@@ -1862,7 +1860,7 @@ fn rename_until_cut_off() {
   expect Peers.text("G") == "# Nimbus\n# Old\n## Acme\n" and not Peers.log.has("PUT page H")
 }
 
-test "a link that was there before its name passed on follows its heading in a later run" {
+test "a link that was there before its name passed to a kept heading follows its own in a later run" {
   with_wiki([namesakes[0], ("F", "Acme"), namesakes[1]], () => {
     rename_until_cut_off()
     Peers.write("H", "Now: [[G#Acme]]\n")
@@ -1872,7 +1870,7 @@ test "a link that was there before its name passed on follows its heading in a l
   })
 }
 
-test "a link that may have been made to the kept heading since is left, and reported" {
+test "a link is left and reported if it may have been made since its name passed to a kept heading" {
   (page, text) = each(("New", "[[G#Acme]]"), ("H", "[[G#acme]] [[G#Acme]]\n"))
   with_wiki([namesakes[0], ("F", "Acme"), namesakes[1]], () => {
     rename_until_cut_off()
@@ -1882,7 +1880,7 @@ test "a link that may have been made to the kept heading since is left, and repo
   })
 }
 
-test "so is one in a page that couldn't be read when the name passed on" {
+test "a link is left and reported if its page couldn't be read when its name passed to a kept heading" {
   with_wiki(namesakes, () => {
     expect run_despite([("H", :read_fails)], keeping(keep_old)).exit_code == 1
     expect_broken(apply, "[[G#Acme]] in H")
@@ -1890,7 +1888,7 @@ test "so is one in a page that couldn't be read when the name passed on" {
   })
 }
 
-test "a link to the kept heading that's added to a finished page stays, and isn't reported" {
+test "a link to a kept heading that's added to a finished page stays, and isn't reported" {
   with_wiki(namesakes, () => {
     expect run_command(keeping(keep_old)).exit_code == 0
     Peers.write("H", "[[G#Nimbus]]\n[[G#Acme]]\n")
@@ -1907,7 +1905,7 @@ test "a link that's added while the heading's page is locked follows once it's u
   })
 }
 
-test "undo reports a link that it leads away from the kept heading" {
+test "undo reports a link that it leads away from a kept heading of the same name" {
   with_wiki(namesakes, () => {
     expect run_command(keeping(keep_old)).exit_code == 0
     Peers.write("New", "[[G#Acme]]")
@@ -2067,7 +2065,7 @@ test "emphasis and the start of a link stay between an article and its mention" 
   )
 }
 
-test "so does a line break, and both lines are shown" {
+test "a line break stays between an article and its mention, and both lines are shown" {
   expect_round_trip(
     "Acme Nimbus --article a",
     "Get an\nAcme key, or an\n\nAcme tip.\n- an\n- Acme\n",

@@ -45,7 +45,7 @@ test "a line that was taken back isn't mistaken for a skipped one that reads the
   expect rewritten.places(Lines("a c\na c\ny")) == [0, 1, none]
 }
 
-test "nor is one that a colleague has given the new name again" {
+test "a line that was taken back and given the new name again isn't mistaken for a skipped one" {
   trail = undone("a", "b", "x\n^a\ny\n^a\nz", "x\n^b\ny\nb!\nz")
   expect trail.places(Lines("x\nb\ny\nb!\nz")) == [0, none, 2, none, 4]
 }

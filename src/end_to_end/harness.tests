@@ -1,5 +1,7 @@
 // What the tests in this folder share. They run the real main against a fake wiki, on a simulated
 // machine. There's a file for each subject, and src/main.tests has those of the command line.
+//
+// In a page's text, @ always marks a mention that a rename changes. One that stays is spelled out.
 import server/scenarios { CommandResult, Peers, peer_address, run_command }
 import ../fake_wiki { FakeWiki }
 import ../link_model { Pages }
