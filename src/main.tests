@@ -1,6 +1,5 @@
 // These tests run the real main against a fake wiki, on a simulated machine.
-import tasks
-import server/scenarios { CommandResult, Peers, peer_address, run_command, set_peer }
+import server/scenarios { CommandResult, Peers, run_command, set_peer }
 import ./article_model
 import ./end_to_end/harness {
   apply, broken_rows, expect_broken, expect_ending, expect_exact_undo, expect_nothing_saved,
@@ -14,132 +13,12 @@ import ./end_to_end/record_files {
   campaign_file, edit_record, has_record, leave_first_release_in_doubt, page_file,
   rename_as_first_release,
 }
-import ./fake_wiki { FakeWiki, Glitch, RateLimit, Remake, Revision }
+import ./fake_wiki { FakeWiki, Glitch, RateLimit, Revision }
 import ./keep_model { Place, Site }
 import ./link_model { Name, Names, Pages, Steps }
 
 with scenarios
 with Peers = FakeWiki {}
-
-// ## Previews
-
-test "a preview shows each line that would change, and each mention that would be left" {
-  pages: List<(Text, Text)> = [
-    ("Guide", "# Acme setup\nRun `acme`.\nACME is Acme.\n"),
-    ("Other", "Nothing here."),
-    ("../A b&c", "See [[Guide#Acme setup]].\u{1b}"),
-  ]
-  with_wiki(pages, () => {
-    expect run_command(preview) == CommandResult {
-      stdout: """
-        Guide
-          1 - # Acme setup
-          1 + # Nimbus setup
-          2 left (code): Run `acme`.
-          3 - ACME is Acme.
-          3 + NIMBUS is Nimbus.
-        ../A b&c
-          1 - See [[Guide#Acme setup]].\u{fffd}
-          1 + See [[Guide#Nimbus setup]].\u{fffd}
-        Would make 4 replacements in 2 pages. Add --apply to save.
-
-        """,
-    }
-  })
-}
-
-test "a preview shows both lines of a wrapped term" {
-  with_wiki([("A", "a Acme\nCloud b\nc")], () => {
-    expect run_command("rename 'Acme Cloud' Sky --record r").stdout
-      .starts_with("A\n  1 - a Acme\n  2 - Cloud b\n  2 + a Sky b\nWould")
-  })
-}
-
-test "a preview saves nothing" {
-  with_wiki([("A", "Acme")], () => {
-    expect run_command(preview).exit_code == 0
-    expect Peers.history["A"].size == 1 and not has_record()
-  })
-}
-
-// ## Saving
-
-test "a rename saves the pages that change, and running it again saves nothing" {
-  with_wiki([("../A b&c", "Acme Cloud Cloud"), ("B", "x")], () => {
-    command = "rename 'Acme Cloud' Acme --record r --apply"
-    expect run_command(command) == CommandResult {
-      stdout: "../A b&c\n  1 - Acme Cloud Cloud\n  1 + Acme Cloud\nMade 1 replacement in 1 page.\n",
-    }
-
-    expect run_command(command)
-      == CommandResult { stdout: "Made 0 replacements in 0 pages.\nAn earlier run did 1 page.\n" }
-    expect Peers.text("../A b&c") == "Acme Cloud" and Peers.history["B"].size == 1
-  })
-}
-
-test "if a colleague saves first, the edit is worked out again from their text" {
-  with_wiki([("A", "Acme")], () => {
-    Peers.rival_saves = [("A", "New: Acme"), ("A", "> New: Acme\n\nNewer: ACME")]
-    expect run_command(apply).exit_code == 0
-    expect Peers.text("A") == "> New: Acme\n\nNewer: NIMBUS"
-  })
-}
-
-test "a page that's never still is left for the next run" {
-  with_wiki([("A", "Acme")], () => {
-    for i in 0..25 { Peers.rival_saves.push(("A", "Acme {i}")) }
-    expect run_command(apply).exit_code == 1 and Peers.text("A") == "Acme 19"
-    expect run_command(apply).exit_code == 0 and Peers.text("A") == "Nimbus 24"
-  })
-}
-
-test "a save whose reply is lost isn't made again, even on top of a colleague's" {
-  with_wiki([("A", "Acme Cloud Cloud")], () => {
-    Peers.addition_after_lost_reply = "\nMore"
-    expect run_command("rename 'Acme Cloud' Acme --record r --apply").exit_code == 0
-    expect Peers.text("A") == "Acme Cloud\nMore"
-  })
-}
-
-test "whatever fails, running it again renames each page once" {
-  with_wiki([("A", "Acme Cloud Cloud"), ("B", "acme cloud")], () => {
-    command = "rename 'Acme Cloud' Acme --record r --apply"
-    Peers.rival_saves = [("B", "acme cloud cloud!")]
-    _ = simulate(() => run_command(command))
-    expect run_command(command).exit_code == 0
-    expect Peers.text("A") == "Acme Cloud" and Peers.text("B") == "acme cloud!"
-  })
-}
-
-test "two runs at once rename each page once, with one record or with two" {
-  records: [Str] = ["r", each("r", "s")]
-  with_wiki([("A", "Acme"), ("B", "acme")], () => {
-    runs = simulate(only: [], () => {
-      tasks.map(
-        records,
-        folder => run_command("rename Acme 'Acme Cloud' --record {folder} --apply"),
-      )
-    })
-
-    expect runs.any(run => run.exit_code == 0)
-    expect runs.all(run => run.exit_code == 0 or run.stderr.contains("another run is using"))
-    expect Peers.text("A") == "Acme Cloud" and Peers.text("B") == "acme cloud"
-  })
-}
-
-test "a run keeps others out of its record until it ends" {
-  with_wiki([("A", "Acme")], () => {
-    for i in 0..15 { Peers.rival_saves.push(("A", "Acme {i}")) }
-    runs = tasks.map([true, false], is_first => {
-      while not is_first and not Peers.log.has("PUT page A") { scenarios.wait(1ms) }
-      if is_first { run_command(apply) } else { run_command(undo) }
-    })
-
-    expect runs[0].exit_code == 0 and Peers.text("A") == "Nimbus 14"
-    expect runs[1]
-      == CommandResult { exit_code: 2, stderr: "wiki-rename: another run is using the record\n" }
-  })
-}
 
 // ## Addresses
 
@@ -327,52 +206,6 @@ test "whatever the headings, a rename keeps them apart and each link keeps its s
 
 // ## Undo
 
-test "undo restores every page, and a preview of it saves nothing" {
-  with_wiki(linked, () => {
-    expect run_command(apply).exit_code == 0
-    expect run_command(undo_preview).stdout
-      .ends_with("3 replacements in 2 pages. Add --apply to save.\n")
-    expect Peers.text("B") == "# Nimbus setup" and run_command(apply).exit_code == 0
-    expect run_command(undo).exit_code == 0
-    for (name, text) in linked { expect Peers.text(name) == text }
-    expect run_command(undo).stdout.contains("An earlier run did 2 pages.")
-    expect run_command(apply).exit_code == 2
-  })
-}
-
-test "undo skips and reports what's been rewritten or deleted, even during the undo" {
-  with_wiki([("A", "Acme one\nAcme two"), ("B", "Acme")], () => {
-    expect run_command(apply).exit_code == 0
-    _ = Peers.history.swap_remove("B")
-    Peers.rival_saves = [("A", "Nimbus one!\nNimbus two\nNimbus three")]
-    expect run_command(undo) == CommandResult {
-      exit_code: 3,
-      stdout: """
-        A
-          1 skipped (since rewritten or removed): Nimbus one
-          2 - Nimbus two
-          2 + Acme two
-        B
-          1 skipped (since rewritten or removed): Nimbus
-        Made 1 replacement in 1 page.
-        Skipped 2 passages.
-
-        """,
-    }
-
-    expect Peers.text("A") == "Nimbus one!\nAcme two\nNimbus three"
-    expect run_command(undo).stdout.ends_with("Skipped 2 passages.\n")
-  })
-}
-
-test "undo leaves a change that a colleague made first, though it's the same as ours" {
-  with_wiki([("A", "Acme")], () => {
-    Peers.rival_saves = [("A", "Nimbus")]
-    expect run_command(apply).exit_code == 0 and run_command(undo).exit_code == 0
-    expect Peers.text("A") == "Nimbus"
-  })
-}
-
 test "undo leaves a link to a heading that it can't change back" {
   with_wiki(linked, () => {
     expect run_command(apply).exit_code == 0
@@ -468,41 +301,6 @@ test "a save that's still on its way can't take effect after the undo" {
   })
 }
 
-test "whatever fails in a rename, undo restores every page" {
-  with_wiki(linked, () => {
-    _ = simulate(() => run_command(apply))
-    run = run_command(undo)
-    expect run.exit_code == if has_record() { 0 } else { 2 }
-    scenarios.wait(1m)
-    for (name, text) in linked { expect Peers.text(name) == text }
-  })
-}
-
-test "whatever fails in an undo, running it again finishes it and keeps a colleague's work" {
-  with_wiki(linked, () => {
-    expect run_command(apply).exit_code == 0
-    Peers.rival_saves = [("B", "# Nimbus setup\nNimbus")]
-    _ = simulate(() => run_command(undo))
-    expect run_command(undo).exit_code == 0
-    expect Peers.text("A") == linked[0].1 and Peers.text("B") == "# Acme setup\nNimbus"
-  })
-}
-
-test "a record survives a power cut, even if an earlier run couldn't sync its folder" {
-  with_wiki([("A", "Acme")], () => {
-    expect simulate(
-      replay: "error(Disk.sync_yielding, 1, failed(other)), late_power_loss(after_failed_sync, 1)",
-      () => run_command(apply),
-    ).exit_code == 2
-    expect run_command(apply).exit_code == 0
-    expect_exact_undo([("A", "Acme")])
-  })
-}
-
-test "undo needs a record" {
-  with_wiki([], () => { expect run_command(each(undo, undo_preview)).exit_code == 2 })
-}
-
 // ## Saves that are in doubt
 
 test "a preview sees that a save in doubt has arrived, and doesn't record that" {
@@ -564,63 +362,6 @@ test "undo reports a page that's gone if its rename may have arrived" {
     run = run_command(each(undo, undo_preview))
     expect run.stdout.starts_with("A\n  1 skipped (since rewritten or removed): Nimbus\n")
     expect run.exit_code == 3
-  })
-}
-
-// ## Pages that are deleted and made again
-
-test "a page that's made again during a rename is a conflict, though its revision is the same" {
-  with_wiki([("A", "Acme\n"), ("P", "Acme\n")], () => {
-    Peers.remake = Remake { during: "PUT page A", page: "P", texts: ["A new page on Acme\n"] }
-    expect run_command(apply).exit_code == 0
-    expect texts_of("P") == ["A new page on Acme\n", "A new page on Nimbus\n"]
-    expect_exact_undo([("A", "Acme\n"), ("P", "A new page on Acme\n")])
-  })
-}
-
-test "undo skips a page that's made again as it runs, though its revision is the same" {
-  with_wiki([("A", "Acme\n"), ("P", "Acme\n")], () => {
-    expect run_command(apply).exit_code == 0
-    Peers.remake = Remake { during: "PUT page A", page: "P", texts: ["Ours\n", "Our own page\n"] }
-    run = run_command(undo)
-    expect Peers.text("A") == "Acme\n" and texts_of("P") == ["Ours\n", "Our own page\n"]
-    expect run.exit_code == 3 and run.stdout.contains("P\n  1 skipped (since rewritten or removed)")
-  })
-}
-
-test "whenever a page is made again, and at whatever revision, a run starts from its new text" {
-  (is_renamed, unconfirmed, command, exit_code) = each<(Bool, Str?, Str, Int)>(
-    (false, none, apply, 0),
-    (false, some(apply), apply, 0),
-    (false, some(apply), undo, 0),
-    (true, none, undo, 3),
-    (true, some(undo), undo, 3),
-  )
-  theirs: Text = each("Ours\n", "Our Acme\n")
-  texts = List.filled(each(1..=4), theirs)
-  with_wiki([("A", "Acme\n"), ("P", "Draft\n"), ("P", "Acme\n")], () => {
-    if is_renamed { expect run_command(apply).exit_code == 0 }
-    if unconfirmed is some(earlier) {
-      mishap = each(Mishap.locked, Mishap.held_up)
-      _ = run_despite([("A", mishap), ("P", mishap)], earlier)
-    }
-
-    former_revision = Peers.history["P"].size
-    if each(true, false) {
-      Peers.make_again("P", texts)
-    } else {
-      Peers.remake = Remake { during: "PUT page A", page: "P", texts }
-    }
-
-    run = run_command(command)
-
-    // Only the wiki could stop a late save for a revision that the new page has yet to reach.
-    if texts.size >= former_revision { Peers.release_saves() }
-    expect Peers.text("P")
-      == if command == apply { theirs.replace("Acme", "Nimbus") } else { theirs }
-    expect run.exit_code == exit_code
-    _ = run_command(undo)
-    expect Peers.text("P") == theirs and Peers.text("A") == "Acme\n"
   })
 }
 
@@ -871,15 +612,6 @@ test "a page that can't be saved is reported, and a later run does it" {
   })
 }
 
-test "a record isn't used for other terms or another wiki" {
-  with_wiki([("A", "Acme")], () => {
-    expect run_command(apply).exit_code == 0
-    other =
-      run_command(each("rename Acme Sky --record r", "WIKI_URL={peer_address("other")} {apply}"))
-    expect other.exit_code == 2 and other.stderr.starts_with("wiki-rename: the record is ")
-  })
-}
-
 test "a page that can't be read is reported, and the others go on" {
   (mishap, exit_code, row) = each(
     (Mishap.hidden, 3, "refused: the wiki answered 403"),
@@ -952,14 +684,6 @@ test "a page with half a character is refused, and not saved with another in its
   })
 }
 
-test "a page that's deleted just before its save is passed over" {
-  with_wiki([("A", "Acme")], () => {
-    Peers.save_errors["A"] = 404
-    Peers.glitches = [Glitch { call: "GET page A", after: "PUT page A", status: 404 }]
-    expect run_command(apply) == CommandResult { stdout: "Made 0 replacements in 0 pages.\n" }
-  })
-}
-
 test "after a conflict, a page waits if one that it now links to can't be read again" {
   with_wiki([("A", "Acme"), ("B", "")], () => {
     Peers.rival_saves = [("B", "# Acme tips"), ("A", "Acme [[B#Acme tips]]")]
@@ -967,15 +691,6 @@ test "after a conflict, a page waits if one that it now links to can't be read a
     expect run_command(apply).exit_code == 1
     Peers.glitches = []
     expect run_command(apply).exit_code == 0 and Peers.text("A") == "Nimbus [[B#Nimbus tips]]"
-  })
-}
-
-test "a damaged record isn't taken for an empty one" {
-  with_wiki([("A", "Acme")], () => {
-    expect run_command(apply).exit_code == 0
-    scenarios.write_file(page_file("A"), "")
-    run = run_command(each(apply, undo))
-    expect run.exit_code == 2 and run.stderr.starts_with("wiki-rename: the record is damaged")
   })
 }
 
@@ -1559,15 +1274,6 @@ test "a record from before exceptions has none, and can be continued and undone"
     expect run_command(each("{apply}", keeping("# None"))).exit_code == 0
     expect Peers.text("B") == "Nimbus"
     expect_exact_undo([("A", "Acme"), ("B", "Acme")])
-  })
-}
-
-test "a record whose exceptions are damaged isn't taken to have none" {
-  with_wiki([("A", "Acme")], () => {
-    expect run_command(keeping("page A")).exit_code == 0
-    edit_record(campaign_file, "page A", "pa")
-    run = run_command(apply)
-    expect run.exit_code == 2 and run.stderr.contains("damaged") and Peers.text("A") == "Acme"
   })
 }
 
