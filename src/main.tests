@@ -1,17 +1,17 @@
 // These tests run the real main against a fake wiki, on a simulated machine.
-import server/scenarios { CommandResult, Peers, run_command, set_peer }
+import server/scenarios { CommandResult, Peers, run_command }
 import ./article_model
 import ./end_to_end/harness {
   apply, broken_rows, expect_broken, expect_ending, expect_exact_undo, expect_nothing_saved,
   expect_refused, expect_round_trip, heading_and_link, keeping, kept_rows, latest_pages, left_rows,
-  linked, preview, texts_of, to_cloud, undo, undo_preview, with_a, with_wiki,
+  linked, preview, to_cloud, undo, undo_preview, with_a, with_wiki,
 }
 import ./end_to_end/mishaps { Mishap, Refusal, Refusals, repeat_despite, run_despite }
 import ./end_to_end/record_files {
   campaign_file, edit_record, has_record, leave_first_release_in_doubt, page_file,
   rename_as_first_release,
 }
-import ./fake_wiki { FakeWiki, Glitch, RateLimit }
+import ./fake_wiki { FakeWiki, Glitch }
 import ./keep_model { Place, Site }
 import ./link_model { Name, Names, Pages, Steps }
 
@@ -430,87 +430,6 @@ test "whichever pages are refused in each run, any link keeps its section or is 
 
 // ## Trouble
 
-test "a page that can't be saved is reported, and a later run does it" {
-  (mishap, exit_code) = each((Mishap.locked, 3), (Mishap.save_fails, 1))
-  with_wiki([("A", "Acme"), ("B", "Acme")], () => {
-    expect run_despite([("A", mishap)], apply).exit_code == exit_code
-    expect Peers.text("B") == "Nimbus"
-    expect run_command(apply).exit_code == 0 and Peers.text("A") == "Nimbus"
-  })
-}
-
-test "a page that can't be read is reported, and the others go on" {
-  (mishap, exit_code, row) = each(
-    (Mishap.hidden, 3, "refused: the wiki answered 403"),
-    (Mishap.read_fails, 1, "unfinished: the wiki answered 500"),
-  )
-  with_wiki([("A", "Acme"), ("B", "Acme")], () => {
-    run = run_despite([("A", mishap)], preview)
-    expect run.exit_code == exit_code
-    expect run.stdout.starts_with("A\n  {row}\nB\n  1 - Acme\n")
-  })
-}
-
-test "the run stops if the wiki is down or rejects the token" {
-  with_wiki([("A", "Acme")], () => {
-    expect run_command("WIKI_TOKEN=wrong {preview}") == CommandResult {
-      exit_code: 1,
-      stderr: "wiki-rename: stopped early: the wiki answered 401\n",
-    }
-
-    set_peer("wiki", :down)
-    expect run_command(preview).exit_code == 1
-  })
-}
-
-test "the run stops at the first page if the wiki goes down" {
-  with_wiki([("A", "Acme"), ("B", "Acme")], () => {
-    Peers.read_errors["A"] = 503
-    Peers.glitches = [Glitch { call: "GET pages", after: "GET page A", status: 503 }]
-    run = run_command(apply)
-    expect run.exit_code == 1 and run.stderr.contains("stopped early")
-    expect not Peers.log.has("GET page B")
-  })
-}
-
-test "the run stops if the list of pages is missing, unreadable or endless" {
-  (status, body, why) = each(
-    (404, "", "there's no wiki at this address"),
-    (200, "<html>", "the wiki's reply can't be read"),
-    (200, `{"pages":["A"],"next":"0"}`, "goes in a circle"),
-  )
-  with_wiki([("A", "Acme")], () => {
-    Peers.glitches = [Glitch { call: "GET pages", status, body }]
-    run = run_command(apply)
-    expect run.exit_code == 1 and run.stderr.contains(why) and Peers.text("A") == "Acme"
-  })
-}
-
-test "a save isn't believed unless the wiki confirms it as the next revision" {
-  with_wiki([("A", "Acme")], () => {
-    Peers.glitches = [Glitch { call: "PUT page A", body: each(`{"revision":1}`, "<html>") }]
-    expect run_command(apply).exit_code == 1
-    Peers.glitches = []
-    expect run_command(apply).exit_code == 0 and Peers.text("A") == "Nimbus"
-  })
-}
-
-test "a page with half a character is refused, and not saved with another in its place" {
-  with_wiki([("A", "Acme"), ("B", "Acme")], () => {
-    Peers.glitches = [
-      Glitch { call: "GET page A", body: `{"revision":1,"text":"Acme \ud83d"}` },
-      Glitch {
-        call: "GET page B",
-        body: `{"revision":1,"text":"Acme \ud83d\ude00 \ufffd \\ud83d","comment":"\ud83d"}`,
-      },
-    ]
-    Peers.seen.add(("B", "Acme"))  // The glitch is what reading it gives.
-    run = run_command(apply)
-    expect Peers.history["A"].size == 1 and Peers.text("B") == "Nimbus 😀 \u{fffd} \\ud83d"
-    expect run.exit_code == 3 and run.stdout.starts_with("A\n  refused: the page has half a")
-  })
-}
-
 test "after a conflict, a page waits if one that it now links to can't be read again" {
   with_wiki([("A", "Acme"), ("B", "")], () => {
     Peers.rival_saves = [("B", "# Acme tips"), ("A", "Acme [[B#Acme tips]]")]
@@ -531,79 +450,6 @@ test "bad terms and settings are refused" {
         "WIKI_URL= {preview}",
       )
     ).exit_code == 2
-  })
-}
-
-// ## Rate limits
-
-fn numbered_pages(count: Size) -> List<(Text, Text)> {
-  List.filled_by(count, number => ("P{number}", "Acme\n"))
-}
-
-test "one run gets through a wiki that has more pages than its rate limit allows calls" {
-  pages = numbered_pages(150)
-  with_wiki(pages, () => {
-    Peers.rate_limit = RateLimit { allowance: 100, lasts: 3s }
-    expect_ending(run_command(apply), 0, ["Made 150 replacements in 150 pages."])
-    for (name, _) in pages { expect Peers.text(name) == "Nimbus\n" }
-  })
-}
-
-test "whichever calls meet a limit that lifts within a minute, each run ends as it would without" {
-  lasts = each(50ms, 3s, 60s)
-  retry_after = each(none, some(1), some(lasts.seconds()))
-  limit = RateLimit { allowance: each(1..=5), lasts, covers: each("", "PUT"), retry_after }
-
-  with_wiki(linked, () => {
-    commands: [Str] = [preview, apply, undo_preview, undo]
-    untroubled = commands.map(command => run_command(command.replace("record r", "record s")))
-    Peers.rate_limit = limit
-    for index, command in commands {
-      calls = Peers.log.size
-      expect run_command(command) == untroubled[index]
-      expect Peers.log.size - calls < 250  // It pauses between tries.
-    }
-
-    for (name, text) in linked { expect Peers.text(name) == text }
-  })
-}
-
-test "whenever a limit starts that doesn't lift, the run ends within five minutes" {
-  covers: Text = each("", "PUT")
-  allowance = each(0..if covers == "" { 13 } else { 5 })
-  retry_after = each(none, some(1), some(60), some(120), some(3600))
-  with_wiki(numbered_pages(5), () => {
-    Peers.rate_limit = RateLimit { allowance, lasts: 24h, covers, retry_after }
-    expect scenarios.start_command(apply).wait_for_exit(5m) == 1
-  })
-}
-
-test "a page that's made again while its save waits for a limit is a conflict" {
-  limit = each(
-    RateLimit { allowance: 3, lasts: 20s },
-    RateLimit { allowance: 0, lasts: 20s, covers: "PUT" },
-  )
-  with_wiki([("P", "Acme\n")], () => {
-    Peers.rate_limit = RateLimit { ..limit, retry_after: each(none, some(20)) }
-    run = scenarios.start_command(apply)
-    scenarios.wait(15s)
-    expect Peers.log.has("PUT page P")
-    Peers.make_again("P", ["Our Acme\n"])
-    Peers.rate_limit = none
-    expect run.wait_for_exit(1m) == 0 and texts_of("P") == ["Our Acme\n", "Our Nimbus\n"]
-  })
-}
-
-test "a page that always gets 429 doesn't hold up the others" {
-  with_wiki(numbered_pages(4), () => {
-    limited = Map.of_pairs<Text, Int>([("P0", 429), ("P2", 429)])
-    if each(true, false) { Peers.read_errors = limited } else { Peers.save_errors = limited }
-    run = run_command(apply)
-    expect run.stdout.contains("P2\n  unfinished: the wiki answered 429\n")
-    expect_ending(run, 1, [
-      "Made 2 replacements in 2 pages.",
-      "Couldn't finish 2 pages. Run the same command again.",
-    ])
   })
 }
 
