@@ -40,6 +40,10 @@ pub fn keeping(file: Str, command: Str = apply) -> Text {
 pub const linked: List<(Text, Text)> = [("A", "Acme: [[B#Acme setup]]"), ("B", "# Acme setup")]
 pub const heading_and_link: List<(Text, Text)> = [("G", "# Acme\n"), ("H", "Acme: [[G#Acme]]\n")]
 
+// A wiki with a file of exceptions, whose second line has a typo and so covers nothing.
+pub const typo_pages: List<(Text, Text)> = [("A", "Acme Corp and Acme\n"), ("Changelog", "Acme\n")]
+pub const with_typo = "phrase Acme Corp\npage Chnagelog\n"
+
 pub fn texts_of(page: Str) -> List<Text> { Peers.history[page].map(revision => revision.text) }
 
 pub fn latest_pages() -> Pages { Pages { headings: Peers.text("G"), links: Peers.text("H") } }
