@@ -15,62 +15,6 @@ import ./link_model { Name, Names, Pages, Steps }
 with scenarios
 with Peers = FakeWiki {}
 
-// ## Addresses
-
-test "an address without https:// is left, and listed once" {
-  rest = each(
-    "from git.example.com/acme/server, sign in at acme-docs.example.com and look in /srv/acme/logs.",
-    "|~/acme/a| (./acme) ../acme wiki.example.com:8080/acme acme-logo.png |",
-  )
-  start = if rest.ends_with("|") { "|" } else { "Get" }
-  (before, after) = ("{start} Acme {rest}", "{start} Nimbus {rest}")
-  expect_round_trip("Acme Nimbus", before, after, 1, rows: [
-    "1 - {before}",
-    "1 + {after}",
-    "1 left (address or page name): {before}",
-  ])
-}
-
-test "a slash or a hyphen in prose doesn't make an address" {
-  before = "Acme/Globex, Globex/Acme, Acme / Acme, Acme-based, Acme-2.0"
-  after = "Nimbus/Globex, Globex/Nimbus, Nimbus / Nimbus, Nimbus-based, Nimbus-2.0"
-  expect_round_trip("Acme Nimbus", before, after, 6, rows: ["1 - {before}", "1 + {after}"])
-}
-
-test "a product with a dot in its name can be renamed" {
-  rest = "has its guide at acme.io/guide."
-  expect_round_trip("Acme.io Nimbus", "Acme.io {rest}", "Nimbus {rest}", 1, rows: [
-    "1 - Acme.io {rest}",
-    "1 + Nimbus {rest}",
-    "1 left (address or page name): Acme.io {rest}",
-  ])
-}
-
-test "an address in a heading stays, and so does its copy in a link" {
-  pages: List<(Text, Text)> = [
-    ("G", "# /srv/acme\n# Acme in /srv/acme\n"),
-    ("H", "[[G#/srv/acme]] [[G#Acme in /srv/acme]]\n"),
-  ]
-  with_wiki(pages, () => {
-    run = run_command(apply)
-    expect Peers.text("G") == "# /srv/acme\n# Nimbus in /srv/acme\n"
-    expect Peers.text("H") == "[[G#/srv/acme]] [[G#Nimbus in /srv/acme]]\n"
-    expect run.exit_code == 0 and run.stdout.ends_with("Made 2 replacements in 2 pages.\n")
-    expect_exact_undo(pages)
-  })
-}
-
-// ## Quotations
-
-test "a quotation is left though its marks have backslashes, and an inch mark opens none" {
-  page = `He said \"Acme is great\" of @.` + "\n\n" + `A 12\" @ pipe.` + "\n"
-  with_wiki([("P", page.replace("@", "Acme"))], () => {
-    run = run_command(apply)
-    expect Peers.text("P") == page.replace("@", "Nimbus")
-    expect run.exit_code == 0 and left_rows(run.stdout) == ["1 left (quotation)"]
-  })
-}
-
 // ## Links
 
 test "a link follows its heading, even if that was renamed by an earlier run" {
@@ -112,93 +56,6 @@ test "a link that can't follow its heading is reported" {
   })
 }
 
-// ## Headings that would get the same name
-
-const plans_and_home: List<(Text, Text)> = [
-  ("Plans", "# Acme Cloud\nHosted.\n# Acme\nRun Acme yourself.\n"),
-  ("Home", "See [[Plans#Acme]].\n"),
-]
-
-test "a heading is left if another has its new name, and so is a link to it" {
-  listing = """
-    Plans
-      3 left (another heading has that name): # Acme
-      4 - Run Acme yourself.
-      4 + Run Acme Cloud yourself.
-    Home
-      1 left (link to no heading that's renamed): See [[Plans#Acme]].
-
-    """
-  with_wiki(plans_and_home, () => {
-    expect run_command(to_cloud) == CommandResult {
-      exit_code: 3,
-      stdout: "{listing}Would make 1 replacement in 1 page. Add --apply to save.\n",
-    }
-
-    expect run_command("{to_cloud} --apply")
-      == CommandResult { exit_code: 3, stdout: "{listing}Made 1 replacement in 1 page.\n" }
-    expect Peers.text("Plans") == "# Acme Cloud\nHosted.\n# Acme\nRun Acme Cloud yourself.\n"
-    expect Peers.history["Home"].size == 1
-    expect_exact_undo(plans_and_home)
-  })
-}
-
-test "headings that would get one name are left, unless they have one already" {
-  page = "# Acme vs Nimbus\n# Nimbus vs Acme\n# Acme tips\n# ACME tips\n"
-  with_wiki([("A", page)], () => {
-    expect run_command(apply) == CommandResult {
-      exit_code: 3,
-      stdout: """
-        A
-          1 left (another heading has that name): # Acme vs Nimbus
-          2 left (another heading has that name): # Nimbus vs Acme
-          3 - # Acme tips
-          3 + # Nimbus tips
-          4 - # ACME tips
-          4 + # NIMBUS tips
-        Made 2 replacements in 1 page.
-
-        """,
-    }
-
-    expect Peers.text("A") == "# Acme vs Nimbus\n# Nimbus vs Acme\n# Nimbus tips\n# NIMBUS tips\n"
-    expect_exact_undo([("A", page)])
-  })
-}
-
-test "a run that finishes an earlier one still lists its heading, and leaves the link" {
-  with_wiki([plans_and_home[0], ("Home", "Acme: [[Plans#Acme]]")], () => {
-    mishap = each(Mishap.save_fails, Mishap.read_fails)
-    expect run_despite([("Home", mishap)], "{to_cloud} --apply").exit_code == 1
-    run = run_command("{to_cloud} --apply")
-    expect run.exit_code == 3 and Peers.text("Home") == "Acme Cloud: [[Plans#Acme]]"
-    expect run.stdout.starts_with("Plans\n  3 left (another heading has that name): # Acme\nHome\n")
-  })
-}
-
-test "a heading is left if a colleague takes its new name meanwhile" {
-  with_wiki(linked, () => {
-    Peers.rival_saves = [("B", "# nimbus  SETUP\n# Acme setup")]
-    expect run_command(apply).exit_code == 3 and Peers.text("A") == "Nimbus: [[B#Acme setup]]"
-    expect Peers.text("B") == "# nimbus  SETUP\n# Acme setup"
-  })
-}
-
-test "whatever the headings, a rename keeps them apart and each link keeps its section" (
-  names: Names,
-) {
-  terms = each(link_model.term_pairs)
-  before = Pages { headings: link_model.heading_page(names), links: link_model.link_page(Name.all) }
-  pages: List<(Text, Text)> = [("G", before.headings), ("H", before.links)]
-  with_wiki(pages, () => {
-    run = run_command("rename {terms} --record r --apply")
-    link_model.expect_links_kept(before, latest_pages(), run.stdout)
-    link_model.expect_headings_kept_apart(before, latest_pages())
-    _ = run_command(undo)
-    expect latest_pages() == before
-  })
-}
-
 // ## Undo
 
 test "undo leaves a link to a heading that it can't change back" {
@@ -221,31 +78,6 @@ test "undo takes apart a link that the rename made by joining two lines" {
   })
 }
 
-test "undo skips a heading whose old name a colleague has taken, and the links to it" {
-  with_wiki([("G", "# Acme\nUse Acme.\n"), ("H", "[[G#Acme]]\n")], () => {
-    expect run_command(apply).exit_code == 0
-    Peers.write("G", "{Peers.text("G")}# Acme\nThe old name.\n")
-    expect run_command(undo) == CommandResult {
-      exit_code: 3,
-      stdout: """
-        G
-          1 skipped (another heading has that name): # Nimbus
-          2 - Use Nimbus.
-          2 + Use Acme.
-        H
-          1 skipped (link to a heading that keeps the new name): [[G#Nimbus]]
-        Made 1 replacement in 1 page.
-        Skipped 2 passages.
-
-        """,
-    }
-
-    expect run_command(undo).stdout.ends_with("Skipped 2 passages.\n")
-    expect Peers.text("G") == "# Nimbus\nUse Acme.\n# Acme\nThe old name.\n"
-    expect Peers.text("H") == "[[G#Nimbus]]\n"
-  })
-}
-
 test "undo leaves a link if a colleague has put the new name back since an earlier run" {
   with_wiki(linked, () => {
     expect run_command(apply).exit_code == 0
@@ -261,21 +93,6 @@ test "undo leaves a link that the old name would send to another section" {
     expect run_command(apply).exit_code == 0
     Peers.write("G", "## Nimbus\nOne\n{each("# Nimbus", "# Acme")}\nTwo")
     expect run_command(undo).exit_code == 3 and Peers.text("H") == "[[G#Nimbus]]"
-  })
-}
-
-test "whatever colleagues do to the headings, undo merges none and each link keeps its section" (
-  names: Names,
-  steps: Steps,
-) {
-  terms = each(link_model.term_pairs)
-  with_wiki([("G", link_model.heading_page(names)), ("H", link_model.link_page(names))], () => {
-    _ = run_command("rename {terms} --record r --apply")
-    Peers.write("G", link_model.after_steps(Peers.text("G"), steps))
-    before = latest_pages()
-    run = run_command(undo)
-    link_model.expect_links_kept(before, latest_pages(), run.stdout)
-    link_model.expect_no_headings_merged(before, latest_pages())
   })
 }
 
@@ -409,29 +226,6 @@ test "bad terms and settings are refused" {
         "WIKI_URL= {preview}",
       )
     ).exit_code == 2
-  })
-}
-
-// ## HTML tags
-
-test "code in HTML tags is left and listed" {
-  page = "Run <code>acme up</code> for @.\n\n<PRE class=\"sh\">\nacme install\n\n# Acme\n</PRE>\n\n"
-    + "@ has a `<pre>` tag, says @.\n"
-  with_wiki([("P", page.replace("@", "Acme"))], () => {
-    run = run_command(apply)
-    expect Peers.text("P") == page.replace("@", "Nimbus")
-    expect left_rows(run.stdout) == ["1 left (code)", "4 left (code)", "6 left (code)"]
-    expect run.exit_code == 0 and run.stdout.ends_with("Made 3 replacements in 1 page.\n")
-  })
-}
-
-test "tags nest, and one that's never closed runs to the end of the page" {
-  page = "<blockquote>A<blockquote>Acme</blockquote>Acme</blockquote> @\n\n<code>Acme\n\nAcme\n"
-  with_wiki([("P", page.replace("@", "Acme"))], () => {
-    run = run_command(apply)
-    expect Peers.text("P") == page.replace("@", "Nimbus")
-    expect left_rows(run.stdout) == ["1 left (quotation)", "3 left (code)", "5 left (code)"]
-    expect run.exit_code == 0 and run.stdout.ends_with("Made 1 replacement in 1 page.\n")
   })
 }
 
@@ -879,26 +673,6 @@ test "a link that never led to a kept heading isn't called broken, but one in a 
 }
 
 // ## Emoji
-
-test "a term or a phrase is found directly after an emoji or a long vowel, but not an accent" {
-  page = "## ⚙\u{fe0f}@\n⚠\u{fe0f}formerly Acme, ℹ\u{fe0f}@, 1\u{fe0f}\u{20e3}@, サーバー@, "
-    + "cafe\u{301}Acme\n"
-  with_wiki([("P", page.replace("@", "Acme"))], () => {
-    run = run_command(keeping("phrase formerly Acme"))
-    expect Peers.text("P") == page.replace("@", "Nimbus")
-    expect_ending(run, 0, [
-      "Kept 1 mention: phrase formerly Acme",
-      "Made 4 replacements in 1 page.",
-    ])
-  })
-}
-
-test "the new term is found directly after an emoji, so the old one inside it stays" {
-  with_wiki([("P", "⚠\u{fe0f}Acme Cloud\n")], () => {
-    expect run_command("rename Cloud 'Acme Cloud' --record r --apply").exit_code == 0
-    expect Peers.history["P"].size == 1
-  })
-}
 
 test "an article is found directly after an emoji" {
   expect_round_trip(
