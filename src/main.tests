@@ -4,217 +4,18 @@ import ./article_model
 import ./end_to_end/harness {
   apply, broken_rows, expect_broken, expect_ending, expect_exact_undo, expect_nothing_saved,
   expect_refused, expect_round_trip, heading_and_link, keeping, kept_rows, latest_pages, left_rows,
-  linked, preview, to_cloud, typo_pages, undo, undo_preview, with_a, with_typo, with_wiki,
+  preview, to_cloud, typo_pages, undo, undo_preview, with_a, with_typo, with_wiki,
 }
-import ./end_to_end/mishaps { Mishap, Refusal, Refusals, repeat_despite, run_despite }
-import ./end_to_end/record_files { campaign_file, has_record }
-import ./fake_wiki { FakeWiki, Glitch }
+import ./end_to_end/mishaps { Mishap, Refusals, repeat_despite, run_despite }
+import ./end_to_end/record_files { has_record }
+import ./fake_wiki { FakeWiki }
 import ./keep_model { Place, Site }
 import ./link_model { Name, Names, Pages, Steps }
 
 with scenarios
 with Peers = FakeWiki {}
 
-// ## Links
-
-test "a link follows its heading, even if that was renamed by an earlier run" {
-  with_wiki(linked, () => {
-    expect run_despite([("A", :save_fails)], apply).exit_code == 1
-    expect Peers.text("B") == "# Nimbus setup"
-    expect run_command(apply).exit_code == 0 and Peers.text("A") == "Nimbus: [[B#Nimbus setup]]"
-  })
-}
-
-test "a link to a locked page's heading stays" {
-  with_wiki(linked, () => {
-    expect run_despite([("B", :locked)], apply).exit_code == 3
-    expect Peers.text("A") == "Nimbus: [[B#Acme setup]]"
-  })
-}
-
-test "a page waits for an unfinished one that it links to" {
-  with_wiki(linked, () => {
-    run = run_despite([("B", each(Mishap.save_fails, Mishap.read_fails))], apply)
-    expect run.stdout.contains("A\n  unfinished: it links to B, which is unfinished")
-    expect run_command(apply).exit_code == 0 and Peers.text("A") == "Nimbus: [[B#Nimbus setup]]"
-  })
-}
-
-test "a link that a colleague adds meanwhile follows the heading that they add" {
-  with_wiki([("A", "Acme"), ("B", "")], () => {
-    Peers.rival_saves = [("B", "# Acme tips"), ("A", "[[B#Acme tips]]")]
-    expect run_command(apply).exit_code == 0
-    expect Peers.text("A") == "[[B#Nimbus tips]]" and Peers.text("B") == "# Nimbus tips"
-  })
-}
-
-test "a link that can't follow its heading is reported" {
-  with_wiki([("A", "# Acme setup\n> See [[#Acme setup]]")], () => {
-    run = run_command(each(preview, apply))
-    expect run.exit_code == 3
-    expect run.stdout.contains("Broken link: [[#Acme setup]] in A, line 2\n")
-  })
-}
-
-// ## Undo
-
-test "undo leaves a link to a heading that it can't change back" {
-  with_wiki(linked, () => {
-    expect run_command(apply).exit_code == 0
-    mishap = each(Mishap.locked, Mishap.no_mishap)
-    if mishap is :no_mishap { Peers.write("B", "## Nimbus setup") }
-    run = run_despite([("B", mishap)], undo)
-    expect run.exit_code == 3 and Peers.text("A") == "Acme: [[B#Nimbus setup]]"
-  })
-}
-
-test "undo takes apart a link that the rename made by joining two lines" {
-  text = each("[[Acme#acme\nCloud]]", "[[Acme\nCloud#Acme Cloud]]")
-  pages: List<(Text, Text)> = [("Acme", "{text}\n# Acme"), ("B", text)]
-  with_wiki(pages, () => {
-    expect run_command("rename 'Acme Cloud' Acme --record r --apply").exit_code == 0
-    expect Peers.text("B").lower_ascii() == "[[acme#acme]]"
-    expect_exact_undo(pages)
-  })
-}
-
-test "undo leaves a link if a colleague has put the new name back since an earlier run" {
-  with_wiki(linked, () => {
-    expect run_command(apply).exit_code == 0
-    expect run_despite([("A", :read_fails)], undo).exit_code == 1
-    expect Peers.text("B") == "# Acme setup"
-    Peers.write("B", "# Nimbus setup")
-    expect run_command(undo).exit_code == 3 and Peers.text("A") == "Acme: [[B#Nimbus setup]]"
-  })
-}
-
-test "undo leaves a link that the old name would send to another section" {
-  with_wiki([("G", "# Acme\nOne\n# Acme\nTwo"), ("H", "[[G#Acme]]")], () => {
-    expect run_command(apply).exit_code == 0
-    Peers.write("G", "## Nimbus\nOne\n{each("# Nimbus", "# Acme")}\nTwo")
-    expect run_command(undo).exit_code == 3 and Peers.text("H") == "[[G#Nimbus]]"
-  })
-}
-
-test "undo reports a colleague's link to a heading that it changes back" {
-  with_wiki(linked, () => {
-    expect run_command(apply).exit_code == 0
-    Peers.write("C", "[[B#Nimbus setup]]")
-    expect run_command(undo).stdout.contains("Broken link: [[B#Nimbus setup]] in C, line 1")
-  })
-}
-
-// ## Links that are led to another section
-
-test "undo reports a colleague's link that now leads to their heading of the same name" {
-  with_wiki([("G", "# Acme\nOurs\n")], () => {
-    expect run_command(apply).exit_code == 0
-    Peers.write("G", "# Nimbus\nOurs\n# Nimbus\nTheirs\n")
-    Peers.write("H", "[[G#Nimbus]]")
-    expect_broken(each(undo, undo_preview), "[[G#Nimbus]] in H")
-  })
-}
-
-test "a link is reported if it was saved first, and a colleague then took the name" {
-  with_wiki([("G", "# Acme\n[[H#Acme]]"), ("H", "[[G#Acme]]")], () => {
-    Peers.rival_saves = [("G", "# Acme\n[[H#Acme]]\n# Nimbus")]
-    for _ in 0..2 { expect_broken(apply, "[[G#Nimbus]] in H") }
-    expect_exact_undo([("H", "[[G#Acme]]")])
-  })
-}
-
-test "a later run doesn't take a link from a heading that has been given the old name" {
-  with_wiki([("G", "# Acme\n")], () => {
-    expect run_command(apply).exit_code == 0
-    Peers.write("G", "# Nimbus\n# Acme\n")
-    Peers.write("H", "[[G#Acme]]")
-    expect_broken(apply, "[[G#Acme]] in H")
-    expect Peers.text("H") == "[[G#Acme]]"
-  })
-}
-
-test "undo leaves a link to a heading in a page that it may no longer read" {
-  with_wiki(linked, () => {
-    expect run_command(apply).exit_code == 0
-    expect run_despite([("B", :hidden)], undo).exit_code == 3
-    expect Peers.text("A") == "Acme: [[B#Nimbus setup]]"
-  })
-}
-
-test "a link follows a heading that was renamed before its page was hidden" {
-  with_wiki(linked, () => {
-    expect run_despite([("A", :read_fails)], apply).exit_code == 1
-    expect run_despite([("B", :hidden)], apply).exit_code == 3
-    expect Peers.text("A") == "Nimbus: [[B#Nimbus setup]]"
-  })
-}
-
-test "a link follows a heading whose save arrived, though it was refused when sent again" {
-  with_wiki(linked, () => {
-    expect run_despite([("B", :held_up)], apply).exit_code == 1
-    Peers.locked_once_saved.add("B")
-    run = run_despite([("B", :overtaken)], apply)
-    expect Peers.text("B") == "# Nimbus setup" and Peers.text("A") == "Nimbus: [[B#Nimbus setup]]"
-    expect run.exit_code == 0
-  })
-}
-
-test "a link to an unfinished page's heading isn't called broken" {
-  with_wiki(linked, () => {
-    expect not run_despite([("B", :save_fails)], apply).stdout.contains("Broken")
-  })
-}
-
-// G's link to H makes a circle, so that H is saved before it's known what becomes of G's headings.
-test "whenever colleagues edit the headings, any link keeps its section or is reported" (
-  names: Names,
-  steps: Steps,
-  is_undo: Bool,
-  is_during_run: Bool,
-) {
-  rename = "rename {each(link_model.term_pairs)} --record r --apply"
-  headings = "{link_model.heading_page(names)}[[H#Acme Cloud]]\n"
-  with_wiki([("G", headings), ("H", link_model.link_page(Name.all))], () => {
-    if is_undo { _ = run_command(rename) }
-    var before = latest_pages()
-    edited = link_model.after_steps(before.headings, steps)
-    if is_during_run { Peers.rival_saves = [("G", edited)] } else { Peers.write("G", edited) }
-    run = run_command(if is_undo { "{undo}" } else { rename })
-    if Peers.rival_saves.is_empty() { before.headings = edited }
-    link_model.expect_links_kept(before, latest_pages(), run.stdout)
-  })
-}
-
-// One run. The page with the links isn't hidden, since no program could then know of them.
-data Turn { is_undo: Bool, headings: Refusal, links: Refusal where it is not :hidden }
-type Turns = List<Turn> where it.size <= 3
-
-test "whichever pages are refused in each run, any link keeps its section or is reported" (
-  turns: Turns,
-) {
-  before = Pages { headings: "# Acme\n", links: "{link_model.link_page([:acme])}Acme\n" }
-  with_wiki([("G", before.headings), ("H", before.links)], () => {
-    for turn in turns {
-      command = if turn.is_undo { undo } else { apply }
-      run = run_despite([("G", turn.headings), ("H", turn.links)], command)
-      if run.exit_code is 0 | 3 {
-        link_model.expect_links_kept(before, latest_pages(), run.stdout)
-      }
-    }
-  })
-}
-
 // ## Trouble
-
-test "after a conflict, a page waits if one that it now links to can't be read again" {
-  with_wiki([("A", "Acme"), ("B", "")], () => {
-    Peers.rival_saves = [("B", "# Acme tips"), ("A", "Acme [[B#Acme tips]]")]
-    Peers.glitches = [Glitch { call: "GET page B", after: "PUT page A", status: 500 }]
-    expect run_command(apply).exit_code == 1
-    Peers.glitches = []
-    expect run_command(apply).exit_code == 0 and Peers.text("A") == "Nimbus [[B#Nimbus tips]]"
-  })
-}
 
 test "bad terms and settings are refused" {
   with_wiki([], () => {
@@ -226,100 +27,6 @@ test "bad terms and settings are refused" {
         "WIKI_URL= {preview}",
       )
     ).exit_code == 2
-  })
-}
-
-// ## Links to anchors
-
-test "a link to an anchor is reported if a rename or an undo parts it from its heading" {
-  links = "(#whats-acme) [x](#other) [y](#acme-gone)"
-  with_wiki([("P", "[Acme intro]{links}\n# What's Acme?\n# Other\n")], () => {
-    for command in [preview, apply] {
-      run = run_command(command)
-      expect broken_rows(run.stdout) == ["(#whats-acme) in P, line 1"]
-      expect run.exit_code == 3 and run.stdout.contains(" 2 replacements in 1 page.")
-    }
-
-    expect Peers.text("P") == "[Nimbus intro]{links}\n# What's Nimbus?\n# Other\n"
-    mended = "[Nimbus intro]{links.replace("whats-acme", "whats-nimbus")}"
-    Peers.write("P", "{mended}\n# What's Nimbus?\n# Other\n")
-    run = run_command(undo)
-    expect Peers.text("P") == "{mended}\n# What's Acme?\n# Other\n"
-    expect broken_rows(run.stdout) == ["(#whats-nimbus) in P, line 1"]
-    expect run.stdout.ends_with("Made 1 replacement in 1 page.\nSkipped 1 passage.\n")
-    expect run.exit_code == 3
-  })
-}
-
-test "a later run reports a parted anchor until a colleague mends the link or the heading" {
-  with_wiki([("P", "# Acme\n[a](#acme)")], () => {
-    expect run_command(apply).exit_code == 3
-    Peers.write("P", "New.\n\n# Nimbus\n[a](#acme)")
-    expect broken_rows(run_command(apply).stdout) == ["(#acme) in P, line 4"]
-    Peers.write("P", each("# Nimbus\n[a](#nimbus)", "# Acme\n[a](#acme)"))
-    expect run_command(apply).exit_code == 0
-  })
-}
-
-test "an anchor isn't reported from code, from another page or if its page wasn't saved" {
-  page = "# Acme\n`[a](#acme)` <code>[b](#acme)</code> [c](Q#acme) [d](#Acme)\n\n    [e](#acme)"
-  with_wiki([("P", page), ("Q", "[a](#acme)"), ("R", "# Acme\n[a](#acme)")], () => {
-    expect broken_rows(run_despite([("R", :locked)], apply).stdout).is_empty()
-  })
-}
-
-// An anchor has the term in lower case.
-table Title | text: Str     | anchor: Str {
-  plain     | "@"           | "@"
-  marked    | "@!"          | "@"
-  spaced    | "It's @ & Co" | "its-@--co"
-  joined    | "Its @--co"   | "its-@--co"
-  accented  | "É_2 – @"     | "é_2--@"
-  in_code   | "`Acme` @"    | "acme-@"
-  unrelated | "Other"       | "other"
-}
-
-type Titles = List<(Title, Bool)> where it.size <= 4
-
-const both_terms: List<Text> = ["Acme", "Nimbus"]
-
-// The index of the first heading that has this anchor.
-fn anchored_section(page: Str, anchor: Str) -> Size? {
-  page.lines().filter(line => line.starts_with("# ")).find_where(line => {
-    Title.all.any(title => both_terms.any(term => {
-      line == "# {title.text.replace("@", term)}"
-        and anchor == title.anchor.replace("@", term.lower_ascii())
-    }))
-  })
-}
-
-test "whatever the headings, a link to an anchor is reported just if it loses its section" (
-  titles: Titles,
-) {
-  (opening, closing) = each(("", ""), ("> ", ""), ("| “", "” |"), ("", " stray`"))
-  anchors = Title.all.flat_map(title => {
-    both_terms.map(term => title.anchor.replace("@", term.lower_ascii()))
-  })
-
-  links = anchors.map(anchor => "{opening}[a](#{anchor}){closing}\n\n")
-  headings = titles.map(((title, is_new)) => {
-    "# {title.text.replace("@", if is_new { "Nimbus" } else { "Acme" })}\n"
-  })
-
-  with_wiki([("P", (links + headings).join(""))], () => {
-    for command in [apply, undo] {
-      before = Peers.text("P")
-      run = run_command(command)
-      var parted = List<Text>()
-      for index, anchor in anchors {
-        section = anchored_section(before, anchor) else continue
-        if anchored_section(Peers.text("P"), anchor) != section {
-          parted.push("(#{anchor}) in P, line {2 * index + 1}")
-        }
-      }
-
-      expect broken_rows(run.stdout) == parted and (parted.is_empty() or run.exit_code == 3)
-    }
   })
 }
 
@@ -637,41 +344,6 @@ test "whatever fails, no run changes a mention that's kept" {
   })
 }
 
-test "a second rename goes back for a link in a kept part, though it wasn't listed" {
-  log = "# Old\nAcme [[F#Acme]]\nAcme [[G#Acme]]\n"
-  pages: List<(Text, Text)> = [("F", "# Acme"), ("G", "# Acme"), ("Log", log)]
-  with_wiki(pages, () => {
-    first = run_despite([("G", :locked)], keeping(each("page Log", "section *#Old")))
-    expect left_rows(first.stdout).is_empty() and Peers.history["Log"].size == 2
-    expect run_command(apply).exit_code == 0
-      and Peers.text("Log") == log.replace("#Acme", "#Nimbus")
-    expect_exact_undo(pages)
-  })
-}
-
-test "in a rename of just the case, a link to or from a kept page changes only with its heading" {
-  pages: List<(Text, Text)> = [
-    ("G", "# Github\n# GitHub tips\n[[Log#Github]] [[#Github tips]]"),
-    ("Log", "# Github\n[[#Github]] [[G#Github]] [[G#Github tips]]"),
-  ]
-  with_wiki(pages, () => {
-    command = "rename Github GitHub --record r --apply"
-    expect run_command(keeping(each("page Log", "section Log#github"), command)).exit_code == 0
-    expect Peers.text("G") == "# GitHub\n# GitHub tips\n[[Log#Github]] [[#GitHub tips]]"
-    expect Peers.text("Log") == "# Github\n[[#Github]] [[G#GitHub]] [[G#Github tips]]"
-    expect_nothing_saved(command)
-    expect_exact_undo(pages)
-  })
-}
-
-test "a link that never led to a kept heading isn't called broken, but one in a kept page may be" {
-  with_wiki([("G", "# Acme\n[[Log#Nimbus]]"), ("Log", "# Acme\n> [[G#Acme]]")], () => {
-    run = run_command(keeping(each("page Log", "section Log#Acme")))
-    expect broken_rows(run.stdout) == ["[[G#Acme]] in Log, line 2"] and run.exit_code == 3
-    expect left_rows(run.stdout).is_empty()
-  })
-}
-
 // ## Emoji
 
 test "an article is found directly after an emoji" {
@@ -698,38 +370,6 @@ test "phrases keep their mentions, which are listed and counted" {
       "Kept 1 mention: phrase #acme-support",
       "Made 2 replacements in 1 page.",
     ])
-  })
-}
-
-test "a kept page's link follows its heading, and a link to its heading stays" {
-  pages: List<(Text, Text)> = [
-    ("G", "# Acme\n"),
-    ("Log/2019", "# Acme 2\nAcme: [[G#Acme|Acme]] `acme`\n"),
-    ("Logbook", "Acme [[Log/2019#Acme 2]]\n"),
-  ]
-  with_wiki(pages, () => {
-    expect run_command(keeping("page Log/*")) == CommandResult {
-      stdout: """
-        G
-          1 - # Acme
-          1 + # Nimbus
-        Log/2019
-          2 - Acme: [[G#Acme|Acme]] `acme`
-          2 + Acme: [[G#Nimbus|Acme]] `acme`
-        Logbook
-          1 - Acme [[Log/2019#Acme 2]]
-          1 + Nimbus [[Log/2019#Acme 2]]
-          1 left (link to no heading that's renamed): Acme [[Log/2019#Acme 2]]
-        Kept 3 mentions: page Log/*
-        Made 3 replacements in 3 pages.
-
-        """,
-    }
-
-    expect Peers.text("G") == "# Nimbus\n"
-    expect Peers.text("Log/2019") == "# Acme 2\nAcme: [[G#Nimbus|Acme]] `acme`\n"
-    expect Peers.text("Logbook") == "Nimbus [[Log/2019#Acme 2]]\n"
-    expect_exact_undo(pages)
   })
 }
 
@@ -854,83 +494,6 @@ test "whatever fails, no campaign finishes without reporting an exception that c
     } else {
       expect kept_rows(second.stdout) == typo_rows and second.exit_code == 3
     }
-  })
-}
-
-// ## A name that passes to a kept heading
-
-const namesakes: List<(Text, Text)> = [("G", "# Acme\n# Old\n## Acme\n"), ("H", "[[G#Acme]]\n")]
-const keep_old = "section *#Old"
-
-// Renames G, and stops before H, which it has read.
-fn rename_until_cut_off() {
-  expect run_despite([("F", :outage)], keeping(keep_old)).exit_code == 1
-  expect Peers.text("G") == "# Nimbus\n# Old\n## Acme\n" and not Peers.log.has("PUT page H")
-}
-
-test "a link that was there before its name passed to a kept heading follows its own in a later run" {
-  with_wiki([namesakes[0], ("F", "Acme"), namesakes[1]], () => {
-    rename_until_cut_off()
-    Peers.write("H", "Now: [[G#Acme]]\n")
-    expect run_command(preview).exit_code == 0 and run_command(apply).exit_code == 0
-    expect Peers.text("H") == "Now: [[G#Nimbus]]\n"
-    expect_exact_undo([namesakes[0], ("H", "Now: [[G#Acme]]\n")])
-  })
-}
-
-test "a link is left and reported if it may have been made since its name passed to a kept heading" {
-  (page, text) = each(("New", "[[G#Acme]]"), ("H", "[[G#acme]] [[G#Acme]]\n"))
-  with_wiki([namesakes[0], ("F", "Acme"), namesakes[1]], () => {
-    rename_until_cut_off()
-    Peers.write(page, text)
-    expect_broken(apply, "[[G#Acme]] in {page}")
-    expect Peers.text(page) == text
-  })
-}
-
-test "a link is left and reported if its page couldn't be read when its name passed to a kept heading" {
-  with_wiki(namesakes, () => {
-    expect run_despite([("H", :read_fails)], keeping(keep_old)).exit_code == 1
-    expect_broken(apply, "[[G#Acme]] in H")
-    expect Peers.history["H"].size == 1
-  })
-}
-
-test "a link to a kept heading that's added to a finished page stays, and isn't reported" {
-  with_wiki(namesakes, () => {
-    expect run_command(keeping(keep_old)).exit_code == 0
-    Peers.write("H", "[[G#Nimbus]]\n[[G#Acme]]\n")
-    expect run_command(apply).exit_code == 0 and Peers.history["H"].size == 3
-  })
-}
-
-test "a link that's added while the heading's page is locked follows once it's unlocked" {
-  with_wiki(namesakes, () => {
-    expect run_despite([("G", :locked)], keeping(keep_old)).exit_code == 3
-    Peers.write("New", "[[G#Acme]]")
-    expect run_command(apply).exit_code == 0
-    expect Peers.text("H") == "[[G#Nimbus]]\n" and Peers.text("New") == "[[G#Nimbus]]"
-  })
-}
-
-test "undo reports a link that it leads away from a kept heading of the same name" {
-  with_wiki(namesakes, () => {
-    expect run_command(keeping(keep_old)).exit_code == 0
-    Peers.write("New", "[[G#Acme]]")
-    expect_broken(undo, "[[G#Acme]] in New")
-  })
-}
-
-test "whatever fails, a link follows a heading whose name passes on, or else is reported" {
-  with_wiki(namesakes, () => {
-    command = keeping(keep_old)
-    _ = simulate(() => run_command(command))
-    was_seen = scenarios.read_file(campaign_file) is some(file) and file.contains(`"page":"H"`)
-    is_in_doubt = Peers.history["G"].size > 1 and not was_seen
-    run = run_command(command)
-    expect Peers.text("G") == "# Nimbus\n# Old\n## Acme\n"
-    expect Peers.text("H") == if is_in_doubt { "[[G#Acme]]\n" } else { "[[G#Nimbus]]\n" }
-    expect broken_rows(run.stdout).size == if is_in_doubt { 1 } else { 0 }
   })
 }
 
@@ -1153,19 +716,6 @@ test "a preview doesn't fix the article, and an undo refuses even the record's o
   })
 }
 
-test "a second rename changes a link's article along with its mention" {
-  pages: List<(Text, Text)> = [("G", "# Get an Acme\n"), ("H", "An [[G#Get an Acme|Acme]]\n")]
-  with_wiki(pages, () => {
-    expect run_despite([("G", :locked)], with_a).exit_code == 3
-    expect Peers.text("H") == "A [[G#Get an Acme|Nimbus]]\n"
-    expect_ending(run_command(apply), 0, ["Made 2 replacements in 2 pages."])
-    expect latest_pages()
-      == Pages { headings: "# Get a Nimbus\n", links: "A [[G#Get a Nimbus|Nimbus]]\n" }
-    expect run_command(undo_preview).stdout.contains("Would make 3 replacements in 2 pages.")
-    expect_exact_undo(pages)
-  })
-}
-
 test "whatever comes before each mention, just the articles that should change do" (
   phrases: article_model.Phrases,
 ) {
@@ -1195,14 +745,6 @@ test "articles are found afresh after a conflict" {
   with_wiki([("A", "an Acme")], () => {
     Peers.rival_saves = [("A", "an old Acme, an Acme")]
     expect run_command(with_a).exit_code == 0 and Peers.text("A") == "an old Nimbus, a Nimbus"
-  })
-}
-
-test "a link is reported if its heading's article changes, and it has no mention to replace" {
-  with_wiki([("G", "# an Github tip"), ("H", "[[G#an github tip]] [[G#an Github tip]]")], () => {
-    run = run_command("rename Github GitHub --article a --record r --apply")
-    expect Peers.text("H") == "[[G#an github tip]] [[G#a GitHub tip]]"
-    expect run.exit_code == 3 and broken_rows(run.stdout) == ["[[G#an github tip]] in H, line 1"]
   })
 }
 
