@@ -159,6 +159,27 @@ test "a mention counts once under each exception that covers it, even on a locke
   })
 }
 
+test "an exception that's given twice gets two Kept lines, and emphasis only splits it at a space" {
+  with_wiki([("P", "Acme, Inc. and **Acme**, Inc.\n")], () => {
+    run = run_command(keeping("phrase Acme, Inc.\n".repeat(2)))
+    expect run.exit_code == 0 and Peers.text("P") == "Acme, Inc. and **Nimbus**, Inc.\n"
+    expect kept_rows(run.stdout)
+      == ["Kept 1 mention: phrase Acme, Inc.", "Kept 1 mention: phrase Acme, Inc."]
+  })
+}
+
+test "a run that leaves a page unfinished prints the Kept lines, so the next one doesn't" {
+  with_wiki([("A", "Acme\n"), ("B", "Acme\n")], () => {
+    command = keeping("page Chnagelog")
+    first = run_despite([("B", :save_fails)], command)
+    expect first.exit_code == 1 and Peers.text("A") == "Nimbus\n"
+    expect kept_rows(first.stdout) == ["Kept 0 mentions: page Chnagelog"]
+    second = run_command(command)
+    expect second.exit_code == 0 and Peers.text("B") == "Nimbus\n"
+    expect kept_rows(second.stdout).is_empty()
+  })
+}
+
 test "a page is counted as it was before its save, and the run goes ahead despite a typo" {
   with_wiki([("P", "# Acme\nAcme Corp")], () => {
     Peers.addition_after_lost_reply = each(none, some("\nAcme Corp"))

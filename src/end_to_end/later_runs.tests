@@ -3,10 +3,11 @@ import server/scenarios { CommandResult, Peers, run_command }
 import ../fake_wiki { FakeWiki }
 import ../link_model { Name, Names, Pages, Steps }
 import ./harness {
-  apply, broken_rows, expect_broken, expect_exact_undo, expect_nothing_saved, heading_and_link,
-  latest_pages, preview, to_cloud, undo, undo_preview, with_wiki,
+  apply, broken_rows, expect_broken, expect_ending, expect_exact_undo, expect_nothing_saved,
+  heading_and_link, latest_pages, preview, to_cloud, undo, undo_preview, with_wiki,
 }
 import ./mishaps { Mishap, Refusals, repeat_despite, run_despite }
+import ./record_files { campaign_id }
 
 with scenarios
 with Peers = FakeWiki {}
@@ -50,6 +51,32 @@ test "a second rename leaves a mention that was added since, and undo keeps it" 
     expect Peers.text("H") == "Acme Cloud: [[G#Acme Cloud]]\n{added}"
     expect run_command(undo).exit_code == if added.has('#') { 3 } else { 0 }
     expect Peers.text("G") == "# Acme\n" and Peers.text("H") == "Acme: [[G#Acme]]\n{added}"
+  })
+}
+
+test "a second rename changes a mention that was added since, if it hadn't saved that page" {
+  with_wiki([("A", "Acme\n"), ("B", "Hello\n")], () => {
+    expect run_command(apply).exit_code == 0
+    for page in ["A", "B"] { Peers.write(page, Peers.text(page) + "Once Acme.\n") }
+    expect_ending(run_command(apply), 0, [
+      "Made 1 replacement in 1 page.",
+      "An earlier run did 1 page.",
+    ])
+    expect Peers.text("A") == "Nimbus\nOnce Acme.\n" and Peers.text("B") == "Hello\nOnce Nimbus.\n"
+    expect_exact_undo([("A", "Acme\nOnce Acme.\n"), ("B", "Hello\nOnce Acme.\n")])
+  })
+}
+
+test "each save's comment names the campaign, and a page's second has its number" {
+  with_wiki(heading_and_link, () => {
+    expect run_despite([("G", :locked)], apply).exit_code == 3
+    expect run_command(apply).exit_code == 0 and run_command(undo).exit_code == 0
+    id = campaign_id()
+    expect Peers.history["H"][1..].map(save => save.comment) == [
+      "Rename Acme to Nimbus ({id})",
+      "Rename Acme to Nimbus, part 2 ({id})",
+      "Undo renaming Acme to Nimbus ({id})",
+    ]
   })
 }
 

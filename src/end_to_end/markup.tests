@@ -53,6 +53,15 @@ test "an address in a heading stays, and so does its copy in a link" {
   })
 }
 
+test "an address runs on through an emoji, though a word ends at one" {
+  (before, after) = ("See https://x.io/🚀acme and 🚀Acme.", "See https://x.io/🚀acme and 🚀Nimbus.")
+  expect_round_trip("Acme Nimbus", "{before}\n", "{after}\n", 1, rows: [
+    "1 - {before}",
+    "1 + {after}",
+    "1 left (address or page name): {before}",
+  ])
+}
+
 // ## Quotations and code
 
 test "a quotation is left though its marks have backslashes, and an inch mark opens none" {

@@ -4,6 +4,7 @@ import json
 import sha256
 import server/scenarios { Peers, peer_address }
 import ../fake_wiki { FakeWiki, Revision }
+import ../record { Campaign }
 
 with scenarios
 with Peers = FakeWiki {}
@@ -13,6 +14,11 @@ pub const campaign_file = "r/campaign.json"
 pub fn page_file(page: Str) -> Text { "r/page-{codec.hex(sha256.sha256(page))}.json" }
 
 pub fn has_record() -> Bool { scenarios.read_file(campaign_file) is not none }
+
+pub fn campaign_id() -> Text {
+  recorded = scenarios.read_file(campaign_file) else panic("there's a record")
+  json.decode_saved<Campaign>(recorded).id
+}
 
 pub fn edit_record(file: Str, old_text: Str, new_text: Str) {
   recorded = scenarios.read_file(file) else panic("there's a record")

@@ -1,8 +1,8 @@
 // Which runs may use a record, and what becomes of one that's damaged.
 import tasks
 import server/scenarios { CommandResult, Peers, peer_address, run_command }
-import ../fake_wiki { FakeWiki }
-import ./harness { apply, expect_exact_undo, keeping, undo, undo_preview, with_wiki }
+import ../fake_wiki { FakeWiki, Glitch }
+import ./harness { apply, expect_exact_undo, keeping, undo, undo_preview, with_a, with_wiki }
 import ./record_files { campaign_file, edit_record, page_file }
 
 with scenarios
@@ -20,6 +20,29 @@ test "a record isn't used for other terms or another wiki" {
     other =
       run_command(each("rename Acme Sky --record r", "WIKI_URL={peer_address("other")} {apply}"))
     expect other.exit_code == 2 and other.stderr.starts_with("wiki-rename: the record is ")
+  })
+}
+
+test "a final slash doesn't make it another wiki, and a tab that's shown as a space is kept" {
+  with_wiki([("P", "Use\tAcme\n")], () => {
+    expect run_command(apply) == CommandResult {
+      stdout: "P\n  1 - Use Acme\n  1 + Use Nimbus\nMade 1 replacement in 1 page.\n",
+    }
+
+    expect Peers.text("P") == "Use\tNimbus\n"
+    expect run_command("WIKI_URL={peer_address("wiki")}/ {undo}").exit_code == 0
+    expect Peers.text("P") == "Use\tAcme\n"
+  })
+}
+
+test "a run that stops before the wiki has listed its pages records no exceptions and no article" {
+  with_wiki([("A", "an Acme\n"), ("B", "an Acme\n")], () => {
+    Peers.glitches = [Glitch { call: "GET pages", status: 503 }]
+    expect run_command(keeping("page A", "{apply} --article an")).exit_code == 1
+    expect Peers.log.all(call => call == "GET pages")
+    Peers.recover()
+    expect run_command(keeping("page B", with_a)).exit_code == 0
+    expect Peers.text("A") == "a Nimbus\n" and Peers.text("B") == "an Acme\n"
   })
 }
 
