@@ -1,4 +1,6 @@
 // One run over the whole wiki: it reads every page, and then goes through them one at a time.
+part writes
+
 import io
 import tasks
 import ./edits
@@ -6,7 +8,7 @@ import ./headings { Change, Headings }
 import ./links
 import ./markup
 import ./plans { Plan }
-import ./record { Attempt, Direction, Record, trail_of }
+import ./record { Attempt, Direction, Entry, Record, trail_of }
 import ./rename { Rename }
 import ./report { Outcome, Tally }
 import ./saving
@@ -21,6 +23,8 @@ type Run {
   wiki: Wiki,
   record: Record,
   rename: Rename,
+  // Only writes.stet acts on this.
+  is_preview: Bool,
   // How many times earlier runs in this direction had saved each page, if they had.
   earlier_saves: Map<Text, Size> = Map(),
   // The latest that's known of each page. In a preview, it's what the page would become.
@@ -39,16 +43,16 @@ type Run {
 pub fn run(wiki: Wiki, take record: Record, rename: Rename, is_preview: Bool) -> Tally {
   claim if is_preview { Wiki.save never called and io.save never called }
 
-  var run = Run { wiki, record, rename }
+  var run = Run { wiki, record, rename, is_preview }
   for name in run.record.entries.keys() {
     if run.save_count(name) > 0 { run.earlier_saves[name] = run.save_count(name) }
   }
 
   var names = Set.of(wiki.names())
   names.extend(run.record.entries.keys())  // An undo reports pages that have been deleted.
-  if not is_preview { run.record.save_campaign() }
+  run.write_campaign()
   for name in names {
-    run.read(name, is_preview) catch Trouble(trouble) {
+    run.read(name) catch Trouble(trouble) {
       run.give_up(name, trouble)
       continue
     }
@@ -57,24 +61,21 @@ pub fn run(wiki: Wiki, take record: Record, rename: Rename, is_preview: Bool) ->
     run.is_limited = false
   }
 
-  if run.direction() is :rename { run.note_older_links(is_preview) }
+  if run.direction() is :rename { run.note_older_links() }
   targets = Map.of(run.waiting.keys(), name => (name, run.unsettled_targets(name)))
   for name in links.targets_first(targets) {
     _ = run.waiting.swap_remove(name)
-    run.finish(name, is_preview) catch Trouble(trouble) { run.give_up(name, trouble) }
+    run.finish(name) catch Trouble(trouble) { run.give_up(name, trouble) }
   }
 
   for link in run.broken_links() { run.tally.print_broken_link(link) }
-  if run.direction() is :rename and run.record.campaign.owes_kept_lines {
-    run.print_kept(is_preview)
-  }
-
+  if run.direction() is :rename and run.record.campaign.owes_kept_lines { run.print_kept() }
   run.tally
 }
 
 // Once a save has passed a heading's name on to a kept heading, a link of that name may mean
 // either. So the record first notes the links that there are, for a later run to finish.
-fn Run.note_older_links(edit self, is_preview: Bool) {
+fn Run.note_older_links(edit self) {
   unsaved = Set.of(@waiting.keys().filter(name => @pages.has(name) and @save_count(name) == 0))
   var passed_on = Set<(Text, Text)>()
   for name in unsaved {
@@ -84,13 +85,13 @@ fn Run.note_older_links(edit self, is_preview: Bool) {
   noted = @record.campaign.older_links.filter(each => not unsaved.has(each.target))
     + links.counted(@pages, passed_on)
   @headings.learn_older(noted)
-  if is_preview or noted == @record.campaign.older_links { return }
+  if noted == @record.campaign.older_links { return }
   @record.note_older_links(noted)
-  @record.save_campaign()
+  @write_campaign()
 }
 
 // Each page counts as it was last read, before the campaign changed it.
-fn Run.print_kept(edit self, is_preview: Bool) {
+fn Run.print_kept(edit self) {
   var totals = List.filled(@rename.exceptions.lines.size, 0)
   for name, page in @pages {
     saves = @record.saves(name, :rename)
@@ -99,11 +100,7 @@ fn Run.print_kept(edit self, is_preview: Bool) {
   }
 
   for exception, line in @rename.exceptions.lines { @tally.print_kept(line, totals[exception]) }
-
-  // Lines that never got out are still owed.
-  if is_preview or Stdout.flush() is not :done { return }
-  @record.note_kept_lines_printed()
-  @record.save_campaign()
+  @note_kept_lines_printed()
 }
 
 fn Run.broken_links(self) -> List<links.BrokenLink> {
@@ -117,7 +114,7 @@ fn Run.broken_links(self) -> List<links.BrokenLink> {
 }
 
 // Fetches a page, and resolves any doubt about an earlier save of it that can be.
-fn Run.read(edit self, name: Str, is_preview: Bool) {
+fn Run.read(edit self, name: Str) {
   claim if succeeds {
     any Wiki.read(_, asked) returned found { asked == name and @pages.get(name) == found }
   }
@@ -132,10 +129,7 @@ fn Run.read(edit self, name: Str, is_preview: Bool) {
     return @headings.forget(name)
   }
 
-  if saving.settled(@wiki, @record, name, page) is some(entry) {
-    if is_preview { @record.remember(entry) } else { @record.save(entry) }
-  }
-
+  if saving.settled(@wiki, @record, name, page) is some(entry) { @write_entry(entry) }
   @learn_headings(name, page)
   @pages[name] = page
 }
@@ -223,18 +217,18 @@ fn plan_undo(name: Str, renames: [Attempt], undos: [Attempt], text: Str, known: 
 
 // Gives the page its turn, and prints what became of it. An attempt that was in doubt was planned
 // by an earlier run, so it may leave something that can be done now.
-fn Run.finish(edit self, name: Str, is_preview: Bool) {
-  claim if is_preview { Wiki.save never called and io.save never called }
+fn Run.finish(edit self, name: Str) {
+  claim if old @is_preview { Wiki.save never called and io.save never called }
 
   was_in_doubt = @record.attempt(name, @direction(), :in_doubt) is not none
-  var outcome = @change(name, is_preview)
+  var outcome = @change(name)
   if was_in_doubt and @pages.has(name) and outcome is :planned(text, plan) {
     @learn_headings(name, @pages[name])
     if not @plan(name, @pages[name].text, @headings).edits.is_empty() {
       // The next plan lists again whatever still needs a person.
       left = plan.left.filter(each => not each.reason.needs_person)
       @tally.print_page(name, :planned(text, Plan { ..plan, left }))
-      outcome = @change(name, is_preview)
+      outcome = @change(name)
     }
   }
 
@@ -242,7 +236,7 @@ fn Run.finish(edit self, name: Str, is_preview: Bool) {
 }
 
 // Saves the page once, if there's anything to do.
-fn Run.change(edit self, name: Str, is_preview: Bool) -> Outcome {
+fn Run.change(edit self, name: Str) -> Outcome {
   // What's sent is what was planned for this page.
   claim before Run.send(_, sent_name, sent) {
     sent_name == name
@@ -251,7 +245,7 @@ fn Run.change(edit self, name: Str, is_preview: Bool) -> Outcome {
       }
   }
 
-  var refusal = @cancel_unwanted_save(name, is_preview)
+  var refusal = @cancel_unwanted_save(name)
   save_count = @save_count(name)
   for tries in 0..max_tries {
     page = @pages.get(name) else {
@@ -265,7 +259,7 @@ fn Run.change(edit self, name: Str, is_preview: Bool) -> Outcome {
       if plan.edits.is_empty() { return :done_earlier(plan.unresolved()) }
     }
 
-    @check_targets(name, is_preview, is_retry: tries > 0)
+    @check_targets(name, is_retry: tries > 0)
     attempt = @next_attempt(name, page, @headings)
     outcome: Outcome = :planned(attempt.base.text, attempt.plan)
     if attempt.plan.edits.is_empty() {
@@ -277,11 +271,7 @@ fn Run.change(edit self, name: Str, is_preview: Bool) -> Outcome {
       fail refusal else Trouble.unavailable("a save of it is still in doubt")
     }
 
-    if is_preview or @send(name, attempt) {
-      if is_preview {
-        @record.remember(@record.entry_with(name, attempt).with_fate(:saved))
-      }
-
+    if @send(name, attempt) {
       @pages[name] = attempt.result()
       @is_limited = false
       return outcome
@@ -289,26 +279,12 @@ fn Run.change(edit self, name: Str, is_preview: Bool) -> Outcome {
 
     // The pause keeps this run from staying in step with another program that edits the page.
     _ = tasks.sleep(1ms * Random.below(1 + 50 * tries))
-    @read(name, is_preview)
-    refusal = @cancel_unwanted_save(name, is_preview)
+    @read(name)
+    refusal = @cancel_unwanted_save(name)
     if @save_count(name) > save_count { return outcome }
   }
 
   fail Trouble.unavailable("others saved it first {max_tries} times")
-}
-
-// Returns false if the page has changed or is gone.
-fn Run.send(edit self, name: Str, attempt: Attempt) -> Bool {
-  proved require @record.may_try(name, attempt)
-  claim before saving.send(_, _, sent_name, sent) { sent_name == name and sent == attempt }
-
-  save_count = @save_count(name)
-  saving.send(@wiki, edit @record, name, attempt) catch Trouble(:refused(why)) {
-    // What was refused may only be the repeat of a save that arrived.
-    @read(name, is_preview: false)
-    if @save_count(name) == save_count { fail Trouble.refused(why) }
-    true
-  }
 }
 
 // Whether a save is in doubt that mustn't take effect. Its page may have been made again since. If
@@ -331,34 +307,13 @@ fn Run.has_unwanted_save(self, name: Str) -> Bool {
 }
 
 // Returns the wiki's refusal, if there's one.
-fn Run.cancel_unwanted_save(edit self, name: Str, is_preview: Bool) -> Trouble? {
+fn Run.cancel_unwanted_save(edit self, name: Str) -> Trouble? {
   for _ in 0..max_tries {
     if not @pages.has(name) or not @has_unwanted_save(name) { return none }
-    if @cancel_in_doubt(name, is_preview) is some(refusal) { return refusal }
+    if @cancel_in_doubt(name) is some(refusal) { return refusal }
   }
 
   fail Trouble.unavailable("others saved it first {max_tries} times")
-}
-
-fn Run.cancel_in_doubt(edit self, name: Str, is_preview: Bool) -> Trouble? {
-  claim before saving.cancel(_, _, _, saved_name, saved_page) {
-    saved_name == name
-      and (old @pages).get(name) == saved_page
-      and (old @record).entries.get(name)?.latest().fate is some(:in_doubt)
-  }
-
-  page = copy try @pages.get(name)
-  entry = try @record.entries.get(name)
-  if entry.latest().fate is not :in_doubt { return none }
-  if is_preview {
-    @record.remember(entry.with_fate(:lost))
-    @learn_headings(name, page)
-    return none
-  }
-
-  refusal = saving.cancel(@wiki, @record.campaign, entry.direction(), name, page)
-  @read(name, is_preview: false)
-  refusal
 }
 
 fn Run.targets(self, name: Str) -> List<Text> {
@@ -374,7 +329,7 @@ fn Run.unsettled_targets(self, name: Str) -> List<Text> {
 // Fails if the page has to wait, because what becomes of a heading that it links to isn't known.
 // A colleague's new link may be to a new heading, so a retry rereads targets that are still to be
 // done.
-fn Run.check_targets(edit self, name: Str, is_preview: Bool, is_retry: Bool) {
+fn Run.check_targets(edit self, name: Str, is_retry: Bool) {
   claim @record.campaign == old @record.campaign
   claim @record.entries.get(name) == (old @record.entries).get(name)
 
@@ -384,7 +339,7 @@ fn Run.check_targets(edit self, name: Str, is_preview: Bool, is_retry: Bool) {
         fail Trouble.unavailable("it links to {target}, which is unfinished")
       some(:refused(_)) => {}
       none => if is_retry and @waiting.has(target) {
-        @read(target, is_preview) catch Trouble(trouble) {
+        @read(target) catch Trouble(trouble) {
           fail Trouble.unavailable("it links to {target}: {trouble.message()}")
         }
       }
