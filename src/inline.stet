@@ -88,6 +88,10 @@ fn link_target_end(text: Str, at: Size) -> Size? {
   if text[end] == '|' or text[end..].starts_with("]]") { end } else { none }
 }
 
+// Returns false only if the text has no link such as [[Page#Heading]]. It's far quicker than
+// `parse`.
+pub fn may_have_link(text: Str) -> Bool { text.contains("[[") }
+
 // Returns where the label starts of each [label](target) and [[target|label]] in the block that
 // begins at `start`, by where its link starts.
 pub fn Outline.label_starts(self, text: Str, start: Size) -> Map<Size, Size> {
