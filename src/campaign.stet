@@ -14,7 +14,7 @@ import ./report { Outcome, Tally }
 import ./saving
 import ./trails { Trail }
 import ./undo
-import ./wiki { Page, Trouble, Wiki }
+import ./wiki { Page, Saving, Trouble, Wiki }
 
 // A page that others save first this many times is left for the next run.
 const max_tries = 20
@@ -194,7 +194,7 @@ fn Run.change(edit self, name: Str) -> Outcome {
       fail refusal else Trouble.unavailable("a save of it is still in doubt")
     }
 
-    if @send(name, attempt) {
+    if @send(name, attempt) is :confirmed {
       @pages[name] = attempt.result()
       @is_limited = false
       return outcome

@@ -4,11 +4,11 @@
 // sent any number of times and takes effect at most once, as the revision right after its base.
 import ./edits
 import ./record { Attempt, Campaign, Direction, Entry, Fate, Record }
-import ./wiki { Page, Trouble, Wiki }
+import ./wiki { Page, Saving, Trouble, Wiki }
 
-// Returns false if the page has changed or is gone. Then, as after a failure, the attempt stays in
-// doubt if any copy of it may have been accepted.
-pub fn send(wiki: Wiki, edit record: Record, name: Str, attempt: Attempt) -> Bool {
+// Records the attempt, sends it, and records what became of it. It stays in doubt if it isn't
+// confirmed and any copy of it may have been accepted, as after a conflict or a failure.
+pub fn send(wiki: Wiki, edit record: Record, name: Str, attempt: Attempt) -> Saving {
   proved require record.may_try(name, attempt)
 
   // The wiki is sent the base's text with just the attempt's edits, to go on top of that base.
@@ -30,8 +30,9 @@ pub fn send(wiki: Wiki, edit record: Record, name: Str, attempt: Attempt) -> Boo
 
   // It's recorded as saved just if the wiki confirmed it.
   claim if succeeds {
-    result == (Wiki.save returned :confirmed)
-      and result == (record.attempt(name, record.campaign.direction, :saved) is not none)
+    (result is :confirmed) == (Wiki.save returned :confirmed)
+      and (result is :confirmed)
+        == (record.attempt(name, record.campaign.direction, :saved) is not none)
   }
 
   is_repeat = record.attempt(name, record.campaign.direction, :in_doubt) is not none
@@ -39,9 +40,14 @@ pub fn send(wiki: Wiki, edit record: Record, name: Str, attempt: Attempt) -> Boo
   record.save(entry)
   summary = comment(record.campaign, entry.direction(), entry.save_number())
   saving = wiki.save(name, attempt.base, attempt.result().text, summary)
-  if saving is :confirmed { record.save(entry.with_fate(:saved)) }
-  if saving is :withheld and not is_repeat { record.save(entry.with_fate(:lost)) }
-  saving is :confirmed
+  match saving {
+    :confirmed => record.save(entry.with_fate(:saved))
+    // A copy that was sent earlier may still arrive.
+    :withheld => if not is_repeat { record.save(entry.with_fate(:lost)) }
+    :conflict => {}
+  }
+
+  saving
 }
 
 // Saves a page unchanged, so that an attempt on this revision that's still on its way can't take

@@ -88,13 +88,15 @@ pub fn Wiki.comment_of(self, name: Str, revision: Int) -> Text? {
   @get<PastRevision>("/page?name={name}&revision={revision}")?.comment
 }
 
-// Unless a save is `confirmed`, its page has changed or is gone. One that's `withheld` can't have
-// arrived. A `conflict` or a failure doesn't show that, as the call is repeated if its reply is
-// lost.
-pub type Saving = confirmed | withheld | conflict
+// What became of a save. Unless it's `confirmed`, its page has changed or is gone.
+pub type Saving =
+  | confirmed  // The wiki took it as the next revision.
+  | withheld   // The change was seen in time, so no copy of the save can have arrived.
+  | conflict   // A copy may have arrived all the same, as a call is repeated if its reply is lost.
 
 // The wiki checks only the revision's number, which a page that was made again may have too. So
-// this first reads the page once more, and again after each pause for a rate limit.
+// this first reads the page once more, and again after each pause for a rate limit. If it fails,
+// the save may have arrived.
 pub fn Wiki.save(self, name: Str, base: Page, text: Str, comment: Str) -> Saving {
   claim before web.Client.send(_, path, request) {
     request.method == "GET"

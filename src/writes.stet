@@ -19,14 +19,13 @@ fn Run.note_kept_lines_printed(edit self) {
   @record.save_campaign()
 }
 
-// Returns false if the page has changed or is gone.
-fn Run.send(edit self, name: Str, attempt: Attempt) -> Bool {
+fn Run.send(edit self, name: Str, attempt: Attempt) -> Saving {
   proved require @record.may_try(name, attempt)
   claim before saving.send(_, _, sent_name, sent) { sent_name == name and sent == attempt }
 
   if @is_preview {
     @record.remember(@record.entry_with(name, attempt).with_fate(:saved))
-    return true
+    return :confirmed
   }
 
   save_count = @save_count(name)
@@ -34,7 +33,7 @@ fn Run.send(edit self, name: Str, attempt: Attempt) -> Bool {
     // What was refused may only be the repeat of a save that arrived.
     @read(name)
     if @save_count(name) == save_count { fail Trouble.refused(why) }
-    true
+    :confirmed
   }
 }
 
