@@ -113,22 +113,32 @@ pub fn Wiki.save(self, name: Str, base: Page, text: Str, comment: Str) -> Saving
 
   body = json.encode(Save { base_revision: base.revision, text, comment })
   put = web.Request { method: "PUT", body: :json(body) }
-  var pauses = Pauses(@patience), may_have_arrived = false
-  loop {
-    if Wiki { ..self, patience: pauses.time_left() }.read(name) != base {
-      return if may_have_arrived { :conflict } else { :withheld }
-    }
-
+  var may_have_arrived = false
+  last_reply = rate_limits.persist(@patience, pauses => {
+    if Wiki { ..self, patience: pauses.time_left() }.read(name) != base { fail Stop.page_changed }
     reply = @api.send(page_path(name), put)
     if not reply.shows_not_done() { may_have_arrived = true }
-
-    // If the limit lets just one call through at a time, another read would only use that up.
-    if is_limited(reply) and pauses.count == 1 and not @allows_two_reads(name) {
-      return outcome(@call(page_path(name), put), base)
+    if @is_starved_by_reads(name, reply, pauses) { fail Stop.no_room_to_read }
+    reply
+  }) catch Stop(why) {
+    match why {
+      :page_changed => return if may_have_arrived { :conflict } else { :withheld }
+      :no_room_to_read => @call(page_path(name), put)
     }
-
-    if not pauses.wait_out(reply) { return outcome(reply, base) }
   }
+
+  outcome(last_reply, base)
+}
+
+// Why a save stops reading its page and trying again.
+type Stop = page_changed | no_room_to_read
+
+// Whether the limit lets just one call through at a time, so that the read before each try uses
+// that up, and the save has to go without. A 429 on the first try is no sign of that, as earlier
+// calls may have spent the allowance. But the second follows a read that waited for the limit to
+// lift. Later tries don't ask again, since asking takes two calls.
+fn Wiki.is_starved_by_reads(self, name: Str, reply: web.SendResult, pauses: Pauses) -> Bool {
+  is_limited(reply) and pauses.is_second_try() and not @allows_two_reads(name)
 }
 
 fn Wiki.allows_two_reads(self, name: Str) -> Bool {
@@ -159,11 +169,7 @@ fn Wiki.get<T: Json + Owned>(self, path: Url) -> T? {
 }
 
 fn Wiki.call(self, path: Url, request: web.Request) -> web.SendResult {
-  var pauses = Pauses(@patience)
-  loop {
-    reply = @api.send(path, request)
-    if not pauses.wait_out(reply) { return reply }
-  }
+  rate_limits.persist(@patience, _ => @api.send(path, request))
 }
 
 fn parse<T: Json + Owned>(result: web.SendResult) -> T {
