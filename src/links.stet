@@ -58,6 +58,8 @@ pub fn counted(pages: Map<Text, Page>, wanted: Set<(Text, Text)>) -> List<OlderL
   found
 }
 
+// ## Broken links
+
 // `target` is in its brackets, as in [[Page#Heading]] or (#anchor).
 pub data BrokenLink { page: Text, line_number: Int, target: Text }
 
@@ -71,51 +73,90 @@ pub fn broken(
   earlier: Map<Text, Size>,
   saves_of: fn(Str) -> List<Attempt>,
 ) -> List<BrokenLink> {
-  var actual = Set<(Text, Text)>(), if_renamed = Set<(Text, Text)>()
+  names = HeadingNames(rename, pages)
+  var found = List<BrokenLink>()
+  for name, page in pages {
+    outline = markup.parse(page.text)
+    saves = saves_of(name)
+    var parted = parted_links(name, page.text, outline.links, saves, known, passed_over: Map())
+
+    // A link may have come to a section since an earlier run saved its page.
+    if earlier.get(name) is some(count) {
+      parted.add_all(parted_links(name, page.text, outline.links, saves[count..], known, earlier))
+    }
+
+    to_headings = outline.links.filter(link => {
+      parted.has(link.start)
+        or names.differ_by_term(rename, link.target(name), page.text[link.start..link.end])
+    })
+
+    found.append(rows(name, page.text, to_headings, parted_anchors(page.text, outline, saves)))
+  }
+
+  found
+}
+
+// Returns one for each of these links of the page, in the page's order.
+fn rows(
+  page: Str,
+  text: Str,
+  to_headings: [HeadingLink],
+  to_anchors: [AnchorLink],
+) -> List<BrokenLink> {
+  lines = Lines(text)
+  by_offset = to_anchors.map(link => (link.start, "(#{link.anchor})"))
+    + to_headings.map(link => (link.start, "[[{link.page}#{text[link.start..link.end]}]]"))
+  by_offset.sorted()
+    .map(((at, target)) => BrokenLink { page, line_number: lines.index_at(at) + 1, target })
+}
+
+// The wiki's headings, each as its page's name and its `key`: as they are, and as they would be if
+// each that isn't kept were renamed.
+type HeadingNames { actual: Set<(Text, Text)> = Set(), if_renamed: Set<(Text, Text)> = Set() }
+
+fn HeadingNames.new(rename: Rename, pages: Map<Text, Page>) -> HeadingNames {
+  var names = HeadingNames {}
   for name, page in pages {
     outline = markup.parse(page.text)
     kept = rename.exceptions.kept_headings(name, page.text, outline)
     for heading in outline.headings {
       title = page.text[heading.start..heading.end]
-      actual.add((name, key(title)))
-      if not kept.has(heading.start) { if_renamed.add((name, key(rename.of_heading(title)))) }
+      names.actual.add((name, key(title)))
+      if not kept.has(heading.start) { names.if_renamed.add((name, key(rename.of_heading(title)))) }
     }
   }
 
-  var found = List<BrokenLink>()
-  for name, page in pages {
-    lines = Lines(page.text)
-    outline = markup.parse(page.text)
-    saves = saves_of(name)
-    formerly = former_names(page.text, outline.links, saves)
+  names
+}
 
-    // A link may have come to a section since an earlier run saved its page.
-    recently =
-      earlier.get(name).map(count => former_names(page.text, outline.links, saves[count..]))
-    var by_offset =
-      parted_anchors(page.text, outline, saves).map(link => (link.start, "(#{link.anchor})"))
-    for index, link in outline.links {
-      target: Text = link.target(name)
-      heading = page.text[link.start..link.end]
-      is_parted = formerly[index] is some(former)
-        and known.link_fate(target, former, heading) is :loses_section
-      is_parted_anew = recently is some(names)
-        and names[index] is some(recent)
-        and known.link_fate(target, recent, heading, earlier.get(target) else 0) is :loses_section
-      has_other_term = not actual.has((target, key(heading)))
-        and (if_renamed.has((target, key(heading)))
-          or actual.has((target, key(rename.of_heading(heading)))))
-      if is_parted or is_parted_anew or has_other_term {
-        by_offset.push((link.start, "[[{link.page}#{heading}]]"))
-      }
-    }
+// Whether a link misses its heading just because one has the old term and the other the new.
+fn HeadingNames.differ_by_term(self, rename: Rename, target: Str, heading: Str) -> Bool {
+  named: (Text, Text) = (target, key(heading))
+  not @actual.has(named)
+    and (@if_renamed.has(named) or @actual.has((target, key(rename.of_heading(heading)))))
+}
 
-    for (at, target) in by_offset.sorted() {
-      found.push(BrokenLink { page: name, line_number: lines.index_at(at) + 1, target })
-    }
+// Returns the start of each link that led to a section before these saves of its page, and doesn't
+// lead there now. `passed_over` has how many of each target's own saves don't count.
+fn parted_links(
+  page: Str,
+  text: Str,
+  links: [HeadingLink],
+  saves: [Attempt],
+  known: Headings,
+  passed_over: Map<Text, Size>,
+) -> Set<Size> {
+  formerly = former_names(text, links, saves)
+  var parted = Set<Size>()
+  for index, link in links {
+    former = formerly[index] else continue
+    target = link.target(page)
+    fate =
+      known.link_fate(target, former, text[link.start..link.end], passed_over.get(target) else 0)
+    if fate is :loses_section { parted.add(link.start) }
   }
 
-  found
+  parted
 }
 
 fn parted_anchors(text: Str, outline: Outline, saves: [Attempt]) -> List<AnchorLink> {
