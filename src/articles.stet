@@ -2,6 +2,7 @@
 import ./capitals
 import ./edits { Edit }
 import ./markup { Outline }
+import ./ranges { Range }
 import ./terms { Mention, Term, mentions_between }
 
 pub type Article = a | an
@@ -36,7 +37,9 @@ pub fn misfits(
   by_start = Map.of(mentions, mention => (mention.start, mention))
 
   // The "A" in a term such as Plan A isn't an article.
-  named = offsets_in(mentions + all_mentions(to, text, outline))
+  of_either = mentions + all_mentions(to, text, outline)
+  named =
+    ranges.offsets_in(of_either.map(mention => Range { start: mention.start, end: mention.end }))
   prove every at: Size {
     named.has(at) or is_outside(at, from, text, outline) and is_outside(at, to, text, outline)
   }
@@ -54,8 +57,8 @@ pub fn misfits(
         is_misfit(each, wanted, text, outline) and not named.has(each.at)
       }
 
-      if named.has(word.start) or not is_whole_in_prose(word, outline) { continue }
-      if joins_next_word(text[..word.start]) { continue }
+      if word.is_split or not outline.is_all_prose(word.start, word.end) { continue }
+      if named.has(word.start) or joins_next_word(text[..word.start]) { continue }
       mention = mention_after(text[..end], word.end, labels, by_start) else continue
       before = text[word.start..word.end]
       after =
@@ -104,32 +107,6 @@ fn all_mentions(term: Term, text: Str, outline: Outline) -> List<Mention> {
   var found = List<Mention>()
   for (start, end) in outline.runs() { found.append(mentions_between(term, text, start, end)) }
   found
-}
-
-fn offsets_in(mentions: [Mention]) -> Set<Int> {
-  claim every mention in mentions {
-    every at in mention.start..mention.end { result.has(at) }
-  }
-
-  var offsets = Set<Int>()
-  for index, mention in mentions {
-    for at in mention.start..mention.end {
-      invariant every done in mentions[..index] {
-        every inner in done.start..done.end { offsets.has(inner) }
-      }
-
-      offsets.add(at)
-    }
-  }
-
-  offsets
-}
-
-fn is_whole_in_prose(word: Mention, outline: Outline) -> Bool {
-  not word.is_split
-    and outline.span_at(word.start) is some(span)
-    and span.kind is :prose
-    and word.end <= span.end
 }
 
 // Whether what follows this text is only the end of a word, as in Q&A, USB-A or Ka'a.

@@ -24,6 +24,45 @@ pub fn changes(text: Str, outline: Outline, made: [Edit]) -> List<Change> {
   })
 }
 
+// Returns each name that two headings with different names either have or would get. These are
+// the names that a rename has `hold_back` keep any heading from taking.
+pub fn contested(changes: [Change]) -> Set<Text> {
+  // A heading's new name is in the result just if another heading has it or would get it.
+  claim every one in changes {
+    result.has(one.after) == any other in changes {
+      other.before != one.before and (other.before == one.after or other.after == one.after)
+    }
+  }
+
+  // If those headings are held back, any two that have different names still do.
+  claim every one in changes {
+    every other in changes {
+      one.before == other.before or final_name(one, result) != final_name(other, result)
+    }
+  }
+
+  var owners = Map<Text, Text>(), names = Set<Text>()
+  for change in changes { owners[change.before] = change.before }
+  for index, change in changes {
+    invariant every each in changes { owners.get(each.before) == each.before }
+    invariant every name, owner in owners {
+      any each in changes {
+        each.before == owner and (each.before == name or each.after == name)
+      }
+    }
+
+    invariant every each in changes[..index] {
+      names.has(each.after) or owners.get(each.after) == each.before
+    }
+
+    if owners.get_or_insert(change.after, change.before) != change.before {
+      names.add(change.after)
+    }
+  }
+
+  names
+}
+
 // Drops all the edits to each heading that they would give one of the `taken` names. `wanted` is
 // the `changes` that the plan would make.
 pub fn hold_back(
@@ -86,6 +125,10 @@ pub spec fn has_clash(
   any i in 0..min(wanted.size, outline.headings.size) {
     wanted[i].clashes(taken) and page.line_of(outline.headings[i].start) == line
   }
+}
+
+pub spec fn final_name(change: Change, taken: Set<Text>) -> Text {
+  if taken.has(change.after) { change.before } else { change.after }
 }
 
 // For each page, what each of the campaign's saves in this direction does, oldest first.

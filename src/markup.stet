@@ -130,6 +130,11 @@ pub fn Outline.span_at(self, at: Int) -> Span? {
   if span.start <= at { span } else { none }
 }
 
+// Whether these bytes lie whole in one span of prose.
+pub fn Outline.is_all_prose(self, start: Size, end: Size) -> Bool {
+  @span_at(start) is some(span) and span.kind is :prose and end <= span.end
+}
+
 pub spec fn Outline.has_verbatim_at(self, at: Int) -> Bool {
   any span in @spans {
     span.start <= at < span.end and span.kind is :code | :quotation

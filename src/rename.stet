@@ -3,7 +3,7 @@ import ./articles { Article }
 import ./capitals
 import ./edits { Edit }
 import ./exceptions { Cover, Exceptions, is_kept }
-import ./headings { Change, Headings }
+import ./headings { Headings }
 import ./markup { Outline, Span }
 import ./plans { Lines, Plan, Reason }
 import ./terms { Mention, Term, are_apart, mentions_between }
@@ -147,7 +147,7 @@ fn Rename.plan_around(
   if @may_blend() { @leave_blending(edit plan, misfits, text, outline, lines) }
 
   wanted = headings.changes(text, outline, articles.added(plan.edits, misfits))
-  headings.hold_back(edit plan, lines, outline, wanted, contested(wanted), :name_taken)
+  headings.hold_back(edit plan, lines, outline, wanted, headings.contested(wanted), :name_taken)
 
   prove every mention in mentions {
     if is_replaced(mention, drafted) { is_replaced_or_held(mention, plan, lines) }
@@ -191,7 +191,14 @@ pub fn Rename.plan_links(self, page: Str, trail: Trail, text: Str, known: Headin
 
   // A link may be part of a heading's name.
   changes = headings.changes(text, outline, plan.edits)
-  headings.hold_back(edit plan, Lines(text), outline, changes, contested(changes), :name_taken)
+  headings.hold_back(
+    edit plan,
+    Lines(text),
+    outline,
+    changes,
+    headings.contested(changes),
+    :name_taken,
+  )
   exceptions.unlist(edit plan, @exceptions.parts(page, text, outline), text)
   plan
 }
@@ -354,48 +361,6 @@ fn Rename.across_new_term(self, text: Str, outline: Outline, made: [Edit]) -> Se
   across
 }
 
-// Returns each name that two headings with different names either have or would get.
-fn contested(changes: [Change]) -> Set<Text> {
-  // A heading's new name is in the result just if another heading has it or would get it.
-  claim every one in changes {
-    result.has(one.after) == any other in changes {
-      other.before != one.before and (other.before == one.after or other.after == one.after)
-    }
-  }
-
-  // If those headings are held back, any two that have different names still do.
-  claim every one in changes {
-    every other in changes {
-      one.before == other.before or final_name(one, result) != final_name(other, result)
-    }
-  }
-
-  var owners = Map<Text, Text>(), names = Set<Text>()
-  for change in changes { owners[change.before] = change.before }
-  for index, change in changes {
-    invariant every each in changes { owners.get(each.before) == each.before }
-    invariant every name, owner in owners {
-      any each in changes {
-        each.before == owner and (each.before == name or each.after == name)
-      }
-    }
-
-    invariant every each in changes[..index] {
-      names.has(each.after) or owners.get(each.after) == each.before
-    }
-
-    if owners.get_or_insert(change.after, change.before) != change.before {
-      names.add(change.after)
-    }
-  }
-
-  names
-}
-
-spec fn final_name(change: Change, taken: Set<Text>) -> Text {
-  if taken.has(change.after) { change.before } else { change.after }
-}
-
 // What a heading of this name would become, if it were its page's only one and in no kept part.
 pub fn Rename.of_heading(self, name: Str) -> Text {
   line = "# {name}"
@@ -409,10 +374,7 @@ pub fn Rename.of_heading(self, name: Str) -> Text {
 pub fn Rename.count_kept(self, page: Str, text: Str) -> Map<Size, Int> {
   outline = markup.parse(text)
   mentions = @mentions(text, outline).filter(mention => {
-    outline.span_at(mention.start) is some(span)
-      and span.kind is :prose
-      and is_within(mention, span)
-      and outline.link_at(mention.start) is none
+    outline.is_all_prose(mention.start, mention.end) and outline.link_at(mention.start) is none
   })
 
   if mentions.is_empty() { return Map() }

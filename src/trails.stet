@@ -4,6 +4,7 @@
 // tracking the lines again, so `places` has to go on giving the same answers for saved records.
 import ./edits { Edit }
 import ./plans { Lines }
+import ./ranges { Range }
 import ./tracking
 
 data Save { base: Text, edits: List<Edit> }
@@ -61,12 +62,13 @@ pub fn Trail.unreplaced_offsets(self, text: Str, wanted: [Edit]) -> List<Size?> 
   (then, now) = (Lines(saved), Lines(text))
   found = @places(now)
   line_by_place = inverted(found)
-  replaced = offsets_in(edits.reversed(@standing))
+  replaced = ranges.offsets_in(edits.reversed(@standing)
+    .map(each => Range { start: each.at, end: each.end() }))
   wanted.map(each => {
     place = now.index_at(each.at)
     line = try line_by_place.get(place)
     start = then.starts[line] + each.at - now.starts[place]
-    if has_any_of(replaced, start, each.before.size) { return none }
+    if ranges.has_any_of(replaced, start, each.before.size) { return none }
     prove is_clear(start, each.before.size, back)
     some(Size(start))
   })
@@ -82,36 +84,6 @@ fn inverted(found: [Size?]) -> Map<Size, Size> {
   }
 
   line_by_place
-}
-
-// The offset of each byte that the edits replace.
-fn offsets_in(made: [Edit]) -> Set<Int> {
-  claim every each in made {
-    every at in each.at..each.end() { result.has(at) }
-  }
-
-  var offsets = Set<Int>()
-  for index, each in made {
-    for at in each.at..each.end() {
-      invariant every done in made[..index] {
-        every inner in done.at..done.end() { offsets.has(inner) }
-      }
-
-      offsets.add(at)
-    }
-  }
-
-  offsets
-}
-
-fn has_any_of(offsets: Set<Int>, start: Int, size: Int) -> Bool {
-  claim result or every at in start..start + size { not offsets.has(at) }
-
-  for at in start..start + size {
-    if offsets.has(at) { return true }
-  }
-
-  false
 }
 
 // Takes in an undo's save, which made these edits to `text`.
