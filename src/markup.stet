@@ -1,6 +1,8 @@
 // Divides a page into spans, and says what each one is. README.md describes the markup.
 // Where the markup is in doubt, text is taken to be code or a quotation, so that it's left alone.
-part blocks, inline, tags
+part addresses, blocks, inline, link_markup, marks, tags
+
+import unicode
 
 // An address is a URL, a path, an e-mail address or the name of the page that a link leads to.
 pub type Kind = prose | code | quotation | address

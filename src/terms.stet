@@ -201,8 +201,8 @@ pub fn last_letter(text: Str) -> Char? {
 
 // Unicode has the emoji ℹ️ as a letter, and writes 1️⃣ as a digit with marks after it.
 fn is_letter_or_digit(c: Char, after: Str) -> Bool {
-  is_emoji = c == 'ℹ' or c.is_digit() and after.chars.first() is some('\u{fe0f}' | '\u{20e3}')
-  (unicode.is_letter(c) or unicode.is_digit(c)) and not is_emoji
+  is_pictograph = c == 'ℹ' or c.is_digit() and after.chars.first() is some('\u{fe0f}' | '\u{20e3}')
+  (unicode.is_letter(c) or unicode.is_digit(c)) and not is_pictograph
 }
 
 fn is_mark(c: Char) -> Bool {
