@@ -278,6 +278,21 @@ test "marks that pair up, inches and arrows close nothing" {
   expect texts("“q\n\na\n\n{text} z", :prose).first() == "a"
 }
 
+test "a quotation may go on if its last mark, or a curly one just inside that, follows a number" {
+  for (ending, goes_on) in [(`5"`, true), (`5”"`, true), (`5\”\"`, true), (`5””"`, false)] {
+    expect texts("\"q {ending}\n\na\n\nq”", :prose).is_empty() == goes_on
+  }
+}
+
+fn has_stray_mark(page: Str) -> Bool { texts(page, :prose).is_empty() }
+
+test "only so much punctuation is looked through to see which way a mark faces" {
+  expect has_stray_mark("é{"*".repeat(31)}`") and not has_stray_mark("é{"*".repeat(32)}`")
+  for dot in [".", "\\."] {
+    expect not has_stray_mark("a`{dot.repeat(31)}b") and has_stray_mark("a`{dot.repeat(31)}é")
+  }
+}
+
 // A quotation mark, or something that bears on how one is read. A backslash may go at each %.
 table Neighbor | text: Str {
   word         | "é"
