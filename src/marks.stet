@@ -94,7 +94,10 @@ fn may_be_inches(mark: Char, before: Str) -> Bool { mark is '"' | '”' and ends
 // Takes the last character off the text, and a quotation mark's backslashes with it.
 fn take_last(edit text: Str) -> Char? {
   last = try text.next_back()
-  if last is '"' | '“' | '”' | '„' | '«' | '»' { text = text.trim_end_chars("\\") }
+  if last is '"' | '“' | '”' | '„' | '«' | '»' {
+    while text.bytes.last() == '\\' { text = text[..text.size - 1] }
+  }
+
   last
 }
 
