@@ -2,7 +2,8 @@
 
 ## Rules that must always hold
 They hold within the limits that README.md lists.
-1. Code, quotations, addresses and all text outside a replacement stay the same, character for character.
+1. Code, quotations and all text outside a replacement stay the same, character for character. Nor does a
+   rename ever change an address.
 2. A colleague's save is never overwritten: no run saves over text that it hasn't read, unless that was
    written as the run was saving that page.
 3. No passage is replaced twice, or taken back twice, even if the new term contains the old, and however
@@ -60,7 +61,8 @@ These are the ones that neither SPEC.md nor README.md gives.
 - Pages keep their names. A link names its page exactly, and leads to the first heading there that has its
   name, in any case and spacing.
 - A link that a run leads to another section is reported as broken, though a heading has its name. An undo
-  reports such a link, or a parted `[label](#anchor)`, even if that only leaves it as it was before the rename.
+  reports one that it leads from a kept heading back to an earlier one, or a `[label](#anchor)` that it parts,
+  even if that only leaves the link as it was before the rename.
 - Each later run of the campaign lists again a heading that was left for its name, and exits with 3, but
   doesn't rename it on a page that it has saved. It also reports a parted anchor again, until the link or
   its heading is mended.
