@@ -1,5 +1,5 @@
-// What's still to be done to a page: a first rename, a later one, or an undo. Nothing here calls
-// the wiki or changes the record.
+// The three kinds of plan: for a first rename, a later one, and an undo. Nothing here calls the
+// wiki or changes the record.
 part of campaign
 
 // What's still to be done to the page, after the saves that the record has.
